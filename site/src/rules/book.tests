@@ -1,0 +1,37 @@
+import json
+import ./address { address }
+
+fn small_book() -> Book {
+  var book = Book()
+  book.put(address("team@a.example"), Entry {
+    kind: :group,
+    targets: [address("ann@a.example"), address("gone@a.example")],
+    restriction: :only([address("*@a.example")]),
+  })
+
+  book.put(address("ann@a.example"), Entry { kind: :mailbox, note: "Ann" })
+  book
+}
+
+test "removing a link leaves the group's other members" {
+  book = small_book()
+    .without_link(Link { from: address("team@a.example"), to: address("ann@a.example") })
+  expect book.entries[address("team@a.example")].targets == [address("gone@a.example")]
+}
+
+test "a deleted address is still mentioned by what links to it" {
+  book = small_book().without_address(address("ann@a.example"))
+  expect book.mailboxes().is_empty()
+  expect book.addresses().map(it => it.name) == ["team", "ann", "gone"]
+}
+
+test "a book is read back as it was saved" {
+  expect json.try_decode<Book>(json.encode(small_book())) == small_book()
+}
+
+test "a saved book that breaks the rules isn't read" {
+  saved = json.encode(small_book())
+  expect json.try_decode<Book>(saved.replace("gone@", "*@")) is none
+  expect json.try_decode<Book>(saved.replace("gone@", "ann@")) is none
+  expect json.try_decode<Book>(saved.replace("group", "catch_all")) is none
+}
