@@ -1,0 +1,84 @@
+// Short ways to write address books for tests, and to generate them.
+import ./address { Address, address }
+import ./book { Book, Entry, Kind, Link }
+import ./senders { Restriction, Sender }
+
+// A bare name is at a.example.
+pub fn at(name: Str) -> Address {
+  address(if name.has('@') { name } else { "{name}@a.example" })
+}
+
+pub fn link(from: Str, to: Str) -> Link { Link { from: at(from), to: at(to) } }
+
+pub fn names(addresses: [Address]) -> Text { addresses.map(it => it.name).join(" ") }
+
+// Each line is a kind, an address and its targets, as in "group team ann bo". The kind "forward" is
+// a mailbox that keeps no copy. A line may end with the senders that it takes, as in "| boss".
+pub fn book_of(lines: [Str]) -> Book {
+  var book = Book()
+  for line in lines {
+    (routing, allowed) = line.cut('|')
+    words = routing.words().list()
+    book.put(at(words[1]), Entry {
+      kind: Kind.from_name(words[0]) else :mailbox,
+      targets: words[2..].map(at),
+      keeps_copy: words[0] != "forward",
+      restriction: if allowed is some(senders) {
+        :only(senders.words().list().map(at))
+      } else {
+        :anyone
+      },
+    })
+  }
+
+  book
+}
+
+// Groups that all contain each other and the mailbox ann.
+pub fn tangle(size: Int) -> Book {
+  all = List.filled_by(size, n => "g{n}")
+  lines = all.map(name => "group {name} {all.filter(other => other != name).join(" ")} ann")
+  book_of(lines.map(line => line[..]) + ["mailbox ann"])
+}
+
+// There are few names, so that generated links often meet, loop and dangle.
+pub table Name | text: Str {
+  ann          | "ann"
+  bo           | "bo"
+  cy           | "cy"
+  di           | "di@b.example"
+  ed           | "ed@b.example"
+  any_at_a     | "*"
+  any_at_b     | "*@b.example"
+}
+
+pub data Sketch { kind: Kind, targets: List<Name>, keeps_copy: Bool, senders: (Bool, List<Name>)? }
+
+// What each name has, in the order of `Name.all`.
+pub type Sketches = [Sketch?; 7]
+
+pub fn sketched(sketches: Sketches) -> Book {
+  var book = Book()
+  for name in Name.all {
+    sketch = sketches[Int(name)] else continue
+    place = at(name.text)
+    ordinary_kind = if sketch.kind == :catch_all { Kind.mailbox } else { sketch.kind }
+    targets = sketch.targets.map(it => at(it.text)).filter(it => not it.is_wildcard())
+    book.put(place, Entry {
+      kind: if place.is_wildcard() { :catch_all } else { ordinary_kind },
+      targets: Set.of(targets).into_list(),
+      keeps_copy: sketch.keeps_copy,
+      restriction: match sketch.senders {
+        some((true, named)) => :only(named.map(it => at(it.text)))
+        some((false, named)) => :all_but(named.map(it => at(it.text)))
+        none => Restriction.anyone
+      },
+    })
+  }
+
+  book
+}
+
+pub fn sender_of(name: Name?) -> Sender {
+  if name is some(known) { :known(at(known.text)) } else { :stranger }
+}

@@ -1,0 +1,117 @@
+// Follows one message along every branch.
+import ./address { Address, has_repeats }
+import ./book { Book }
+import ./routing { next_hops }
+import ./senders { Sender }
+
+part journey_proofs
+
+// Groups that contain each other can have millions of routes. Past this many, an address only
+// passes on the first copy that it gets, which still reaches everyone.
+pub const route_limit = 2000
+
+// The addresses that one copy of a message has been through, from the one that it was sent to.
+pub type Route = List<Address> where it.size > 0
+
+pub fn end_of(route: Route) -> Address { route[route.size - 1] }
+
+// Whether the copy has come back to an address that it has already been through.
+pub fn is_loop(route: Route) -> Bool { route[..route.size - 1].has(end_of(route)) }
+
+pub data Journey {
+  // There's a route for each arrival at an address, with the shortest first.
+  routes: List<Route>,
+  reached: Set<Address>,
+  // This is false if the limit left some routes out.
+  has_every_route: Bool,
+}
+
+// Whether the book lets a message go this way.
+pub spec fn is_open(book: Book, sender: Sender, route: [Address]) -> Bool {
+  every at in 1..route.size { next_hops(book, sender, route[at - 1]).has(route[at]) }
+}
+
+// Whether a message can't get out of this set of addresses.
+pub spec fn is_closed(book: Book, sender: Sender, addresses: Set<Address>) -> Bool {
+  every address in addresses {
+    every next in next_hops(book, sender, address) { addresses.has(next) }
+  }
+}
+
+// Whether `routes` has each way that this route can go on.
+pub spec fn is_extended(book: Book, sender: Sender, route: Route, routes: [Route]) -> Bool {
+  is_loop(route)
+    or every next in next_hops(book, sender, end_of(route)) { routes.has(route + [next]) }
+}
+
+pub fn follow(book: Book, sender: Sender, start: Address, limit: Size = route_limit) -> Journey {
+  // Every route is a real one, and a loop is only ever its last hop.
+  claim every route in result.routes {
+    route[0] == start and is_open(book, sender, route) and not has_repeats(route[..route.size - 1])
+  }
+
+  // The addresses that are reached are those at the ends of the routes.
+  claim every route in result.routes { result.reached.has(end_of(route)) }
+  claim every address in result.reached {
+    any route in result.routes { end_of(route) == address and not is_loop(route) }
+  }
+
+  // Nothing is missed, whatever loops there are and whatever the limit is.
+  claim result.reached.has(start) and is_closed(book, sender, result.reached)
+  claim result.routes.has([start])
+  claim if result.has_every_route {
+    every route in result.routes { is_extended(book, sender, route, result.routes) }
+  }
+
+  claim terminates
+
+  spec all = [start] + mentioned(book)
+  var routes: List<Route> = [[start]]
+  var reached = Set<Address>(), has_every_route = true, at = 0
+  while at < routes.size {
+    decreases (unreached(all, reached), max(limit - routes.size, 0), routes.size - at)
+    invariant every route in routes { all.has(end_of(route)) }
+    invariant if has_every_route {
+      every i in 0..at { is_extended(book, sender, routes[i], routes) }
+    }
+
+    invariant every route in routes {
+      route[0] == start
+        and is_open(book, sender, route)
+        and not has_repeats(route[..route.size - 1])
+    }
+
+    invariant every route in routes {
+      every i in 0..route.size - 1 { reached.has(route[i]) }
+    }
+
+    invariant every i in 0..at { reached.has(end_of(routes[i])) }
+    invariant every address in reached {
+      any route in routes { end_of(route) == address and not is_loop(route) }
+    }
+
+    invariant routes.size > 0 and routes[0] == [start]
+    invariant every address in reached {
+      every next in next_hops(book, sender, address) {
+        any route in routes { end_of(route) == next }
+      }
+    }
+
+    route = copy routes[at]
+    at += 1
+    if is_loop(route) { continue }
+
+    onward = next_hops(book, sender, end_of(route))
+    spec earlier = reached
+    is_first = reached.add(end_of(route))
+    proof next_hops_are_mentioned(book, sender, end_of(route))
+    proof fewer_are_unreached(all, earlier, reached, end_of(route))
+    if is_first or routes.size < limit {
+      routes.append(onward.map(next => route + [next]))
+    } else if not onward.is_empty() {
+      has_every_route = false
+    }
+  }
+
+  Journey { routes, reached, has_every_route }
+}

@@ -1,0 +1,64 @@
+// The lemmas about journeys.
+part of journey
+
+// If there's any way for a message to get to an address, it gets there.
+pub proof fn open_routes_are_reached(
+  book: Book,
+  sender: Sender,
+  reached: Set<Address>,
+  route: [Address],
+) {
+  require route.size > 0 and reached.has(route[0])
+  require is_closed(book, sender, reached) and is_open(book, sender, route)
+
+  claim reached.has(route[route.size - 1])
+
+  if route.size > 1 {
+    open_routes_are_reached(book, sender, reached, route[..route.size - 1])
+  }
+}
+
+// A journey that says that it has every route does have them all.
+pub proof fn open_routes_are_listed(book: Book, sender: Sender, routes: [Route], route: Route) {
+  require routes.has([route[0]])
+    and every other in routes { is_extended(book, sender, other, routes) }
+  require is_open(book, sender, route) and not has_repeats(route[..route.size - 1])
+
+  claim routes.has(route)
+
+  if route.size > 1 {
+    open_routes_are_listed(book, sender, routes, route[..route.size - 1])
+  }
+}
+
+// The rest shows that `follow` ends: there are only so many addresses to reach for the first time.
+spec fn mentioned(book: Book) -> [Address] {
+  book.entries.keys() + book.entries.values().flat_map(entry => entry.targets)
+}
+
+spec fn unreached(all: [Address], reached: Set<Address>) -> Int {
+  all.count(address => not reached.has(address))
+}
+
+proof fn next_hops_are_mentioned(book: Book, sender: Sender, address: Address) {
+  claim every next in next_hops(book, sender, address) { mentioned(book).has(next) }
+}
+
+proof fn fewer_are_unreached(
+  all: [Address],
+  earlier: Set<Address>,
+  later: Set<Address>,
+  added: Address,
+) {
+  require every address: Address {
+    later.has(address) == (earlier.has(address) or address == added)
+  }
+
+  claim unreached(all, later) <= unreached(all, earlier)
+  claim (unreached(all, later) < unreached(all, earlier))
+    == (all.has(added) and not earlier.has(added))
+
+  if all.size > 0 {
+    fewer_are_unreached(all[..all.size - 1], earlier, later, added)
+  }
+}

@@ -1,0 +1,56 @@
+// What happens to a message at one address. Restrictions always look at the original sender.
+import ./address { Address }
+import ./book { Book }
+import ./senders { Sender }
+
+pub type Bounce =
+  | unknown  // There's no such address, and no catch-all.
+  | refused  // The address doesn't accept this sender.
+  | empty    // The address passes its mail to nobody.
+
+// Returns the addresses that the message goes to next.
+pub fn next_hops(book: Book, sender: Sender, address: Address) -> List<Address> {
+  // A catch-all only gets mail for a name at its own domain that doesn't exist, and gets all of it.
+  claim every next in result {
+    if next.is_wildcard() {
+      not book.entries.has(address) and next.domain == address.domain
+    }
+  }
+
+  claim if not book.entries.has(address) and book.entries.has(address.wildcard()) {
+    result == [address.wildcard()]
+  }
+
+  // An address that exists passes the message along all of its links, unless it refuses the sender.
+  claim if book.entries.get(address) is some(entry) {
+    if entry.restriction.accepts(sender) { result == entry.targets } else { result.is_empty() }
+  }
+
+  if book.entries.get(address) is some(entry) {
+    return if entry.restriction.accepts(sender) { entry.targets } else { [] }
+  }
+
+  if book.entries.has(address.wildcard()) { [address.wildcard()] } else { [] }
+}
+
+// Whether the message is delivered here. A mailbox with no forwarding rules always keeps its mail.
+pub fn is_kept(book: Book, sender: Sender, address: Address) -> Bool {
+  entry = book.entries.get(address) else return false
+  entry.kind == :mailbox
+    and entry.restriction.accepts(sender)
+    and (entry.keeps_copy or entry.targets.is_empty())
+}
+
+pub fn bounce_at(book: Book, sender: Sender, address: Address) -> Bounce? {
+  // Mail never just vanishes at an address, and never bounces from one that takes it.
+  claim (result is none)
+    == (is_kept(book, sender, address) or not next_hops(book, sender, address).is_empty())
+
+  entry = book.entries.get(address) else {
+    return if book.entries.has(address.wildcard()) { none } else { :unknown }
+  }
+
+  if not entry.restriction.accepts(sender) { return :refused }
+  if entry.kind != :mailbox and entry.targets.is_empty() { return :empty }
+  none
+}
