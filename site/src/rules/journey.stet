@@ -26,13 +26,29 @@ pub data Journey {
   has_every_route: Bool,
 }
 
+// Returns the routes that arrive at an address for the first time.
+pub fn Journey.routes_to(self, address: Address) -> List<Route> {
+  claim every route in @routes {
+    if end_of(route) == address and not is_loop(route) { result.size > 0 }
+  }
+
+  @routes.filter(route => end_of(route) == address and not is_loop(route))
+}
+
 // Whether the book lets a message go this way.
 pub spec fn is_open(book: Book, sender: Sender, route: [Address]) -> Bool {
   every at in 1..route.size { next_hops(book, sender, route[at - 1]).has(route[at]) }
 }
 
+// Whether there's any way for a message to get from `start` to `end`.
+pub spec fn leads_to(book: Book, sender: Sender, start: Address, end: Address) -> Bool {
+  any route: Route {
+    route[0] == start and end_of(route) == end and is_open(book, sender, route)
+  }
+}
+
 // Whether a message can't get out of this set of addresses.
-pub spec fn is_closed(book: Book, sender: Sender, addresses: Set<Address>) -> Bool {
+spec fn is_closed(book: Book, sender: Sender, addresses: Set<Address>) -> Bool {
   every address in addresses {
     every next in next_hops(book, sender, address) { addresses.has(next) }
   }
@@ -57,7 +73,11 @@ pub fn follow(book: Book, sender: Sender, start: Address, limit: Size = route_li
   }
 
   // Nothing is missed, whatever loops there are and whatever the limit is.
-  claim result.reached.has(start) and is_closed(book, sender, result.reached)
+  claim every end: Address {
+    result.reached.has(end) == leads_to(book, sender, start, end)
+  }
+
+  // If it says that it has every route, then no route stops before it has to.
   claim result.routes.has([start])
   claim if result.has_every_route {
     every route in result.routes { is_extended(book, sender, route, result.routes) }
@@ -113,5 +133,6 @@ pub fn follow(book: Book, sender: Sender, start: Address, limit: Size = route_li
     }
   }
 
+  proof closed_sets_are_complete(book, sender, start, reached)
   Journey { routes, reached, has_every_route }
 }

@@ -2,7 +2,7 @@
 part of journey
 
 // If there's any way for a message to get to an address, it gets there.
-pub proof fn open_routes_are_reached(
+proof fn open_routes_are_reached(
   book: Book,
   sender: Sender,
   reached: Set<Address>,
@@ -15,6 +15,25 @@ pub proof fn open_routes_are_reached(
 
   if route.size > 1 {
     open_routes_are_reached(book, sender, reached, route[..route.size - 1])
+  }
+}
+
+proof fn closed_sets_are_complete(
+  book: Book,
+  sender: Sender,
+  start: Address,
+  reached: Set<Address>,
+) {
+  require reached.has(start) and is_closed(book, sender, reached)
+
+  claim every end: Address {
+    if leads_to(book, sender, start, end) { reached.has(end) }
+  }
+
+  prove every route: Route {
+    if route[0] == start and is_open(book, sender, route) { reached.has(end_of(route)) }
+  } by {
+    open_routes_are_reached(book, sender, reached, route)
   }
 }
 

@@ -1,0 +1,125 @@
+// What comes of one message: who gets it, who doesn't, and what goes wrong on the way.
+import ./address { Address }
+import ./book { Book }
+import ./journey { Journey, Route, end_of, follow, is_loop, is_open, leads_to }
+import ./routing { Bounce, bounce_at, is_kept }
+import ./senders { Sender }
+
+pub data Delivery { mailbox: Address, routes: List<Route> }
+pub data Bounced { address: Address, why: Bounce, routes: List<Route> }
+
+// Why a mailbox doesn't get a message.
+pub type Miss =
+  | unlinked              // Nothing leads there, whoever the sender is.
+  | passed_on             // It forwards its mail, and keeps no copy.
+  | blocked(by: Address)  // That address is on the shortest way there, and refuses the sender.
+
+pub data Missed { mailbox: Address, why: Miss }
+
+pub data Outcome {
+  journey: Journey,
+  deliveries: List<Delivery>,
+  bounces: List<Bounced>,
+  // There's one route for each loop, however many branches run into it.
+  loops: List<Route>,
+  missed: List<Missed>,
+}
+
+// Whether mail from `sender` to `start` ends up in `mailbox`.
+pub spec fn gets(book: Book, sender: Sender, start: Address, mailbox: Address) -> Bool {
+  leads_to(book, sender, start, mailbox) and is_kept(book, sender, mailbox)
+}
+
+pub fn outcome_of(book: Book, sender: Sender, start: Address) -> Outcome {
+  // Each mailbox is counted once, if and only if there's a way to it.
+  claim result.deliveries.all_distinct(delivery => delivery.mailbox)
+  claim every delivery in result.deliveries { gets(book, sender, start, delivery.mailbox) }
+  claim every mailbox: Address {
+    if gets(book, sender, start, mailbox) { result.deliveries.any(it => it.mailbox == mailbox) }
+  }
+
+  // Every delivery is explained, and only by routes that the message really takes.
+  claim every delivery in result.deliveries {
+    delivery.routes.size > 0 and every route in delivery.routes {
+      route[0] == start and end_of(route) == delivery.mailbox and is_open(book, sender, route)
+    }
+  }
+
+  // Nobody is told that they don't get a message that they do, and no mailbox is left out.
+  claim every missed in result.missed { not gets(book, sender, start, missed.mailbox) }
+  claim every mailbox in book.mailboxes() {
+    gets(book, sender, start, mailbox) or result.missed.any(it => it.mailbox == mailbox)
+  }
+
+  journey = follow(book, sender, start)
+  unrestricted = follow(book, :unrestricted, start, limit: 0)
+  recipients = kept_among(book, sender, journey.reached)
+  others = book.mailboxes().filter(mailbox => not recipients.has(mailbox))
+
+  Outcome {
+    deliveries: recipients.map(mailbox => Delivery { mailbox, routes: journey.routes_to(mailbox) }),
+    bounces: bounces_of(book, sender, journey),
+    loops: loops_of(journey),
+    missed: others.map(mailbox => Missed {
+      mailbox,
+      why: why_missed(book, sender, unrestricted, mailbox),
+    }),
+    journey,
+  }
+}
+
+// Returns just the mailboxes, which is much quicker than listing the routes to them.
+pub fn recipients_of(book: Book, sender: Sender, start: Address) -> List<Address> {
+  claim every mailbox: Address { result.has(mailbox) == gets(book, sender, start, mailbox) }
+
+  kept_among(book, sender, follow(book, sender, start, limit: 0).reached)
+}
+
+fn kept_among(book: Book, sender: Sender, reached: Set<Address>) -> List<Address> {
+  claim result.all_distinct(mailbox => mailbox)
+  claim every mailbox: Address {
+    result.has(mailbox) == (reached.has(mailbox) and is_kept(book, sender, mailbox))
+  }
+
+  reached.filter(address => is_kept(book, sender, address)).into_list()
+}
+
+fn bounces_of(book: Book, sender: Sender, journey: Journey) -> List<Bounced> {
+  journey.reached.filter_map(address => {
+    Bounced {
+      address,
+      why: try bounce_at(book, sender, address),
+      routes: journey.routes_to(address),
+    }
+  })
+}
+
+// Returns the part of a looping route that goes round, with the same address at both ends.
+pub fn ring_of(route: Route) -> [Address] {
+  route[route.find(end_of(route)) else panic("a route has its own end")..]
+}
+
+fn loops_of(journey: Journey) -> List<Route> {
+  var seen = Set<List<Address>>(), loops = List<Route>()
+  for route in journey.routes {
+    if not is_loop(route) { continue }
+
+    // Branches may enter one ring at different addresses, so turn each to the same start.
+    var ring = ring_of(route)[1..].list()
+    ring.rotate_left(ring.find_min_by(address => "{address}") else panic("a ring isn't empty"))
+    if seen.add(ring) { loops.push(route) }
+  }
+
+  loops
+}
+
+// `unrestricted` is the journey that the message would make if nothing refused its sender.
+pub fn why_missed(book: Book, sender: Sender, unrestricted: Journey, mailbox: Address) -> Miss {
+  route = unrestricted.routes.first_where(route => end_of(route) == mailbox) else return :unlinked
+  refuser = route.first_where(address => bounce_at(book, sender, address) is some(:refused))
+  if refuser is some(address) and is_kept(book, :unrestricted, mailbox) {
+    :blocked(address)
+  } else {
+    :passed_on
+  }
+}

@@ -1,0 +1,67 @@
+import ./helpers { Name, Sketches, at, book_of, names, sender_of, sketched, tangle }
+
+test "a mailbox that's reached three ways is one delivery, with three routes" {
+  book = book_of(["group team ann east west", "alias east ann", "forward west ann", "mailbox ann"])
+  [delivery] = outcome_of(book, :stranger, at("team")).deliveries else panic("expected one")
+  expect delivery.routes.map(route => names(route))
+    == ["team ann", "team east ann", "team west ann"]
+}
+
+test "mailboxes that forward to each other and keep copies each get one" {
+  outcome = outcome_of(book_of(["mailbox ann bo", "mailbox bo ann"]), :stranger, at("ann"))
+  expect outcome.deliveries.map(it => (it.mailbox.name, it.routes.size)) == [("ann", 1), ("bo", 1)]
+  expect outcome.loops.map(route => names(route)) == ["ann bo ann"]
+}
+
+test "a loop that's entered at two places is one loop" {
+  book = book_of(["group team ann bo cy", "forward ann bo", "forward bo ann", "mailbox cy cy"])
+  outcome = outcome_of(book, :stranger, at("team"))
+  expect outcome.loops.map(route => names(ring_of(route))) == ["cy cy", "ann bo ann"]
+  expect outcome.deliveries.map(it => it.mailbox) == [at("cy")]
+}
+
+test "each kind of bounce is told apart" {
+  book =
+    book_of(["group team gone idle board", "group idle", "group board ann | boss", "mailbox ann"])
+  bounces = outcome_of(book, :stranger, at("team")).bounces
+  expect bounces.map(it => (it.address.name, it.why))
+    == [("gone", Bounce.unknown), ("idle", Bounce.empty), ("board", Bounce.refused)]
+}
+
+test "each mailbox that misses out has its reason" {
+  book = book_of([
+    "group team board bo di", "group board ann | boss",
+    "mailbox ann", "forward bo ann@b.example", "mailbox cy", "mailbox di | boss",
+  ])
+
+  expect outcome_of(book, :stranger, at("team")).missed.map(it => it.why)
+    == [Miss.blocked(at("board")), Miss.passed_on, Miss.unlinked, Miss.blocked(at("di"))]
+}
+
+test "a restriction on one route doesn't stop delivery by another" {
+  book = book_of(["group team board ann", "group board ann | boss", "mailbox ann"])
+  outcome = outcome_of(book, :stranger, at("team"))
+  expect outcome.deliveries.map(it => it.routes.size) == [1] and outcome.missed.is_empty()
+}
+
+test "a tangle that's past the limit still delivers" {
+  expect outcome_of(tangle(12), :stranger, at("g0")).deliveries.map(it => it.mailbox) == [at("ann")]
+}
+
+test "a message is never lost without a word" (sketches: Sketches, from: Name?, to: Name) {
+  outcome = outcome_of(sketched(sketches), sender_of(from), at(to.text))
+  expect outcome.deliveries.size + outcome.bounces.size + outcome.loops.size > 0
+}
+
+test "a mailbox's reason for missing out is true" (sketches: Sketches, from: Name?, to: Name) {
+  (book, sender) = (sketched(sketches), sender_of(from))
+  outcome = outcome_of(book, sender, at(to.text))
+  for missed in outcome.missed {
+    entry = book.entries[missed.mailbox]
+    expect match missed.why {
+      :unlinked => not follow(book, :unrestricted, at(to.text)).reached.has(missed.mailbox)
+      :passed_on => not entry.keeps_copy and not entry.targets.is_empty()
+      :blocked(by) => outcome.bounces.any(it => it.address == by and it.why == :refused)
+    }
+  }
+}
