@@ -1,0 +1,97 @@
+// Works backward from a mailbox to every address that feeds it.
+import ./address { Address }
+import ./book { Book }
+import ./journey { Route, end_of, follow, is_open, leads_to }
+import ./outcome { Miss, gets, why_missed }
+import ./routing { is_kept }
+import ./senders { Sender }
+
+pub data Feeder {
+  address: Address,
+  // This is none if the mailbox gets what this sender sends to the address.
+  miss: Miss?,
+  // The routes that this sender's mail takes. If it can't get through, those that it would take.
+  routes: List<Route>,
+  has_every_route: Bool,
+}
+
+// Returns the nearest first. A catch-all's wildcard stands for all of its domain's unknown names.
+pub fn feeders_of(book: Book, sender: Sender, mailbox: Address) -> List<Feeder> {
+  // Working backward gives the same answer as following a message forward.
+  claim every feeder in result {
+    (feeder.miss is none) == gets(book, sender, feeder.address, mailbox)
+  }
+
+  claim every feeder in result { leads_to(book, :unrestricted, feeder.address, mailbox) }
+  claim every address, _ in book.entries {
+    if gets(book, sender, address, mailbox) { result.any(feeder => feeder.address == address) }
+  }
+
+  var feeders = List<Feeder>()
+  for address in book.addresses() {
+    if feeder_at(book, sender, address, mailbox) is some(feeder) { feeders.push(feeder) }
+  }
+
+  feeders.sort_by(feeder => feeder.routes.first()?.size else 0)
+  feeders
+}
+
+fn feeder_at(book: Book, sender: Sender, address: Address, mailbox: Address) -> Feeder? {
+  claim if gets(book, sender, address, mailbox) { result is not none }
+  claim if result is some(feeder) {
+    feeder.address == address
+      and leads_to(book, :unrestricted, address, mailbox)
+      and (feeder.miss is none) == gets(book, sender, address, mailbox)
+  }
+
+  proof restrictions_only_close_routes(book, sender, address, mailbox)
+  unrestricted = follow(book, :unrestricted, address, limit: 0)
+  if not unrestricted.reached.has(mailbox) { return none }
+
+  own = follow(book, sender, address)
+  arrives = own.reached.has(mailbox)
+  is_delivered = arrives and is_kept(book, sender, mailbox)
+  shown = if arrives { own } else { follow(book, :unrestricted, address) }
+  Feeder {
+    address,
+    miss: if is_delivered { none } else { why_missed(book, sender, unrestricted, mailbox) },
+    routes: shown.routes_to(mailbox),
+    has_every_route: shown.has_every_route,
+  }
+}
+
+proof fn restrictions_only_close_routes(book: Book, sender: Sender, start: Address, end: Address) {
+  claim if leads_to(book, sender, start, end) { leads_to(book, :unrestricted, start, end) }
+
+  prove every route: Route {
+    if is_open(book, sender, route) { is_open(book, :unrestricted, route) }
+  }
+}
+
+// `feeders_of` can't list every unknown name. But if one feeds a mailbox, then so does its domain's
+// catch-all, which is listed.
+pub proof fn catch_all_stands_for_unknown_names(
+  book: Book,
+  sender: Sender,
+  start: Address,
+  mailbox: Address,
+) {
+  require not book.entries.has(start) and gets(book, sender, start, mailbox)
+
+  claim book.entries.has(start.wildcard()) and gets(book, sender, start.wildcard(), mailbox)
+
+  prove every route: Route {
+    if route[0] == start and end_of(route) == mailbox and is_open(book, sender, route) {
+      book.entries.has(start.wildcard()) and leads_to(book, sender, start.wildcard(), mailbox)
+    }
+  } by {
+    prove route.size > 1 and route[1] == start.wildcard()
+    route_leads_to_its_end(book, sender, route[1..])
+  }
+}
+
+proof fn route_leads_to_its_end(book: Book, sender: Sender, route: Route) {
+  require is_open(book, sender, route)
+
+  claim leads_to(book, sender, route[0], end_of(route))
+}
