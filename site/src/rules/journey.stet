@@ -1,6 +1,6 @@
 // Follows one message along every branch.
 import ./address { Address, has_repeats }
-import ./book { Book }
+import ./book { Book, Link }
 import ./routing { next_hops }
 import ./senders { Sender }
 
@@ -17,6 +17,10 @@ pub fn end_of(route: Route) -> Address { route[route.size - 1] }
 
 // Whether the copy has come back to an address that it has already been through.
 pub fn is_loop(route: Route) -> Bool { route[..route.size - 1].has(end_of(route)) }
+
+pub fn links_of(route: [Address]) -> List<Link> {
+  List.filled_by(max(route.size - 1, 0), at => Link { from: route[at], to: route[at + 1] })
+}
 
 pub data Journey {
   // There's a route for each arrival at an address, with the shortest first.
