@@ -1,0 +1,55 @@
+// The pieces that a list of answers is made of.
+import icons { Icon }
+import ../question
+
+pub type Tone = delivered | bounced | looped | missed
+
+fn icon_for(tone: Tone) -> icons.Drawing {
+  match tone {
+    :delivered => icons.inbox
+    :bounced => icons.undo_2
+    :looped => icons.refresh_cw
+    :missed => icons.mail_x
+  }
+}
+
+pub view Findings(id: HtmlName, title: Str, count: Int, tone: Tone, children: view()) {
+  if count > 0 {
+    <section id={id} class="findings {tone.name}">
+      <h3><Icon name={icon_for(tone)}/>"{title} "<span class="count">"{count}"</span></h3>
+      <ul>children()</ul>
+    </section>
+  }
+}
+
+// A row that opens to show its routes.
+pub view Finding(title: Str, detail: Str, tally: Str, subject: question.Subject, children: view()) {
+  live is_open = question.inspected == subject
+
+  <li>
+    <button
+      class="plain finding"
+      aria-label="{title}, {tally}"
+      aria-expanded={@is_open}
+      on.click={question.inspect(subject)}
+    >
+      <Wording title={title} detail={detail}/>
+      <span class="tally">{tally}</span>
+      <Icon name={icons.chevron_down}/>
+    </button>
+    if @is_open { children() }
+  </li>
+}
+
+pub view Wording(title: Str, detail: Str) {
+  <span class="wording">
+    <strong>{title}</strong>
+    if not detail.is_empty() and detail != title { <small>{detail}</small> }
+  </span>
+}
+
+pub view RouteLimitNotice() {
+  <p class="alert warning">
+    "There are too many routes to list them all, so some routes and loops are left out. No mailbox or address is."
+  </p>
+}

@@ -1,0 +1,100 @@
+// Follows one message forward, from the address that it's sent to.
+import ../question
+import ../rules/outcome { Outcome, ring_of }
+import ../saved
+import ../words
+import ./address_field { AddressField }
+import ./findings { Finding, Findings, RouteLimitNotice, Wording }
+import ./routes { Routes }
+import ./sender_field { SenderField, SenderHelp }
+
+const loops_at_a_time = 10
+
+pub view FollowScreen() {
+  <div class="envelope">
+    <SenderField/>
+    <AddressField
+      id="to"
+      label="To"
+      hint="name@domain.example"
+      text={question.to_text}
+      suggestions={saved.book.entries.keys().filter(address => not address.is_wildcard())}
+      on.input={question.set_to(value)}
+    />
+  </div>
+  if question.outcome is some(outcome) {
+    <h2 class="verdict" aria-live="polite">{words.verdict(outcome)}</h2>
+    <div class="answer">
+      <OutcomeLists outcome={outcome}/>
+    </div>
+  } else if question.sender is none {
+    <SenderHelp/>
+  } else {
+    <p class="empty">
+      "Write a whole address in To, such as name@domain.example. It doesn’t have to exist."
+    </p>
+  }
+}
+
+view OutcomeLists(outcome: Outcome) {
+  live is_exact = outcome.journey.has_every_route
+
+  <div class="lists">
+    if not @is_exact { <RouteLimitNotice/> }
+    <Findings id="deliveries" title="Gets it" count={outcome.deliveries.size} tone={:delivered}>
+      for delivery in outcome.deliveries key delivery.mailbox {
+        <Finding
+          title={words.owner_of(saved.book, delivery.mailbox)}
+          detail="{delivery.mailbox}"
+          tally={words.counted(delivery.routes.size, "route", @is_exact)}
+          subject={:address(delivery.mailbox)}
+        >
+          <Routes routes={delivery.routes}/>
+        </Finding>
+      }
+    </Findings>
+    <Findings id="bounces" title="Bounces" count={outcome.bounces.size} tone={:bounced}>
+      for bounce in outcome.bounces key bounce.address {
+        <Finding
+          title="{bounce.address}"
+          detail={words.bounce_reason(saved.book, bounce.address, bounce.why)}
+          tally={words.counted(bounce.routes.size, "route", @is_exact)}
+          subject={:address(bounce.address)}
+        >
+          <Routes routes={bounce.routes}/>
+        </Finding>
+      }
+    </Findings>
+    <Loops outcome={outcome}/>
+    <Findings id="missed" title="Never gets it" count={outcome.missed.size} tone={:missed}>
+      for missed in outcome.missed.sorted_by(it => it.why is :unlinked) key missed.mailbox {
+        <li class="finding">
+          <Wording
+            title={words.owner_of(saved.book, missed.mailbox)}
+            detail={words.miss_reason(missed.why)}
+          />
+        </li>
+      }
+    </Findings>
+  </div>
+}
+
+view Loops(outcome: Outcome) {
+  var shown = loops_at_a_time
+
+  <Findings id="loops" title="Loops" count={outcome.loops.size} tone={:looped}>
+    for route in outcome.loops.first_items(@shown) key route {
+      <Finding
+        title={ring_of(route).map(address => address.name).join(" → ")}
+        detail="This branch stops, and any others carry on"
+        tally={words.counted(ring_of(route).size - 1, "hop", true)}
+        subject={:ring(route)}
+      >
+        <Routes routes={[route]}/>
+      </Finding>
+    }
+    if outcome.loops.size > @shown {
+      <li><button class="small" on.click={@shown += loops_at_a_time}>"Show more loops"</button></li>
+    }
+  </Findings>
+}

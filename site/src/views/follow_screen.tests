@@ -1,0 +1,89 @@
+import test_tabs { css, open_tab }
+
+with test_tabs
+
+test "the first screen says who gets the old sales mail, and who never does" {
+  tab = open_tab("/")
+  expect tab.texts(css(".verdict")) == ["3 mailboxes get it, with 2 bounces and 1 loop."]
+  expect tab.texts(css("#deliveries strong")) == ["Ravi Menon", "Inês Duarte", "Maya Lindqvist"]
+  expect tab.texts(css("#deliveries .tally")) == ["1 route", "1 route", "2 routes"]
+  expect tab.texts(css("#bounces strong")) == ["managers@finch.example", "pat@finch.example"]
+  expect tab.texts(css("#bounces small")) == [
+    "Only takes mail from anyone at finch.example",
+    "No such address, and finch.example has no catch-all",
+  ]
+  expect tab.texts(css("#loops strong")) == ["ravi → june → ravi"]
+  expect tab.texts(css("#missed strong"))
+    == ["Dana Whitfield", "Tom Okafor", "June Park", "Leo Tanaka", "Front desk"]
+  expect tab.texts(css("#missed small")) == [
+    "managers@finch.example refuses this sender",
+    "Forwards its mail and keeps no copy",
+    "Forwards its mail and keeps no copy",
+    "Nothing leads there from this address",
+    "Nothing leads there from this address",
+  ]
+  expect tab.texts(css(".findings .count")) == ["3", "2", "1", "5"]
+}
+
+test "a mailbox opens to show each of its routes, and closes again" {
+  tab = open_tab("/")
+  tab.click("Maya Lindqvist, 2 routes")
+  expect tab.texts(css(".step")) == [
+    "sales@oldfinch.example",
+    "is an alias for sales@finch.example",
+    "includes europe@finch.example",
+    "includes maya@finch.example",
+    "sales@oldfinch.example",
+    "is an alias for sales@finch.example",
+    "includes tom@finch.example",
+    "forwards to maya@finch.example",
+  ]
+  tab.click("Maya Lindqvist, 2 routes")
+  expect tab.count(css(".step")) == 0
+}
+
+test "a loop shows where its branch stops" {
+  tab = open_tab("/")
+  tab.click("ravi → june → ravi, 2 hops")
+  expect tab.texts(css(".step")).last() == "forwards to ravi@finch.example again, so it stops"
+}
+
+test "a colleague gets past the restriction that stops a customer" {
+  tab = open_tab("/")
+  tab.type("From", " Leo@Finch.example")
+  expect tab.texts(css(".verdict")) == ["4 mailboxes get it, with 1 bounce and 1 loop."]
+  expect tab.texts(css("#deliveries strong")).has("Dana Whitfield")
+}
+
+test "a typo is caught at the old domain, and bounces at the new one" {
+  tab = open_tab("/")
+  tab.type("To", "slaes@oldfinch.example")
+  tab.click("Front desk, 1 route")
+  expect tab.texts(css("#deliveries strong")) == ["Front desk", "Maya Lindqvist"]
+  expect tab.texts(css(".step")) == [
+    "slaes@oldfinch.example",
+    "doesn’t exist, so it falls to the catch-all for oldfinch.example",
+    "sends it to desk@finch.example",
+  ]
+  tab.type("To", "slaes@finch.example")
+  expect tab.texts(css(".verdict")) == ["Nobody gets it, with 1 bounce."]
+}
+
+test "half an address gets a hint in place of an answer, and a blank sender is a stranger" {
+  tab = open_tab("/")
+  tab.type("To", "sales")
+  expect tab.count(css(".verdict")) == 0 and tab.has_text(css(".empty"), "whole address in To")
+  tab.type("To", "everyone@finch.example")
+  tab.type("From", "dana")
+  expect tab.count(css(".verdict")) == 0 and tab.has_text(css(".empty"), "whole address in From")
+  tab.type("From", "")
+  expect tab.texts(css(".verdict")) == ["Nobody gets it, with 1 bounce."]
+}
+
+test "an address can be picked from the suggestions" {
+  tab = open_tab("/")
+  tab.type("To", "des")
+  expect tab.texts(css("[role=option]")) == ["desk@finch.example", "design@finch.example"]
+  tab.click("design@finch.example")
+  expect tab.texts(css(".verdict")) == ["2 mailboxes get it."]
+}

@@ -1,0 +1,82 @@
+// The words that the page uses for what the rules find.
+import ./rules/address { Address }
+import ./rules/audience { listed }
+import ./rules/book { Book, Kind }
+import ./rules/outcome { Miss, Outcome }
+import ./rules/routing { Bounce }
+import ./rules/senders { Restriction }
+
+// Returns a mailbox's owner, or else its address.
+pub fn owner_of(book: Book, mailbox: Address) -> Text {
+  if book.entries.get(mailbox) is some(entry) and not entry.note.is_blank() {
+    entry.note
+  } else {
+    "{mailbox}"
+  }
+}
+
+pub fn spelled_out(address: Address) -> Text {
+  if address.is_wildcard() { "any unknown name at {address.domain}" } else { "{address}" }
+}
+
+// What goes between an address and the next one on a route.
+pub table link_phrase(kind: Kind?) -> Str {
+  some(:mailbox)   => "forwards to"
+  some(:alias)     => "is an alias for"
+  some(:group)     => "includes"
+  some(:catch_all) => "sends it to"
+  none             => "doesn’t exist, so it falls to"
+}
+
+pub fn who_may_send(restriction: Restriction) -> Text {
+  match restriction {
+    :anyone => "Takes mail from anyone"
+    :only(named) => if named.is_empty() {
+      "Refuses all mail"
+    } else {
+      "Only takes mail from {listed(named)}"
+    }
+    :all_but(named) => if named.is_empty() {
+      "Takes mail from anyone"
+    } else {
+      "Refuses mail from {listed(named)}"
+    }
+  }
+}
+
+pub fn bounce_reason(book: Book, address: Address, why: Bounce) -> Text {
+  match why {
+    :unknown => "No such address, and {address.domain} has no catch-all"
+    :refused => who_may_send(book.entries.get(address)?.restriction else :anyone)
+    :empty => "It passes its mail to nobody"
+  }
+}
+
+pub fn miss_reason(why: Miss) -> Text {
+  match why {
+    :unlinked => "Nothing leads there from this address"
+    :passed_on => "Forwards its mail and keeps no copy"
+    :blocked(by) => "{by} refuses this sender"
+  }
+}
+
+// "At least" is for a count that the limit on routes may have cut short.
+pub fn counted(count: Int, noun: Str, is_exact: Bool) -> Text {
+  "{if is_exact { "" } else { "at least " }}{count.with_noun(noun, "{noun}s")}"
+}
+
+pub fn verdict(outcome: Outcome) -> Text {
+  reach = match outcome.deliveries.size {
+    0 => "Nobody gets it"
+    1 => "1 mailbox gets it"
+    else => "{outcome.deliveries.size} mailboxes get it"
+  }
+
+  var troubles = List<Text>()
+  if outcome.bounces.size > 0 { troubles.push(counted(outcome.bounces.size, "bounce", true)) }
+  if outcome.loops.size > 0 {
+    troubles.push(counted(outcome.loops.size, "loop", outcome.journey.has_every_route))
+  }
+
+  if troubles.is_empty() { "{reach}." } else { "{reach}, with {troubles.join(" and ")}." }
+}
