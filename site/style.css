@@ -17,7 +17,8 @@ body { background: var(--paper) }
 .looped { --tone: var(--warning); --tone-soft: var(--warning-soft) }
 .missed { --tone: var(--muted-foreground); --tone-soft: var(--secondary) }
 
-.app { max-width: 110rem; margin: auto; padding: 0 1.5rem 1.5rem }
+.app { display: flex; flex-direction: column; max-width: 110rem; height: max(100dvh, 40rem); margin: auto; padding: 0 1.5rem 1.25rem }
+.app main, .screen { display: flex; flex: 1; flex-direction: column; min-height: 0 }
 .app::before { content: ""; position: absolute; inset: 0 0 auto; height: 6px; background: var(--airmail) }
 
 .masthead { display: flex; flex-wrap: wrap; align-items: center; gap: 0.5rem 2rem; padding: 1.25rem 0 1rem }
@@ -29,16 +30,18 @@ body { background: var(--paper) }
 .envelope .field label { font-weight: 600 }
 .envelope .field :is(input, select) { flex: 1; min-width: 0; background-color: var(--card) }
 
-.verdict { margin: 1rem 0 0.75rem; font-size: 1.6rem; overflow-wrap: anywhere }
+.verdict { margin: 1rem 0 0.75rem; font: 600 1.6rem/1.2 var(--font-heading); overflow-wrap: anywhere }
 
-.answer { display: grid; grid-template-columns: minmax(0, 1fr) 24rem; gap: 1rem }
+.answer { display: grid; flex: 1; grid-template-columns: minmax(0, 1fr) 24rem; gap: 1rem; min-height: 0 }
 
-.lists {
+.stage, .lists {
   display: flex;
   flex-direction: column;
-  gap: 0.9rem;
-  padding: 0.9rem 0.6rem;
+  min-height: 0;
   border: 1px solid var(--border);
   border-radius: 12px;
   background: var(--card);
 }
+
+.stage { overflow: hidden }
+.lists { gap: 0.9rem; padding: 0.9rem 0.6rem; overflow-y: auto }

@@ -80,3 +80,8 @@ pub fn verdict(outcome: Outcome) -> Text {
 
   if troubles.is_empty() { "{reach}." } else { "{reach}, with {troubles.join(" and ")}." }
 }
+
+// Addresses are ASCII, so a byte is a letter.
+pub fn shortened(text: Str, most: Size) -> Text {
+  if text.size <= most { text } else { "{text.first_bytes(max(most - 1, 0))}…" }
+}

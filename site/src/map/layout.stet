@@ -2,11 +2,11 @@
 import graph { Graph }
 
 pub const box_width = 168.0
-pub const box_height = 48.0
+pub const box_height = 52.0
 
 const column_gap = 62.0
 const margin = 30.0
-const box_room = 72.0
+const box_room = 76.0
 const wire_room = 22.0
 
 // A wire that runs against the flow is drawn this much lower, to clear one that runs with it.

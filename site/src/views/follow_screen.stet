@@ -1,6 +1,10 @@
 // Follows one message forward, from the address that it's sent to.
+import ../map/diagram { forward_diagram }
+import ../map/picture { Picture }
 import ../question
+import ../rules/journey { Journey, Route }
 import ../rules/outcome { Outcome, ring_of }
+import ../rules/senders { Sender }
 import ../saved
 import ../words
 import ./address_field { AddressField }
@@ -22,9 +26,10 @@ pub view FollowScreen() {
       on.input={question.set_to(value)}
     />
   </div>
-  if question.outcome is some(outcome) {
+  if (question.sender, question.outcome) is (some(sender), some(outcome)) {
     <h2 class="verdict" aria-live="polite">{words.verdict(outcome)}</h2>
     <div class="answer">
+      <JourneyMap sender={sender} journey={outcome.journey}/>
       <OutcomeLists outcome={outcome}/>
     </div>
   } else if question.sender is none {
@@ -34,6 +39,19 @@ pub view FollowScreen() {
       "Write a whole address in To, such as name@domain.example. It doesn’t have to exist."
     </p>
   }
+}
+
+view JourneyMap(sender: Sender, journey: Journey) {
+  live diagram = forward_diagram(saved.book, sender, journey)
+  live lit: List<Route> = match question.inspected {
+    some(:address(address)) => journey.routes_to(address)
+    some(:ring(route)) => [route]
+    none => []
+  }
+
+  <div class="stage">
+    <Picture diagram={@diagram} lit={@lit}/>
+  </div>
 }
 
 view OutcomeLists(outcome: Outcome) {
@@ -88,9 +106,9 @@ view Loops(outcome: Outcome) {
         title={ring_of(route).map(address => address.name).join(" → ")}
         detail="This branch stops, and any others carry on"
         tally={words.counted(ring_of(route).size - 1, "hop", true)}
-        subject={:ring(route)}
+        subject={:ring(copy route)}
       >
-        <Routes routes={[route]}/>
+        <Routes routes={[copy route]}/>
       </Finding>
     }
     if outcome.loops.size > @shown {

@@ -1,0 +1,40 @@
+.picture {
+  position: relative;
+  display: grid;
+  flex: 1;
+  min-height: 0;
+  background: radial-gradient(var(--border) 1px, transparent 1.2px) 0 0 / 18px 18px;
+}
+
+.picture .empty { margin: auto }
+
+.map { font-family: var(--font-sans); user-select: none }
+
+.wire, .stop { transition: opacity 0.25s }
+.has-lit :is(.wire, .stop):not(.lit) { opacity: 0.28 }
+
+.wire { color: var(--primary-text) }
+.wire.looped { color: var(--warning-mark) }
+.wire.closed { color: var(--input) }
+.line { fill: none; stroke: currentColor; stroke-width: 1.6 }
+.tip { fill: currentColor }
+.closed .line { stroke-dasharray: 3 5 }
+.looped .line { stroke-width: 2.2 }
+.loop-text { fill: var(--warning); font-size: 11px; font-weight: 650; text-anchor: middle }
+.lit .line { stroke-width: 3 }
+
+.stop { color: var(--tone); cursor: pointer; outline: none }
+.stop.passing { --tone: var(--primary-text); --tone-soft: var(--card) }
+.stop.missed { --tone-soft: var(--card) }
+
+.face { fill: var(--tone-soft); stroke: color-mix(in srgb, var(--tone) 60%, transparent); stroke-width: 1.3 }
+:is(.missed, .absent) .face { stroke-dasharray: 4 3 }
+.stop:is(:hover, :focus-visible, [aria-pressed="true"]) .face { stroke: var(--tone); stroke-width: 2.6 }
+
+.name { fill: var(--foreground); font-size: 15px; font-weight: 650 }
+.missed .name { fill: var(--muted-foreground) }
+.domain { fill: var(--muted-foreground); font-size: 11.5px }
+
+.tag { fill: var(--tone) }
+.tag-text { fill: var(--card); font-size: 10.5px; font-weight: 650; text-anchor: middle }
+.passing .tag { fill: var(--muted-foreground) }

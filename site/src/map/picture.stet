@@ -1,0 +1,141 @@
+// Draws a diagram.
+import icons { Icon }
+import extra/zoomable { Zoom, Zoomable }
+import ../question
+import ../rules/book { Entry }
+import ../rules/journey { Route, links_of }
+import ../saved
+import ../views/kind_icon { icon_of }
+import ../words
+import ./diagram { Arrow, Diagram, Stop }
+import ./layout { Point, box_height, box_width }
+
+// With more links than this, a picture is only a blur, and is slow to draw.
+const most_arrows = 400
+
+// A small diagram is padded to this size, so that it isn't blown up to fill the frame.
+const least_width = 800.0
+const least_height = 400.0
+
+// The routes in `lit` stand out from the rest.
+pub view Picture(diagram: Diagram, lit: [Route]) {
+  <div class="picture">
+    if diagram.arrows.size > most_arrows {
+      <p class="empty">
+        "There are {diagram.arrows.size.with_commas()} links here, which is too many to draw."
+      </p>
+    } else {
+      <Drawing key={diagram.stops[0].address} diagram={diagram} lit={lit}/>
+    }
+  </div>
+}
+
+view Drawing(diagram: Diagram, lit: [Route]) {
+  live layout = diagram.layout()
+  live width = max(@layout.width, least_width)
+  live height = max(@layout.height, least_height)
+  live lit_addresses = Set.of(lit.flat_map(route => route.list()))
+  live lit_links = Set.of(lit.flat_map(route => links_of(route)))
+
+  <Zoomable label="Map of the routes" fills={true} most={max(4.0, max(@width, @height) / 300.0)}>
+    <svg
+      class="map"
+      class.has-lit={not lit.is_empty()}
+      width={@width}
+      height={@height}
+      viewBox="{(@layout.width - @width) / 2.0} {(@layout.height - @height) / 2.0} {@width} {@height}"
+    >
+      for index, arrow in diagram.arrows {
+        <Wire arrow={arrow} points={@layout.wires[index]} is_lit={@lit_links.has(arrow.link)}/>
+      }
+      for index, stop in diagram.stops {
+        <Card
+          stop={stop}
+          center={@layout.centers[index]}
+          is_lit={@lit_addresses.has(stop.address)}
+        />
+      }
+    </svg>
+  </Zoomable>
+}
+
+view Wire(arrow: Arrow, points: [Point], is_lit: Bool) {
+  live is_circular = arrow.link.from == arrow.link.to
+  live path = if @is_circular { curl(points[0], points[1]) } else { curve(points) }
+  live middle = Point {
+    x: (points[0].x + points[1].x) / 2.0 + (if @is_circular { 22.0 } else { 0.0 }),
+    y: (points[0].y + points[1].y) / 2.0,
+  }
+
+  live tip = points[points.size - 1]
+  live tail = if tip_faces_right(points) { -8.0 } else { 8.0 }
+
+  <g
+    class="wire {arrow.traffic.name}"
+    class.lit={is_lit}
+    data-link="{arrow.link.from} → {arrow.link.to}"
+  >
+    <path class="line" d={@path}/>
+    <path class="tip" d="M {@tip.x} {@tip.y} l {@tail} -4.5 v 9 z"/>
+    if arrow.traffic is :looped {
+      <text class="loop-text" x={@middle.x} y={@middle.y + 15.0}>"loop"</text>
+    }
+  </g>
+}
+
+fn tip_faces_right(points: [Point]) -> Bool { points[0].x < points[points.size - 1].x }
+
+fn curve(points: [Point]) -> Text {
+  var path = "M {points[0].x} {points[0].y}"
+  for at in 1..points.size {
+    (from, to) = (points[at - 1], points[at])
+    middle = (from.x + to.x) / 2.0
+    path.add(" C {middle} {from.y} {middle} {to.y} {to.x} {to.y}")
+  }
+
+  path
+}
+
+fn curl(from: Point, to: Point) -> Text {
+  "M {from.x} {from.y} C {from.x + 34.0} {from.y} {to.x + 34.0} {to.y} {to.x} {to.y}"
+}
+
+view Card(stop: Stop, center: Point, is_lit: Bool) {
+  live entry: Entry? = saved.book.entries.get(stop.address)
+  live name = if stop.address.is_wildcard() { "catch-all" } else { stop.address.name }
+  live tag_width = 14.0 + 5.9 * F64(stop.fate.tag.size)
+
+  <g
+    class="stop {stop.fate.style}"
+    class.lit={is_lit}
+    class.absent={@entry is none}
+    transform="translate({center.x - box_width / 2.0} {center.y - box_height / 2.0})"
+    role="button"
+    tabindex="0"
+    aria-label="{stop.address} on the map"
+    aria-description={stop.fate.tag}
+    aria-pressed={question.inspected == question.Subject.address(stop.address)}
+    on.click={question.inspect(:address(stop.address))}
+    on.keydown.enter.prevent={question.inspect(:address(stop.address))}
+    on.keydown.space.prevent={question.inspect(:address(stop.address))}
+  >
+    <title>"{stop.address}"</title>
+    <rect class="face" width={box_width} height={box_height} rx="10"/>
+    <svg x="10" y="16" width="20" height="20" font-size="20">
+      <Icon name={icon_of(@entry?.kind)} width="20" height="20"/>
+    </svg>
+    <text class="name" x="38" y="24">{words.shortened(@name, 14)}</text>
+    <text class="domain" x="38" y="40">{words.shortened("@{stop.address.domain}", 19)}</text>
+    if not stop.fate.tag.is_empty() {
+      <rect
+        class="tag"
+        x={box_width - 8.0 - @tag_width}
+        y="-10"
+        width={@tag_width}
+        height="17"
+        rx="8.5"
+      />
+      <text class="tag-text" x={box_width - 8.0 - @tag_width / 2.0} y="2.5">{stop.fate.tag}</text>
+    }
+  </g>
+}
