@@ -12,6 +12,7 @@
 body { background: var(--paper) }
 
 /* Each kind of ending has one color, wherever it's shown. */
+.passing { --tone: var(--primary-text); --tone-soft: var(--selected) }
 .delivered { --tone: var(--success); --tone-soft: var(--success-soft) }
 .bounced { --tone: var(--destructive); --tone-soft: var(--destructive-soft) }
 .looped { --tone: var(--warning); --tone-soft: var(--warning-soft) }
@@ -45,3 +46,7 @@ body { background: var(--paper) }
 
 .stage { overflow: hidden }
 .lists { gap: 0.9rem; padding: 0.9rem 0.6rem; overflow-y: auto }
+
+/* The dock keeps one height, so that the map doesn't jump as its words change. */
+.dock { display: flex; flex-direction: column; gap: 0.6rem; height: 11rem; padding: 0.7rem 0.9rem 0; border-top: 1px solid var(--border) }
+.caption { flex: 1; min-height: 0; overflow-y: auto }

@@ -1,10 +1,13 @@
 // What's being asked of the book, and its answer.
 import ./example
 import ./rules/address { Address }
+import ./rules/hops { hop_count }
 import ./rules/journey { Route }
 import ./rules/outcome { Outcome, outcome_of }
 import ./rules/senders { Sender }
 import ./saved
+
+const time_for_a_hop = 2s
 
 pub var from_text: Text = example.customer
 pub var to_text: Text = example.old_sales
@@ -13,6 +16,9 @@ pub var to_text: Text = example.old_sales
 pub type Subject = address(Address) | ring(Route)
 
 pub var inspected: Subject? = none
+
+var chosen_hop: Int? = none
+pub var is_playing = false
 
 // This is none while the field holds something that isn't an address.
 pub live sender: Sender? = if @from_text.is_blank() {
@@ -29,14 +35,53 @@ pub live outcome: Outcome? = if (@sender, @recipient) is (some(from), some(to)) 
   none
 }
 
-pub fn set_from(text: Str) { @from_text = text }
+pub live last_hop = if @outcome is some(outcome) { hop_count(outcome.journey) } else { 0 }
+
+// This is none while the whole journey is on show. An edit may have made the journey shorter.
+pub live hop: Int? = @chosen_hop.map(chosen => min(chosen, @last_hop))
+
+pub fn set_from(text: Str) {
+  @from_text = text
+  show_everything()
+}
 
 pub fn set_to(text: Str) {
   @to_text = text
-  @inspected = none
+  show_everything()
 }
+
+pub fn show_everything() { (@inspected, @chosen_hop, @is_playing) = (none, none, false) }
 
 // Asking for the same subject again puts it away.
 pub fn inspect(subject: Subject) {
-  @inspected = if @inspected == subject { none } else { subject }
+  was_inspected = @inspected == subject
+  show_everything()
+  if not was_inspected { @inspected = subject }
+}
+
+pub fn step(hops: Int) {
+  next = max((@hop else 0) + hops, 1)
+  show_everything()
+  @chosen_hop = next
+}
+
+pub fn play_or_pause() {
+  if @is_playing {
+    @is_playing = false
+    return
+  }
+
+  if @hop is none or @hop == @last_hop { @chosen_hop = 1 }
+  (@inspected, @is_playing) = (none, true)
+}
+
+task play {
+  run while @is_playing
+
+  while @hop is some(shown) and shown < @last_hop {
+    await sleep(time_for_a_hop)
+    @chosen_hop = (@hop else 0) + 1
+  }
+
+  @is_playing = false
 }

@@ -85,3 +85,7 @@ pub fn verdict(outcome: Outcome) -> Text {
 pub fn shortened(text: Str, most: Size) -> Text {
   if text.size <= most { text } else { "{text.first_bytes(max(most - 1, 0))}…" }
 }
+
+pub fn nickname(address: Address) -> Text {
+  if address.is_wildcard() { "catch-all" } else { address.name }
+}

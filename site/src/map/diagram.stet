@@ -57,7 +57,7 @@ fn is_passed(book: Book, sender: Sender, link: Link) -> Bool {
   next_hops(book, sender, link.from).has(link.to)
 }
 
-fn fate_at(book: Book, sender: Sender, address: Address) -> Fate {
+pub fn fate_at(book: Book, sender: Sender, address: Address) -> Fate {
   if is_kept(book, sender, address) { return :delivered }
   match bounce_at(book, sender, address) {
     some(:unknown) => :unknown

@@ -24,8 +24,7 @@
 .lit .line { stroke-width: 3 }
 
 .stop { color: var(--tone); cursor: pointer; outline: none }
-.stop.passing { --tone: var(--primary-text); --tone-soft: var(--card) }
-.stop.missed { --tone-soft: var(--card) }
+.stop:is(.passing, .missed) { --tone-soft: var(--card) }
 
 .face { fill: var(--tone-soft); stroke: color-mix(in srgb, var(--tone) 60%, transparent); stroke-width: 1.3 }
 :is(.missed, .absent) .face { stroke-dasharray: 4 3 }
@@ -38,3 +37,24 @@
 .tag { fill: var(--tone) }
 .tag-text { fill: var(--card); font-size: 10.5px; font-weight: 650; text-anchor: middle }
 .passing .tag { fill: var(--muted-foreground) }
+
+/* While stepping, an address doesn't give away its ending before the message gets there. */
+.stepping .stop:not(.lit) { --tone: var(--muted-foreground); --tone-soft: var(--card); opacity: 0.45 }
+.stepping .stop:not(.lit) :is(.tag, .tag-text), .stepping .wire:not(.lit) .loop-text { display: none }
+
+.letter {
+  fill: #fffdf6;
+  stroke: #c8403a;
+  stroke-width: 1.6;
+  pointer-events: none;
+}
+
+@media (prefers-reduced-motion: no-preference) {
+  .letter { animation: travel 2s ease-in-out infinite }
+}
+
+@keyframes travel {
+  0% { translate: var(--from); opacity: 1 }
+  65% { translate: var(--to); opacity: 1 }
+  85%, 100% { translate: var(--to); opacity: 0 }
+}

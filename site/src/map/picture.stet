@@ -1,6 +1,6 @@
 // Draws a diagram.
 import icons { Icon }
-import extra/zoomable { Zoom, Zoomable }
+import extra/zoomable { Zoomable }
 import ../question
 import ../rules/book { Entry }
 import ../rules/journey { Route, links_of }
@@ -17,30 +17,33 @@ const most_arrows = 400
 const least_width = 800.0
 const least_height = 400.0
 
-// The routes in `lit` stand out from the rest.
-pub view Picture(diagram: Diagram, lit: [Route]) {
+// The routes in `lit` stand out from the rest. With a `hop`, letters travel on those that end then.
+pub view Picture(diagram: Diagram, lit: [Route], hop: Int? = none) {
   <div class="picture">
     if diagram.arrows.size > most_arrows {
       <p class="empty">
         "There are {diagram.arrows.size.with_commas()} links here, which is too many to draw."
       </p>
     } else {
-      <Drawing key={diagram.stops[0].address} diagram={diagram} lit={lit}/>
+      <Drawing key={diagram.stops[0].address} diagram={diagram} lit={lit} hop={hop}/>
     }
   </div>
 }
 
-view Drawing(diagram: Diagram, lit: [Route]) {
+view Drawing(diagram: Diagram, lit: [Route], hop: Int?) {
   live layout = diagram.layout()
   live width = max(@layout.width, least_width)
   live height = max(@layout.height, least_height)
   live lit_addresses = Set.of(lit.flat_map(route => route.list()))
   live lit_links = Set.of(lit.flat_map(route => links_of(route)))
+  live busy_links =
+    Set.of(lit.filter(route => route.size == hop).flat_map(route => links_of(route.last_items(2))))
 
   <Zoomable label="Map of the routes" fills={true} most={max(4.0, max(@width, @height) / 300.0)}>
     <svg
       class="map"
       class.has-lit={not lit.is_empty()}
+      class.stepping={hop is not none}
       width={@width}
       height={@height}
       viewBox="{(@layout.width - @width) / 2.0} {(@layout.height - @height) / 2.0} {@width} {@height}"
@@ -55,13 +58,16 @@ view Drawing(diagram: Diagram, lit: [Route]) {
           is_lit={@lit_addresses.has(stop.address)}
         />
       }
+      for index, arrow in diagram.arrows if @busy_links.has(arrow.link) {
+        <Letter key={hop} points={@layout.wires[index]}/>
+      }
     </svg>
   </Zoomable>
 }
 
 view Wire(arrow: Arrow, points: [Point], is_lit: Bool) {
   live is_circular = arrow.link.from == arrow.link.to
-  live path = if @is_circular { curl(points[0], points[1]) } else { curve(points) }
+  live path = curve(points)
   live middle = Point {
     x: (points[0].x + points[1].x) / 2.0 + (if @is_circular { 22.0 } else { 0.0 }),
     y: (points[0].y + points[1].y) / 2.0,
@@ -83,9 +89,26 @@ view Wire(arrow: Arrow, points: [Point], is_lit: Bool) {
   </g>
 }
 
+// A letter travels the last stretch of its wire.
+view Letter(points: [Point]) {
+  (from, to) = (points[points.size - 2], points[points.size - 1])
+
+  <g
+    class="letter"
+    style.--from="{from.x}px {from.y}px"
+    style.--to="{to.x}px {to.y}px"
+    style.translate="{(from.x + to.x) / 2.0}px {(from.y + to.y) / 2.0}px"
+  >
+    <rect x="-10" y="-7" width="20" height="14" rx="2"/>
+    <path d="M -9 -6 L 0 1 L 9 -6"/>
+  </g>
+}
+
 fn tip_faces_right(points: [Point]) -> Bool { points[0].x < points[points.size - 1].x }
 
 fn curve(points: [Point]) -> Text {
+  if points is [from, to] and from.x == to.x { return curl(from, to) }
+
   var path = "M {points[0].x} {points[0].y}"
   for at in 1..points.size {
     (from, to) = (points[at - 1], points[at])
@@ -102,7 +125,7 @@ fn curl(from: Point, to: Point) -> Text {
 
 view Card(stop: Stop, center: Point, is_lit: Bool) {
   live entry: Entry? = saved.book.entries.get(stop.address)
-  live name = if stop.address.is_wildcard() { "catch-all" } else { stop.address.name }
+  live name = words.nickname(stop.address)
   live tag_width = 14.0 + 5.9 * F64(stop.fate.tag.size)
 
   <g

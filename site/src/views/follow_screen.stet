@@ -9,6 +9,7 @@ import ../saved
 import ../words
 import ./address_field { AddressField }
 import ./findings { Finding, Findings, RouteLimitNotice, Wording }
+import ./player { Narration, PlayerControls }
 import ./routes { Routes }
 import ./sender_field { SenderField, SenderHelp }
 
@@ -46,11 +47,19 @@ view JourneyMap(sender: Sender, journey: Journey) {
   live lit: List<Route> = match question.inspected {
     some(:address(address)) => journey.routes_to(address)
     some(:ring(route)) => [route]
-    none => []
+    none => journey.routes.filter(route => route.size <= (question.hop else 0))
   }
 
   <div class="stage">
-    <Picture diagram={@diagram} lit={@lit}/>
+    <Picture diagram={@diagram} lit={@lit} hop={question.hop}/>
+    <div class="dock">
+      <PlayerControls/>
+      <div class="caption">
+        if question.hop is some(hop) {
+          <Narration sender={sender} journey={journey} hop={hop}/>
+        }
+      </div>
+    </div>
   </div>
 }
 

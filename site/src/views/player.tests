@@ -1,0 +1,58 @@
+import test_tabs { css, open_tab, wait }
+
+with test_tabs
+
+test "each hop says what happens on it" {
+  tab = open_tab("/")
+  expect tab.is_visible("5 hops in all") and tab.is_disabled("Previous hop")
+  tab.click("Next hop")
+  expect tab.texts(css(".narration li"))
+    == ["sales@oldfinch.example This alias passes it to 1 address."]
+
+  for _ in 0..2 { tab.click("Next hop") }
+  expect tab.texts(css(".narration li")) == [
+    "sales → europe@finch.example This group passes it to 3 addresses.",
+    "sales → tom@finch.example Forwarded to 1 address, with no copy kept.",
+    "sales → ravi@finch.example Delivered, and forwarded to 1 address.",
+    "sales → managers@finch.example Bounces. Only takes mail from anyone at finch.example.",
+  ]
+  expect tab.count(css(".stop.lit")) == 6 and tab.count(css(".letter")) == 4
+
+  tab.click("Next hop")
+  expect tab.texts(css(".narration li"))[2..4] == [
+    "europe → maya@finch.example Delivered.",
+    "tom → maya@finch.example Already delivered here, so it counts once.",
+  ]
+
+  tab.click("Next hop")
+  expect tab.texts(css(".narration li"))
+    == ["june → ravi@finch.example It has been here before, so this branch stops."]
+  expect tab.is_disabled("Next hop")
+  tab.click("Previous hop")
+  expect tab.is_visible("Hop 4 of 5")
+  tab.click("Show the whole journey")
+  expect tab.count(css(".narration")) == 0 and tab.count(css(".lit")) == 0
+}
+
+test "playing can be paused, stops at the end, and starts over from there" {
+  tab = open_tab("/")
+  tab.click("Play hop by hop")
+  wait(2.5s)
+  tab.click("Pause")
+  wait(10s)
+  expect tab.is_visible("Hop 2 of 5")
+  tab.click("Play hop by hop")
+  wait(20s)
+  expect tab.is_visible("Hop 5 of 5")
+  tab.click("Play hop by hop")
+  expect tab.is_visible("Hop 1 of 5")
+}
+
+test "a new question stops the playing" {
+  tab = open_tab("/")
+  tab.click("Play hop by hop")
+  wait(4.5s)
+  tab.type("To", "hello@finch.example")
+  wait(10s)
+  expect tab.is_visible("2 hops in all") and tab.is_visible("Play hop by hop")
+}
