@@ -50,3 +50,4 @@ body { background: var(--paper) }
 /* The dock keeps one height, so that the map doesn't jump as its words change. */
 .dock { display: flex; flex-direction: column; gap: 0.6rem; height: 11rem; padding: 0.7rem 0.9rem 0; border-top: 1px solid var(--border) }
 .caption { flex: 1; min-height: 0; overflow-y: auto }
+.dock.short { height: 5.75rem }

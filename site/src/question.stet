@@ -9,8 +9,15 @@ import ./saved
 
 const time_for_a_hop = 2s
 
+pub table Screen | label: Str {
+  follow         | "Follow a message"
+  trace          | "Trace back a mailbox"
+}
+
+pub var screen = Screen.follow
 pub var from_text: Text = example.customer
 pub var to_text: Text = example.old_sales
+var chosen_mailbox = Address.read(example.maya)
 
 // The address or the loop whose routes are on show.
 pub type Subject = address(Address) | ring(Route)
@@ -35,10 +42,31 @@ pub live outcome: Outcome? = if (@sender, @recipient) is (some(from), some(to)) 
   none
 }
 
+// The mailbox that was chosen may have left the book since.
+pub live mailbox: Address? = {
+  mailboxes = saved.book.mailboxes()
+  mailboxes.first_where(it => @chosen_mailbox == it) else mailboxes.first()
+}
+
 pub live last_hop = if @outcome is some(outcome) { hop_count(outcome.journey) } else { 0 }
 
 // This is none while the whole journey is on show. An edit may have made the journey shorter.
 pub live hop: Int? = @chosen_hop.map(chosen => min(chosen, @last_hop))
+
+pub fn go_to(next: Screen) {
+  @screen = next
+  show_everything()
+}
+
+pub fn follow_mail_to(address: Address) {
+  @to_text = "{address}"
+  go_to(:follow)
+}
+
+pub fn trace_back(address: Address) {
+  @chosen_mailbox = address
+  go_to(:trace)
+}
 
 pub fn set_from(text: Str) {
   @from_text = text

@@ -2,6 +2,7 @@
 import ./rules/address { Address }
 import ./rules/audience { listed }
 import ./rules/book { Book, Kind }
+import ./rules/feeders { Feeder }
 import ./rules/outcome { Miss, Outcome }
 import ./rules/routing { Bounce }
 import ./rules/senders { Restriction }
@@ -17,6 +18,11 @@ pub fn owner_of(book: Book, mailbox: Address) -> Text {
 
 pub fn spelled_out(address: Address) -> Text {
   if address.is_wildcard() { "any unknown name at {address.domain}" } else { "{address}" }
+}
+
+pub fn summary(book: Book, address: Address) -> Text {
+  entry = book.entries.get(address) else return "Not in the address book"
+  if entry.note.is_blank() { entry.kind.label } else { "{entry.kind.label} · {entry.note}" }
 }
 
 // What goes between an address and the next one on a route.
@@ -79,6 +85,23 @@ pub fn verdict(outcome: Outcome) -> Text {
   }
 
   if troubles.is_empty() { "{reach}." } else { "{reach}, with {troubles.join(" and ")}." }
+}
+
+pub fn trace_verdict(owner: Str, feeders: [Feeder]) -> Text {
+  if feeders.any(feeder => feeder.miss is some(:passed_on)) {
+    return "{owner} keeps no mail, and forwards all that arrives."
+  }
+
+  open = feeders.count(feeder => feeder.miss is none)
+  if open == 0 { return "Nothing from this sender reaches {owner}." }
+
+  reach = "{open.with_noun("address feeds", "addresses feed")} {owner}"
+  closed = feeders.size - open
+  if closed == 0 {
+    "{reach}."
+  } else {
+    "{reach}, and {closed.with_noun("more is", "more are")} closed to this sender."
+  }
 }
 
 // Addresses are ASCII, so a byte is a letter.

@@ -1,6 +1,7 @@
 // What a map shows: a box for each address, and an arrow for each link.
 import ../rules/address { Address }
 import ../rules/book { Book, Link }
+import ../rules/feeders { Feeder }
 import ../rules/journey { Journey, end_of, follow, is_loop, links_of }
 import ../rules/routing { bounce_at, is_kept, next_hops }
 import ../rules/senders { Sender }
@@ -49,6 +50,28 @@ pub fn forward_diagram(book: Book, sender: Sender, journey: Journey) -> Diagram 
   }
 }
 
+// The nearest feeder, which comes first, is the mailbox itself.
+pub fn backward_diagram(book: Book, sender: Sender, feeders: [Feeder]) -> Diagram {
+  addresses = feeders.map(feeder => feeder.address)
+  shown = Set.of(addresses)
+  blocked = Set.of(feeders.filter(it => it.miss is some(:blocked(_))).map(it => it.address))
+
+  Diagram {
+    stops: addresses.map(address => {
+      fate = fate_at(book, sender, address)
+      Stop {
+        address,
+        fate: if blocked.has(address) and fate is not :refused { :unreached } else { fate },
+      }
+    }),
+    arrows: links_from(book, addresses[1..]).filter(link => shown.has(link.to)).map(link => {
+      is_taken = is_passed(book, sender, link) and not blocked.has(link.to)
+      Arrow { link, traffic: if is_taken { :open } else { :closed } }
+    }),
+    is_backward: true,
+  }
+}
+
 fn links_from(book: Book, addresses: [Address]) -> List<Link> {
   addresses.flat_map(from => next_hops(book, :unrestricted, from).map(to => Link { from, to }))
 }
@@ -77,5 +100,10 @@ pub fn Diagram.layout(self) -> Layout {
     )
   )
 
-  lay_out(@stops.size, edges)
+  if not @is_backward { return lay_out(@stops.size, edges) }
+
+  // The layout grows from its first box, so it's given each arrow the wrong way round.
+  var layout = lay_out(@stops.size, edges.map(((from, to)) => (to, from)), is_mirrored: true)
+  for edit wire in layout.wires { wire.reverse() }
+  layout
 }

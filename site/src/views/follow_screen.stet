@@ -9,6 +9,7 @@ import ../saved
 import ../words
 import ./address_field { AddressField }
 import ./findings { Finding, Findings, RouteLimitNotice, Wording }
+import ./inspector { Inspector }
 import ./player { Narration, PlayerControls }
 import ./routes { Routes }
 import ./sender_field { SenderField, SenderHelp }
@@ -57,6 +58,8 @@ view JourneyMap(sender: Sender, journey: Journey) {
       <div class="caption">
         if question.hop is some(hop) {
           <Narration sender={sender} journey={journey} hop={hop}/>
+        } else {
+          <Inspector/>
         }
       </div>
     </div>

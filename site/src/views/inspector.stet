@@ -1,0 +1,38 @@
+// Under the map: what's known of the address that's been chosen, or else how to choose one.
+import icons { Icon }
+import ../question
+import ../rules/address { Address }
+import ../rules/book { Entry }
+import ../saved
+import ../words
+import ./kind_icon { icon_of }
+
+pub view Inspector() {
+  if question.inspected is some(:address(address)) {
+    <AddressDetails address={address}/>
+  } else {
+    <p class="muted">"Click an address to see its routes."</p>
+  }
+}
+
+view AddressDetails(address: Address) {
+  entry: read Entry? = saved.book.entries.get(address)
+
+  <div class="inspector">
+    <Icon name={icon_of(entry?.kind)}/>
+    <div class="about">
+      <strong>{words.spelled_out(address)}</strong>
+      <span>{words.summary(saved.book, address)}</span>
+      if entry is some(found) { <span>{words.who_may_send(found.restriction)}</span> }
+    </div>
+    <div class="row">
+      if question.screen is not :follow or question.recipient != address {
+        <button on.click={question.follow_mail_to(address)}>"Follow mail sent here"</button>
+      }
+      if entry?.kind is some(:mailbox)
+          and (question.screen is not :trace or question.mailbox != address) {
+        <button on.click={question.trace_back(address)}>"What feeds this?"</button>
+      }
+    </div>
+  </div>
+}

@@ -1,0 +1,103 @@
+// Works backward from a mailbox to every address that feeds it.
+import ../map/diagram { backward_diagram }
+import ../map/picture { Picture }
+import ../question
+import ../rules/address { Address }
+import ../rules/feeders { Feeder, feeders_of }
+import ../rules/senders { Sender }
+import ../saved
+import ../words
+import ./findings { Finding, Findings, RouteLimitNotice, Tone }
+import ./inspector { Inspector }
+import ./routes { Routes }
+import ./sender_field { SenderField, SenderHelp }
+
+pub view TraceScreen() {
+  if question.mailbox is some(mailbox) {
+    <MailboxQuestion mailbox={mailbox}/>
+  } else {
+    <p class="empty">"There are no mailboxes yet. Add one in the address book."</p>
+  }
+}
+
+view MailboxQuestion(mailbox: Address) {
+  <div class="envelope">
+    <SenderField/>
+    <div class="field">
+      <label for="mailbox">"Mailbox"</label>
+      <select
+        id="mailbox"
+        value={"{mailbox}"}
+        on.change={question.trace_back(Address.read(value) else return)}
+      >
+        for choice in saved.book.mailboxes().sorted_by(it => "{it}") key choice {
+          <option value="{choice}">"{choice}"</option>
+        }
+      </select>
+    </div>
+  </div>
+  if question.sender is some(sender) {
+    <Trace sender={sender} mailbox={mailbox}/>
+  } else {
+    <SenderHelp/>
+  }
+}
+
+view Trace(sender: Sender, mailbox: Address) {
+  live feeders = feeders_of(saved.book, sender, mailbox)
+  live diagram = backward_diagram(saved.book, sender, @feeders)
+  live inspected =
+    @feeders.filter(feeder => question.inspected == question.Subject.address(feeder.address))
+
+  <h2 class="verdict" aria-live="polite">
+    {words.trace_verdict(words.owner_of(saved.book, mailbox), @feeders)}
+  </h2>
+  <div class="answer">
+    <div class="stage">
+      <Picture diagram={@diagram} lit={@inspected.flat_map(feeder => feeder.routes)}/>
+      <div class="dock short"><div class="caption"><Inspector/></div></div>
+    </div>
+    <div class="lists">
+      if @feeders.any(feeder => not feeder.has_every_route) { <RouteLimitNotice/> }
+      <FeederList
+        id="feeders"
+        title="Feeds it"
+        tone={:delivered}
+        feeders={@feeders.filter(it => it.miss is none)}
+      />
+      <FeederList
+        id="closed"
+        title="Closed to this sender"
+        tone={:bounced}
+        feeders={@feeders.filter(it => it.miss is some(:blocked(_)))}
+      />
+      <FeederList
+        id="unkept"
+        title="Leads there, but isn’t kept"
+        tone={:missed}
+        feeders={@feeders.filter(it => it.miss is some(:passed_on))}
+      />
+    </div>
+  </div>
+}
+
+view FeederList(id: HtmlName, title: Str, tone: Tone, feeders: [Feeder]) {
+  <Findings id={id} title={title} count={feeders.size} tone={tone}>
+    for feeder in feeders key feeder.address {
+      <Finding
+        title={words.spelled_out(feeder.address)}
+        detail={
+          if feeder.miss is some(:blocked(by)) {
+            words.miss_reason(:blocked(by))
+          } else {
+            words.summary(saved.book, feeder.address)
+          }
+        }
+        tally={words.counted(feeder.routes.size, "route", feeder.has_every_route)}
+        subject={:address(feeder.address)}
+      >
+        <Routes routes={feeder.routes}/>
+      </Finding>
+    }
+  </Findings>
+}

@@ -1,0 +1,61 @@
+import test_tabs { BrowserTab, css, open_tab }
+
+with test_tabs
+
+fn open_trace() -> BrowserTab {
+  tab = open_tab("/")
+  tab.click("Trace back a mailbox")
+  tab
+}
+
+test "every address that feeds Maya is listed, with its number of routes" {
+  tab = open_trace()
+  expect tab.texts(css(".verdict"))
+    == ["7 addresses feed Maya Lindqvist, and 1 more is closed to this sender."]
+  expect tab.texts(css("#feeders strong")) == [
+    "maya@finch.example", "tom@finch.example", "europe@finch.example", "design@finch.example",
+    "sales@finch.example", "any unknown name at oldfinch.example", "sales@oldfinch.example",
+  ]
+  expect tab.texts(css("#feeders .tally"))
+    == ["1 route", "1 route", "1 route", "1 route", "2 routes", "1 route", "2 routes"]
+  expect tab.texts(css("#closed small")) == ["everyone@finch.example refuses this sender"]
+  expect tab.count(css(".stop")) == 8
+    and tab.count(css(".wire")) == 9
+    and tab.count(css(".wire.closed")) == 2
+
+  tab.type("From", "dana@finch.example")
+  expect tab.texts(css(".verdict")) == ["8 addresses feed Maya Lindqvist."]
+  expect tab.is_visible("everyone@finch.example, 3 routes") and tab.count(css(".wire.closed")) == 0
+}
+
+test "a feeder opens to show its routes, which light up on the map" {
+  tab = open_trace()
+  tab.click("any unknown name at oldfinch.example, 1 route")
+  expect tab.texts(css(".step")) == [
+    "any unknown name at oldfinch.example",
+    "sends it to tom@finch.example",
+    "forwards to maya@finch.example",
+  ]
+  expect tab.texts(css(".stop.lit .name")) == ["maya", "tom", "catch-all"]
+}
+
+test "a mailbox that keeps nothing, or refuses the sender, says so" {
+  tab = open_trace()
+  tab.type("Mailbox", "tom@finch.example")
+  expect tab.texts(css(".verdict")) == ["Tom Okafor keeps no mail, and forwards all that arrives."]
+  expect tab.count(css("#unkept li")) == 5 and tab.count(css("#feeders")) == 0
+
+  tab.type("Mailbox", "desk@finch.example")
+  tab.type("From", "deals@spam.example")
+  expect tab.texts(css(".verdict")) == ["Nothing from this sender reaches Front desk."]
+}
+
+test "one question leads to the other, by way of the map" {
+  tab = open_tab("/")
+  tab.click("ines@finch.example on the map")
+  tab.click("What feeds this?")
+  expect tab.value("Mailbox") == "ines@finch.example"
+  tab.click("europe@finch.example on the map")
+  tab.click("Follow mail sent here")
+  expect tab.texts(css(".verdict")) == ["2 mailboxes get it, with 1 bounce."]
+}
