@@ -51,3 +51,14 @@ body { background: var(--paper) }
 .dock { display: flex; flex-direction: column; gap: 0.6rem; height: 11rem; padding: 0.7rem 0.9rem 0; border-top: 1px solid var(--border) }
 .caption { flex: 1; min-height: 0; overflow-y: auto }
 .dock.short { height: 5.75rem }
+
+/* A preview leaves the map in plain sight, with the link marked on it. */
+dialog.preview { display: flex; flex-direction: column; gap: 1rem; width: min(27rem, 100vw); max-width: none }
+dialog.preview::backdrop { background: rgb(0 0 0 / 0.1); backdrop-filter: none }
+dialog.preview > * { margin-block: 0 }
+dialog .scroller { flex: 1; min-height: 0; margin-inline: -0.5rem; padding-inline: 0.5rem; overflow-y: auto }
+dialog.preview footer { display: flex; justify-content: end; gap: 0.5rem }
+
+.subject { display: grid; gap: 0.15rem; padding: 0.75rem 1rem; border-radius: 10px; background: var(--secondary); overflow-wrap: anywhere }
+.subject strong { color: var(--foreground) }
+.subject span { display: flex; align-items: center; gap: 0.4rem; color: var(--destructive) }

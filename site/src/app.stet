@@ -1,11 +1,33 @@
 import icons { Icon }
+import widgets/shortcuts { Command }
 import widgets/tabs
+import widgets/toasts
+import ./editing
+import ./saved
+import ./views/link_preview { LinkPreview }
+import ./views/toolbar { Toolbar }
 import ./question { Screen }
 import ./views/follow_screen { FollowScreen }
 import ./views/trace_screen { TraceScreen }
 
+type Shortcut = undo | redo
+
 view Page() {
-  <div class="app">
+  var listener = shortcuts.Listener()
+  live commands = [
+    Command { id: Shortcut.undo, label: "Undo", keys: "mod+z" },
+    Command { id: Shortcut.redo, label: "Redo", keys: "mod+shift+z" },
+  ]
+
+  fn press(key: KeyEvent) {
+    match @listener.press(key, @commands) {
+      some(:undo) => saved.undo()
+      some(:redo) => saved.redo()
+      none => {}
+    }
+  }
+
+  <div class="app" on.keydown={press(event)}>
     <header class="masthead">
       <h1><Icon name={icons.mail_question_mark}/>"Why did I get this?"</h1>
       <tabs.Tabs
@@ -17,6 +39,7 @@ view Page() {
       >
         view label(screen) { {screen.label} }
       </tabs.Tabs>
+      <Toolbar/>
     </header>
     <main>
       <tabs.Panel id="screens" class="screen">
@@ -26,5 +49,7 @@ view Page() {
         }
       </tabs.Panel>
     </main>
+    if editing.doomed_link is some(link) { <LinkPreview link={link}/> }
+    <toasts.ToastList/>
   </div>
 }

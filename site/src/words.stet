@@ -3,6 +3,8 @@ import ./rules/address { Address }
 import ./rules/audience { listed }
 import ./rules/book { Book, Kind }
 import ./rules/feeders { Feeder }
+import ./rules/impact { Impact }
+import ./rules/problems { Problem }
 import ./rules/outcome { Miss, Outcome }
 import ./rules/routing { Bounce }
 import ./rules/senders { Restriction }
@@ -101,6 +103,25 @@ pub fn trace_verdict(owner: Str, feeders: [Feeder]) -> Text {
     "{reach}."
   } else {
     "{reach}, and {closed.with_noun("more is", "more are")} closed to this sender."
+  }
+}
+
+pub fn impact_verdict(impact: Impact) -> Text {
+  losers = impact.losers.size.with_noun("mailbox", "mailboxes")
+  gainers = impact.gainers.size.with_noun("mailbox", "mailboxes")
+  match (impact.losers.is_empty(), impact.gainers.is_empty()) {
+    (true, true) => "Nobody would gain or lose any mail."
+    (false, true) => "{losers} would lose mail."
+    (true, false) => "{gainers} would gain mail."
+    (false, false) => "{losers} would lose mail, and {impact.gainers.size} would gain some."
+  }
+}
+
+pub fn problem(found: Problem) -> Text {
+  match found {
+    :dead_link(link) => "A link from {link.from} to {link.to}, which doesn’t exist"
+    :nobody(address) => "Bounces at {address}, which passes its mail to nobody"
+    :circle(addresses) => "A loop through {addresses.map(address => "{address}").join(", ")}"
   }
 }
 

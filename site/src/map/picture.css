@@ -23,6 +23,14 @@
 .loop-text { fill: var(--warning); font-size: 11px; font-weight: 650; text-anchor: middle }
 .lit .line { stroke-width: 3 }
 
+.cutter { cursor: pointer; opacity: 0 }
+.cutter circle { fill: var(--card); stroke: currentColor; stroke-width: 1.5 }
+.cutter svg { pointer-events: none }
+.reach { fill: none; stroke: transparent; stroke-width: 13 }
+svg.map g.wire:is(.doomed, :has(.cutter:hover)) { color: var(--destructive); opacity: 1 }
+.doomed .line { stroke-width: 3; stroke-dasharray: 6 4 }
+.doomed .cutter, .cutter:hover { opacity: 1 }
+
 .stop { color: var(--tone); cursor: pointer; outline: none }
 .stop:is(.passing, .missed) { --tone-soft: var(--card) }
 

@@ -1,6 +1,7 @@
 // Draws a diagram.
 import icons { Icon }
 import extra/zoomable { Zoomable }
+import ../editing
 import ../question
 import ../rules/book { Entry }
 import ../rules/journey { Route, links_of }
@@ -79,12 +80,25 @@ view Wire(arrow: Arrow, points: [Point], is_lit: Bool) {
   <g
     class="wire {arrow.traffic.name}"
     class.lit={is_lit}
+    class.doomed={editing.doomed_link == arrow.link}
     data-link="{arrow.link.from} → {arrow.link.to}"
   >
     <path class="line" d={@path}/>
     <path class="tip" d="M {@tip.x} {@tip.y} l {@tail} -4.5 v 9 z"/>
     if arrow.traffic is :looped {
       <text class="loop-text" x={@middle.x} y={@middle.y + 15.0}>"loop"</text>
+    }
+    // The step from an unknown name to its catch-all isn't a link that anyone could remove.
+    if saved.book.has_link(arrow.link) {
+      // The keyboard reaches the same preview by the scissors in a route.
+      <g class="cutter" role="presentation" on.click={editing.preview_unlinking(arrow.link)}>
+        <title>"What if this link went?"</title>
+        <path class="reach" d={@path}/>
+        <circle cx={@middle.x} cy={@middle.y} r="11"/>
+        <svg x={@middle.x - 7.0} y={@middle.y - 7.0} width="14" height="14" font-size="14">
+          <Icon name={icons.scissors} width="14" height="14"/>
+        </svg>
+      </g>
     }
   </g>
 }

@@ -2,21 +2,19 @@
 import icons { Icon }
 import ../question
 
-pub type Tone = delivered | bounced | looped | missed
+pub type Tone = delivered | bounced | looped | missed | passing
 
-fn icon_for(tone: Tone) -> icons.Drawing {
-  match tone {
-    :delivered => icons.inbox
-    :bounced => icons.undo_2
-    :looped => icons.refresh_cw
-    :missed => icons.mail_x
-  }
-}
-
-pub view Findings(id: HtmlName, title: Str, count: Int, tone: Tone, children: view()) {
+pub view Findings(
+  id: HtmlName,
+  title: Str,
+  count: Int,
+  tone: Tone,
+  icon: icons.Drawing,
+  children: view(),
+) {
   if count > 0 {
     <section id={id} class="findings {tone.name}">
-      <h3><Icon name={icon_for(tone)}/>"{title} "<span class="count">"{count}"</span></h3>
+      <h3><Icon name={icon}/>"{title} "<span class="count">"{count}"</span></h3>
       <ul>children()</ul>
     </section>
   }

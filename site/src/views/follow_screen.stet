@@ -1,4 +1,5 @@
 // Follows one message forward, from the address that it's sent to.
+import icons
 import ../map/diagram { forward_diagram }
 import ../map/picture { Picture }
 import ../question
@@ -47,7 +48,7 @@ view JourneyMap(sender: Sender, journey: Journey) {
   live diagram = forward_diagram(saved.book, sender, journey)
   live lit: List<Route> = match question.inspected {
     some(:address(address)) => journey.routes_to(address)
-    some(:ring(route)) => [route]
+    some(:ring(route)) => journey.routes.filter(other => other == route)
     none => journey.routes.filter(route => route.size <= (question.hop else 0))
   }
 
@@ -71,7 +72,13 @@ view OutcomeLists(outcome: Outcome) {
 
   <div class="lists">
     if not @is_exact { <RouteLimitNotice/> }
-    <Findings id="deliveries" title="Gets it" count={outcome.deliveries.size} tone={:delivered}>
+    <Findings
+      id="deliveries"
+      title="Gets it"
+      count={outcome.deliveries.size}
+      tone={:delivered}
+      icon={icons.inbox}
+    >
       for delivery in outcome.deliveries key delivery.mailbox {
         <Finding
           title={words.owner_of(saved.book, delivery.mailbox)}
@@ -83,7 +90,13 @@ view OutcomeLists(outcome: Outcome) {
         </Finding>
       }
     </Findings>
-    <Findings id="bounces" title="Bounces" count={outcome.bounces.size} tone={:bounced}>
+    <Findings
+      id="bounces"
+      title="Bounces"
+      count={outcome.bounces.size}
+      tone={:bounced}
+      icon={icons.undo_2}
+    >
       for bounce in outcome.bounces key bounce.address {
         <Finding
           title="{bounce.address}"
@@ -96,7 +109,13 @@ view OutcomeLists(outcome: Outcome) {
       }
     </Findings>
     <Loops outcome={outcome}/>
-    <Findings id="missed" title="Never gets it" count={outcome.missed.size} tone={:missed}>
+    <Findings
+      id="missed"
+      title="Never gets it"
+      count={outcome.missed.size}
+      tone={:missed}
+      icon={icons.mail_x}
+    >
       for missed in outcome.missed.sorted_by(it => it.why is :unlinked) key missed.mailbox {
         <li class="finding">
           <Wording
@@ -112,7 +131,13 @@ view OutcomeLists(outcome: Outcome) {
 view Loops(outcome: Outcome) {
   var shown = loops_at_a_time
 
-  <Findings id="loops" title="Loops" count={outcome.loops.size} tone={:looped}>
+  <Findings
+    id="loops"
+    title="Loops"
+    count={outcome.loops.size}
+    tone={:looped}
+    icon={icons.refresh_cw}
+  >
     for route in outcome.loops.first_items(@shown) key route {
       <Finding
         title={ring_of(route).map(address => address.name).join(" → ")}

@@ -11,7 +11,9 @@ pub view Inspector() {
   if question.inspected is some(:address(address)) {
     <AddressDetails address={address}/>
   } else {
-    <p class="muted">"Click an address to see its routes."</p>
+    <p class="muted">
+      "Click an address to see its routes, or a link to see who’d be affected if it went."
+    </p>
   }
 }
 

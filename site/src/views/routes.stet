@@ -1,4 +1,6 @@
 // Routes, written out a hop to a line.
+import icons { Icon }
+import ../editing
 import ../rules/journey { Route, is_loop, links_of }
 import ../saved
 import ../words
@@ -37,6 +39,16 @@ view RouteSteps(route: Route, title: Str) {
             if link.to.is_wildcard() { "the catch-all for {link.to.domain}" } else { "{link.to}" }
             if is_loop(route) and index == route.size - 2 { <small>" again, so it stops"</small> }
           </span>
+          if saved.book.has_link(link) {
+            <button
+              class="ghost icon small"
+              aria-label="Preview removing {link.from} → {link.to}"
+              title="What if this link went?"
+              on.click={editing.preview_unlinking(link)}
+            >
+              <Icon name={icons.scissors}/>
+            </button>
+          }
         </li>
       }
     </ol>

@@ -1,4 +1,5 @@
 // Works backward from a mailbox to every address that feeds it.
+import icons
 import ../map/diagram { backward_diagram }
 import ../map/picture { Picture }
 import ../question
@@ -63,26 +64,29 @@ view Trace(sender: Sender, mailbox: Address) {
         id="feeders"
         title="Feeds it"
         tone={:delivered}
+        icon={icons.inbox}
         feeders={@feeders.filter(it => it.miss is none)}
       />
       <FeederList
         id="closed"
         title="Closed to this sender"
         tone={:bounced}
+        icon={icons.lock}
         feeders={@feeders.filter(it => it.miss is some(:blocked(_)))}
       />
       <FeederList
         id="unkept"
         title="Leads there, but isn’t kept"
         tone={:missed}
+        icon={icons.mail_x}
         feeders={@feeders.filter(it => it.miss is some(:passed_on))}
       />
     </div>
   </div>
 }
 
-view FeederList(id: HtmlName, title: Str, tone: Tone, feeders: [Feeder]) {
-  <Findings id={id} title={title} count={feeders.size} tone={tone}>
+view FeederList(id: HtmlName, title: Str, tone: Tone, icon: icons.Drawing, feeders: [Feeder]) {
+  <Findings id={id} title={title} count={feeders.size} tone={tone} icon={icon}>
     for feeder in feeders key feeder.address {
       <Finding
         title={words.spelled_out(feeder.address)}

@@ -1,0 +1,86 @@
+// What a change to the book would do.
+import icons
+import ../rules/book { Book }
+import ../rules/impact { Affected, impact_of }
+import ../rules/problems { Problem, missing_from, problems_in }
+import ../saved
+import ../words
+import ./findings { Findings, Tone }
+
+// `spared` are those whose mail would find another way.
+pub view Effects(after: Book, spared: [Affected] = []) {
+  live impact = impact_of(saved.book, after)
+  live problems_now = problems_in(saved.book)
+  live problems_after = problems_in(after)
+
+  <div class="effects">
+    <p class="summary" role="status">{words.impact_verdict(@impact)}</p>
+    <Mailboxes
+      id="losers"
+      title="Stops getting"
+      tone={:bounced}
+      icon={icons.mail_minus}
+      book={saved.book}
+      affected={@impact.losers}
+    />
+    <Mailboxes
+      id="gainers"
+      title="Starts getting"
+      tone={:delivered}
+      icon={icons.mail_plus}
+      book={after}
+      affected={@impact.gainers}
+    />
+    <Mailboxes
+      id="spared"
+      title="Still gets, by another route"
+      tone={:passing}
+      icon={icons.route}
+      book={after}
+      affected={spared}
+    />
+    <Problems
+      id="caused"
+      title="Causes"
+      tone={:looped}
+      icon={icons.triangle_alert}
+      problems={missing_from(@problems_after, @problems_now)}
+    />
+    <Problems
+      id="mended"
+      title="Puts an end to"
+      tone={:delivered}
+      icon={icons.wrench}
+      problems={missing_from(@problems_now, @problems_after)}
+    />
+  </div>
+}
+
+view Mailboxes(
+  id: HtmlName,
+  title: Str,
+  tone: Tone,
+  icon: icons.Drawing,
+  book: Book,
+  affected: [Affected],
+) {
+  <Findings id={id} title={title} count={affected.size} tone={tone} icon={icon}>
+    for one in affected key one.mailbox {
+      <li class="affected">
+        <strong>{words.owner_of(book, one.mailbox)}</strong>
+        for source in one.sources key source.address {
+          <small>
+            "mail sent to {words.spelled_out(source.address)}"
+            if not source.condition.is_empty() { <em>" {source.condition}"</em> }
+          </small>
+        }
+      </li>
+    }
+  </Findings>
+}
+
+view Problems(id: HtmlName, title: Str, tone: Tone, icon: icons.Drawing, problems: [Problem]) {
+  <Findings id={id} title={title} count={problems.size} tone={tone} icon={icon}>
+    for index, problem in problems key index { <li class="affected">{words.problem(problem)}</li> }
+  </Findings>
+}

@@ -1,0 +1,104 @@
+import test_tabs { BrowserTab, css, open_tab }
+
+with test_tabs
+
+fn preview(tab: BrowserTab, from: Str, to: Str) {
+  tab.click(css("[data-link='{from}@finch.example → {to}@finch.example'] circle"))
+}
+
+test "a preview shows who else would be affected, and changes nothing" {
+  tab = open_tab("/")
+  preview(tab, "sales", "europe")
+  expect tab.texts(css(".summary")) == ["1 mailbox would lose mail."]
+  expect tab.texts(css("#losers strong")) == ["Inês Duarte"]
+  expect tab.texts(css("#losers small")) == [
+    "mail sent to sales@oldfinch.example",
+    "mail sent to sales@finch.example",
+    "mail sent to everyone@finch.example when it’s from dana@finch.example",
+  ]
+  expect tab.texts(css("#spared strong")) == ["Maya Lindqvist"]
+  expect tab.count(css(".wire.doomed")) == 1
+
+  tab.press("escape")
+  expect tab.count(css("dialog")) == 0 and tab.count(css(".wire.doomed")) == 0
+  expect tab.is_visible("Inês Duarte, 1 route") and tab.is_disabled("Undo")
+}
+
+test "it takes two removals to free Maya, and the first preview says so" {
+  tab = open_tab("/")
+  tab.click("Maya Lindqvist, 2 routes")
+  tab.click("Preview removing tom@finch.example → maya@finch.example")
+  expect tab.texts(css("#losers small"))
+    == ["mail sent to tom@finch.example", "mail sent to any unknown name at oldfinch.example"]
+  expect tab.texts(css("#spared small")).has("mail sent to sales@oldfinch.example")
+  expect tab.texts(css("#gainers strong")) == ["Tom Okafor"]
+  tab.click("Remove the link")
+  expect tab.is_visible("Maya Lindqvist, 1 route") and tab.is_visible("Tom Okafor, 1 route")
+
+  tab.click("Preview removing europe@finch.example → maya@finch.example")
+  tab.click("Remove the link")
+  expect tab.texts(css("#deliveries strong")) == ["Tom Okafor", "Ravi Menon", "Inês Duarte"]
+  expect tab.texts(css("#missed strong")).has("Maya Lindqvist")
+}
+
+test "a preview covers senders other than the one that's chosen" {
+  tab = open_tab("/")
+  preview(tab, "managers", "dana")
+  expect tab.texts(css("#losers small")).first()
+    == "mail sent to sales@oldfinch.example when it’s from anyone at finch.example"
+  expect tab.texts(css("#caused li"))
+    == ["Bounces at managers@finch.example, which passes its mail to nobody"]
+}
+
+test "a preview says when it would end a loop or a bounce" {
+  tab = open_tab("/")
+  preview(tab, "europe", "pat")
+  expect tab.texts(css(".summary")) == ["Nobody would gain or lose any mail."]
+  expect tab.texts(css("#mended li"))
+    == ["A link from europe@finch.example to pat@finch.example, which doesn’t exist"]
+  tab.click("Keep it")
+  preview(tab, "june", "ravi")
+  expect tab.texts(css("#mended li")) == ["A loop through ravi@finch.example, june@finch.example"]
+}
+
+test "breaking the loop that's on show doesn't leave it lit" {
+  tab = open_tab("/")
+  tab.click("ravi → june → ravi, 2 hops")
+  expect tab.count(css(".stop.lit")) == 4
+  tab.click("Preview removing june@finch.example → ravi@finch.example")
+  tab.click("Remove the link")
+  expect tab.count(css(".lit")) == 0
+  expect tab.texts(css(".verdict")) == ["4 mailboxes get it, with 2 bounces."]
+}
+
+test "a removal can be undone and redone, and outlasts a reload" {
+  tab = open_tab("/")
+  preview(tab, "europe", "ines")
+  tab.click("Remove the link")
+  tab.press("ctrl+z")
+  expect tab.is_visible("Inês Duarte, 1 route") and tab.is_disabled("Undo")
+  tab.click("Redo")
+  tab.reload()
+  expect tab.texts(css("#deliveries strong")) == ["Ravi Menon", "Maya Lindqvist"]
+}
+
+test "two tabs that remove links at once keep each other's work" {
+  (first, second) = (open_tab("/"), open_tab("/"))
+  preview(first, "europe", "ines")
+  preview(second, "sales", "ravi")
+  first.click("Remove the link")
+  second.click("Remove the link")
+  expect first.texts(css("#deliveries strong")) == ["Maya Lindqvist"] and first.is_disabled("Undo")
+  second.click("Undo")
+  expect first.texts(css("#deliveries strong")) == ["Ravi Menon", "Maya Lindqvist"]
+}
+
+test "a preview closes for good if another tab removes its link" {
+  (first, second) = (open_tab("/"), open_tab("/"))
+  preview(first, "europe", "ines")
+  preview(second, "europe", "ines")
+  second.click("Remove the link")
+  expect first.count(css("dialog")) == 0
+  second.click("Undo")
+  expect first.count(css("dialog")) == 0
+}

@@ -1,0 +1,14 @@
+// What can be done to the book as a whole.
+import icons { Icon }
+import ../saved
+
+pub view Toolbar() {
+  <div class="row end toolbar">
+    <button class="ghost" aria-label="Undo" disabled={not saved.can_undo} on.click={saved.undo()}>
+      <Icon name={icons.undo}/><span class="wide-only">"Undo"</span>
+    </button>
+    <button class="ghost" aria-label="Redo" disabled={not saved.can_redo} on.click={saved.redo()}>
+      <Icon name={icons.redo}/><span class="wide-only">"Redo"</span>
+    </button>
+  </div>
+}
