@@ -19,6 +19,7 @@ body { background: var(--paper) }
 .missed { --tone: var(--muted-foreground); --tone-soft: var(--secondary) }
 
 .app { display: flex; flex-direction: column; max-width: 110rem; height: max(100dvh, 40rem); margin: auto; padding: 0 1.5rem 1.25rem }
+.app:has(.book) { height: auto }
 .app main, .screen { display: flex; flex: 1; flex-direction: column; min-height: 0 }
 .app::before { content: ""; position: absolute; inset: 0 0 auto; height: 6px; background: var(--airmail) }
 

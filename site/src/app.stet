@@ -7,6 +7,7 @@ import ./saved
 import ./views/link_preview { LinkPreview }
 import ./views/toolbar { Toolbar }
 import ./question { Screen }
+import ./views/book_screen { BookScreen }
 import ./views/follow_screen { FollowScreen }
 import ./views/trace_screen { TraceScreen }
 
@@ -46,6 +47,7 @@ view Page() {
         match question.screen {
           :follow => <FollowScreen/>
           :trace => <TraceScreen/>
+          :book => <BookScreen/>
         }
       </tabs.Panel>
     </main>

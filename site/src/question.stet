@@ -12,6 +12,7 @@ const time_for_a_hop = 2s
 pub table Screen | label: Str {
   follow         | "Follow a message"
   trace          | "Trace back a mailbox"
+  book           | "Address book"
 }
 
 pub var screen = Screen.follow

@@ -10,6 +10,15 @@ pub type Problem =
   // Mail can get from each of these addresses to all the others, and back.
   | circle(List<Address>)
 
+// Returns an address whose mail runs into the problem.
+pub fn Problem.start(self) -> Address {
+  match self {
+    :dead_link(link) => link.from
+    :nobody(address) => address
+    :circle(addresses) => addresses[0]
+  }
+}
+
 pub fn problems_in(book: Book) -> List<Problem> {
   addresses = book.addresses()
   links =
