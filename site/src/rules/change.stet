@@ -1,10 +1,26 @@
 // The ways to change a book. A preview and the change itself both go through `apply`.
-import ./book { Book, Link }
+import ./address { Address }
+import ./book { Book, Entry, Link }
 
-pub type Change = unlink(Link)
+// An entry to put in the book, in place of the one at `replaces`.
+pub data Filing { replaces: Address?, address: Address, entry: Entry } where entry.fits(address)
+
+pub type Change = unlink(Link) | file(Filing)
 
 pub fn apply(book: Book, change: Change) -> Book {
   match change {
     :unlink(link) => book.without_link(link)
+    :file(filing) => filed(book, filing)
   }
+}
+
+fn filed(book: Book, filing: Filing) -> Book {
+  var changed = if filing.replaces is some(former) and former != filing.address {
+    book.without_address(former)
+  } else {
+    book
+  }
+
+  changed.put(filing.address, filing.entry)
+  changed
 }

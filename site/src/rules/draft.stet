@@ -1,0 +1,123 @@
+// An entry as it's being typed, and what may be wrong with it.
+import unicode
+import ./address { Address, has_repeats }
+import ./book { Book, Entry, Kind }
+import ./change { Filing }
+import ./senders { Restriction }
+
+pub table Policy | label: Str {
+  anyone         | "Anyone"
+  only           | "Only these senders"
+  all_but        | "Anyone but these senders"
+}
+
+pub data Draft {
+  // This is none for a new entry.
+  original: Address? = none,
+  kind: Kind = :mailbox,
+  // For a catch-all, the domain is enough.
+  address: Text = "",
+  note: Text = "",
+  targets: List<Text> = [],
+  keeps_copy: Bool = true,
+  policy: Policy = :anyone,
+  senders: List<Text> = [],
+}
+
+pub type Field = address | targets | senders
+pub data Mistake { field: Field, message: Text }
+
+pub fn draft_of(address: Address, entry: Entry) -> Draft {
+  Draft {
+    original: address,
+    kind: entry.kind,
+    address: if address.is_wildcard() { address.domain } else { "{address}" },
+    note: entry.note,
+    targets: entry.targets.map(target => "{target}"),
+    keeps_copy: entry.keeps_copy,
+    policy: match entry.restriction {
+      :anyone => :anyone
+      :only(_) => :only
+      :all_but(_) => :all_but
+    },
+    senders: entry.restriction.named().map(sender => "{sender}"),
+  }
+}
+
+pub fn Draft.checked(self, book: Book) -> Filing {
+  // Saving one entry never overwrites another.
+  claim if succeeds {
+    result.replaces == @original
+      and (@original == result.address or not book.entries.has(result.address))
+  }
+
+  address = if @kind == :catch_all {
+    read_domain(@address)
+  } else {
+    read_address(@address, :address)
+  }
+
+  if @original != address and book.entries.has(address) {
+    fail Mistake { field: :address, message: "{address} is already in the address book." }
+  }
+
+  entry = Entry {
+    kind: @kind,
+    note: unicode.trim(@note),
+    targets: without_repeats(@targets.map(text => read_address(text, :targets))),
+    keeps_copy: @keeps_copy,
+    restriction: @restriction(),
+  }
+
+  prove entry.fits(address)
+  Filing { replaces: @original, address, entry }
+}
+
+fn Draft.restriction(self) -> Restriction {
+  if @policy == :anyone { return :anyone }
+
+  named = without_repeats(@senders.map(text => read_sender(text)))
+  if @policy == :only { :only(named) } else { :all_but(named) }
+}
+
+fn read_address(text: Str, field: Field) -> Address {
+  claim if succeeds { not result.is_wildcard() }
+
+  address = Address.read(text)
+    else fail Mistake { field, message: needs(text, "a whole address, such as ann@shop.example") }
+  if address.is_wildcard() {
+    fail Mistake {
+      field,
+      message: "A star stands for every unknown name, so it’s only for a catch-all.",
+    }
+  }
+
+  address
+}
+
+fn read_domain(text: Str) -> Address {
+  claim if succeeds { result.is_wildcard() }
+
+  trimmed = unicode.trim(text)
+  domain = trimmed.strip_prefix("*@") else trimmed.strip_prefix("@") else trimmed
+  found = Address.read("*@{domain}")
+    else fail Mistake { field: :address, message: needs(text, "a domain, such as shop.example") }
+  found.wildcard()
+}
+
+fn read_sender(text: Str) -> Address {
+  Address.read(if text.starts_with("@") { "*{text}" } else { text }) else fail Mistake {
+    field: :senders,
+    message: needs(text, "an address, or a whole domain such as *@shop.example"),
+  }
+}
+
+fn needs(text: Str, wanted: Str) -> Text {
+  if text.is_blank() { "Write {wanted}." } else { "“{text.trim()}” isn’t {wanted}." }
+}
+
+fn without_repeats(addresses: [Address]) -> List<Address> {
+  claim not has_repeats(result) and every address in result { addresses.has(address) }
+
+  Set.of(addresses).into_list()
+}
