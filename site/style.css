@@ -63,3 +63,6 @@ dialog.preview footer { display: flex; justify-content: end; gap: 0.5rem }
 .subject { display: grid; gap: 0.15rem; padding: 0.75rem 1rem; border-radius: 10px; background: var(--secondary); overflow-wrap: anywhere }
 .subject strong { color: var(--foreground) }
 .subject span { display: flex; align-items: center; gap: 0.4rem; color: var(--destructive) }
+
+dialog.editor { width: min(54rem, 100vw - 2rem); max-width: none }
+.form-field { display: grid; grid-template-columns: minmax(0, 1fr); gap: 0.3rem; overflow-wrap: anywhere }

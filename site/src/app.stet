@@ -8,6 +8,7 @@ import ./views/link_preview { LinkPreview }
 import ./views/toolbar { Toolbar }
 import ./question { Screen }
 import ./views/book_screen { BookScreen }
+import ./views/editor { Editor }
 import ./views/follow_screen { FollowScreen }
 import ./views/trace_screen { TraceScreen }
 
@@ -52,6 +53,7 @@ view Page() {
       </tabs.Panel>
     </main>
     if editing.doomed_link is some(link) { <LinkPreview link={link}/> }
+    if editing.draft is some(draft) { <Editor start={draft}/> }
     <toasts.ToastList/>
   </div>
 }

@@ -88,6 +88,14 @@ view RowButtons(address: Address) {
     >
       <Icon name={icons.send}/>
     </button>
+    <button
+      class="ghost icon"
+      aria-label="Edit {address}"
+      title="Edit"
+      on.click={editing.edit_address(address)}
+    >
+      <Icon name={icons.pencil}/>
+    </button>
   </span>
 }
 

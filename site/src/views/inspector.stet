@@ -1,5 +1,6 @@
 // Under the map: what's known of the address that's been chosen, or else how to choose one.
 import icons { Icon }
+import ../editing
 import ../question
 import ../rules/address { Address }
 import ../rules/book { Entry }
@@ -35,6 +36,9 @@ view AddressDetails(address: Address) {
           and (question.screen is not :trace or question.mailbox != address) {
         <button on.click={question.trace_back(address)}>"What feeds this?"</button>
       }
+      <button on.click={editing.edit_address(address)}>
+        if entry is none { "Create it" } else { "Edit" }
+      </button>
     </div>
   </div>
 }

@@ -1,5 +1,6 @@
 // What can be done to the book as a whole.
 import icons { Icon }
+import ../editing
 import ../saved
 
 pub view Toolbar() {
@@ -9,6 +10,9 @@ pub view Toolbar() {
     </button>
     <button class="ghost" aria-label="Redo" disabled={not saved.can_redo} on.click={saved.redo()}>
       <Icon name={icons.redo}/><span class="wide-only">"Redo"</span>
+    </button>
+    <button aria-label="Add an address" on.click={editing.add_address()}>
+      <Icon name={icons.plus}/><span class="wide-only">"Add an address"</span>
     </button>
   </div>
 }

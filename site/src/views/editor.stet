@@ -1,0 +1,155 @@
+// The form for one entry, beside a preview of what saving it would do.
+import icons { Icon }
+import widgets/dialog
+import ../editing
+import ../rules/book { Book, Kind }
+import ../rules/change { Filing, apply }
+import ../rules/draft { Draft, Field, Mistake, Policy }
+import ../saved
+import ./address_list_field { AddressListField, Hint }
+import ./effects { Effects }
+import ./kind_icon { icon_of }
+
+table about(kind: Kind) -> Str {
+  :mailbox   => "Holds one person’s mail, and may forward it."
+  :alias     => "Another name for some other address."
+  :group     => "Passes mail to all its members, which may be groups too."
+  :catch_all => "Takes mail for any name at its domain that doesn’t exist."
+}
+
+table targets_label(kind: Kind) -> Str {
+  :mailbox   => "Forwards to"
+  :alias     => "Is an alias for"
+  :group     => "Members"
+  :catch_all => "Sends it to"
+}
+
+type Checked = ready(Filing) | faulty(Mistake)
+
+fn check(draft: Draft, book: Book) -> Checked {
+  filing = draft.checked(book) catch mistake { return :faulty(mistake) }
+  :ready(filing)
+}
+
+pub view Editor(start: Draft) {
+  var draft = start
+  var has_tried = false
+
+  live checked = check(@draft, saved.book)
+  live title = if start.original is some(address) { "Edit {address}" } else { "Add an address" }
+  live known = saved.book.entries.keys().filter(it => not it.is_wildcard()).map(it => "{it}")
+  live domains = Set.of(saved.book.entries.keys().map(it => "{it.wildcard()}")).into_list()
+
+  // An address isn't called wrong while it's still being typed.
+  live mistake: Mistake? = if @checked is :faulty(found)
+      and (@has_tried or found.field != :address) {
+    found
+  } else {
+    none
+  }
+
+  fn save() {
+    @has_tried = true
+    match @checked {
+      :ready(filing) => editing.file(filing)
+      :faulty(found) => Window.focus("entry-{found.field.name}")
+    }
+  }
+
+  <dialog.AlertDialog class="editor" aria-label={@title} on.close={editing.close_editor()}>
+    <h2>{@title}</h2>
+    <form on.submit={save()}>
+      <div class="fields">
+        <KindField kind={edit @draft.kind}/>
+        <div class="form-field">
+          <label for="entry-address">
+            if @draft.kind is :catch_all { "Domain" } else { "Address" }
+          </label>
+          <input
+            id="entry-address"
+            autofocus
+            autocomplete="off"
+            autocapitalize="none"
+            spellcheck="false"
+            aria-invalid={@mistake?.field == Field.address}
+            value={edit @draft.address}
+          />
+          <Hint
+            hint={
+              if start.original is none {
+                "Make one up. Nothing is really sent."
+              } else {
+                "If you change it, links to the old address stay as they are."
+              }
+            }
+            error={error_in(@mistake, :address)}
+          />
+        </div>
+        <label>
+          if @draft.kind is :mailbox { "Owner" } else { "Note" }
+          <input autocomplete="off" value={edit @draft.note}/>
+        </label>
+        <AddressListField
+          id="entry-targets"
+          label={targets_label(@draft.kind)}
+          hint="Pick, type or paste addresses."
+          error={error_in(@mistake, :targets)}
+          suggestions={@known}
+          texts={edit @draft.targets}
+        />
+        if @draft.kind is :mailbox {
+          <label>
+            <input type="checkbox" checked={edit @draft.keeps_copy}/>
+            "Keep a copy of what’s forwarded"
+          </label>
+        }
+        <label>
+          "Who may send to it"
+          <select value={edit @draft.policy}>
+            for policy in Policy.all { <option value={policy.name}>{policy.label}</option> }
+          </select>
+        </label>
+        if @draft.policy is not :anyone {
+          <AddressListField
+            id="entry-senders"
+            label="Senders"
+            hint="For a whole domain, write *@shop.example."
+            error={error_in(@mistake, :senders)}
+            suggestions={@domains + @known}
+            texts={edit @draft.senders}
+          />
+        }
+      </div>
+      <aside aria-label="What saving would do">
+        if @checked is :ready(filing) {
+          <Effects after={apply(saved.book, :file(filing))}/>
+        } else {
+          <p class="muted">
+            "Once the form is right, you’ll see here who would gain or lose mail."
+          </p>
+        }
+      </aside>
+      <footer>
+        <button type="button" on.click={editing.close_editor()}>"Cancel"</button>
+        <button class="primary">"Save"</button>
+      </footer>
+    </form>
+  </dialog.AlertDialog>
+}
+
+fn error_in(mistake: Mistake?, field: Field) -> Text? {
+  if mistake is some(found) and found.field == field { found.message } else { none }
+}
+
+view KindField(edit kind: Kind) {
+  <div class="form-field">
+    <div class="segmented" role="group" aria-label="Kind">
+      for choice in Kind.all {
+        <button type="button" aria-pressed={@kind == choice} on.click={@kind = choice}>
+          <Icon name={icon_of(choice)} class="wide-only"/>{choice.label}
+        </button>
+      }
+    </div>
+    <small class="muted">{about(@kind)}</small>
+  </div>
+}

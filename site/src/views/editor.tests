@@ -1,0 +1,109 @@
+import test_tabs { BrowserTab, css, open_tab, role }
+
+with test_tabs
+
+fn start_adding(tab: BrowserTab, kind: Str) {
+  tab.click("Add an address")
+  tab.click(role(:button, kind))
+}
+
+fn start_editing(tab: BrowserTab, name: Str) {
+  tab.click("{name}@finch.example on the map")
+  tab.click("Edit")
+}
+
+test "a new group can hold other groups, and counts each mailbox once" {
+  tab = open_tab("/")
+  start_adding(tab, "Group")
+  tab.type("Address", "Launch@finch.example")
+  tab.paste("Members", "design@finch.example, maya@finch.example, MAYA@finch.example,")
+  expect tab.texts(css("#gainers strong")) == ["Maya Lindqvist", "Leo Tanaka"]
+  tab.click("Save")
+  tab.type("To", "launch@finch.example")
+  expect tab.texts(css("#deliveries .tally")) == ["2 routes", "1 route"]
+}
+
+test "a member who's typed but not entered is still saved" {
+  tab = open_tab("/")
+  start_adding(tab, "Alias")
+  tab.type("Address", "press@finch.example")
+  tab.type("Is an alias for", "leo@finch.example")
+  tab.click("Save")
+  tab.type("To", "press@finch.example")
+  expect tab.texts(css("#deliveries strong")) == ["Leo Tanaka"]
+}
+
+test "a catch-all takes a dead member's mail, until that address is made" {
+  tab = open_tab("/")
+  start_adding(tab, "Catch-all")
+  tab.type("Domain", "finch.example")
+  tab.paste("Sends it to", "leo@finch.example,")
+  tab.click("Save")
+  expect tab.texts(css("#deliveries strong")).has("Leo Tanaka")
+  expect tab.texts(css("#bounces strong")) == ["managers@finch.example"]
+
+  tab.click("pat@finch.example on the map")
+  tab.click("Create it")
+  tab.type("Owner", "Pat Quinn")
+  expect tab.texts(css("#losers strong")) == ["Leo Tanaka"]
+  tab.click("Save")
+  expect tab.texts(css("#deliveries strong"))
+    == ["Ravi Menon", "Pat Quinn", "Inês Duarte", "Maya Lindqvist"]
+}
+
+test "a restriction and a kept copy take effect" {
+  tab = open_tab("/")
+  start_editing(tab, "europe")
+  tab.type("Who may send to it", "Anyone but these senders")
+  tab.paste("Senders", "@shop.example,")
+  tab.click("Save")
+  start_editing(tab, "tom")
+  tab.click("Keep a copy of what’s forwarded")
+  tab.click("Save")
+  expect tab.texts(css("#deliveries strong")) == ["Tom Okafor", "Ravi Menon", "Maya Lindqvist"]
+  expect tab.texts(css("#bounces small")).first() == "Refuses mail from anyone at shop.example"
+}
+
+test "a form with a mistake says what it is, and isn't saved" {
+  tab = open_tab("/")
+  tab.click("Add an address")
+  expect tab.count(css("small.danger")) == 0
+  tab.click("Save")
+  expect tab.texts(css("small.danger")) == ["Write a whole address, such as ann@shop.example."]
+  expect tab.is_focused("Address")
+
+  tab.type("Address", "Maya@finch.example")
+  tab.click("Save")
+  expect tab.texts(css("small.danger")) == ["maya@finch.example is already in the address book."]
+
+  tab.type("Address", "mo@finch.example")
+  tab.paste("Forwards to", "leo,")
+  tab.click("Save")
+  expect tab.texts(css("small.danger"))
+    == ["“leo” isn’t a whole address, such as ann@shop.example."]
+  tab.click("Cancel")
+  expect tab.is_disabled("Undo")
+}
+
+test "a form that's canceled leaves nothing behind, and one that's unchanged leaves nothing to undo" {
+  tab = open_tab("/")
+  start_editing(tab, "tom")
+  tab.type("Owner", "Somebody else")
+  tab.press("escape")
+  tab.click("Edit")
+  expect tab.value("Owner") == "Tom Okafor"
+  tab.click("Save")
+  expect tab.is_disabled("Undo")
+}
+
+test "an address that another tab has just taken isn't overwritten" {
+  (first, second) = (open_tab("/"), open_tab("/"))
+  for tab in [first, second] {
+    tab.click("Add an address")
+    tab.type("Address", "mo@finch.example")
+  }
+
+  first.click("Save")
+  second.click("Save")
+  expect second.texts(css("small.danger")) == ["mo@finch.example is already in the address book."]
+}
