@@ -4,7 +4,7 @@ import widgets/tabs
 import widgets/toasts
 import ./editing
 import ./saved
-import ./views/link_preview { LinkPreview }
+import ./views/removal_preview { RemovalPreview }
 import ./views/toolbar { Toolbar }
 import ./question { Screen }
 import ./views/book_screen { BookScreen }
@@ -52,7 +52,7 @@ view Page() {
         }
       </tabs.Panel>
     </main>
-    if editing.doomed_link is some(link) { <LinkPreview link={link}/> }
+    if editing.previewed is some(removal) { <RemovalPreview removal={removal}/> }
     if editing.draft is some(draft) { <Editor start={draft}/> }
     <toasts.ToastList/>
   </div>

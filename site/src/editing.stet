@@ -1,32 +1,33 @@
 // A change that's being considered, and hasn't been made.
 import widgets/toasts
-import ./rules/book { Link }
 import ./rules/address { Address }
-import ./rules/change { Filing }
+import ./rules/change { Filing, Removal }
 import ./rules/draft { Draft, draft_of }
 import ./saved
 
-// The link whose removal is being previewed.
-pub var doomed_link: Link? = none
+pub var previewed: Removal? = none
 
 // What the editor opened with, while it's open.
 pub var draft: Draft? = none
 
-// Another tab may remove the link first.
-task forget_missing_link {
-  run while @doomed_link is some(link) and not saved.book.has_link(link)
+// Another tab may make the same removal first.
+task close_stale_preview {
+  run while @previewed is some(removal) and not removal.is_possible_in(saved.book)
 
-  @doomed_link = none
+  close_preview()
 }
 
-pub fn preview_unlinking(link: Link) { @doomed_link = link }
+pub fn preview(removal: Removal) { @previewed = removal }
 
-pub fn keep_link() { @doomed_link = none }
+pub fn close_preview() { @previewed = none }
 
-pub fn remove_link() {
-  link = @doomed_link.take() else return
-  saved.make(:unlink(link))
-  toasts.show("{link.from} no longer passes mail to {link.to}.")
+pub fn remove() {
+  removal = @previewed.take() else return
+  saved.make(:remove(removal))
+  toasts.show(match removal {
+    :link(link) => "{link.from} no longer passes mail to {link.to}."
+    :address(address) => "Removed {address}."
+  })
 }
 
 pub fn add_address() { @draft = Draft {} }

@@ -80,7 +80,7 @@ view Wire(arrow: Arrow, points: [Point], is_lit: Bool) {
   <g
     class="wire {arrow.traffic.name}"
     class.lit={is_lit}
-    class.doomed={editing.doomed_link == arrow.link}
+    class.doomed={editing.previewed is some(:link(link)) and link == arrow.link}
     data-link="{arrow.link.from} → {arrow.link.to}"
   >
     <path class="line" d={@path}/>
@@ -91,7 +91,7 @@ view Wire(arrow: Arrow, points: [Point], is_lit: Bool) {
     // The step from an unknown name to its catch-all isn't a link that anyone could remove.
     if saved.book.has_link(arrow.link) {
       // The keyboard reaches the same preview by the scissors in a route.
-      <g class="cutter" role="presentation" on.click={editing.preview_unlinking(arrow.link)}>
+      <g class="cutter" role="presentation" on.click={editing.preview(:link(arrow.link))}>
         <title>"What if this link went?"</title>
         <path class="reach" d={@path}/>
         <circle cx={@middle.x} cy={@middle.y} r="11"/>

@@ -5,11 +5,21 @@ import ./book { Book, Entry, Link }
 // An entry to put in the book, in place of the one at `replaces`.
 pub data Filing { replaces: Address?, address: Address, entry: Entry } where entry.fits(address)
 
-pub type Change = unlink(Link) | file(Filing)
+pub type Removal = link(Link) | address(Address)
+
+pub fn Removal.is_possible_in(self, book: Book) -> Bool {
+  match self {
+    :link(link) => book.has_link(link)
+    :address(address) => book.entries.has(address)
+  }
+}
+
+pub type Change = remove(Removal) | file(Filing)
 
 pub fn apply(book: Book, change: Change) -> Book {
   match change {
-    :unlink(link) => book.without_link(link)
+    :remove(:link(link)) => book.without_link(link)
+    :remove(:address(address)) => book.without_address(address)
     :file(filing) => filed(book, filing)
   }
 }

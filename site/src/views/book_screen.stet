@@ -32,7 +32,7 @@ pub view BookScreen() {
     data_table.column("kind", "Kind", filter: true),
     data_table.column("targets", "Passes mail to", sortable: false),
     data_table.column("senders", "Senders"),
-    data_table.actions_column("Actions", width: 100),
+    data_table.actions_column("Actions", width: 130),
   ]
   live table = data_table.table(@rows, row => row.address, @columns, default_sort: "address")
 
@@ -64,7 +64,7 @@ view Targets(address: Address, entry: Entry) {
         class.absent={not saved.book.entries.has(target)}
         aria-label="Preview removing {address} → {target}"
         title="What if this link went?"
-        on.click={editing.preview_unlinking(Link { from: address, to: target })}
+        on.click={editing.preview(:link(Link { from: address, to: target }))}
       >
         if target.domain == address.domain { "{target.name}@" } else { "{target}" }
         <Icon name={icons.scissors}/>
@@ -95,6 +95,14 @@ view RowButtons(address: Address) {
       on.click={editing.edit_address(address)}
     >
       <Icon name={icons.pencil}/>
+    </button>
+    <button
+      class="ghost icon"
+      aria-label="Preview removing {address}"
+      title="What if this address went?"
+      on.click={editing.preview(:address(address))}
+    >
+      <Icon name={icons.trash_2}/>
     </button>
   </span>
 }

@@ -39,6 +39,9 @@ view AddressDetails(address: Address) {
       <button on.click={editing.edit_address(address)}>
         if entry is none { "Create it" } else { "Edit" }
       </button>
+      if entry is not none {
+        <button on.click={editing.preview(:address(address))}>"Remove…"</button>
+      }
     </div>
   </div>
 }

@@ -44,7 +44,7 @@ view RouteSteps(route: Route, title: Str) {
               class="ghost icon small"
               aria-label="Preview removing {link.from} → {link.to}"
               title="What if this link went?"
-              on.click={editing.preview_unlinking(link)}
+              on.click={editing.preview(:link(link))}
             >
               <Icon name={icons.scissors}/>
             </button>

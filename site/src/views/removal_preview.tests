@@ -102,3 +102,27 @@ test "a preview closes for good if another tab removes its link" {
   second.click("Undo")
   expect first.count(css("dialog")) == 0
 }
+
+test "removing the old alias wouldn't free Maya, since the catch-all would take over" {
+  tab = open_tab("/")
+  tab.click("sales@oldfinch.example on the map")
+  tab.click("Remove…")
+  expect tab.texts(css(".summary")) == ["3 mailboxes would lose mail, and 1 would gain some."]
+  expect tab.texts(css("#losers strong")) == ["Ravi Menon", "Inês Duarte", "Dana Whitfield"]
+  expect tab.texts(css("#gainers small"))
+    == ["mail sent to sales@oldfinch.example unless it’s from anyone at spam.example"]
+  tab.click("Remove the address")
+  expect tab.texts(css("#deliveries strong")) == ["Front desk", "Maya Lindqvist"]
+}
+
+test "removing the mailbox that's being traced leaves dead links, and traces another" {
+  tab = open_tab("/")
+  tab.click("Trace back a mailbox")
+  tab.click("maya@finch.example on the map")
+  tab.click("Remove…")
+  expect tab.count(css("#caused li")) == 3
+  tab.click("Remove the address")
+  expect tab.value("Mailbox") == "ines@finch.example"
+  tab.click("Undo")
+  expect tab.value("Mailbox") == "maya@finch.example"
+}
