@@ -1,4 +1,5 @@
 import icons { Icon }
+import widgets/dialog
 import widgets/shortcuts { Command }
 import widgets/tabs
 import widgets/toasts
@@ -44,8 +45,14 @@ view Page() {
       <Toolbar/>
     </header>
     <main>
+      if saved.is_unreadable {
+        <p class="alert warning">
+          "The address book that was saved here couldn’t be read, so this is the example."
+        </p>
+      }
       <tabs.Panel id="screens" class="screen">
         match question.screen {
+          :follow | :trace if saved.book.entries.is_empty() => <EmptyBook/>
           :follow => <FollowScreen/>
           :trace => <TraceScreen/>
           :book => <BookScreen/>
@@ -54,6 +61,16 @@ view Page() {
     </main>
     if editing.previewed is some(removal) { <RemovalPreview removal={removal}/> }
     if editing.draft is some(draft) { <Editor start={draft}/> }
+    <dialog.ConfirmDialog/>
     <toasts.ToastList/>
+  </div>
+}
+
+view EmptyBook() {
+  <div class="empty">
+    <p>
+      "The address book is empty. Start with a mailbox, and then add the aliases and groups that feed it."
+    </p>
+    <button class="primary" on.click={editing.add_address()}>"Add the first address"</button>
   </div>
 }

@@ -1,5 +1,6 @@
 // A change that's being considered, and hasn't been made.
 import widgets/toasts
+import ./question
 import ./rules/address { Address }
 import ./rules/change { Filing, Removal }
 import ./rules/draft { Draft, draft_of }
@@ -46,5 +47,6 @@ pub fn close_editor() { @draft = none }
 pub fn file(filing: Filing) {
   saved.make(:file(filing))
   close_editor()
+  if question.to_text.is_blank() { question.start_over() }
   toasts.show("Saved {filing.address}.")
 }

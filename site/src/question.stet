@@ -1,6 +1,7 @@
 // What's being asked of the book, and its answer.
 import ./example
-import ./rules/address { Address }
+import ./rules/address { Address, address }
+import ./rules/book { Book }
 import ./rules/hops { hop_count }
 import ./rules/journey { Route }
 import ./rules/outcome { Outcome, outcome_of }
@@ -17,8 +18,8 @@ pub table Screen | label: Str {
 
 pub var screen = Screen.follow
 pub var from_text: Text = example.customer
-pub var to_text: Text = example.old_sales
-var chosen_mailbox = Address.read(example.maya)
+pub var to_text = opening_address(saved.book)
+var chosen_mailbox = address(example.maya)
 
 // The address or the loop whose routes are on show.
 pub type Subject = address(Address) | ring(Route)
@@ -54,18 +55,28 @@ pub live last_hop = if @outcome is some(outcome) { hop_count(outcome.journey) } 
 // This is none while the whole journey is on show. An edit may have made the journey shorter.
 pub live hop: Int? = @chosen_hop.map(chosen => min(chosen, @last_hop))
 
+// Returns an address that's worth following, or "" if the book is empty.
+fn opening_address(book: Book) -> Text {
+  if book.entries.has(address(example.old_sales)) { return example.old_sales }
+
+  busiest = book.entries.keys().max_by(it => book.entries[it].targets.size) else return ""
+  "{busiest}"
+}
+
+pub fn start_over() { set_to(opening_address(saved.book)) }
+
 pub fn go_to(next: Screen) {
   @screen = next
   show_everything()
 }
 
-pub fn follow_mail_to(address: Address) {
-  @to_text = "{address}"
+pub fn follow_mail_to(wanted: Address) {
+  @to_text = "{wanted}"
   go_to(:follow)
 }
 
-pub fn trace_back(address: Address) {
-  @chosen_mailbox = address
+pub fn trace_back(wanted: Address) {
+  @chosen_mailbox = wanted
   go_to(:trace)
 }
 

@@ -11,6 +11,7 @@ var history = History<Book>.new(max_steps: 200)
 live slot = storage.slot("book", example_book(), on.outside_change: @history.clear())
 
 pub live book = @slot.value
+pub live is_unreadable = @slot.is_unreadable
 pub live can_undo = @history.can_undo()
 pub live can_redo = @history.can_redo()
 

@@ -14,13 +14,14 @@ pub fn Removal.is_possible_in(self, book: Book) -> Bool {
   }
 }
 
-pub type Change = remove(Removal) | file(Filing)
+pub type Change = remove(Removal) | file(Filing) | replace(Book)
 
 pub fn apply(book: Book, change: Change) -> Book {
   match change {
     :remove(:link(link)) => book.without_link(link)
     :remove(:address(address)) => book.without_address(address)
     :file(filing) => filed(book, filing)
+    :replace(other) => other
   }
 }
 

@@ -17,3 +17,7 @@ small { color: var(--muted-foreground) }
 .attention { margin: 0; padding: 0.25rem 1rem; border: 0; border-radius: 10px; background: var(--warning-soft) }
 .attention summary { color: var(--warning) }
 .attention ul { margin: 0 0 0.6rem; overflow-wrap: anywhere }
+
+header { display: flex; flex-wrap: wrap; align-items: center; justify-content: space-between; gap: 0.5rem }
+header h2 { margin: 0 }
+header small { font-size: 1rem; font-weight: 400 }

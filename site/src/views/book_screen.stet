@@ -9,6 +9,7 @@ import ../rules/book { Entry, Link }
 import ../rules/problems { Problem, problems_in }
 import ../saved
 import ../words
+import ./book_actions { BookActions }
 import ./kind_icon { icon_of }
 
 // The table sorts and searches by these texts.
@@ -37,8 +38,15 @@ pub view BookScreen() {
   live table = data_table.table(@rows, row => row.address, @columns, default_sort: "address")
 
   <div class="book">
+    <header>
+      <h2 class="verdict">
+        {saved.book.entries.size.with_noun("address", "addresses")}
+        <small>", kept in this browser"</small>
+      </h2>
+      <BookActions/>
+    </header>
     <Attention problems={problems_in(saved.book)}/>
-    <DataTable table={@table} label="Address book">
+    <DataTable table={@table} label="Address book" empty="There are no addresses yet.">
       view cell(row, field) {
         address = Address.read(row.address) else return
         entry = saved.book.entries.get(address) else return

@@ -1,0 +1,92 @@
+import test_tabs { BrowserTab, css, open_blank_tab, open_tab }
+
+with test_tabs
+
+const small_book = `
+  {"entries": {
+    "ann@a.example": {"kind": "mailbox"},
+    "team@a.example": {"kind": "group", "targets": ["ann@a.example", "gone@a.example"]}
+  }}
+  `
+
+fn open_book() -> BrowserTab {
+  tab = open_tab("/")
+  tab.click("Address book")
+  tab
+}
+
+fn open_file(tab: BrowserTab, text: Str) {
+  tab.add_file("book.json", "application/json", text.bytes)
+  tab.type(css("input[type=file]"), "book.json")
+}
+
+fn empty_the_book(tab: BrowserTab) {
+  tab.click("Start over")
+  tab.click("With an empty book")
+  tab.click("Replace")
+}
+
+test "a book can be built from nothing" {
+  tab = open_book()
+  empty_the_book(tab)
+  expect tab.count(css(".named")) == 0
+  tab.click("Follow a message")
+  tab.click("Add the first address")
+  tab.type("Address", "ann@a.example")
+  tab.click("Save")
+  expect tab.texts(css("#deliveries strong")) == ["ann@a.example"]
+}
+
+test "a book with no mailboxes has none to trace" {
+  tab = open_book()
+  open_file(tab, `{"entries": {"idle@a.example": {"kind": "group"}}}`)
+  tab.click("Replace")
+  tab.click("Trace back a mailbox")
+  expect tab.has_text(css(".empty"), "no mailboxes yet")
+}
+
+test "a file replaces the book only once that's agreed, and it can be undone" {
+  tab = open_book()
+  open_file(tab, small_book)
+  tab.click("Cancel")
+  expect tab.count(css(".named")) == 16
+
+  open_file(tab, small_book)
+  tab.click("Replace")
+  expect tab.texts(css(".named strong")) == ["ann@a.example", "team@a.example"]
+  tab.click("Undo")
+  expect tab.count(css(".named")) == 16
+}
+
+test "a later visit starts at an address of the person's own book" {
+  tab = open_book()
+  open_file(tab, small_book)
+  tab.click("Replace")
+  tab.reload()
+  expect tab.value("To") == "team@a.example"
+  expect tab.texts(css(".verdict")) == ["1 mailbox gets it, with 1 bounce."]
+}
+
+test "a downloaded book opens as it was" {
+  tab = open_book()
+  before = tab.texts(css("tbody tr"))
+  tab.click("Download")
+  text = tab.downloads()[0].text()
+  empty_the_book(tab)
+  open_file(tab, text)
+  expect before.size == 16 and tab.texts(css("tbody tr")) == before
+}
+
+test "a file that isn't a book is refused" {
+  tab = open_book()
+  open_file(tab, each("hello", `{}`, small_book.replace("gone@", "*@")))
+  expect tab.is_visible("book.json isn’t an address book from this page.")
+  expect tab.count(css(".named")) == 16
+}
+
+test "a saved book that can't be read is reported" {
+  tab = open_blank_tab()
+  tab.store(:local, "book", "damaged")
+  tab.visit("/")
+  expect tab.has_text(css("main > .alert"), "couldn’t be read")
+}
