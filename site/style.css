@@ -66,3 +66,8 @@ dialog.preview footer { display: flex; justify-content: end; gap: 0.5rem }
 
 dialog.editor { width: min(54rem, 100vw - 2rem); max-width: none }
 .form-field { display: grid; grid-template-columns: minmax(0, 1fr); gap: 0.3rem; overflow-wrap: anywhere }
+
+.caption > p { margin: 0 0 0.6rem }
+.starters { --gap: 0.4rem; padding: 2px 0 0.6rem }
+.starters strong { margin-inline-end: 0.3rem; font-family: var(--font-heading); font-size: 1rem }
+.starters button { border-radius: 1rem; background: var(--selected); color: var(--primary-text) }

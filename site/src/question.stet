@@ -26,6 +26,9 @@ pub type Subject = address(Address) | ring(Route)
 
 pub var inspected: Subject? = none
 
+// The one of those routes that the pointer is on.
+pub var pointed_route: Route? = none
+
 var chosen_hop: Int? = none
 pub var is_playing = false
 
@@ -90,7 +93,12 @@ pub fn set_to(text: Str) {
   show_everything()
 }
 
-pub fn show_everything() { (@inspected, @chosen_hop, @is_playing) = (none, none, false) }
+pub fn show_everything() {
+  (@inspected, @pointed_route) = (none, none)
+  (@chosen_hop, @is_playing) = (none, false)
+}
+
+pub fn point_at(take route: Route?) { @pointed_route = route }
 
 // Asking for the same subject again puts it away.
 pub fn inspect(subject: Subject) {

@@ -1,10 +1,11 @@
 // The words that the page uses for what the rules find.
 import ./rules/address { Address }
 import ./rules/audience { listed }
-import ./rules/book { Book, Kind }
+import ./rules/book { Book, Link }
 import ./rules/feeders { Feeder }
 import ./rules/impact { Impact }
 import ./rules/problems { Problem }
+import ./rules/journey { Route, is_loop, links_of }
 import ./rules/outcome { Miss, Outcome }
 import ./rules/routing { Bounce }
 import ./rules/senders { Restriction }
@@ -28,12 +29,36 @@ pub fn summary(book: Book, address: Address) -> Text {
 }
 
 // What goes between an address and the next one on a route.
-pub table link_phrase(kind: Kind?) -> Str {
-  some(:mailbox)   => "forwards to"
-  some(:alias)     => "is an alias for"
-  some(:group)     => "includes"
-  some(:catch_all) => "sends it to"
-  none             => "doesn’t exist, so it falls to"
+pub fn link_phrase(book: Book, link: Link) -> Str {
+  match book.entries.get(link.from)?.kind {
+    some(:mailbox) => "forwards to"
+    some(:alias) => "is an alias for"
+    some(:group) => "includes"
+    some(:catch_all) => "goes to"
+    none => "doesn’t exist, so it falls to"
+  }
+}
+
+pub fn destination(link: Link) -> Text {
+  if link.to.is_wildcard() { "the catch-all for {link.to.domain}" } else { "{link.to}" }
+}
+
+// Returns a numbered sentence for each route.
+pub fn explanation(book: Book, routes: [Route]) -> Text {
+  var lines = List<Text>()
+  for index, route in routes {
+    hops = links_of(route).map(link => "{link_phrase(book, link)} {destination(link)}")
+    story = if hops.is_empty() {
+      "is the address that it was sent to"
+    } else {
+      hops.join(", which ")
+    }
+
+    ending = if is_loop(route) { " again, so it stops" } else { "" }
+    lines.push("{index + 1}. {spelled_out(route[0])} {story}{ending}.")
+  }
+
+  lines.join("\n")
 }
 
 pub fn who_may_send(restriction: Restriction) -> Text {

@@ -20,13 +20,20 @@ const least_height = 400.0
 
 // The routes in `lit` stand out from the rest. With a `hop`, letters travel on those that end then.
 pub view Picture(diagram: Diagram, lit: [Route], hop: Int? = none) {
+  live pointed = lit.filter(route => question.pointed_route == route)
+
   <div class="picture">
     if diagram.arrows.size > most_arrows {
       <p class="empty">
         "There are {diagram.arrows.size.with_commas()} links here, which is too many to draw."
       </p>
     } else {
-      <Drawing key={diagram.stops[0].address} diagram={diagram} lit={lit} hop={hop}/>
+      <Drawing
+        key={diagram.stops[0].address}
+        diagram={diagram}
+        lit={if @pointed.is_empty() { lit } else { @pointed }}
+        hop={hop}
+      />
     }
   </div>
 }

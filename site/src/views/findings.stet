@@ -24,7 +24,16 @@ pub view Findings(
 pub view Finding(title: Str, detail: Str, tally: Str, subject: question.Subject, children: view()) {
   live is_open = question.inspected == subject
 
-  <li>
+  // A row can be opened from the map, while it's scrolled out of sight. On a narrow screen the
+  // lists are below the map, and scrolling would take the map away.
+  task stay_in_sight {
+    run while @is_open
+
+    await next_draw()
+    if Window.matches_media("(width >= 60rem)") { Window.scroll_into_view("open-finding") }
+  }
+
+  <li id={if @is_open { "open-finding" }}>
     <button
       class="plain finding"
       aria-label="{title}, {tally}"

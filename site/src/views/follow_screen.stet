@@ -14,6 +14,7 @@ import ./inspector { Inspector }
 import ./player { Narration, PlayerControls }
 import ./routes { Routes }
 import ./sender_field { SenderField, SenderHelp }
+import ./starters { Starters }
 
 const loops_at_a_time = 10
 
@@ -61,6 +62,7 @@ view JourneyMap(sender: Sender, journey: Journey) {
           <Narration sender={sender} journey={journey} hop={hop}/>
         } else {
           <Inspector/>
+          if question.inspected is none { <Starters/> }
         }
       </div>
     </div>

@@ -63,7 +63,7 @@ test "a typo is caught at the old domain, and bounces at the new one" {
   expect tab.texts(css(".step")) == [
     "slaes@oldfinch.example",
     "doesn’t exist, so it falls to the catch-all for oldfinch.example",
-    "sends it to desk@finch.example",
+    "goes to desk@finch.example",
   ]
   tab.type("To", "slaes@finch.example")
   expect tab.texts(css(".verdict")) == ["Nobody gets it, with 1 bounce."]

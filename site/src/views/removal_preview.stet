@@ -36,7 +36,7 @@ view Subject(removal: Removal) {
       :link(link) => {
         <strong>{words.spelled_out(link.from)}</strong>
         <span>
-          <Icon name={icons.scissors}/>{words.link_phrase(saved.book.entries.get(link.from)?.kind)}
+          <Icon name={icons.scissors}/>{words.link_phrase(saved.book, link)}
         </span>
         <strong>"{link.to}"</strong>
       }

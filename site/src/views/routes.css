@@ -24,3 +24,5 @@ li::after { left: 0; width: 8px; height: 8px; border-radius: 50% }
 
 .step { flex: 1; min-width: 0; line-height: 1.25; overflow-wrap: anywhere }
 .step small { color: var(--muted-foreground); font-size: inherit }
+
+.route:hover { background: var(--muted) }

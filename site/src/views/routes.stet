@@ -1,6 +1,9 @@
 // Routes, written out a hop to a line.
 import icons { Icon }
+import widgets/toasts
 import ../editing
+import ../question
+import ../rules/book { Link }
 import ../rules/journey { Route, is_loop, links_of }
 import ../saved
 import ../words
@@ -18,39 +21,61 @@ pub view Routes(routes: [Route]) {
         title={if routes.size > 1 { "Route {index + 1}" } else { "The route" }}
       />
     }
-    if routes.size > @shown {
-      <button class="small" on.click={@shown += next_batch}>
-        "Show more routes ({routes.size - @shown} left)"
+    <div class="row">
+      if routes.size > @shown {
+        <button class="small" on.click={@shown += next_batch}>
+          "Show more routes ({routes.size - @shown} left)"
+        </button>
+      }
+      <button class="small ghost" on.click={copy_text(words.explanation(saved.book, routes))}>
+        <Icon name={icons.copy_icon}/>"Copy as text"
       </button>
-    }
+    </div>
   </div>
 }
 
+action copy_text(text: Text) {
+  skip if running
+
+  if await Clipboard.write(text) {
+    toasts.show("Copied.")
+  } else {
+    toasts.show("This browser wouldn’t copy it.", kind: :error)
+  }
+}
+
 view RouteSteps(route: Route, title: Str) {
-  <figure class="route">
+  <figure
+    class="route"
+    on.pointerenter={question.point_at(route)}
+    on.pointerleave={question.point_at(none)}
+  >
     <figcaption>{title}</figcaption>
     <ol>
       <li><span class="step">{words.spelled_out(route[0])}</span></li>
       for index, link in links_of(route) key index {
-        kind = saved.book.entries.get(link.from)?.kind
-        <li>
-          <span class="step">
-            <small>"{words.link_phrase(kind)} "</small>
-            if link.to.is_wildcard() { "the catch-all for {link.to.domain}" } else { "{link.to}" }
-            if is_loop(route) and index == route.size - 2 { <small>" again, so it stops"</small> }
-          </span>
-          if saved.book.has_link(link) {
-            <button
-              class="ghost icon small"
-              aria-label="Preview removing {link.from} → {link.to}"
-              title="What if this link went?"
-              on.click={editing.preview(:link(link))}
-            >
-              <Icon name={icons.scissors}/>
-            </button>
-          }
-        </li>
+        <Step link={link} closes_loop={is_loop(route) and index == route.size - 2}/>
       }
     </ol>
   </figure>
+}
+
+view Step(link: Link, closes_loop: Bool) {
+  <li>
+    <span class="step">
+      <small>"{words.link_phrase(saved.book, link)} "</small>
+      {words.destination(link)}
+      if closes_loop { <small>" again, so it stops"</small> }
+    </span>
+    if saved.book.has_link(link) {
+      <button
+        class="ghost icon small"
+        aria-label="Preview removing {link.from} → {link.to}"
+        title="What if this link went?"
+        on.click={editing.preview(:link(link))}
+      >
+        <Icon name={icons.scissors}/>
+      </button>
+    }
+  </li>
 }

@@ -33,7 +33,7 @@ test "a feeder opens to show its routes, which light up on the map" {
   tab.click("any unknown name at oldfinch.example, 1 route")
   expect tab.texts(css(".step")) == [
     "any unknown name at oldfinch.example",
-    "sends it to tom@finch.example",
+    "goes to tom@finch.example",
     "forwards to maya@finch.example",
   ]
   expect tab.texts(css(".stop.lit .name")) == ["maya", "tom", "catch-all"]
