@@ -22,7 +22,7 @@ const least_height = 400.0
 pub view Picture(diagram: Diagram, lit: [Route], hop: Int? = none) {
   live pointed = lit.filter(route => question.pointed_route == route)
 
-  <div class="picture">
+  <div class="picture" class.forward={not diagram.is_backward}>
     if diagram.arrows.size > most_arrows {
       <p class="empty">
         "There are {diagram.arrows.size.with_commas()} links here, which is too many to draw."

@@ -1,10 +1,19 @@
-.book { --background: var(--card); display: grid; grid-template-columns: minmax(0, 1fr); gap: 1rem; padding: 1rem; border: 1px solid var(--border); border-radius: 12px; background: var(--card) }
+.book {
+  --background: var(--card);
+  display: grid;
+  grid-template-columns: minmax(0, 1fr);
+  gap: 1rem;
+  padding: 1rem;
+  border: 1px solid var(--border);
+  border-radius: 12px;
+  background: var(--card);
+}
 
 .named { display: grid; line-height: 1.3; overflow-wrap: anywhere }
 .named strong { font-weight: 600 }
-small { color: var(--muted-foreground) }
+small { color: var(--muted-foreground); font-weight: 400 }
 
-.kind { display: inline-flex; align-items: center; gap: 0.4rem }
+.kind { display: inline-flex; align-items: center; gap: 0.4rem; white-space: nowrap }
 .kind :global(svg) { color: var(--primary-text) }
 
 .targets { display: flex; flex-wrap: wrap; align-items: center; gap: 0.3rem; white-space: normal }
@@ -19,5 +28,5 @@ small { color: var(--muted-foreground) }
 .attention ul { margin: 0 0 0.6rem; overflow-wrap: anywhere }
 
 header { display: flex; flex-wrap: wrap; align-items: center; justify-content: space-between; gap: 0.5rem }
-header h2 { margin: 0 }
+header h2.verdict { margin: 0 }
 header small { font-size: 1rem; font-weight: 400 }

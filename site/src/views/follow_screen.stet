@@ -56,8 +56,7 @@ view JourneyMap(sender: Sender, journey: Journey) {
   <div class="stage">
     <Picture diagram={@diagram} lit={@lit} hop={question.hop}/>
     <div class="dock">
-      <PlayerControls/>
-      <div class="caption">
+      <div class="caption" class.tall={question.hop is not none}>
         if question.hop is some(hop) {
           <Narration sender={sender} journey={journey} hop={hop}/>
         } else {
@@ -65,6 +64,7 @@ view JourneyMap(sender: Sender, journey: Journey) {
           if question.inspected is none { <Starters/> }
         }
       </div>
+      <PlayerControls/>
     </div>
   </div>
 }

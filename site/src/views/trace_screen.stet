@@ -56,7 +56,7 @@ view Trace(sender: Sender, mailbox: Address) {
   <div class="answer">
     <div class="stage">
       <Picture diagram={@diagram} lit={@inspected.flat_map(feeder => feeder.routes)}/>
-      <div class="dock short"><div class="caption"><Inspector/></div></div>
+      <div class="dock"><div class="caption"><Inspector/></div></div>
     </div>
     <div class="lists">
       if @feeders.any(feeder => not feeder.has_every_route) { <RouteLimitNotice/> }

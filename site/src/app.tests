@@ -1,0 +1,24 @@
+import test_tabs { css, open_tab }
+
+with test_tabs
+
+test "each screen and dialog fits a phone" {
+  tab = open_tab("/")
+  tab.resize(360, 740)
+  for screen in ["Trace back a mailbox", "Address book", "Follow a message"] {
+    tab.click(screen)
+    expect not tab.overflows_horizontally(css("html"))
+  }
+
+  tab.click("Maya Lindqvist, 2 routes")
+  tab.click("Preview removing tom@finch.example → maya@finch.example")
+  expect tab.bounding_box(css("dialog")).width <= 360.0
+  tab.click("Keep it")
+  tab.click("Add an address")
+  expect not tab.overflows_horizontally(css("dialog"))
+}
+
+test "nothing that a person does at random breaks the page" {
+  set_time_limit(2m)
+  open_tab("/").run_random_steps(60)
+}
