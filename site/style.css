@@ -39,6 +39,8 @@ body { background: var(--paper) }
 .envelope .field label { font-weight: 600 }
 .envelope .field :is(input, select) { flex: 1; min-width: 0; background-color: var(--card) }
 
+.suggestions [role="listbox"] { max-height: min(18rem, var(--available-height)) }
+
 .verdict { margin: 1rem 0 0.75rem; font: 600 1.6rem/1.2 var(--font-heading); overflow-wrap: anywhere }
 
 .answer { display: grid; flex: 1; grid-template-columns: minmax(0, 1fr); gap: 1rem; min-height: 0 }

@@ -12,6 +12,7 @@ pub table Fate | tag: Str          | style: Literal {
   delivered    | "gets it"         | "delivered"
   passing      | ""                | "passing"
   no_copy      | "keeps no copy"   | "passing"
+  caught       | "no such address" | "passing"
   unknown      | "no such address" | "bounced"
   refused      | "refuses sender"  | "bounced"
   empty        | "has nobody"      | "bounced"
@@ -86,7 +87,11 @@ pub fn fate_at(book: Book, sender: Sender, address: Address) -> Fate {
     some(:unknown) => :unknown
     some(:refused) => :refused
     some(:empty) => :empty
-    none => if book.entries.get(address)?.kind is some(:mailbox) { :no_copy } else { :passing }
+    none => match book.entries.get(address)?.kind {
+      some(:mailbox) => :no_copy
+      some(_) => :passing
+      none => :caught
+    }
   }
 }
 

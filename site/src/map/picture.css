@@ -27,7 +27,17 @@
 .tip { fill: currentColor }
 .closed .line { stroke-dasharray: 3 5 }
 .looped .line { stroke-width: 2.2 }
-.loop-text { fill: var(--warning); font-size: 11px; font-weight: 650; text-anchor: middle }
+
+.loop-text {
+  fill: var(--warning);
+  stroke: var(--card);
+  stroke-width: 4;
+  paint-order: stroke;
+  font-size: 11px;
+  font-weight: 650;
+  text-anchor: middle;
+}
+
 .lit .line { stroke-width: 3 }
 
 .cutter { cursor: pointer; opacity: 0 }

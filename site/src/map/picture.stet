@@ -1,6 +1,7 @@
 // Draws a diagram.
 import icons { Icon }
 import extra/zoomable { Zoomable }
+import extra/zoomable/zoom { Zoom }
 import ../editing
 import ../question
 import ../rules/book { Entry }
@@ -9,7 +10,7 @@ import ../saved
 import ../views/kind_icon { icon_of }
 import ../words
 import ./diagram { Arrow, Diagram, Stop }
-import ./layout { Point, box_height, box_width }
+import ./layout { Layout, Point, box_height, box_width }
 
 // With more links than this, a picture is only a blur, and is slow to draw.
 const most_arrows = 400
@@ -47,7 +48,14 @@ view Drawing(diagram: Diagram, lit: [Route], hop: Int?) {
   live busy_links =
     Set.of(lit.filter(route => route.size == hop).flat_map(route => links_of(route.last_items(2))))
 
-  <Zoomable label="Map of the routes" fills={true} most={max(4.0, max(@width, @height) / 300.0)}>
+  var zoom = opening_zoom(@layout)
+
+  <Zoomable
+    zoom={edit @zoom}
+    label="Map of the routes"
+    fills={true}
+    most={max(4.0, max(@width, @height) / 300.0)}
+  >
     <svg
       class="map"
       class.has-lit={not lit.is_empty()}
@@ -73,6 +81,19 @@ view Drawing(diagram: Diagram, lit: [Route], hop: Int?) {
   </Zoomable>
 }
 
+// A map that would be unreadable as a whole opens zoomed in on its first box.
+fn opening_zoom(layout: Layout) -> Zoom {
+  (down, across) = (layout.height / 700.0, layout.width / 1400.0)
+  if max(down, across) < 1.5 { return Zoom() }
+
+  first = layout.centers[0]
+  if down > across {
+    Zoom(scale: down, y: first.y / layout.height)
+  } else {
+    Zoom(scale: across, x: (first.x / layout.width).clamp(0.5 / across, 1.0 - 0.5 / across))
+  }
+}
+
 view Wire(arrow: Arrow, points: [Point], is_lit: Bool) {
   live is_circular = arrow.link.from == arrow.link.to
   live path = curve(points)
@@ -93,7 +114,13 @@ view Wire(arrow: Arrow, points: [Point], is_lit: Bool) {
     <path class="line" d={@path}/>
     <path class="tip" d="M {@tip.x} {@tip.y} l {@tail} -4.5 v 9 z"/>
     if arrow.traffic is :looped {
-      <text class="loop-text" x={@middle.x} y={@middle.y + 15.0}>"loop"</text>
+      <text
+        class="loop-text"
+        x={@middle.x - if @is_circular { 6.0 } else { 0.0 }}
+        y={@middle.y + if @is_circular { 28.0 } else { 15.0 }}
+      >
+        "loop"
+      </text>
     }
     // The step from an unknown name to its catch-all isn't a link that anyone could remove.
     if saved.book.has_link(arrow.link) {

@@ -47,3 +47,9 @@ test "choosing a mailbox on the map lights its routes, and lists them" {
   tab.press_in("maya@finch.example on the map", "enter")
   expect tab.count(css(".lit")) == 0
 }
+
+test "choosing an address that's cut off lights the way that the message would have gone" {
+  tab = open_tab("/")
+  tab.click("dana@finch.example on the map")
+  expect tab.texts(css(".stop.lit .name")) == ["sales", "sales", "managers", "dana"]
+}

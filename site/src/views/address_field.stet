@@ -12,15 +12,16 @@ pub view AddressField(
   hint: Str,
   on.input: Text,
 ) {
+  var is_typing = false
+
   live all = suggestions.map(address => "{address}")
   live wanted = text.trim().lower_ascii()
 
-  // Once the field holds a whole address, the list is for choosing another.
-  live matches = @all.filter(option => option.contains(@wanted))
-  live options = if @all.has(@wanted) or @matches.is_empty() and Address.read(text) is not none {
-    @all
+  // The list narrows as someone types, and gets out of the answer's way once they've finished.
+  live options = if @is_typing {
+    @all.filter(option => option.contains(@wanted) and option != @wanted)
   } else {
-    @matches
+    @all
   }
 
   <div class="field">
@@ -33,8 +34,16 @@ pub view AddressField(
       placeholder={hint}
       spellcheck="false"
       autocapitalize="none"
-      on.input={on.input(value)}
-      on.pick={on.input(value)}
+      popup_class="suggestions"
+      on.input={
+        @is_typing = true
+        on.input(value)
+      }
+      on.pick={
+        @is_typing = false
+        on.input(value)
+      }
+      on.focus={@is_typing = false}
     >
       view row(option) { {option} }
     </Combobox>

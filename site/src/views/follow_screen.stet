@@ -3,7 +3,7 @@ import icons
 import ../map/diagram { forward_diagram }
 import ../map/picture { Picture }
 import ../question
-import ../rules/journey { Journey, Route }
+import ../rules/journey { Journey, Route, follow }
 import ../rules/outcome { Outcome, ring_of }
 import ../rules/senders { Sender }
 import ../saved
@@ -48,6 +48,9 @@ pub view FollowScreen() {
 view JourneyMap(sender: Sender, journey: Journey) {
   live diagram = forward_diagram(saved.book, sender, journey)
   live lit: List<Route> = match question.inspected {
+    // For an address that's cut off, these are the routes that the message would have taken.
+    some(:address(address)) if not journey.reached.has(address) =>
+      follow(saved.book, :unrestricted, journey.routes[0][0]).routes_to(address)
     some(:address(address)) => journey.routes_to(address)
     some(:ring(route)) => journey.routes.filter(other => other == route)
     none => journey.routes.filter(route => route.size <= (question.hop else 0))
@@ -142,7 +145,7 @@ view Loops(outcome: Outcome) {
   >
     for route in outcome.loops.first_items(@shown) key route {
       <Finding
-        title={ring_of(route).map(address => address.name).join(" → ")}
+        title={ring_of(route).map(address => words.nickname(address)).join(" → ")}
         detail="This branch stops, and any others carry on"
         tally={words.counted(ring_of(route).size - 1, "hop", true)}
         subject={:ring(copy route)}

@@ -86,4 +86,8 @@ test "an address can be picked from the suggestions" {
   expect tab.texts(css("[role=option]")) == ["desk@finch.example", "design@finch.example"]
   tab.click("design@finch.example")
   expect tab.texts(css(".verdict")) == ["2 mailboxes get it."]
+  tab.press_in("To", "down")
+  expect tab.count(css("[role=option]")) == 15
+  tab.type("To", "leo@finch.example")
+  expect tab.count(css("[role=option]")) == 0
 }

@@ -1,0 +1,53 @@
+// The page with books that are far larger, or more tangled, than the example.
+import json
+import test_tabs { BrowserTab, css, open_blank_tab }
+import ./rules/book { Book }
+import ./rules/helpers { book_of, tangle }
+
+with test_tabs
+
+fn open_with(book: Book) -> BrowserTab {
+  tab = open_blank_tab()
+  tab.store(:local, "book", json.encode(book))
+  tab.visit("/")
+  tab
+}
+
+// There are 300 people in 30 teams, each of which only hears from its own lead and from the boss.
+fn company() -> Book {
+  people = List.filled_by(300, n => "p{n}")
+  teams = List.filled_by(30, n => "team{n}")
+  var lines = people.map(name => "mailbox {name}")
+  for n, team in teams {
+    lines.push("group {team} {people[n * 10..n * 10 + 10].join(" ")} | boss p{n * 10}")
+  }
+
+  lines.push("group all {teams.join(" ")}")
+  book_of(lines.map(line => line[..]))
+}
+
+test "a company of 300 is followed, traced and previewed" {
+  set_time_limit(2m)
+  tab = open_with(company())
+  expect tab.texts(css(".verdict")) == ["Nobody gets it, with 30 bounces."]
+  tab.type("From", "boss@a.example")
+  expect tab.texts(css(".verdict")) == ["300 mailboxes get it."]
+  tab.click("Trace back a mailbox")
+  tab.click("all@a.example, 1 route")
+  tab.click("Preview removing all@a.example → team0@a.example")
+  expect tab.texts(css(".summary")) == ["10 mailboxes would lose mail."]
+}
+
+test "groups that all contain each other get an answer, which says that it leaves routes out" {
+  set_time_limit(2m)
+  tab = open_with(tangle(each(8, 25)))
+  expect tab.texts(css(".verdict"))[0].starts_with("1 mailbox gets it, with at least")
+  expect tab.texts(css("#deliveries .tally"))[0].starts_with("at least")
+  expect tab.has_text(css(".lists .alert"), "too many routes")
+  expect tab.count(css("#loops .finding")) == 10
+  tab.click("Trace back a mailbox")
+  expect tab.has_text(css(".lists .alert"), "too many routes")
+  tab.click("Address book")
+  tab.click("Preview removing g0@a.example → ann@a.example")
+  expect tab.texts(css(".summary")) == ["Nobody would gain or lose any mail."]
+}
