@@ -90,5 +90,7 @@ pub fn Book.addresses(self) -> List<Address> {
 }
 
 pub fn Book.mailboxes(self) -> List<Address> {
+  claim every address, entry in @entries { result.has(address) == (entry.kind == :mailbox) }
+
   @entries.keys().filter(address => @entries[address].kind == :mailbox)
 }

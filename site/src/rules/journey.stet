@@ -32,8 +32,9 @@ pub data Journey {
 
 // Returns the routes that arrive at an address for the first time.
 pub fn Journey.routes_to(self, address: Address) -> List<Route> {
+  claim every route in result { @routes.has(route) and end_of(route) == address }
   claim every route in @routes {
-    if end_of(route) == address and not is_loop(route) { result.size > 0 }
+    if end_of(route) == address and not is_loop(route) { result.has(route) and result.size > 0 }
   }
 
   @routes.filter(route => end_of(route) == address and not is_loop(route))

@@ -1,7 +1,9 @@
 // What comes of one message: who gets it, who doesn't, and what goes wrong on the way.
-import ./address { Address }
+import ./address { Address, has_repeats }
 import ./book { Book }
-import ./journey { Journey, Route, end_of, follow, is_loop, is_open, leads_to }
+import ./journey {
+  Journey, Route, end_of, follow, is_loop, is_open, leads_to, open_routes_are_listed,
+}
 import ./routing { Bounce, bounce_at, is_kept }
 import ./senders { Sender }
 
@@ -45,6 +47,26 @@ pub fn outcome_of(book: Book, sender: Sender, start: Address) -> Outcome {
     }
   }
 
+  // Unless it says that there are too many, it has every route to each mailbox.
+  claim if result.journey.has_every_route {
+    every delivery in result.deliveries {
+      every route: Route {
+        if route[0] == start
+            and end_of(route) == delivery.mailbox
+            and is_open(book, sender, route)
+            and not has_repeats(route) {
+          delivery.routes.has(route)
+        }
+      }
+    }
+  }
+
+  // Every bounce that would happen is reported, and no other.
+  claim every address: Address {
+    result.bounces.any(it => it.address == address)
+      == (leads_to(book, sender, start, address) and bounce_at(book, sender, address) is not none)
+  }
+
   // Nobody is told that they don't get a message that they do, and no mailbox is left out.
   claim every missed in result.missed { not gets(book, sender, start, missed.mailbox) }
   claim every mailbox in book.mailboxes() {
@@ -52,6 +74,17 @@ pub fn outcome_of(book: Book, sender: Sender, start: Address) -> Outcome {
   }
 
   journey = follow(book, sender, start)
+  prove every route: Route {
+    if journey.has_every_route
+        and route[0] == start
+        and is_open(book, sender, route)
+        and not has_repeats(route) {
+      journey.routes.has(route) and not is_loop(route)
+    }
+  } by {
+    open_routes_are_listed(book, sender, journey.routes, route)
+  }
+
   unrestricted = follow(book, :unrestricted, start, limit: 0)
   recipients = kept_among(book, sender, journey.reached)
   others = book.mailboxes().filter(mailbox => not recipients.has(mailbox))
@@ -85,6 +118,11 @@ fn kept_among(book: Book, sender: Sender, reached: Set<Address>) -> List<Address
 }
 
 fn bounces_of(book: Book, sender: Sender, journey: Journey) -> List<Bounced> {
+  claim every address: Address {
+    result.any(it => it.address == address)
+      == (journey.reached.has(address) and bounce_at(book, sender, address) is not none)
+  }
+
   journey.reached.filter_map(address => {
     Bounced {
       address,

@@ -17,8 +17,12 @@ pub fn next_hops(book: Book, sender: Sender, address: Address) -> List<Address> 
     }
   }
 
-  claim if not book.entries.has(address) and book.entries.has(address.wildcard()) {
-    result == [address.wildcard()]
+  claim if not book.entries.has(address) {
+    if book.entries.has(address.wildcard()) {
+      result == [address.wildcard()]
+    } else {
+      result.is_empty()
+    }
   }
 
   // An address that exists passes the message along all of its links, unless it refuses the sender.
@@ -35,6 +39,20 @@ pub fn next_hops(book: Book, sender: Sender, address: Address) -> List<Address> 
 
 // Whether the message is delivered here. A mailbox with no forwarding rules always keeps its mail.
 pub fn is_kept(book: Book, sender: Sender, address: Address) -> Bool {
+  // Only a mailbox holds mail, and never from a sender that it refuses.
+  claim if result {
+    book.entries.get(address) is some(entry)
+      and entry.kind == :mailbox
+      and entry.restriction.accepts(sender)
+  }
+
+  // Someone who hasn't given their mail away gets all that they accept.
+  claim if book.entries.get(address) is some(entry)
+      and entry.kind == :mailbox
+      and entry.restriction.accepts(sender) {
+    result == not (entry.targets.size > 0 and not entry.keeps_copy)
+  }
+
   entry = book.entries.get(address) else return false
   entry.kind == :mailbox
     and entry.restriction.accepts(sender)
