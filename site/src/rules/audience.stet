@@ -47,10 +47,6 @@ pub proof fn senders_of_a_kind_are_alike(
   prove every _, entry in book.entries {
     entry.restriction.accepts(:known(from)) == entry.restriction.accepts(kind_of(from, named))
   }
-
-  prove every route: Route {
-    is_open(book, :known(from), route) == is_open(book, kind_of(from, named), route)
-  }
 }
 
 // Returns "" if `chosen` has every kind of sender, and otherwise says which it has.

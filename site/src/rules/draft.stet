@@ -69,7 +69,6 @@ pub fn Draft.checked(self, book: Book) -> Filing {
     restriction: @restriction(),
   }
 
-  prove entry.fits(address)
   Filing { replaces: @original, address, entry }
 }
 

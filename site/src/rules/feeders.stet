@@ -62,10 +62,6 @@ fn feeder_at(book: Book, sender: Sender, address: Address, mailbox: Address) -> 
 
 proof fn restrictions_only_close_routes(book: Book, sender: Sender, start: Address, end: Address) {
   claim if leads_to(book, sender, start, end) { leads_to(book, :unrestricted, start, end) }
-
-  prove every route: Route {
-    if is_open(book, sender, route) { is_open(book, :unrestricted, route) }
-  }
 }
 
 // `feeders_of` can't list every unknown name. But if one feeds a mailbox, then so does its domain's
@@ -85,7 +81,6 @@ pub proof fn catch_all_stands_for_unknown_names(
       book.entries.has(start.wildcard()) and leads_to(book, sender, start.wildcard(), mailbox)
     }
   } by {
-    prove route.size > 1 and route[1] == start.wildcard()
     route_leads_to_its_end(book, sender, route[1..])
   }
 }

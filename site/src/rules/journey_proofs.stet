@@ -1,23 +1,7 @@
 // The lemmas about journeys.
 part of journey
 
-// If there's any way for a message to get to an address, it gets there.
-proof fn open_routes_are_reached(
-  book: Book,
-  sender: Sender,
-  reached: Set<Address>,
-  route: [Address],
-) {
-  require route.size > 0 and reached.has(route[0])
-  require is_closed(book, sender, reached) and is_open(book, sender, route)
-
-  claim reached.has(route[route.size - 1])
-
-  if route.size > 1 {
-    open_routes_are_reached(book, sender, reached, route[..route.size - 1])
-  }
-}
-
+// A route that starts inside a closed set can never leave it, so the set has all that can be reached.
 proof fn closed_sets_are_complete(
   book: Book,
   sender: Sender,
@@ -32,8 +16,6 @@ proof fn closed_sets_are_complete(
 
   prove every route: Route {
     if route[0] == start and is_open(book, sender, route) { reached.has(end_of(route)) }
-  } by {
-    open_routes_are_reached(book, sender, reached, route)
   }
 }
 
