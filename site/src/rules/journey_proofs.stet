@@ -1,7 +1,8 @@
 // The lemmas about journeys.
 part of journey
 
-// A route that starts inside a closed set can never leave it, so the set has all that can be reached.
+// A route that starts inside a closed set can never leave it, so the set has all that can be
+// reached.
 proof fn closed_sets_are_complete(
   book: Book,
   sender: Sender,
