@@ -38,3 +38,9 @@ test "a catch-all's mail can be followed from its row" {
   tab.click("Follow mail to *@oldfinch.example")
   expect tab.texts(css("#deliveries strong")) == ["Front desk", "Maya Lindqvist"]
 }
+
+test "a row says who may send to it" {
+  tab = open_book()
+  tab.type(css("input[type=search]"), "managers@")
+  expect tab.texts(css("td")).has("Only takes mail from anyone at finch.example")
+}

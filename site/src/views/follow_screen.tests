@@ -91,3 +91,14 @@ test "an address can be picked from the suggestions" {
   tab.type("To", "leo@finch.example")
   expect tab.count(css("[role=option]")) == 0
 }
+
+test "a bounce opens to show the way to it" {
+  tab = open_tab("/")
+  tab.click("pat@finch.example, 1 route")
+  expect tab.texts(css(".step")) == [
+    "sales@oldfinch.example",
+    "is an alias for sales@finch.example",
+    "includes europe@finch.example",
+    "includes pat@finch.example",
+  ]
+}

@@ -56,3 +56,11 @@ test "a new question stops the playing" {
   wait(10s)
   expect tab.is_visible("2 hops in all") and tab.is_visible("Play hop by hop")
 }
+
+test "an edit that shortens the journey moves back to its last hop" {
+  tab = open_tab("/")
+  for _ in 0..5 { tab.click("Next hop") }
+  tab.click(css("[data-link='june@finch.example → ravi@finch.example'] circle"))
+  tab.click("Remove the link")
+  expect tab.is_visible("Hop 4 of 4") and tab.count(css(".narration li")) == 5
+}

@@ -126,3 +126,11 @@ test "removing the mailbox that's being traced leaves dead links, and traces ano
   tab.click("Undo")
   expect tab.value("Mailbox") == "maya@finch.example"
 }
+
+test "the fall to a catch-all isn't offered as a link to remove" {
+  tab = open_tab("/")
+  tab.click("Where does a typo go?")
+  tab.click("Front desk, 1 route")
+  expect tab.count(css(".wire")) == 4 and tab.count(css(".cutter")) == 3
+  expect tab.count(css(".step")) == 3 and tab.count(css(".route button")) == 1
+}
