@@ -11,7 +11,7 @@
   );
 }
 
-body { background: var(--paper) }
+html, body { background: var(--paper) }
 
 /* Each kind of ending has one color, wherever it's shown. */
 .passing { --tone: var(--primary-text); --tone-soft: var(--selected) }
@@ -80,6 +80,10 @@ dialog.editor { width: min(54rem, 100vw - 2rem); max-width: none }
   /* The caption's height is fixed, so that the map doesn't jump as its words change. */
   .caption { height: 4.25rem; transition: height 0.25s }
   .caption.tall { height: 7rem }
+}
+
+@media screen and (60rem <= width < 80rem) {
+  .caption { height: 7rem }
 }
 
 @media (width < 60rem) {

@@ -3,6 +3,7 @@ import widgets/dialog
 import widgets/shortcuts { Command }
 import widgets/tabs
 import widgets/toasts
+import widgets/tooltips
 import ./editing
 import ./saved
 import ./views/removal_preview { RemovalPreview }
@@ -63,6 +64,7 @@ view Page() {
     if editing.draft is some(draft) { <Editor start={draft}/> }
     <dialog.ConfirmDialog/>
     <toasts.ToastList/>
+    <tooltips.Tooltips/>
   </div>
 }
 

@@ -1,12 +1,11 @@
 .book {
-  --background: var(--card);
   display: grid;
   grid-template-columns: minmax(0, 1fr);
   gap: 1rem;
   padding: 1rem;
   border: 1px solid var(--border);
   border-radius: 12px;
-  background: var(--card);
+  background: var(--background);
 }
 
 .named { display: grid; line-height: 1.3; overflow-wrap: anywhere }

@@ -71,7 +71,7 @@ view Targets(address: Address, entry: Entry) {
         class="small target"
         class.absent={not saved.book.entries.has(target)}
         aria-label="Preview removing {address} → {target}"
-        title="What if this link went?"
+        data-tip="What if this link went?"
         on.click={editing.preview(:link(Link { from: address, to: target }))}
       >
         if target.domain == address.domain { "{target.name}@" } else { "{target}" }
@@ -91,7 +91,7 @@ view RowButtons(address: Address) {
     <button
       class="ghost icon"
       aria-label="Follow mail to {address}"
-      title="Follow mail sent here"
+      data-tip="Follow mail sent here"
       on.click={question.follow_mail_to(address)}
     >
       <Icon name={icons.send}/>
@@ -99,7 +99,7 @@ view RowButtons(address: Address) {
     <button
       class="ghost icon"
       aria-label="Edit {address}"
-      title="Edit"
+      data-tip="Edit"
       on.click={editing.edit_address(address)}
     >
       <Icon name={icons.pencil}/>
@@ -107,7 +107,7 @@ view RowButtons(address: Address) {
     <button
       class="ghost icon"
       aria-label="Preview removing {address}"
-      title="What if this address went?"
+      data-tip="What if this address went?"
       on.click={editing.preview(:address(address))}
     >
       <Icon name={icons.trash_2}/>

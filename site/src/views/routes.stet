@@ -71,7 +71,7 @@ view Step(link: Link, closes_loop: Bool) {
       <button
         class="ghost icon small"
         aria-label="Preview removing {link.from} → {link.to}"
-        title="What if this link went?"
+        data-tip="What if this link went?"
         on.click={editing.preview(:link(link))}
       >
         <Icon name={icons.scissors}/>

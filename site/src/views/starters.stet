@@ -8,14 +8,12 @@ pub view Starters() {
   if [example.old_sales, example.maya].all(text => saved.book.entries.has(address(text))) {
     <div class="row starters">
       <strong>"Try asking"</strong>
-      <button class="small" on.click={ask_about_maya()}>
-        "Why does Maya get the old sales mail?"
-      </button>
+      <button class="small" on.click={ask_about_maya()}>"Why does Maya get old sales mail?"</button>
       <button class="small" on.click={send(example.customer, "slaes@oldfinch.example")}>
         "Where does a typo go?"
       </button>
       <button class="small" on.click={send(example.customer, "everyone@finch.example")}>
-        "Can a customer write to all staff?"
+        "Can a customer mail everyone?"
       </button>
       <button class="small" on.click={send("dana@finch.example", "everyone@finch.example")}>
         "Can Dana?"
