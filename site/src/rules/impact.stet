@@ -3,7 +3,8 @@ import ./address { Address }
 import ./audience {
   covers, describe, kind_of, kinds_of_sender, named_in, senders_of_a_kind_are_alike,
 }
-import ./book { Book, Link }
+import ./book { Book }
+import ./change { Removal, apply }
 import ./journey { end_of, follow, is_loop, links_of }
 import ./outcome { gets, recipients_of }
 import ./senders { Sender }
@@ -98,17 +99,17 @@ spec fn is_lost(before: Book, after: Book, feed: Feed) -> Bool {
     and not gets(after, feed.sender, feed.start, feed.mailbox)
 }
 
-// Returns those who get mail by way of this link, and would still get it without.
-pub fn spared_by_other_routes(book: Book, link: Link) -> List<Affected> {
-  (after, named) = (book.without_link(link), named_in(book))
+// Returns those who get mail by way of a link or an address, and would still get it without.
+pub fn spared_by_other_routes(book: Book, removal: Removal) -> List<Affected> {
+  (after, named) = (apply(book, :remove(removal)), named_in(book))
   var spared = List<Feed>()
   for start in book.addresses() {
     for sender in kinds_of_sender(named) {
-      using_link = follow(book, sender, start).routes
-        .filter(route => not is_loop(route) and links_of(route).has(link))
-      if using_link.is_empty() { continue }
+      cut = follow(book, sender, start).routes
+        .filter(route => not is_loop(route) and cuts(removal, route))
+      if cut.is_empty() { continue }
 
-      ends = Set.of(using_link.map(route => end_of(route)))
+      ends = Set.of(cut.map(route => end_of(route)))
       for mailbox in recipients_of(after, sender, start) {
         if ends.has(mailbox) { spared.push(Feed { sender, start, mailbox }) }
       }
@@ -116,6 +117,13 @@ pub fn spared_by_other_routes(book: Book, link: Link) -> List<Affected> {
   }
 
   by_mailbox(spared, named)
+}
+
+fn cuts(removal: Removal, route: [Address]) -> Bool {
+  match removal {
+    :link(link) => links_of(route).has(link)
+    :address(address) => route.has(address)
+  }
 }
 
 fn by_mailbox(feeds: [Feed], named: [Address]) -> List<Affected> {

@@ -25,7 +25,7 @@ test "cutting a nested group affects everyone below it, from every address above
   impact = removing(book, "team", "east")
   expect lines(impact.losers) == ["ann: old", "ann: team", "cy: old", "cy: team"]
   expect impact.gainers.is_empty()
-  expect lines(spared_by_other_routes(book, link("team", "east"))) == ["bo: old", "bo: team"]
+  expect lines(spared_by_other_routes(book, :link(link("team", "east")))) == ["bo: old", "bo: team"]
 }
 
 test "a mailbox that loses its last forwarding rule starts to keep its mail" {
@@ -55,7 +55,7 @@ test "a named sender who's an exception to their domain is mentioned" {
 
 test "a link that only leads round a loop spares nobody" {
   book = book_of(["group team ann bo", "forward ann team", "mailbox bo", "catch_all * bo"])
-  expect spared_by_other_routes(book, link("ann", "team")).is_empty()
+  expect spared_by_other_routes(book, :link(link("ann", "team"))).is_empty()
 }
 
 test "the preview is what then happens" (before: Sketches, after: Sketches, from: Name?, to: Name) {

@@ -10,7 +10,7 @@ import ./effects { Effects }
 
 pub view RemovalPreview(removal: Removal) {
   live noun = if removal is :link(_) { "link" } else { "address" }
-  live spared = if removal is :link(link) { spared_by_other_routes(saved.book, link) } else { [] }
+  live spared = spared_by_other_routes(saved.book, removal)
 
   <dialog.Sheet
     side={:right}

@@ -111,6 +111,7 @@ test "removing the old alias wouldn't free Maya, since the catch-all would take 
   expect tab.texts(css("#losers strong")) == ["Ravi Menon", "Inês Duarte", "Dana Whitfield"]
   expect tab.texts(css("#gainers small"))
     == ["mail sent to sales@oldfinch.example unless it’s from anyone at spam.example"]
+  expect tab.texts(css("#spared strong")) == ["Maya Lindqvist"]
   tab.click("Remove the address")
   expect tab.texts(css("#deliveries strong")) == ["Front desk", "Maya Lindqvist"]
 }
