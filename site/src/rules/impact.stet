@@ -22,6 +22,8 @@ pub data Impact { losers: List<Affected>, gainers: List<Affected> }
 
 pub fn impact_of(before: Book, after: Book) -> Impact {
   named = Set.of(named_in(before) + named_in(after)).into_list()
+
+  // Between them, these kinds of sender stand for everyone, in both books.
   prove covers(named, before) and covers(named, after)
   Impact {
     losers: by_mailbox(lost_feeds(before, after, named), named),
