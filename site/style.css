@@ -71,6 +71,9 @@ dialog.preview > * { margin-block: 0 }
 dialog.editor { width: min(54rem, 100vw - 2rem); max-width: none }
 .form-field { display: grid; grid-template-columns: minmax(0, 1fr); gap: 0.2rem; overflow-wrap: anywhere }
 
+/* A toast from one change mustn't cover the buttons that make the next. */
+.toasts { --toasts-inset: 4rem 1.5rem auto auto }
+
 /* On a wide screen an answer fills the window, and only its lists scroll. */
 @media screen and (width >= 60rem) {
   .app:has(.answer) { height: max(100dvh, 38rem) }
@@ -97,6 +100,7 @@ dialog.editor { width: min(54rem, 100vw - 2rem); max-width: none }
 
 @media (width < 40rem) {
   .app { padding-inline: 0.75rem }
+  .toasts { --toasts-inset: auto 0.75rem 6.5rem auto }
   .masthead h1, .verdict { font-size: 1.2rem }
   .masthead [role="tablist"] { justify-content: space-between; gap: 0.5rem }
   .masthead .toolbar { --gap: 0 }

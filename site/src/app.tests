@@ -3,6 +3,7 @@ import test_tabs { css, open_tab }
 with test_tabs
 
 test "each screen and dialog fits a phone" {
+  set_time_limit(2m)
   tab = open_tab("/")
   tab.resize(360, 740)
   for screen in ["Trace back a mailbox", "Address book", "Follow a message"] {
@@ -16,6 +17,18 @@ test "each screen and dialog fits a phone" {
   tab.click("Keep it")
   tab.click("Add an address")
   expect not tab.overflows_horizontally(css("dialog"))
+}
+
+test "one removal's toast doesn't cover the button for the next" {
+  set_time_limit(2m)
+  tab = open_tab("/")
+  tab.resize(each(390, 1280), 720)
+  tab.click("Maya Lindqvist, 2 routes")
+  tab.click("Preview removing tom@finch.example → maya@finch.example")
+  tab.click("Remove the link")
+  tab.press_in("Preview removing europe@finch.example → maya@finch.example", "enter")
+  (toast, button) = (tab.bounding_box(css(".toast")), tab.bounding_box("Remove the link"))
+  expect toast.y + toast.height < button.y
 }
 
 test "nothing that a person does at random breaks the page" {
