@@ -1,17 +1,10 @@
 // The page with books that are far larger, or more tangled, than the example.
-import json
-import test_tabs { BrowserTab, css, open_blank_tab }
+import test_tabs { css }
 import ./rules/book { Book }
 import ./rules/helpers { book_of, tangle }
+import ./views/helpers as page { open_with }
 
 with test_tabs
-
-fn open_with(book: Book) -> BrowserTab {
-  tab = open_blank_tab()
-  tab.store(:local, "book", json.encode(book))
-  tab.visit("/")
-  tab
-}
 
 // There are 300 people in 30 teams, each of which only hears from its own lead and from the boss.
 fn company() -> Book {

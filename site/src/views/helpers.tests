@@ -1,0 +1,28 @@
+// Steps that several page tests share.
+import json
+import test_tabs { BrowserTab, open_blank_tab }
+import ../rules/book { Book }
+
+pub fn open_with(book: Book) -> BrowserTab {
+  tab = open_blank_tab()
+  tab.store(:local, "book", json.encode(book))
+  tab.visit("/")
+  tab
+}
+
+pub fn add_mailbox(tab: BrowserTab, address: Str, owner: Str) {
+  tab.click("Add an address")
+  tab.type("Address", address)
+  tab.type("Owner", owner)
+  tab.click("Save")
+}
+
+pub fn open_editor(tab: BrowserTab, address: Str) {
+  tab.click("Address book")
+  tab.click("Edit {address}")
+}
+
+pub fn follow_mail_to(tab: BrowserTab, address: Str) {
+  tab.click("Follow a message")
+  tab.type("To", address)
+}
