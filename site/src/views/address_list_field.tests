@@ -1,9 +1,9 @@
 import json
 import test_tabs { BrowserTab, css, open_tab, role }
-import ../rules/address { address }
+import ../rules/address { Address, address }
 import ../rules/book { Book, Entry }
 import ../rules/helpers { names }
-import ./helpers as page { add_mailbox, follow_mail_to, open_editor }
+import ./helpers as page { add_mailbox, follow_mail_to, open_editor, open_with }
 
 with test_tabs
 
@@ -80,4 +80,65 @@ test "correcting dana to ana doesn't bring dana back" {
   enter(tab, "Members", "ana@finch.example")
   tab.click("Save")
   expect names(saved_entry(tab, "design@finch.example").targets) == "maya leo ana"
+}
+
+// These overlap: one is the start or the end of another.
+table Lookalike | text: Str {
+  joann         | "joann@a.example"
+  longer_domain | "ann@a.example.org"
+  ann           | "ann@a.example"
+  nn            | "nn@a.example"
+}
+
+type Standing = unknown | in_book | in_list | in_both
+type Spelling = plain | capitals | spaced | pasted_spaces
+
+fn spelled(text: Str, spelling: Spelling) -> Text {
+  match spelling {
+    :plain => text
+    :capitals => text.upper_ascii()
+    :spaced => "  {text} "
+    :pasted_spaces => "\u{a0}{text}\u{a0}"
+  }
+}
+
+// The mailbox box@z.example has `listed` as its forwards and as its senders.
+fn open_form(known: [Address], listed: [Address]) -> BrowserTab {
+  var book = Book()
+  for at in known { book.put(at, Entry { kind: :mailbox }) }
+  targets = listed.filter(it => not it.is_wildcard())
+  book.put(address("box@z.example"), Entry { kind: :mailbox, targets, restriction: :only(listed) })
+  tab = open_with(book)
+  open_editor(tab, "box@z.example")
+  tab
+}
+
+test "Enter adds a whole address and no other, whatever the book and the list hold" (
+  standings: [Standing; 4],
+  typed: Lookalike,
+  spelling: Spelling,
+  is_sender: Bool,
+) {
+  set_time_limit(2m)
+  known = Lookalike.all.filter(it => standings[Int(it)] is :in_book | :in_both)
+  listed = Lookalike.all.filter(it => standings[Int(it)] is :in_list | :in_both)
+  before = listed.map(it => address(it.text))
+  after = if listed.has(typed) { before } else { before + [address(typed.text)] }
+
+  tab = open_form(known.map(it => address(it.text)), before)
+  enter(tab, if is_sender { "Senders" } else { "Forwards to" }, spelled(typed.text, spelling))
+  expect tab.count(css(".chip")) == before.size + after.size
+  tab.click("Save")
+  entry = saved_entry(tab, "box@z.example")
+  expect (entry.targets, entry.restriction.named())
+    == if is_sender { (before, after) } else { (after, before) }
+}
+
+test "Enter adds a whole domain as a sender, and not someone at it or a longer domain" {
+  domain = address("*@a.example")
+  tab = open_form([address("ann@a.example.org"), address("ann@a.example")], each([], [domain]))
+  enter(tab, "Senders", each("*@a.example", "@a.example", " @A.example "))
+  expect tab.count(css(".chip")) == 1
+  tab.click("Save")
+  expect saved_entry(tab, "box@z.example").restriction.named() == [domain]
 }
