@@ -27,6 +27,23 @@ pub data Draft {
 pub type Field = address | targets | senders
 pub data Mistake { field: Field, message: Text }
 
+// Returns none unless the text is a whole address. Among senders, `@domain` is short for `*@domain`.
+pub fn Field.address_in(self, text: Str) -> Address? {
+  trimmed = unicode.trim(text)
+  Address.read(if self is :senders and trimmed.starts_with("@") { "*{trimmed}" } else { trimmed })
+}
+
+// Keeps the first spelling of each address, and all that isn't an address.
+pub fn Field.once_each(self, texts: [Text]) -> List<Text> {
+  var seen = Set<Address>(), kept = List<Text>()
+  for text in texts {
+    if @address_in(text) is some(address) and not seen.add(address) { continue }
+    kept.push(text)
+  }
+
+  kept
+}
+
 pub fn draft_of(address: Address, entry: Entry) -> Draft {
   Draft {
     original: address,
@@ -105,7 +122,7 @@ fn read_domain(text: Str) -> Address {
 }
 
 fn read_sender(text: Str) -> Address {
-  Address.read(if text.starts_with("@") { "*{text}" } else { text }) else fail Mistake {
+  Field.senders.address_in(text) else fail Mistake {
     field: :senders,
     message: needs(text, "an address, or a whole domain such as *@shop.example"),
   }

@@ -1,10 +1,12 @@
 // A field for several addresses, which can be picked, typed or pasted.
 import widgets/combobox { MultiSelect, Option }
+import ../rules/draft { Field }
 
 const most_suggestions = 50
 
 pub view AddressListField(
   id: HtmlName,
+  field: Field,
   label: Str,
   hint: Str,
   error: Str?,
@@ -13,6 +15,16 @@ pub view AddressListField(
 ) {
   var search = ""
   live matches = suggestions.filter(text => text.contains(@search.trim().lower_ascii()))
+  live typed = field.address_in(@search).map(address => "{address}")
+  live others = @matches.filter(text => @typed != text)
+
+  // Enter takes the first option, so a whole address goes ahead of any others that contain it. Its
+  // value is one that no chip has, or MultiSelect would leave it out when it's already in the list.
+  live options = if @typed is some(whole) and not @others.is_empty() {
+    [Option { value: "typed {whole}", label: whole }] + options_of(@others)
+  } else {
+    options_of(@matches)
+  }
 
   <div class="form-field">
     <label for={id}>{label}</label>
@@ -20,13 +32,13 @@ pub view AddressListField(
       id={id}
       allows_custom={true}
       chosen={options_of(@texts)}
-      options={options_of(@matches.first_items(most_suggestions))}
+      options={@options.first_items(most_suggestions)}
       no_options=""
       spellcheck="false"
       autocapitalize="none"
       aria-invalid={error is not none}
       on.search={@search = value}
-      on.change={@texts = value.map(option => option.value)}
+      on.change={@texts = field.once_each(value.map(option => option.label))}
     />
     <Hint hint={hint} error={error}/>
   </div>

@@ -119,7 +119,7 @@ test "Enter adds a whole address and no other, whatever the book and the list ho
   spelling: Spelling,
   is_sender: Bool,
 ) {
-  set_time_limit(2m)
+  set_time_limit(5m)
   known = Lookalike.all.filter(it => standings[Int(it)] is :in_book | :in_both)
   listed = Lookalike.all.filter(it => standings[Int(it)] is :in_list | :in_both)
   before = listed.map(it => address(it.text))

@@ -91,6 +91,7 @@ pub view Editor(start: Draft) {
         </label>
         <AddressListField
           id="entry-targets"
+          field={:targets}
           label={targets_label(@draft.kind)}
           hint="Pick, type or paste addresses."
           error={error_in(@mistake, :targets)}
@@ -112,6 +113,7 @@ pub view Editor(start: Draft) {
         if @draft.policy is not :anyone {
           <AddressListField
             id="entry-senders"
+            field={:senders}
             label="Senders"
             hint="For a whole domain, write *@shop.example."
             error={error_in(@mistake, :senders)}
