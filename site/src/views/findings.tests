@@ -1,0 +1,120 @@
+import test_tabs { BrowserTab, css, open_tab }
+import ./helpers as page { add_mailbox, follow_mail_to, open_editor }
+
+with test_tabs
+
+const at_work = "Maya Lindqvist maya@finch.example"
+const at_home = "Maya Lindqvist maya@home.example"
+
+// Returns what each row of a list says, on one line.
+fn rows(tab: BrowserTab, list: Str) -> List<Text> {
+  tab.texts(css("#{list} > ul > li")).map(text => text.words().list().join(" "))
+}
+
+// Returns what the rows of a preview's list say before their lines about mail.
+fn named_in(tab: BrowserTab, list: Str) -> List<Text> {
+  rows(tab, list).map(row => "{row.cut_text(" mail sent to ").0}")
+}
+
+fn open_with_home_mailbox() -> BrowserTab {
+  tab = open_tab("/")
+  add_mailbox(tab, "maya@home.example", "Maya Lindqvist")
+  tab
+}
+
+fn start_forwarding(tab: BrowserTab, from: Str, to: Str) {
+  open_editor(tab, from)
+  tab.paste("Forwards to", "{to},")
+}
+
+fn open_with_home_forward() -> BrowserTab {
+  tab = open_with_home_mailbox()
+  start_forwarding(tab, "maya@finch.example", "maya@home.example")
+  tab.click("Save")
+  tab
+}
+
+test "one of Maya's mailboxes gets it and the other never does, and each row says which" {
+  tab = open_with_home_mailbox()
+  expect rows(tab, "deliveries") == [
+    "Ravi Menon ravi@finch.example 1 route",
+    "Inês Duarte ines@finch.example 1 route",
+    "{at_work} 2 routes",
+  ]
+  expect rows(tab, "missed") == [
+    "Dana Whitfield dana@finch.example managers@finch.example refuses this sender",
+    "Tom Okafor tom@finch.example Forwards its mail and keeps no copy",
+    "June Park june@finch.example Forwards its mail and keeps no copy",
+    "Leo Tanaka leo@finch.example Nothing leads there from this address",
+    "Front desk desk@finch.example Nothing leads there from this address",
+    "{at_home} Nothing leads there from this address",
+  ]
+}
+
+test "a preview says that only Maya's home mailbox would lose mail" {
+  tab = open_with_home_forward()
+  tab.click("Preview removing maya@finch.example → maya@home.example")
+  expect tab.texts(css(".summary")) == ["1 mailbox would lose mail."]
+  expect named_in(tab, "losers") == [at_home] and tab.count(css("#losers small")) == 8
+}
+
+test "a preview has a row for each of Maya's mailboxes" {
+  tab = open_with_home_forward()
+  tab.click("Preview removing design@finch.example → maya@finch.example")
+  expect named_in(tab, each("losers", "spared")) == [at_work, at_home]
+}
+
+test "the form's preview says which mailbox would gain mail" {
+  tab = open_with_home_mailbox()
+  start_forwarding(tab, "maya@finch.example", "maya@home.example")
+  expect named_in(tab, "gainers") == [at_home]
+}
+
+test "tracing back says which of Maya's mailboxes it's about" {
+  tab = open_with_home_forward()
+  tab.click("Trace back a mailbox")
+  tab.type("Mailbox", "maya@home.example")
+  expect tab.texts(css(".verdict"))
+    == ["8 addresses feed Maya Lindqvist (maya@home.example), and 1 more is closed to this sender."]
+}
+
+test "a screen reader tells Maya's two rows apart" {
+  tab = open_with_home_forward()
+  follow_mail_to(tab, "maya@finch.example")
+  expect [1, 2].map(row => tab.name_of(css("#deliveries li:nth-child({row}) > button"))) == [
+    "Maya Lindqvist (maya@finch.example), 1 route",
+    "Maya Lindqvist (maya@home.example), 1 route",
+  ]
+}
+
+test "a mailbox with no owner shows its address once" {
+  tab = open_tab("/")
+  add_mailbox(tab, "spare@finch.example", "")
+  expect rows(tab, "missed").last() == "spare@finch.example Nothing leads there from this address"
+}
+
+test "a loop and its hops say which of Maya's mailboxes is which" {
+  tab = open_with_home_forward()
+  start_forwarding(tab, "maya@home.example", "maya@finch.example")
+  tab.click("Save")
+  follow_mail_to(tab, "tom@finch.example")
+  expect tab.texts(css("#loops strong"))
+    == ["maya@finch.example → maya@home.example → maya@finch.example"]
+  for _ in 0..2 { tab.click("Next hop") }
+  expect tab.texts(css(".narration strong")) == ["tom → maya@finch.example"]
+  tab.click("Next hop")
+  expect tab.texts(css(".narration strong")) == ["maya@finch.example → maya@home.example"]
+}
+
+test "the map doesn't cut two long addresses down to the same words" {
+  tab = open_tab("/")
+  for name in ["customer.service.emea", "customer.service.apac", "accounts.receivable"] {
+    add_mailbox(tab, "{name}@finch.example", "")
+    start_forwarding(tab, "leo@finch.example", "{name}@finch.example")
+    tab.click("Save")
+  }
+
+  follow_mail_to(tab, "leo@finch.example")
+  expect tab.texts(css(".stop .name"))
+    == ["leo", "customer.service.emea", "customer.service.apac", "accounts.rece…"]
+}
