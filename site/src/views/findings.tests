@@ -1,5 +1,7 @@
 import test_tabs { BrowserTab, css, open_tab }
-import ./helpers as page { add_mailbox, follow_mail_to, open_editor }
+import ../rules/address { address }
+import ../rules/book { Book, Entry }
+import ./helpers as page { add_mailbox, follow_mail_to, open_editor, open_with }
 
 with test_tabs
 
@@ -117,4 +119,93 @@ test "the map doesn't cut two long addresses down to the same words" {
   follow_mail_to(tab, "leo@finch.example")
   expect tab.texts(css(".stop .name"))
     == ["leo", "customer.service.emea", "customer.service.apac", "accounts.rece…"]
+}
+
+// These share a name, or as much of a name or a domain as a box on the map has room for.
+table Twin | text: Str {
+  work     | "ann@post.department.one.example"
+  home     | "ann@post.department.two.example"
+  emea     | "customer.service.emea@a.example"
+  apac     | "customer.service.apac@a.example"
+}
+
+table Owner | text: Str {
+  nobody    | ""
+  ann       | "Ann Lee"
+  // An owner may be written as an address, which is one twin's own.
+  emea      | "customer.service.emea@a.example"
+}
+
+fn group_of(texts: [Text]) -> Entry {
+  Entry { kind: :group, targets: texts.map(it => address(it)) }
+}
+
+test "each mailbox is named by any owner and by its address, once, wherever it's listed" (
+  owners: [Owner; 4],
+  is_member: [Bool; 4],
+  traced: Twin,
+) {
+  set_time_limit(5m)
+  var book = Book()
+  var shown = List<Text>(), spoken = List<Text>()
+  for twin in Twin.all {
+    owner = owners[Int(twin)].text
+    book.put(address(twin.text), Entry { kind: :mailbox, note: owner })
+    is_bare = owner == "" or owner == twin.text
+    shown.push(if is_bare { twin.text } else { "{owner} {twin.text}" })
+    spoken.push(if is_bare { twin.text } else { "{owner} ({twin.text})" })
+  }
+
+  members = Twin.all.filter(it => is_member[Int(it)])
+  others = Twin.all.filter(it => not is_member[Int(it)])
+  book.put(address("team@z.example"), group_of(members.map(it => "{it.text}")))
+  book.put(address("all@z.example"), group_of(members.map(it => "{it.text}") + ["team@z.example"]))
+
+  tab = open_with(book)
+  tab.type("To", "team@z.example")
+  expect rows(tab, "deliveries") == members.map(it => "{shown[Int(it)]} 1 route")
+  expect members.all(it => tab.is_visible("{spoken[Int(it)]}, 1 route"))
+  expect rows(tab, "missed")
+    == others.map(it => "{shown[Int(it)]} Nothing leads there from this address")
+
+  tab.click("Trace back a mailbox")
+  tab.type("Mailbox", traced.text)
+  reach = if is_member[Int(traced)] { "3 addresses feed" } else { "1 address feeds" }
+  expect tab.texts(css(".verdict")) == ["{reach} {spoken[Int(traced)]}."]
+
+  affected = members.map(it => shown[Int(it)])
+  tab.click("Address book")
+  tab.click("Preview removing team@z.example")
+  expect named_in(tab, "losers") == affected and named_in(tab, "spared") == affected
+  tab.click("Keep it")
+  tab.click("Edit team@z.example")
+  tab.type("Address", "crew@z.example")
+  expect named_in(tab, "losers") == affected and named_in(tab, "gainers") == affected
+}
+
+test "a name in a loop, in a hop or on the map fits just one mailbox" (forwards: [Twin; 4]) {
+  set_time_limit(5m)
+  var book = Book()
+  for twin in Twin.all {
+    targets = [address(forwards[Int(twin)].text)]
+    book.put(address(twin.text), Entry { kind: :mailbox, targets })
+  }
+
+  tab = open_with(book)
+  tab.type("To", Twin.work.text)
+  var lines = tab.texts(css("#loops strong"))
+  while not tab.is_disabled("Next hop") {
+    tab.click("Next hop")
+    lines.append(tab.texts(css(".narration strong")))
+  }
+
+  for line in lines {
+    for name in line.split_text(" → ") {
+      expect Twin.all.count(it => it.text == name or it.text.starts_with("{name}@")) == 1
+    }
+  }
+
+  (names, domains) = (tab.texts(css(".stop .name")), tab.texts(css(".stop .domain")))
+  boxes = List.filled_by(names.size, at => names[at] + domains[at])
+  expect Set.of(boxes).size == tab.count(css(".stop"))
 }
