@@ -31,6 +31,7 @@ These are the answers that the page gives. A real mail server may differ.
 - A branch stops when it comes back to an address that it has been through. The others carry on.
 - Capitals don't matter in an address, but dots and `+tags` do.
 - A whole address that's typed into one of the form's lists is the one that's saved, unless another suggestion is clicked, or reached with the arrow keys. Enter adds it whether or not it's in the book, and never twice. `ines@finch.ex` counts as whole, and so does `@finch.example` in Senders. With anything less, or with nothing typed while the suggestions are open, Enter takes the highlighted one.
+- Wherever a mailbox is named by its owner, its address is shown too, and a screen reader says both. A mailbox with no owner shows its address once.
 - Groups that contain each other can have millions of routes. Once a message's branches have made 2,000 stops between them, an address passes on only its first copy. The page then says "at least" of routes and loops, and the preview's "Still gets" list may be short too. No recipient, bounce or feeding address is left out.
 - A map of more than 400 links isn't drawn, though its lists are.
 - Undo goes back 200 changes. A reload, or a change in another tab, clears it.

@@ -1,4 +1,5 @@
 import test_tabs { css, open_tab }
+import ./views/helpers { add_mailbox }
 
 with test_tabs
 
@@ -11,7 +12,7 @@ test "each screen and dialog fits a phone" {
     expect not tab.overflows_horizontally(css("html"))
   }
 
-  tab.click("Maya Lindqvist, 2 routes")
+  tab.click("Maya Lindqvist (maya@finch.example), 2 routes")
   tab.click("Preview removing tom@finch.example → maya@finch.example")
   expect tab.bounding_box(css("dialog")).width <= 360.0
   tab.click("Keep it")
@@ -19,11 +20,27 @@ test "each screen and dialog fits a phone" {
   expect not tab.overflows_horizontally(css("dialog"))
 }
 
+test "a long owner and address fit a phone, in the lists, a preview and the heading" {
+  set_time_limit(2m)
+  long = "maximiliane.featherstonehaugh.lindqvist@internationalcorrespondence.finch.example"
+  tab = open_tab("/")
+  tab.resize(360, 740)
+  add_mailbox(tab, long, "Maximiliane Featherstonehaugh-Lindqvist")
+  expect tab.has_text(css("#missed"), long) and not tab.overflows_horizontally(css("html"))
+  tab.click("Trace back a mailbox")
+  tab.type("Mailbox", long)
+  expect tab.has_text(css(".verdict"), long) and not tab.overflows_horizontally(css("html"))
+  tab.click("{long} on the map")
+  tab.click("Remove…")
+  expect tab.texts(css("#losers .address")) == [long]
+  expect not tab.overflows_horizontally(css(".scroller"))
+}
+
 test "one removal's toast doesn't cover the button for the next" {
   set_time_limit(2m)
   tab = open_tab("/")
   tab.resize(each(390, 1280), 720)
-  tab.click("Maya Lindqvist, 2 routes")
+  tab.click("Maya Lindqvist (maya@finch.example), 2 routes")
   tab.click("Preview removing tom@finch.example → maya@finch.example")
   tab.click("Remove the link")
   tab.press_in("Preview removing europe@finch.example → maya@finch.example", "enter")

@@ -10,12 +10,23 @@ import ./rules/outcome { Miss, Outcome }
 import ./rules/routing { Bounce }
 import ./rules/senders { Restriction }
 
-// Returns a mailbox's owner, or else its address.
-pub fn owner_of(book: Book, mailbox: Address) -> Text {
-  if book.entries.get(mailbox) is some(entry) and not entry.note.is_blank() {
-    entry.note
+// What a row or a heading calls something. One person can own several mailboxes, so a name that's
+// an owner's comes with the mailbox's address.
+pub data Title { name: Text, address: Address? = none }
+
+pub Title is Shown {
+  fn text(self) -> Text {
+    if @address is some(address) { "{@name} ({address})" } else { @name }
+  }
+}
+
+pub fn title_of(book: Book, mailbox: Address) -> Title {
+  if book.entries.get(mailbox) is some(entry)
+      and not entry.note.is_blank()
+      and entry.note != "{mailbox}" {
+    Title { name: entry.note, address: mailbox }
   } else {
-    "{mailbox}"
+    Title { name: "{mailbox}" }
   }
 }
 
@@ -114,15 +125,15 @@ pub fn verdict(outcome: Outcome) -> Text {
   if troubles.is_empty() { "{reach}." } else { "{reach}, with {troubles.join(" and ")}." }
 }
 
-pub fn trace_verdict(owner: Str, feeders: [Feeder]) -> Text {
+pub fn trace_verdict(mailbox: Title, feeders: [Feeder]) -> Text {
   if feeders.any(feeder => feeder.miss is some(:passed_on)) {
-    return "{owner} keeps no mail, and forwards all that arrives."
+    return "{mailbox} keeps no mail, and forwards all that arrives."
   }
 
   open = feeders.count(feeder => feeder.miss is none)
-  if open == 0 { return "Nothing from this sender reaches {owner}." }
+  if open == 0 { return "Nothing from this sender reaches {mailbox}." }
 
-  reach = "{open.with_noun("address feeds", "addresses feed")} {owner}"
+  reach = "{open.with_noun("address feeds", "addresses feed")} {mailbox}"
   closed = feeders.size - open
   if closed == 0 {
     "{reach}."

@@ -27,7 +27,8 @@ pub data Draft {
 pub type Field = address | targets | senders
 pub data Mistake { field: Field, message: Text }
 
-// Returns none unless the text is a whole address. Among senders, `@domain` is short for `*@domain`.
+// Returns none unless the text is a whole address. Among senders, `@domain` is short for
+// `*@domain`.
 pub fn Field.address_in(self, text: Str) -> Address? {
   trimmed = unicode.trim(text)
   Address.read(if self is :senders and trimmed.starts_with("@") { "*{trimmed}" } else { trimmed })

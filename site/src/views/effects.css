@@ -3,5 +3,4 @@
 .summary { margin: 0 0.5rem; font: 600 1.15rem/1.3 var(--font-heading) }
 
 .affected { display: grid; margin: 0; padding: 0.3rem 0.5rem; overflow-wrap: anywhere }
-.affected strong { font-weight: 600 }
 .affected small { color: var(--muted-foreground); font-size: 0.85rem }

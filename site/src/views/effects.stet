@@ -5,7 +5,7 @@ import ../rules/impact { Affected, impact_of }
 import ../rules/problems { Problem, missing_from, problems_in }
 import ../saved
 import ../words
-import ./findings { Findings, Tone }
+import ./findings { Findings, Tone, Wording }
 
 // `spared` are those whose mail would find another way.
 pub view Effects(after: Book, spared: [Affected] = []) {
@@ -67,7 +67,7 @@ view Mailboxes(
   <Findings id={id} title={title} count={affected.size} tone={tone} icon={icon}>
     for one in affected key one.mailbox {
       <li class="affected">
-        <strong>{words.owner_of(book, one.mailbox)}</strong>
+        <Wording title={words.title_of(book, one.mailbox)}/>
         for source in one.sources key source.address {
           <small>
             "mail sent to {words.spelled_out(source.address)}"

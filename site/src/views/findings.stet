@@ -1,6 +1,7 @@
 // The pieces that a list of answers is made of.
 import icons { Icon }
 import ../question
+import ../words { Title }
 
 pub type Tone = delivered | bounced | looped | missed | passing
 
@@ -21,7 +22,13 @@ pub view Findings(
 }
 
 // A row that opens to show its routes.
-pub view Finding(title: Str, detail: Str, tally: Str, subject: question.Subject, children: view()) {
+pub view Finding(
+  title: Title,
+  detail: Str = "",
+  tally: Str,
+  subject: question.Subject,
+  children: view(),
+) {
   live is_open = question.inspected == subject
 
   // A row can be opened from the map, while it's scrolled out of sight. On a narrow screen the
@@ -48,10 +55,11 @@ pub view Finding(title: Str, detail: Str, tally: Str, subject: question.Subject,
   </li>
 }
 
-pub view Wording(title: Str, detail: Str) {
+pub view Wording(title: Title, detail: Str = "") {
   <span class="wording">
-    <strong>{title}</strong>
-    if not detail.is_empty() and detail != title { <small>{detail}</small> }
+    <strong>{title.name}</strong>
+    if title.address is some(address) { <span class="address">"{address}"</span> }
+    if not detail.is_empty() { <small>{detail}</small> }
   </span>
 }
 

@@ -140,40 +140,44 @@ fn group_of(texts: [Text]) -> Entry {
   Entry { kind: :group, targets: texts.map(it => address(it)) }
 }
 
-test "each mailbox is named by any owner and by its address, once, wherever it's listed" (
-  owners: [Owner; 4],
-  is_member: [Bool; 4],
-  traced: Twin,
-) {
+test "each mailbox is named by any owner and by its address, once, wherever it's listed" {
   set_time_limit(5m)
+  twins = [Twin.work, Twin.emea]
+  owners = [each(Owner.all), each(Owner.all)]
+  is_member = [each(true, false), each(true, false)]
   var book = Book()
   var shown = List<Text>(), spoken = List<Text>()
-  for twin in Twin.all {
-    owner = owners[Int(twin)].text
+  for at, twin in twins {
+    owner = owners[at].text
     book.put(address(twin.text), Entry { kind: :mailbox, note: owner })
     is_bare = owner == "" or owner == twin.text
     shown.push(if is_bare { twin.text } else { "{owner} {twin.text}" })
     spoken.push(if is_bare { twin.text } else { "{owner} ({twin.text})" })
   }
 
-  members = Twin.all.filter(it => is_member[Int(it)])
-  others = Twin.all.filter(it => not is_member[Int(it)])
-  book.put(address("team@z.example"), group_of(members.map(it => "{it.text}")))
-  book.put(address("all@z.example"), group_of(members.map(it => "{it.text}") + ["team@z.example"]))
+  members = [0, 1].filter(it => is_member[it])
+  others = [0, 1].filter(it => not is_member[it])
+  book.put(address("team@z.example"), group_of(members.map(it => "{twins[it].text}")))
+  book.put(
+    address("all@z.example"),
+    group_of(members.map(it => "{twins[it].text}") + ["team@z.example"]),
+  )
 
   tab = open_with(book)
   tab.type("To", "team@z.example")
-  expect rows(tab, "deliveries") == members.map(it => "{shown[Int(it)]} 1 route")
-  expect members.all(it => tab.is_visible("{spoken[Int(it)]}, 1 route"))
+  expect rows(tab, "deliveries") == members.map(it => "{shown[it]} 1 route")
+  expect members.all(it => tab.is_visible("{spoken[it]}, 1 route"))
   expect rows(tab, "missed")
-    == others.map(it => "{shown[Int(it)]} Nothing leads there from this address")
+    == others.map(it => "{shown[it]} Nothing leads there from this address")
 
   tab.click("Trace back a mailbox")
-  tab.type("Mailbox", traced.text)
-  reach = if is_member[Int(traced)] { "3 addresses feed" } else { "1 address feeds" }
-  expect tab.texts(css(".verdict")) == ["{reach} {spoken[Int(traced)]}."]
+  for at, twin in twins {
+    tab.type("Mailbox", twin.text)
+    reach = if is_member[at] { "3 addresses feed" } else { "1 address feeds" }
+    expect tab.texts(css(".verdict")) == ["{reach} {spoken[at]}."]
+  }
 
-  affected = members.map(it => shown[Int(it)])
+  affected = members.map(it => shown[it])
   tab.click("Address book")
   tab.click("Preview removing team@z.example")
   expect named_in(tab, "losers") == affected and named_in(tab, "spared") == affected

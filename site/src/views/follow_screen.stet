@@ -7,7 +7,7 @@ import ../rules/journey { Journey, Route, follow }
 import ../rules/outcome { Outcome, ring_of }
 import ../rules/senders { Sender }
 import ../saved
-import ../words
+import ../words { Title }
 import ./address_field { AddressField }
 import ./findings { Finding, Findings, RouteLimitNotice, Wording }
 import ./inspector { Inspector }
@@ -86,8 +86,7 @@ view OutcomeLists(outcome: Outcome) {
     >
       for delivery in outcome.deliveries key delivery.mailbox {
         <Finding
-          title={words.owner_of(saved.book, delivery.mailbox)}
-          detail="{delivery.mailbox}"
+          title={words.title_of(saved.book, delivery.mailbox)}
           tally={words.counted(delivery.routes.size, "route", @is_exact)}
           subject={:address(delivery.mailbox)}
         >
@@ -104,7 +103,7 @@ view OutcomeLists(outcome: Outcome) {
     >
       for bounce in outcome.bounces key bounce.address {
         <Finding
-          title="{bounce.address}"
+          title={Title { name: "{bounce.address}" }}
           detail={words.bounce_reason(saved.book, bounce.address, bounce.why)}
           tally={words.counted(bounce.routes.size, "route", @is_exact)}
           subject={:address(bounce.address)}
@@ -124,7 +123,7 @@ view OutcomeLists(outcome: Outcome) {
       for missed in outcome.missed.sorted_by(it => it.why is :unlinked) key missed.mailbox {
         <li class="finding">
           <Wording
-            title={words.owner_of(saved.book, missed.mailbox)}
+            title={words.title_of(saved.book, missed.mailbox)}
             detail={words.miss_reason(missed.why)}
           />
         </li>
@@ -145,7 +144,7 @@ view Loops(outcome: Outcome) {
   >
     for route in outcome.loops.first_items(@shown) key route {
       <Finding
-        title={ring_of(route).map(address => words.nickname(address)).join(" → ")}
+        title={Title { name: ring_of(route).map(address => words.nickname(address)).join(" → ") }}
         detail="This branch stops, and any others carry on"
         tally={words.counted(ring_of(route).size - 1, "hop", true)}
         subject={:ring(copy route)}

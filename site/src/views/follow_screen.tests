@@ -27,7 +27,7 @@ test "the first screen says who gets the old sales mail, and who never does" {
 
 test "a mailbox opens to show each of its routes, and closes again" {
   tab = open_tab("/")
-  tab.click("Maya Lindqvist, 2 routes")
+  tab.click("Maya Lindqvist (maya@finch.example), 2 routes")
   expect tab.texts(css(".step")) == [
     "sales@oldfinch.example",
     "is an alias for sales@finch.example",
@@ -38,7 +38,7 @@ test "a mailbox opens to show each of its routes, and closes again" {
     "includes tom@finch.example",
     "forwards to maya@finch.example",
   ]
-  tab.click("Maya Lindqvist, 2 routes")
+  tab.click("Maya Lindqvist (maya@finch.example), 2 routes")
   expect tab.count(css(".step")) == 0
 }
 
@@ -58,7 +58,7 @@ test "a colleague gets past the restriction that stops a customer" {
 test "a typo is caught at the old domain, and bounces at the new one" {
   tab = open_tab("/")
   tab.type("To", "slaes@oldfinch.example")
-  tab.click("Front desk, 1 route")
+  tab.click("Front desk (desk@finch.example), 1 route")
   expect tab.texts(css("#deliveries strong")) == ["Front desk", "Maya Lindqvist"]
   expect tab.texts(css(".step")) == [
     "slaes@oldfinch.example",

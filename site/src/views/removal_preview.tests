@@ -21,19 +21,20 @@ test "a preview shows who else would be affected, and changes nothing" {
 
   tab.press("escape")
   expect tab.count(css("dialog")) == 0 and tab.count(css(".wire.doomed")) == 0
-  expect tab.is_visible("Inês Duarte, 1 route") and tab.is_disabled("Undo")
+  expect tab.is_visible("Inês Duarte (ines@finch.example), 1 route") and tab.is_disabled("Undo")
 }
 
 test "it takes two removals to free Maya, and the first preview says so" {
   tab = open_tab("/")
-  tab.click("Maya Lindqvist, 2 routes")
+  tab.click("Maya Lindqvist (maya@finch.example), 2 routes")
   tab.click("Preview removing tom@finch.example → maya@finch.example")
   expect tab.texts(css("#losers small"))
     == ["mail sent to tom@finch.example", "mail sent to any unknown name at oldfinch.example"]
   expect tab.texts(css("#spared small")).has("mail sent to sales@oldfinch.example")
   expect tab.texts(css("#gainers strong")) == ["Tom Okafor"]
   tab.click("Remove the link")
-  expect tab.is_visible("Maya Lindqvist, 1 route") and tab.is_visible("Tom Okafor, 1 route")
+  expect tab.is_visible("Maya Lindqvist (maya@finch.example), 1 route")
+    and tab.is_visible("Tom Okafor (tom@finch.example), 1 route")
 
   tab.click("Preview removing europe@finch.example → maya@finch.example")
   tab.click("Remove the link")
@@ -76,7 +77,7 @@ test "a removal can be undone and redone, and outlasts a reload" {
   preview(tab, "europe", "ines")
   tab.click("Remove the link")
   tab.press("ctrl+z")
-  expect tab.is_visible("Inês Duarte, 1 route") and tab.is_disabled("Undo")
+  expect tab.is_visible("Inês Duarte (ines@finch.example), 1 route") and tab.is_disabled("Undo")
   tab.click("Redo")
   tab.reload()
   expect tab.texts(css("#deliveries strong")) == ["Ravi Menon", "Maya Lindqvist"]
@@ -131,7 +132,7 @@ test "removing the mailbox that's being traced leaves dead links, and traces ano
 test "the fall to a catch-all isn't offered as a link to remove" {
   tab = open_tab("/")
   tab.click("Where does a typo go?")
-  tab.click("Front desk, 1 route")
+  tab.click("Front desk (desk@finch.example), 1 route")
   expect tab.count(css(".wire")) == 4 and tab.count(css(".cutter")) == 3
   expect tab.count(css(".step")) == 3 and tab.count(css(".route button")) == 1
 }

@@ -7,7 +7,7 @@ import ../rules/address { Address }
 import ../rules/feeders { Feeder, feeders_of }
 import ../rules/senders { Sender }
 import ../saved
-import ../words
+import ../words { Title }
 import ./findings { Finding, Findings, RouteLimitNotice, Tone }
 import ./inspector { Inspector }
 import ./routes { Routes }
@@ -51,7 +51,7 @@ view Trace(sender: Sender, mailbox: Address) {
     @feeders.filter(feeder => question.inspected == question.Subject.address(feeder.address))
 
   <h2 class="verdict" aria-live="polite">
-    {words.trace_verdict(words.owner_of(saved.book, mailbox), @feeders)}
+    {words.trace_verdict(words.title_of(saved.book, mailbox), @feeders)}
   </h2>
   <div class="answer">
     <div class="stage">
@@ -89,7 +89,7 @@ view FeederList(id: HtmlName, title: Str, tone: Tone, icon: icons.Drawing, feede
   <Findings id={id} title={title} count={feeders.size} tone={tone} icon={icon}>
     for feeder in feeders key feeder.address {
       <Finding
-        title={words.spelled_out(feeder.address)}
+        title={Title { name: words.spelled_out(feeder.address) }}
         detail={
           if feeder.miss is some(:blocked(by)) {
             words.miss_reason(:blocked(by))

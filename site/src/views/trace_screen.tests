@@ -10,8 +10,9 @@ fn open_trace() -> BrowserTab {
 
 test "every address that feeds Maya is listed, with its number of routes" {
   tab = open_trace()
-  expect tab.texts(css(".verdict"))
-    == ["7 addresses feed Maya Lindqvist, and 1 more is closed to this sender."]
+  expect tab.texts(css(".verdict")) == [
+    "7 addresses feed Maya Lindqvist (maya@finch.example), and 1 more is closed to this sender.",
+  ]
   expect tab.texts(css("#feeders strong")) == [
     "maya@finch.example", "tom@finch.example", "europe@finch.example", "design@finch.example",
     "sales@finch.example", "any unknown name at oldfinch.example", "sales@oldfinch.example",
@@ -24,7 +25,7 @@ test "every address that feeds Maya is listed, with its number of routes" {
     and tab.count(css(".wire.closed")) == 2
 
   tab.type("From", "dana@finch.example")
-  expect tab.texts(css(".verdict")) == ["8 addresses feed Maya Lindqvist."]
+  expect tab.texts(css(".verdict")) == ["8 addresses feed Maya Lindqvist (maya@finch.example)."]
   expect tab.is_visible("everyone@finch.example, 3 routes") and tab.count(css(".wire.closed")) == 0
 }
 
@@ -42,12 +43,14 @@ test "a feeder opens to show its routes, which light up on the map" {
 test "a mailbox that keeps nothing, or refuses the sender, says so" {
   tab = open_trace()
   tab.type("Mailbox", "tom@finch.example")
-  expect tab.texts(css(".verdict")) == ["Tom Okafor keeps no mail, and forwards all that arrives."]
+  expect tab.texts(css(".verdict"))
+    == ["Tom Okafor (tom@finch.example) keeps no mail, and forwards all that arrives."]
   expect tab.count(css("#unkept li")) == 5 and tab.count(css("#feeders")) == 0
 
   tab.type("Mailbox", "desk@finch.example")
   tab.type("From", "deals@spam.example")
-  expect tab.texts(css(".verdict")) == ["Nothing from this sender reaches Front desk."]
+  expect tab.texts(css(".verdict"))
+    == ["Nothing from this sender reaches Front desk (desk@finch.example)."]
 }
 
 test "one question leads to the other, by way of the map" {
