@@ -32,6 +32,7 @@ These are the answers that the page gives. A real mail server may differ.
 - Capitals don't matter in an address, but dots and `+tags` do.
 - A whole address that's typed into one of the form's lists is the one that's saved, unless another suggestion is clicked, or reached with the arrow keys. Enter adds it whether or not it's in the book, and never twice. `ines@finch.ex` counts as whole, and so does `@finch.example` in Senders. With anything less, or with nothing typed while the suggestions are open, Enter takes the highlighted one.
 - Wherever a mailbox is named by its owner, its address is shown too, and a screen reader says both. A mailbox with no owner shows its address once.
+- Two different mailboxes never read the same in an answer. Loops and hops use just the name before the @, unless another mailbox has it too. The map cuts a long address short, unless two boxes would then read alike.
 - Groups that contain each other can have millions of routes. Once a message's branches have made 2,000 stops between them, an address passes on only its first copy. The page then says "at least" of routes and loops, and the preview's "Still gets" list may be short too. No recipient, bounce or feeding address is left out.
 - A map of more than 400 links isn't drawn, though its lists are.
 - Undo goes back 200 changes. A reload, or a change in another tab, clears it.
@@ -56,6 +57,7 @@ These hold for every address book, sender and address. The claims are in site/sr
 - The list of loops, the reason that's given for each bounce or miss, and the routes that are shown when tracing back.
 - How a preview sorts those into losers and gainers, and words them. Also what it says of unknown names, of who still gets mail, and of the problems that it causes or ends.
 - Which address Enter adds, on generated books and lists of addresses that contain each other.
+- That two mailboxes never read the same, on books whose mailboxes share an owner, a name or the start of a long address.
 - Reading addresses, saving, files, undo and two tabs at once.
 - All that's drawn: the maps, their layout, the hop-by-hop story, the lists and the forms. Page tests read these back, and try a phone's width, 300 mailboxes, and 25 groups that all contain each other.
 

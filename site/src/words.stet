@@ -169,3 +169,12 @@ pub fn shortened(text: Str, most: Size) -> Text {
 pub fn nickname(address: Address) -> Text {
   if address.is_wildcard() { "catch-all" } else { address.name }
 }
+
+// A mailbox that shares its name with another is written out in full.
+pub fn short_name(book: Book, address: Address) -> Text {
+  has_namesake = book.entries.get(address)?.kind is some(:mailbox)
+    and book.entries.any(
+      (other, entry) => other.name == address.name and other != address and entry.kind is :mailbox
+    )
+  if has_namesake { "{address}" } else { nickname(address) }
+}

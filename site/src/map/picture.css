@@ -55,9 +55,9 @@ svg.map g.wire:is(.doomed, :has(.cutter:hover)) { color: var(--destructive); opa
 :is(.missed, .absent) .face { stroke-dasharray: 4 3 }
 .stop:is(:hover, :focus-visible, [aria-pressed="true"]) .face { stroke: var(--tone); stroke-width: 2.6 }
 
-.name { fill: var(--foreground); font-size: 15px; font-weight: 650 }
+.name { fill: var(--foreground); font-size: calc(15px * var(--scale)); font-weight: 650 }
 .missed .name { fill: var(--muted-foreground) }
-.domain { fill: var(--muted-foreground); font-size: 11.5px }
+.domain { fill: var(--muted-foreground); font-size: calc(11.5px * var(--scale)) }
 
 .tag { fill: var(--tone) }
 .tag-text { fill: var(--card); font-size: 10.5px; font-weight: 650; text-anchor: middle }

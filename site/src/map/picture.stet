@@ -4,6 +4,7 @@ import extra/zoomable { Zoomable }
 import extra/zoomable/zoom { Zoom }
 import ../editing
 import ../question
+import ../rules/address { Address }
 import ../rules/book { Entry }
 import ../rules/journey { Route, links_of }
 import ../saved
@@ -18,6 +19,10 @@ const most_arrows = 400
 // A small diagram is padded to this size, so that it isn't blown up to fill the frame.
 const least_width = 800.0
 const least_height = 400.0
+
+// How many letters a box has room for, on each of its lines.
+const name_room = 14
+const domain_room = 19
 
 // The routes in `lit` stand out from the rest. With a `hop`, letters travel on those that end then.
 pub view Picture(diagram: Diagram, lit: [Route], hop: Int? = none) {
@@ -47,6 +52,7 @@ view Drawing(diagram: Diagram, lit: [Route], hop: Int?) {
   live lit_links = Set.of(lit.flat_map(route => links_of(route)))
   live busy_links =
     Set.of(lit.filter(route => route.size == hop).flat_map(route => links_of(route.last_items(2))))
+  live by_caption = diagram.stops.group_by(stop => cut_caption(stop.address))
 
   var zoom = opening_zoom(@layout)
 
@@ -72,6 +78,7 @@ view Drawing(diagram: Diagram, lit: [Route], hop: Int?) {
           stop={stop}
           center={@layout.centers[index]}
           is_lit={@lit_addresses.has(stop.address)}
+          has_lookalike={@by_caption[cut_caption(stop.address)].size > 1}
         />
       }
       for index, arrow in diagram.arrows if @busy_links.has(arrow.link) {
@@ -171,9 +178,21 @@ fn curl(from: Point, to: Point) -> Text {
   "M {from.x} {from.y} C {from.x + 34.0} {from.y} {to.x + 34.0} {to.y} {to.x} {to.y}"
 }
 
-view Card(stop: Stop, center: Point, is_lit: Bool) {
+fn whole_caption(address: Address) -> (Text, Text) {
+  (words.nickname(address), "@{address.domain}")
+}
+
+fn cut_caption(address: Address) -> (Text, Text) {
+  (name, domain) = whole_caption(address)
+  (words.shortened(name, name_room), words.shortened(domain, domain_room))
+}
+
+fn scale_to_fit(text: Str, room: Int) -> F64 { F64(room) / F64(max(text.char_count(), room)) }
+
+// If cutting its address short would make it read the same as another box, it uses smaller letters.
+view Card(stop: Stop, center: Point, is_lit: Bool, has_lookalike: Bool) {
   live entry: Entry? = saved.book.entries.get(stop.address)
-  live name = words.nickname(stop.address)
+  live caption = if has_lookalike { whole_caption(stop.address) } else { cut_caption(stop.address) }
   live tag_width = 14.0 + 5.9 * F64(stop.fate.tag.size)
 
   <g
@@ -195,8 +214,12 @@ view Card(stop: Stop, center: Point, is_lit: Bool) {
     <svg x="10" y="16" width="20" height="20" font-size="20">
       <Icon name={icon_of(@entry?.kind)} width="20" height="20"/>
     </svg>
-    <text class="name" x="38" y="24">{words.shortened(@name, 14)}</text>
-    <text class="domain" x="38" y="40">{words.shortened("@{stop.address.domain}", 19)}</text>
+    <text class="name" x="38" y="24" style.--scale={scale_to_fit(@caption.0, name_room)}>
+      {@caption.0}
+    </text>
+    <text class="domain" x="38" y="40" style.--scale={scale_to_fit(@caption.1, domain_room)}>
+      {@caption.1}
+    </text>
     if not stop.fate.tag.is_empty() {
       <rect
         class="tag"

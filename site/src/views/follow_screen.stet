@@ -144,7 +144,9 @@ view Loops(outcome: Outcome) {
   >
     for route in outcome.loops.first_items(@shown) key route {
       <Finding
-        title={Title { name: ring_of(route).map(address => words.nickname(address)).join(" → ") }}
+        title={Title {
+          name: ring_of(route).map(address => words.short_name(saved.book, address)).join(" → "),
+        }}
         detail="This branch stops, and any others carry on"
         tally={words.counted(ring_of(route).size - 1, "hop", true)}
         subject={:ring(copy route)}

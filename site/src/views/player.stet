@@ -49,7 +49,7 @@ pub view Narration(sender: Sender, journey: Journey, hop: Int) {
       fate = fate_at(saved.book, sender, arrival.at)
       <li class={if arrival.visit is :looped { "looped" } else { fate.style }}>
         <strong>
-          if arrival.from is some(from) { "{words.nickname(from)} → " }
+          if arrival.from is some(from) { "{words.short_name(saved.book, from)} → " }
           "{arrival.at}"
         </strong>
         " {what_happens(sender, arrival, fate)}"
