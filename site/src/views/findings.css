@@ -29,5 +29,6 @@ button.finding[aria-expanded="true"] > :global(svg) { rotate: 180deg }
 
 .wording { display: grid; flex: 1; min-width: 0; line-height: 1.3; overflow-wrap: anywhere }
 .wording strong { font-weight: 600 }
-.wording small, .address, .tally { color: var(--muted-foreground); font-size: 0.8rem }
+.address { font-size: 0.8rem }
+.wording small, .tally { color: var(--muted-foreground); font-size: 0.8rem }
 .tally { white-space: nowrap }
