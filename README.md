@@ -14,20 +14,17 @@ It's written in Stet, whose pages are experimental. It has only been tried in Ch
     stet prove          # proves the claims
     stet release        # writes the site to site/dist
 
-## Questions that the brief leaves open
-
-These are the answers that the page gives. A real mail server may differ.
-
-- **Whose name does a restriction check?** The original sender's, at every hop. `*@domain` covers that domain, but not its subdomains.
-- **Does a catch-all take mail that an address refuses, or that an empty group can't pass on?** No. The address exists, so that branch bounces. A catch-all does take a link to a name that doesn't exist.
-- **What about outside addresses?** The book is the whole world, so an unknown address with no catch-all bounces. Add an outside person as a mailbox.
-- **What if a mailbox keeps no copy, and loses its last forwarding rule?** It starts to keep its mail, and the preview says so.
-- **Do links follow an address that's renamed or removed?** No. They go on pointing at the old one.
-
 ## Its rules
+
+These are settled. A real mail server may differ.
 
 - Each mailbox is counted once, and its different routes can be inspected.
 - A catch-all applies only when no exact address exists.
+- A catch-all doesn't take mail that an address refuses, or that an empty group can't pass on. The address exists, so that branch bounces. A catch-all does take a link to a name that doesn't exist.
+- A restriction checks the original sender, at every hop. `*@domain` covers that domain, but not its subdomains.
+- The book is the whole world, so an unknown address with no catch-all bounces. Add an outside person as a mailbox.
+- A mailbox that keeps no copy, and loses its last forwarding rule, starts to keep its mail. The preview says so.
+- Links don't follow an address that's renamed or removed. They go on pointing at the old one.
 - A branch stops when it comes back to an address that it has been through. The others carry on.
 - Capitals don't matter in an address, but dots and `+tags` do.
 - A whole address that's typed into one of the form's lists is the one that's saved, unless another suggestion is clicked, or reached with the arrow keys. Enter adds it whether or not it's in the book, and never twice. `ines@finch.ex` counts as whole, and so does `@finch.example` in Senders. With anything less, or with nothing typed while the suggestions are open, Enter takes the highlighted one.
