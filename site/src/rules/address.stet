@@ -40,6 +40,11 @@ test "capitals and surrounding spaces don't make a different address" {
   expect Address.read("  Sales@Fern.Example ") == Address { name: "sales", domain: "fern.example" }
 }
 
+test "dots and tags do make a different address" {
+  text = each("ann.lee@fern.example", "annlee+news@fern.example", "annlee@fe.rn.example")
+  expect "{address(text)}" == text and address(text) != address("annlee@fern.example")
+}
+
 test "what isn't an address is refused" {
   expect Address.read(each("", "sales", "@a.b", "a@", "a b@c.d")) is none
 }

@@ -72,6 +72,18 @@ pub fn Book.without_link(self, link: Link) -> Book {
     result.has_link(other) == (@has_link(other) and other != link)
   }
 
+  // Nothing else changes: no address comes or goes, and each keeps its kind, its owner, its
+  // restriction and whether it keeps a copy.
+  claim every other: Address {
+    other == link.from or result.entries.get(other) == @entries.get(other)
+  }
+
+  claim result.entries.has(link.from) == @entries.has(link.from)
+  claim if @entries.get(link.from) is some(entry) {
+    result.entries.get(link.from)
+      == Entry { ..entry, targets: entry.targets.filter(target => target != link.to) }
+  }
+
   var entries = @entries
   if edit entries.get(link.from) is some(entry) {
     entry.targets.retain(target => target != link.to)

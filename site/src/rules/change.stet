@@ -16,7 +16,38 @@ pub fn Removal.is_possible_in(self, book: Book) -> Bool {
 
 pub type Change = remove(Removal) | file(Filing) | replace(Book)
 
+// Whether a change is about the entry at this address.
+spec fn Change.touches(self, address: Address) -> Bool {
+  match self {
+    :remove(:link(link)) => address == link.from
+    :remove(:address(removed)) => address == removed
+    :file(filing) => address == filing.address or filing.replaces == address
+    :replace(_) => true
+  }
+}
+
 pub fn apply(book: Book, change: Change) -> Book {
+  // Every other entry stays as it was, so links don't follow an address that's renamed or removed.
+  claim every address: Address {
+    change.touches(address) or result.entries.get(address) == book.entries.get(address)
+  }
+
+  // The change is made, and it's all that's made.
+  claim match change {
+    :remove(:link(link)) => if book.entries.get(link.from) is some(entry) {
+      result.entries.get(link.from)
+        == Entry { ..entry, targets: entry.targets.filter(target => target != link.to) }
+    } else {
+      not result.entries.has(link.from)
+    }
+    :remove(:address(address)) => not result.entries.has(address)
+    :file(filing) => result.entries.get(filing.address) == filing.entry
+      and if filing.replaces is some(former) {
+        result.entries.has(former) == (former == filing.address)
+      }
+    :replace(other) => identical(result, other)
+  }
+
   match change {
     :remove(:link(link)) => book.without_link(link)
     :remove(:address(address)) => book.without_address(address)
@@ -26,6 +57,14 @@ pub fn apply(book: Book, change: Change) -> Book {
 }
 
 fn filed(book: Book, filing: Filing) -> Book {
+  claim result.entries.get(filing.address) == filing.entry
+  claim every other: Address {
+    if other != filing.address {
+      result.entries.get(other)
+        == if filing.replaces == other { none } else { book.entries.get(other) }
+    }
+  }
+
   var changed = if filing.replaces is some(former) and former != filing.address {
     book.without_address(former)
   } else {

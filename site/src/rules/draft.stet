@@ -69,12 +69,31 @@ pub fn Draft.checked(self, book: Book) -> Filing {
       and (@original == result.address or not book.entries.has(result.address))
   }
 
-  address = if @kind == :catch_all {
-    read_domain(@address)
-  } else {
-    read_address(@address, :address)
+  // What's saved is what the form says, with no member or sender dropped, and none added.
+  claim if succeeds {
+    result.entry.kind == @kind
+      and result.entry.note == unicode.trim(@note)
+      and result.entry.keeps_copy == @keeps_copy
   }
 
+  claim if succeeds and @kind != :catch_all { Address.read(@address) == result.address }
+  claim if succeeds {
+    every target: Address {
+      result.entry.targets.has(target) == any text in @targets { Address.read(text) == target }
+    }
+  }
+
+  claim if succeeds { @asks_for(result.entry.restriction) }
+
+  // A form with nothing wrong in it is accepted.
+  claim if @own_address() returns own {
+    succeeds
+      == ((@original == own or not book.entries.has(own))
+        and @has_whole_senders()
+        and every text in @targets { is_one_address(text) })
+  }
+
+  address = @own_address()
   if @original != address and book.entries.has(address) {
     fail Mistake { field: :address, message: "{address} is already in the address book." }
   }
@@ -90,7 +109,37 @@ pub fn Draft.checked(self, book: Book) -> Filing {
   Filing { replaces: @original, address, entry }
 }
 
+fn Draft.own_address(self) -> Address {
+  claim if @kind != :catch_all { succeeds == is_one_address(@address) }
+
+  if @kind == :catch_all { read_domain(@address) } else { read_address(@address, :address) }
+}
+
+spec fn is_one_address(text: Str) -> Bool {
+  Address.read(text) is some(address) and not address.is_wildcard()
+}
+
+spec fn Draft.has_whole_senders(self) -> Bool {
+  @policy == :anyone or every text in @senders { Field.senders.address_in(text) is not none }
+}
+
+spec fn Draft.asks_for(self, restriction: Restriction) -> Bool {
+  has_senders = every sender: Address {
+    restriction.named().has(sender)
+      == any text in @senders { Field.senders.address_in(text) == sender }
+  }
+
+  match @policy {
+    :anyone => restriction is :anyone
+    :only => restriction is :only(_) and has_senders
+    :all_but => restriction is :all_but(_) and has_senders
+  }
+}
+
 fn Draft.restriction(self) -> Restriction {
+  claim succeeds == @has_whole_senders()
+  claim if succeeds { @asks_for(result) }
+
   if @policy == :anyone { return :anyone }
 
   named = without_repeats(@senders.map(text => read_sender(text)))
@@ -98,7 +147,8 @@ fn Draft.restriction(self) -> Restriction {
 }
 
 fn read_address(text: Str, field: Field) -> Address {
-  claim if succeeds { not result.is_wildcard() }
+  claim succeeds == is_one_address(text)
+  claim if succeeds { Address.read(text) == result }
 
   address = Address.read(text)
     else fail Mistake { field, message: needs(text, "a whole address, such as ann@shop.example") }
@@ -123,6 +173,9 @@ fn read_domain(text: Str) -> Address {
 }
 
 fn read_sender(text: Str) -> Address {
+  claim succeeds == (Field.senders.address_in(text) is not none)
+  claim if succeeds { Field.senders.address_in(text) == result }
+
   Field.senders.address_in(text) else fail Mistake {
     field: :senders,
     message: needs(text, "an address, or a whole domain such as *@shop.example"),
@@ -134,7 +187,8 @@ fn needs(text: Str, wanted: Str) -> Text {
 }
 
 fn without_repeats(addresses: [Address]) -> List<Address> {
-  claim not has_repeats(result) and every address in result { addresses.has(address) }
+  claim not has_repeats(result)
+  claim every address: Address { result.has(address) == addresses.has(address) }
 
   Set.of(addresses).into_list()
 }
