@@ -92,17 +92,34 @@ pub fn Book.without_link(self, link: Link) -> Book {
   Book { entries }
 }
 
+pub spec fn Book.mentions(self, address: Address) -> Bool {
+  @entries.has(address) or any _, entry in @entries { entry.targets.has(address) }
+}
+
 // Every address that the book mentions as a recipient, including those that no longer exist.
 pub fn Book.addresses(self) -> List<Address> {
-  claim every address, _ in @entries { result.has(address) }
+  claim result.all_distinct(address => address)
+  claim every address: Address { result.has(address) == @mentions(address) }
 
   var all = Set.of(@entries.keys())
-  for _, entry in @entries { all.extend(entry.targets) }
+  for _, entry in @entries {
+    invariant every address: Address {
+      all.has(address)
+        == (@entries.has(address)
+          or any from, done in @entries { not _rest.has(from) and done.targets.has(address) })
+    }
+
+    all.extend(entry.targets)
+  }
+
   all.into_list()
 }
 
 pub fn Book.mailboxes(self) -> List<Address> {
-  claim every address, entry in @entries { result.has(address) == (entry.kind == :mailbox) }
+  claim result.all_distinct(address => address)
+  claim every address: Address {
+    result.has(address) == (@entries.get(address) is some(entry) and entry.kind == :mailbox)
+  }
 
   @entries.keys().filter(address => @entries[address].kind == :mailbox)
 }

@@ -1,7 +1,7 @@
 // Works backward from a mailbox to every address that feeds it.
 import ./address { Address }
 import ./book { Book }
-import ./journey { Route, end_of, follow, is_open, leads_to }
+import ./journey { Route, are_routes, end_of, follow, is_open, leads_to }
 import ./outcome { Miss, gets, why_missed }
 import ./routing { is_kept }
 import ./senders { Sender }
@@ -13,6 +13,12 @@ pub data Feeder {
   // The routes that this sender's mail takes. If it can't get through, those that it would take.
   routes: List<Route>,
   has_every_route: Bool,
+}
+
+// Whether its routes are this sender's, or else those that a restriction closes.
+spec fn Feeder.is_explained(self, book: Book, sender: Sender, mailbox: Address) -> Bool {
+  shown_for = if leads_to(book, sender, @address, mailbox) { sender } else { Sender.unrestricted }
+  are_routes(book, shown_for, @address, mailbox, @routes)
 }
 
 // Returns the nearest first. A catch-all's wildcard stands for all of its domain's unknown names.
@@ -27,9 +33,33 @@ pub fn feeders_of(book: Book, sender: Sender, mailbox: Address) -> List<Feeder> 
     if gets(book, sender, address, mailbox) { result.any(feeder => feeder.address == address) }
   }
 
+  // Each address that leads there is listed once, even if it's closed to this sender.
+  claim result.all_distinct(feeder => feeder.address)
+  claim every address: Address {
+    result.any(feeder => feeder.address == address)
+      == (book.mentions(address) and leads_to(book, :unrestricted, address, mailbox))
+  }
+
+  claim every feeder in result { feeder.is_explained(book, sender, mailbox) }
+
+  addresses = book.addresses()
   var feeders = List<Feeder>()
-  for address in book.addresses() {
+  for done, address in addresses {
+    invariant feeders.all_distinct(feeder => feeder.address)
+    invariant every feeder in feeders { addresses[..done].has(feeder.address) }
+    invariant every earlier in addresses[..done] {
+      if leads_to(book, :unrestricted, earlier, mailbox) {
+        feeders.any(feeder => feeder.address == earlier)
+      }
+    }
+
     if feeder_at(book, sender, address, mailbox) is some(feeder) { feeders.push(feeder) }
+  }
+
+  prove every address in addresses {
+    if gets(book, sender, address, mailbox) { leads_to(book, :unrestricted, address, mailbox) }
+  } by {
+    restrictions_only_close_routes(book, sender, address, mailbox)
   }
 
   feeders.sort_by(feeder => feeder.routes.first()?.size else 0)
@@ -38,8 +68,10 @@ pub fn feeders_of(book: Book, sender: Sender, mailbox: Address) -> List<Feeder> 
 
 fn feeder_at(book: Book, sender: Sender, address: Address, mailbox: Address) -> Feeder? {
   claim if gets(book, sender, address, mailbox) { result is not none }
+  claim (result is not none) == leads_to(book, :unrestricted, address, mailbox)
   claim if result is some(feeder) {
     feeder.address == address
+      and feeder.is_explained(book, sender, mailbox)
       and leads_to(book, :unrestricted, address, mailbox)
       and (feeder.miss is none) == gets(book, sender, address, mailbox)
   }

@@ -32,6 +32,7 @@ pub data Journey {
 
 // Returns the routes that arrive at an address for the first time.
 pub fn Journey.routes_to(self, address: Address) -> List<Route> {
+  claim if @routes.all_distinct(route => route) { result.all_distinct(route => route) }
   claim every route in result { @routes.has(route) and end_of(route) == address }
   claim every route in @routes {
     if end_of(route) == address and not is_loop(route) { result.has(route) and result.size > 0 }
@@ -48,6 +49,19 @@ pub spec fn is_open(book: Book, sender: Sender, route: [Address]) -> Bool {
 // Whether there's any way for a message to get from `start` to `end`.
 pub spec fn leads_to(book: Book, sender: Sender, start: Address, end: Address) -> Bool {
   any route: Route {
+    route[0] == start and end_of(route) == end and is_open(book, sender, route)
+  }
+}
+
+// Whether these are ways for a message to get from `start` to `end`: at least one, and each once.
+pub spec fn are_routes(
+  book: Book,
+  sender: Sender,
+  start: Address,
+  end: Address,
+  routes: [Route],
+) -> Bool {
+  routes.size > 0 and routes.all_distinct(route => route) and every route in routes {
     route[0] == start and end_of(route) == end and is_open(book, sender, route)
   }
 }
@@ -88,6 +102,10 @@ pub fn follow(book: Book, sender: Sender, start: Address, limit: Size = route_li
     every route in result.routes { is_extended(book, sender, route, result.routes) }
   }
 
+  // No route is listed twice, and none is left out before the limit is reached.
+  claim result.routes.all_distinct(route => route)
+  claim result.has_every_route or result.routes.size >= limit
+
   claim terminates
 
   spec all = [start] + mentioned(book)
@@ -113,6 +131,12 @@ pub fn follow(book: Book, sender: Sender, start: Address, limit: Size = route_li
     invariant every i in 0..at { reached.has(end_of(routes[i])) }
     invariant every address in reached {
       any route in routes { end_of(route) == address and not is_loop(route) }
+    }
+
+    invariant has_every_route or routes.size >= limit
+    invariant routes.all_distinct(route => route)
+    invariant every route in routes {
+      route.size == 1 or any i in 0..at { routes[i] == route[..route.size - 1] }
     }
 
     invariant routes.size > 0 and routes[0] == [start]

@@ -2,7 +2,7 @@
 import ./address { Address, has_repeats }
 import ./book { Book }
 import ./journey {
-  Journey, Route, end_of, follow, is_loop, is_open, leads_to, open_routes_are_listed,
+  Journey, Route, are_routes, end_of, follow, is_loop, is_open, leads_to, open_routes_are_listed,
 }
 import ./routing { Bounce, bounce_at, is_kept }
 import ./senders { Sender }
@@ -42,9 +42,7 @@ pub fn outcome_of(book: Book, sender: Sender, start: Address) -> Outcome {
 
   // Every delivery is explained, and only by routes that the message really takes.
   claim every delivery in result.deliveries {
-    delivery.routes.size > 0 and every route in delivery.routes {
-      route[0] == start and end_of(route) == delivery.mailbox and is_open(book, sender, route)
-    }
+    are_routes(book, sender, start, delivery.mailbox, delivery.routes)
   }
 
   // Unless it says that there are too many, it has every route to each mailbox.
@@ -66,6 +64,17 @@ pub fn outcome_of(book: Book, sender: Sender, start: Address) -> Outcome {
     result.bounces.any(it => it.address == address)
       == (leads_to(book, sender, start, address) and bounce_at(book, sender, address) is not none)
   }
+
+  // Each bounce is listed once, with its own reason and the routes that lead to it.
+  claim result.bounces.all_distinct(bounce => bounce.address)
+  claim every bounce in result.bounces {
+    bounce_at(book, sender, bounce.address) == bounce.why
+      and are_routes(book, sender, start, bounce.address, bounce.routes)
+  }
+
+  // Only mailboxes are listed as missing out, and each of them once.
+  claim result.missed.all_distinct(missed => missed.mailbox)
+  claim every missed in result.missed { book.mailboxes().has(missed.mailbox) }
 
   // Nobody is told that they don't get a message that they do, and no mailbox is left out.
   claim every missed in result.missed { not gets(book, sender, start, missed.mailbox) }
@@ -118,6 +127,12 @@ fn kept_among(book: Book, sender: Sender, reached: Set<Address>) -> List<Address
 }
 
 fn bounces_of(book: Book, sender: Sender, journey: Journey) -> List<Bounced> {
+  claim result.all_distinct(bounce => bounce.address)
+  claim every bounce in result {
+    bounce_at(book, sender, bounce.address) == bounce.why
+      and bounce.routes == journey.routes_to(bounce.address)
+  }
+
   claim every address: Address {
     result.any(it => it.address == address)
       == (journey.reached.has(address) and bounce_at(book, sender, address) is not none)
