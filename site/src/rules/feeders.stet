@@ -1,7 +1,7 @@
 // Works backward from a mailbox to every address that feeds it.
 import ./address { Address }
 import ./book { Book }
-import ./journey { Route, are_routes, end_of, follow, is_open, leads_to }
+import ./journey { Route, are_routes, end_of, follow, is_open, leads_to, route_leads_to_its_end }
 import ./outcome { Miss, gets, why_missed }
 import ./routing { is_kept }
 import ./senders { Sender }
@@ -15,10 +15,12 @@ pub data Feeder {
   has_every_route: Bool,
 }
 
-// Whether its routes are this sender's, or else those that a restriction closes.
+// Whether its routes are this sender's, or else those that a restriction closes, and any reason
+// that it gives is true.
 spec fn Feeder.is_explained(self, book: Book, sender: Sender, mailbox: Address) -> Bool {
   shown_for = if leads_to(book, sender, @address, mailbox) { sender } else { Sender.unrestricted }
   are_routes(book, shown_for, @address, mailbox, @routes)
+    and if @miss is some(why) { why.is_true(book, sender, @address, mailbox) }
 }
 
 // Returns the nearest first. A catch-all's wildcard stands for all of its domain's unknown names.
@@ -115,10 +117,4 @@ pub proof fn catch_all_stands_for_unknown_names(
   } by {
     route_leads_to_its_end(book, sender, route[1..])
   }
-}
-
-proof fn route_leads_to_its_end(book: Book, sender: Sender, route: Route) {
-  require is_open(book, sender, route)
-
-  claim leads_to(book, sender, route[0], end_of(route))
 }

@@ -33,6 +33,12 @@ pub proof fn open_routes_are_listed(book: Book, sender: Sender, routes: [Route],
   }
 }
 
+pub proof fn route_leads_to_its_end(book: Book, sender: Sender, route: Route) {
+  require is_open(book, sender, route)
+
+  claim leads_to(book, sender, route[0], end_of(route))
+}
+
 // The rest shows that `follow` ends: there are only so many addresses to reach for the first time.
 spec fn mentioned(book: Book) -> [Address] {
   book.entries.keys() + book.entries.values().flat_map(entry => entry.targets)

@@ -3,6 +3,7 @@ import ./address { Address, has_repeats }
 import ./book { Book }
 import ./journey {
   Journey, Route, are_routes, end_of, follow, is_loop, is_open, leads_to, open_routes_are_listed,
+  route_leads_to_its_end,
 }
 import ./routing { Bounce, bounce_at, is_kept }
 import ./senders { Sender }
@@ -30,6 +31,25 @@ pub data Outcome {
 // Whether mail from `sender` to `start` ends up in `mailbox`.
 pub spec fn gets(book: Book, sender: Sender, start: Address, mailbox: Address) -> Bool {
   leads_to(book, sender, start, mailbox) and is_kept(book, sender, mailbox)
+}
+
+// Whether this is a true reason for `mailbox` not to get mail from `sender` to `start`.
+pub spec fn Miss.is_true(
+  self,
+  book: Book,
+  sender: Sender,
+  start: Address,
+  mailbox: Address,
+) -> Bool {
+  is_linked = leads_to(book, :unrestricted, start, mailbox)
+  match self {
+    :unlinked => not is_linked
+    :passed_on => is_linked and not is_kept(book, :unrestricted, mailbox)
+    :blocked(by) => gets(book, :unrestricted, start, mailbox)
+      and leads_to(book, sender, start, by)
+      and bounce_at(book, sender, by) == Bounce.refused
+      and leads_to(book, :unrestricted, by, mailbox)
+  }
 }
 
 pub fn outcome_of(book: Book, sender: Sender, start: Address) -> Outcome {
@@ -72,9 +92,10 @@ pub fn outcome_of(book: Book, sender: Sender, start: Address) -> Outcome {
       and are_routes(book, sender, start, bounce.address, bounce.routes)
   }
 
-  // Only mailboxes are listed as missing out, and each of them once.
+  // Only mailboxes are listed as missing out, each of them once, and for a true reason.
   claim result.missed.all_distinct(missed => missed.mailbox)
   claim every missed in result.missed { book.mailboxes().has(missed.mailbox) }
+  claim every missed in result.missed { missed.why.is_true(book, sender, start, missed.mailbox) }
 
   // Nobody is told that they don't get a message that they do, and no mailbox is left out.
   claim every missed in result.missed { not gets(book, sender, start, missed.mailbox) }
@@ -168,11 +189,42 @@ fn loops_of(journey: Journey) -> List<Route> {
 
 // `unrestricted` is the journey that the message would make if nothing refused its sender.
 pub fn why_missed(book: Book, sender: Sender, unrestricted: Journey, mailbox: Address) -> Miss {
+  spec start = unrestricted.routes[0][0]
+  proved require unrestricted.routes.size > 0
+  proved require every route in unrestricted.routes {
+    route[0] == start and is_open(book, :unrestricted, route)
+  }
+
+  proved require if leads_to(book, :unrestricted, start, mailbox) {
+    unrestricted.routes.any(route => end_of(route) == mailbox)
+  }
+
+  claim if not gets(book, sender, start, mailbox) { result.is_true(book, sender, start, mailbox) }
+
   route = unrestricted.routes.first_where(route => end_of(route) == mailbox) else return :unlinked
+  prove every at in 0..route.size {
+    if every address in route[..at] { bounce_at(book, sender, address) != Bounce.refused } {
+      leads_to(book, sender, start, route[at]) and leads_to(book, :unrestricted, route[at], mailbox)
+    }
+  } by {
+    route_is_taken_until_refused(book, sender, route, at)
+  }
+
   refuser = route.first_where(address => bounce_at(book, sender, address) is some(:refused))
   if refuser is some(address) and is_kept(book, :unrestricted, mailbox) {
     :blocked(address)
   } else {
     :passed_on
   }
+}
+
+proof fn route_is_taken_until_refused(book: Book, sender: Sender, route: Route, at: Int) {
+  require is_open(book, :unrestricted, route) and 0 <= at < route.size
+  require every address in route[..at] { bounce_at(book, sender, address) != Bounce.refused }
+
+  claim leads_to(book, sender, route[0], route[at])
+  claim leads_to(book, :unrestricted, route[at], end_of(route))
+
+  route_leads_to_its_end(book, sender, route[..at + 1])
+  route_leads_to_its_end(book, :unrestricted, route[at..])
 }

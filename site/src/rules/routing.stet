@@ -64,6 +64,15 @@ pub fn bounce_at(book: Book, sender: Sender, address: Address) -> Bounce? {
   claim (result is none)
     == (is_kept(book, sender, address) or not next_hops(book, sender, address).is_empty())
 
+  // The reason is the true one.
+  claim if result is some(why) {
+    match book.entries.get(address) {
+      none => why == :unknown
+      some(entry) => why
+        == if entry.restriction.accepts(sender) { Bounce.empty } else { Bounce.refused }
+    }
+  }
+
   entry = book.entries.get(address) else {
     return if book.entries.has(address.wildcard()) { none } else { :unknown }
   }
