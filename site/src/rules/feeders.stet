@@ -1,7 +1,10 @@
 // Works backward from a mailbox to every address that feeds it.
 import ./address { Address }
 import ./book { Book }
-import ./journey { Route, are_routes, end_of, follow, is_open, leads_to, route_leads_to_its_end }
+import ./journey {
+  Route, are_routes, are_all_routes, is_tangled, whole_journeys_have_all_routes, end_of, follow,
+  is_open, leads_to, route_leads_to_its_end,
+}
 import ./outcome { Miss, gets, why_missed }
 import ./routing { is_kept }
 import ./senders { Sender }
@@ -20,6 +23,11 @@ pub data Feeder {
 spec fn Feeder.is_explained(self, book: Book, sender: Sender, mailbox: Address) -> Bool {
   shown_for = if leads_to(book, sender, @address, mailbox) { sender } else { Sender.unrestricted }
   are_routes(book, shown_for, @address, mailbox, @routes)
+    and (if @has_every_route {
+      are_all_routes(book, shown_for, @address, mailbox, @routes)
+    } else {
+      is_tangled(book, shown_for, @address)
+    })
     and if @miss is some(why) { why.is_true(book, sender, @address, mailbox) }
 }
 
@@ -86,6 +94,12 @@ fn feeder_at(book: Book, sender: Sender, address: Address, mailbox: Address) -> 
   arrives = own.reached.has(mailbox)
   is_delivered = arrives and is_kept(book, sender, mailbox)
   shown = if arrives { own } else { follow(book, :unrestricted, address) }
+  proof whole_journeys_have_all_routes(
+    book,
+    if arrives { sender } else { :unrestricted },
+    address,
+    shown,
+  )
   Feeder {
     address,
     miss: if is_delivered { none } else { why_missed(book, sender, unrestricted, mailbox) },

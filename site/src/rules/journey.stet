@@ -66,6 +66,36 @@ pub spec fn are_routes(
   }
 }
 
+// Whether these are all of the ways from `start` to `end` that don't go round a loop.
+pub spec fn are_all_routes(
+  book: Book,
+  sender: Sender,
+  start: Address,
+  end: Address,
+  routes: [Route],
+) -> Bool {
+  every route: Route {
+    if route[0] == start
+        and end_of(route) == end
+        and is_open(book, sender, route)
+        and not has_repeats(route) {
+      routes.has(route)
+    }
+  }
+}
+
+// Whether a message's branches really do make 2,000 stops. The number is README.md's, so that a
+// slip in `route_limit` can't move it.
+pub spec fn is_tangled(book: Book, sender: Sender, start: Address) -> Bool {
+  any routes: List<Route> {
+    routes.size >= 2000 and routes.all_distinct(route => route) and every route in routes {
+      route[0] == start
+        and is_open(book, sender, route)
+        and not has_repeats(route[..route.size - 1])
+    }
+  }
+}
+
 // Whether a message can't get out of this set of addresses.
 spec fn is_closed(book: Book, sender: Sender, addresses: Set<Address>) -> Bool {
   every address in addresses {
@@ -105,6 +135,7 @@ pub fn follow(book: Book, sender: Sender, start: Address, limit: Size = route_li
   // No route is listed twice, and none is left out before the limit is reached.
   claim result.routes.all_distinct(route => route)
   claim result.has_every_route or result.routes.size >= limit
+  claim if limit == route_limit { result.has_every_route or is_tangled(book, sender, start) }
 
   claim terminates
 

@@ -21,7 +21,42 @@ proof fn closed_sets_are_complete(
 }
 
 // A journey that says that it has every route does have them all.
-pub proof fn open_routes_are_listed(book: Book, sender: Sender, routes: [Route], route: Route) {
+pub proof fn whole_journeys_have_all_routes(
+  book: Book,
+  sender: Sender,
+  start: Address,
+  journey: Journey,
+) {
+  require journey.routes.has([start])
+  require if journey.has_every_route {
+    every route in journey.routes { is_extended(book, sender, route, journey.routes) }
+  }
+
+  claim if journey.has_every_route {
+    every end: Address {
+      are_all_routes(
+        book,
+        sender,
+        start,
+        end,
+        journey.routes.filter(route => end_of(route) == end and not is_loop(route)),
+      )
+    }
+  }
+
+  prove every route: Route {
+    if journey.has_every_route
+        and route[0] == start
+        and is_open(book, sender, route)
+        and not has_repeats(route) {
+      journey.routes.has(route) and not is_loop(route)
+    }
+  } by {
+    open_routes_are_listed(book, sender, journey.routes, route)
+  }
+}
+
+proof fn open_routes_are_listed(book: Book, sender: Sender, routes: [Route], route: Route) {
   require routes.has([route[0]])
     and every other in routes { is_extended(book, sender, other, routes) }
   require is_open(book, sender, route) and not has_repeats(route[..route.size - 1])

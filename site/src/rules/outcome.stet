@@ -2,8 +2,8 @@
 import ./address { Address, has_repeats }
 import ./book { Book }
 import ./journey {
-  Journey, Route, are_routes, end_of, follow, is_loop, is_open, leads_to, open_routes_are_listed,
-  route_leads_to_its_end,
+  Journey, Route, are_routes, end_of, follow, is_loop, is_open, leads_to, are_all_routes,
+  is_tangled, whole_journeys_have_all_routes, route_leads_to_its_end,
 }
 import ./routing { Bounce, bounce_at, is_kept }
 import ./senders { Sender }
@@ -65,18 +65,16 @@ pub fn outcome_of(book: Book, sender: Sender, start: Address) -> Outcome {
     are_routes(book, sender, start, delivery.mailbox, delivery.routes)
   }
 
-  // Unless it says that there are too many, it has every route to each mailbox.
+  // Unless there are too many, it has every route to each mailbox and each bounce.
   claim if result.journey.has_every_route {
-    every delivery in result.deliveries {
-      every route: Route {
-        if route[0] == start
-            and end_of(route) == delivery.mailbox
-            and is_open(book, sender, route)
-            and not has_repeats(route) {
-          delivery.routes.has(route)
-        }
+    (every delivery in result.deliveries {
+      are_all_routes(book, sender, start, delivery.mailbox, delivery.routes)
+    })
+      and every bounce in result.bounces {
+        are_all_routes(book, sender, start, bounce.address, bounce.routes)
       }
-    }
+  } else {
+    is_tangled(book, sender, start)
   }
 
   // Every bounce that would happen is reported, and no other.
@@ -104,17 +102,7 @@ pub fn outcome_of(book: Book, sender: Sender, start: Address) -> Outcome {
   }
 
   journey = follow(book, sender, start)
-  prove every route: Route {
-    if journey.has_every_route
-        and route[0] == start
-        and is_open(book, sender, route)
-        and not has_repeats(route) {
-      journey.routes.has(route) and not is_loop(route)
-    }
-  } by {
-    open_routes_are_listed(book, sender, journey.routes, route)
-  }
-
+  proof whole_journeys_have_all_routes(book, sender, start, journey)
   unrestricted = follow(book, :unrestricted, start, limit: 0)
   recipients = kept_among(book, sender, journey.reached)
   others = book.mailboxes().filter(mailbox => not recipients.has(mailbox))
