@@ -28,7 +28,8 @@ pub fn kinds_of_sender(named: [Address]) -> List<Sender> {
 }
 
 // Returns the kind that a sender belongs to.
-pub fn kind_of(from: Address, named: [Address]) -> Sender {
+pub fn kind_of(sender: Sender, named: [Address]) -> Sender {
+  :known(from) = sender else return sender
   if named.has(from) { return :known(from) }
   if named.has(from.wildcard()) { :known(from.wildcard()) } else { :stranger }
 }
@@ -36,36 +37,82 @@ pub fn kind_of(from: Address, named: [Address]) -> Sender {
 pub proof fn senders_of_a_kind_are_alike(
   book: Book,
   named: [Address],
-  from: Address,
+  sender: Sender,
   start: Address,
   mailbox: Address,
 ) {
   require covers(named, book)
 
-  claim gets(book, :known(from), start, mailbox) == gets(book, kind_of(from, named), start, mailbox)
+  claim gets(book, sender, start, mailbox) == gets(book, kind_of(sender, named), start, mailbox)
 
   prove every _, entry in book.entries {
-    entry.restriction.accepts(:known(from)) == entry.restriction.accepts(kind_of(from, named))
+    entry.restriction.accepts(sender) == entry.restriction.accepts(kind_of(sender, named))
   }
 }
 
-// Returns "" if `chosen` has every kind of sender, and otherwise says which it has.
-pub fn describe(chosen: [Sender], named: [Address]) -> Text {
-  // A name is only worth a mention if it's an exception to the wider kind that it would belong to.
-  exceptions = named.filter(address => {
-    wider = kind_of(address, named.filter(other => other != address))
-    chosen.has(:known(address)) != chosen.has(wider)
-  })
+// Which senders something is true of, in the shape of the words that say so.
+pub type Condition =
+  | always
+  | when(from: List<Address>, other_than: List<Address>)
+  | unless(from: List<Address>, other_than: List<Address>)
 
-  included = listed(exceptions.filter(address => chosen.has(:known(address))))
-  excluded = listed(exceptions.filter(address => not chosen.has(:known(address))))
-  match (chosen.has(:stranger), included.is_empty(), excluded.is_empty()) {
-    (true, _, true) => ""
-    (true, true, false) => "unless it’s from {excluded}"
-    (true, false, false) => "unless it’s from {excluded} (other than {included})"
-    (false, _, true) => "when it’s from {included}"
-    (false, _, false) => "when it’s from {included} (other than {excluded})"
+pub Condition is Shown {
+  fn text(self) -> Text {
+    match self {
+      :always => ""
+      :when(from, other_than) => "when {is_from(from, other_than)}"
+      :unless(from, other_than) => "unless {is_from(from, other_than)}"
+    }
   }
+}
+
+fn is_from(senders: [Address], other_than: [Address]) -> Text {
+  aside = if other_than.is_empty() { "" } else { " (other than {listed(other_than)})" }
+  "it’s from {listed(senders)}{aside}"
+}
+
+// What a reader takes a condition to mean.
+pub spec fn Condition.admits(self, sender: Sender) -> Bool {
+  match self {
+    :always => true
+    :when(from, other_than) => is_one_of(sender, from) and not is_one_of(sender, other_than)
+    :unless(from, other_than) => not is_one_of(sender, from) or is_one_of(sender, other_than)
+  }
+}
+
+spec fn is_one_of(sender: Sender, patterns: [Address]) -> Bool {
+  sender is :known(from) and (patterns.has(from) or patterns.has(from.wildcard()))
+}
+
+// Returns the condition that takes in the kinds of sender that are `chosen`, and no others.
+pub fn condition_of(chosen: [Sender], named: [Address]) -> Condition {
+  claim every sender: Sender {
+    sender is :unrestricted or result.admits(sender) == chosen.has(kind_of(sender, named))
+  }
+
+  // What's true of every sender has no strings attached.
+  claim (result is :always)
+    == (chosen.has(:stranger) and every address in named { chosen.has(:known(address)) })
+
+  // A name is only worth a mention if it's an exception to the wider kind that it would belong to.
+  exceptions =
+    named.filter(address => chosen.has(:known(address)) != chosen.has(wider_kind(address, named)))
+
+  included = exceptions.filter(address => chosen.has(:known(address)))
+  excluded = exceptions.filter(address => not chosen.has(:known(address)))
+  prove every address: Address {
+    is_exception =
+      named.has(address) and chosen.has(:known(address)) != chosen.has(wider_kind(address, named))
+    included.has(address) == (is_exception and chosen.has(:known(address)))
+      and excluded.has(address) == (is_exception and not chosen.has(:known(address)))
+  }
+
+  if not chosen.has(:stranger) { return :when(included, excluded) }
+  if excluded.is_empty() { :always } else { :unless(excluded, included) }
+}
+
+fn wider_kind(address: Address, named: [Address]) -> Sender {
+  if address.is_wildcard() { :stranger } else { kind_of(:known(address.wildcard()), named) }
 }
 
 pub fn listed(senders: [Address]) -> Text {

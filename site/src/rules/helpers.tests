@@ -82,3 +82,31 @@ pub fn sketched(sketches: Sketches) -> Book {
 pub fn sender_of(name: Name?) -> Sender {
   if name is some(known) { :known(at(known.text)) } else { :stranger }
 }
+
+// Everyone whom a sketch can name, and some whom it can't: at its domains, below one, and
+// elsewhere.
+pub fn senders_to_try() -> List<Sender> {
+  others = ["zed", "zed@b.example", "ann@b.example", "ann@mail.a.example", "zed@c.example"]
+  known = Name.all.map(name => at(name.text)) + others.map(at)
+  [Sender.stranger] + known.map(from => Sender.known(from))
+}
+
+// Reads a preview's "when it’s from…" or "unless it’s from…" as a person would.
+pub fn is_meant_by(words: Str, sender: Sender) -> Bool {
+  if words.is_empty() { return true }
+
+  (verb, some(rest)) = words.cut_text(" it’s from ") else panic("can't read {words}")
+  (senders, aside) = rest.cut_text(" (other than ")
+  exceptions = (aside else ")").strip_suffix(")") else panic("can't read {words}")
+  is_picked_out = mentions(senders, sender) and not mentions(exceptions, sender)
+  match verb {
+    "when" => is_picked_out
+    "unless" => not is_picked_out
+    else => panic("can't read {words}")
+  }
+}
+
+fn mentions(senders: Str, sender: Sender) -> Bool {
+  :known(from) = sender else return false
+  senders.split_text(" or ").any(it => it == "{from}" or it == "anyone at {from.domain}")
+}

@@ -1,7 +1,7 @@
 // Who a change to the book would affect, for every address and every sender.
 import ./address { Address }
 import ./audience {
-  covers, describe, kind_of, kinds_of_sender, named_in, senders_of_a_kind_are_alike,
+  Condition, condition_of, covers, kind_of, kinds_of_sender, named_in, senders_of_a_kind_are_alike,
 }
 import ./book { Book }
 import ./change { Removal, apply }
@@ -15,8 +15,7 @@ pub data Feed { sender: Sender, start: Address, mailbox: Address }
 // A mailbox, with the addresses whose mail is in question.
 pub data Affected { mailbox: Address, sources: List<Source> }
 
-// `condition` says from which senders, and is "" if that's all of them.
-pub data Source { address: Address, condition: Text }
+pub data Source { address: Address, condition: Condition }
 
 pub data Impact { losers: List<Affected>, gainers: List<Affected> }
 
@@ -40,7 +39,9 @@ fn lost_feeds(before: Book, after: Book, named: [Address]) -> List<Feed> {
   claim every feed: Feed {
     if is_lost(before, after, feed)
         and (before.entries.has(feed.start) or after.entries.has(feed.start)) {
-      if feed.sender is :known(from) { result.has(Feed { ..feed, sender: kind_of(from, named) }) }
+      if feed.sender is :known(_) {
+        result.has(Feed { ..feed, sender: kind_of(feed.sender, named) })
+      }
     }
   }
 
@@ -59,14 +60,14 @@ fn lost_feeds(before: Book, after: Book, named: [Address]) -> List<Feed> {
   }
 
   prove every feed: Feed {
-    if feed.sender is :known(from) {
+    if feed.sender is :known(_) {
       is_lost(before, after, feed)
-        == is_lost(before, after, Feed { ..feed, sender: kind_of(from, named) })
+        == is_lost(before, after, Feed { ..feed, sender: kind_of(feed.sender, named) })
     }
   } by {
-    if feed.sender is :known(from) {
-      senders_of_a_kind_are_alike(before, named, from, feed.start, feed.mailbox)
-      senders_of_a_kind_are_alike(after, named, from, feed.start, feed.mailbox)
+    if feed.sender is :known(_) {
+      senders_of_a_kind_are_alike(before, named, feed.sender, feed.start, feed.mailbox)
+      senders_of_a_kind_are_alike(after, named, feed.sender, feed.start, feed.mailbox)
     }
   }
 
@@ -131,7 +132,7 @@ fn cuts(removal: Removal, route: [Address]) -> Bool {
 fn by_mailbox(feeds: [Feed], named: [Address]) -> List<Affected> {
   feeds.group_by(feed => feed.mailbox).map((mailbox, own) => {
     sources = own.group_by(feed => feed.start).map((address, alike) => {
-      Source { address, condition: describe(alike.map(feed => feed.sender), named) }
+      Source { address, condition: condition_of(alike.map(feed => feed.sender), named) }
     })
 
     Affected { mailbox, sources }

@@ -76,5 +76,5 @@ test "the preview is what then happens" (before: Sketches, after: Sketches, from
 fn expect_listed(affected: [Affected], mailbox: Address, start: Address, happens: Bool) {
   sources = affected.filter(it => it.mailbox == mailbox).flat_map(it => it.sources)
   source = sources.first_where(it => it.address == start)
-  expect if happens { source is not none } else { source?.condition != "" }
+  expect if happens { source is not none } else { source?.condition != Condition.always }
 }

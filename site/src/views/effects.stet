@@ -71,7 +71,7 @@ view Mailboxes(
         for source in one.sources key source.address {
           <small>
             "mail sent to {words.spelled_out(source.address)}"
-            if not source.condition.is_empty() { <em>" {source.condition}"</em> }
+            if source.condition is not :always { <em>" {source.condition}"</em> }
           </small>
         }
       </li>
