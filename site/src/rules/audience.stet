@@ -21,8 +21,12 @@ pub spec fn covers(named: [Address], book: Book) -> Bool {
   }
 }
 
+pub spec fn is_a_kind(sender: Sender, named: [Address]) -> Bool {
+  sender is :stranger or (sender is :known(address) and named.has(address))
+}
+
 pub fn kinds_of_sender(named: [Address]) -> List<Sender> {
-  claim result.has(:stranger) and every address in named { result.has(:known(address)) }
+  claim every sender: Sender { result.has(sender) == is_a_kind(sender, named) }
 
   [Sender.stranger] + named.map(address => Sender.known(address))
 }
@@ -78,6 +82,10 @@ pub spec fn Condition.admits(self, sender: Sender) -> Bool {
     :when(from, other_than) => is_one_of(sender, from) and not is_one_of(sender, other_than)
     :unless(from, other_than) => not is_one_of(sender, from) or is_one_of(sender, other_than)
   }
+}
+
+pub spec fn Condition.admits_someone(self) -> Bool {
+  any sender: Sender { sender is not :unrestricted and @admits(sender) }
 }
 
 spec fn is_one_of(sender: Sender, patterns: [Address]) -> Bool {

@@ -2,8 +2,8 @@
 import ./address { Address }
 import ./book { Book }
 import ./journey {
-  Route, are_routes, are_all_routes, is_tangled, whole_journeys_have_all_routes, end_of, follow,
-  is_open, leads_to, route_leads_to_its_end,
+  Route, are_routes, route_can_start_a_hop_earlier, are_all_routes, is_tangled,
+  whole_journeys_have_all_routes, end_of, follow, is_open, leads_to, route_leads_to_its_end,
 }
 import ./outcome { Miss, gets, why_missed }
 import ./routing { is_kept }
@@ -112,23 +112,38 @@ proof fn restrictions_only_close_routes(book: Book, sender: Sender, start: Addre
   claim if leads_to(book, sender, start, end) { leads_to(book, :unrestricted, start, end) }
 }
 
-// `feeders_of` can't list every unknown name. But if one feeds a mailbox, then so does its domain's
-// catch-all, which is listed.
+// `feeders_of` can't list every unknown name. But one feeds a mailbox exactly when its domain's
+// catch-all does, and that's listed.
 pub proof fn catch_all_stands_for_unknown_names(
   book: Book,
   sender: Sender,
   start: Address,
   mailbox: Address,
 ) {
-  require not book.entries.has(start) and gets(book, sender, start, mailbox)
+  require not book.entries.has(start)
 
-  claim book.entries.has(start.wildcard()) and gets(book, sender, start.wildcard(), mailbox)
+  claim gets(book, sender, start, mailbox) == gets(book, sender, start.wildcard(), mailbox)
+  claim if gets(book, sender, start, mailbox) { book.entries.has(start.wildcard()) }
 
   prove every route: Route {
-    if route[0] == start and end_of(route) == mailbox and is_open(book, sender, route) {
+    if route[0] == start
+        and end_of(route) == mailbox
+        and is_open(book, sender, route)
+        and book.entries.has(mailbox) {
       book.entries.has(start.wildcard()) and leads_to(book, sender, start.wildcard(), mailbox)
     }
   } by {
     route_leads_to_its_end(book, sender, route[1..])
+  }
+
+  prove every route: Route {
+    if route[0] == start.wildcard()
+        and end_of(route) == mailbox
+        and is_open(book, sender, route)
+        and book.entries.has(mailbox) {
+      leads_to(book, sender, start, mailbox)
+    }
+  } by {
+    route_can_start_a_hop_earlier(book, sender, start, route)
   }
 }

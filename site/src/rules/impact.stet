@@ -1,48 +1,81 @@
 // Who a change to the book would affect, for every address and every sender.
 import ./address { Address }
-import ./audience {
-  Condition, condition_of, covers, kind_of, kinds_of_sender, named_in, senders_of_a_kind_are_alike,
-}
+import ./affected { Affected, Feed, by_mailbox, is_listed, is_tidy }
+import ./audience { covers, is_a_kind, kinds_of_sender, named_in, senders_of_a_kind_are_alike }
 import ./book { Book }
 import ./change { Removal, apply }
+import ./feeders { catch_all_stands_for_unknown_names }
 import ./journey { end_of, follow, is_loop, links_of }
 import ./outcome { gets, recipients_of }
 import ./senders { Sender }
 
-// Mail from `sender` to `start` ends up in `mailbox`.
-pub data Feed { sender: Sender, start: Address, mailbox: Address }
-
-// A mailbox, with the addresses whose mail is in question.
-pub data Affected { mailbox: Address, sources: List<Source> }
-
-pub data Source { address: Address, condition: Condition }
-
 pub data Impact { losers: List<Affected>, gainers: List<Affected> }
 
-pub fn impact_of(before: Book, after: Book) -> Impact {
-  named = Set.of(named_in(before) + named_in(after)).into_list()
-
-  // Between them, these kinds of sender stand for everyone, in both books.
-  prove covers(named, before) and covers(named, after)
-  Impact {
-    losers: by_mailbox(lost_feeds(before, after, named), named),
-    gainers: by_mailbox(lost_feeds(after, before, named), named),
+// Whether the rows tell of all the mail that `before` delivers and `after` doesn't, and no other.
+pub spec fn are_the_losses(rows: [Affected], before: Book, after: Book) -> Bool {
+  every feed: Feed {
+    if feed.sender is not :unrestricted {
+      if before.mentions(feed.start) or after.mentions(feed.start) {
+        is_listed(rows, feed) == is_lost(before, after, feed)
+      } else {
+        // The page words a wildcard as "any unknown name at" its domain.
+        not is_listed(rows, feed)
+          and is_listed(rows, Feed { ..feed, start: feed.start.wildcard() })
+            == is_lost(before, after, feed)
+      }
+    }
   }
 }
 
-// Returns the feeds that `before` has and `after` doesn't.
-fn lost_feeds(before: Book, after: Book, named: [Address]) -> List<Feed> {
+pub fn impact_of(before: Book, after: Book) -> Impact {
+  // There are no false alarms, and nobody loses or gains mail without a warning, whoever sends it
+  // and wherever they send it.
+  claim are_the_losses(result.losers, before, after) and is_tidy(result.losers)
+  claim are_the_losses(result.gainers, after, before) and is_tidy(result.gainers)
+
+  // Between them, these kinds of sender stand for everyone, in both books.
+  named = Set.of(named_in(before) + named_in(after)).into_list()
+  Impact { losers: losers_of(before, after, named), gainers: losers_of(after, before, named) }
+}
+
+fn losers_of(before: Book, after: Book, named: [Address]) -> List<Affected> {
   proved require covers(named, before) and covers(named, after)
 
-  // There are no false alarms, and nobody loses mail without a warning, whoever sends it.
-  claim every feed in result { is_lost(before, after, feed) }
-  claim every feed: Feed {
-    if is_lost(before, after, feed)
-        and (before.entries.has(feed.start) or after.entries.has(feed.start)) {
-      if feed.sender is :known(_) {
-        result.has(Feed { ..feed, sender: kind_of(feed.sender, named) })
-      }
+  claim are_the_losses(result, before, after) and is_tidy(result)
+
+  rows = by_mailbox(lost_feeds(before, after, named), named)
+  prove every feed: Feed {
+    if feed.sender is not :unrestricted {
+      is_listed(rows, feed)
+        == ((before.mentions(feed.start) or after.mentions(feed.start))
+          and is_lost(before, after, feed))
     }
+  } by {
+    senders_of_a_kind_are_alike(before, named, feed.sender, feed.start, feed.mailbox)
+    senders_of_a_kind_are_alike(after, named, feed.sender, feed.start, feed.mailbox)
+  }
+
+  prove every feed: Feed {
+    if not before.mentions(feed.start) and not after.mentions(feed.start) {
+      is_lost(before, after, feed)
+          == is_lost(before, after, Feed { ..feed, start: feed.start.wildcard() })
+        and if is_lost(before, after, feed) { before.mentions(feed.start.wildcard()) }
+    }
+  } by {
+    catch_all_stands_for_unknown_names(before, feed.sender, feed.start, feed.mailbox)
+    catch_all_stands_for_unknown_names(after, feed.sender, feed.start, feed.mailbox)
+  }
+
+  rows
+}
+
+// Returns the feeds that `before` has and `after` doesn't, for one sender of each kind.
+fn lost_feeds(before: Book, after: Book, named: [Address]) -> List<Feed> {
+  claim every feed: Feed {
+    result.has(feed)
+      == (is_a_kind(feed.sender, named)
+        and (before.mentions(feed.start) or after.mentions(feed.start))
+        and is_lost(before, after, feed))
   }
 
   senders = kinds_of_sender(named)
@@ -57,18 +90,6 @@ fn lost_feeds(before: Book, after: Book, named: [Address]) -> List<Feed> {
     }
 
     lost.append(lost_at(before, after, senders, start))
-  }
-
-  prove every feed: Feed {
-    if feed.sender is :known(_) {
-      is_lost(before, after, feed)
-        == is_lost(before, after, Feed { ..feed, sender: kind_of(feed.sender, named) })
-    }
-  } by {
-    if feed.sender is :known(_) {
-      senders_of_a_kind_are_alike(before, named, feed.sender, feed.start, feed.mailbox)
-      senders_of_a_kind_are_alike(after, named, feed.sender, feed.start, feed.mailbox)
-    }
   }
 
   lost
@@ -97,7 +118,7 @@ fn lost_at(before: Book, after: Book, senders: [Sender], start: Address) -> List
   lost
 }
 
-spec fn is_lost(before: Book, after: Book, feed: Feed) -> Bool {
+pub spec fn is_lost(before: Book, after: Book, feed: Feed) -> Bool {
   gets(before, feed.sender, feed.start, feed.mailbox)
     and not gets(after, feed.sender, feed.start, feed.mailbox)
 }
@@ -127,14 +148,4 @@ fn cuts(removal: Removal, route: [Address]) -> Bool {
     :link(link) => links_of(route).has(link)
     :address(address) => route.has(address)
   }
-}
-
-fn by_mailbox(feeds: [Feed], named: [Address]) -> List<Affected> {
-  feeds.group_by(feed => feed.mailbox).map((mailbox, own) => {
-    sources = own.group_by(feed => feed.start).map((address, alike) => {
-      Source { address, condition: condition_of(alike.map(feed => feed.sender), named) }
-    })
-
-    Affected { mailbox, sources }
-  })
 }

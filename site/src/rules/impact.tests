@@ -1,3 +1,4 @@
+import ./audience { Condition }
 import ./helpers { Name, Sketches, at, book_of, link, sender_of, sketched }
 
 fn lines(affected: [Affected]) -> List<Text> {

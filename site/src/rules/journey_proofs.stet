@@ -74,6 +74,46 @@ pub proof fn route_leads_to_its_end(book: Book, sender: Sender, route: Route) {
   claim leads_to(book, sender, route[0], end_of(route))
 }
 
+pub proof fn route_can_start_a_hop_earlier(
+  book: Book,
+  sender: Sender,
+  start: Address,
+  route: Route,
+) {
+  require next_hops(book, sender, start).has(route[0]) and is_open(book, sender, route)
+
+  claim leads_to(book, sender, start, end_of(route))
+
+  // A list can be too long to add to. But such a route has a loop in it, which can be cut out.
+  if route.size < 1 << 40 {
+    route_leads_to_its_end(book, sender, [start] + route)
+  } else {
+    routes_without_loops_are_short(book, sender, route)
+    prove every later in 0..route.size {
+      every earlier in 0..later {
+        if route[earlier] == route[later] { leads_to(book, sender, start, end_of(route)) }
+      }
+    } by {
+      route_can_start_a_hop_earlier(book, sender, start, route[..earlier] + route[later..])
+    }
+  }
+}
+
+// Of every two stops before the last, at least one is in the book.
+proof fn routes_without_loops_are_short(book: Book, sender: Sender, route: Route) {
+  require is_open(book, sender, route)
+
+  claim if route.all_distinct(address => address) { route.size <= 2 * book.entries.size + 2 }
+
+  if route.all_distinct(address => address) {
+    pigeonhole(
+      range_list(0, (route.size - 1) / 2),
+      pair => if book.entries.has(route[2 * pair]) { route[2 * pair] } else { route[2 * pair + 1] },
+      book.entries.keys(),
+    )
+  }
+}
+
 // The rest shows that `follow` ends: there are only so many addresses to reach for the first time.
 spec fn mentioned(book: Book) -> [Address] {
   book.entries.keys() + book.entries.values().flat_map(entry => entry.targets)

@@ -1,7 +1,8 @@
 // What a change to the book would do.
 import icons
+import ../rules/affected { Affected }
 import ../rules/book { Book }
-import ../rules/impact { Affected, impact_of }
+import ../rules/impact { impact_of }
 import ../rules/problems { Problem, missing_from, problems_in }
 import ../saved
 import ../words
