@@ -48,6 +48,9 @@ pub proof fn senders_of_a_kind_are_alike(
   require covers(named, book)
 
   claim gets(book, sender, start, mailbox) == gets(book, kind_of(sender, named), start, mailbox)
+  claim every route: Route {
+    is_open(book, sender, route) == is_open(book, kind_of(sender, named), route)
+  }
 
   prove every _, entry in book.entries {
     entry.restriction.accepts(sender) == entry.restriction.accepts(kind_of(sender, named))

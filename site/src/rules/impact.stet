@@ -3,9 +3,7 @@ import ./address { Address }
 import ./affected { Affected, Feed, by_mailbox, is_listed, is_tidy }
 import ./audience { covers, is_a_kind, kinds_of_sender, named_in, senders_of_a_kind_are_alike }
 import ./book { Book }
-import ./change { Removal, apply }
 import ./feeders { catch_all_stands_for_unknown_names }
-import ./journey { end_of, follow, is_loop, links_of }
 import ./outcome { gets, recipients_of }
 import ./senders { Sender }
 
@@ -121,31 +119,4 @@ fn lost_at(before: Book, after: Book, senders: [Sender], start: Address) -> List
 pub spec fn is_lost(before: Book, after: Book, feed: Feed) -> Bool {
   gets(before, feed.sender, feed.start, feed.mailbox)
     and not gets(after, feed.sender, feed.start, feed.mailbox)
-}
-
-// Returns those who get mail by way of a link or an address, and would still get it without.
-pub fn spared_by_other_routes(book: Book, removal: Removal) -> List<Affected> {
-  (after, named) = (apply(book, :remove(removal)), named_in(book))
-  var spared = List<Feed>()
-  for start in book.addresses() {
-    for sender in kinds_of_sender(named) {
-      cut = follow(book, sender, start).routes
-        .filter(route => not is_loop(route) and cuts(removal, route))
-      if cut.is_empty() { continue }
-
-      ends = Set.of(cut.map(route => end_of(route)))
-      for mailbox in recipients_of(after, sender, start) {
-        if ends.has(mailbox) { spared.push(Feed { sender, start, mailbox }) }
-      }
-    }
-  }
-
-  by_mailbox(spared, named)
-}
-
-fn cuts(removal: Removal, route: [Address]) -> Bool {
-  match removal {
-    :link(link) => links_of(route).has(link)
-    :address(address) => route.has(address)
-  }
 }

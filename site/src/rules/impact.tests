@@ -1,5 +1,6 @@
 import ./audience { Condition }
 import ./helpers { Name, Sketches, at, book_of, link, sender_of, sketched }
+import ./spared { spared_by_other_routes }
 
 fn lines(affected: [Affected]) -> List<Text> {
   affected.flat_map(it => {

@@ -56,7 +56,7 @@ pub proof fn whole_journeys_have_all_routes(
   }
 }
 
-proof fn open_routes_are_listed(book: Book, sender: Sender, routes: [Route], route: Route) {
+pub proof fn open_routes_are_listed(book: Book, sender: Sender, routes: [Route], route: Route) {
   require routes.has([route[0]])
     and every other in routes { is_extended(book, sender, other, routes) }
   require is_open(book, sender, route) and not has_repeats(route[..route.size - 1])

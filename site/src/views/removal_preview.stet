@@ -3,7 +3,7 @@ import icons { Icon }
 import widgets/dialog
 import ../editing
 import ../rules/change { Removal, apply }
-import ../rules/impact { spared_by_other_routes }
+import ../rules/spared { spared_by_other_routes }
 import ../saved
 import ../words
 import ./effects { Effects }
