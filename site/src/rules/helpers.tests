@@ -110,3 +110,8 @@ fn mentions(senders: Str, sender: Sender) -> Bool {
   :known(from) = sender else return false
   senders.split_text(" or ").any(it => it == "{from}" or it == "anyone at {from.domain}")
 }
+
+// Every address that a sketch can name, and names that are unknown to all of them.
+pub fn addresses_to_try() -> List<Address> {
+  Name.all.map(name => at(name.text)) + ["zed", "zed@b.example", "zed@c.example"].map(at)
+}

@@ -1,5 +1,12 @@
 import ./audience { Condition }
-import ./helpers { Name, Sketches, at, book_of, link, sender_of, sketched }
+import ./book { Entry, Link }
+import ./change { Removal, apply }
+import ./helpers {
+  Name, Sketches, addresses_to_try, at, book_of, is_meant_by, link, sender_of, senders_to_try,
+  sketched, tangle,
+}
+import ./journey { follow }
+import ./model { ends_of, plain_deliveries, plain_recipients }
 import ./spared { spared_by_other_routes }
 
 fn lines(affected: [Affected]) -> List<Text> {
@@ -79,4 +86,73 @@ fn expect_listed(affected: [Affected], mailbox: Address, start: Address, happens
   sources = affected.filter(it => it.mailbox == mailbox).flat_map(it => it.sources)
   source = sources.first_where(it => it.address == start)
   expect if happens { source is not none } else { source?.condition != Condition.always }
+}
+
+// Returns the mailboxes that a reader of these rows would think of, for one message. A name that
+// neither book mentions is looked up as "any unknown name at" its domain.
+fn as_read(rows: [Affected], books: [Book], sender: Sender, start: Address) -> Set<Address> {
+  is_mentioned =
+    books.any(book => book.entries.any((own, it) => own == start or it.targets.has(start)))
+  wanted = if is_mentioned { start } else { at("*@{start.domain}") }
+  read = rows.filter(
+    row => row.sources.any(it => it.address == wanted and is_meant_by("{it.condition}", sender))
+  )
+  Set.of(read.map(row => row.mailbox))
+}
+
+test "a preview's words are true of every sender and address" (before: Sketches, after: Sketches) {
+  books = [sketched(before), sketched(after)]
+  impact = impact_of(books[0], books[1])
+  for sender in senders_to_try() {
+    for start in addresses_to_try() {
+      (was, now) =
+        (plain_recipients(books[0], sender, start), plain_recipients(books[1], sender, start))
+      expect as_read(impact.losers, books, sender, start) == was.filter(it => not now.has(it))
+      expect as_read(impact.gainers, books, sender, start) == now.filter(it => not was.has(it))
+    }
+  }
+}
+
+fn removals_from(book: Book) -> List<Removal> {
+  book.entries.keys().flat_map(from => {
+    [Removal.address(from)] + book.entries[from].targets.map(to => Removal.link(Link { from, to }))
+  })
+}
+
+fn goes_through(route: [Address], removal: Removal) -> Bool {
+  match removal {
+    :address(removed) => route.has(removed)
+    :link(link) => route.find(link.from) is some(stop) and route.get(stop + 1) == link.to
+  }
+}
+
+test "all who get mail by way of what's removed either stop getting it or still get it" (
+  sketches: Sketches,
+  pick: u8,
+) {
+  book = sketched(sketches)
+  removals = removals_from(book)
+  if removals.is_empty() { return }
+
+  removal = removals[Int(pick) % removals.size]
+  after = apply(book, :remove(removal))
+  (losers, spared) = (impact_of(book, after).losers, spared_by_other_routes(book, removal))
+  for sender in senders_to_try() {
+    for start in addresses_to_try() {
+      cut = ends_of(plain_deliveries(book, sender, start).filter(it => goes_through(it, removal)))
+      now = plain_recipients(after, sender, start)
+      expect as_read(spared, [book], sender, start) == cut.filter(it => now.has(it))
+      expect as_read(losers, [book], sender, start) == cut.filter(it => not now.has(it))
+    }
+  }
+}
+
+test "past the limit on routes, nobody who'd lose mail is said to still get it" {
+  var book = tangle(9)
+  book.put(at("g8"), Entry { kind: :group, targets: [at("g0"), at("bo")] })
+  book.put(at("bo"), Entry { kind: :mailbox })
+  expect not follow(book, :stranger, at("g0")).has_every_route
+  expect removing(book, "g8", "bo").losers.map(it => (it.mailbox.name, it.sources.size))
+    == [("bo", 9)]
+  expect spared_by_other_routes(book, :link(link("g8", "bo"))).is_empty()
 }

@@ -1,4 +1,5 @@
 import ./helpers { Name, Sketches, at, book_of, names, sender_of, sketched, tangle }
+import ./model { plain_routes }
 
 fn routes_of(book: Book, start: Str, sender: Sender = :stranger) -> List<Text> {
   follow(book, sender, at(start)).routes.map(route => names(route))
@@ -37,22 +38,6 @@ test "thirty groups that contain each other are followed to the end" {
   journey = follow(tangle(30), :stranger, at("g0"))
   expect journey.reached.size == 31 and not journey.has_every_route
   expect journey.routes.size < 2 * route_limit
-}
-
-// A recursive reading of the rules, which shares no code with `follow` or `next_hops`.
-fn plain_routes(book: Book, sender: Sender, route: List<Address>) -> List<List<Address>> {
-  here = route[route.size - 1]
-  var found = [route].list()
-  if route.count(it => it == here) > 1 { return found }
-
-  catch_all = at("*@{here.domain}")
-  onward = match book.entries.get(here) {
-    some(entry) => entry.targets.filter(_ => entry.restriction.accepts(sender))
-    none => book.entries.keys().filter(it => it == catch_all)
-  }
-
-  for next in onward { found.append(plain_routes(book, sender, route + [next])) }
-  found
 }
 
 test "each route is listed once, with the shortest first" (

@@ -1,0 +1,57 @@
+// A slow, plain reading of README.md's rules. It calls none of the code that it checks.
+import ./address { Address }
+import ./book { Book, Entry }
+import ./helpers { at }
+import ./senders { Sender }
+
+fn lets_in(entry: Entry, sender: Sender) -> Bool {
+  spellings: List<Text> = match sender {
+    :known(from) => ["{from}", "*@{from.domain}"]
+    :stranger => []
+    :unrestricted => return true
+  }
+
+  match entry.restriction {
+    :anyone => true
+    :only(named) => named.any(it => spellings.has("{it}"))
+    :all_but(named) => not named.any(it => spellings.has("{it}"))
+  }
+}
+
+// Returns this route, and each one that goes on from it.
+pub fn plain_routes(book: Book, sender: Sender, route: List<Address>) -> List<List<Address>> {
+  here = route[route.size - 1]
+  var found = [route].list()
+  if comes_back(route) { return found }
+
+  catch_all = at("*@{here.domain}")
+  onward = match book.entries.get(here) {
+    some(entry) => entry.targets.filter(_ => lets_in(entry, sender))
+    none => book.entries.keys().filter(it => it == catch_all)
+  }
+
+  for next in onward { found.append(plain_routes(book, sender, route + [next])) }
+  found
+}
+
+pub fn comes_back(route: [Address]) -> Bool { route.count(it => it == route[route.size - 1]) > 1 }
+
+// Returns the routes that end in a mailbox which keeps the message.
+pub fn plain_deliveries(book: Book, sender: Sender, start: Address) -> List<List<Address>> {
+  plain_routes(book, sender, [start]).filter(route => {
+    entry = book.entries.get(route[route.size - 1]) else return false
+    is_given_away = not entry.keeps_copy and entry.targets.size > 0
+    entry.kind is :mailbox
+      and lets_in(entry, sender)
+      and not is_given_away
+      and not comes_back(route)
+  })
+}
+
+pub fn ends_of(routes: [List<Address>]) -> Set<Address> {
+  Set.of(routes.map(route => route[route.size - 1]))
+}
+
+pub fn plain_recipients(book: Book, sender: Sender, start: Address) -> Set<Address> {
+  ends_of(plain_deliveries(book, sender, start))
+}
