@@ -2,9 +2,10 @@
 import ./address { Address, has_repeats }
 import ./book { Book }
 import ./journey {
-  Journey, Route, are_routes, end_of, follow, is_loop, is_open, leads_to, are_all_routes,
-  is_tangled, whole_journeys_have_all_routes, route_leads_to_its_end,
+  Journey, Route, are_routes, end_of, follow, is_loop, is_open, open_routes_are_listed, leads_to,
+  are_all_routes, is_tangled, whole_journeys_have_all_routes, route_leads_to_its_end,
 }
+import ./loops { loops_of, share_a_ring }
 import ./routing { Bounce, bounce_at, is_kept }
 import ./senders { Sender }
 
@@ -90,6 +91,23 @@ pub fn outcome_of(book: Book, sender: Sender, start: Address) -> Outcome {
       and are_routes(book, sender, start, bounce.address, bounce.routes)
   }
 
+  // Each loop is one that the message really runs into.
+  claim every route in result.loops {
+    route[0] == start and is_open(book, sender, route) and is_loop(route)
+  }
+
+  // Unless there are too many routes, no loop is left out.
+  claim if result.journey.has_every_route {
+    every route: Route {
+      if route[0] == start
+          and is_open(book, sender, route)
+          and is_loop(route)
+          and not has_repeats(route[..route.size - 1]) {
+        result.loops.any(listed => share_a_ring(listed, route))
+      }
+    }
+  }
+
   // Only mailboxes are listed as missing out, each of them once, and for a true reason.
   claim result.missed.all_distinct(missed => missed.mailbox)
   claim every missed in result.missed { book.mailboxes().has(missed.mailbox) }
@@ -103,6 +121,17 @@ pub fn outcome_of(book: Book, sender: Sender, start: Address) -> Outcome {
 
   journey = follow(book, sender, start)
   proof whole_journeys_have_all_routes(book, sender, start, journey)
+  prove every route: Route {
+    if journey.has_every_route
+        and route[0] == start
+        and is_open(book, sender, route)
+        and not has_repeats(route[..route.size - 1]) {
+      journey.routes.has(route)
+    }
+  } by {
+    open_routes_are_listed(book, sender, journey.routes, route)
+  }
+
   unrestricted = follow(book, :unrestricted, start, limit: 0)
   recipients = kept_among(book, sender, journey.reached)
   others = book.mailboxes().filter(mailbox => not recipients.has(mailbox))
@@ -154,25 +183,6 @@ fn bounces_of(book: Book, sender: Sender, journey: Journey) -> List<Bounced> {
       routes: journey.routes_to(address),
     }
   })
-}
-
-// Returns the part of a looping route that goes round, with the same address at both ends.
-pub fn ring_of(route: Route) -> [Address] {
-  route[route.find(end_of(route)) else panic("a route has its own end")..]
-}
-
-fn loops_of(journey: Journey) -> List<Route> {
-  var seen = Set<List<Address>>(), loops = List<Route>()
-  for route in journey.routes {
-    if not is_loop(route) { continue }
-
-    // Branches may enter one ring at different addresses, so turn each to the same start.
-    var ring = ring_of(route)[1..].list()
-    ring.rotate_left(ring.find_min_by(address => "{address}") else panic("a ring isn't empty"))
-    if seen.add(ring) { loops.push(route) }
-  }
-
-  loops
 }
 
 // `unrestricted` is the journey that the message would make if nothing refused its sender.

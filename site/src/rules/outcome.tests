@@ -1,4 +1,6 @@
 import ./helpers { Name, Sketches, at, book_of, names, sender_of, sketched, tangle }
+import ./loops { ring_of }
+import ./model { comes_back, plain_routes }
 
 test "a mailbox that's reached three ways is one delivery, with three routes" {
   book = book_of(["group team ann east west", "alias east ann", "forward west ann", "mailbox ann"])
@@ -64,4 +66,28 @@ test "a mailbox's reason for missing out is true" (sketches: Sketches, from: Nam
       :blocked(by) => outcome.bounces.any(it => it.address == by and it.why == :refused)
     }
   }
+}
+
+// A loop is known by its links, whichever address it's entered at.
+fn links_round(route: [Address]) -> List<Text> {
+  entered = route.find(route[route.size - 1]) else panic("a route has its own end")
+  List
+    .filled_by(route.size - 1 - entered, n => "{route[entered + n]} {route[entered + n + 1]}")
+    .sorted()
+}
+
+test "each loop is listed once, by the shortest way into it" (sketches: Sketches, from: Name?) {
+  (book, sender) = (sketched(sketches), sender_of(from))
+  for name in Name.all {
+    looping = plain_routes(book, sender, [at(name.text)]).filter(route => comes_back(route))
+    rings = looping.sorted_by(route => route.size).group_by(route => links_round(route))
+    loops = outcome_of(book, sender, at(name.text)).loops
+    expect loops.map(route => route.list()) == rings.map((_, routes) => routes[0])
+  }
+}
+
+test "the same addresses in another order are another loop" {
+  // There are three loops of two groups, and one each way round all three.
+  expect outcome_of(tangle(3), :stranger, at("g0")).loops.map(route => names(ring_of(route)))
+    == ["g0 g1 g0", "g0 g2 g0", "g0 g1 g2 g0", "g1 g2 g1", "g0 g2 g1 g0"]
 }

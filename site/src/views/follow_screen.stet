@@ -4,7 +4,8 @@ import ../map/diagram { forward_diagram }
 import ../map/picture { Picture }
 import ../question
 import ../rules/journey { Journey, Route, follow }
-import ../rules/outcome { Outcome, ring_of }
+import ../rules/loops { ring_of }
+import ../rules/outcome { Outcome }
 import ../rules/senders { Sender }
 import ../saved
 import ../words { Title }
