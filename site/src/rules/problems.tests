@@ -1,4 +1,5 @@
-import ./helpers { at, book_of, link }
+import ./helpers { Sketches, addresses_to_try, at, book_of, link, sketched }
+import ./model { ends_of, plain_routes }
 
 test "dead links, empty groups and loops are found" {
   book = book_of([
@@ -28,4 +29,49 @@ test "a loop is only mended once it has gone altogether" {
     problems_in(smaller),
     problems_in(smaller.without_link(link("bo", "ann"))),
   ).size == 1
+}
+
+// Returns where an address's mail can get to in one hop or more, if nothing refuses it.
+fn onward_from(book: Book, start: Address) -> Set<Address> {
+  ends_of(plain_routes(book, :unrestricted, [start])[1..])
+}
+
+test "the book's loops are its groups of addresses that all reach each other" (sketches: Sketches) {
+  book = sketched(sketches)
+  circles = problems_in(book)
+    .filter_map(problem => if problem is :circle(group) { copy group } else { none })
+  for start in addresses_to_try() {
+    mutual = onward_from(book, start).filter(other => onward_from(book, other).has(start))
+    own = circles.filter(group => group.has(start))
+    expect own.map(group => Set.of(group)) == [mutual].filter(group => not group.is_empty())
+    expect own.all(group => group.size == mutual.size)
+  }
+}
+
+test "each dead link and each address with nobody is flagged once" (sketches: Sketches) {
+  book = sketched(sketches)
+  var expected = List<Problem>()
+  for from, entry in book.entries {
+    if entry.kind is not :mailbox and entry.targets.is_empty() { expected.push(:nobody(from)) }
+    for to in entry.targets {
+      if not book.entries.has(to) and not book.entries.has(at("*@{to.domain}")) {
+        expected.push(:dead_link(Link { from, to }))
+      }
+    }
+  }
+
+  flagged = problems_in(book).filter(problem => problem is not :circle(_))
+  expect Set.of(flagged) == Set.of(expected) and flagged.size == expected.size
+}
+
+test "a problem is said to end just when the later book is rid of it" (
+  before: Sketches,
+  after: Sketches,
+) {
+  later = sketched(after)
+  (problems, left) = (problems_in(sketched(before)), problems_in(later))
+  expect missing_from(problems, left) == problems.filter(problem => match problem {
+    :circle(group) => not group.any(address => onward_from(later, address).has(address))
+    else => not left.has(problem)
+  })
 }
