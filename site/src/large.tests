@@ -44,3 +44,15 @@ test "groups that all contain each other get an answer, which says that it leave
   tab.click("Preview removing g0@a.example → ann@a.example")
   expect tab.texts(css(".summary")) == ["Nobody would gain or lose any mail."]
 }
+
+test "a map of 400 links is drawn, and one of 401 isn't, though its lists are" {
+  set_time_limit(2m)
+  links = each(400, 401)
+  people = List.filled_by(links, n => "p{n}")
+  lines = people.map(name => "mailbox {name}") + ["group all {people.join(" ")}"]
+  tab = open_with(book_of(lines.map(line => line[..])))
+  expect tab.count(css(".wire")) == if links == 400 { 400 } else { 0 }
+  expect tab.has_text(css(".picture"), "401 links here, which is too many to draw")
+    == (links == 401)
+  expect tab.count(css("#deliveries .finding")) == links
+}

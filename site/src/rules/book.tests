@@ -1,5 +1,6 @@
 import json
 import ./address { address }
+import ./helpers { Sketches, sketched }
 
 fn small_book() -> Book {
   var book = Book()
@@ -34,4 +35,18 @@ test "a saved book that breaks the rules isn't read" {
   expect json.try_decode<Book>(saved.replace("gone@", "*@")) is none
   expect json.try_decode<Book>(saved.replace("gone@", "ann@")) is none
   expect json.try_decode<Book>(saved.replace("group", "catch_all")) is none
+}
+
+test "any book is read back as it was saved, in the same order" (sketches: Sketches, note: Text) {
+  var book = sketched(sketches)
+  book.put(address("o'neil+news@c.example"), Entry { kind: :mailbox, note })
+  read = json.decode<Book>(json.pretty(json.encode(book)))
+  expect read == book and read.entries.keys() == book.entries.keys()
+}
+
+test "a file with one address spelled two ways isn't read, since an entry or a link would be lost" {
+  saved = json.encode(small_book())
+  expect json.try_decode<Book>(saved.replace("team@", "TEAM@")) == small_book()
+  expect json.try_decode<Book>(saved.replace("team@", "ANN@")) is none
+  expect json.try_decode<Book>(saved.replace("gone@", "ANN@")) is none
 }

@@ -107,3 +107,16 @@ test "an address that another tab has just taken isn't overwritten" {
   second.click("Save")
   expect second.texts(css("small.danger")) == ["mo@finch.example is already in the address book."]
 }
+
+test "the preview of a new address for a mailbox warns that links won't follow it" {
+  tab = open_tab("/")
+  start_editing(tab, "ines")
+  tab.type("Address", "inez@finch.example")
+  expect tab.texts(css("#losers .address")) == ["ines@finch.example"]
+  expect tab.texts(css("#gainers small")) == ["mail sent to inez@finch.example"]
+  expect tab.texts(css("#caused li"))
+    == ["A link from europe@finch.example to ines@finch.example, which doesn’t exist"]
+  tab.click("Save")
+  expect tab.texts(css("#bounces strong")).has("ines@finch.example")
+  expect tab.texts(css("#missed .address")).has("inez@finch.example")
+}

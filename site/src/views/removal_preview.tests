@@ -1,4 +1,6 @@
 import test_tabs { BrowserTab, css, open_tab }
+import ../rules/helpers { book_of }
+import ./helpers as page { open_with }
 
 with test_tabs
 
@@ -135,4 +137,22 @@ test "the fall to a catch-all isn't offered as a link to remove" {
   tab.click("Front desk (desk@finch.example), 1 route")
   expect tab.count(css(".wire")) == 4 and tab.count(css(".cutter")) == 3
   expect tab.count(css(".step")) == 3 and tab.count(css(".route button")) == 1
+}
+
+test "each row says which senders it's about, and the removal then does just that" {
+  tab = open_with(book_of(["group team ann board | *", "group board ann | boss", "mailbox ann"]))
+  tab.click("Address book")
+  tab.click("Preview removing team@a.example → ann@a.example")
+  expect tab.texts(css("#losers small")) == [
+    "mail sent to team@a.example when it’s from anyone at a.example (other than boss@a.example)",
+  ]
+  expect tab.texts(css("#spared small"))
+    == ["mail sent to team@a.example when it’s from boss@a.example"]
+
+  tab.click("Remove the link")
+  tab.click("Follow mail to team@a.example")
+  for (from, count) in [("boss@a.example", 1), ("cy@a.example", 0), ("boss@b.example", 0)] {
+    tab.type("From", from)
+    expect tab.count(css("#deliveries .finding")) == count
+  }
 }
