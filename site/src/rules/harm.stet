@@ -1,0 +1,40 @@
+// What the mailbox team would never expect of a change. These don't restate the rules of routing,
+// so they'd catch a fault in a rule itself.
+import ./address { Address }
+import ./book { Book, Link }
+import ./change { Filing, apply }
+import ./journey { Route, is_open }
+import ./outcome { gets }
+import ./senders { Sender }
+
+// Cutting a link sends mail to nobody new, other than a mailbox that had been giving it away. Read
+// backward, a new link costs nobody else their mail, even if it makes a loop.
+pub proof fn cutting_a_link_leaks_no_mail(
+  book: Book,
+  link: Link,
+  sender: Sender,
+  start: Address,
+  mailbox: Address,
+) {
+  claim if apply(book, :remove(:link(link))) returns after {
+    if gets(after, sender, start, mailbox) {
+      gets(book, sender, start, mailbox) or mailbox == link.from
+    }
+  }
+}
+
+// A new catch-all takes no mail away from anyone who was getting it.
+pub proof fn a_new_catch_all_steals_no_mail(
+  book: Book,
+  filing: Filing,
+  sender: Sender,
+  start: Address,
+  mailbox: Address,
+) {
+  require filing.entry.kind == :catch_all and filing.replaces is none
+  require not book.entries.has(filing.address)
+
+  claim if apply(book, :file(filing)) returns after {
+    if gets(book, sender, start, mailbox) { gets(after, sender, start, mailbox) }
+  }
+}
