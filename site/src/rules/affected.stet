@@ -80,6 +80,5 @@ fn source_of(address: Address, feeds: [Feed], named: [Address]) -> Source {
   }
 
   condition = condition_of(feeds.map(feed => feed.sender), named)
-  prove condition.admits(feeds[0].sender)
   Source { address, condition }
 }

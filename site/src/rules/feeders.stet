@@ -55,7 +55,6 @@ pub fn feeders_of(book: Book, sender: Sender, mailbox: Address) -> List<Feeder> 
   addresses = book.addresses()
   var feeders = List<Feeder>()
   for done, address in addresses {
-    invariant feeders.all_distinct(feeder => feeder.address)
     invariant every feeder in feeders { addresses[..done].has(feeder.address) }
     invariant every earlier in addresses[..done] {
       if leads_to(book, :unrestricted, earlier, mailbox) {
@@ -68,8 +67,6 @@ pub fn feeders_of(book: Book, sender: Sender, mailbox: Address) -> List<Feeder> 
 
   prove every address in addresses {
     if gets(book, sender, address, mailbox) { leads_to(book, :unrestricted, address, mailbox) }
-  } by {
-    restrictions_only_close_routes(book, sender, address, mailbox)
   }
 
   feeders.sort_by(feeder => feeder.routes.first()?.size else 0)

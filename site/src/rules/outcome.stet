@@ -121,6 +121,13 @@ pub fn outcome_of(book: Book, sender: Sender, start: Address) -> Outcome {
 
   journey = follow(book, sender, start)
   proof whole_journeys_have_all_routes(book, sender, start, journey)
+
+  // Without this step, the claims about routes take a long search.
+  prove every end in journey.reached {
+    arrivals = journey.routes.filter(route => end_of(route) == end and not is_loop(route))
+    are_routes(book, sender, start, end, arrivals)
+  }
+
   prove every route: Route {
     if journey.has_every_route
         and route[0] == start

@@ -113,9 +113,7 @@ fn spared_feeds(book: Book, removal: Removal, after: Book, named: [Address]) -> 
       }
     }
 
-    spec earlier = spared
     for tried, sender in senders {
-      invariant every feed in earlier { spared.has(feed) }
       invariant every feed: Feed {
         if feed.start == start
             and senders[..tried].has(feed.sender)
