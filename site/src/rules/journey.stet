@@ -53,7 +53,8 @@ pub spec fn leads_to(book: Book, sender: Sender, start: Address, end: Address) -
   }
 }
 
-// Whether these are ways for a message to get from `start` to `end`: at least one, and each once.
+// Whether these are ways for a message to get from `start` to `end`: at least one, each once, and
+// none that goes round a loop.
 pub spec fn are_routes(
   book: Book,
   sender: Sender,
@@ -62,7 +63,10 @@ pub spec fn are_routes(
   routes: [Route],
 ) -> Bool {
   routes.size > 0 and routes.all_distinct(route => route) and every route in routes {
-    route[0] == start and end_of(route) == end and is_open(book, sender, route)
+    route[0] == start
+      and end_of(route) == end
+      and is_open(book, sender, route)
+      and not has_repeats(route)
   }
 }
 
