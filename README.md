@@ -38,31 +38,42 @@ These are settled. A real mail server may differ.
 
 These hold for every address book, sender and address. The claims are in site/src/rules.
 
-- **Recipients.** A mailbox is listed as getting a message, once, exactly when there's an open route to it and it keeps its mail. So no loop or bounce elsewhere can cost it a delivery. Every other mailbox is listed as never getting it.
-- **Routes.** Each delivery has at least one route, and each of those is real. Unless the answer says that there are too many, none is missing.
-- **Loops.** No route goes on past a repeated address, and following a message always ends.
-- **Catch-alls.** One gets a message exactly when it comes to a name at its own domain that doesn't exist.
+- **Recipients.** A mailbox is listed as getting a message, once, exactly when there's an open route to it and it keeps its mail. So no loop or bounce elsewhere can cost it a delivery. Every other mailbox is listed as never getting it, once, and for a reason that's true.
+- **Routes.** Each delivery, bounce and feeding address has at least one route. Each of those is real, is listed once, and doesn't go round a loop. For an address that's closed to the sender, they're the routes that its mail would take. None is missing unless the answer says that there are too many, and it only says so if there really are 2,000 stops.
+- **Loops.** No route goes on past a repeated address, and following a message always ends. Each loop that's listed is one that the message runs into. Unless there are too many routes, none is missing.
+- **Catch-alls.** One gets a message exactly when it comes to a name at its own domain that doesn't exist. A new one takes no mail away from anyone.
 - **Restrictions.** An address that refuses the sender neither keeps the message nor passes it on.
-- **Bounces.** An address is listed as bouncing exactly when the message gets there, and is neither kept nor passed on.
-- **Tracing back** agrees with following forward. Every address in the book whose mail the mailbox gets is listed as feeding it, and none whose mail it doesn't get. If an unknown name feeds it, so does that name's catch-all.
-- **Previews.** The losses and gains that a preview is made from are all real. None is missed, for any sender and any address that's in the book before or after.
-- **Editing.** Removing a link leaves every other link, and the form never accepts an address that another entry has.
+- **Bounces.** An address is listed as bouncing, once and with the right reason, exactly when the message gets there, and is neither kept nor passed on.
+- **Tracing back** agrees with following forward. It lists each address that the book mentions and that leads to the mailbox, once, and no other. One is said to feed the mailbox exactly when this sender's mail gets there and is kept, and otherwise its reason is true. An unknown name feeds it exactly when that name's catch-all does.
+- **Previews.** "Stops getting" and "Starts getting" have exactly the mail that would be lost and gained, from every sender and to every address. So each "when", "unless" and "other than" takes in just the right senders, and "any unknown name" is true of each name that isn't mentioned in the book before or after. A mailbox has one row in a list, with each address once, and no row or address is there without cause.
+- **"Still gets"** has only mail that arrives now by way of what's removed, and would arrive without it. It has all such mail to the addresses that the book mentions, unless the message has too many routes.
+- **Changes.** Removing a link takes out that link, and leaves every kind, owner, restriction, kept copy and other link. It sends mail to nobody new, other than the mailbox that it came from. Saving, renaming or removing an entry leaves every other entry as it was.
+- **The form** saves the address, kind, note, members, kept copy and senders that it holds, with none dropped or added. It never accepts an address that another entry has, and it accepts any form that has nothing wrong in it. Reading a catch-all's domain is only tested.
+
+The proofs stop at the values that the rules give the page. None says that the page asks the right question, or how it words and draws the answer. They begin once a text has been read as an address. They're about calls that return, so they don't rule out a panic, or a book that's too large to work through.
+
+## What's checked as it runs
+
+A book that's read from a file or from the browser is refused if it links to a wildcard, has one link twice, or has a catch-all that isn't at a wildcard or a wildcard that isn't a catch-all.
 
 ## What's only tested
 
-- That no route is listed twice. The routes are compared with a plain recursive model, on generated books.
-- The list of loops, the reason that's given for each bounce or miss, and the routes that are shown when tracing back.
-- How a preview sorts those into losers and gainers, and words them. Also what it says of unknown names, of who still gets mail, and of the problems that it causes or ends.
+The first four are tried on generated books. rules/model.tests has a plain model of routing to compare with, which calls none of the routing code.
+
+- That no loop is listed twice, and that the shortest routes come first.
+- The words of a preview's conditions. They're read back as a person would read them, for senders whom the book names and some whom it doesn't.
+- The address book's dead links, empty groups and loops, and which of them a preview says that it causes or ends.
+- Which moves the hop-by-hop story tells.
 - Which address Enter adds, on generated books and lists of addresses that contain each other.
 - That two mailboxes never read the same, on books whose mailboxes share an owner, a name or the start of a long address.
-- Reading addresses, saving, files, undo and two tabs at once.
-- All that's drawn: the maps, their layout, the hop-by-hop story, the lists and the forms. Page tests read these back, and try a phone's width, 300 mailboxes, and 25 groups that all contain each other.
+- Reading addresses, saving, files, undo and its 200 changes, and two tabs at once.
+- All that's drawn or worded: the maps, their layout and their 400 links, the lists and their order, the reasons' sentences and the forms. Page tests read these back, and try a phone's width, 300 mailboxes, and 25 groups that all contain each other.
 
 ## The code
 
 | In site/src | |
 |-|-|
-| rules/ | The rules, with no page in them. Start at routing.stet, and then journey.stet and outcome.stet |
+| rules/ | The rules, with no page in them. Start at routing.stet, and then journey.stet and outcome.stet. A preview starts at impact.stet |
 | map/ | What a map shows, its layout and its drawing |
 | views/ | The screens and dialogs |
 | saved.stet, question.stet, editing.stet | The state: the book, what's being asked, and a change that's being considered |
