@@ -108,6 +108,32 @@ test "an address that another tab has just taken isn't overwritten" {
   expect second.texts(css("small.danger")) == ["mo@finch.example is already in the address book."]
 }
 
+test "a form that was already open doesn't erase what another tab has saved since" {
+  (first, second) = (open_tab("/"), open_tab("/"))
+  for tab in [first, second] { start_editing(tab, "europe") }
+  second.type("Note", "EMEA sales")
+  second.paste("Members", "leo@finch.example,")
+  second.click("Save")
+  saved = second.stored(:local, "book")
+
+  first.paste("Members", "dana@finch.example,")
+  first.click("Save")
+  expect first.stored(:local, "book") == saved
+  expect first.has_text(css("dialog .alert"), "Another tab has changed europe@finch.example")
+}
+
+test "a form that was already open doesn't bring back what another tab has removed" {
+  (first, second) = (open_tab("/"), open_tab("/"))
+  start_editing(first, "tom")
+  second.click("tom@finch.example on the map")
+  second.click("Remove…")
+  second.click("Remove the address")
+  saved = second.stored(:local, "book")
+
+  first.click("Save")
+  expect first.stored(:local, "book") == saved
+}
+
 test "the preview of a new address for a mailbox warns that links won't follow it" {
   tab = open_tab("/")
   start_editing(tab, "ines")
