@@ -11,9 +11,12 @@ pub table Policy | label: Str {
   all_but        | "Anyone but these senders"
 }
 
+// An entry as it was when its form was opened.
+pub data Original { address: Address, entry: Entry }
+
 pub data Draft {
   // This is none for a new entry.
-  original: Address? = none,
+  original: Original? = none,
   kind: Kind = :mailbox,
   // For a catch-all, the domain is enough.
   address: Text = "",
@@ -46,8 +49,10 @@ pub fn Field.once_each(self, texts: [Text]) -> List<Text> {
 }
 
 pub fn draft_of(address: Address, entry: Entry) -> Draft {
+  claim result.original == Original { address, entry }
+
   Draft {
-    original: address,
+    original: Original { address, entry },
     kind: entry.kind,
     address: if address.is_wildcard() { address.domain } else { "{address}" },
     note: entry.note,
@@ -65,8 +70,13 @@ pub fn draft_of(address: Address, entry: Entry) -> Draft {
 pub fn Draft.checked(self, book: Book) -> Filing {
   // Saving one entry never overwrites another.
   claim if succeeds {
-    result.replaces == @original
-      and (@original == result.address or not book.entries.has(result.address))
+    result.replaces == @original?.address
+      and (result.replaces == result.address or not book.entries.has(result.address))
+  }
+
+  // Nor does it undo anyone's change: what it replaces is still as the form found it.
+  claim if succeeds and @original is some(original) {
+    book.entries.get(original.address) == original.entry
   }
 
   // What's saved is what the form says, with no member or sender dropped, and none added.
@@ -88,13 +98,13 @@ pub fn Draft.checked(self, book: Book) -> Filing {
   // A form with nothing wrong in it is accepted.
   claim if @own_address() returns own {
     succeeds
-      == ((@original == own or not book.entries.has(own))
+      == ((@original?.address == own or not book.entries.has(own))
         and @has_whole_senders()
         and every text in @targets { is_one_address(text) })
   }
 
   address = @own_address()
-  if @original != address and book.entries.has(address) {
+  if @original?.address != address and book.entries.has(address) {
     fail Mistake { field: :address, message: "{address} is already in the address book." }
   }
 
@@ -106,7 +116,7 @@ pub fn Draft.checked(self, book: Book) -> Filing {
     restriction: @restriction(),
   }
 
-  Filing { replaces: @original, address, entry }
+  Filing { replaces: @original?.address, address, entry }
 }
 
 fn Draft.own_address(self) -> Address {

@@ -36,7 +36,7 @@ pub view Editor(start: Draft) {
   var has_tried = false
 
   live checked = check(@draft, saved.book)
-  live title = if start.original is some(address) { "Edit {address}" } else { "Add an address" }
+  live title = if start.original is some(it) { "Edit {it.address}" } else { "Add an address" }
   live known = saved.book.entries.keys().filter(it => not it.is_wildcard()).map(it => "{it}")
   live domains = Set.of(saved.book.entries.keys().map(it => "{it.wildcard()}")).into_list()
 
