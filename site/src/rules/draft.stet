@@ -30,6 +30,9 @@ pub data Draft {
 pub type Field = address | targets | senders
 pub data Mistake { field: Field, message: Text }
 
+// The entry at this address has been changed or removed since its form was opened.
+pub data Outdated { address: Address }
+
 // Returns none unless the text is a whole address. Among senders, `@domain` is short for
 // `*@domain`.
 pub fn Field.address_in(self, text: Str) -> Address? {
@@ -67,6 +70,20 @@ pub fn draft_of(address: Address, entry: Entry) -> Draft {
   }
 }
 
+// Returns the same form, as an edit of whatever the book has there now.
+pub fn Draft.overruling(self, book: Book) -> Draft {
+  claim result.is_current(book) and Draft { ..result, original: @original } == self
+  claim if result.original is some(original) { original.address == @original?.address }
+
+  address = @original?.address else return self
+  entry = book.entries.get(address) else return Draft { ..self, original: none }
+  Draft { ..self, original: Original { address, entry } }
+}
+
+spec fn Draft.is_current(self, book: Book) -> Bool {
+  if @original is some(original) { book.entries.get(original.address) == original.entry }
+}
+
 pub fn Draft.checked(self, book: Book) -> Filing {
   // Saving one entry never overwrites another.
   claim if succeeds {
@@ -75,9 +92,7 @@ pub fn Draft.checked(self, book: Book) -> Filing {
   }
 
   // Nor does it undo anyone's change: what it replaces is still as the form found it.
-  claim if succeeds and @original is some(original) {
-    book.entries.get(original.address) == original.entry
-  }
+  claim if succeeds { @is_current(book) }
 
   // What's saved is what the form says, with no member or sender dropped, and none added.
   claim if succeeds {
@@ -99,8 +114,13 @@ pub fn Draft.checked(self, book: Book) -> Filing {
   claim if @own_address() returns own {
     succeeds
       == ((@original?.address == own or not book.entries.has(own))
+        and @is_current(book)
         and @has_whole_senders()
         and every text in @targets { is_one_address(text) })
+  }
+
+  if @original is some(original) and book.entries.get(original.address) != original.entry {
+    fail Outdated { address: original.address }
   }
 
   address = @own_address()

@@ -2,9 +2,10 @@
 import icons { Icon }
 import widgets/dialog
 import ../editing
+import ../rules/address { Address }
 import ../rules/book { Book, Kind }
 import ../rules/change { Filing, apply }
-import ../rules/draft { Draft, Field, Mistake, Policy }
+import ../rules/draft { Draft, Field, Mistake, Outdated, Policy }
 import ../saved
 import ./address_list_field { AddressListField, Hint }
 import ./effects { Effects }
@@ -24,10 +25,16 @@ table targets_label(kind: Kind) -> Str {
   :catch_all => "Sends it to"
 }
 
-type Checked = ready(Filing) | faulty(Mistake)
+type Checked = ready(Filing) | faulty(Mistake) | outdated(Address)
 
 fn check(draft: Draft, book: Book) -> Checked {
-  filing = draft.checked(book) catch mistake { return :faulty(mistake) }
+  filing = draft.checked(book) catch failure {
+    return match failure {
+      Mistake(found) => :faulty(found)
+      Outdated(found) => :outdated(found.address)
+    }
+  }
+
   :ready(filing)
 }
 
@@ -53,7 +60,13 @@ pub view Editor(start: Draft) {
     match @checked {
       :ready(filing) => editing.file(filing)
       :faulty(found) => Window.focus("entry-{found.field.name}")
+      :outdated(_) => Window.focus("entry-outdated")
     }
+  }
+
+  fn overrule() {
+    @draft = @draft.overruling(saved.book)
+    Window.focus("entry-save")
   }
 
   <dialog.AlertDialog class="editor" aria-label={@title} on.close={editing.close_editor()}>
@@ -123,20 +136,31 @@ pub view Editor(start: Draft) {
         }
       </div>
       <aside aria-label="What saving would do">
-        if @checked is :ready(filing) {
-          <Effects after={apply(saved.book, :file(filing))}/>
-        } else {
-          <p class="muted">
+        match @checked {
+          :ready(filing) => <Effects after={apply(saved.book, :file(filing))}/>
+          :faulty(_) => <p class="muted">
             "Once the form is right, you’ll see here who would gain or lose mail."
           </p>
+          :outdated(address) => <OutdatedNotice address={address} on.overrule={overrule()}/>
         }
       </aside>
       <footer>
         <button type="button" on.click={editing.close_editor()}>"Cancel"</button>
-        <button class="primary">"Save"</button>
+        <button id="entry-save" class="primary">"Save"</button>
       </footer>
     </form>
   </dialog.AlertDialog>
+}
+
+view OutdatedNotice(address: Address, on.overrule) {
+  live verb = if saved.book.entries.has(address) { "changed" } else { "removed" }
+
+  <div id="entry-outdated" class="flow" tabindex="-1">
+    <p class="alert warning" role="alert">
+      "Another tab has {@verb} {address} since you opened it. Cancel to keep that change."
+    </p>
+    <button type="button" on.click={on.overrule()}>"Use this form instead"</button>
+  </div>
 }
 
 fn error_in(mistake: Mistake?, field: Field) -> Text? {

@@ -120,6 +120,13 @@ test "a form that was already open doesn't erase what another tab has saved sinc
   first.click("Save")
   expect first.stored(:local, "book") == saved
   expect first.has_text(css("dialog .alert"), "Another tab has changed europe@finch.example")
+
+  // Nothing that was typed is lost, and the preview then says what saving it would take back.
+  first.click("Use this form instead")
+  expect first.texts(css("#losers strong")) == ["Leo Tanaka"]
+  expect first.texts(css("#gainers strong")) == ["Dana Whitfield"]
+  first.click("Save")
+  expect second.is_visible("Dana Whitfield (dana@finch.example), 1 route")
 }
 
 test "a form that was already open doesn't bring back what another tab has removed" {
@@ -132,6 +139,22 @@ test "a form that was already open doesn't bring back what another tab has remov
 
   first.click("Save")
   expect first.stored(:local, "book") == saved
+  expect first.has_text(css("dialog .alert"), "Another tab has removed tom@finch.example")
+
+  first.click("Use this form instead")
+  first.click("Save")
+  expect second.is_visible("Maya Lindqvist (maya@finch.example), 2 routes")
+}
+
+test "two tabs can edit different entries at once" {
+  (first, second) = (open_tab("/"), open_tab("/"))
+  for (tab, name) in [(first, "ines"), (second, "ravi")] {
+    start_editing(tab, name)
+    tab.type("Owner", name)
+  }
+
+  for tab in [first, second] { tab.click("Save") }
+  expect first.texts(css("#deliveries strong")) == ["ravi", "ines", "Maya Lindqvist"]
 }
 
 test "the preview of a new address for a mailbox warns that links won't follow it" {
