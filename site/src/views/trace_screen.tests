@@ -1,4 +1,6 @@
 import test_tabs { BrowserTab, css, open_tab }
+import ../rules/helpers { book_of }
+import ./helpers as page { open_with }
 
 with test_tabs
 
@@ -61,4 +63,34 @@ test "one question leads to the other, by way of the map" {
   tab.click("europe@finch.example on the map")
   tab.click("Follow mail sent here")
   expect tab.texts(css(".verdict")) == ["2 mailboxes get it, with 1 bounce."]
+}
+
+test "a mailbox that keeps no copy isn't said to forward the mail that it refuses" {
+  tab = open_with(book_of(["alias old tom", "forward tom ann | boss", "mailbox ann"]))
+  tab.type("To", "old@a.example")
+  expect tab.texts(css("#missed small"))
+    == ["tom@a.example refuses this sender", "tom@a.example refuses this sender"]
+  tab.click("Trace back a mailbox")
+  expect tab.texts(css(".verdict")) == ["Nothing from this sender reaches tom@a.example."]
+}
+
+test "an address that's closed to the sender isn't said to lead to a mailbox that keeps no copy" {
+  tab = open_trace()
+  tab.type("Mailbox", "tom@finch.example")
+  expect tab.texts(css("#closed strong")) == ["everyone@finch.example"]
+}
+
+test "a route that ends in a refusal isn't blamed on a group that's on another route" {
+  tab = open_with(book_of([
+    "group team board east",
+    "group board ann | boss",
+    "alias east ann",
+    "mailbox ann | boss",
+  ]))
+
+  tab.click("Trace back a mailbox")
+  tab.click("team@a.example, 1 route")
+  expect tab.texts(css(".step"))
+    == ["team@a.example", "includes east@a.example", "is an alias for ann@a.example"]
+  expect tab.texts(css("#open-finding .wording small")) == ["ann@a.example refuses this sender"]
 }
