@@ -34,7 +34,7 @@ pub spec fn gets(book: Book, sender: Sender, start: Address, mailbox: Address) -
   leads_to(book, sender, start, mailbox) and is_kept(book, sender, mailbox)
 }
 
-// Whether this is a true reason for `mailbox` not to get mail from `sender` to `start`.
+// Whether this says what really keeps mail from `sender` to `start` out of `mailbox`.
 pub spec fn Miss.is_true(
   self,
   book: Book,
@@ -42,14 +42,16 @@ pub spec fn Miss.is_true(
   start: Address,
   mailbox: Address,
 ) -> Bool {
-  is_linked = leads_to(book, :unrestricted, start, mailbox)
+  arrives = leads_to(book, sender, start, mailbox)
   match self {
-    :unlinked => not is_linked
-    :passed_on => is_linked and not is_kept(book, :unrestricted, mailbox)
-    :blocked(by) => gets(book, :unrestricted, start, mailbox)
-      and leads_to(book, sender, start, by)
+    :unlinked => not leads_to(book, :unrestricted, start, mailbox)
+    :passed_on => arrives
+      and bounce_at(book, sender, mailbox) != Bounce.refused
+      and not is_kept(book, :unrestricted, mailbox)
+    :blocked(by) => leads_to(book, sender, start, by)
       and bounce_at(book, sender, by) == Bounce.refused
       and leads_to(book, :unrestricted, by, mailbox)
+      and if arrives { by == mailbox }
   }
 }
 
