@@ -24,6 +24,7 @@ These are settled. A real mail server may differ.
 - A restriction checks the original sender, at every hop. `*@domain` covers that domain, but not its subdomains.
 - The book is the whole world, so an unknown address with no catch-all bounces. Add an outside person as a mailbox.
 - A mailbox that keeps no copy, and loses its last forwarding rule, starts to keep its mail. The preview says so.
+- A mailbox is only said to forward a message that it really gets and accepts. If the message is refused there or on the way, that's the reason given.
 - Links don't follow an address that's renamed or removed. They go on pointing at the old one.
 - A branch stops when it comes back to an address that it has been through. The others carry on.
 - Capitals don't matter in an address, but dots and `+tags` do.

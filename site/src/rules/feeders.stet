@@ -99,7 +99,11 @@ fn feeder_at(book: Book, sender: Sender, address: Address, mailbox: Address) -> 
   )
   Feeder {
     address,
-    miss: if is_delivered { none } else { why_missed(book, sender, unrestricted, mailbox) },
+    miss: if is_delivered {
+      none
+    } else {
+      why_missed(book, sender, unrestricted, mailbox, arrives)
+    },
     routes: shown.routes_to(mailbox),
     has_every_route: shown.has_every_route,
   }

@@ -15,8 +15,8 @@ pub data Bounced { address: Address, why: Bounce, routes: List<Route> }
 // Why a mailbox doesn't get a message.
 pub type Miss =
   | unlinked              // Nothing leads there, whoever the sender is.
-  | passed_on             // It forwards its mail, and keeps no copy.
-  | blocked(by: Address)  // That address is on the shortest way there, and refuses the sender.
+  | passed_on             // It takes the message and forwards it, keeping no copy.
+  | blocked(by: Address)  // That address refuses it: the mailbox, or one on the shortest way there.
 
 pub data Missed { mailbox: Address, why: Miss }
 
@@ -151,7 +151,7 @@ pub fn outcome_of(book: Book, sender: Sender, start: Address) -> Outcome {
     loops: loops_of(journey),
     missed: others.map(mailbox => Missed {
       mailbox,
-      why: why_missed(book, sender, unrestricted, mailbox),
+      why: why_missed(book, sender, unrestricted, mailbox, journey.reached.has(mailbox)),
     }),
     journey,
   }
@@ -195,8 +195,15 @@ fn bounces_of(book: Book, sender: Sender, journey: Journey) -> List<Bounced> {
 }
 
 // `unrestricted` is the journey that the message would make if nothing refused its sender.
-pub fn why_missed(book: Book, sender: Sender, unrestricted: Journey, mailbox: Address) -> Miss {
+pub fn why_missed(
+  book: Book,
+  sender: Sender,
+  unrestricted: Journey,
+  mailbox: Address,
+  arrives: Bool,
+) -> Miss {
   spec start = unrestricted.routes[0][0]
+  proved require arrives == leads_to(book, sender, start, mailbox)
   proved require unrestricted.routes.size > 0
   proved require every route in unrestricted.routes {
     route[0] == start and is_open(book, :unrestricted, route)
@@ -208,6 +215,15 @@ pub fn why_missed(book: Book, sender: Sender, unrestricted: Journey, mailbox: Ad
 
   claim if not gets(book, sender, start, mailbox) { result.is_true(book, sender, start, mailbox) }
 
+  if arrives {
+    proof route_leads_to_its_end(book, :unrestricted, [mailbox])
+    return if bounce_at(book, sender, mailbox) is some(:refused) {
+      :blocked(mailbox)
+    } else {
+      :passed_on
+    }
+  }
+
   route = unrestricted.routes.first_where(route => end_of(route) == mailbox) else return :unlinked
   prove every at in 0..route.size {
     if every address in route[..at] { bounce_at(book, sender, address) != Bounce.refused } {
@@ -218,11 +234,7 @@ pub fn why_missed(book: Book, sender: Sender, unrestricted: Journey, mailbox: Ad
   }
 
   refuser = route.first_where(address => bounce_at(book, sender, address) is some(:refused))
-  if refuser is some(address) and is_kept(book, :unrestricted, mailbox) {
-    :blocked(address)
-  } else {
-    :passed_on
-  }
+  :blocked(refuser else panic("only a refusal closes a route"))
 }
 
 proof fn route_is_taken_until_refused(book: Book, sender: Sender, route: Route, at: Int) {

@@ -47,7 +47,7 @@ test "a mailbox that keeps nothing, or refuses the sender, says so" {
   tab.type("Mailbox", "tom@finch.example")
   expect tab.texts(css(".verdict"))
     == ["Tom Okafor (tom@finch.example) keeps no mail, and forwards all that arrives."]
-  expect tab.count(css("#unkept li")) == 5 and tab.count(css("#feeders")) == 0
+  expect tab.count(css("#unkept li")) == 4 and tab.count(css("#feeders")) == 0
 
   tab.type("Mailbox", "desk@finch.example")
   tab.type("From", "deals@spam.example")
