@@ -1,5 +1,6 @@
 import test_tabs { BrowserTab, css, open_tab }
-import ../rules/helpers { book_of }
+import ../rules/book { Book, Entry }
+import ../rules/helpers { at, book_of, tangle }
 import ./helpers as page { open_with }
 
 with test_tabs
@@ -155,4 +156,32 @@ test "each row says which senders it's about, and the removal then does just tha
     tab.type("From", from)
     expect tab.count(css("#deliveries .finding")) == count
   }
+}
+
+// Mail to g0 reaches bo through team at once, and again by a long way round that ends at far.
+fn with_a_long_way_round(groups: Int) -> Book {
+  var book = tangle(groups)
+  book.put(at("g0"), Entry {
+    kind: :group,
+    targets: book.entries[at("g0")].targets + [at("team"), at("a")],
+  })
+
+  rest = book_of([
+    "alias a b", "alias b c", "alias c d", "alias d e", "alias e far", "alias far team",
+    "group team bo", "mailbox bo",
+  ])
+
+  for address, entry in rest.entries { book.put(address, entry) }
+  book
+}
+
+test "a preview says so when its list of who still gets mail may be short" {
+  set_time_limit(2m)
+  is_tangled = each(false, true)
+  tab = open_with(with_a_long_way_round(if is_tangled { 8 } else { 2 }))
+  tab.click("Address book")
+  tab.click("Preview removing far@a.example → team@a.example")
+  expect tab.texts(css("#losers strong")) == ["bo@a.example"]
+  expect tab.texts(css("#spared small")).has("mail sent to g0@a.example") == not is_tangled
+  expect tab.has_text(css("dialog"), "too many routes") == is_tangled
 }
