@@ -34,7 +34,8 @@ test "cutting a nested group affects everyone below it, from every address above
   impact = removing(book, "team", "east")
   expect lines(impact.losers) == ["ann: old", "ann: team", "cy: old", "cy: team"]
   expect impact.gainers.is_empty()
-  expect lines(spared_by_other_routes(book, :link(link("team", "east")))) == ["bo: old", "bo: team"]
+  expect lines(spared_by_other_routes(book, :link(link("team", "east"))).rows)
+    == ["bo: old", "bo: team"]
 }
 
 test "a mailbox that loses its last forwarding rule starts to keep its mail" {
@@ -64,7 +65,7 @@ test "a named sender who's an exception to their domain is mentioned" {
 
 test "a link that only leads round a loop spares nobody" {
   book = book_of(["group team ann bo", "forward ann team", "mailbox bo", "catch_all * bo"])
-  expect spared_by_other_routes(book, :link(link("ann", "team"))).is_empty()
+  expect spared_by_other_routes(book, :link(link("ann", "team"))).rows.is_empty()
 }
 
 test "the preview is what then happens" (before: Sketches, after: Sketches, from: Name?, to: Name) {
@@ -136,7 +137,7 @@ test "all who get mail by way of what's removed either stop getting it or still 
 
   removal = removals[Int(pick) % removals.size]
   after = apply(book, :remove(removal))
-  (losers, spared) = (impact_of(book, after).losers, spared_by_other_routes(book, removal))
+  (losers, spared) = (impact_of(book, after).losers, spared_by_other_routes(book, removal).rows)
   for sender in senders_to_try() {
     for start in addresses_to_try() {
       cut = ends_of(plain_deliveries(book, sender, start).filter(it => goes_through(it, removal)))
@@ -154,5 +155,5 @@ test "past the limit on routes, nobody who'd lose mail is said to still get it" 
   expect not follow(book, :stranger, at("g0")).has_every_route
   expect removing(book, "g8", "bo").losers.map(it => (it.mailbox.name, it.sources.size))
     == [("bo", 9)]
-  expect spared_by_other_routes(book, :link(link("g8", "bo"))).is_empty()
+  expect spared_by_other_routes(book, :link(link("g8", "bo"))).rows.is_empty()
 }

@@ -12,6 +12,9 @@ import ./journey {
 import ./outcome { gets, recipients_of }
 import ./senders { Sender }
 
+// `is_complete` is false if the limit on routes may have left some mail out of the rows.
+pub data Spared { rows: List<Affected> = [], is_complete: Bool = true }
+
 // Whether the mail has a route through what's removed, and arrives in `after` all the same.
 pub spec fn is_spared(book: Book, removal: Removal, after: Book, feed: Feed) -> Bool {
   gets(after, feed.sender, feed.start, feed.mailbox) and any route: Route {
@@ -22,6 +25,10 @@ pub spec fn is_spared(book: Book, removal: Removal, after: Book, feed: Feed) -> 
 // Whether it has to be listed. When a message has too many routes, it may be left out.
 pub spec fn is_due(book: Book, removal: Removal, after: Book, feed: Feed) -> Bool {
   is_spared(book, removal, after, feed) and not is_tangled(book, feed.sender, feed.start)
+}
+
+pub spec fn has_a_tangle(book: Book) -> Bool {
+  any feed: Feed { is_tangled(book, feed.sender, feed.start) }
 }
 
 spec fn is_cut(book: Book, removal: Removal, sender: Sender, start: Address, route: Route) -> Bool {
@@ -39,12 +46,12 @@ spec fn is_by_way_of(removal: Removal, route: [Address]) -> Bool {
 }
 
 // Returns those who get mail by way of a link or an address, and would still get it without.
-pub fn spared_by_other_routes(book: Book, removal: Removal) -> List<Affected> {
+pub fn spared_by_other_routes(book: Book, removal: Removal) -> Spared {
   spec without = apply(book, :remove(removal))
 
   // Nobody is told that they'd still get mail that they'd lose, or that they don't get now.
   claim every feed: Feed {
-    if feed.sender is not :unrestricted and is_listed(result, feed) {
+    if feed.sender is not :unrestricted and is_listed(result.rows, feed) {
       gets(book, feed.sender, feed.start, feed.mailbox) and is_spared(book, removal, without, feed)
     }
   }
@@ -54,11 +61,22 @@ pub fn spared_by_other_routes(book: Book, removal: Removal) -> List<Affected> {
     if feed.sender is not :unrestricted
         and book.mentions(feed.start)
         and is_due(book, removal, without, feed) {
-      is_listed(result, feed)
+      is_listed(result.rows, feed)
     }
   }
 
-  claim is_tidy(result)
+  // Nobody is left out without a warning, and there's no warning unless there are too many routes.
+  claim every feed: Feed {
+    if result.is_complete
+        and feed.sender is not :unrestricted
+        and book.mentions(feed.start)
+        and is_spared(book, removal, without, feed) {
+      is_listed(result.rows, feed)
+    }
+  }
+
+  claim result.is_complete or has_a_tangle(book)
+  claim is_tidy(result.rows)
 
   (after, named) = (apply(book, :remove(removal)), named_in(book))
 
@@ -84,7 +102,7 @@ pub fn spared_by_other_routes(book: Book, removal: Removal) -> List<Affected> {
     senders_of_a_kind_are_alike(after, named, feed.sender, feed.start, feed.mailbox)
   }
 
-  rows
+  Spared { rows }
 }
 
 // Returns the feeds that are spared, for one sender of each kind.

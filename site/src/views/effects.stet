@@ -4,12 +4,13 @@ import ../rules/affected { Affected }
 import ../rules/book { Book }
 import ../rules/impact { impact_of }
 import ../rules/problems { Problem, missing_from, problems_in }
+import ../rules/spared { Spared }
 import ../saved
 import ../words
 import ./findings { Findings, Tone, Wording }
 
 // `spared` are those whose mail would find another way.
-pub view Effects(after: Book, spared: [Affected] = []) {
+pub view Effects(after: Book, spared: Spared = Spared {}) {
   live impact = impact_of(saved.book, after)
   live problems_now = problems_in(saved.book)
   live problems_after = problems_in(after)
@@ -38,7 +39,7 @@ pub view Effects(after: Book, spared: [Affected] = []) {
       tone={:passing}
       icon={icons.route}
       book={after}
-      affected={spared}
+      affected={spared.rows}
     />
     <Problems
       id="caused"
