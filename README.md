@@ -31,7 +31,7 @@ These are settled. A real mail server may differ.
 - A whole address that's typed into one of the form's lists is the one that's saved, unless another suggestion is clicked, or reached with the arrow keys. Enter adds it whether or not it's in the book, and never twice. `ines@finch.ex` counts as whole, and so does `@finch.example` in Senders. With anything less, or with nothing typed while the suggestions are open, Enter takes the highlighted one.
 - Wherever a mailbox is named by its owner, its address is shown too, and a screen reader says both. A mailbox with no owner shows its address once.
 - Two different mailboxes never read the same in an answer. Loops and hops use just the name before the @, unless another mailbox has it too. The map cuts a long address short, unless two boxes would then read alike.
-- Groups that contain each other can have millions of routes. Once a message's branches have made 2,000 stops between them, an address passes on only its first copy. The page then says "at least" of routes and loops, and the preview's "Still gets" list may be short too. No recipient, bounce or feeding address is left out.
+- Groups that contain each other can have millions of routes. Once a message's branches have made 2,000 stops between them, an address passes on only its first copy. The page then says "at least" of routes and loops, and a preview warns that its "Still gets" list may be short. No recipient, bounce or feeding address is left out.
 - A map of more than 400 links isn't drawn, though its lists are.
 - If another tab changes or removes an entry while its form is open, the form says so, and isn't saved until "Use this form instead" is chosen.
 - Undo goes back 200 changes. A reload, or a change in another tab, clears it.
@@ -48,7 +48,7 @@ These hold for every address book, sender and address. The claims are in site/sr
 - **Bounces.** An address is listed as bouncing, once and with the right reason, exactly when the message gets there, and is neither kept nor passed on.
 - **Tracing back** agrees with following forward. It lists each address that the book mentions and that leads to the mailbox, once, and no other. One is said to feed the mailbox exactly when this sender's mail gets there and is kept, and otherwise its reason is true. An unknown name feeds it exactly when that name's catch-all does.
 - **Previews.** "Stops getting" and "Starts getting" have exactly the mail that would be lost and gained, from every sender and to every address. So each "when", "unless" and "other than" takes in just the right senders, and "any unknown name" is true of each name that isn't mentioned in the book before or after. A mailbox has one row in a list, with each address once, and no row or address is there without cause.
-- **"Still gets"** has only mail that arrives now by way of what's removed, and would arrive without it. It has all such mail to the addresses that the book mentions, unless the message has too many routes.
+- **"Still gets"** has only mail that arrives now by way of what's removed, and would arrive without it. It has all such mail to the addresses that the book mentions, unless it warns of too many routes, and it only warns if some message really makes 2,000 stops.
 - **Changes.** Removing a link takes out that link, and leaves every kind, owner, restriction, kept copy and other link. It sends mail to nobody new, other than the mailbox that it came from. Saving, renaming or removing an entry leaves every other entry as it was.
 - **The form** saves the address, kind, note, members, kept copy and senders that it holds, with none dropped or added. It's refused if another entry has its address, or if its own entry has changed since it was opened. Otherwise it's accepted whenever its addresses are whole. Reading a catch-all's domain is only tested.
 

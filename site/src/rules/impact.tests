@@ -157,3 +157,10 @@ test "past the limit on routes, nobody who'd lose mail is said to still get it" 
     == [("bo", 9)]
   expect spared_by_other_routes(book, :link(link("g8", "bo"))).rows.is_empty()
 }
+
+test "a tangle only casts doubt on a removal that its mail comes to" {
+  var book = tangle(9)
+  book.put(at("old"), Entry { kind: :alias, targets: [at("ann")] })
+  expect spared_by_other_routes(book, :link(link("old", "ann"))).is_complete
+  expect not spared_by_other_routes(book, :link(link("g0", "ann"))).is_complete
+}

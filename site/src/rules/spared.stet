@@ -7,7 +7,8 @@ import ./audience {
 import ./book { Book }
 import ./change { Removal, apply }
 import ./journey {
-  Route, end_of, follow, is_loop, is_open, is_tangled, links_of, open_routes_are_listed,
+  Route, end_of, follow, is_loop, is_open, is_tangled, leads_to, links_of, open_routes_are_listed,
+  route_leads_to_its_end,
 }
 import ./outcome { gets, recipients_of }
 import ./senders { Sender }
@@ -28,7 +29,9 @@ pub spec fn is_due(book: Book, removal: Removal, after: Book, feed: Feed) -> Boo
 }
 
 pub spec fn has_a_tangle(book: Book) -> Bool {
-  any feed: Feed { is_tangled(book, feed.sender, feed.start) }
+  any sender: Sender {
+    any start: Address { is_tangled(book, sender, start) }
+  }
 }
 
 spec fn is_cut(book: Book, removal: Removal, sender: Sender, start: Address, route: Route) -> Bool {
@@ -92,7 +95,8 @@ pub fn spared_by_other_routes(book: Book, removal: Removal) -> Spared {
     if is_spared(book, removal, after, feed) { gets(book, feed.sender, feed.start, feed.mailbox) }
   }
 
-  rows = by_mailbox(spared_feeds(book, removal, after, named), named)
+  search = spared_feeds(book, removal, after, named)
+  rows = by_mailbox(search.feeds, named)
   prove every feed: Feed {
     like = Feed { ..feed, sender: kind_of(feed.sender, named) }
     is_spared(book, removal, after, feed) == is_spared(book, removal, after, like)
@@ -102,68 +106,82 @@ pub fn spared_by_other_routes(book: Book, removal: Removal) -> Spared {
     senders_of_a_kind_are_alike(after, named, feed.sender, feed.start, feed.mailbox)
   }
 
-  Spared { rows }
+  Spared { rows, is_complete: search.is_complete }
 }
 
-// Returns the feeds that are spared, for one sender of each kind.
-fn spared_feeds(book: Book, removal: Removal, after: Book, named: [Address]) -> List<Feed> {
-  claim every feed in result {
+type Search { feeds: List<Feed> = [], is_complete: Bool = true }
+
+// Whether a search has found this feed, if it has to.
+spec fn Search.accounts_for(self, book: Book, removal: Removal, after: Book, feed: Feed) -> Bool {
+  if is_due(book, removal, after, feed)
+      or (@is_complete and is_spared(book, removal, after, feed)) {
+    @feeds.has(feed)
+  }
+}
+
+// Finds the feeds that are spared, for one sender of each kind.
+fn spared_feeds(book: Book, removal: Removal, after: Book, named: [Address]) -> Search {
+  claim every feed in result.feeds {
     is_a_kind(feed.sender, named) and is_spared(book, removal, after, feed)
   }
 
   claim every feed: Feed {
-    if is_a_kind(feed.sender, named)
-        and book.mentions(feed.start)
-        and is_due(book, removal, after, feed) {
-      result.has(feed)
+    if is_a_kind(feed.sender, named) and book.mentions(feed.start) {
+      result.accounts_for(book, removal, after, feed)
     }
   }
 
+  claim result.is_complete or has_a_tangle(book)
+
   senders = kinds_of_sender(named)
   starts = book.addresses()
-  var spared = List<Feed>()
+  var search = Search {}
   for done, start in starts {
     invariant every feed: Feed {
-      if starts[..done].has(feed.start)
-          and senders.has(feed.sender)
-          and is_due(book, removal, after, feed) {
-        spared.has(feed)
+      if starts[..done].has(feed.start) and senders.has(feed.sender) {
+        search.accounts_for(book, removal, after, feed)
       }
     }
 
     for tried, sender in senders {
       invariant every feed: Feed {
-        if feed.start == start
-            and senders[..tried].has(feed.sender)
-            and is_due(book, removal, after, feed) {
-          spared.has(feed)
+        if feed.start == start and senders[..tried].has(feed.sender) {
+          search.accounts_for(book, removal, after, feed)
         }
       }
 
-      mailboxes = spared_at(book, removal, after, sender, start)
-      spared.append(mailboxes.map(mailbox => Feed { sender, start, mailbox }))
+      found = spared_at(book, removal, after, sender, start)
+      if not found.is_complete { search.is_complete = false }
+      search.feeds.append(found.feeds)
     }
   }
 
-  spared
+  search
 }
 
-fn spared_at(
-  book: Book,
-  removal: Removal,
-  after: Book,
-  sender: Sender,
-  start: Address,
-) -> List<Address> {
-  claim every mailbox in result {
-    is_spared(book, removal, after, Feed { sender, start, mailbox })
+fn spared_at(book: Book, removal: Removal, after: Book, sender: Sender, start: Address) -> Search {
+  claim every feed in result.feeds {
+    feed.sender == sender and is_spared(book, removal, after, feed)
   }
 
-  claim every mailbox: Address {
-    if is_due(book, removal, after, Feed { sender, start, mailbox }) { result.has(mailbox) }
+  claim every feed: Feed {
+    if feed.sender == sender and feed.start == start {
+      result.accounts_for(book, removal, after, feed)
+    }
   }
 
+  claim result.is_complete or is_tangled(book, sender, start)
+
+  // A message that never comes to what's removed has nothing to spare, however tangled it is.
   journey = follow(book, sender, start)
+  prove every route: Route {
+    if is_cut(book, removal, sender, start, route) { journey.reached.has(place_of(removal)) }
+  } by {
+    cut_routes_lead_to_the_removal(book, removal, sender, start, route)
+  }
+
+  if not journey.reached.has(place_of(removal)) { return Search {} }
+
   cut = journey.routes.filter(route => not is_loop(route) and cuts(removal, route))
   prove every route: Route {
     if journey.has_every_route and is_cut(book, removal, sender, start, route) { cut.has(route) }
@@ -172,15 +190,46 @@ fn spared_at(
   }
 
   prove every route in cut { is_cut(book, removal, sender, start, route) }
-  if cut.is_empty() { return [] }
-
   ends = Set.of(cut.map(route => end_of(route)))
   prove every route in cut { ends.has(end_of(route)) }
   prove every end in ends {
     any route in cut { end_of(route) == end }
   }
 
-  recipients_of(after, sender, start).filter(mailbox => ends.has(mailbox))
+  mailboxes = recipients_of(after, sender, start).filter(mailbox => ends.has(mailbox))
+  prove every mailbox: Address {
+    if journey.has_every_route
+        and is_spared(book, removal, after, Feed { sender, start, mailbox }) {
+      mailboxes.has(mailbox)
+    }
+  }
+
+  feeds = mailboxes.map(mailbox => Feed { sender, start, mailbox })
+  prove every mailbox in mailboxes { feeds.has(Feed { sender, start, mailbox }) }
+  Search { feeds, is_complete: journey.has_every_route }
+}
+
+fn place_of(removal: Removal) -> read Address {
+  match removal {
+    :link(link) => link.from
+    :address(address) => address
+  }
+}
+
+proof fn cut_routes_lead_to_the_removal(
+  book: Book,
+  removal: Removal,
+  sender: Sender,
+  start: Address,
+  route: Route,
+) {
+  require is_cut(book, removal, sender, start, route)
+
+  claim leads_to(book, sender, start, place_of(removal))
+
+  prove every at in 0..route.size { leads_to(book, sender, start, route[at]) } by {
+    route_leads_to_its_end(book, sender, route[..at + 1])
+  }
 }
 
 fn cuts(removal: Removal, route: [Address]) -> Bool {

@@ -33,6 +33,11 @@ pub view Effects(after: Book, spared: Spared = Spared {}) {
       book={after}
       affected={@impact.gainers}
     />
+    if not spared.is_complete {
+      <p class="alert warning">
+        "There are too many routes to check them all, so more mail may still arrive by another route than is listed here. Nothing that stops or starts is left out."
+      </p>
+    }
     <Mailboxes
       id="spared"
       title="Still gets, by another route"
