@@ -23,3 +23,10 @@ test "an exception to an exception is put in brackets" {
   expect "{condition_of([:known(at("*")), :known(at("bo")), :known(at("di@b.example"))], named)}"
     == "when it’s from anyone at a.example or di@b.example (other than ann@a.example)"
 }
+
+// A preview does this for each of its rows. Searching a list for each name would take minutes here.
+test "a condition takes no longer than reading through the senders that are named" {
+  named = List.filled_by(150_000, n => Address { name: "p{n}", domain: "a.example" })
+  chosen = [Sender.stranger] + named[1..].map(address => Sender.known(address))
+  expect "{condition_of(chosen, named)}" == "unless it’s from p0@a.example"
+}
