@@ -105,15 +105,18 @@ pub fn condition_of(chosen: [Sender], named: [Address]) -> Condition {
   claim (result is :always)
     == (chosen.has(:stranger) and every address in named { chosen.has(:known(address)) })
 
+  // Every row of a preview comes through here, so it mustn't search a list for each name.
+  (picked, all) = (Set.of(chosen), Set.of(named))
+
   // A name is only worth a mention if it's an exception to the wider kind that it would belong to.
   exceptions =
-    named.filter(address => chosen.has(:known(address)) != chosen.has(wider_kind(address, named)))
+    named.filter(address => picked.has(:known(address)) != picked.has(wider_kind(address, all)))
 
-  included = exceptions.filter(address => chosen.has(:known(address)))
-  excluded = exceptions.filter(address => not chosen.has(:known(address)))
+  included = exceptions.filter(address => picked.has(:known(address)))
+  excluded = exceptions.filter(address => not picked.has(:known(address)))
   prove every address: Address {
     is_exception =
-      named.has(address) and chosen.has(:known(address)) != chosen.has(wider_kind(address, named))
+      named.has(address) and chosen.has(:known(address)) != chosen.has(wider_kind(address, all))
     included.has(address) == (is_exception and chosen.has(:known(address)))
       and excluded.has(address) == (is_exception and not chosen.has(:known(address)))
   }
@@ -122,8 +125,9 @@ pub fn condition_of(chosen: [Sender], named: [Address]) -> Condition {
   if excluded.is_empty() { :always } else { :unless(excluded, included) }
 }
 
-fn wider_kind(address: Address, named: [Address]) -> Sender {
-  if address.is_wildcard() { :stranger } else { kind_of(:known(address.wildcard()), named) }
+fn wider_kind(address: Address, named: Set<Address>) -> Sender {
+  domain = address.wildcard()
+  if not address.is_wildcard() and named.has(domain) { :known(domain) } else { :stranger }
 }
 
 pub fn listed(senders: [Address]) -> Text {
