@@ -4,7 +4,7 @@ A mail routing explorer. Enter made-up mailboxes, aliases, groups, forwarding ru
 
 - **Follow a message.** Choose a sender and an address, and see the deliveries, bounces and loops on a map, all at once or hop by hop. Open a mailbox to see its routes, and copy them for a reply.
 - **Trace back a mailbox** to every address that feeds it.
-- **Click a link** on the map, or any pair of scissors, to see who'd be affected if it went. The preview covers every sender, and not just the one that's chosen. Editing or removing an address gets the same preview.
+- **Click a link** on the map, or any pair of scissors, to see who'd be affected if it went. The preview covers every sender, and not just the one that's chosen. Removing an address gets the same preview, and editing one gets it without the "Still gets" list.
 - **The address book** lists everything, and flags dead links and loops. It's kept in the browser, and can be downloaded or opened as a file. Ctrl+Z undoes a change.
 
 It's written in Stet, whose pages are experimental. It has only been tried in Chromium.
@@ -13,6 +13,18 @@ It's written in Stet, whose pages are experimental. It has only been tried in Ch
     stet test           # runs the tests
     stet prove          # proves the claims
     stet release        # writes the site to site/dist
+
+## Open questions
+
+These are for the owner. Each says what the page does today.
+
+1. **Should a preview mention a second loop through the same address?** It counts loops that share an address as one. So if Ravi also forwards to sales@, the preview doesn't say that this causes a loop, since he's in one with June already. Following the message shows both.
+2. **Should the form's preview have "Still gets"?** Taking Maya out of europe@ in the form doesn't say that she'd still get sales@ by way of Tom. The scissors on that link do.
+3. **Should groups and aliases that share a name be written out, as mailboxes are?** A loop between sales@oldfinch.example and sales@finch.example reads "sales → sales → sales" until it's opened.
+4. **Should Escape ask before it throws away a filled-in form?** It cancels at once, unless it has suggestions to close.
+5. **Should "Show me" change the sender?** It keeps the one in From. If that sender is refused first, the lists show the refusal, and not the dead link or loop.
+6. **Should a file with a field that the page doesn't know be refused?** The field is ignored, so a hand-written "members" in place of "targets" gives an empty group.
+7. **Do books that name hundreds of senders matter?** The form works out its preview at each letter. With 1,000 mailboxes that are all named in restrictions, that takes 2 to 4 seconds, as it can with 200 blocked domains on a group of 300.
 
 ## Its rules
 
@@ -50,9 +62,9 @@ These hold for every address book, sender and address. The claims are in site/sr
 - **Previews.** "Stops getting" and "Starts getting" have exactly the mail that would be lost and gained, from every sender and to every address. So each "when", "unless" and "other than" takes in just the right senders, and "any unknown name" is true of each name that isn't mentioned in the book before or after. A mailbox has one row in a list, with each address once, and no row or address is there without cause.
 - **"Still gets"** has only mail that arrives now by way of what's removed, and would arrive without it. It has all such mail to the addresses that the book mentions, unless it warns of too many routes, and it only warns if some message really makes 2,000 stops.
 - **Changes.** Removing a link takes out that link, and leaves every kind, owner, restriction, kept copy and other link. It sends mail to nobody new, other than the mailbox that it came from. Saving, renaming or removing an entry leaves every other entry as it was.
-- **The form** saves the address, kind, note, members, kept copy and senders that it holds, with none dropped or added. It's refused if another entry has its address, or if its own entry has changed since it was opened. Otherwise it's accepted whenever its addresses are whole. Reading a catch-all's domain is only tested.
+- **The form** saves the address, kind, note, members, kept copy and senders that it holds, with none dropped or added. It's refused if another entry has its address, or if its own entry has changed since it was opened. Any other form with nothing wrong in it is accepted. Reading a catch-all's domain is only tested.
 
-The proofs stop at the values that the rules give the page. None says that the page asks the right question, or how it words and draws the answer. They begin once a text has been read as an address. They're about calls that return, so they don't rule out a panic, or a book that's too large to work through.
+The proofs stop at the values that the rules give the page. None says that the page asks the right question, or how it words and draws the answer. They begin once a text has been read as an address. They're about calls that return, so they don't rule out a panic, or a book that's too large to work through. A browser can't lock its storage, so if two tabs save within a few milliseconds, one change may be lost.
 
 ## What's checked as it runs
 
