@@ -234,6 +234,9 @@ pub fn why_missed(
   }
 
   refuser = route.first_where(address => bounce_at(book, sender, address) is some(:refused))
+
+  // No claim needs this step. It shows that the panic can't happen.
+  prove refuser is not none
   :blocked(refuser else panic("only a refusal closes a route"))
 }
 
