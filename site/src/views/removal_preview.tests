@@ -1,7 +1,7 @@
 import test_tabs { BrowserTab, css, open_tab }
 import ../rules/book { Book, Entry }
 import ../rules/helpers { at, book_of, tangle }
-import ./helpers as page { open_with }
+import ./helpers as page { open_editor, open_with }
 
 with test_tabs
 
@@ -63,6 +63,40 @@ test "a preview says when it would end a loop or a bounce" {
   tab.click("Keep it")
   preview(tab, "june", "ravi")
   expect tab.texts(css("#mended li")) == ["A loop through ravi@finch.example, june@finch.example"]
+}
+
+const ravi_and_sales = "A loop through ravi@finch.example, sales@finch.example"
+
+fn start_forwarding_ravi_to_sales() -> BrowserTab {
+  tab = open_tab("/")
+  open_editor(tab, "ravi@finch.example")
+  tab.paste("Forwards to", "sales@finch.example,")
+  tab
+}
+
+test "a second loop through Ravi is reported by itself, though the book counts the two as one" {
+  tab = start_forwarding_ravi_to_sales()
+  expect tab.texts(css("#caused li")) == [ravi_and_sales] and tab.count(css("#mended")) == 0
+  tab.click("Save")
+  expect tab.texts(css(".attention li span")).filter(line => line.starts_with("A loop"))
+    == ["A loop through ravi@finch.example, june@finch.example, sales@finch.example."]
+}
+
+test "cutting a link ends the loop that it's on, and not another that touches it" {
+  tab = start_forwarding_ravi_to_sales()
+  tab.click("Save")
+  cuts: List<(Str, Str, List<Text>)> = [
+    ("ravi", "sales", [ravi_and_sales]),
+    ("sales", "ravi", [ravi_and_sales]),
+    ("june", "ravi", ["A loop through ravi@finch.example, june@finch.example"]),
+    ("sales", "tom", []),
+  ]
+
+  for (from, to, ended) in cuts {
+    tab.click("Preview removing {from}@finch.example → {to}@finch.example")
+    expect tab.texts(css("#mended li")) == ended and tab.count(css("#caused")) == 0
+    tab.click("Keep it")
+  }
 }
 
 test "breaking the loop that's on show doesn't leave it lit" {
