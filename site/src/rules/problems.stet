@@ -2,6 +2,7 @@
 import graph
 import ./address { Address }
 import ./book { Book, Link }
+import ./rings { rings_only_in }
 import ./routing { bounce_at, next_hops }
 
 pub type Problem =
@@ -31,6 +32,12 @@ pub fn problems_in(book: Book) -> List<Problem> {
   dead.map(link => Problem.dead_link(link))
     + empty.map(address => Problem.nobody(address))
     + circles.map(group => Problem.circle(group))
+}
+
+// Returns the problems that `book` has and `other` doesn't.
+pub fn problems_only_in(book: Book, other: Book) -> List<Problem> {
+  missing_from(problems_in(book), problems_in(other)).filter(problem => problem is not :circle(_))
+    + rings_only_in(book, other).map(ring => Problem.circle(ring))
 }
 
 // Returns the problems that `others` doesn't have. A loop that has only grown or shrunk is still

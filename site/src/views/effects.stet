@@ -3,7 +3,7 @@ import icons
 import ../rules/affected { Affected }
 import ../rules/book { Book }
 import ../rules/impact { impact_of }
-import ../rules/problems { Problem, missing_from, problems_in }
+import ../rules/problems { Problem, problems_only_in }
 import ../rules/spared { Spared }
 import ../saved
 import ../words
@@ -12,8 +12,6 @@ import ./findings { Findings, Tone, Wording }
 // `spared` are those whose mail would find another way.
 pub view Effects(after: Book, spared: Spared = Spared {}) {
   live impact = impact_of(saved.book, after)
-  live problems_now = problems_in(saved.book)
-  live problems_after = problems_in(after)
 
   <div class="effects">
     <p class="summary" role="status">{words.impact_verdict(@impact)}</p>
@@ -51,14 +49,14 @@ pub view Effects(after: Book, spared: Spared = Spared {}) {
       title="Causes"
       tone={:looped}
       icon={icons.triangle_alert}
-      problems={missing_from(@problems_after, @problems_now)}
+      problems={problems_only_in(after, saved.book)}
     />
     <Problems
       id="mended"
       title="Puts an end to"
       tone={:delivered}
       icon={icons.wrench}
-      problems={missing_from(@problems_now, @problems_after)}
+      problems={problems_only_in(saved.book, after)}
     />
   </div>
 }
