@@ -20,31 +20,29 @@ pub fn Problem.start(self) -> Address {
   }
 }
 
+// Loops that share an address count as one.
 pub fn problems_in(book: Book) -> List<Problem> {
-  addresses = book.addresses()
-  links =
-    addresses.flat_map(from => next_hops(book, :unrestricted, from).map(to => Link { from, to }))
-  dead = links.filter(link => bounce_at(book, :unrestricted, link.to) is some(:unknown))
-  empty = addresses.filter(address => bounce_at(book, :unrestricted, address) is some(:empty))
-  circles = graph.strongly_connected_components(addresses, links.map(link => (link.from, link.to)))
+  hops = links_in(book).map(link => (link.from, link.to))
+  circles = graph.strongly_connected_components(book.addresses(), hops)
     .filter(group => group.size > 1 or book.has_link(Link { from: group[0], to: group[0] }))
 
-  dead.map(link => Problem.dead_link(link))
-    + empty.map(address => Problem.nobody(address))
-    + circles.map(group => Problem.circle(group))
+  dead_ends_in(book) + circles.map(group => Problem.circle(group))
 }
 
-// Returns the problems that `book` has and `other` doesn't.
+// Returns the problems that `book` has and `other` doesn't. Here each loop counts by itself.
 pub fn problems_only_in(book: Book, other: Book) -> List<Problem> {
-  missing_from(problems_in(book), problems_in(other)).filter(problem => problem is not :circle(_))
+  shared = Set.of(dead_ends_in(other))
+  dead_ends_in(book).filter(problem => not shared.has(problem))
     + rings_only_in(book, other).map(ring => Problem.circle(ring))
 }
 
-// Returns the problems that `others` doesn't have. A loop that has only grown or shrunk is still
-// there.
-pub fn missing_from(problems: [Problem], others: [Problem]) -> List<Problem> {
-  problems.filter(problem => not others.any(other => match (problem, other) {
-    (:circle(ours), :circle(theirs)) => ours.any(address => theirs.has(address))
-    else => problem == other
-  }))
+fn dead_ends_in(book: Book) -> List<Problem> {
+  dead = links_in(book).filter(link => bounce_at(book, :unrestricted, link.to) is some(:unknown))
+  empty = book.addresses().filter(it => bounce_at(book, :unrestricted, it) is some(:empty))
+  dead.map(link => Problem.dead_link(link)) + empty.map(address => Problem.nobody(address))
+}
+
+fn links_in(book: Book) -> List<Link> {
+  book.addresses()
+    .flat_map(from => next_hops(book, :unrestricted, from).map(to => Link { from, to }))
 }

@@ -20,15 +20,13 @@ test "a link that a catch-all takes isn't dead, though it may loop" {
   expect problems_in(book_of(["catch_all * gone"])) == [Problem.circle([at("*"), at("gone")])]
 }
 
-test "a loop is only mended once it has gone altogether" {
+test "a loop is made or ended whatever other loops it touches" {
   book = book_of(["group ann bo cy", "alias bo ann", "mailbox cy ann"])
   smaller = book.without_link(link("cy", "ann"))
-  expect missing_from(problems_in(book), problems_in(smaller)).is_empty()
-  expect missing_from(problems_in(smaller), problems_in(book)).is_empty()
-  expect missing_from(
-    problems_in(smaller),
-    problems_in(smaller.without_link(link("bo", "ann"))),
-  ).size == 1
+  expect problems_only_in(book, smaller) == [Problem.circle([at("ann"), at("cy")])]
+  expect problems_only_in(smaller, book).is_empty()
+  expect problems_only_in(smaller, smaller.without_link(link("bo", "ann")))
+    == [Problem.circle([at("ann"), at("bo")])]
 }
 
 // Returns where an address's mail can get to in one hop or more, if nothing refuses it.
@@ -64,14 +62,12 @@ test "each dead link and each address with nobody is flagged once" (sketches: Sk
   expect Set.of(flagged) == Set.of(expected) and flagged.size == expected.size
 }
 
-test "a problem is said to end just when the later book is rid of it" (
+test "a dead link or a bounce is said to end just when the later book is rid of it" (
   before: Sketches,
   after: Sketches,
 ) {
-  later = sketched(after)
-  (problems, left) = (problems_in(sketched(before)), problems_in(later))
-  expect missing_from(problems, left) == problems.filter(problem => match problem {
-    :circle(group) => not group.any(address => onward_from(later, address).has(address))
-    else => not left.has(problem)
-  })
+  (earlier, later) = (sketched(before), sketched(after))
+  left = problems_in(later)
+  expect problems_only_in(earlier, later).filter(problem => problem is not :circle(_))
+    == problems_in(earlier).filter(problem => problem is not :circle(_) and not left.has(problem))
 }

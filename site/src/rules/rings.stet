@@ -1,7 +1,7 @@
 // The loops that a change makes or breaks, whoever sends to them.
 import ./address { Address, has_repeats }
 import ./book { Book, Link }
-import ./problems { missing_from, problems_in }
+import ./journey { follow, leads_to, route_leads_to_its_end }
 import ./routing { next_hops }
 
 // A loop's addresses, in the order that mail goes round them.
@@ -40,6 +40,84 @@ pub fn rings_only_in(book: Book, other: Book) -> List<Ring> {
     }
   }
 
-  missing_from(problems_in(book), problems_in(other))
-    .filter_map(problem => if problem is :circle(group) { Ring.of(copy group) } else { none })
+  (addresses, links) = (book.addresses(), links_only_in(book, other))
+  var rings = Set<Ring>()
+  for done, link in links {
+    invariant every ring in rings { is_ring(book, ring) and not is_ring(other, ring) }
+    invariant every earlier in links[..done] {
+      if is_on_a_ring(book, earlier) {
+        any ring in rings { is_on(earlier, ring) }
+      }
+    }
+
+    if shortest_ring(book, link) is some(ring) { rings.add(turned(ring, addresses)) }
+  }
+
+  // Mail comes to each address of a loop from the one before, so the book mentions them all.
+  prove every ring: Ring {
+    every at in 0..ring.size {
+      if is_ring(book, ring) {
+        passes_along(book, link_at(ring, if at == 0 { ring.size - 1 } else { at - 1 }))
+          and book.mentions(ring[at])
+      }
+    }
+  }
+
+  prove every link: Link {
+    if is_on_a_ring(book, link) and not passes_along(other, link) { links.has(link) }
+  }
+
+  rings.into_list()
+}
+
+fn links_only_in(book: Book, other: Book) -> List<Link> {
+  claim every link: Link {
+    result.has(link)
+      == (book.mentions(link.from) and passes_along(book, link) and not passes_along(other, link))
+  }
+
+  addresses = book.addresses()
+  var links = List<Link>()
+  for done, from in addresses {
+    invariant every link: Link {
+      links.has(link)
+        == (addresses[..done].has(link.from)
+          and passes_along(book, link)
+          and not passes_along(other, link))
+    }
+
+    shared = Set.of(next_hops(other, :unrestricted, from))
+    own = next_hops(book, :unrestricted, from).filter(to => not shared.has(to))
+    links.append(own.map(to => Link { from, to }))
+  }
+
+  links
+}
+
+fn shortest_ring(book: Book, link: Link) -> Ring? {
+  proved require passes_along(book, link)
+
+  claim if result is some(ring) { is_ring(book, ring) and is_on(link, ring) }
+  claim if is_on_a_ring(book, link) { result is not none }
+
+  prove every ring: Ring {
+    every at in 0..ring.size {
+      if is_ring(book, ring) and link_at(ring, at) == link {
+        leads_to(book, :unrestricted, link.to, link.from)
+      }
+    }
+  } by {
+    route_leads_to_its_end(book, :unrestricted, ring[at + 1..] + ring[..at + 1])
+  }
+
+  follow(book, :unrestricted, link.to, limit: 0).routes_to(link.from).first()
+}
+
+// A loop starts at whichever of its addresses comes first in the book, whatever link it's found by.
+fn turned(ring: Ring, addresses: [Address]) -> Ring {
+  claim result.size == ring.size and has_repeats(result) == has_repeats(ring)
+  claim every link: Link { is_on(link, result) == is_on(link, ring) }
+
+  first = addresses.filter_map(it => ring.find(it)).first() else panic("a loop is in its book")
+  ring[first..] + ring[..first]
 }
