@@ -169,3 +169,51 @@ test "the preview of a new address for a mailbox warns that links won't follow i
   expect tab.texts(css("#bounces strong")).has("ines@finch.example")
   expect tab.texts(css("#missed .address")).has("inez@finch.example")
 }
+
+const to_old_sales = "mail sent to sales@oldfinch.example"
+const to_sales = "mail sent to sales@finch.example"
+const to_europe = "mail sent to europe@finch.example"
+const to_everyone = "mail sent to everyone@finch.example when it’s from dana@finch.example"
+
+// Returns the owners in one of the preview's lists, each followed by their lines about mail.
+fn listed(tab: BrowserTab, list: Str) -> List<Text> {
+  tab.texts(css("#{list} strong, #{list} small"))
+}
+
+test "taking Maya out of europe says what she'd still get, once the whole form is saved" {
+  tab = open_tab("/")
+  start_editing(tab, "europe")
+  tab.click("Remove: maya@finch.example")
+  expect listed(tab, "losers") == ["Maya Lindqvist", to_europe]
+  expect listed(tab, "spared") == ["Maya Lindqvist", to_old_sales, to_sales, to_everyone]
+
+  tab.paste("Members", "design@finch.example,")
+  expect listed(tab, "losers").is_empty()
+  expect listed(tab, "spared") == ["Maya Lindqvist", to_old_sales, to_sales, to_europe, to_everyone]
+  expect listed(tab, "gainers") == ["Leo Tanaka", to_old_sales, to_sales, to_europe]
+}
+
+test "two links that are taken out together don't stand in for each other" {
+  tab = open_tab("/")
+  start_editing(tab, "sales")
+  for name in ["europe", "tom"] { tab.click("Remove: {name}@finch.example") }
+  expect listed(tab, "losers") == [
+    "Inês Duarte",
+    to_old_sales,
+    to_sales,
+    to_everyone,
+    "Maya Lindqvist",
+    to_old_sales,
+    to_sales,
+  ]
+  expect listed(tab, "spared") == ["Maya Lindqvist", to_everyone]
+}
+
+test "renaming counts as removing the old address, and a restriction removes nothing" {
+  tab = open_tab("/")
+  start_editing(tab, "europe")
+  tab.type("Who may send to it", "Only these senders")
+  expect listed(tab, "losers").has("Maya Lindqvist") and listed(tab, "spared").is_empty()
+  tab.type("Address", "emea@finch.example")
+  expect listed(tab, "spared") == ["Maya Lindqvist", to_old_sales, to_sales, to_everyone]
+}
