@@ -1,4 +1,7 @@
 import test_tabs { BrowserTab, css, open_tab, role }
+import ../rules/book { Link }
+import ../rules/helpers { Sketches, sketched }
+import ./helpers as page { open_editor, open_with }
 
 with test_tabs
 
@@ -216,4 +219,25 @@ test "renaming counts as removing the old address, and a restriction removes not
   expect listed(tab, "losers").has("Maya Lindqvist") and listed(tab, "spared").is_empty()
   tab.type("Address", "emea@finch.example")
   expect listed(tab, "spared") == ["Maya Lindqvist", to_old_sales, to_sales, to_everyone]
+}
+
+test "taking out one link gets the same preview from the form as from the scissors" (
+  sketches: Sketches,
+  pick: u8,
+) {
+  set_time_limit(5m)
+  book = sketched(sketches)
+  links =
+    book.entries.keys().flat_map(from => book.entries[from].targets.map(to => Link { from, to }))
+  if links.is_empty() { return }
+
+  link = links[Int(pick) % links.size]
+  tab = open_with(book)
+  tab.click("Address book")
+  tab.click("Preview removing {link.from} → {link.to}")
+  from_scissors = tab.texts(css(".effects"))
+  tab.click("Keep it")
+  open_editor(tab, "{link.from}")
+  tab.click(css(".form-field:has(#entry-targets) [aria-label='Remove: {link.to}']"))
+  expect from_scissors.size == 1 and tab.texts(css(".effects")) == from_scissors
 }
