@@ -4,7 +4,7 @@ A mail routing explorer. Enter made-up mailboxes, aliases, groups, forwarding ru
 
 - **Follow a message.** Choose a sender and an address, and see the deliveries, bounces and loops on a map, all at once or hop by hop. Open a mailbox to see its routes, and copy them for a reply.
 - **Trace back a mailbox** to every address that feeds it.
-- **Click a link** on the map, or any pair of scissors, to see who'd be affected if it went. The preview covers every sender, and not just the one that's chosen. Removing an address gets the same preview, and editing one gets it without the "Still gets" list.
+- **Click a link** on the map, or any pair of scissors, to see who'd be affected if it went. The preview covers every sender, and not just the one that's chosen. Removing or editing an address gets the same preview.
 - **The address book** lists everything, and flags dead links and loops. It's kept in the browser, and can be downloaded or opened as a file. Ctrl+Z undoes a change.
 
 It's written in Stet, whose pages are experimental. It has only been tried in Chromium.
@@ -18,7 +18,6 @@ It's written in Stet, whose pages are experimental. It has only been tried in Ch
 
 These are for the owner. Each says what the page does today.
 
-2. **Should the form's preview have "Still gets"?** Taking Maya out of europe@ in the form doesn't say that she'd still get sales@ by way of Tom. The scissors on that link do.
 3. **Should groups and aliases that share a name be written out, as mailboxes are?** A loop between sales@oldfinch.example and sales@finch.example reads "sales → sales → sales" until it's opened.
 4. **Should Escape ask before it throws away a filled-in form?** It cancels at once, unless it has suggestions to close.
 5. **Should "Show me" change the sender?** It keeps the one in From. If that sender is refused first, the lists show the refusal, and not the dead link or loop.
@@ -38,6 +37,7 @@ These are settled. A real mail server may differ.
 - A mailbox is only said to forward a message that it really gets and accepts. If the message is refused there or on the way, that's the reason given.
 - Links don't follow an address that's renamed or removed. They go on pointing at the old one.
 - A branch stops when it comes back to an address that it has been through. The others carry on.
+- The form's "Still gets" has the mail that arrives now by way of any link that the form takes out, and would still arrive once the whole form is saved. Renaming counts as removing the old address. Other edits add nothing to it.
 - A preview's "Causes" and "Puts an end to" name one shortest loop through each link that's gained or lost, whatever other loops it touches, and no loop twice. Falling to a catch-all counts as a link, and restrictions are ignored. The address book counts loops that share an address as one.
 - Capitals don't matter in an address, but dots and `+tags` do.
 - A whole address that's typed into one of the form's lists is the one that's saved, unless another suggestion is clicked, or reached with the arrow keys. Enter adds it whether or not it's in the book, and never twice. `ines@finch.ex` counts as whole, and so does `@finch.example` in Senders. With anything less, or with nothing typed while the suggestions are open, Enter takes the highlighted one.
@@ -61,7 +61,7 @@ These hold for every address book, sender and address. The claims are in site/sr
 - **Tracing back** agrees with following forward. It lists each address that the book mentions and that leads to the mailbox, once, and no other. One is said to feed the mailbox exactly when this sender's mail gets there and is kept, and otherwise its reason is true. An unknown name feeds it exactly when that name's catch-all does.
 - **Previews.** "Stops getting" and "Starts getting" have exactly the mail that would be lost and gained, from every sender and to every address. So each "when", "unless" and "other than" takes in just the right senders, and "any unknown name" is true of each name that isn't mentioned in the book before or after. A mailbox has one row in a list, with each address once, and no row or address is there without cause.
 - **A preview's loops.** Each loop that it names is really made or broken, and each link that's gained or lost on a loop is on one that it names. So no loop is made or broken without a word.
-- **"Still gets"** has only mail that arrives now by way of what's removed, and would arrive without it. It has all such mail to the addresses that the book mentions, unless it warns of too many routes, and it only warns if some message really makes 2,000 stops.
+- **"Still gets"** has only mail that arrives now by way of a link or an address that the change removes, and would arrive after it. It has all such mail to the addresses that the book mentions before or after, unless it warns of too many routes, and it only warns if some message really makes 2,000 stops.
 - **Changes.** Removing a link takes out that link, and leaves every kind, owner, restriction, kept copy and other link. It sends mail to nobody new, other than the mailbox that it came from. Saving, renaming or removing an entry leaves every other entry as it was.
 - **The form** saves the address, kind, note, members, kept copy and senders that it holds, with none dropped or added. It's refused if another entry has its address, or if its own entry has changed since it was opened. Any other form with nothing wrong in it is accepted. Reading a catch-all's domain is only tested.
 
@@ -73,11 +73,12 @@ A book that's read from a file or from the browser is refused if it links to a w
 
 ## What's only tested
 
-The first four are tried on generated books. rules/model.tests has a plain model of routing to compare with, which calls none of the routing code.
+The first five are tried on generated books. rules/model.tests has a plain model of routing to compare with, which calls none of the routing code.
 
 - That no loop is listed twice, and that the shortest routes come first.
 - The words of a preview's conditions. They're read back as a person would read them, for senders whom the book names and some whom it doesn't.
 - The address book's dead links, empty groups and loops, and which dead links and empty groups a preview says that it causes or ends. That each of a preview's loops is a shortest one, and is named once.
+- That taking out one link gets the same preview from the form as from the scissors.
 - Which moves the hop-by-hop story tells.
 - Which address Enter adds, on generated books and lists of addresses that contain each other.
 - That two mailboxes never read the same, on books whose mailboxes share an owner, a name or the start of a long address.

@@ -1,13 +1,13 @@
 import ./audience { Condition }
 import ./book { Entry, Link }
-import ./change { Removal, apply }
+import ./change { Filing, Removal, apply }
 import ./helpers {
   Name, Sketches, addresses_to_try, at, book_of, is_meant_by, link, sender_of, senders_to_try,
   sketched, tangle,
 }
 import ./journey { follow }
 import ./model { ends_of, plain_deliveries, plain_recipients }
-import ./spared { spared_by_other_routes }
+import ./spared { Spared, spared_by_other_routes }
 
 fn lines(affected: [Affected]) -> List<Text> {
   affected.flat_map(it => {
@@ -19,6 +19,10 @@ fn lines(affected: [Affected]) -> List<Text> {
 
 fn removing(book: Book, from: Str, to: Str) -> Impact {
   impact_of(book, book.without_link(link(from, to)))
+}
+
+fn sparing(book: Book, from: Str, to: Str) -> Spared {
+  spared_by_other_routes(book, book.without_link(link(from, to)))
 }
 
 test "cutting a nested group affects everyone below it, from every address above it" {
@@ -34,8 +38,7 @@ test "cutting a nested group affects everyone below it, from every address above
   impact = removing(book, "team", "east")
   expect lines(impact.losers) == ["ann: old", "ann: team", "cy: old", "cy: team"]
   expect impact.gainers.is_empty()
-  expect lines(spared_by_other_routes(book, :link(link("team", "east"))).rows)
-    == ["bo: old", "bo: team"]
+  expect lines(sparing(book, "team", "east").rows) == ["bo: old", "bo: team"]
 }
 
 test "a mailbox that loses its last forwarding rule starts to keep its mail" {
@@ -65,7 +68,7 @@ test "a named sender who's an exception to their domain is mentioned" {
 
 test "a link that only leads round a loop spares nobody" {
   book = book_of(["group team ann bo", "forward ann team", "mailbox bo", "catch_all * bo"])
-  expect spared_by_other_routes(book, :link(link("ann", "team"))).rows.is_empty()
+  expect sparing(book, "ann", "team").rows.is_empty()
 }
 
 test "the preview is what then happens" (before: Sketches, after: Sketches, from: Name?, to: Name) {
@@ -137,7 +140,7 @@ test "all who get mail by way of what's removed either stop getting it or still 
 
   removal = removals[Int(pick) % removals.size]
   after = apply(book, :remove(removal))
-  (losers, spared) = (impact_of(book, after).losers, spared_by_other_routes(book, removal).rows)
+  (losers, spared) = (impact_of(book, after).losers, spared_by_other_routes(book, after).rows)
   for sender in senders_to_try() {
     for start in addresses_to_try() {
       cut = ends_of(plain_deliveries(book, sender, start).filter(it => goes_through(it, removal)))
@@ -148,6 +151,51 @@ test "all who get mail by way of what's removed either stop getting it or still 
   }
 }
 
+test "a form's Still gets has the mail that goes by what it takes out, and would still arrive" (
+  sketches: Sketches,
+  others: Sketches,
+  pick: u8,
+  name: Name,
+) {
+  book = sketched(sketches)
+  if book.entries.is_empty() { return }
+
+  former = book.entries.keys()[Int(pick) % book.entries.size]
+  address = if book.entries.has(at(name.text)) { former } else { at(name.text) }
+  entry = sketched(others).entries.get(address) else return
+  after = apply(book, :file(Filing { replaces: former, address, entry }))
+  removals = if address == former {
+    book.entries[former].targets
+      .filter(to => not entry.targets.has(to))
+      .map(to => Removal.link(Link { from: former, to }))
+  } else {
+    [Removal.address(former)]
+  }
+
+  spared = spared_by_other_routes(book, after).rows
+  for sender in senders_to_try() {
+    for start in addresses_to_try() {
+      cut = plain_deliveries(book, sender, start)
+        .filter(route => removals.any(removal => goes_through(route, removal)))
+      now = plain_recipients(after, sender, start)
+      expect as_read(spared, [book, after], sender, start) == ends_of(cut).filter(it => now.has(it))
+    }
+  }
+}
+
+test "a mailbox that's renamed to where it forwards doesn't still get mail that bounces now" {
+  before = book_of(["group team ann anne", "forward ann anne"])
+  after = book_of(["group team ann anne", "mailbox anne"])
+  expect spared_by_other_routes(before, after).rows.is_empty()
+}
+
+test "Still gets goes by the senders and addresses that only the form has" {
+  before = book_of(["catch_all * old", "alias old ann", "mailbox ann"])
+  after = book_of(["catch_all * old", "alias new ann | boss", "mailbox ann"])
+  expect lines(spared_by_other_routes(before, after).rows)
+    == ["ann: new when it’s from boss@a.example"]
+}
+
 test "past the limit on routes, nobody who'd lose mail is said to still get it" {
   var book = tangle(9)
   book.put(at("g8"), Entry { kind: :group, targets: [at("g0"), at("bo")] })
@@ -155,12 +203,12 @@ test "past the limit on routes, nobody who'd lose mail is said to still get it" 
   expect not follow(book, :stranger, at("g0")).has_every_route
   expect removing(book, "g8", "bo").losers.map(it => (it.mailbox.name, it.sources.size))
     == [("bo", 9)]
-  expect spared_by_other_routes(book, :link(link("g8", "bo"))).rows.is_empty()
+  expect sparing(book, "g8", "bo").rows.is_empty()
 }
 
 test "a tangle only casts doubt on a removal that its mail comes to" {
   var book = tangle(9)
   book.put(at("old"), Entry { kind: :alias, targets: [at("ann")] })
-  expect spared_by_other_routes(book, :link(link("old", "ann"))).is_complete
-  expect not spared_by_other_routes(book, :link(link("g0", "ann"))).is_complete
+  expect sparing(book, "old", "ann").is_complete
+  expect not sparing(book, "g0", "ann").is_complete
 }

@@ -4,28 +4,31 @@ import ./affected { Affected, Feed, by_mailbox, is_listed, is_tidy }
 import ./audience {
   covers, is_a_kind, kind_of, kinds_of_sender, named_in, senders_of_a_kind_are_alike,
 }
-import ./book { Book }
-import ./change { Removal, apply }
+import ./book { Book, Link }
+import ./change { Removal }
 import ./journey {
   Route, end_of, follow, is_loop, is_open, is_tangled, leads_to, links_of, open_routes_are_listed,
   route_leads_to_its_end,
 }
 import ./outcome { gets, recipients_of }
+import ./routing { is_kept }
 import ./senders { Sender }
 
 // `is_complete` is false if the limit on routes may have left some mail out of the rows.
-pub data Spared { rows: List<Affected> = [], is_complete: Bool = true }
+pub data Spared { rows: List<Affected>, is_complete: Bool }
 
-// Whether the mail has a route through what's removed, and arrives in `after` all the same.
-pub spec fn is_spared(book: Book, removal: Removal, after: Book, feed: Feed) -> Bool {
-  gets(after, feed.sender, feed.start, feed.mailbox) and any route: Route {
-    end_of(route) == feed.mailbox and is_cut(book, removal, feed.sender, feed.start, route)
-  }
+// Whether the mail arrives now by way of what's removed, and arrives in `after` all the same.
+pub spec fn is_spared(before: Book, after: Book, feed: Feed) -> Bool {
+  gets(before, feed.sender, feed.start, feed.mailbox)
+    and gets(after, feed.sender, feed.start, feed.mailbox)
+    and any route: Route {
+      end_of(route) == feed.mailbox and is_cut(before, after, feed.sender, feed.start, route)
+    }
 }
 
 // Whether it has to be listed. When a message has too many routes, it may be left out.
-pub spec fn is_due(book: Book, removal: Removal, after: Book, feed: Feed) -> Bool {
-  is_spared(book, removal, after, feed) and not is_tangled(book, feed.sender, feed.start)
+pub spec fn is_due(before: Book, after: Book, feed: Feed) -> Bool {
+  is_spared(before, after, feed) and not is_tangled(before, feed.sender, feed.start)
 }
 
 pub spec fn has_a_tangle(book: Book) -> Bool {
@@ -34,11 +37,23 @@ pub spec fn has_a_tangle(book: Book) -> Bool {
   }
 }
 
-spec fn is_cut(book: Book, removal: Removal, sender: Sender, start: Address, route: Route) -> Bool {
+spec fn is_cut(before: Book, after: Book, sender: Sender, start: Address, route: Route) -> Bool {
   route[0] == start
-    and is_open(book, sender, route)
+    and is_open(before, sender, route)
     and not has_repeats(route)
-    and is_by_way_of(removal, route)
+    and any removal: Removal { is_made(removal, before, after) and is_by_way_of(removal, route) }
+}
+
+// A renamed entry's old address is gone, so that counts as a removal too.
+spec fn is_made(removal: Removal, before: Book, after: Book) -> Bool {
+  match removal {
+    :link(link) => before.has_link(link) and not after.has_link(link)
+    :address(address) => before.entries.has(address) and not after.entries.has(address)
+  }
+}
+
+spec fn are_the_removals(removals: Set<Removal>, before: Book, after: Book) -> Bool {
+  every removal: Removal { removals.has(removal) == is_made(removal, before, after) }
 }
 
 spec fn is_by_way_of(removal: Removal, route: [Address]) -> Bool {
@@ -48,22 +63,21 @@ spec fn is_by_way_of(removal: Removal, route: [Address]) -> Bool {
   }
 }
 
-// Returns those who get mail by way of a link or an address, and would still get it without.
-pub fn spared_by_other_routes(book: Book, removal: Removal) -> Spared {
-  spec without = apply(book, :remove(removal))
-
+// Returns those who get mail by way of a link or an address that `after` doesn't have, and would
+// still get it.
+pub fn spared_by_other_routes(before: Book, after: Book) -> Spared {
   // Nobody is told that they'd still get mail that they'd lose, or that they don't get now.
   claim every feed: Feed {
     if feed.sender is not :unrestricted and is_listed(result.rows, feed) {
-      gets(book, feed.sender, feed.start, feed.mailbox) and is_spared(book, removal, without, feed)
+      is_spared(before, after, feed)
     }
   }
 
   // Nobody is left out, unless the message has too many routes.
   claim every feed: Feed {
     if feed.sender is not :unrestricted
-        and book.mentions(feed.start)
-        and is_due(book, removal, without, feed) {
+        and (before.mentions(feed.start) or after.mentions(feed.start))
+        and is_due(before, after, feed) {
       is_listed(result.rows, feed)
     }
   }
@@ -72,37 +86,26 @@ pub fn spared_by_other_routes(book: Book, removal: Removal) -> Spared {
   claim every feed: Feed {
     if result.is_complete
         and feed.sender is not :unrestricted
-        and book.mentions(feed.start)
-        and is_spared(book, removal, without, feed) {
+        and (before.mentions(feed.start) or after.mentions(feed.start))
+        and is_spared(before, after, feed) {
       is_listed(result.rows, feed)
     }
   }
 
-  claim result.is_complete or has_a_tangle(book)
+  claim result.is_complete or has_a_tangle(before)
   claim is_tidy(result.rows)
 
-  (after, named) = (apply(book, :remove(removal)), named_in(book))
+  named = Set.of(named_in(before) + named_in(after)).into_list()
+  prove covers(named, before) and covers(named, after)
 
-  // A removal changes no restriction, and only the start of a link can begin to keep its mail.
-  prove every address, entry in after.entries {
-    book.entries.get(address) is some(earlier)
-      and earlier.restriction == entry.restriction
-      and (earlier == entry or (removal is :link(link) and link.from == address))
-  }
-
-  prove covers(named, after)
-  prove every feed: Feed {
-    if is_spared(book, removal, after, feed) { gets(book, feed.sender, feed.start, feed.mailbox) }
-  }
-
-  search = spared_feeds(book, removal, after, named)
+  search = spared_feeds(before, after, named)
   rows = by_mailbox(search.feeds, named)
   prove every feed: Feed {
     like = Feed { ..feed, sender: kind_of(feed.sender, named) }
-    is_spared(book, removal, after, feed) == is_spared(book, removal, after, like)
-      and is_tangled(book, feed.sender, feed.start) == is_tangled(book, like.sender, feed.start)
+    is_spared(before, after, feed) == is_spared(before, after, like)
+      and is_tangled(before, feed.sender, feed.start) == is_tangled(before, like.sender, feed.start)
   } by {
-    senders_of_a_kind_are_alike(book, named, feed.sender, feed.start, feed.mailbox)
+    senders_of_a_kind_are_alike(before, named, feed.sender, feed.start, feed.mailbox)
     senders_of_a_kind_are_alike(after, named, feed.sender, feed.start, feed.mailbox)
   }
 
@@ -112,45 +115,53 @@ pub fn spared_by_other_routes(book: Book, removal: Removal) -> Spared {
 type Search { feeds: List<Feed> = [], is_complete: Bool = true }
 
 // Whether a search has found this feed, if it has to.
-spec fn Search.accounts_for(self, book: Book, removal: Removal, after: Book, feed: Feed) -> Bool {
-  if is_due(book, removal, after, feed)
-      or (@is_complete and is_spared(book, removal, after, feed)) {
+spec fn Search.accounts_for(self, before: Book, after: Book, feed: Feed) -> Bool {
+  if is_due(before, after, feed) or (@is_complete and is_spared(before, after, feed)) {
     @feeds.has(feed)
   }
 }
 
 // Finds the feeds that are spared, for one sender of each kind.
-fn spared_feeds(book: Book, removal: Removal, after: Book, named: [Address]) -> Search {
+fn spared_feeds(before: Book, after: Book, named: [Address]) -> Search {
   claim every feed in result.feeds {
-    is_a_kind(feed.sender, named) and is_spared(book, removal, after, feed)
+    is_a_kind(feed.sender, named) and is_spared(before, after, feed)
   }
 
   claim every feed: Feed {
-    if is_a_kind(feed.sender, named) and book.mentions(feed.start) {
-      result.accounts_for(book, removal, after, feed)
+    if is_a_kind(feed.sender, named)
+        and (before.mentions(feed.start) or after.mentions(feed.start)) {
+      result.accounts_for(before, after, feed)
     }
   }
 
-  claim result.is_complete or has_a_tangle(book)
+  claim result.is_complete or has_a_tangle(before)
+
+  // Most edits remove nothing, and needn't follow any mail.
+  removals = removals_between(before, after)
+  if removals.is_empty() { return Search {} }
 
   senders = kinds_of_sender(named)
-  starts = book.addresses()
+  starts = Set.of(before.addresses() + after.addresses()).into_list()
+  prove every start: Address {
+    starts.has(start) == (before.mentions(start) or after.mentions(start))
+  }
+
   var search = Search {}
   for done, start in starts {
     invariant every feed: Feed {
       if starts[..done].has(feed.start) and senders.has(feed.sender) {
-        search.accounts_for(book, removal, after, feed)
+        search.accounts_for(before, after, feed)
       }
     }
 
     for tried, sender in senders {
       invariant every feed: Feed {
         if feed.start == start and senders[..tried].has(feed.sender) {
-          search.accounts_for(book, removal, after, feed)
+          search.accounts_for(before, after, feed)
         }
       }
 
-      found = spared_at(book, removal, after, sender, start)
+      found = spared_at(before, after, removals, sender, start)
       if not found.is_complete { search.is_complete = false }
       search.feeds.append(found.feeds)
     }
@@ -159,47 +170,69 @@ fn spared_feeds(book: Book, removal: Removal, after: Book, named: [Address]) -> 
   search
 }
 
-fn spared_at(book: Book, removal: Removal, after: Book, sender: Sender, start: Address) -> Search {
-  claim every feed in result.feeds {
-    feed.sender == sender and is_spared(book, removal, after, feed)
-  }
+fn removals_between(before: Book, after: Book) -> Set<Removal> {
+  claim are_the_removals(result, before, after)
 
-  claim every feed: Feed {
-    if feed.sender == sender and feed.start == start {
-      result.accounts_for(book, removal, after, feed)
+  var removals = Set<Removal>()
+  for from, entry in before.entries {
+    invariant every removal: Removal {
+      removals.has(removal) == (is_made(removal, before, after) and not _rest.has(place_of(removal)))
     }
+
+    if not after.entries.has(from) { removals.add(:address(from)) }
+    lost = entry.targets.filter(to => not after.has_link(Link { from, to }))
+    removals.extend(lost.map(to => Removal.link(Link { from, to })))
   }
 
-  claim result.is_complete or is_tangled(book, sender, start)
+  removals
+}
+
+fn spared_at(
+  before: Book,
+  after: Book,
+  removals: Set<Removal>,
+  sender: Sender,
+  start: Address,
+) -> Search {
+  proved require are_the_removals(removals, before, after)
+
+  claim every feed in result.feeds { feed.sender == sender and is_spared(before, after, feed) }
+  claim every feed: Feed {
+    if feed.sender == sender and feed.start == start { result.accounts_for(before, after, feed) }
+  }
+
+  claim result.is_complete or is_tangled(before, sender, start)
 
   // A message that never comes to what's removed has nothing to spare, however tangled it is.
-  journey = follow(book, sender, start)
+  journey = follow(before, sender, start)
+  comes_to_one = removals.any(removal => journey.reached.has(place_of(removal)))
   prove every route: Route {
-    if is_cut(book, removal, sender, start, route) { journey.reached.has(place_of(removal)) }
+    if is_cut(before, after, sender, start, route) { comes_to_one }
   } by {
-    cut_routes_lead_to_the_removal(book, removal, sender, start, route)
+    routes_lead_to_what_they_pass(before, sender, route)
   }
 
-  if not journey.reached.has(place_of(removal)) { return Search {} }
+  if not comes_to_one { return Search {} }
 
-  cut = journey.routes.filter(route => not is_loop(route) and cuts(removal, route))
+  cut = journey.routes.filter(route => not is_loop(route) and cuts(removals, route))
   prove every route: Route {
-    if journey.has_every_route and is_cut(book, removal, sender, start, route) { cut.has(route) }
+    if journey.has_every_route and is_cut(before, after, sender, start, route) { cut.has(route) }
   } by {
-    open_routes_are_listed(book, sender, journey.routes, route)
+    open_routes_are_listed(before, sender, journey.routes, route)
   }
 
-  prove every route in cut { is_cut(book, removal, sender, start, route) }
+  prove every route in cut { is_cut(before, after, sender, start, route) }
   ends = Set.of(cut.map(route => end_of(route)))
   prove every route in cut { ends.has(end_of(route)) }
   prove every end in ends {
     any route in cut { end_of(route) == end }
   }
 
-  mailboxes = recipients_of(after, sender, start).filter(mailbox => ends.has(mailbox))
+  // A route may end where mail bounces now, if an entry is being renamed to that address.
+  mailboxes = recipients_of(after, sender, start)
+    .filter(mailbox => ends.has(mailbox) and is_kept(before, sender, mailbox))
   prove every mailbox: Address {
-    if journey.has_every_route
-        and is_spared(book, removal, after, Feed { sender, start, mailbox }) {
+    if journey.has_every_route and is_spared(before, after, Feed { sender, start, mailbox }) {
       mailboxes.has(mailbox)
     }
   }
@@ -216,27 +249,21 @@ fn place_of(removal: Removal) -> read Address {
   }
 }
 
-proof fn cut_routes_lead_to_the_removal(
-  book: Book,
-  removal: Removal,
-  sender: Sender,
-  start: Address,
-  route: Route,
-) {
-  require is_cut(book, removal, sender, start, route)
+proof fn routes_lead_to_what_they_pass(book: Book, sender: Sender, route: Route) {
+  require is_open(book, sender, route)
 
-  claim leads_to(book, sender, start, place_of(removal))
+  claim every removal: Removal {
+    if is_by_way_of(removal, route) { leads_to(book, sender, route[0], place_of(removal)) }
+  }
 
-  prove every at in 0..route.size { leads_to(book, sender, start, route[at]) } by {
+  prove every at in 0..route.size { leads_to(book, sender, route[0], route[at]) } by {
     route_leads_to_its_end(book, sender, route[..at + 1])
   }
 }
 
-fn cuts(removal: Removal, route: [Address]) -> Bool {
-  claim result == is_by_way_of(removal, route)
+fn cuts(removals: Set<Removal>, route: [Address]) -> Bool {
+  claim result == any removal in removals { is_by_way_of(removal, route) }
 
-  match removal {
-    :link(link) => links_of(route).has(link)
-    :address(address) => route.has(address)
-  }
+  route.any(address => removals.has(:address(address)))
+    or links_of(route).any(link => removals.has(:link(link)))
 }

@@ -4,14 +4,14 @@ import ../rules/affected { Affected }
 import ../rules/book { Book }
 import ../rules/impact { impact_of }
 import ../rules/problems { Problem, problems_only_in }
-import ../rules/spared { Spared }
+import ../rules/spared { spared_by_other_routes }
 import ../saved
 import ../words
 import ./findings { Findings, Tone, Wording }
 
-// `spared` are those whose mail would find another way.
-pub view Effects(after: Book, spared: Spared = Spared {}) {
+pub view Effects(after: Book) {
   live impact = impact_of(saved.book, after)
+  live spared = spared_by_other_routes(saved.book, after)
 
   <div class="effects">
     <p class="summary" role="status">{words.impact_verdict(@impact)}</p>
@@ -31,7 +31,7 @@ pub view Effects(after: Book, spared: Spared = Spared {}) {
       book={after}
       affected={@impact.gainers}
     />
-    if not spared.is_complete {
+    if not @spared.is_complete {
       <p class="alert warning">
         "There are too many routes to check them all, so more mail may still arrive by another route than is listed here. Nothing that stops or starts is left out."
       </p>
@@ -42,7 +42,7 @@ pub view Effects(after: Book, spared: Spared = Spared {}) {
       tone={:passing}
       icon={icons.route}
       book={after}
-      affected={spared.rows}
+      affected={@spared.rows}
     />
     <Problems
       id="caused"

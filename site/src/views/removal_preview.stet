@@ -3,14 +3,12 @@ import icons { Icon }
 import widgets/dialog
 import ../editing
 import ../rules/change { Removal, apply }
-import ../rules/spared { spared_by_other_routes }
 import ../saved
 import ../words
 import ./effects { Effects }
 
 pub view RemovalPreview(removal: Removal) {
   live noun = if removal is :link(_) { "link" } else { "address" }
-  live spared = spared_by_other_routes(saved.book, removal)
 
   <dialog.Sheet
     side={:right}
@@ -21,7 +19,7 @@ pub view RemovalPreview(removal: Removal) {
     <h2>"What if this {@noun} went?"</h2>
     <Subject removal={removal}/>
     <div class="scroller">
-      <Effects after={apply(saved.book, :remove(removal))} spared={@spared}/>
+      <Effects after={apply(saved.book, :remove(removal))}/>
     </div>
     <footer>
       <button autofocus on.click={editing.close_preview()}>"Keep it"</button>

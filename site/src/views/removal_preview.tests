@@ -214,7 +214,13 @@ test "a preview says so when its list of who still gets mail may be short" {
   is_tangled = each(false, true)
   tab = open_with(with_a_long_way_round(if is_tangled { 8 } else { 2 }))
   tab.click("Address book")
-  tab.click("Preview removing far@a.example → team@a.example")
+  if each(true, false) {
+    tab.click("Preview removing far@a.example → team@a.example")
+  } else {
+    tab.click("Edit far@a.example")
+    tab.click("Remove: team@a.example")
+  }
+
   expect tab.texts(css("#losers strong")) == ["bo@a.example"]
   expect tab.texts(css("#spared small")).has("mail sent to g0@a.example") == not is_tangled
   expect tab.has_text(css("dialog"), "too many routes") == is_tangled
