@@ -1,4 +1,5 @@
 import test_tabs { BrowserTab, css, open_blank_tab, open_tab }
+import ./helpers as page { follow_mail_to }
 
 with test_tabs
 
@@ -82,6 +83,45 @@ test "a file that isn't a book is refused" {
   open_file(tab, each("hello", `{}`, small_book.replace("gone@", "*@")))
   expect tab.is_visible("book.json isn’t an address book from this page.")
   expect tab.count(css(".named")) == 16
+}
+
+const misspelled_book = `
+  {"entries": {
+    "ann@a.example": {"kind": "mailbox"},
+    "team@a.example":
+      {"kind": "group", "targets": ["ann@a.example"], "restrictions": {"only": ["*@a.example"]}}
+  }}
+  `
+
+test "a file with a misspelled field is refused, and opens once that's put right" {
+  tab = open_book()
+  open_file(tab, misspelled_book)
+  expect tab.count(css("dialog")) == 0 and tab.count(css(".named")) == 16
+  expect tab.is_visible(
+    "book.json wasn’t opened, since team@a.example has a field that this page doesn’t know: “restrictions”."
+  )
+
+  open_file(tab, misspelled_book.replace("restrictions", "restriction"))
+  tab.click("Replace")
+  follow_mail_to(tab, "team@a.example")
+  expect tab.texts(css(".verdict")) == ["Nobody gets it, with 1 bounce."]
+  expect tab.texts(css("#bounces strong")) == ["team@a.example"]
+}
+
+test "an unknown field that isn't in an entry is named by itself" {
+  tab = open_book()
+  open_file(tab, `{"entries": {}, "version": 2}`)
+  expect tab.count(css("dialog")) == 0
+  expect tab.is_visible(
+    "book.json wasn’t opened, since it has a field that this page doesn’t know: “version”."
+  )
+}
+
+test "a book that's kept in the browser opens even with an unknown field" {
+  tab = open_blank_tab()
+  tab.store(:local, "book", misspelled_book)
+  tab.visit("/")
+  expect tab.value("To") == "team@a.example" and tab.count(css("main > .alert")) == 0
 }
 
 test "a saved book that can't be read is reported" {
