@@ -9,6 +9,7 @@ import widgets/toasts
 import ../example { example_book }
 import ../question
 import ../rules/book { Book }
+import ../rules/book_file { Unreadable, read_book }
 import ../saved
 
 pub view BookActions() {
@@ -39,10 +40,19 @@ action open(file: File) {
   queue if running
 
   text = (await Files.read_text(file)) else ""
-  if json.try_decode<Book>(text) is some(book) {
-    swap_for(book, Files.name(file))
-  } else {
-    toasts.show("{Files.name(file)} isn’t an address book from this page.", kind: :error)
+  book = read_book(text) catch why {
+    toasts.show(refusal(Files.name(file), why), kind: :error)
+    return
+  }
+
+  swap_for(book, Files.name(file))
+}
+
+fn refusal(file: Str, why: Unreadable) -> Text {
+  match why {
+    :not_a_book => "{file} isn’t an address book from this page."
+    :unknown_field(name, entry) =>
+      "{file} wasn’t opened, since {entry else "it"} has a field that this page doesn’t know: “{name}”."
   }
 }
 
