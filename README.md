@@ -21,7 +21,6 @@ These are for the owner. Each says what the page does today.
 3. **Should groups and aliases that share a name be written out, as mailboxes are?** A loop between sales@oldfinch.example and sales@finch.example reads "sales → sales → sales" until it's opened.
 4. **Should Escape ask before it throws away a filled-in form?** It cancels at once, unless it has suggestions to close.
 5. **Should "Show me" change the sender?** It keeps the one in From. If that sender is refused first, the lists show the refusal, and not the dead link or loop.
-6. **Should a file with a field that the page doesn't know be refused?** The field is ignored, so a hand-written "members" in place of "targets" gives an empty group.
 7. **Do books that name hundreds of senders matter?** The form works out its preview at each letter. With 1,000 mailboxes that are all named in restrictions, that takes 2 to 4 seconds, as it can with 200 blocked domains on a group of 300.
 
 ## Its rules
@@ -46,6 +45,7 @@ These are settled. A real mail server may differ.
 - Groups that contain each other can have millions of routes. Once a message's branches have made 2,000 stops between them, an address passes on only its first copy. The page then says "at least" of routes and loops, and a preview warns that its "Still gets" list may be short. No recipient, bounce or feeding address is left out.
 - A map of more than 400 links isn't drawn, though its lists are.
 - If another tab changes or removes an entry while its form is open, the form says so, and isn't saved until "Use this form instead" is chosen.
+- A file with a field that the page doesn't know, at any depth, is refused. The page names the first one, and its address if it's in an entry. An entry only needs its "kind". The book that's kept in the browser isn't refused for an unknown field.
 - Undo goes back 200 changes. A reload, or a change in another tab, clears it.
 
 ## What's proved
@@ -82,6 +82,7 @@ The first five are tried on generated books. rules/model.tests has a plain model
 - Which moves the hop-by-hop story tells.
 - Which address Enter adds, on generated books and lists of addresses that contain each other.
 - That two mailboxes never read the same, on books whose mailboxes share an owner, a name or the start of a long address.
+- That a file's first unknown field is found and named, at each depth of generated books.
 - Reading addresses, saving, files, undo and its 200 changes, and two tabs at once.
 - All that's drawn or worded: the maps, their layout and their 400 links, the lists and their order, the reasons' sentences and the forms. Page tests read these back, and try a phone's width, 300 mailboxes, and 25 groups that all contain each other.
 

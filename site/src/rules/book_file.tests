@@ -57,3 +57,7 @@ test "a field with a default may be left out, and an empty one may be null" {
   fields = each(`"kind": "mailbox"`, `"kind": "mailbox", "note": null, "targets": null`)
   expect read_book(file_with(fields)) == book_of(["mailbox ann"])
 }
+
+test "a file that's nested without end is refused" {
+  expect read_book("[".repeat(100_000) + "]".repeat(100_000)) fails Unreadable.not_a_book
+}

@@ -51,8 +51,7 @@ action open(file: File) {
 fn refusal(file: Str, why: Unreadable) -> Text {
   match why {
     :not_a_book => "{file} isn’t an address book from this page."
-    :unknown_field(name, entry) =>
-      "{file} wasn’t opened, since {entry else "it"} has a field that this page doesn’t know: “{name}”."
+    :unknown_field(name, entry) => "{file} wasn’t opened, since {entry else "it"} has a field that this page doesn’t know: “{name}”."
   }
 }
 
