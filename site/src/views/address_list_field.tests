@@ -82,6 +82,30 @@ test "correcting dana to ana doesn't bring dana back" {
   expect names(saved_entry(tab, "design@finch.example").targets) == "maya leo ana"
 }
 
+fn save_if_open(tab: BrowserTab) {
+  if tab.count(css("dialog")) > 0 { tab.click("Save") }
+}
+
+test "with nothing typed, Enter only adds a suggestion that the arrow keys have moved to" {
+  tab = open_tab("/")
+  open_editor(tab, "design@finch.example")
+  enter(tab, "Members", "ravi@finch.example,")
+  save_if_open(tab)
+  expect names(saved_entry(tab, "design@finch.example").targets) == "maya leo ravi"
+
+  open_editor(tab, "design@finch.example")
+  tab.click("Members")
+  tab.press("enter")
+  save_if_open(tab)
+  expect names(saved_entry(tab, "design@finch.example").targets) == "maya leo ravi"
+
+  open_editor(tab, "design@finch.example")
+  tab.click("Members")
+  for key in ["down", "down", "enter"] { tab.press(key) }
+  tab.click("Save")
+  expect names(saved_entry(tab, "design@finch.example").targets) == "maya leo ravi dana"
+}
+
 // These overlap: one is the start or the end of another.
 table Lookalike | text: Str {
   joann         | "joann@a.example"
