@@ -166,3 +166,47 @@ test "Enter adds a whole domain as a sender, and not someone at it or a longer d
   tab.click("Save")
   expect saved_entry(tab, "box@z.example").restriction.named() == [domain]
 }
+
+// Each of these leaves nothing typed in the field.
+type Gesture = click | down | up | comma | paste | completion | erasure | spaces | return_to_it
+type Gestures = List<Gesture> where it.size <= 5
+
+fn make(tab: BrowserTab, field: Str, gesture: Gesture) {
+  match gesture {
+    :click => tab.click(field)
+    :down => tab.press_in(field, "down")
+    :up => tab.press_in(field, "up")
+    :comma => tab.type(field, "nn@a.example,")
+    :paste => tab.paste(field, "zed@a.example, ann@a.example,")
+    :completion => enter(tab, field, "jo")
+    :erasure => {
+      tab.type(field, "a")
+      for key in ["down", "backspace"] { tab.press(key) }
+    }
+    :spaces => tab.type(field, "  ")
+    :return_to_it => for target in ["Owner", field] { tab.focus(target) }
+  }
+}
+
+test "however a list field came to be empty, Enter adds what the arrows chose and no more" (
+  gestures: Gestures,
+  is_sender: Bool,
+) {
+  set_time_limit(5m)
+  tab = open_form(Lookalike.all.map(it => address(it.text)), [])
+  field = if is_sender { "Senders" } else { "Forwards to" }
+  tab.focus(field)
+  var has_moved = false
+  for gesture in gestures {
+    make(tab, field, gesture)
+    if gesture is not :click { has_moved = gesture is :down | :up }
+  }
+
+  highlighted = tab.texts(css("[role=option][aria-selected=true]"))
+  expect has_moved or highlighted.is_empty()
+  chips = tab.texts(css(".chip")).map(chip => chip.replace(" ×", ""))
+  tab.press("enter")
+  save_if_open(tab)
+  entry = saved_entry(tab, "box@z.example")
+  expect (entry.targets + entry.restriction.named()).map(it => "{it}") == chips + highlighted
+}
