@@ -39,7 +39,7 @@ These are settled. A real mail server may differ.
 - The form's "Still gets" has the mail that arrives now by way of any link that the form takes out, and would still arrive once the whole form is saved. Renaming counts as removing the old address. Other edits add nothing to it.
 - A preview's "Causes" and "Puts an end to" name one shortest loop through each link that's gained or lost, whatever other loops it touches, and no loop twice. Falling to a catch-all counts as a link, and restrictions are ignored. The address book counts loops that share an address as one.
 - Capitals don't matter in an address, but dots and `+tags` do.
-- A whole address that's typed into one of the form's lists is the one that's saved, unless another suggestion is clicked, or reached with the arrow keys. Enter adds it whether or not it's in the book, and never twice. `ines@finch.ex` counts as whole, and so does `@finch.example` in Senders. With anything less, or with nothing typed while the suggestions are open, Enter takes the highlighted one.
+- A whole address that's typed into one of the form's lists is the one that's saved, unless another suggestion is clicked, or reached with the arrow keys. Enter adds it whether or not it's in the book, and never twice. `ines@finch.ex` counts as whole, and so does `@finch.example` in Senders. With anything less, Enter takes the highlighted one. With nothing typed, none is highlighted, and Enter only adds one that the arrow keys have moved to.
 - Wherever a mailbox is named by its owner, its address is shown too, and a screen reader says both. A mailbox with no owner shows its address once.
 - Two different mailboxes never read the same in an answer. Loops and hops use just the name before the @, unless another mailbox has it too. The map cuts a long address short, unless two boxes would then read alike.
 - Groups that contain each other can have millions of routes. Once a message's branches have made 2,000 stops between them, an address passes on only its first copy. The page then says "at least" of routes and loops, and a preview warns that its "Still gets" list may be short. No recipient, bounce or feeding address is left out.
@@ -80,7 +80,7 @@ The first five are tried on generated books. rules/model.tests has a plain model
 - The address book's dead links, empty groups and loops, and which dead links and empty groups a preview says that it causes or ends. That each of a preview's loops is a shortest one, and is named once.
 - That taking out one link gets the same preview from the form as from the scissors.
 - Which moves the hop-by-hop story tells.
-- Which address Enter adds, on generated books and lists of addresses that contain each other.
+- Which address Enter adds, on generated books and lists of addresses that contain each other, and after generated keys, clicks and pastes that leave the field empty.
 - That two mailboxes never read the same, on books whose mailboxes share an owner, a name or the start of a long address.
 - That a file's first unknown field is found and named, at each depth of generated books.
 - Reading addresses, saving, files, undo and its 200 changes, and two tabs at once.

@@ -70,6 +70,7 @@ dialog.preview > * { margin-block: 0 }
 
 dialog.editor { width: min(54rem, 100vw - 2rem); max-width: none }
 .form-field { display: grid; grid-template-columns: minmax(0, 1fr); gap: 0.2rem; overflow-wrap: anywhere }
+[role="option"]:has(.nobody) { display: none }
 
 /* A toast from one change mustn't cover the buttons that make the next. */
 .toasts { --toasts-inset: 4rem 1.5rem auto auto }

@@ -4,6 +4,10 @@ import ../rules/draft { Field }
 
 const most_suggestions = 50
 
+// MultiSelect always highlights its first option, and Enter takes that. So while nothing is typed,
+// the first is this one, which isn't shown and adds nobody.
+const nobody = Option { value: "", label: "" }
+
 pub view AddressListField(
   id: HtmlName,
   field: Field,
@@ -26,26 +30,38 @@ pub view AddressListField(
     options_of(@matches)
   }
 
+  live offered = @options.first_items(most_suggestions)
+
   <div class="form-field">
     <label for={id}>{label}</label>
     <MultiSelect
       id={id}
       allows_custom={true}
       chosen={options_of(@texts)}
-      options={@options.first_items(most_suggestions)}
+      options={if @search.is_blank() { behind_nobody(@offered, @texts) } else { @offered }}
       no_options=""
       spellcheck="false"
       autocapitalize="none"
       aria-invalid={error is not none}
       on.search={@search = value}
-      on.change={@texts = field.once_each(value.map(option => option.label))}
-    />
+      on.change={@texts = field.once_each(value.filter(it => it != nobody).map(it => it.label))}
+    >
+      view row(option) {
+        if option == nobody { <span class="nobody"></span> } else { {option.label} }
+      }
+    </MultiSelect>
     <Hint hint={hint} error={error}/>
   </div>
 }
 
 fn options_of(texts: [Text]) -> List<Option> {
   texts.map(text => Option { value: text, label: text })
+}
+
+// By itself, `nobody` would open a list with nothing to see in it.
+fn behind_nobody(options: [Option], chosen: [Text]) -> List<Option> {
+  unchosen = options.filter(option => not chosen.has(option.value))
+  if unchosen.is_empty() { [] } else { [nobody] + unchosen }
 }
 
 pub view Hint(hint: Str, error: Str?) {

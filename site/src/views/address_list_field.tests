@@ -89,7 +89,7 @@ fn save_if_open(tab: BrowserTab) {
 test "with nothing typed, Enter only adds a suggestion that the arrow keys have moved to" {
   tab = open_tab("/")
   open_editor(tab, "design@finch.example")
-  enter(tab, "Members", "ravi@finch.example,")
+  enter(tab, "Members", each("ravi@finch.example,", "ravi@finch.example,  "))
   save_if_open(tab)
   expect names(saved_entry(tab, "design@finch.example").targets) == "maya leo ravi"
 
@@ -188,25 +188,46 @@ fn make(tab: BrowserTab, field: Str, gesture: Gesture) {
   }
 }
 
+fn highlighted_in(tab: BrowserTab) -> List<Text> {
+  tab.texts(css("[role=option][aria-selected=true]"))
+}
+
 test "however a list field came to be empty, Enter adds what the arrows chose and no more" (
   gestures: Gestures,
   is_sender: Bool,
 ) {
   set_time_limit(5m)
-  tab = open_form(Lookalike.all.map(it => address(it.text)), [])
+  completions = List.filled_by(5, n => address("jo{n}@a.example"))
+  tab = open_form(Lookalike.all.map(it => address(it.text)) + completions, [])
   field = if is_sender { "Senders" } else { "Forwards to" }
   tab.focus(field)
-  var has_moved = false
+  var moved_to = List<Text>()
   for gesture in gestures {
     make(tab, field, gesture)
-    if gesture is not :click { has_moved = gesture is :down | :up }
+    match gesture {
+      :down | :up => moved_to = highlighted_in(tab)
+      // A highlight may stay where the arrows left it, until something is typed.
+      :click | :paste => {}
+      else => moved_to.clear()
+    }
   }
 
-  highlighted = tab.texts(css("[role=option][aria-selected=true]"))
-  expect has_moved or highlighted.is_empty()
+  highlighted = highlighted_in(tab)
+  expect highlighted.is_empty() or highlighted == moved_to
   chips = tab.texts(css(".chip")).map(chip => chip.replace(" ×", ""))
   tab.press("enter")
   save_if_open(tab)
   entry = saved_entry(tab, "box@z.example")
   expect (entry.targets + entry.restriction.named()).map(it => "{it}") == chips + highlighted
+}
+
+test "erasing a chip that's being corrected, and pressing Enter, puts nobody in its place" {
+  known = ["ann@a.example", "bo@a.example", "box@z.example"].map(it => address(it))
+  listed = known[..each(1, 3)]
+  tab = open_form(known, listed)
+  tab.press_in("Forwards to", "backspace")
+  tab.type("Forwards to", "")
+  tab.press("enter")
+  save_if_open(tab)
+  expect saved_entry(tab, "box@z.example").targets == listed[..listed.size - 1]
 }
