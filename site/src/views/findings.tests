@@ -108,6 +108,20 @@ test "a loop and its hops say which of Maya's mailboxes is which" {
   expect tab.texts(css(".narration strong")) == ["maya@finch.example → maya@home.example"]
 }
 
+test "a loop between the old and new sales addresses says which is which" {
+  tab = open_tab("/")
+  open_editor(tab, "sales@finch.example")
+  tab.paste("Members", "sales@oldfinch.example,")
+  tab.click("Save")
+  follow_mail_to(tab, "sales@oldfinch.example")
+  expect tab.texts(css("#loops strong")) == [
+    "sales@oldfinch.example → sales@finch.example → sales@oldfinch.example",
+    "ravi → june → ravi",
+  ]
+  for _ in 0..2 { tab.click("Next hop") }
+  expect tab.texts(css(".narration strong")) == ["sales@oldfinch.example → sales@finch.example"]
+}
+
 test "the map doesn't cut two long addresses down to the same words" {
   tab = open_tab("/")
   for name in ["customer.service.emea", "customer.service.apac", "accounts.receivable"] {
