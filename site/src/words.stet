@@ -178,3 +178,11 @@ pub fn short_name(book: Book, address: Address) -> Text {
     )
   if has_namesake { "{address}" } else { nickname(address) }
 }
+
+// A message may be sent to an address that the book doesn't mention, but it mentions all the rest.
+pub proof fn short_names_never_read_the_same(book: Book, one: Address, other: Address) {
+  require book.mentions(other) and one != other
+  require not one.name.has('@') and not other.name.has('@')
+
+  claim short_name(book, one) != short_name(book, other)
+}
