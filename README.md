@@ -18,7 +18,6 @@ It's written in Stet, whose pages are experimental. It has only been tried in Ch
 
 These are for the owner. Each says what the page does today.
 
-3. **Should groups and aliases that share a name be written out, as mailboxes are?** A loop between sales@oldfinch.example and sales@finch.example reads "sales → sales → sales" until it's opened.
 4. **Should Escape ask before it throws away a filled-in form?** It cancels at once, unless it has suggestions to close.
 5. **Should "Show me" change the sender?** It keeps the one in From. If that sender is refused first, the lists show the refusal, and not the dead link or loop.
 7. **Do books that name hundreds of senders matter?** The form works out its preview at each letter. With 1,000 mailboxes that are all named in restrictions, that takes 2 to 4 seconds, as it can with 200 blocked domains on a group of 300.
@@ -41,7 +40,8 @@ These are settled. A real mail server may differ.
 - Capitals don't matter in an address, but dots and `+tags` do.
 - A whole address that's typed into one of the form's lists is the one that's saved, unless another suggestion is clicked, or reached with the arrow keys. Enter adds it whether or not it's in the book, and never twice. `ines@finch.ex` counts as whole, and so does `@finch.example` in Senders. With anything less, Enter takes the highlighted one. With nothing typed, none is highlighted, and Enter only adds one that the arrow keys have moved to.
 - Wherever a mailbox is named by its owner, its address is shown too, and a screen reader says both. A mailbox with no owner shows its address once.
-- Two different mailboxes never read the same in an answer. Loops and hops use just the name before the @, unless another mailbox has it too. The map cuts a long address short, unless two boxes would then read alike.
+- Two different mailboxes never read the same in an answer. The map cuts a long address short, unless two boxes would then read alike.
+- Loops and hops use just the name before the @, or "catch-all", unless the book mentions another address that would read the same. The book mentions its entries and all that they link to, whether or not that exists. A sender in a restriction doesn't count.
 - Groups that contain each other can have millions of routes. Once a message's branches have made 2,000 stops between them, an address passes on only its first copy. The page then says "at least" of routes and loops, and a preview warns that its "Still gets" list may be short. No recipient, bounce or feeding address is left out.
 - A map of more than 400 links isn't drawn, though its lists are.
 - If another tab changes or removes an entry while its form is open, the form says so, and isn't saved until "Use this form instead" is chosen.
@@ -62,6 +62,7 @@ These hold for every address book, sender and address. The claims are in site/sr
 - **Previews.** "Stops getting" and "Starts getting" have exactly the mail that would be lost and gained, from every sender and to every address. So each "when", "unless" and "other than" takes in just the right senders, and "any unknown name" is true of each name that isn't mentioned in the book before or after. A mailbox has one row in a list, with each address once, and no row or address is there without cause.
 - **A preview's loops.** Each loop that it names is really made or broken, and each link that's gained or lost on a loop is on one that it names. So no loop is made or broken without a word.
 - **"Still gets"** has only mail that arrives now by way of a link or an address that the change removes, and would arrive after it. It has all such mail to the addresses that the book mentions before or after, unless it warns of too many routes, and it only warns if some message really makes 2,000 stops.
+- **Short names.** Two different addresses never get the same short name for a loop or a hop, if the book mentions either. That other names stay short is only tested.
 - **Changes.** Removing a link takes out that link, and leaves every kind, owner, restriction, kept copy and other link. It sends mail to nobody new, other than the mailbox that it came from. Saving, renaming or removing an entry leaves every other entry as it was.
 - **The form** saves the address, kind, note, members, kept copy and senders that it holds, with none dropped or added. It's refused if another entry has its address, or if its own entry has changed since it was opened. Any other form with nothing wrong in it is accepted. Reading a catch-all's domain is only tested.
 

@@ -170,13 +170,17 @@ pub fn nickname(address: Address) -> Text {
   if address.is_wildcard() { "catch-all" } else { address.name }
 }
 
-// A mailbox that shares its name with another is written out in full.
+// An address is written out in full if the book mentions another that goes by the same name.
 pub fn short_name(book: Book, address: Address) -> Text {
-  has_namesake = book.entries.get(address)?.kind is some(:mailbox)
-    and book.entries.any(
-      (other, entry) => other.name == address.name and other != address and entry.kind is :mailbox
-    )
+  has_namesake = book.entries.any((own, entry) => {
+    are_namesakes(address, own) or entry.targets.any(target => are_namesakes(address, target))
+  })
+
   if has_namesake { "{address}" } else { nickname(address) }
+}
+
+fn are_namesakes(one: Address, other: Address) -> Bool {
+  nickname(one) == nickname(other) and one != other
 }
 
 // A message may be sent to an address that the book doesn't mention, but it mentions all the rest.
