@@ -1,5 +1,5 @@
 // The page with books that are far larger, or more tangled, than the example.
-import test_tabs { css }
+import test_tabs { BrowserTab, css, wait }
 import ./rules/book { Book }
 import ./rules/helpers { book_of, tangle }
 import ./views/helpers as page { open_with }
@@ -29,6 +29,51 @@ test "a company of 300 is followed, traced and previewed" {
   tab.click("all@a.example, 1 route")
   tab.click("Preview removing all@a.example → team0@a.example")
   expect tab.texts(css(".summary")) == ["10 mailboxes would lose mail."]
+}
+
+// There are 1,000 people in 100 teams, a third of which only hear from the company and one partner.
+fn big_company() -> Book {
+  people = List.filled_by(1000, n => "p{n}")
+  var lines = people.map(name => "mailbox {name}")
+  for n in 0..100 {
+    senders = if n % 3 == 0 { " | * partner{n}@b.example" } else { "" }
+    lines.push("group team{n} {people[n * 10..n * 10 + 10].join(" ")}{senders}")
+  }
+
+  lines.append(List.filled_by(200, n => "alias old{n} p{n * 5}"))
+  lines.append(["group all {people.join(" ")}", "catch_all * p0"])
+  book_of(lines.map(line => line[..]))
+}
+
+const catching_up = "Catching up with the form…"
+
+// Types five letters a second.
+fn type_steadily(tab: BrowserTab, field: Str, text: Str) {
+  tab.focus(field)
+  for letter in text.chars {
+    tab.press("{letter}")
+    wait(200ms)
+    expect tab.texts(css(".effects")).all(shown => shown == catching_up)
+  }
+
+  expect tab.value(field) == text
+}
+
+test "in a company of 1,000, the preview waits for a pause, and Save doesn't wait for it" {
+  set_time_limit(3m)
+  tab = open_with(big_company())
+  tab.click("Add an address")
+  type_steadily(tab, "Address", "mo@a.example")
+  type_steadily(tab, "Owner", "morgan")
+  wait(1s)
+  expect tab.texts(css("#gainers li")) == ["morgan mo@a.example mail sent to mo@a.example"]
+  expect tab.texts(css("#losers li")) == ["p0@a.example mail sent to mo@a.example"]
+
+  tab.press("a")
+  expect tab.texts(css(".effects")) == [catching_up]
+  tab.click("Save")
+  tab.type("To", "mo@a.example")
+  expect tab.texts(css("#deliveries strong")) == ["morgana"]
 }
 
 test "groups that all contain each other get an answer, which says that it leaves routes out" {
