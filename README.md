@@ -10,7 +10,7 @@ A mail routing explorer. Enter made-up mailboxes, aliases, groups, forwarding ru
 It's written in Stet, whose pages are experimental. It has only been tried in Chromium.
 
     stet run --watch    # serves it at http://127.0.0.1:8080
-    stet test           # runs the tests
+    stet test           # runs the tests, and with --scripts times the form too
     stet prove          # proves the claims
     stet release        # writes the site to site/dist
 
@@ -20,7 +20,6 @@ These are for the owner. Each says what the page does today.
 
 4. **Should Escape ask before it throws away a filled-in form?** It cancels at once, unless it has suggestions to close.
 5. **Should "Show me" change the sender?** It keeps the one in From. If that sender is refused first, the lists show the refusal, and not the dead link or loop.
-7. **Do books that name hundreds of senders matter?** The form works out its preview at each letter. With 1,000 mailboxes that are all named in restrictions, that takes 2 to 4 seconds, as it can with 200 blocked domains on a group of 300.
 
 ## Its rules
 
@@ -44,6 +43,7 @@ These are settled. A real mail server may differ.
 - Loops and hops use just the name before the @, or "catch-all", unless the book mentions another address that would read the same. The book mentions its entries and all that they link to, whether or not that exists. A sender in a restriction doesn't count.
 - Groups that contain each other can have millions of routes. Once a message's branches have made 2,000 stops between them, an address passes on only its first copy. The page then says "at least" of routes and loops, and a preview warns that its "Still gets" list may be short. No recipient, bounce or feeding address is left out.
 - A map of more than 400 links isn't drawn, though its lists are.
+- The form's preview follows a pause in typing. Until then it says that it's catching up, and shows no earlier answer. Save doesn't wait for it.
 - If another tab changes or removes an entry while its form is open, the form says so, and isn't saved until "Use this form instead" is chosen.
 - A file with a field that the page doesn't know, at any depth, is refused. The page names the first one, and its address if it's in an entry. An entry only needs its "kind". The book that's kept in the browser isn't refused for an unknown field.
 - Undo goes back 200 changes. A reload, or a change in another tab, clears it.
@@ -84,6 +84,7 @@ The first five are tried on generated books. rules/model.tests has a plain model
 - Which address Enter adds, on generated books and lists of addresses that contain each other, and after generated keys, clicks and pastes that leave the field empty.
 - That two mailboxes never read the same, on books whose mailboxes share an owner, a name or the start of a long address.
 - That a file's first unknown field is found and named, at each depth of generated books.
+- That the form never shows an earlier preview, on generated edits, pauses and changes from another tab. test/typing.mjs times its letters in Chromium, with 1,000 mailboxes.
 - Reading addresses, saving, files, undo and its 200 changes, and two tabs at once.
 - All that's drawn or worded: the maps, their layout and their 400 links, the lists and their order, the reasons' sentences and the forms. Page tests read these back, and try a phone's width, 300 mailboxes, and 25 groups that all contain each other.
 
@@ -91,7 +92,7 @@ The first five are tried on generated books. rules/model.tests has a plain model
 
 | In site/src | |
 |-|-|
-| rules/ | The rules, with no page in them. Start at routing.stet, and then journey.stet and outcome.stet. A preview starts at impact.stet |
+| rules/ | The rules, with no page in them. Start at routing.stet, and then journey.stet and outcome.stet. A preview starts at preview.stet |
 | map/ | What a map shows, its layout and its drawing |
 | views/ | The screens and dialogs |
 | saved.stet, question.stet, editing.stet | The state: the book, what's being asked, and a change that's being considered |

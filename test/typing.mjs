@@ -77,7 +77,11 @@ const find = selector => `document.querySelector(${JSON.stringify(selector)})`
 const button = text => `[...document.querySelectorAll("button")].find(it => it.innerText == "${text}")`
 
 async function until(condition) {
-  while (!await run(`Boolean(${condition})`)) await sleep(50)
+  const deadline = performance.now() + 60_000
+  while (!await run(`Boolean(${condition})`)) {
+    assert(performance.now() < deadline, `This never came true: ${condition}`)
+    await sleep(50)
+  }
 }
 
 async function click(element) {
@@ -128,9 +132,11 @@ try {
   await click(find("[aria-label='Edit all@a.example']"))
   await until(`${find(".summary")}?.innerText.startsWith("Nobody")`)
   await type("A large group's Note", owner, "Everyone here")
-  await type("Its Members", "#entry-targets", "morgan@a.example,p1")
-  await type("Its Senders", "#entry-senders", "@spam.example,p1")
-  await type("Its Address", "#entry-address", "staff.")
+  await type("Its Members", "#entry-targets", "morgan@a.example,")
+  await type("Its Senders", "#entry-senders", "@spam.example,")
+  await type("Its Address", "#entry-address", "staff")
+  await until(find("#losers"))
+  await type("Its Address, after a preview of 2,000 rows", "#entry-address", "uk")
 } finally {
   chromium.kill()
   await has_exited

@@ -2,7 +2,7 @@
 import test_tabs { BrowserTab, css, wait }
 import ./rules/book { Book }
 import ./rules/helpers { book_of, tangle }
-import ./views/helpers as page { open_with }
+import ./views/helpers as page { catching_up, open_with, wait_for_preview }
 
 with test_tabs
 
@@ -45,8 +45,6 @@ fn big_company() -> Book {
   book_of(lines.map(line => line[..]))
 }
 
-const catching_up = "Catching up with the form…"
-
 // Types five letters a second.
 fn type_steadily(tab: BrowserTab, field: Str, text: Str) {
   tab.focus(field)
@@ -65,7 +63,7 @@ test "in a company of 1,000, the preview waits for a pause, and Save doesn't wai
   tab.click("Add an address")
   type_steadily(tab, "Address", "mo@a.example")
   type_steadily(tab, "Owner", "morgan")
-  wait(1s)
+  wait_for_preview(tab)
   expect tab.texts(css("#gainers li")) == ["morgan mo@a.example mail sent to mo@a.example"]
   expect tab.texts(css("#losers li")) == ["p0@a.example mail sent to mo@a.example"]
 

@@ -41,7 +41,9 @@ spec fn is_cut(before: Book, after: Book, sender: Sender, start: Address, route:
   route[0] == start
     and is_open(before, sender, route)
     and not has_repeats(route)
-    and any removal: Removal { is_made(removal, before, after) and is_by_way_of(removal, route) }
+    and any removal: Removal {
+      is_made(removal, before, after) and is_by_way_of(removal, route)
+    }
 }
 
 // A renamed entry's old address is gone, so that counts as a removal too.
@@ -176,7 +178,8 @@ fn removals_between(before: Book, after: Book) -> Set<Removal> {
   var removals = Set<Removal>()
   for from, entry in before.entries {
     invariant every removal: Removal {
-      removals.has(removal) == (is_made(removal, before, after) and not _rest.has(place_of(removal)))
+      removals.has(removal)
+        == (is_made(removal, before, after) and not _rest.has(place_of(removal)))
     }
 
     if not after.entries.has(from) { removals.add(:address(from)) }

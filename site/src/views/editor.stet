@@ -8,7 +8,7 @@ import ../rules/change { Filing, apply }
 import ../rules/draft { Draft, Field, Mistake, Outdated, Policy }
 import ../saved
 import ./address_list_field { AddressListField, Hint }
-import ./effects { Effects }
+import ./effects { EffectsAfterPause }
 import ./kind_icon { icon_of }
 
 table about(kind: Kind) -> Str {
@@ -137,7 +137,7 @@ pub view Editor(start: Draft) {
       </div>
       <aside aria-label="What saving would do">
         match @checked {
-          :ready(filing) => <Effects after={apply(saved.book, :file(filing))}/>
+          :ready(filing) => <EffectsAfterPause after={apply(saved.book, :file(filing))}/>
           :faulty(_) => <p class="muted">
             "Once the form is right, you’ll see here who would gain or lose mail."
           </p>

@@ -1,7 +1,7 @@
 import test_tabs { BrowserTab, css, open_tab, role }
 import ../rules/book { Link }
 import ../rules/helpers { Sketches, sketched }
-import ./helpers as page { open_editor, open_with }
+import ./helpers as page { open_editor, open_with, wait_for_preview }
 
 with test_tabs
 
@@ -20,6 +20,7 @@ test "a new group can hold other groups, and counts each mailbox once" {
   start_adding(tab, "Group")
   tab.type("Address", "Launch@finch.example")
   tab.paste("Members", "design@finch.example, maya@finch.example, MAYA@finch.example,")
+  wait_for_preview(tab)
   expect tab.texts(css("#gainers strong")) == ["Maya Lindqvist", "Leo Tanaka"]
   tab.click("Save")
   tab.type("To", "launch@finch.example")
@@ -48,6 +49,7 @@ test "a catch-all takes a dead member's mail, until that address is made" {
   tab.click("pat@finch.example on the map")
   tab.click("Create it")
   tab.type("Owner", "Pat Quinn")
+  wait_for_preview(tab)
   expect tab.texts(css("#losers strong")) == ["Leo Tanaka"]
   tab.click("Save")
   expect tab.texts(css("#deliveries strong"))
@@ -126,6 +128,7 @@ test "a form that was already open doesn't erase what another tab has saved sinc
 
   // Nothing that was typed is lost, and the preview then says what saving it would take back.
   first.click("Use this form instead")
+  wait_for_preview(first)
   expect first.texts(css("#losers strong")) == ["Leo Tanaka"]
   expect first.texts(css("#gainers strong")) == ["Dana Whitfield"]
   first.click("Save")
@@ -164,6 +167,7 @@ test "the preview of a new address for a mailbox warns that links won't follow i
   tab = open_tab("/")
   start_editing(tab, "ines")
   tab.type("Address", "inez@finch.example")
+  wait_for_preview(tab)
   expect tab.texts(css("#losers .address")) == ["ines@finch.example"]
   expect tab.texts(css("#gainers small")) == ["mail sent to inez@finch.example"]
   expect tab.texts(css("#caused li"))
@@ -180,6 +184,7 @@ const to_everyone = "mail sent to everyone@finch.example when it’s from dana@f
 
 // Returns the owners in one of the preview's lists, each followed by their lines about mail.
 fn listed(tab: BrowserTab, list: Str) -> List<Text> {
+  wait_for_preview(tab)
   tab.texts(css("#{list} strong, #{list} small"))
 }
 
@@ -239,5 +244,6 @@ test "taking out one link gets the same preview from the form as from the scisso
   tab.click("Keep it")
   open_editor(tab, "{link.from}")
   tab.click(css(".form-field:has(#entry-targets) [aria-label='Remove: {link.to}']"))
+  wait_for_preview(tab)
   expect from_scissors.size == 1 and tab.texts(css(".effects")) == from_scissors
 }

@@ -1,64 +1,100 @@
 // What a change to the book would do.
 import icons
+import worker
 import ../rules/affected { Affected }
 import ../rules/book { Book }
-import ../rules/impact { impact_of }
-import ../rules/problems { Problem, problems_only_in }
-import ../rules/spared { spared_by_other_routes }
+import ../rules/preview { Preview, preview_of }
+import ../rules/problems { Problem }
 import ../saved
 import ../words
 import ./findings { Findings, Tone, Wording }
 
-pub view Effects(after: Book) {
-  live impact = impact_of(saved.book, after)
-  live spared = spared_by_other_routes(saved.book, after)
+// This is longer than the gap between two letters, at five a second.
+const pause_in_typing = 300ms
 
+// For a change that's being typed. A large book's preview takes a while, so it's worked out in a
+// worker, where it can't hold up a letter that comes meanwhile.
+pub view EffectsAfterPause(after: Book) {
+  var latest: Preview? = none
+  live current: Preview? = if @latest is some(it)
+      and it.before == saved.book
+      and it.after == after {
+    it
+  } else {
+    none
+  }
+
+  task catch_up {
+    restart on saved.book, after
+
+    await sleep(pause_in_typing)
+    (now, later) = (copy saved.book, copy after)
+
+    // If the worker's script can't be loaded, a slow answer is better than none.
+    @latest = (await worker.run(() => preview_of(now, later))) else preview_of(now, later)
+  }
+
+  <Effects preview={@current}/>
+}
+
+// `preview` is none while it's being worked out.
+pub view Effects(preview: Preview?) {
   <div class="effects">
-    <p class="summary" role="status">{words.impact_verdict(@impact)}</p>
-    <Mailboxes
-      id="losers"
-      title="Stops getting"
-      tone={:bounced}
-      icon={icons.mail_minus}
-      book={saved.book}
-      affected={@impact.losers}
-    />
-    <Mailboxes
-      id="gainers"
-      title="Starts getting"
-      tone={:delivered}
-      icon={icons.mail_plus}
-      book={after}
-      affected={@impact.gainers}
-    />
-    if not @spared.is_complete {
-      <p class="alert warning">
-        "There are too many routes to check them all, so more mail may still arrive by another route than is listed here. Nothing that stops or starts is left out."
-      </p>
-    }
-    <Mailboxes
-      id="spared"
-      title="Still gets, by another route"
-      tone={:passing}
-      icon={icons.route}
-      book={after}
-      affected={@spared.rows}
-    />
-    <Problems
-      id="caused"
-      title="Causes"
-      tone={:looped}
-      icon={icons.triangle_alert}
-      problems={problems_only_in(after, saved.book)}
-    />
-    <Problems
-      id="mended"
-      title="Puts an end to"
-      tone={:delivered}
-      icon={icons.wrench}
-      problems={problems_only_in(saved.book, after)}
-    />
+    <p class="summary" class.muted={preview is none} role="status">
+      if preview is some(it) {
+        {words.impact_verdict(it.impact)}
+      } else {
+        "Catching up with the form…"
+      }
+    </p>
+    if preview is some(it) { <Lists preview={it}/> }
   </div>
+}
+
+view Lists(preview: Preview) {
+  <Mailboxes
+    id="losers"
+    title="Stops getting"
+    tone={:bounced}
+    icon={icons.mail_minus}
+    book={preview.before}
+    affected={preview.impact.losers}
+  />
+  <Mailboxes
+    id="gainers"
+    title="Starts getting"
+    tone={:delivered}
+    icon={icons.mail_plus}
+    book={preview.after}
+    affected={preview.impact.gainers}
+  />
+  if not preview.spared.is_complete {
+    <p class="alert warning">
+      "There are too many routes to check them all, so more mail may still arrive by another route than is listed here. Nothing that stops or starts is left out."
+    </p>
+  }
+  <Mailboxes
+    id="spared"
+    title="Still gets, by another route"
+    tone={:passing}
+    icon={icons.route}
+    book={preview.after}
+    affected={preview.spared.rows}
+  />
+  <Problems
+    id="caused"
+    title="Causes"
+    tone={:looped}
+    icon={icons.triangle_alert}
+    problems={preview.caused}
+  />
+  <Problems
+    id="mended"
+    title="Puts an end to"
+    tone={:delivered}
+    icon={icons.wrench}
+    problems={preview.mended}
+  />
 }
 
 view Mailboxes(

@@ -1,7 +1,7 @@
 import test_tabs { BrowserTab, css, open_tab }
 import ../rules/address { address }
 import ../rules/book { Book, Entry }
-import ./helpers as page { add_mailbox, follow_mail_to, open_editor, open_with }
+import ./helpers as page { add_mailbox, follow_mail_to, open_editor, open_with, wait_for_preview }
 
 with test_tabs
 
@@ -69,6 +69,7 @@ test "a preview has a row for each of Maya's mailboxes" {
 test "the form's preview says which mailbox would gain mail" {
   tab = open_with_home_mailbox()
   start_forwarding(tab, "maya@finch.example", "maya@home.example")
+  wait_for_preview(tab)
   expect named_in(tab, "gainers") == [at_home]
 }
 
@@ -198,6 +199,7 @@ test "each mailbox is named by any owner and by its address, once, wherever it's
   tab.click("Keep it")
   tab.click("Edit team@z.example")
   tab.type("Address", "crew@z.example")
+  wait_for_preview(tab)
   expect named_in(tab, "losers") == affected and named_in(tab, "gainers") == affected
 }
 

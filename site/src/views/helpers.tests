@@ -1,6 +1,6 @@
 // Steps that several page tests share.
 import json
-import test_tabs { BrowserTab, open_blank_tab }
+import test_tabs { BrowserTab, becomes_true, css, open_blank_tab }
 import ../rules/book { Book }
 
 pub fn open_with(book: Book) -> BrowserTab {
@@ -20,6 +20,12 @@ pub fn add_mailbox(tab: BrowserTab, address: Str, owner: Str) {
 pub fn open_editor(tab: BrowserTab, address: Str) {
   tab.click("Address book")
   tab.click("Edit {address}")
+}
+
+pub const catching_up = "Catching up with the form…"
+
+pub fn wait_for_preview(tab: BrowserTab) {
+  expect becomes_true(1s, () => not tab.has_text(css(".effects"), catching_up))
 }
 
 pub fn follow_mail_to(tab: BrowserTab, address: Str) {

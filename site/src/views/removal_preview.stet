@@ -3,6 +3,7 @@ import icons { Icon }
 import widgets/dialog
 import ../editing
 import ../rules/change { Removal, apply }
+import ../rules/preview { preview_of }
 import ../saved
 import ../words
 import ./effects { Effects }
@@ -19,7 +20,7 @@ pub view RemovalPreview(removal: Removal) {
     <h2>"What if this {@noun} went?"</h2>
     <Subject removal={removal}/>
     <div class="scroller">
-      <Effects after={apply(saved.book, :remove(removal))}/>
+      <Effects preview={preview_of(saved.book, apply(saved.book, :remove(removal)))}/>
     </div>
     <footer>
       <button autofocus on.click={editing.close_preview()}>"Keep it"</button>

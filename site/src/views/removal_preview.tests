@@ -1,7 +1,7 @@
 import test_tabs { BrowserTab, css, open_tab }
 import ../rules/book { Book, Entry }
 import ../rules/helpers { at, book_of, tangle }
-import ./helpers as page { open_editor, open_with }
+import ./helpers as page { open_editor, open_with, wait_for_preview }
 
 with test_tabs
 
@@ -76,6 +76,7 @@ fn start_forwarding_ravi_to_sales() -> BrowserTab {
 
 test "a second loop through Ravi is reported by itself, though the book counts the two as one" {
   tab = start_forwarding_ravi_to_sales()
+  wait_for_preview(tab)
   expect tab.texts(css("#caused li")) == [ravi_and_sales] and tab.count(css("#mended")) == 0
   tab.click("Save")
   expect tab.texts(css(".attention li span")).filter(line => line.starts_with("A loop"))
@@ -219,6 +220,7 @@ test "a preview says so when its list of who still gets mail may be short" {
   } else {
     tab.click("Edit far@a.example")
     tab.click("Remove: team@a.example")
+    wait_for_preview(tab)
   }
 
   expect tab.texts(css("#losers strong")) == ["bo@a.example"]
