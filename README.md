@@ -14,13 +14,6 @@ It's written in Stet, whose pages are experimental. It has only been tried in Ch
     stet prove          # proves the claims
     stet release        # writes the site to site/dist
 
-## Open questions
-
-These are for the owner. Each says what the page does today.
-
-4. **Should Escape ask before it throws away a filled-in form?** It cancels at once, unless it has suggestions to close.
-5. **Should "Show me" change the sender?** It keeps the one in From. If that sender is refused first, the lists show the refusal, and not the dead link or loop.
-
 ## Its rules
 
 These are settled. A real mail server may differ.
@@ -44,7 +37,10 @@ These are settled. A real mail server may differ.
 - Groups that contain each other can have millions of routes. Once a message's branches have made 2,000 stops between them, an address passes on only its first copy. The page then says "at least" of routes and loops, and a preview warns that its "Still gets" list may be short. No recipient, bounce or feeding address is left out.
 - A map of more than 400 links isn't drawn, though its lists are.
 - The form's preview follows a pause in typing. Until then it says that it's catching up, and shows no earlier answer. Save doesn't wait for it.
+- A preview may be slow where a book names hundreds of senders.
+- Escape cancels the form at once, as Cancel does, unless it has suggestions to close.
 - If another tab changes or removes an entry while its form is open, the form says so, and isn't saved until "Use this form instead" is chosen.
+- "Show me" keeps the sender that's in From. If that sender is refused first, the lists show the refusal, and not the dead link or loop.
 - A file with a field that the page doesn't know, at any depth, is refused. The page names the first one, and its address if it's in an entry. An entry only needs its "kind". The book that's kept in the browser isn't refused for an unknown field.
 - Undo goes back 200 changes. A reload, or a change in another tab, clears it.
 
