@@ -54,8 +54,13 @@ spec fn is_made(removal: Removal, before: Book, after: Book) -> Bool {
   }
 }
 
-spec fn are_the_removals(removals: Set<Removal>, before: Book, after: Book) -> Bool {
-  every removal: Removal { removals.has(removal) == is_made(removal, before, after) }
+// `places` has the address that each removal is made at, so that a journey can look for them all at
+// once.
+type Removals { all: Set<Removal>, places: Set<Address> }
+  claim every removal in @all { @places.has(place_of(removal)) }
+
+spec fn are_the_removals(removals: Removals, before: Book, after: Book) -> Bool {
+  every removal: Removal { removals.all.has(removal) == is_made(removal, before, after) }
 }
 
 spec fn is_by_way_of(removal: Removal, route: [Address]) -> Bool {
@@ -140,7 +145,7 @@ fn spared_feeds(before: Book, after: Book, named: [Address]) -> Search {
 
   // Most edits remove nothing, and needn't follow any mail.
   removals = removals_between(before, after)
-  if removals.is_empty() { return Search {} }
+  if removals.all.is_empty() { return Search {} }
 
   senders = kinds_of_sender(named)
   starts = Set.of(before.addresses() + after.addresses()).into_list()
@@ -172,7 +177,7 @@ fn spared_feeds(before: Book, after: Book, named: [Address]) -> Search {
   search
 }
 
-fn removals_between(before: Book, after: Book) -> Set<Removal> {
+fn removals_between(before: Book, after: Book) -> Removals {
   claim are_the_removals(result, before, after)
 
   var removals = Set<Removal>()
@@ -187,13 +192,13 @@ fn removals_between(before: Book, after: Book) -> Set<Removal> {
     removals.extend(lost.map(to => Removal.link(Link { from, to })))
   }
 
-  removals
+  Removals { places: Set.of(removals.keys().map(removal => copy place_of(removal))), all: removals }
 }
 
 fn spared_at(
   before: Book,
   after: Book,
-  removals: Set<Removal>,
+  removals: Removals,
   sender: Sender,
   start: Address,
 ) -> Search {
@@ -208,7 +213,7 @@ fn spared_at(
 
   // A message that never comes to what's removed has nothing to spare, however tangled it is.
   journey = follow(before, sender, start)
-  comes_to_one = removals.any(removal => journey.reached.has(place_of(removal)))
+  comes_to_one = journey.reached.any(address => removals.places.has(address))
   prove every route: Route {
     if is_cut(before, after, sender, start, route) { comes_to_one }
   } by {
@@ -217,7 +222,7 @@ fn spared_at(
 
   if not comes_to_one { return Search {} }
 
-  cut = journey.routes.filter(route => not is_loop(route) and cuts(removals, route))
+  cut = journey.routes.filter(route => not is_loop(route) and cuts(removals.all, route))
   prove every route: Route {
     if journey.has_every_route and is_cut(before, after, sender, start, route) { cut.has(route) }
   } by {
