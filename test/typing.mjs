@@ -47,7 +47,7 @@ const profile = mkdtempSync(join(tmpdir(), "typing-"))
 const chromium = spawn(
   process.env.CHROME_PATH ?? "chromium",
   ["--headless", "--no-sandbox", "--remote-debugging-pipe", `--user-data-dir=${profile}`],
-  { stdio: ["ignore", "ignore", "ignore", "pipe", "pipe"], timeout: 180_000 },
+  { stdio: ["ignore", "ignore", "ignore", "pipe", "pipe"], detached: true, timeout: 300_000 },
 )
 
 // Chromium's DevTools protocol: JSON messages, each ended by a zero byte.
@@ -138,7 +138,8 @@ try {
   await until(find("#losers"))
   await type("Its Address, after a preview of 2,000 rows", "#entry-address", "uk")
 } finally {
-  chromium.kill()
+  // This ends its whole group, or a helper could go on writing to the profile.
+  process.kill(-chromium.pid, "SIGKILL")
   await has_exited
   server.close()
   rmSync(profile, { recursive: true, force: true, maxRetries: 10 })
