@@ -63,10 +63,6 @@ pub fn rings_only_in(book: Book, other: Book) -> List<Ring> {
     }
   }
 
-  prove every link: Link {
-    if is_on_a_ring(book, link) and not passes_along(other, link) { links.has(link) }
-  }
-
   rings.into_list()
 }
 

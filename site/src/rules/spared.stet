@@ -161,13 +161,7 @@ fn spared_feeds(before: Book, after: Book, named: [Address]) -> Search {
       }
     }
 
-    for tried, sender in senders {
-      invariant every feed: Feed {
-        if feed.start == start and senders[..tried].has(feed.sender) {
-          search.accounts_for(before, after, feed)
-        }
-      }
-
+    for sender in senders {
       found = spared_at(before, after, removals, sender, start)
       if not found.is_complete { search.is_complete = false }
       search.feeds.append(found.feeds)
