@@ -46,7 +46,7 @@ These are settled. A real mail server may differ.
 
 ## What's proved
 
-These hold for every address book, sender and address. The claims are in site/src/rules.
+These hold for every address book, sender and address. The claims are in site/src/rules, apart from the one about short names, in site/src/words.stet.
 
 - **Recipients.** A mailbox is listed as getting a message, once, exactly when there's an open route to it and it keeps its mail. So no loop or bounce elsewhere can cost it a delivery. Every other mailbox is listed as never getting it, once, and for a reason that's true.
 - **Routes.** Each delivery, bounce and feeding address has at least one route. Each of those is real, is listed once, and doesn't go round a loop. For an address that's closed to the sender, they're the routes that its mail would take. None is missing unless the answer says that there are too many, and it only says so if there really are 2,000 stops.
@@ -56,7 +56,7 @@ These hold for every address book, sender and address. The claims are in site/sr
 - **Bounces.** An address is listed as bouncing, once and with the right reason, exactly when the message gets there, and is neither kept nor passed on.
 - **Tracing back** agrees with following forward. It lists each address that the book mentions and that leads to the mailbox, once, and no other. One is said to feed the mailbox exactly when this sender's mail gets there and is kept, and otherwise its reason is true. An unknown name feeds it exactly when that name's catch-all does.
 - **Previews.** "Stops getting" and "Starts getting" have exactly the mail that would be lost and gained, from every sender and to every address. So each "when", "unless" and "other than" takes in just the right senders, and "any unknown name" is true of each name that isn't mentioned in the book before or after. A mailbox has one row in a list, with each address once, and no row or address is there without cause.
-- **A preview's loops.** Each loop that it names is really made or broken, and each link that's gained or lost on a loop is on one that it names. So no loop is made or broken without a word.
+- **A preview's loops.** Each loop that it names is really made or broken, and each link that's gained or lost on a loop is on one that it names. So a preview is never silent about a change that makes or breaks a loop. Putting those loops under "Causes" and "Puts an end to" is only tested.
 - **"Still gets"** has only mail that arrives now by way of a link or an address that the change removes, and would arrive after it. It has all such mail to the addresses that the book mentions before or after, unless it warns of too many routes, and it only warns if some message really makes 2,000 stops.
 - **Short names.** Two different addresses never get the same short name for a loop or a hop, if the book mentions either. That other names stay short is only tested.
 - **Changes.** Removing a link takes out that link, and leaves every kind, owner, restriction, kept copy and other link. It sends mail to nobody new, other than the mailbox that it came from. Saving, renaming or removing an entry leaves every other entry as it was.
