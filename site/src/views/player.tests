@@ -11,10 +11,10 @@ test "each hop says what happens on it" {
 
   for _ in 0..2 { tab.click("Next hop") }
   expect tab.texts(css(".narration li")) == [
-    "sales → europe@finch.example This group passes it to 3 addresses.",
-    "sales → tom@finch.example Forwarded to 1 address, with no copy kept.",
-    "sales → ravi@finch.example Delivered, and forwarded to 1 address.",
-    "sales → managers@finch.example Bounces. Only takes mail from anyone at finch.example.",
+    "sales@finch.example → europe@finch.example This group passes it to 3 addresses.",
+    "sales@finch.example → tom@finch.example Forwarded to 1 address, with no copy kept.",
+    "sales@finch.example → ravi@finch.example Delivered, and forwarded to 1 address.",
+    "sales@finch.example → managers@finch.example Bounces. Only takes mail from anyone at finch.example.",
   ]
   expect tab.count(css(".stop.lit")) == 6 and tab.count(css(".letter")) == 4
 
