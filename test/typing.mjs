@@ -41,7 +41,7 @@ const server = createServer((request, response) => {
   } catch {
     response.writeHead(404).end()
   }
-}).listen(process.env.PORT, "127.0.0.1")
+}).listen(0, "127.0.0.1")
 
 const profile = mkdtempSync(join(tmpdir(), "typing-"))
 const chromium = spawn(
@@ -111,7 +111,7 @@ try {
   await send("Page.enable")
   const source = `localStorage.book = ${JSON.stringify(JSON.stringify(company()))}`
   await send("Page.addScriptToEvaluateOnNewDocument", { source })
-  await send("Page.navigate", { url: `http://127.0.0.1:${process.env.PORT}/` })
+  await send("Page.navigate", { url: `http://127.0.0.1:${server.address().port}/` })
   await until(`${find(".verdict")}?.innerText == "1000 mailboxes get it."`)
 
   const owner = ".fields > label > input"
