@@ -5,6 +5,7 @@ A mail routing explorer. Enter made-up mailboxes, aliases, groups, forwarding ru
 - **Follow a message.** Choose a sender and an address, and see the deliveries, bounces and loops on a map, all at once or hop by hop. Open a mailbox to see its routes, and copy them for a reply.
 - **Trace back a mailbox** to every address that feeds it.
 - **Click a link** on the map, or any pair of scissors, to see who'd be affected if it went. The preview covers every sender, and not just the one that's chosen. Removing or editing an address gets the same preview.
+- **Stop this mail…**, in an opened row of "Gets it" or "Feeds it", plans which links to remove together, so that one address's mail no longer reaches one mailbox. It suggests links, says whether they're enough, and previews them as one change.
 - **The address book** lists everything, and flags dead links and loops. It's kept in the browser, and can be downloaded or opened as a file. Ctrl+Z undoes a change.
 
 It's written in Stet, whose pages are experimental. It has only been tried in Chromium.
@@ -43,6 +44,18 @@ These are settled. A real mail server may differ.
 - "Show me" keeps the sender that's in From. If that sender is refused first, the lists show the refusal, and not the dead link or loop.
 - A file with a field that the page doesn't know, at any depth, is refused. The page names the first one, and its address if it's in an entry. An entry only needs its "kind". The book that's kept in the browser isn't refused for an unknown field.
 - Undo goes back 200 changes. A reload, or a change in another tab, clears it.
+
+### Plans
+
+- A plan is for one address and one other mailbox, and covers every sender, whoever is in From. A route counts only if some one sender's mail is delivered along all of it, without going round a loop. Falling to a catch-all can't be removed, though the catch-all's own links can.
+- It suggests "At the mailbox", the last link of every route, which it starts as. Then "At the address", the first removable link of every route, and then "In between", each link that's enough by itself. No set of links is offered twice. Each has two counts from its "Stops getting": other mailboxes, and this mailbox's addresses, where "any unknown name" counts as one.
+- Links are written in full, in the alphabetical order of their two whole addresses. A catch-all's is `*@domain`, so it comes first.
+- A plan says "would no longer get" exactly when, without its links, no sender's mail to the address is delivered to the mailbox. It then marks "Not needed" on each link that could be put back by itself. Otherwise it says from whom the mail would still come, and shows a route that's as short as any sender's.
+- Too many routes may shorten a plan's "Still gets", with its warning, and nothing else in it.
+- While an answer is being worked out, the plan says that it's catching up, and shows no earlier one. "Copy as text" waits for the preview. "Remove the links" doesn't, as Save doesn't, and only needs a link to remove. One Undo takes it back.
+- "Copy as text" has the verdict, each link, any route that's left and all of the preview.
+- Cancel, Escape and a click outside close a plan, and it isn't kept.
+- If another tab changes the book, a plan is worked out again. A link that has gone leaves it, and doesn't rejoin it if it comes back. If the book no longer delivers that mail from anyone, the plan closes, with a notice that stays until it's dismissed.
 
 ## What's proved
 
