@@ -92,6 +92,31 @@ pub fn Book.without_link(self, link: Link) -> Book {
   Book { entries }
 }
 
+// Whether `after` lacks these links, and is otherwise this book: no address comes or goes, and each
+// keeps its kind, its owner, its restriction, its copy and its other links, in their order.
+pub spec fn Book.loses_only(self, links: [Link], after: Book) -> Bool {
+  every from: Address {
+    if @entries.get(from) is some(entry) {
+      after.entries.get(from)
+        == Entry { ..entry, targets: entry.targets.filter(to => not links.has(Link { from, to })) }
+    } else {
+      not after.entries.has(from)
+    }
+  }
+}
+
+pub fn Book.without_links(self, links: [Link]) -> Book {
+  claim @loses_only(links, result)
+  claim every link: Link {
+    result.has_link(link) == (@has_link(link) and not links.has(link))
+  }
+
+  cut = Set.of(links)
+  var entries = @entries
+  for from, edit entry in entries { entry.targets.retain(to => not cut.has(Link { from, to })) }
+  Book { entries }
+}
+
 pub spec fn Book.mentions(self, address: Address) -> Bool {
   @entries.has(address) or any _, entry in @entries { entry.targets.has(address) }
 }

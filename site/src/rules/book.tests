@@ -1,6 +1,6 @@
 import json
 import ./address { address }
-import ./helpers { Sketches, sketched }
+import ./helpers { Name, Sketches, link, sketched }
 
 fn small_book() -> Book {
   var book = Book()
@@ -18,6 +18,16 @@ test "removing a link leaves the group's other members" {
   book = small_book()
     .without_link(Link { from: address("team@a.example"), to: address("ann@a.example") })
   expect book.entries[address("team@a.example")].targets == [address("gone@a.example")]
+}
+
+test "removing links together is the same as removing each in turn" (
+  sketches: Sketches,
+  pairs: List<(Name, Name)>,
+) {
+  (book, links) = (sketched(sketches), pairs.map(((from, to)) => link(from.text, to.text)))
+  var in_turn = copy book
+  for one in links { in_turn = in_turn.without_link(one) }
+  expect json.encode(book.without_links(links)) == json.encode(in_turn)
 }
 
 test "a deleted address is still mentioned by what links to it" {

@@ -14,13 +14,14 @@ pub fn Removal.is_possible_in(self, book: Book) -> Bool {
   }
 }
 
-pub type Change = remove(Removal) | file(Filing) | replace(Book)
+pub type Change = remove(Removal) | cut(List<Link>) | file(Filing) | replace(Book)
 
 // Whether a change is about the entry at this address.
 spec fn Change.touches(self, address: Address) -> Bool {
   match self {
     :remove(:link(link)) => address == link.from
     :remove(:address(removed)) => address == removed
+    :cut(links) => any link in links { address == link.from }
     :file(filing) => address == filing.address or filing.replaces == address
     :replace(_) => true
   }
@@ -41,6 +42,7 @@ pub fn apply(book: Book, change: Change) -> Book {
       not result.entries.has(link.from)
     }
     :remove(:address(address)) => not result.entries.has(address)
+    :cut(links) => book.loses_only(links, result)
     :file(filing) => result.entries.get(filing.address) == filing.entry
       and if filing.replaces is some(former) {
         result.entries.has(former) == (former == filing.address)
@@ -51,6 +53,7 @@ pub fn apply(book: Book, change: Change) -> Book {
   match change {
     :remove(:link(link)) => book.without_link(link)
     :remove(:address(address)) => book.without_address(address)
+    :cut(links) => book.without_links(links)
     :file(filing) => filed(book, filing)
     :replace(other) => other
   }
