@@ -115,3 +115,23 @@ fn mentions(senders: Str, sender: Sender) -> Bool {
 pub fn addresses_to_try() -> List<Address> {
   Name.all.map(name => at(name.text)) + ["zed", "zed@b.example", "zed@c.example"].map(at)
 }
+
+// A sketch seldom has several routes to one mailbox. Here ann is always a mailbox, and each pair is
+// one more link.
+pub fn woven(sketches: Sketches, pairs: [(Name, Name)]) -> Book {
+  var book = sketched(sketches)
+  book.put(at("ann"), Entry {
+    ..book.entries.get(at("ann")) else Entry { kind: :mailbox },
+    kind: :mailbox,
+  })
+
+  for (from, to) in pairs {
+    (place, target) = (at(from.text), at(to.text))
+    var entry = copy book.entries.get(place)
+      else Entry { kind: if place.is_wildcard() { :catch_all } else { :group } }
+    if not target.is_wildcard() { entry.targets.push_unique(target) }
+    book.put(place, entry)
+  }
+
+  book
+}

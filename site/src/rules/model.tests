@@ -1,7 +1,7 @@
 // A slow, plain reading of README.md's rules. It calls none of the code that it checks.
 import ./address { Address }
-import ./book { Book, Entry }
-import ./helpers { at }
+import ./book { Book, Entry, Link }
+import ./helpers { at, senders_to_try }
 import ./senders { Sender }
 
 fn lets_in(entry: Entry, sender: Sender) -> Bool {
@@ -54,4 +54,22 @@ pub fn ends_of(routes: [List<Address>]) -> Set<Address> {
 
 pub fn plain_recipients(book: Book, sender: Sender, start: Address) -> Set<Address> {
   ends_of(plain_deliveries(book, sender, start))
+}
+
+// Returns the routes along which some sender's mail to `start` is delivered to `mailbox`.
+pub fn plain_ways(book: Book, start: Address, mailbox: Address) -> List<List<Address>> {
+  senders_to_try()
+    .flat_map(sender => plain_deliveries(book, sender, start))
+    .filter(route => route[route.size - 1] == mailbox)
+}
+
+// Returns the links of a route that can be removed, which leaves out any fall to a catch-all.
+pub fn plain_links(route: [Address]) -> List<Link> {
+  List
+    .filled_by(route.size - 1, stop => Link { from: route[stop], to: route[stop + 1] })
+    .filter(link => link.to.name != "*")
+}
+
+pub fn avoids(route: [Address], links: [Link]) -> Bool {
+  not plain_links(route).any(link => links.has(link))
 }
