@@ -36,7 +36,7 @@ pub fn impact_of(before: Book, after: Book) -> Impact {
   Impact { losers: losers_of(before, after, named), gainers: losers_of(after, before, named) }
 }
 
-fn losers_of(before: Book, after: Book, named: [Address]) -> List<Affected> {
+pub fn losers_of(before: Book, after: Book, named: [Address]) -> List<Affected> {
   proved require covers(named, before) and covers(named, after)
 
   claim are_the_losses(result, before, after) and is_tidy(result)
