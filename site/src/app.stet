@@ -5,7 +5,9 @@ import widgets/tabs
 import widgets/toasts
 import widgets/tooltips
 import ./editing
+import ./planning
 import ./saved
+import ./views/plan_sheet { PlanSheet }
 import ./views/removal_preview { RemovalPreview }
 import ./views/toolbar { Toolbar }
 import ./question { Screen }
@@ -61,6 +63,7 @@ view Page() {
       </tabs.Panel>
     </main>
     if editing.previewed is some(removal) { <RemovalPreview removal={removal}/> }
+    if planning.mail is some(mail) { <PlanSheet mail={mail}/> }
     if editing.draft is some(draft) { <Editor start={draft}/> }
     <dialog.ConfirmDialog/>
     <toasts.ToastList/>

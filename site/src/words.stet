@@ -7,6 +7,7 @@ import ./rules/impact { Impact }
 import ./rules/problems { Problem }
 import ./rules/journey { Route, is_loop, links_of }
 import ./rules/outcome { Miss, Outcome }
+import ./rules/plan { Mail, Verdict }
 import ./rules/routing { Bounce }
 import ./rules/senders { Restriction }
 
@@ -52,6 +53,10 @@ pub fn link_phrase(book: Book, link: Link) -> Str {
 
 pub fn destination(link: Link) -> Text {
   if link.to.is_wildcard() { "the catch-all for {link.to.domain}" } else { "{link.to}" }
+}
+
+pub fn both_ends(link: Link) -> Text {
+  "{link.from}{if link.from.is_wildcard() { " (catch-all)" } else { "" }} → {link.to}"
 }
 
 // Returns a numbered sentence for each route.
@@ -150,6 +155,15 @@ pub fn impact_verdict(impact: Impact) -> Text {
     (false, true) => "{losers} would lose mail."
     (true, false) => "{gainers} would gain mail."
     (false, false) => "{losers} would lose mail, and {impact.gainers.size} would gain some."
+  }
+}
+
+pub fn plan_verdict(book: Book, mail: Mail, verdict: Verdict) -> Text {
+  (who, what) = (title_of(book, mail.mailbox), "mail sent to {spelled_out(mail.start)}")
+  match verdict {
+    :stopped(_) => "{who} would no longer get {what}."
+    :arrives(:always, _) => "{who} would still get {what}."
+    :arrives(from, _) => "{who} would still get {what} {from}."
   }
 }
 

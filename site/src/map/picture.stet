@@ -3,6 +3,7 @@ import icons { Icon }
 import extra/zoomable { Zoomable }
 import extra/zoomable/zoom { Zoom }
 import ../editing
+import ../planning
 import ../question
 import ../rules/address { Address }
 import ../rules/book { Entry }
@@ -115,7 +116,9 @@ view Wire(arrow: Arrow, points: [Point], is_lit: Bool) {
   <g
     class="wire {arrow.traffic.name}"
     class.lit={is_lit}
-    class.doomed={editing.previewed is some(:link(link)) and link == arrow.link}
+    class.doomed={
+      (editing.previewed is some(:link(link)) and link == arrow.link) or planning.has(arrow.link)
+    }
     data-link="{arrow.link.from} → {arrow.link.to}"
   >
     <path class="line" d={@path}/>

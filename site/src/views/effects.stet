@@ -37,15 +37,11 @@ pub view EffectsAfterPause(after: Book) {
   <Effects preview={@current}/>
 }
 
-// `preview` is none while it's being worked out.
-pub view Effects(preview: Preview?) {
+// `preview` is none while it's being worked out, and `waiting` is then shown in its place.
+pub view Effects(preview: Preview?, waiting: Str = "Catching up with the form…") {
   <div class="effects">
     <p class="summary" class.muted={preview is none} role="status">
-      if preview is some(it) {
-        {words.impact_verdict(it.impact)}
-      } else {
-        "Catching up with the form…"
-      }
+      if preview is some(it) { {words.impact_verdict(it.impact)} } else { {waiting} }
     </p>
     if preview is some(it) { <Lists preview={it}/> }
   </div>

@@ -12,6 +12,7 @@ import ../words { Title }
 import ./address_field { AddressField }
 import ./findings { Finding, Findings, RouteLimitNotice, Wording }
 import ./inspector { Inspector }
+import ./plan_sheet { StopButton }
 import ./player { Narration, PlayerControls }
 import ./routes { Routes }
 import ./sender_field { SenderField, SenderHelp }
@@ -91,7 +92,9 @@ view OutcomeLists(outcome: Outcome) {
           tally={words.counted(delivery.routes.size, "route", @is_exact)}
           subject={:address(delivery.mailbox)}
         >
-          <Routes routes={delivery.routes}/>
+          <Routes routes={delivery.routes}>
+            <StopButton start={delivery.routes[0][0]} mailbox={delivery.mailbox}/>
+          </Routes>
         </Finding>
       }
     </Findings>

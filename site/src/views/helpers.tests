@@ -32,3 +32,14 @@ pub fn follow_mail_to(tab: BrowserTab, address: Str) {
   tab.click("Follow a message")
   tab.type("To", address)
 }
+
+pub fn wait_for_plan(tab: BrowserTab) {
+  expect becomes_true(2s, () => not tab.has_text(css("body"), "Catching up"))
+}
+
+// `row` is the start of the row's label.
+pub fn open_plan(tab: BrowserTab, row: Str) {
+  tab.click(css("button.finding[aria-label^='{row}']"))
+  tab.click("Stop this mail…")
+  wait_for_plan(tab)
+}

@@ -11,7 +11,14 @@ import ../words
 const first_batch = 4
 const next_batch = 20
 
-pub view Routes(routes: [Route]) {
+// What a route's scissors do with a link.
+pub table Scissors | verb: Str          | tip: Str {
+  preview          | "Preview removing" | "What if this link went?"
+  plan             | "Cut"              | "Add this link to the plan"
+}
+
+// `children` are more buttons, to go under the routes.
+pub view Routes(routes: [Route], children: view()) {
   var shown = first_batch
 
   <div class="routes">
@@ -19,6 +26,10 @@ pub view Routes(routes: [Route]) {
       <RouteSteps
         route={route}
         title={if routes.size > 1 { "Route {index + 1}" } else { "The route" }}
+        scissors={:preview}
+        on.cut={editing.preview(:link(value))}
+        on.pointerenter={question.point_at(route)}
+        on.pointerleave={question.point_at(none)}
       />
     }
     <div class="row">
@@ -30,6 +41,7 @@ pub view Routes(routes: [Route]) {
       <button class="small ghost" on.click={copy_text(words.explanation(saved.book, routes))}>
         <Icon name={icons.copy_icon}/>"Copy as text"
       </button>
+      children()
     </div>
   </div>
 }
@@ -44,23 +56,24 @@ action copy_text(text: Text) {
   }
 }
 
-view RouteSteps(route: Route, title: Str) {
-  <figure
-    class="route"
-    on.pointerenter={question.point_at(route)}
-    on.pointerleave={question.point_at(none)}
-  >
+pub view RouteSteps(route: Route, title: Str, scissors: Scissors, on.cut: Link, ...figure) {
+  <figure class="route" ...>
     <figcaption>{title}</figcaption>
     <ol>
       <li><span class="step">{words.spelled_out(route[0])}</span></li>
       for index, link in links_of(route) key index {
-        <Step link={link} closes_loop={is_loop(route) and index == route.size - 2}/>
+        <Step
+          link={link}
+          closes_loop={is_loop(route) and index == route.size - 2}
+          scissors={scissors}
+          on.cut={on.cut(link)}
+        />
       }
     </ol>
   </figure>
 }
 
-view Step(link: Link, closes_loop: Bool) {
+view Step(link: Link, closes_loop: Bool, scissors: Scissors, on.cut) {
   <li>
     <span class="step">
       <small>"{words.link_phrase(saved.book, link)} "</small>
@@ -70,9 +83,9 @@ view Step(link: Link, closes_loop: Bool) {
     if saved.book.has_link(link) {
       <button
         class="ghost icon small"
-        aria-label="Preview removing {link.from} → {link.to}"
-        data-tip="What if this link went?"
-        on.click={editing.preview(:link(link))}
+        aria-label="{scissors.verb} {link.from} → {link.to}"
+        data-tip={scissors.tip}
+        on.click={on.cut()}
       >
         <Icon name={icons.scissors}/>
       </button>

@@ -5,11 +5,13 @@ import ../map/picture { Picture }
 import ../question
 import ../rules/address { Address }
 import ../rules/feeders { Feeder, feeders_of }
+import ../rules/journey { end_of }
 import ../rules/senders { Sender }
 import ../saved
 import ../words { Title }
 import ./findings { Finding, Findings, RouteLimitNotice, Tone }
 import ./inspector { Inspector }
+import ./plan_sheet { StopButton }
 import ./routes { Routes }
 import ./sender_field { SenderField, SenderHelp }
 
@@ -100,7 +102,11 @@ view FeederList(id: HtmlName, title: Str, tone: Tone, icon: icons.Drawing, feede
         tally={words.counted(feeder.routes.size, "route", feeder.has_every_route)}
         subject={:address(feeder.address)}
       >
-        <Routes routes={feeder.routes}/>
+        <Routes routes={feeder.routes}>
+          if feeder.miss is none {
+            <StopButton start={feeder.address} mailbox={end_of(feeder.routes[0])}/>
+          }
+        </Routes>
       </Finding>
     }
   </Findings>

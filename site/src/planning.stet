@@ -1,0 +1,34 @@
+// The plan that's open, if there is one. It changes nothing until its links are removed.
+import widgets/toasts
+import ./rules/book { Link }
+import ./rules/plan { Mail }
+import ./rules/suggestions { in_order }
+import ./saved
+
+pub var mail: Mail? = none
+
+// This is none until the links that the plan starts with have been worked out.
+pub var links: List<Link>? = none
+
+pub fn open(wanted: Mail) { (@mail, @links) = (wanted, none) }
+
+pub fn close() { (@mail, @links) = (none, none) }
+
+pub fn has(link: Link) -> Bool { @links is some(chosen) and chosen.has(link) }
+
+pub fn choose(chosen: [Link]) { @links = chosen.list() }
+
+pub fn cut(link: Link) {
+  if @links is some(chosen) and not chosen.has(link) { @links = in_order(chosen + [link]) }
+}
+
+pub fn put_back(link: Link) {
+  if edit @links is some(chosen) { chosen.retain(other => other != link) }
+}
+
+pub fn remove_links() {
+  chosen = @links.take() else return
+  saved.make(:cut(chosen))
+  close()
+  toasts.show("Removed {chosen.size.with_noun("link", "links")}.")
+}

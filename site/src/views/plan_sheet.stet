@@ -1,0 +1,141 @@
+// A plan to stop one address's mail from reaching one mailbox, with all that it would do.
+import icons { Icon }
+import worker
+import widgets/dialog
+import ../planning
+import ../rules/address { Address }
+import ../rules/book { Book, Link }
+import ../rules/change { apply }
+import ../rules/plan { Mail, Verdict, verdict_on }
+import ../rules/preview { Preview, preview_of }
+import ../rules/suggestions { suggestions_for }
+import ../saved
+import ../words
+import ./effects { Effects }
+import ./routes { RouteSteps }
+
+// The preview takes far longer than the verdict, so it follows.
+data Review { book: Book, links: List<Link>, verdict: Verdict, preview: Preview? = none }
+
+// No link brings a mailbox the mail for its own address, so there's no plan for that.
+pub view StopButton(start: Address, mailbox: Address) {
+  if start != mailbox {
+    <button class="small" on.click={planning.open(Mail { start, mailbox })}>
+      <Icon name={icons.mail_minus}/>"Stop this mail…"
+    </button>
+  }
+}
+
+pub view PlanSheet(mail: Mail) {
+  var latest: Review? = none
+  live review: Review? = if @latest is some(it)
+      and it.book == saved.book
+      and planning.links == it.links {
+    it
+  } else {
+    none
+  }
+
+  // A large book's answers take a while, so each is worked out in a worker. If the worker's script
+  // can't be loaded, a slow answer is better than none.
+  task begin {
+    (book, wanted) = (copy saved.book, copy mail)
+    offered =
+      (await worker.run(() => suggestions_for(book, wanted))) else suggestions_for(book, wanted)
+    if offered.first() is some(first) { planning.choose(first.links) }
+  }
+
+  task catch_up {
+    restart on saved.book, planning.links
+
+    (book, wanted) = (copy saved.book, copy mail)
+    links = copy planning.links else return
+    verdict =
+      (await worker.run(() => verdict_on(book, wanted, links))) else verdict_on(book, wanted, links)
+    @latest = Review { book, links, verdict }
+    preview =
+      (await worker.run(() => preview_without(book, links))) else preview_without(book, links)
+    @latest = Review { book, links, verdict, preview }
+  }
+
+  <dialog.Sheet
+    side={:right}
+    class="preview plan"
+    aria-label="Plan to stop this mail"
+    on.close={planning.close()}
+  >
+    <h2>"Stop this mail"</h2>
+    <Standing mail={mail} verdict={@review?.verdict}/>
+    <div class="scroller" role="group" aria-label="The plan" tabindex="0">
+      if planning.links is some(links) { <Links links={links} verdict={@review?.verdict}/> }
+      if @review is some(it) {
+        <Effects preview={it.preview} waiting="Catching up with the preview…"/>
+      }
+    </div>
+    <footer>
+      <button autofocus on.click={planning.close()}>"Cancel"</button>
+      <button
+        class="danger"
+        disabled={(planning.links?.size else 0) == 0}
+        on.click={planning.remove_links()}
+      >
+        "Remove the links"
+      </button>
+    </footer>
+  </dialog.Sheet>
+}
+
+fn preview_without(book: Book, links: [Link]) -> Preview {
+  preview_of(book, apply(book, :cut(links)))
+}
+
+view Standing(mail: Mail, verdict: Verdict?) {
+  live tone: Literal = match verdict {
+    some(:stopped(_)) => "delivered"
+    some(:arrives(_, _)) => "looped"
+    none => "missed"
+  }
+
+  <p id="plan-verdict" class="standing {@tone}" role="status">
+    if verdict is some(it) {
+      {words.plan_verdict(saved.book, mail, it)}
+    } else {
+      "Catching up with the plan…"
+    }
+  </p>
+}
+
+// A button here goes away when it's pressed, and the section then takes the focus.
+view Links(links: [Link], verdict: Verdict?) {
+  <section id="plan-links" class="bounced" aria-label="Links to remove" tabindex="-1">
+    <h3>"Links to remove"</h3>
+    if links.is_empty() { <p class="muted">"There are none."</p> }
+    <ul>
+      for link in links key link {
+        <li>
+          <span class="ends">{words.both_ends(link)}</span>
+          if verdict is some(:stopped(unneeded)) and unneeded.has(link) {
+            <span class="badge warning">"Not needed"</span>
+          }
+          <button
+            class="small"
+            aria-label="Put back {link.from} → {link.to}"
+            on.click={planning.put_back(link)}
+          >
+            "Put back"
+          </button>
+        </li>
+      }
+    </ul>
+    if verdict is some(:arrives(_, route)) {
+      <div class="looped">
+        <RouteSteps
+          route={route}
+          title="A shortest route that’s left"
+          scissors={:plan}
+          on.cut={planning.cut(value)}
+        />
+      </div>
+    }
+  </section>
+}

@@ -1,0 +1,160 @@
+import test_tabs { BrowserTab, css, open_tab }
+import ./helpers as page { follow_mail_to, open_editor, open_plan, wait_for_plan }
+
+with test_tabs
+
+const maya = "Maya Lindqvist (maya@finch.example)"
+const maya_is_free = "{maya} would no longer get mail sent to sales@oldfinch.example."
+const maya_is_not_free = "{maya} would still get mail sent to sales@oldfinch.example."
+
+// As in the ticket, a name alone is at finch.example.
+fn read(tab: BrowserTab, selector: Str) -> List<Text> {
+  tab.texts(css(selector)).map(text => text.replace("@finch.example", ""))
+}
+
+fn links(tab: BrowserTab) -> List<Text> { read(tab, "#plan-links .ends") }
+
+fn verdict(tab: BrowserTab) -> Text { tab.texts(css("#plan-verdict")).join("") }
+
+fn route_left(tab: BrowserTab) -> Text { read(tab, "#plan-links .step").join(" ") }
+
+fn adjust(tab: BrowserTab, verb: Str, from: Str, to: Str) {
+  tab.click("{verb} {from}{if from.has('@') { "" } else { "@finch.example" }} → {to}@finch.example")
+  wait_for_plan(tab)
+}
+
+fn open_mayas_plan() -> BrowserTab {
+  tab = open_tab("/")
+  open_plan(tab, "Maya")
+  tab
+}
+
+test "Maya's plan previews both of her links as one change, which one Undo takes back" {
+  tab = open_mayas_plan()
+  expect links(tab) == ["europe → maya", "tom → maya"] and verdict(tab) == maya_is_free
+  expect tab.count(css("#plan-links .badge")) == 0 and route_left(tab) == ""
+  expect tab.texts(css("#losers strong")) == ["Maya Lindqvist"]
+  expect read(tab, "#losers small") == [
+    "mail sent to tom",
+    "mail sent to sales@oldfinch.example",
+    "mail sent to sales",
+    "mail sent to europe",
+    "mail sent to any unknown name at oldfinch.example",
+  ]
+  expect tab.texts(css("#gainers strong")) == ["Tom Okafor"]
+  expect read(tab, "#gainers small") == [
+    "mail sent to tom",
+    "mail sent to sales@oldfinch.example",
+    "mail sent to sales",
+    "mail sent to everyone when it’s from dana",
+    "mail sent to any unknown name at oldfinch.example",
+  ]
+  expect read(tab, "#spared li")
+    == ["Maya Lindqvist maya mail sent to everyone when it’s from dana"]
+  expect tab.count(css(".wire.doomed")) == 2
+    and tab.count(css(".wire.doomed[data-link$='maya@finch.example']")) == 2
+
+  tab.click("Remove the links")
+  expect tab.count(css("dialog")) == 0 and tab.count(css(".wire.doomed")) == 0
+  expect tab.texts(css("#deliveries strong")) == ["Tom Okafor", "Ravi Menon", "Inês Duarte"]
+  tab.click("Undo")
+  expect tab.is_visible("{maya}, 2 routes") and tab.is_disabled("Undo")
+}
+
+test "links are put back and cut until the mail stops, and giving up changes nothing" {
+  tab = open_mayas_plan()
+  adjust(tab, "Put back", "tom", "maya")
+  expect verdict(tab) == maya_is_not_free and tab.count(css(".wire.doomed")) == 1
+  expect route_left(tab)
+    == "sales@oldfinch.example is an alias for sales includes tom forwards to maya"
+
+  adjust(tab, "Cut", "sales", "tom")
+  expect verdict(tab) == maya_is_free and links(tab) == ["europe → maya", "sales → tom"]
+  expect read(tab, "#losers li") == [
+    "Maya Lindqvist maya mail sent to sales@oldfinch.example mail sent to sales mail sent to europe",
+  ]
+  expect tab.count(css("#gainers")) == 0
+
+  adjust(tab, "Put back", "sales", "tom")
+  adjust(tab, "Cut", "sales@oldfinch.example", "sales")
+  expect read(tab, "#plan-links > ul > li")
+    == ["europe → maya Not needed Put back", "sales@oldfinch.example → sales Put back"]
+
+  if each(true, false) { tab.press("escape") } else { tab.click("Cancel") }
+  expect tab.count(css("dialog")) == 0 and tab.count(css(".wire.doomed")) == 0
+  expect tab.is_visible("{maya}, 2 routes") and tab.is_disabled("Undo")
+  tab.click("Stop this mail…")
+  wait_for_plan(tab)
+  expect links(tab) == ["europe → maya", "tom → maya"]
+}
+
+test "a plan that doesn't stop all the mail can be carried out" {
+  tab = open_mayas_plan()
+  adjust(tab, "Put back", "tom", "maya")
+  tab.click("Remove the links")
+  expect tab.is_visible("{maya}, 1 route")
+}
+
+test "Ravi's plan leaves out the link that only loops back, and can't be carried out empty" {
+  tab = open_tab("/")
+  open_plan(tab, "Ravi")
+  expect links(tab) == ["sales → ravi"] and not tab.is_disabled("Remove the links")
+  adjust(tab, "Put back", "sales", "ravi")
+  expect links(tab).is_empty() and tab.is_disabled("Remove the links")
+}
+
+test "a plan covers every sender, but only the routes that some one sender can take" {
+  tab = open_tab("/")
+  open_editor(tab, "managers@finch.example")
+  tab.paste("Members", "maya@finch.example,")
+  tab.click("Save")
+  follow_mail_to(tab, "sales@finch.example")
+  open_plan(tab, "{maya}, 2 routes")
+  expect links(tab) == ["europe → maya", "managers → maya", "tom → maya"]
+  adjust(tab, "Put back", "managers", "maya")
+  expect verdict(tab)
+    == "{maya} would still get mail sent to sales@finch.example when it’s from anyone at finch.example."
+  expect route_left(tab) == "sales includes managers includes maya"
+
+  tab.click("Cancel")
+  open_editor(tab, "sales@finch.example")
+  tab.type("Who may send to it", "Only these senders")
+  tab.paste("Senders", "*@shop.example,")
+  tab.click("Save")
+  follow_mail_to(tab, "sales@finch.example")
+  open_plan(tab, "Maya")
+  expect links(tab) == ["europe → maya", "tom → maya"]
+}
+
+test "the fall to a catch-all has no scissors in a plan" {
+  tab = open_tab("/")
+  tab.type("To", "typo@oldfinch.example")
+  open_plan(tab, "Maya")
+  adjust(tab, "Put back", "tom", "maya")
+  expect tab.count(css("#plan-links .step")) == 4
+    and tab.count(css("#plan-links .route button")) == 2
+  adjust(tab, "Cut", "*@oldfinch.example", "tom")
+  expect links(tab) == ["*@oldfinch.example (catch-all) → tom"]
+  expect verdict(tab) == "{maya} would no longer get mail sent to typo@oldfinch.example."
+}
+
+fn offers_a_plan(tab: BrowserTab, row: Str) -> Bool {
+  tab.click(css("button.finding[aria-label^='{row}']"))
+  expect tab.is_visible("Copy as text")
+  tab.is_visible("Stop this mail…")
+}
+
+test "only mail that's delivered, and sent to another address, can be stopped" {
+  tab = open_tab("/")
+  expect offers_a_plan(tab, "Ravi")
+    and not offers_a_plan(tab, "pat@")
+    and not offers_a_plan(tab, "ravi →")
+  tab.type("To", "ravi@finch.example")
+  expect not offers_a_plan(tab, "Ravi")
+  tab.click("Trace back a mailbox")
+  expect offers_a_plan(tab, "design@")
+    and not offers_a_plan(tab, "maya@")
+    and not offers_a_plan(tab, "everyone@")
+  tab.type("Mailbox", "tom@finch.example")
+  expect not offers_a_plan(tab, "sales@finch")
+}
