@@ -10,6 +10,7 @@ import ./rules/outcome { Miss, Outcome }
 import ./rules/plan { Mail, Verdict }
 import ./rules/routing { Bounce }
 import ./rules/senders { Restriction }
+import ./rules/suggestions { Cost }
 
 // What a row or a heading calls something. One person can own several mailboxes, so a name that's
 // an owner's comes with the mailbox's address.
@@ -165,6 +166,12 @@ pub fn plan_verdict(book: Book, mail: Mail, verdict: Verdict) -> Text {
     :arrives(:always, _) => "{who} would still get {what}."
     :arrives(from, _) => "{who} would still get {what} {from}."
   }
+}
+
+pub fn cost(cost: Cost) -> Text {
+  others = cost.other_mailboxes.with_noun("other mailbox", "other mailboxes")
+  addresses = cost.addresses.with_noun("address", "addresses")
+  "{others} would lose mail.\nThis one would lose mail sent to {addresses}."
 }
 
 pub fn problem(found: Problem) -> Text {

@@ -37,6 +37,24 @@ pub fn wait_for_plan(tab: BrowserTab) {
   expect becomes_true(2s, () => not tab.has_text(css("body"), "Catching up"))
 }
 
+// As in the tickets, a name alone is at finch.example or a.example.
+pub fn in_short(tab: BrowserTab, selector: Str) -> List<Text> {
+  tab.texts(css(selector)).map(text => text.replace("@finch.example", "").replace("@a.example", ""))
+}
+
+pub fn plan_links(tab: BrowserTab) -> List<Text> { in_short(tab, "#plan-links .ends") }
+
+// Returns each suggestion as "At the mailbox tom → maya (0, 2)".
+pub fn suggested(tab: BrowserTab) -> List<Text> {
+  in_short(tab, ".suggestion").map(text => {
+    (before, some(after)) =
+      text.cut_text(" would lose mail. This one would lose mail sent to ") else return text
+    (links, _) = before.cut_text(" other mailbox")
+    (start, some(others)) = links.cut_last(' ') else return text
+    "{start} ({others}, {after.cut(' ').0})"
+  })
+}
+
 // `row` is the start of the row's label.
 pub fn open_plan(tab: BrowserTab, row: Str) {
   tab.click(css("button.finding[aria-label^='{row}']"))

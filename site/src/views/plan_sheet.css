@@ -20,7 +20,8 @@
   gap: 1.25rem;
   min-height: 0;
   margin-inline: -0.5rem;
-  padding: 0.25rem 0.5rem;
+  padding: 0.25rem 0.5rem 0.75rem;
+  border-bottom: 1px solid var(--border);
   overflow-y: auto;
 }
 
@@ -30,7 +31,9 @@ section p { margin: 0 }
 h3 { margin: 0; color: var(--tone); font: 700 0.75rem var(--font-sans); letter-spacing: 0.06em; text-transform: uppercase }
 
 ul { display: grid; gap: 0.35rem; margin: 0; padding: 0; list-style: none }
-li { display: flex; align-items: center; gap: 0.5rem; margin: 0 }
-.ends { flex: 1; min-width: 0; font-size: 0.85rem; line-height: 1.3; overflow-wrap: anywhere }
+li { display: grid; grid-template-columns: minmax(0, 1fr) auto; align-items: center; column-gap: 0.5rem; margin: 0 }
+li button { grid-area: 1 / 2 }
+li .badge { justify-self: start; margin-block: 0.2rem }
+.ends { font-size: 0.85rem; line-height: 1.3; overflow-wrap: anywhere }
 
 footer { display: flex; flex-wrap: wrap; justify-content: end; gap: 0.5rem }

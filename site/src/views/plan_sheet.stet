@@ -8,10 +8,10 @@ import ../rules/book { Book, Link }
 import ../rules/change { apply }
 import ../rules/plan { Mail, Verdict, verdict_on }
 import ../rules/preview { Preview, preview_of }
-import ../rules/suggestions { suggestions_for }
 import ../saved
 import ../words
 import ./effects { Effects }
+import ./plan_suggestions { Suggestions }
 import ./routes { RouteSteps }
 
 // The preview takes far longer than the verdict, so it follows.
@@ -38,13 +38,6 @@ pub view PlanSheet(mail: Mail) {
 
   // A large book's answers take a while, so each is worked out in a worker. If the worker's script
   // can't be loaded, a slow answer is better than none.
-  task begin {
-    (book, wanted) = (copy saved.book, copy mail)
-    offered =
-      (await worker.run(() => suggestions_for(book, wanted))) else suggestions_for(book, wanted)
-    if offered.first() is some(first) { planning.choose(first.links) }
-  }
-
   task catch_up {
     restart on saved.book, planning.links
 
@@ -67,6 +60,7 @@ pub view PlanSheet(mail: Mail) {
     <h2>"Stop this mail"</h2>
     <Standing mail={mail} verdict={@review?.verdict}/>
     <div class="scroller" role="group" aria-label="The plan" tabindex="0">
+      <Suggestions mail={mail}/>
       if planning.links is some(links) { <Links links={links} verdict={@review?.verdict}/> }
       if @review is some(it) {
         <Effects preview={it.preview} waiting="Catching up with the preview…"/>

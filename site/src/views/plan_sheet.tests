@@ -1,5 +1,7 @@
 import test_tabs { BrowserTab, css, open_tab }
-import ./helpers as page { follow_mail_to, open_editor, open_plan, wait_for_plan }
+import ./helpers as page {
+  follow_mail_to, in_short, open_editor, open_plan, plan_links, wait_for_plan,
+}
 
 with test_tabs
 
@@ -7,16 +9,9 @@ const maya = "Maya Lindqvist (maya@finch.example)"
 const maya_is_free = "{maya} would no longer get mail sent to sales@oldfinch.example."
 const maya_is_not_free = "{maya} would still get mail sent to sales@oldfinch.example."
 
-// As in the ticket, a name alone is at finch.example.
-fn read(tab: BrowserTab, selector: Str) -> List<Text> {
-  tab.texts(css(selector)).map(text => text.replace("@finch.example", ""))
-}
-
-fn links(tab: BrowserTab) -> List<Text> { read(tab, "#plan-links .ends") }
-
 fn verdict(tab: BrowserTab) -> Text { tab.texts(css("#plan-verdict")).join("") }
 
-fn route_left(tab: BrowserTab) -> Text { read(tab, "#plan-links .step").join(" ") }
+fn route_left(tab: BrowserTab) -> Text { in_short(tab, "#plan-links .step").join(" ") }
 
 fn adjust(tab: BrowserTab, verb: Str, from: Str, to: Str) {
   tab.click("{verb} {from}{if from.has('@') { "" } else { "@finch.example" }} → {to}@finch.example")
@@ -31,10 +26,10 @@ fn open_mayas_plan() -> BrowserTab {
 
 test "Maya's plan previews both of her links as one change, which one Undo takes back" {
   tab = open_mayas_plan()
-  expect links(tab) == ["europe → maya", "tom → maya"] and verdict(tab) == maya_is_free
+  expect plan_links(tab) == ["europe → maya", "tom → maya"] and verdict(tab) == maya_is_free
   expect tab.count(css("#plan-links .badge")) == 0 and route_left(tab) == ""
   expect tab.texts(css("#losers strong")) == ["Maya Lindqvist"]
-  expect read(tab, "#losers small") == [
+  expect in_short(tab, "#losers small") == [
     "mail sent to tom",
     "mail sent to sales@oldfinch.example",
     "mail sent to sales",
@@ -42,14 +37,14 @@ test "Maya's plan previews both of her links as one change, which one Undo takes
     "mail sent to any unknown name at oldfinch.example",
   ]
   expect tab.texts(css("#gainers strong")) == ["Tom Okafor"]
-  expect read(tab, "#gainers small") == [
+  expect in_short(tab, "#gainers small") == [
     "mail sent to tom",
     "mail sent to sales@oldfinch.example",
     "mail sent to sales",
     "mail sent to everyone when it’s from dana",
     "mail sent to any unknown name at oldfinch.example",
   ]
-  expect read(tab, "#spared li")
+  expect in_short(tab, "#spared li")
     == ["Maya Lindqvist maya mail sent to everyone when it’s from dana"]
   expect tab.count(css(".wire.doomed")) == 2
     and tab.count(css(".wire.doomed[data-link$='maya@finch.example']")) == 2
@@ -69,15 +64,15 @@ test "links are put back and cut until the mail stops, and giving up changes not
     == "sales@oldfinch.example is an alias for sales includes tom forwards to maya"
 
   adjust(tab, "Cut", "sales", "tom")
-  expect verdict(tab) == maya_is_free and links(tab) == ["europe → maya", "sales → tom"]
-  expect read(tab, "#losers li") == [
+  expect verdict(tab) == maya_is_free and plan_links(tab) == ["europe → maya", "sales → tom"]
+  expect in_short(tab, "#losers li") == [
     "Maya Lindqvist maya mail sent to sales@oldfinch.example mail sent to sales mail sent to europe",
   ]
   expect tab.count(css("#gainers")) == 0
 
   adjust(tab, "Put back", "sales", "tom")
   adjust(tab, "Cut", "sales@oldfinch.example", "sales")
-  expect read(tab, "#plan-links > ul > li")
+  expect in_short(tab, "#plan-links > ul > li")
     == ["europe → maya Not needed Put back", "sales@oldfinch.example → sales Put back"]
 
   if each(true, false) { tab.press("escape") } else { tab.click("Cancel") }
@@ -85,7 +80,7 @@ test "links are put back and cut until the mail stops, and giving up changes not
   expect tab.is_visible("{maya}, 2 routes") and tab.is_disabled("Undo")
   tab.click("Stop this mail…")
   wait_for_plan(tab)
-  expect links(tab) == ["europe → maya", "tom → maya"]
+  expect plan_links(tab) == ["europe → maya", "tom → maya"]
 }
 
 test "a plan that doesn't stop all the mail can be carried out" {
@@ -98,9 +93,9 @@ test "a plan that doesn't stop all the mail can be carried out" {
 test "Ravi's plan leaves out the link that only loops back, and can't be carried out empty" {
   tab = open_tab("/")
   open_plan(tab, "Ravi")
-  expect links(tab) == ["sales → ravi"] and not tab.is_disabled("Remove the links")
+  expect plan_links(tab) == ["sales → ravi"] and not tab.is_disabled("Remove the links")
   adjust(tab, "Put back", "sales", "ravi")
-  expect links(tab).is_empty() and tab.is_disabled("Remove the links")
+  expect plan_links(tab).is_empty() and tab.is_disabled("Remove the links")
 }
 
 test "a plan covers every sender, but only the routes that some one sender can take" {
@@ -110,7 +105,7 @@ test "a plan covers every sender, but only the routes that some one sender can t
   tab.click("Save")
   follow_mail_to(tab, "sales@finch.example")
   open_plan(tab, "{maya}, 2 routes")
-  expect links(tab) == ["europe → maya", "managers → maya", "tom → maya"]
+  expect plan_links(tab) == ["europe → maya", "managers → maya", "tom → maya"]
   adjust(tab, "Put back", "managers", "maya")
   expect verdict(tab)
     == "{maya} would still get mail sent to sales@finch.example when it’s from anyone at finch.example."
@@ -123,7 +118,7 @@ test "a plan covers every sender, but only the routes that some one sender can t
   tab.click("Save")
   follow_mail_to(tab, "sales@finch.example")
   open_plan(tab, "Maya")
-  expect links(tab) == ["europe → maya", "tom → maya"]
+  expect plan_links(tab) == ["europe → maya", "tom → maya"]
 }
 
 test "the fall to a catch-all has no scissors in a plan" {
@@ -134,7 +129,7 @@ test "the fall to a catch-all has no scissors in a plan" {
   expect tab.count(css("#plan-links .step")) == 4
     and tab.count(css("#plan-links .route button")) == 2
   adjust(tab, "Cut", "*@oldfinch.example", "tom")
-  expect links(tab) == ["*@oldfinch.example (catch-all) → tom"]
+  expect plan_links(tab) == ["*@oldfinch.example (catch-all) → tom"]
   expect verdict(tab) == "{maya} would no longer get mail sent to typo@oldfinch.example."
 }
 
