@@ -4,15 +4,30 @@ import ./rules/book { Link }
 import ./rules/plan { Mail }
 import ./rules/suggestions { in_order }
 import ./saved
+import ./words
 
 pub var mail: Mail? = none
 
 // This is none until the links that the plan starts with have been worked out.
 pub var links: List<Link>? = none
 
+// A link that another tab removes leaves the plan, and doesn't rejoin it if it comes back.
+task drop_links_that_have_gone {
+  restart on saved.book
+
+  if edit @links is some(chosen) { chosen.retain(link => saved.book.has_link(link)) }
+}
+
 pub fn open(wanted: Mail) { (@mail, @links) = (wanted, none) }
 
 pub fn close() { (@mail, @links) = (none, none) }
+
+// The person may be in the tab that changed the book, so the notice waits for them.
+pub fn close_as_needless() {
+  wanted = @mail else return
+  toasts.show(words.plan_is_needless(saved.book, wanted), duration: 0s)
+  close()
+}
 
 pub fn has(link: Link) -> Bool { @links is some(chosen) and chosen.has(link) }
 

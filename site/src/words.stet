@@ -168,6 +168,11 @@ pub fn plan_verdict(book: Book, mail: Mail, verdict: Verdict) -> Text {
   }
 }
 
+pub fn plan_is_needless(book: Book, mail: Mail) -> Text {
+  (who, address) = (title_of(book, mail.mailbox), spelled_out(mail.start))
+  "The plan was closed, since the address book has changed. {who} no longer gets mail sent to {address}, from anyone."
+}
+
 pub fn cost(cost: Cost) -> Text {
   others = cost.other_mailboxes.with_noun("other mailbox", "other mailboxes")
   addresses = cost.addresses.with_noun("address", "addresses")

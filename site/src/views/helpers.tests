@@ -44,6 +44,10 @@ pub fn in_short(tab: BrowserTab, selector: Str) -> List<Text> {
 
 pub fn plan_links(tab: BrowserTab) -> List<Text> { in_short(tab, "#plan-links .ends") }
 
+pub fn plan_verdict(tab: BrowserTab) -> Text { tab.texts(css("#plan-verdict")).join("") }
+
+pub fn route_left(tab: BrowserTab) -> Text { in_short(tab, "#plan-links .step").join(" ") }
+
 // Returns each suggestion as "At the mailbox tom → maya (0, 2)".
 pub fn suggested(tab: BrowserTab) -> List<Text> {
   in_short(tab, ".suggestion").map(text => {

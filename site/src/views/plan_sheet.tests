@@ -1,6 +1,7 @@
 import test_tabs { BrowserTab, css, open_tab }
 import ./helpers as page {
-  follow_mail_to, in_short, open_editor, open_plan, plan_links, wait_for_plan,
+  follow_mail_to, in_short, open_editor, open_plan, plan_links, plan_verdict, route_left,
+  wait_for_plan,
 }
 
 with test_tabs
@@ -8,10 +9,6 @@ with test_tabs
 const maya = "Maya Lindqvist (maya@finch.example)"
 const maya_is_free = "{maya} would no longer get mail sent to sales@oldfinch.example."
 const maya_is_not_free = "{maya} would still get mail sent to sales@oldfinch.example."
-
-fn verdict(tab: BrowserTab) -> Text { tab.texts(css("#plan-verdict")).join("") }
-
-fn route_left(tab: BrowserTab) -> Text { in_short(tab, "#plan-links .step").join(" ") }
 
 fn adjust(tab: BrowserTab, verb: Str, from: Str, to: Str) {
   tab.click("{verb} {from}{if from.has('@') { "" } else { "@finch.example" }} → {to}@finch.example")
@@ -26,7 +23,7 @@ fn open_mayas_plan() -> BrowserTab {
 
 test "Maya's plan previews both of her links as one change, which one Undo takes back" {
   tab = open_mayas_plan()
-  expect plan_links(tab) == ["europe → maya", "tom → maya"] and verdict(tab) == maya_is_free
+  expect plan_links(tab) == ["europe → maya", "tom → maya"] and plan_verdict(tab) == maya_is_free
   expect tab.count(css("#plan-links .badge")) == 0 and route_left(tab) == ""
   expect tab.texts(css("#losers strong")) == ["Maya Lindqvist"]
   expect in_short(tab, "#losers small") == [
@@ -59,12 +56,12 @@ test "Maya's plan previews both of her links as one change, which one Undo takes
 test "links are put back and cut until the mail stops, and giving up changes nothing" {
   tab = open_mayas_plan()
   adjust(tab, "Put back", "tom", "maya")
-  expect verdict(tab) == maya_is_not_free and tab.count(css(".wire.doomed")) == 1
+  expect plan_verdict(tab) == maya_is_not_free and tab.count(css(".wire.doomed")) == 1
   expect route_left(tab)
     == "sales@oldfinch.example is an alias for sales includes tom forwards to maya"
 
   adjust(tab, "Cut", "sales", "tom")
-  expect verdict(tab) == maya_is_free and plan_links(tab) == ["europe → maya", "sales → tom"]
+  expect plan_verdict(tab) == maya_is_free and plan_links(tab) == ["europe → maya", "sales → tom"]
   expect in_short(tab, "#losers li") == [
     "Maya Lindqvist maya mail sent to sales@oldfinch.example mail sent to sales mail sent to europe",
   ]
@@ -107,7 +104,7 @@ test "a plan covers every sender, but only the routes that some one sender can t
   open_plan(tab, "{maya}, 2 routes")
   expect plan_links(tab) == ["europe → maya", "managers → maya", "tom → maya"]
   adjust(tab, "Put back", "managers", "maya")
-  expect verdict(tab)
+  expect plan_verdict(tab)
     == "{maya} would still get mail sent to sales@finch.example when it’s from anyone at finch.example."
   expect route_left(tab) == "sales includes managers includes maya"
 
@@ -130,7 +127,7 @@ test "the fall to a catch-all has no scissors in a plan" {
     and tab.count(css("#plan-links .route button")) == 2
   adjust(tab, "Cut", "*@oldfinch.example", "tom")
   expect plan_links(tab) == ["*@oldfinch.example (catch-all) → tom"]
-  expect verdict(tab) == "{maya} would no longer get mail sent to typo@oldfinch.example."
+  expect plan_verdict(tab) == "{maya} would no longer get mail sent to typo@oldfinch.example."
 }
 
 fn offers_a_plan(tab: BrowserTab, row: Str) -> Bool {

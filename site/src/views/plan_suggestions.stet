@@ -1,4 +1,5 @@
-// The sets of links that a plan offers. It starts as the first of them.
+// The sets of links that a plan offers. It starts as the first of them, and closes if there are
+// none, since the book then doesn't deliver its mail.
 import worker
 import ../planning
 import ../rules/book { Book }
@@ -19,7 +20,8 @@ pub view Suggestions(mail: Mail) {
     (book, wanted) = (copy saved.book, copy mail)
     offered =
       (await worker.run(() => suggestions_for(book, wanted))) else suggestions_for(book, wanted)
-    if planning.links is none and offered.first() is some(first) { planning.choose(first.links) }
+    first = offered.first() else return planning.close_as_needless()
+    if planning.links is none { planning.choose(first.links) }
 
     @latest = Offer { book, suggestions: offered }
     for suggestion in offered {
