@@ -148,6 +148,17 @@ pub fn trace_verdict(mailbox: Title, feeders: [Feeder]) -> Text {
   }
 }
 
+// A preview's lists.
+pub table Heading | title: Str {
+  losers          | "Stops getting"
+  gainers         | "Starts getting"
+  spared          | "Still gets, by another route"
+  caused          | "Causes"
+  mended          | "Puts an end to"
+}
+
+pub const spared_may_be_short = "There are too many routes to check them all, so more mail may still arrive by another route than is listed here. Nothing that stops or starts is left out."
+
 pub fn impact_verdict(impact: Impact) -> Text {
   losers = impact.losers.size.with_noun("mailbox", "mailboxes")
   gainers = impact.gainers.size.with_noun("mailbox", "mailboxes")
@@ -158,6 +169,8 @@ pub fn impact_verdict(impact: Impact) -> Text {
     (false, false) => "{losers} would lose mail, and {impact.gainers.size} would gain some."
   }
 }
+
+pub const route_left = "A shortest route that’s left"
 
 pub fn plan_verdict(book: Book, mail: Mail, verdict: Verdict) -> Text {
   (who, what) = (title_of(book, mail.mailbox), "mail sent to {spelled_out(mail.start)}")

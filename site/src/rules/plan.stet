@@ -40,6 +40,10 @@ pub spec fn Mail.needs(self, book: Book, links: [Link], link: Link) -> Bool {
 
 pub type Verdict = stopped(unneeded: List<Link>) | arrives(from: Condition, route: Route)
 
+pub fn Verdict.can_spare(self, link: Link) -> Bool {
+  self is :stopped(unneeded) and unneeded.has(link)
+}
+
 pub fn verdict_on(book: Book, mail: Mail, links: [Link]) -> Verdict {
   claim (result is :stopped(_)) == mail.is_stopped_by(book, links)
   claim if result is :stopped(unneeded) and mail.arrives_in(book) {

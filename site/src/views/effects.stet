@@ -6,7 +6,7 @@ import ../rules/book { Book }
 import ../rules/preview { Preview, preview_of }
 import ../rules/problems { Problem }
 import ../saved
-import ../words
+import ../words { Heading }
 import ./findings { Findings, Tone, Wording }
 
 // This is longer than the gap between two letters, at five a second.
@@ -50,7 +50,7 @@ pub view Effects(preview: Preview?, waiting: Str = "Catching up with the form…
 view Lists(preview: Preview) {
   <Mailboxes
     id="losers"
-    title="Stops getting"
+    title={Heading.losers.title}
     tone={:bounced}
     icon={icons.mail_minus}
     book={preview.before}
@@ -58,20 +58,18 @@ view Lists(preview: Preview) {
   />
   <Mailboxes
     id="gainers"
-    title="Starts getting"
+    title={Heading.gainers.title}
     tone={:delivered}
     icon={icons.mail_plus}
     book={preview.after}
     affected={preview.impact.gainers}
   />
   if not preview.spared.is_complete {
-    <p class="alert warning">
-      "There are too many routes to check them all, so more mail may still arrive by another route than is listed here. Nothing that stops or starts is left out."
-    </p>
+    <p class="alert warning">{words.spared_may_be_short}</p>
   }
   <Mailboxes
     id="spared"
-    title="Still gets, by another route"
+    title={Heading.spared.title}
     tone={:passing}
     icon={icons.route}
     book={preview.after}
@@ -79,14 +77,14 @@ view Lists(preview: Preview) {
   />
   <Problems
     id="caused"
-    title="Causes"
+    title={Heading.caused.title}
     tone={:looped}
     icon={icons.triangle_alert}
     problems={preview.caused}
   />
   <Problems
     id="mended"
-    title="Puts an end to"
+    title={Heading.mended.title}
     tone={:delivered}
     icon={icons.wrench}
     problems={preview.mended}

@@ -1,3 +1,6 @@
+header { display: flex; flex-wrap: wrap; align-items: center; justify-content: space-between; gap: 0.5rem }
+h2 { margin: 0 }
+
 .standing {
   /* It has room for most verdicts, so that the buttons below don't move as it changes. */
   flex: none;

@@ -2,6 +2,7 @@
 import icons { Icon }
 import worker
 import widgets/dialog
+import ../plan_text { plan_text }
 import ../planning
 import ../rules/address { Address }
 import ../rules/book { Book, Link }
@@ -51,13 +52,24 @@ pub view PlanSheet(mail: Mail) {
     @latest = Review { book, links, verdict, preview }
   }
 
+  fn copy_plan() {
+    if @review is some(it) and it.preview is some(preview) {
+      routes.copy_text(plan_text(mail, it.links, it.verdict, preview))
+    }
+  }
+
   <dialog.Sheet
     side={:right}
     class="preview plan"
     aria-label="Plan to stop this mail"
     on.close={planning.close()}
   >
-    <h2>"Stop this mail"</h2>
+    <header>
+      <h2>"Stop this mail"</h2>
+      <button class="small ghost" disabled={@review?.preview is none} on.click={copy_plan()}>
+        <Icon name={icons.copy_icon}/>"Copy as text"
+      </button>
+    </header>
     <Standing mail={mail} verdict={@review?.verdict}/>
     <div class="scroller" role="group" aria-label="The plan" tabindex="0">
       <Suggestions mail={mail}/>
@@ -108,7 +120,7 @@ view Links(links: [Link], verdict: Verdict?) {
       for link in links key link {
         <li>
           <span class="ends">{words.both_ends(link)}</span>
-          if verdict is some(:stopped(unneeded)) and unneeded.has(link) {
+          if verdict is some(it) and it.can_spare(link) {
             <span class="badge warning">"Not needed"</span>
           }
           <button
@@ -125,7 +137,7 @@ view Links(links: [Link], verdict: Verdict?) {
       <div class="looped">
         <RouteSteps
           route={route}
-          title="A shortest route that’s left"
+          title={words.route_left}
           scissors={:plan}
           on.cut={planning.cut(value)}
         />

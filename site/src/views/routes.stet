@@ -46,7 +46,7 @@ pub view Routes(routes: [Route], children: view()) {
   </div>
 }
 
-action copy_text(text: Text) {
+pub action copy_text(text: Text) {
   skip if running
 
   if await Clipboard.write(text) {
