@@ -1,5 +1,6 @@
 import test_tabs { css, open_tab }
-import ./views/helpers { add_mailbox }
+import ./rules/helpers as books { book_of }
+import ./views/helpers { add_mailbox, open_plan, open_with, wait_for_plan }
 
 with test_tabs
 
@@ -34,6 +35,28 @@ test "a long owner and address fit a phone, in the lists, a preview and the head
   tab.click("Remove…")
   expect tab.texts(css("#losers .address")) == [long]
   expect not tab.overflows_horizontally(css(".scroller"))
+}
+
+test "a plan fits a phone, even with long addresses" {
+  set_time_limit(2m)
+  long = "maximiliane.featherstonehaugh.lindqvist@internationalcorrespondence.finch.example"
+  tab = open_with(book_of([
+    "mailbox {long}",
+    "group team.{long} {long}",
+    "alias old.{long} team.{long}",
+  ]))
+  tab.resize(360, 740)
+  tab.type("To", "old.{long}")
+  open_plan(tab, long)
+  for button in ["Put back team.{long} → {long}", "Cut old.{long} → team.{long}"] {
+    tab.click(button)
+    wait_for_plan(tab)
+    expect ["dialog", "#plan-verdict", ".scroller"].all(
+      part => not tab.overflows_horizontally(css(part))
+    )
+    finish = tab.bounding_box("Remove the links")
+    expect finish.x + finish.width <= 360.0 and finish.y + finish.height <= 740.0
+  }
 }
 
 test "one removal's toast doesn't cover the button for the next" {

@@ -2,7 +2,10 @@
 import test_tabs { BrowserTab, css, wait }
 import ./rules/book { Book }
 import ./rules/helpers { book_of, tangle }
-import ./views/helpers as page { catching_up, open_with, wait_for_preview }
+import ./views/helpers as page {
+  catching_up, in_short, open_plan, open_with, plan_links, plan_verdict, route_left, suggested,
+  wait_for_plan, wait_for_preview,
+}
 
 with test_tabs
 
@@ -98,4 +101,53 @@ test "a map of 400 links is drawn, and one of 401 isn't, though its lists are" {
   expect tab.has_text(css(".picture"), "401 links here, which is too many to draw")
     == (links == 401)
   expect tab.count(css("#deliveries .finding")) == links
+}
+
+test "too many routes shorten a plan's Still gets, and nothing else in it" {
+  set_time_limit(3m)
+  groups = List.filled_by(25, n => "g{n + 1}")
+  lines = groups.map(name => "group {name} ann {groups.filter(it => it != name).join(" ")}")
+  tab = open_with(book_of(lines.map(line => line[..]) + ["mailbox ann", "alias old g1"]))
+  tab.type("To", "old@a.example")
+  open_plan(tab, "ann")
+  all = groups.sorted_by(name => "{name}@").map(name => "{name} → ann")
+  expect suggested(tab)
+    == ["At the mailbox {all.join(" ")} (0, 26)", "At the address old → g1 (0, 1)"]
+  expect plan_links(tab) == all and tab.count(css("#plan-links .badge")) == 0
+  expect plan_verdict(tab) == "ann@a.example would no longer get mail sent to old@a.example."
+
+  tab.click("Put back g25@a.example → ann@a.example")
+  wait_for_plan(tab)
+  expect plan_verdict(tab) == "ann@a.example would still get mail sent to old@a.example."
+  expect route_left(tab) == "old is an alias for g1 includes g25 includes ann"
+  expect tab.has_text(css(".effects .alert"), "too many routes")
+  tab.click(css(".plan header button"))
+  expect (tab.copied() else "").contains("too many routes")
+}
+
+test "in a company of 1,000, only the last suggestion that's chosen is previewed" {
+  set_time_limit(3m)
+  people = List.filled_by(1000, n => "p{n}")
+  teams = List.filled_by(100, n => "team{n}")
+  var lines = people.map(name => "mailbox {name}") + ["group all {teams.join(" ")}"]
+  for n, team in teams {
+    lines.push(
+      "group {team} {people[n * 10..n * 10 + 10].join(" ")}{if n is 50 | 99 { " p0" } else { "" }}"
+    )
+  }
+
+  tab = open_with(book_of(lines.map(line => line[..])))
+  expect tab.value("To") == "all@a.example" and tab.count(css(".wire")) == 0
+  open_plan(tab, "p0@")
+  expect suggested(tab) == [
+    "At the mailbox team0 → p0 team50 → p0 team99 → p0 (0, 4)",
+    "At the address all → team0 all → team50 all → team99 (29, 1)",
+  ]
+
+  tab.click(css(".suggestion strong", text: "At the address"))
+  expect plan_verdict(tab) == "Catching up with the plan…" and tab.count(css(".effects")) == 0
+  tab.click(css(".suggestion strong", text: "At the mailbox"))
+  always(() => in_short(tab, "#losers strong") == ["p0"], () => wait(1s))
+  tab.click("Remove the links")
+  expect tab.texts(css(".verdict")) == ["999 mailboxes get it."]
 }

@@ -42,6 +42,9 @@ pub view PlanSheet(mail: Mail) {
   task catch_up {
     restart on saved.book, planning.links
 
+    // The plan may be back to the links that were last answered for.
+    if @review?.preview is not none { return }
+
     (book, wanted) = (copy saved.book, copy mail)
     links = copy planning.links else return
     verdict =

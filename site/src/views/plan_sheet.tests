@@ -87,6 +87,40 @@ test "a plan that doesn't stop all the mail can be carried out" {
   expect tab.is_visible("{maya}, 1 route")
 }
 
+fn tab_to(tab: BrowserTab, target: Str) {
+  for _ in 0..12 {
+    if not tab.is_focused(target) { tab.press("tab") }
+  }
+
+  expect tab.is_focused(target)
+}
+
+fn use_keys_on(tab: BrowserTab, target: Str) {
+  tab_to(tab, target)
+  tab.press("enter")
+  wait_for_plan(tab)
+}
+
+test "a plan works by keyboard, and keeps the focus when a button goes" {
+  set_time_limit(2m)
+  tab = open_tab("/")
+  tab.press_in("{maya}, 2 routes", "enter")
+  use_keys_on(tab, "Stop this mail…")
+  expect tab.is_focused("Cancel")
+  tab.press("escape")
+  expect tab.is_focused("Stop this mail…")
+
+  use_keys_on(tab, "Stop this mail…")
+  use_keys_on(tab, "Put back tom@finch.example → maya@finch.example")
+  expect tab.is_focused(css("#plan-links"))
+  use_keys_on(tab, "Cut sales@finch.example → tom@finch.example")
+  expect tab.is_focused(css("#plan-links")) and plan_verdict(tab) == maya_is_free
+  tab.press_in(css(".suggestion:last-child"), "space")
+  expect plan_links(tab) == ["sales@oldfinch.example → sales"]
+  use_keys_on(tab, "Remove the links")
+  expect tab.texts(css(".verdict")) == ["Nobody gets it, with 1 bounce."]
+}
+
 test "Ravi's plan leaves out the link that only loops back, and can't be carried out empty" {
   tab = open_tab("/")
   open_plan(tab, "Ravi")
