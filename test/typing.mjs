@@ -1,5 +1,6 @@
 #!/usr/bin/env node
 // Types in the built page's form, in a company of 1,000, and times each letter by a real clock.
+// It also times the page's frames while a plan catches up.
 // A page test can't, since its clock stands still while the page works.
 import assert from "node:assert/strict"
 import { spawn } from "node:child_process"
@@ -105,6 +106,26 @@ async function type(name, field, text) {
   assert(worst < longest_delay, `${name} can't keep up`)
 }
 
+async function plan(name, ...buttons) {
+  const start = performance.now()
+  const worst = await run(`(async () => {
+    let worst = 0
+    const frame = async () => {
+      const before = performance.now()
+      await new Promise(drawn => requestAnimationFrame(() => setTimeout(drawn)))
+      worst = Math.max(worst, performance.now() - before)
+    }
+
+    ${buttons.map(it => `setTimeout(() => ${it}.click()); await frame()`).join("\n")}
+    do await frame(); while (${find("dialog")}.textContent.includes("Catching up"))
+    return worst
+  })()`)
+
+  const whole = Math.round(performance.now() - start)
+  console.log(`${name}: it took ${whole} ms, and the slowest frame took ${Math.round(worst)} ms`)
+  assert(worst < longest_delay, `${name} holds up the page`)
+}
+
 try {
   const { targetId } = await send("Target.createTarget", { url: "about:blank" })
   sessionId = (await send("Target.attachToTarget", { targetId, flatten: true })).sessionId
@@ -113,6 +134,15 @@ try {
   await send("Page.addScriptToEvaluateOnNewDocument", { source })
   await send("Page.navigate", { url: `http://127.0.0.1:${server.address().port}/` })
   await until(`${find(".verdict")}?.innerText == "1000 mailboxes get it."`)
+
+  const suggestion = n => find(`.suggestion:nth-child(${n})`)
+  await click(find("#deliveries .finding"))
+  await until(button("Stop this mail…"))
+  await plan("Opening a plan", button("Stop this mail…"))
+  await plan("Putting its link back", button("Put back"))
+  await plan("Choosing a suggestion", suggestion(1))
+  assert.equal(await run(`${find("#losers ul")}.innerText.replace(/\\s+/g, " ")`), "p0@a.example mail sent to all@a.example")
+  await click(button("Cancel"))
 
   const owner = ".fields > label > input"
   await click(button("Add an address"))
