@@ -111,9 +111,8 @@ pub fn Book.without_links(self, links: [Link]) -> Book {
     result.has_link(link) == (@has_link(link) and not links.has(link))
   }
 
-  cut = Set.of(links)
   var entries = @entries
-  for from, edit entry in entries { entry.targets.retain(to => not cut.has(Link { from, to })) }
+  for from, edit entry in entries { entry.targets.retain(to => not links.has(Link { from, to })) }
   Book { entries }
 }
 

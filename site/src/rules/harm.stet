@@ -3,7 +3,7 @@
 import ./address { Address }
 import ./book { Book, Link }
 import ./change { Filing, apply }
-import ./journey { Route, is_open }
+import ./journey { Route, is_open, route_leads_to_its_end }
 import ./outcome { gets }
 import ./senders { Sender }
 
@@ -21,6 +21,28 @@ pub proof fn cutting_a_link_leaks_no_mail(
       gets(book, sender, start, mailbox) or mailbox == link.from
     }
   }
+}
+
+// Nor does carrying out a plan, however many links it has. And nobody who gets the mail for their
+// own address is cut off from that.
+pub proof fn a_plan_neither_leaks_mail_nor_cuts_anyone_off(
+  book: Book,
+  links: List<Link>,
+  sender: Sender,
+  start: Address,
+  mailbox: Address,
+) {
+  claim if apply(book, :cut(links)) returns after {
+    if gets(after, sender, start, mailbox) {
+      gets(book, sender, start, mailbox) or any link in links { link.from == mailbox }
+    }
+  }
+
+  claim if apply(book, :cut(links)) returns after {
+    if gets(book, sender, mailbox, mailbox) { gets(after, sender, mailbox, mailbox) }
+  }
+
+  route_leads_to_its_end(book.without_links(links), sender, [mailbox])
 }
 
 // A new catch-all takes no mail away from anyone who was getting it.

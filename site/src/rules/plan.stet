@@ -1,12 +1,18 @@
 // A plan is a list of links to remove together, so that one address's mail no longer reaches one
 // mailbox. Nothing here lists every route, so the limit on routes can't change an answer.
 import ./address { Address, has_repeats }
-import ./audience { Condition, condition_of, kinds_of_sender, named_in }
+import ./audience {
+  Condition, condition_of, covers, kind_of, kinds_of_sender, named_in, senders_of_a_kind_are_alike,
+}
 import ./book { Book, Link }
-import ./journey { Route, end_of, follow, is_open }
+import ./journey {
+  Route, end_of, follow, is_open, leads_to, route_can_start_a_hop_earlier, route_leads_to_its_end,
+}
 import ./outcome { gets }
 import ./routing { is_kept, next_hops }
 import ./senders { Sender }
+
+part plan_proofs
 
 // The mail that's sent to `start`, by anyone, and ends up in `mailbox`.
 pub data Mail { start: Address, mailbox: Address } where start != mailbox
@@ -27,6 +33,15 @@ pub spec fn Mail.goes_by(self, book: Book, route: Route) -> Bool {
         and is_open(book, sender, route)
         and is_kept(book, sender, @mailbox)
     }
+}
+
+// Returns the link by which a route comes to its stop at this position.
+pub spec fn link_into(route: Route, at: Int) -> Link { Link { from: route[at - 1], to: route[at] } }
+
+pub spec fn uses_one_of(book: Book, links: [Link], route: Route) -> Bool {
+  any at in 1..route.size {
+    links.has(link_into(route, at)) and book.has_link(link_into(route, at))
+  }
 }
 
 pub spec fn Mail.is_stopped_by(self, book: Book, links: [Link]) -> Bool {
@@ -71,37 +86,113 @@ pub fn shortest_route(book: Book, mail: Mail) -> Route? {
   claim (result is not none) == mail.arrives_in(book)
   claim if result is some(route) { mail.goes_by(book, route) }
 
-  kinds_of_sender(named_in(book))
+  named = named_in(book)
+  prove every sender: Sender {
+    gets(book, sender, mail.start, mail.mailbox)
+      == gets(book, kind_of(sender, named), mail.start, mail.mailbox)
+  } by {
+    senders_of_a_kind_are_alike(book, named, sender, mail.start, mail.mailbox)
+  }
+
+  kinds_of_sender(named)
     .filter_map(sender => route_from(sender, book, mail))
     .min_by(route => route.size)
 }
 
 fn senders_of(book: Book, mail: Mail) -> Condition {
+  claim every sender: Sender {
+    sender is :unrestricted or result.admits(sender) == gets(book, sender, mail.start, mail.mailbox)
+  }
+
   named = named_in(book)
+  prove every sender: Sender {
+    gets(book, sender, mail.start, mail.mailbox)
+      == gets(book, kind_of(sender, named), mail.start, mail.mailbox)
+  } by {
+    senders_of_a_kind_are_alike(book, named, sender, mail.start, mail.mailbox)
+  }
+
   senders = kinds_of_sender(named).filter(sender => route_from(sender, book, mail) is not none)
   condition_of(senders, named)
 }
 
 fn route_from(sender: Sender, book: Book, mail: Mail) -> Route? {
+  claim (result is not none) == gets(book, sender, mail.start, mail.mailbox)
+  claim if result is some(route) and sender is not :unrestricted { mail.goes_by(book, route) }
+
   if not is_kept(book, sender, mail.mailbox) { return none }
   follow(book, sender, mail.start, limit: 0).routes_to(mail.mailbox).first()
 }
 
 // Of some links that stop the mail between them, returns those that can't be put back.
 pub fn needed_among(book: Book, mail: Mail, links: [Link]) -> List<Link> {
-  after = book.without_links(links)
+  claim if mail.arrives_in(book) and mail.is_stopped_by(book, links) {
+    every link: Link {
+      result.has(link) == (links.has(link) and mail.needs(book, links, link))
+    }
+  }
+
+  (after, named) = (book.without_links(links), named_in(book))
+  prove covers(named, after)
+
+  senders = kinds_of_sender(named).filter(sender => is_kept(book, sender, mail.mailbox))
   var needed = Set<Link>()
-  for sender in kinds_of_sender(named_in(book)) {
+  for done, sender in senders {
+    invariant every link: Link {
+      needed.has(link)
+        == (links.has(link) and any earlier in senders[..done] {
+          is_bridge(link, earlier, book, after, mail.start, mail.mailbox)
+        })
+    }
+
     needed.extend(bridges_for(sender, book, after, mail, links))
+  }
+
+  prove every link in links {
+    if mail.arrives_in(book) and not mail.arrives_in(after) {
+      needed.has(link) == mail.needs(book, links, link)
+    }
+  } by {
+    needed_links_are_bridges(book, mail, links, after, link)
+    prove every sender: Sender {
+      if sender is not :unrestricted
+          and is_kept(book, sender, mail.mailbox)
+          and is_bridge(link, sender, book, after, mail.start, mail.mailbox) {
+        needed.has(link)
+      }
+    } by {
+      bridges_are_alike_for_a_kind(link, sender, book, after, mail, named)
+      prove senders.has(kind_of(sender, named))
+    }
   }
 
   needed.into_list()
 }
 
-// Returns the links that this sender's mail would still come to in `after`, and from whose far end
-// it would go on to the mailbox. That's much quicker than following it again with each put back.
+spec fn passes(book: Book, sender: Sender, link: Link) -> Bool {
+  next_hops(book, sender, link.from).has(link.to)
+}
+
+// Whether this sender's mail would still come to the link in `after`, and would go on from its far
+// end. That's much quicker to find out than following the mail again with each link put back.
+spec fn is_bridge(
+  link: Link,
+  sender: Sender,
+  book: Book,
+  after: Book,
+  start: Address,
+  end: Address,
+) -> Bool {
+  leads_to(after, sender, start, link.from)
+    and passes(book, sender, link)
+    and leads_to(after, sender, link.to, end)
+}
+
 fn bridges_for(sender: Sender, book: Book, after: Book, mail: Mail, links: [Link]) -> List<Link> {
-  if not is_kept(book, sender, mail.mailbox) { return [] }
+  claim every link: Link {
+    result.has(link)
+      == (links.has(link) and is_bridge(link, sender, book, after, mail.start, mail.mailbox))
+  }
 
   reached = follow(after, sender, mail.start, limit: 0).reached
   links.filter(link => {

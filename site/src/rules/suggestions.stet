@@ -3,8 +3,13 @@ import ./address { Address }
 import ./audience { named_in }
 import ./book { Book, Link }
 import ./impact { losers_of }
-import ./journey { links_of }
-import ./plan { Mail, needed_among, shortest_route }
+import ./journey { Route, links_of }
+import ./plan {
+  Mail, link_into, links_stop_mail_if_they_cut_every_route, needed_among, shortest_route,
+  uses_one_of,
+}
+
+part suggestions_proofs
 
 pub table Place | label: Str {
   mailbox       | "At the mailbox"
@@ -14,14 +19,61 @@ pub table Place | label: Str {
 
 pub data Suggestion { place: Place, links: List<Link> }
 
+spec fn are_just_enough(links: [Link], book: Book, mail: Mail) -> Bool {
+  mail.is_stopped_by(book, links)
+    and every link in links { book.has_link(link) and mail.needs(book, links, link) }
+}
+
+spec fn are_last_links(links: [Link], book: Book, mail: Mail) -> Bool {
+  every link: Link {
+    links.has(link) == any route: Route { mail.goes_by(book, route) and is_last(link, route) }
+  }
+}
+
+spec fn is_last(link: Link, route: Route) -> Bool {
+  route.size > 1 and link == link_into(route, route.size - 1)
+}
+
+spec fn are_first_links(links: [Link], book: Book, mail: Mail) -> Bool {
+  every link: Link {
+    links.has(link)
+      == any route: Route { mail.goes_by(book, route) and is_first(link, route, book) }
+  }
+}
+
+// Whether it's the route's first link that can be removed.
+spec fn is_first(link: Link, route: Route, book: Book) -> Bool {
+  book.has_link(link) and any at in 1..route.size {
+    link == link_into(route, at)
+      and every earlier in 1..at { not book.has_link(link_into(route, earlier)) }
+  }
+}
+
 // Returns no suggestions if the book doesn't deliver this mail from anyone.
 pub fn suggestions_for(book: Book, mail: Mail) -> List<Suggestion> {
   claim result.is_empty() == not mail.arrives_in(book)
 
   // Every suggestion stops the mail, and has no link that isn't needed.
-  claim every suggestion in result {
-    mail.is_stopped_by(book, suggestion.links) and every link in suggestion.links {
-      book.has_link(link) and mail.needs(book, suggestion.links, link)
+  claim every suggestion in result { are_just_enough(suggestion.links, book, mail) }
+
+  // Each is what its name says, and none that's due is left out.
+  claim every at, suggestion in result {
+    match suggestion.place {
+      :mailbox => at == 0 and are_last_links(suggestion.links, book, mail)
+      :address => at == 1 and are_first_links(suggestion.links, book, mail)
+      :between => at > 0 and suggestion.links.size == 1
+    }
+  }
+
+  claim if mail.arrives_in(book) {
+    any suggestion in result { are_first_links(suggestion.links, book, mail) }
+  }
+
+  claim if mail.arrives_in(book) {
+    every link: Link {
+      if mail.is_stopped_by(book, [link]) {
+        any suggestion in result { suggestion.links == [link] }
+      }
     }
   }
 
@@ -30,33 +82,88 @@ pub fn suggestions_for(book: Book, mail: Mail) -> List<Suggestion> {
   var offered: List<Suggestion> = [Suggestion { place: :mailbox, links: last }]
   if first != last { offered.push(Suggestion { place: :address, links: first }) }
 
-  // A link that's enough by itself is on every route, so it's on this one.
-  lone = links_of(route)
-    .filter(link => is_enough(book, mail, link) and last != [link] and first != [link])
-  offered + in_order(lone).map(link => Suggestion { place: :between, links: [link] })
+  lone = lone_links(book, mail, route).filter(link => last != [link] and first != [link])
+  offered + lone.map(link => Suggestion { place: :between, links: [link] })
 }
 
 // Removing every link to the mailbox stops its mail. Those that are needed are the ones that end a
 // route.
 fn last_links(book: Book, mail: Mail) -> List<Link> {
+  proved require mail.arrives_in(book)
+
+  claim are_last_links(result, book, mail) and are_just_enough(result, book, mail)
+
   inward = book.entries.keys()
     .map(from => Link { from, to: mail.mailbox })
     .filter(link => book.has_link(link))
-  in_order(needed_among(book, mail, inward))
+  prove every link: Link {
+    inward.has(link) == (book.has_link(link) and link.to == mail.mailbox)
+  }
+
+  prove every route: Route {
+    if mail.goes_by(book, route) {
+      uses_only(book, inward, route, link_into(route, route.size - 1))
+    }
+  } by {
+    routes_end_with_one_link(book, mail, inward, route)
+  }
+
+  proof one_link_of_each_route_stops_it(book, mail, inward)
+  needed = in_order(needed_among(book, mail, inward))
+  proof needed_links_are_just_enough(book, mail, inward, needed)
+  needed
 }
 
 // So does removing every link from the address, or from the catch-all that it falls to.
 fn first_links(book: Book, mail: Mail) -> List<Link> {
+  proved require mail.arrives_in(book)
+
+  claim are_first_links(result, book, mail) and are_just_enough(result, book, mail)
+
   from = if book.entries.has(mail.start) { mail.start } else { mail.start.wildcard() }
   outward = book.entries[from].targets.map(to => Link { from, to })
-  in_order(needed_among(book, mail, outward))
+  prove every link: Link {
+    outward.has(link) == (book.has_link(link) and link.from == from)
+  }
+
+  prove every route: Route {
+    if mail.goes_by(book, route) {
+      (any link: Link { uses_only(book, outward, route, link) }) and every link: Link {
+        is_first(link, route, book) == uses_only(book, outward, route, link)
+      }
+    }
+  } by {
+    routes_start_with_one_link(book, mail, outward, route)
+  }
+
+  proof one_link_of_each_route_stops_it(book, mail, outward)
+  needed = in_order(needed_among(book, mail, outward))
+  proof needed_links_are_just_enough(book, mail, outward, needed)
+  needed
 }
 
-fn is_enough(book: Book, mail: Mail, link: Link) -> Bool {
-  book.has_link(link) and shortest_route(book.without_links([link]), mail) is none
+// A link that's enough by itself is on every route, so any one route has them all.
+fn lone_links(book: Book, mail: Mail, route: Route) -> List<Link> {
+  proved require mail.arrives_in(book) and mail.goes_by(book, route)
+
+  claim every link: Link { result.has(link) == mail.is_stopped_by(book, [link]) }
+  claim every link in result { are_just_enough([link], book, mail) }
+
+  prove every link: Link {
+    if mail.is_stopped_by(book, [link]) {
+      uses_one_of(book, [link], route) and are_just_enough([link], book, mail)
+    }
+  } by {
+    links_stop_mail_if_they_cut_every_route(book, mail, [link])
+    a_link_is_needed_if_a_route_has_no_other(book, mail, [link], link)
+  }
+
+  in_order(links_of(route).filter(link => shortest_route(book.without_links([link]), mail) is none))
 }
 
 pub fn in_order(links: [Link]) -> List<Link> {
+  claim every link: Link { result.has(link) == links.has(link) }
+
   links.sorted_by(link => ("{link.from}", "{link.to}"))
 }
 
