@@ -91,6 +91,7 @@ pub fn shortest_route(book: Book, mail: Mail) -> Route? {
     gets(book, sender, mail.start, mail.mailbox)
       == gets(book, kind_of(sender, named), mail.start, mail.mailbox)
   } by {
+    // This is why one sender of each kind is enough.
     senders_of_a_kind_are_alike(book, named, sender, mail.start, mail.mailbox)
   }
 

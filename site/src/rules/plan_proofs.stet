@@ -22,6 +22,7 @@ proof fn only_routes_that_are_cut_close(book: Book, links: [Link], after: Book, 
       == (mail.goes_by(book, route) and not uses_one_of(book, links, route))
   }
 
+  // What's true of each hop is true of a whole route.
   only_hops_that_are_cut_close(book, links, after, mail)
   prove every route: Route {
     every sender: Sender {
@@ -80,8 +81,6 @@ proof fn loops_can_be_left_out(book: Book, mail: Mail, sender: Sender, route: Ro
   } by {
     loops_can_be_left_out(book, mail, sender, route[..earlier] + route[later..])
   }
-
-  prove has_repeats(route) or mail.goes_by(book, route)
 }
 
 // The rest shows that a link is needed exactly when it's a bridge for some sender.
@@ -152,10 +151,6 @@ proof fn a_restored_link_only_helps_as_a_bridge(
   }
 
   prove every route: Route {
-    if is_open(after, sender, route) { is_open(restored, sender, route) }
-  }
-
-  prove every route: Route {
     if route[0] == start
         and end_of(route) == link.from
         and is_open(after, sender, route)
@@ -186,7 +181,6 @@ proof fn new_routes_cross_the_restored_link(
     new_routes_cross_the_restored_link(link, sender, book, after, restored, rest)
     if not next_hops(after, sender, route[0]).has(route[1]) {
       route_leads_to_its_end(after, sender, route[..1])
-      if is_open(after, sender, rest) { route_leads_to_its_end(after, sender, rest) }
     } else if not is_open(after, sender, rest) {
       one_more_hop_leads_there(after, sender, route[0], route[1], link.from)
     }
@@ -239,7 +233,4 @@ proof fn bridges_are_alike_for_a_kind(
     == is_bridge(link, kind_of(sender, named), book, after, mail.start, mail.mailbox)
 
   senders_of_a_kind_are_alike(after, named, sender, mail.start, mail.mailbox)
-  prove every _, entry in book.entries {
-    entry.restriction.accepts(sender) == entry.restriction.accepts(kind_of(sender, named))
-  }
 }

@@ -104,8 +104,6 @@ fn last_links(book: Book, mail: Mail) -> List<Link> {
     if mail.goes_by(book, route) {
       uses_only(book, inward, route, link_into(route, route.size - 1))
     }
-  } by {
-    routes_end_with_one_link(book, mail, inward, route)
   }
 
   proof one_link_of_each_route_stops_it(book, mail, inward)

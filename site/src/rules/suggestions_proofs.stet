@@ -24,16 +24,6 @@ spec fn has_one_of_each_route(links: [Link], book: Book, mail: Mail) -> Bool {
   }
 }
 
-proof fn routes_end_with_one_link(book: Book, mail: Mail, inward: [Link], route: Route) {
-  require mail.goes_by(book, route)
-  require every link: Link {
-    inward.has(link) == (book.has_link(link) and link.to == mail.mailbox)
-  }
-
-  claim route.size > 1 and uses_only(book, inward, route, link_into(route, route.size - 1))
-  claim every link: Link { is_last(link, route) == uses_only(book, inward, route, link) }
-}
-
 proof fn routes_start_with_one_link(book: Book, mail: Mail, outward: [Link], route: Route) {
   spec from = if book.entries.has(mail.start) { mail.start } else { mail.start.wildcard() }
 
@@ -50,8 +40,6 @@ proof fn routes_start_with_one_link(book: Book, mail: Mail, outward: [Link], rou
   at = if book.entries.has(mail.start) { 1 } else { 2 }
   prove route.size > 1 and route[at - 1] == from and book.entries.has(from)
   prove at < route.size and book.has_link(link_into(route, at))
-  prove uses_only(book, outward, route, link_into(route, at))
-  prove is_first(link_into(route, at), route, book)
 }
 
 proof fn one_link_of_each_route_stops_it(book: Book, mail: Mail, links: [Link]) {
@@ -104,10 +92,6 @@ proof fn needed_links_are_just_enough(book: Book, mail: Mail, links: [Link], nee
 
   prove every link in needed { book.has_link(link) and mail.needs(book, needed, link) } by {
     a_link_is_needed_if_a_route_has_no_other(book, mail, needed, link)
-  }
-
-  prove every route: Route {
-    if mail.goes_by(book, route) { uses_one_of(book, needed, route) }
   }
 
   links_stop_mail_if_they_cut_every_route(book, mail, needed)
