@@ -11,7 +11,7 @@ A mail routing explorer. Enter made-up mailboxes, aliases, groups, forwarding ru
 It's written in Stet, whose pages are experimental. It has only been tried in Chromium.
 
     stet run --watch    # serves it at http://127.0.0.1:8080
-    stet test           # runs the tests, and with --scripts times the form too
+    stet test           # runs the tests, and with --scripts times the form and a plan too
     stet prove          # proves the claims
     stet release        # writes the site to site/dist
 
@@ -55,7 +55,7 @@ These are settled. A real mail server may differ.
 - While an answer is being worked out, the plan says that it's catching up, and shows no earlier one. "Copy as text" waits for the preview. "Remove the links" doesn't, as Save doesn't, and only needs a link to remove. One Undo takes it back.
 - "Copy as text" has the verdict, each link, any route that's left and all of the preview.
 - Cancel, Escape and a click outside close a plan, and it isn't kept.
-- If another tab changes the book, a plan is worked out again. A link that has gone leaves it, and doesn't rejoin it if it comes back. If the book no longer delivers that mail from anyone, the plan closes, with a notice that stays until it's dismissed.
+- If another tab changes the book, a plan is worked out again. A link that has gone leaves it, and doesn't rejoin it if it comes back. A plan that has yet to show its first links starts from the newer book. If the book no longer delivers that mail from anyone, the plan closes, with a notice that stays until it's dismissed.
 
 ## What's proved
 
@@ -71,8 +71,10 @@ These hold for every address book, sender and address. The claims are in site/sr
 - **Previews.** "Stops getting" and "Starts getting" have exactly the mail that would be lost and gained, from every sender and to every address. So each "when", "unless" and "other than" takes in just the right senders, and "any unknown name" is true of each name that isn't mentioned in the book before or after. A mailbox has one row in a list, with each address once, and no row or address is there without cause.
 - **A preview's loops.** Each loop that it names is really made or broken, and each link that's gained or lost on a loop is on one that it names. So a preview is never silent about a change that makes or breaks a loop. Putting those loops under "Causes" and "Puts an end to" is only tested.
 - **"Still gets"** has only mail that arrives now by way of a link or an address that the change removes, and would arrive after it. It has all such mail to the addresses that the book mentions before or after, unless it warns of too many routes, and it only warns if some message really makes 2,000 stops.
+- **A plan's verdict** is "would no longer get" exactly when, without its links, no sender's mail to the address is delivered to the mailbox. Then a link is "Not needed" exactly when putting it back, by itself, wouldn't change that. Otherwise the "when" or "unless" takes in just the right senders, and the route that's shown is one that some sender's mail would be delivered along. That it's a shortest one is only tested. None of this depends on how many routes there are.
+- **A plan's suggestions** each stop the mail, and have no link that isn't needed. There are none exactly when the book delivers that mail from nobody. The first is "At the mailbox", with just the last link of every route. The first removable links of every route are offered, and "At the address" has just those. So is each link that's enough by itself. Their counts, the order of "In between" and that no set is offered twice are only tested.
 - **Short names.** Two different addresses never get the same short name for a loop or a hop, if the book mentions either. That other names stay short is only tested.
-- **Changes.** Removing a link takes out that link, and leaves every kind, owner, restriction, kept copy and other link. It sends mail to nobody new, other than the mailbox that it came from. Saving, renaming or removing an entry leaves every other entry as it was.
+- **Changes.** Removing a link takes out that link, and leaves every kind, owner, restriction, kept copy and other link. It sends mail to nobody new, other than the mailbox that it came from. The same goes for a plan's links together, and they never cost a mailbox the mail for its own address. Saving, renaming or removing an entry leaves every other entry as it was.
 - **The form** saves the address, kind, note, members, kept copy and senders that it holds, with none dropped or added. It's refused if another entry has its address, or if its own entry has changed since it was opened. Any other form with nothing wrong in it is accepted. Reading a catch-all's domain is only tested.
 
 The proofs stop at the values that the rules give the page. None says that the page asks the right question, or how it words and draws the answer. They begin once a text has been read as an address. They're about calls that return, so they don't rule out a panic, or a book that's too large to work through. A browser can't lock its storage, so if two tabs save within a few milliseconds, one change may be lost.
@@ -94,6 +96,9 @@ The first five are tried on generated books. rules/model.tests has a plain model
 - That two mailboxes never read the same, on books whose mailboxes share an owner, a name or the start of a long address.
 - That a file's first unknown field is found and named, at each depth of generated books.
 - That the form never shows an earlier preview, on generated edits, pauses and changes from another tab. test/typing.mjs times its letters in Chromium, with 1,000 mailboxes.
+- A plan's verdict and suggestions against a plain list of every route, and its counts against its preview, on generated books.
+- That a plan never shows an earlier answer, and loses the links that have gone, on generated choices, pauses and changes from another tab. test/typing.mjs times its frames in Chromium, with 1,000 mailboxes.
+- That the page previews and removes the links that the plan lists, and a plan's copied text, keys and marks on the map.
 - Reading addresses, saving, files, undo and its 200 changes, and two tabs at once.
 - All that's drawn or worded: the maps, their layout and their 400 links, the lists and their order, the reasons' sentences and the forms. Page tests read these back, and try a phone's width, 300 mailboxes, and 25 groups that all contain each other.
 
@@ -101,10 +106,10 @@ The first five are tried on generated books. rules/model.tests has a plain model
 
 | In site/src | |
 |-|-|
-| rules/ | The rules, with no page in them. Start at routing.stet, and then journey.stet and outcome.stet. A preview starts at preview.stet |
+| rules/ | The rules, with no page in them. Start at routing.stet, and then journey.stet and outcome.stet. A preview starts at preview.stet, and a plan at plan.stet and suggestions.stet |
 | map/ | What a map shows, its layout and its drawing |
 | views/ | The screens and dialogs |
-| saved.stet, question.stet, editing.stet | The state: the book, what's being asked, and a change that's being considered |
-| words.stet, example.stet | Shared sentences, and the example company |
+| saved.stet, question.stet, editing.stet, planning.stet | The state: the book, what's being asked, a change that's being considered, and the open plan |
+| words.stet, plan_text.stet, example.stet | Shared sentences, a plan as text, and the example company |
 
 It uses Stet's look, data_table, zoomable, undo, uploads, icons, tabs, dialog, menus, toasts, tooltips, shortcuts and combobox. It leaves out three parts that might have fitted. tree_view would repeat a mailbox for each of its routes, where the map shows it once. diff_view compares texts, and a preview is about who gets mail. panes would keep the map and the lists side by side on a phone, where they need to stack and scroll with the page.
