@@ -71,8 +71,8 @@ These hold for every address book, sender and address. The claims are in site/sr
 - **Previews.** "Stops getting" and "Starts getting" have exactly the mail that would be lost and gained, from every sender and to every address. So each "when", "unless" and "other than" takes in just the right senders, and "any unknown name" is true of each name that isn't mentioned in the book before or after. A mailbox has one row in a list, with each address once, and no row or address is there without cause.
 - **A preview's loops.** Each loop that it names is really made or broken, and each link that's gained or lost on a loop is on one that it names. So a preview is never silent about a change that makes or breaks a loop. Putting those loops under "Causes" and "Puts an end to" is only tested.
 - **"Still gets"** has only mail that arrives now by way of a link or an address that the change removes, and would arrive after it. It has all such mail to the addresses that the book mentions before or after, unless it warns of too many routes, and it only warns if some message really makes 2,000 stops.
-- **A plan's verdict** is "would no longer get" exactly when, without its links, no sender's mail to the address is delivered to the mailbox. Then a link is "Not needed" exactly when putting it back, by itself, wouldn't change that. Otherwise the "when" or "unless" takes in just the right senders, and the route that's shown is one that some sender's mail would be delivered along. That it's a shortest one is only tested. None of this depends on how many routes there are.
-- **A plan's suggestions** each stop the mail, and have no link that isn't needed. There are none exactly when the book delivers that mail from nobody. The first is "At the mailbox", with just the last link of every route. The first removable links of every route are offered, and "At the address" has just those. So is each link that's enough by itself. Their counts, the order of "In between" and that no set is offered twice are only tested.
+- **A plan's verdict** is "would no longer get" exactly when, without its links, no sender's mail to the address is delivered to the mailbox. Then, if the book delivers that mail now, a link is "Not needed" exactly when putting it back, by itself, wouldn't change that. Otherwise the "when" or "unless" takes in just the right senders, and the route that's shown is one that some sender's mail would be delivered along. That it's a shortest one is only tested. None of this depends on how many routes there are.
+- **A plan's suggestions** each stop the mail, and have no link that isn't needed. There are none exactly when the book delivers that mail from nobody. The first is "At the mailbox", with just the last link of every route. The set of every route's first removable link is offered, and is just what "At the address" has. Each link that's enough by itself is offered too. Their counts, the order of "In between" and that no set is offered twice are only tested.
 - **Short names.** Two different addresses never get the same short name for a loop or a hop, if the book mentions either. That other names stay short is only tested.
 - **Changes.** Removing a link takes out that link, and leaves every kind, owner, restriction, kept copy and other link. It sends mail to nobody new, other than the mailbox that it came from. The same goes for a plan's links together, and they never cost a mailbox the mail for its own address. Saving, renaming or removing an entry leaves every other entry as it was.
 - **The form** saves the address, kind, note, members, kept copy and senders that it holds, with none dropped or added. It's refused if another entry has its address, or if its own entry has changed since it was opened. Any other form with nothing wrong in it is accepted. Reading a catch-all's domain is only tested.
