@@ -20,7 +20,7 @@ It's written in Stet, whose pages are experimental. It has only been tried in Ch
 These are settled. A real mail server may differ.
 
 - Each mailbox is counted once, and its different routes can be inspected.
-- A catch-all applies only when no exact address exists.
+- A catch-all applies only when no exact address exists, and there's no tag to drop (see Tags).
 - A catch-all doesn't take mail that an address refuses, or that an empty group can't pass on. The address exists, so that branch bounces. A catch-all does take a link to a name that doesn't exist.
 - A restriction checks the original sender, at every hop. `*@domain` covers that domain, but not its subdomains.
 - The book is the whole world, so an unknown address with no catch-all bounces. Add an outside person as a mailbox.
@@ -29,8 +29,8 @@ These are settled. A real mail server may differ.
 - Links don't follow an address that's renamed or removed. They go on pointing at the old one.
 - A branch stops when it comes back to an address that it has been through. The others carry on.
 - The form's "Still gets" has the mail that arrives now by way of any link that the form takes out, and would still arrive once the whole form is saved. Renaming counts as removing the old address. Other edits add nothing to it.
-- A preview's "Causes" and "Puts an end to" name one shortest loop through each link that's gained or lost, whatever other loops it touches, and no loop twice. Falling to a catch-all counts as a link, and restrictions are ignored. The address book counts loops that share an address as one.
-- Capitals don't matter in an address, but dots and `+tags` do.
+- A preview's "Causes" and "Puts an end to" name one shortest loop through each link that's gained or lost, whatever other loops it touches, and no loop twice. Falling to a catch-all and dropping a tag count as links, and restrictions are ignored. The address book counts loops that share an address as one.
+- Capitals don't matter in an address, but dots do.
 - A whole address that's typed into one of the form's lists is the one that's saved, unless another suggestion is clicked, or reached with the arrow keys. Enter adds it whether or not it's in the book, and never twice. `ines@finch.ex` counts as whole, and so does `@finch.example` in Senders. With anything less, Enter takes the highlighted one. With nothing typed, none is highlighted, and Enter only adds one that the arrow keys have moved to.
 - Wherever a mailbox is named by its owner, its address is shown too, and a screen reader says both. A mailbox with no owner shows its address once.
 - Two different mailboxes never read the same in an answer. The map cuts a long address short, unless two boxes would then read alike.
@@ -45,15 +45,24 @@ These are settled. A real mail server may differ.
 - A file with a field that the page doesn't know, at any depth, is refused. The page names the first one, and its address if it's in an entry. An entry only needs its "kind". The book that's kept in the browser isn't refused for an unknown field.
 - Undo goes back 200 changes. A reload, or a change in another tab, clears it.
 
+### Tags
+
+- A tag runs from a name's first `+` up to the `@`, and may be just the `+`. A name that starts with `+` has no tag, whatever follows. The address without its tag is the plain address.
+- Mail for a tagged address with no entry of its own goes on to its plain address, if that's a mailbox, alias or group in the book. This comes before a catch-all, both in To and at the end of a link. If neither has an entry, the tagged address is unknown. So is `*+x@domain`, since a catch-all is none of those three.
+- Dropping the tag is a hop of its own, worded "has a tag, so it goes to", with no scissors. Such an address isn't shown as missing, and a link to it isn't dead. "Create it" still gives it an entry of its own.
+- Tracing back and previews list a tagged address only if the book mentions it. Otherwise its plain address speaks for it.
+- Tags are saved as they're typed, though in lower case like the rest. A sender's tag matters in a restriction.
+
 ### Plans
 
-- A plan is for one address and one other mailbox, and covers every sender, whoever is in From. A route counts only if some one sender's mail is delivered along all of it, without going round a loop. Falling to a catch-all can't be removed, though the catch-all's own links can.
-- It suggests "At the mailbox", the last link of every route, which it starts as. Then "At the address", the first removable link of every route, and then "In between", each link that's enough by itself. No set of links is offered twice. Each has two counts from its "Stops getting": other mailboxes, and this mailbox's addresses, where "any unknown name" counts as one.
+- A plan is for one address and one other mailbox, and covers every sender, whoever is in From. A route counts only if some one sender's mail is delivered along all of it, without going round a loop. Falling to a catch-all can't be removed, though the catch-all's own links can. Nor can dropping a tag.
+- So there's no "Stop this mail…" for a tagged address that goes straight to the mailbox, as there's none for the mailbox's own. If another tab makes that true of an open plan, it stays open, since the mail still arrives, and says that it has nothing to suggest.
+- It suggests "At the mailbox", the last removable link of every route, which it starts as. Then "At the address", the first removable link of every route, and then "In between", each link that's enough by itself. No set of links is offered twice. Each has two counts from its "Stops getting": other mailboxes, and this mailbox's addresses, where "any unknown name" counts as one.
 - Links are written in full, in the alphabetical order of their two whole addresses. A catch-all's is `*@domain`, so it comes first.
 - A plan says "would no longer get" exactly when, without its links, no sender's mail to the address is delivered to the mailbox. It then marks "Not needed" on each link that could be put back by itself. Otherwise it says from whom the mail would still come, and shows a route that's as short as any sender's.
 - Too many routes may shorten a plan's "Still gets", with its warning, and nothing else in it.
 - While an answer is being worked out, the plan says that it's catching up, and shows no earlier one. "Copy as text" waits for the preview. "Remove the links" doesn't, as Save doesn't, and only needs a link to remove. One Undo takes it back.
-- "Copy as text" has the verdict, each link, any route that's left and all of the preview.
+- "Copy as text" has the verdict, each link, any route that's left and all of the preview. "Copied." covers neither the verdict nor the buttons at the bottom.
 - Cancel, Escape and a click outside close a plan, and it isn't kept.
 - If another tab changes the book, a plan is worked out again. A link that has gone leaves it, and doesn't rejoin it if it comes back. A plan that has yet to show its first links starts from the newer book. If the book no longer delivers that mail from anyone, the plan closes, with a notice that stays until it's dismissed.
 
