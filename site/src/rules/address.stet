@@ -23,6 +23,12 @@ pub fn Address.is_wildcard(self) -> Bool { @name == "*" }
 // Returns the wildcard of this address's domain.
 pub fn Address.wildcard(self) -> Address { Address { name: "*", domain: @domain } }
 
+// Returns the address without its +tag. One that has no tag is its own plain address.
+pub fn Address.plain(self) -> Address {
+  (name, _) = @name.cut('+')
+  if name.is_empty() { self } else { Address { name, domain: @domain } }
+}
+
 pub fn has_repeats(addresses: [Address]) -> Bool {
   claim result == any at in 0..addresses.size { addresses[..at].has(addresses[at]) }
 
@@ -43,6 +49,16 @@ test "capitals and surrounding spaces don't make a different address" {
 test "dots and tags do make a different address" {
   text = each("ann.lee@fern.example", "annlee+news@fern.example", "annlee@fe.rn.example")
   expect "{address(text)}" == text and address(text) != address("annlee@fern.example")
+}
+
+test "a tag runs from the first plus, and may be just that" {
+  name = each("ann+shop", "Ann+A+B", "ann+", "ann++", "ann")
+  expect address("{name}@fern.example").plain() == address("ann@fern.example")
+}
+
+test "a name that starts with a plus has no tag, and a dot isn't one" {
+  whole = address("{each("+ann", "+ann+shop", "+", "++", "an.n")}@fern.example")
+  expect whole.plain() == whole
 }
 
 test "what isn't an address is refused" {

@@ -1,5 +1,6 @@
 import ./helpers { Name, Sketches, at, book_of, names, sender_of, sketched, tangle }
 import ./model { plain_routes }
+import ./routing { drops_tag }
 
 fn routes_of(book: Book, start: Str, sender: Sender = :stranger) -> List<Text> {
   follow(book, sender, at(start)).routes.map(route => names(route))
@@ -17,6 +18,33 @@ test "a catch-all doesn't take what an exact address refuses, or has nobody for"
   expect routes_of(book, "board") == ["board"]
   expect routes_of(book, "idle") == ["idle"]
   expect routes_of(book, "board", sender: :known(at("boss"))) == ["board", "board desk"]
+}
+
+test "a tag is dropped at any hop, and before a catch-all is tried" {
+  book = book_of(["catch_all * desk", "mailbox desk", "mailbox ann", "group team ann+x"])
+  expect routes_of(book, "ann+x+y") == ["ann+x+y", "ann+x+y ann"]
+  expect routes_of(book, "team+").last() == "team+ team ann+x ann"
+  expect routes_of(book, "ann+x@b.example") == ["ann+x"]
+}
+
+test "a tagged address with no plain address in the book is unknown" {
+  book = book_of(["catch_all * desk", "mailbox desk", "mailbox +ann", "alias gone+x desk"])
+  name = each("typo+x", "+desk", "+ann+x", "gone+x+y", "*+x")
+  expect routes_of(book, name) == [name, "{name} *", "{name} * desk"]
+  expect not drops_tag(book, at(name))
+}
+
+test "a tagged address with its own entry keeps its tag, even if it refuses or has nobody" {
+  book = book_of(["mailbox ann", "mailbox bo", "alias ann+x bo | boss", "group ann+y"])
+  expect routes_of(book, "ann+x", sender: :known(at("boss"))) == ["ann+x", "ann+x bo"]
+  expect routes_of(book, "ann+x", sender: :known(at("boss+x"))) == ["ann+x"]
+  expect routes_of(book, "ann+y") == ["ann+y"]
+}
+
+test "a mailbox that forwards to its own tagged address loops" {
+  book = book_of(["forward ann ann+x"])
+  expect routes_of(book, "ann").last() == "ann ann+x ann"
+  expect routes_of(book, "ann+x").last() == "ann+x ann ann+x"
 }
 
 test "a loop stops its own branch, and no other" {

@@ -18,6 +18,13 @@ fn lets_in(entry: Entry, sender: Sender) -> Bool {
   }
 }
 
+// Whether `tagged` is `plain` with a tag.
+pub fn is_tagged_for(tagged: Address, plain: Address) -> Bool {
+  tagged.domain == plain.domain
+    and tagged.name.starts_with("{plain.name}+")
+    and not plain.name.has('+')
+}
+
 // Returns this route, and each one that goes on from it.
 pub fn plain_routes(book: Book, sender: Sender, route: List<Address>) -> List<List<Address>> {
   here = route[route.size - 1]
@@ -25,9 +32,16 @@ pub fn plain_routes(book: Book, sender: Sender, route: List<Address>) -> List<Li
   if comes_back(route) { return found }
 
   catch_all = at("*@{here.domain}")
+  tagless = book.entries
+    .filter((own, entry) => entry.kind != :catch_all and is_tagged_for(here, own))
+    .keys()
   onward = match book.entries.get(here) {
     some(entry) => entry.targets.filter(_ => lets_in(entry, sender))
-    none => book.entries.keys().filter(it => it == catch_all)
+    none => if tagless.is_empty() {
+      book.entries.keys().filter(it => it == catch_all)
+    } else {
+      tagless
+    }
   }
 
   for next in onward { found.append(plain_routes(book, sender, route + [next])) }

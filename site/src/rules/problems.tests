@@ -20,6 +20,12 @@ test "a link that a catch-all takes isn't dead, though it may loop" {
   expect problems_in(book_of(["catch_all * gone"])) == [Problem.circle([at("*"), at("gone")])]
 }
 
+test "a link to a tagged address is dead only if its plain address is gone too" {
+  book = book_of(["group team ann+x gone+x", "mailbox ann"])
+  expect problems_in(book) == [Problem.dead_link(link("team", "gone+x"))]
+  expect problems_in(book_of(["mailbox ann ann+x"])) == [Problem.circle([at("ann"), at("ann+x")])]
+}
+
 test "a loop is made or ended whatever other loops it touches" {
   book = book_of(["group ann bo cy", "alias bo ann", "mailbox cy ann"])
   smaller = book.without_link(link("cy", "ann"))

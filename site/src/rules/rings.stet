@@ -11,7 +11,7 @@ spec fn link_at(ring: Ring, at: Int) -> Link {
   Link { from: ring[at], to: ring[if at + 1 == ring.size { 0 } else { at + 1 }] }
 }
 
-// Falling to a catch-all counts as a link.
+// Falling to a catch-all and dropping a tag count as links.
 spec fn passes_along(book: Book, link: Link) -> Bool {
   next_hops(book, :unrestricted, link.from).has(link.to)
 }

@@ -4,13 +4,23 @@ import ./book { Book }
 import ./senders { Sender }
 
 pub type Bounce =
-  | unknown  // There's no such address, and no catch-all.
+  | unknown  // There's no such address, and no plain address or catch-all to take its mail.
   | refused  // The address doesn't accept this sender.
   | empty    // The address passes its mail to nobody.
 
+// Whether mail for this address goes on to its plain address. The plain address of `*+x` is a
+// wildcard, but a catch-all only takes that as it takes any unknown name.
+pub fn drops_tag(book: Book, address: Address) -> Bool {
+  if book.entries.has(address) { return false }
+
+  plain = address.plain()
+  book.entries.has(plain) and not plain.is_wildcard()
+}
+
 // Returns the addresses that the message goes to next.
 pub fn next_hops(book: Book, sender: Sender, address: Address) -> List<Address> {
-  // A catch-all only gets mail for a name at its own domain that doesn't exist, and gets all of it.
+  // A catch-all only gets mail for a name at its own domain that doesn't exist, and gets all of it
+  // that has no plain address to go to.
   claim every next in result {
     if next.is_wildcard() {
       not book.entries.has(address) and next.domain == address.domain
@@ -18,7 +28,9 @@ pub fn next_hops(book: Book, sender: Sender, address: Address) -> List<Address> 
   }
 
   claim if not book.entries.has(address) {
-    if book.entries.has(address.wildcard()) {
+    if book.entries.get(address.plain()) is some(entry) and entry.kind != :catch_all {
+      result == [address.plain()]
+    } else if book.entries.has(address.wildcard()) {
       result == [address.wildcard()]
     } else {
       result.is_empty()
@@ -34,6 +46,7 @@ pub fn next_hops(book: Book, sender: Sender, address: Address) -> List<Address> 
     return if entry.restriction.accepts(sender) { entry.targets } else { [] }
   }
 
+  if drops_tag(book, address) { return [address.plain()] }
   if book.entries.has(address.wildcard()) { [address.wildcard()] } else { [] }
 }
 
@@ -74,7 +87,8 @@ pub fn bounce_at(book: Book, sender: Sender, address: Address) -> Bounce? {
   }
 
   entry = book.entries.get(address) else {
-    return if book.entries.has(address.wildcard()) { none } else { :unknown }
+    is_passed_on = drops_tag(book, address) or book.entries.has(address.wildcard())
+    return if is_passed_on { none } else { :unknown }
   }
 
   if not entry.restriction.accepts(sender) { return :refused }
