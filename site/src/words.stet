@@ -8,7 +8,7 @@ import ./rules/problems { Problem }
 import ./rules/journey { Route, is_loop, links_of }
 import ./rules/outcome { Miss, Outcome }
 import ./rules/plan { Mail, Verdict }
-import ./rules/routing { Bounce }
+import ./rules/routing { Bounce, drops_tag }
 import ./rules/senders { Restriction }
 import ./rules/suggestions { Cost }
 
@@ -36,7 +36,13 @@ pub fn spelled_out(address: Address) -> Text {
   if address.is_wildcard() { "any unknown name at {address.domain}" } else { "{address}" }
 }
 
+const tag_phrase = "has a tag, so it goes to"
+
+pub fn tag_dropped(address: Address) -> Text { "It {tag_phrase} {address.plain()}" }
+
 pub fn summary(book: Book, address: Address) -> Text {
+  if drops_tag(book, address) { return tag_dropped(address) }
+
   entry = book.entries.get(address) else return "Not in the address book"
   if entry.note.is_blank() { entry.kind.label } else { "{entry.kind.label} · {entry.note}" }
 }
@@ -48,6 +54,7 @@ pub fn link_phrase(book: Book, link: Link) -> Str {
     some(:alias) => "is an alias for"
     some(:group) => "includes"
     some(:catch_all) => "goes to"
+    none if drops_tag(book, link.from) => tag_phrase
     none => "doesn’t exist, so it falls to"
   }
 }

@@ -3,7 +3,7 @@ import ../rules/address { Address }
 import ../rules/book { Book, Link }
 import ../rules/feeders { Feeder }
 import ../rules/journey { Journey, end_of, follow, is_loop, links_of }
-import ../rules/routing { bounce_at, is_kept, next_hops }
+import ../rules/routing { bounce_at, drops_tag, is_kept, next_hops }
 import ../rules/senders { Sender }
 import ./layout { Layout, lay_out }
 
@@ -12,6 +12,7 @@ pub table Fate | tag: Str          | style: Literal {
   delivered    | "gets it"         | "delivered"
   passing      | ""                | "passing"
   no_copy      | "keeps no copy"   | "passing"
+  tagged       | "has a tag"       | "passing"
   caught       | "no such address" | "passing"
   unknown      | "no such address" | "bounced"
   refused      | "refuses sender"  | "bounced"
@@ -90,7 +91,7 @@ pub fn fate_at(book: Book, sender: Sender, address: Address) -> Fate {
     none => match book.entries.get(address)?.kind {
       some(:mailbox) => :no_copy
       some(_) => :passing
-      none => :caught
+      none => if drops_tag(book, address) { :tagged } else { :caught }
     }
   }
 }

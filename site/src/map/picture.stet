@@ -6,10 +6,10 @@ import ../editing
 import ../planning
 import ../question
 import ../rules/address { Address }
-import ../rules/book { Entry }
 import ../rules/journey { Route, links_of }
+import ../rules/routing { is_missing }
 import ../saved
-import ../views/kind_icon { icon_of }
+import ../views/kind_icon { icon_at }
 import ../words
 import ./diagram { Arrow, Diagram, Stop }
 import ./layout { Layout, Point, box_height, box_width }
@@ -132,7 +132,7 @@ view Wire(arrow: Arrow, points: [Point], is_lit: Bool) {
         "loop"
       </text>
     }
-    // The step from an unknown name to its catch-all isn't a link that anyone could remove.
+    // Falling to a catch-all and dropping a tag aren't links that anyone could remove.
     if saved.book.has_link(arrow.link) {
       // The keyboard reaches the same preview by the scissors in a route.
       <g class="cutter" role="presentation" on.click={editing.preview(:link(arrow.link))}>
@@ -194,14 +194,13 @@ fn scale_to_fit(text: Str, room: Int) -> F64 { F64(room) / F64(max(text.char_cou
 
 // If cutting its address short would make it read the same as another box, it uses smaller letters.
 view Card(stop: Stop, center: Point, is_lit: Bool, has_lookalike: Bool) {
-  live entry: Entry? = saved.book.entries.get(stop.address)
   live caption = if has_lookalike { whole_caption(stop.address) } else { cut_caption(stop.address) }
   live tag_width = 14.0 + 5.9 * F64(stop.fate.tag.size)
 
   <g
     class="stop {stop.fate.style}"
     class.lit={is_lit}
-    class.absent={@entry is none}
+    class.absent={is_missing(saved.book, stop.address)}
     transform="translate({center.x - box_width / 2.0} {center.y - box_height / 2.0})"
     role="button"
     tabindex="0"
@@ -215,7 +214,7 @@ view Card(stop: Stop, center: Point, is_lit: Bool, has_lookalike: Bool) {
     <title>"{stop.address}"</title>
     <rect class="face" width={box_width} height={box_height} rx="10"/>
     <svg x="10" y="16" width="20" height="20" font-size="20">
-      <Icon name={icon_of(@entry?.kind)} width="20" height="20"/>
+      <Icon name={icon_at(saved.book, stop.address)} width="20" height="20"/>
     </svg>
     <text class="name" x="38" y="24" style.--scale={scale_to_fit(@caption.0, name_room)}>
       {@caption.0}

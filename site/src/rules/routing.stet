@@ -17,6 +17,11 @@ pub fn drops_tag(book: Book, address: Address) -> Bool {
   book.entries.has(plain) and not plain.is_wildcard()
 }
 
+// Whether the book has neither this address nor its plain one. A catch-all may still take its mail.
+pub fn is_missing(book: Book, address: Address) -> Bool {
+  not book.entries.has(address) and not drops_tag(book, address)
+}
+
 // Returns the addresses that the message goes to next.
 pub fn next_hops(book: Book, sender: Sender, address: Address) -> List<Address> {
   // A catch-all only gets mail for a name at its own domain that doesn't exist, and gets all of it

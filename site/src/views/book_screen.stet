@@ -7,6 +7,7 @@ import ../question
 import ../rules/address { Address }
 import ../rules/book { Entry, Link }
 import ../rules/problems { Problem, problems_in }
+import ../rules/routing { is_missing }
 import ../saved
 import ../words
 import ./book_actions { BookActions }
@@ -69,7 +70,7 @@ view Targets(address: Address, entry: Entry) {
     for target in entry.targets key target {
       <button
         class="small target"
-        class.absent={not saved.book.entries.has(target)}
+        class.absent={is_missing(saved.book, target)}
         aria-label="Preview removing {address} → {target}"
         data-tip="What if this link went?"
         on.click={editing.preview(:link(Link { from: address, to: target }))}

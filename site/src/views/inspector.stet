@@ -6,7 +6,7 @@ import ../rules/address { Address }
 import ../rules/book { Entry }
 import ../saved
 import ../words
-import ./kind_icon { icon_of }
+import ./kind_icon { icon_at }
 
 pub view Inspector() {
   if question.inspected is some(:address(address)) {
@@ -22,7 +22,7 @@ view AddressDetails(address: Address) {
   entry: read Entry? = saved.book.entries.get(address)
 
   <div class="inspector">
-    <Icon name={icon_of(entry?.kind)}/>
+    <Icon name={icon_at(saved.book, address)}/>
     <div class="about">
       <strong>{words.spelled_out(address)}</strong>
       <span>{words.summary(saved.book, address)}</span>

@@ -1,13 +1,18 @@
 import icons
-import ../rules/book { Kind }
+import ../rules/address { Address }
+import ../rules/book { Book, Kind }
+import ../rules/routing { drops_tag }
 
-// An address that doesn't exist has no kind.
-pub fn icon_of(kind: Kind?) -> icons.Drawing {
+pub fn icon_of(kind: Kind) -> icons.Drawing {
   match kind {
-    some(:mailbox) => icons.inbox
-    some(:alias) => icons.at_sign
-    some(:group) => icons.users
-    some(:catch_all) => icons.funnel
-    none => icons.circle_question_mark
+    :mailbox => icons.inbox
+    :alias => icons.at_sign
+    :group => icons.users
+    :catch_all => icons.funnel
   }
+}
+
+pub fn icon_at(book: Book, address: Address) -> icons.Drawing {
+  if book.entries.get(address) is some(entry) { return icon_of(entry.kind) }
+  if drops_tag(book, address) { icons.tag } else { icons.circle_question_mark }
 }

@@ -72,6 +72,8 @@ fn what_happens(sender: Sender, arrival: Arrival, fate: Fate) -> Text {
     return "Bounces. {words.bounce_reason(saved.book, arrival.at, why)}."
   }
 
+  if fate is :tagged { return "{words.tag_dropped(arrival.at)}." }
+
   entry =
     saved.book.entries.get(arrival.at) else return "No such address, so the catch-all takes it."
   onward = entry.targets.size.with_noun("address", "addresses")
