@@ -1,6 +1,11 @@
-// Addresses with a +tag, on each screen of the example company.
+// Addresses with a +tag, on each screen.
+import json
 import test_tabs { BrowserTab, css, open_tab, role }
-import ./views/helpers as page { follow_mail_to, in_short, open_editor, wait_for_preview }
+import ./rules/helpers { book_of }
+import ./views/helpers as page {
+  follow_mail_to, in_short, open_editor, open_plan, open_with, plan_links, plan_verdict, route_left,
+  suggested, wait_for_plan, wait_for_preview,
+}
 
 with test_tabs
 
@@ -156,4 +161,58 @@ test "dropping a tag is one of a loop's hops" {
   expect tab.texts(css("#deliveries .tally")) == ["1 route", "1 route"]
   tab.click("design → leo → design+fyi → design, 3 hops")
   expect in_short(tab, ".step").last() == "has a tag, so it goes to design again, so it stops"
+}
+
+test "a tagged address gets its plain address's plan" {
+  tab = following("sales+promo@oldfinch.example")
+  open_plan(tab, "Maya")
+  expect suggested(tab) == [
+    "At the mailbox europe → maya tom → maya (0, 5)",
+    "At the address sales@oldfinch.example → sales (3, 1)",
+  ]
+  expect plan_verdict(tab).ends_with("no longer get mail sent to sales+promo@oldfinch.example.")
+}
+
+test "a plan cuts the link to a mailbox's tagged address, and not the dropped tag" {
+  tab = open_with(book_of(["group team ann+x", "mailbox ann"]))
+  open_plan(tab, "ann")
+  expect suggested(tab) == ["At the mailbox team → ann+x (0, 1)"]
+  tab.click("Put back team@a.example → ann+x@a.example")
+  wait_for_plan(tab)
+  expect route_left(tab) == "team includes ann+x has a tag, so it goes to ann"
+  expect tab.count(css("#plan-links .route button")) == 1
+  tab.click("Cut team@a.example → ann+x@a.example")
+  tab.click("Remove the links")
+  expect verdict(tab) == "Nobody gets it, with 1 bounce."
+}
+
+test "there's no plan for mail that only has to drop its tag" {
+  tab = open_with(book_of(["group team ann+x", "alias ann+y ann", "mailbox ann"]))
+  for (name, has_plan) in [("ann+x", false), ("ann+y", true)] {
+    follow(tab, "{name}@a.example")
+    tab.click("ann@a.example, 1 route")
+    expect tab.is_visible("Stop this mail…") == has_plan
+    tab.click("Trace back a mailbox")
+    tab.click("{name}@a.example, 1 route")
+    expect tab.is_visible("Stop this mail…") == has_plan
+  }
+}
+
+test "a plan stays open if another tab leaves its mail just a tag to drop, until that stops too" {
+  tab = open_with(book_of(["alias ann+x ann", "mailbox ann"]))
+  tab.click("ann@a.example, 1 route")
+  tab.click("Stop this mail…")
+  if each(true, false) { wait_for_plan(tab) }
+  tab.store(:local, "book", json.encode(book_of(["mailbox ann"])))
+  wait_for_plan(tab)
+  expect plan_verdict(tab) == "ann@a.example would still get mail sent to ann+x@a.example."
+  expect tab.texts(css("#plan-suggestions"))
+    == ["No link can stop this mail, since it only has to drop its tag."]
+  expect route_left(tab) == "ann+x has a tag, so it goes to ann" and tab.count(css(".toast")) == 0
+  expect plan_links(tab).is_empty() and tab.is_disabled("Remove the links")
+
+  tab.store(:local, "book", json.encode(book_of(["forward ann bo"])))
+  wait_for_plan(tab)
+  expect tab.count(css("dialog")) == 0
+    and tab.has_text(css(".toast"), "ann@a.example no longer gets mail")
 }

@@ -27,9 +27,9 @@ test "a forward map marks just the recipients, and its wires follow its links" (
   to: Name,
 ) {
   (book, sender) = (sketched(sketches), sender_of(from))
-  diagram = forward_diagram(book, sender, follow(book, sender, at(to.text)))
+  diagram = forward_diagram(book, sender, follow(book, sender, sketches.place(to)))
   marked = diagram.stops.filter(stop => stop.fate is :delivered).map(stop => stop.address)
-  expect Set.of(marked) == Set.of(recipients_of(book, sender, at(to.text)))
+  expect Set.of(marked) == Set.of(recipients_of(book, sender, sketches.place(to)))
   expect_wires_follow_links(diagram)
 }
 

@@ -1,6 +1,6 @@
 import json
 import ./address { address }
-import ./helpers { Name, Sketches, link, sketched }
+import ./helpers { Name, Sketches, sketched }
 
 fn small_book() -> Book {
   var book = Book()
@@ -24,7 +24,10 @@ test "removing links together is the same as removing each in turn" (
   sketches: Sketches,
   pairs: List<(Name, Name)>,
 ) {
-  (book, links) = (sketched(sketches), pairs.map(((from, to)) => link(from.text, to.text)))
+  (book, links) = (
+    sketched(sketches),
+    pairs.map(((from, to)) => Link { from: sketches.place(from), to: sketches.place(to) }),
+  )
   var in_turn = copy book
   for one in links { in_turn = in_turn.without_link(one) }
   expect json.encode(book.without_links(links)) == json.encode(in_turn)

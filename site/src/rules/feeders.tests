@@ -32,9 +32,9 @@ test "a mailbox that keeps no copy gets nothing from what feeds it" {
 
 test "backward and forward show the same routes" (sketches: Sketches, from: Name?, to: Name) {
   (book, sender) = (sketched(sketches), sender_of(from))
-  for feeder in feeders_of(book, sender, at(to.text)) {
+  for feeder in feeders_of(book, sender, sketches.place(to)) {
     deliveries = outcome_of(book, sender, feeder.address).deliveries
-    forward = deliveries.first_where(it => it.mailbox == at(to.text))
+    forward = deliveries.first_where(it => it.mailbox == sketches.place(to))
     expect if forward is some(delivery) {
       delivery.routes == feeder.routes
     } else {

@@ -54,16 +54,26 @@ pub table Name | text: Str {
 
 pub data Sketch { kind: Kind, targets: List<Name>, keeps_copy: Bool, senders: (Bool, List<Name>)? }
 
-// What each name has, in the order of `Name.all`.
-pub type Sketches = [Sketch?; 7]
+// `entries` is what each name has, in the order of `Name.all`.
+pub data Sketches { entries: [Sketch?; 7], has_tags: Bool }
+
+// Tagged addresses take the place of two names, since with any more, a message could pass the limit
+// on routes.
+pub fn Sketches.place(self, name: Name) -> Address {
+  match name {
+    :cy if @has_tags => at("ann+x")
+    :ed if @has_tags => at("di+x@b.example")
+    else => at(name.text)
+  }
+}
 
 pub fn sketched(sketches: Sketches) -> Book {
   var book = Book()
   for name in Name.all {
-    sketch = sketches[Int(name)] else continue
-    place = at(name.text)
+    sketch = sketches.entries[Int(name)] else continue
+    place = sketches.place(name)
     ordinary_kind = if sketch.kind == :catch_all { Kind.mailbox } else { sketch.kind }
-    targets = sketch.targets.map(it => at(it.text)).filter(it => not it.is_wildcard())
+    targets = sketch.targets.map(it => sketches.place(it)).filter(it => not it.is_wildcard())
     book.put(place, Entry {
       kind: if place.is_wildcard() { :catch_all } else { ordinary_kind },
       targets: Set.of(targets).into_list(),
@@ -86,7 +96,7 @@ pub fn sender_of(name: Name?) -> Sender {
 // Everyone whom a sketch can name, and some whom it can't: at its domains, below one, and
 // elsewhere.
 pub fn senders_to_try() -> List<Sender> {
-  others = ["zed", "zed@b.example", "ann@b.example", "ann@mail.a.example", "zed@c.example"]
+  others = ["zed", "ann+x", "zed@b.example", "ann@b.example", "ann@mail.a.example", "zed@c.example"]
   known = Name.all.map(name => at(name.text)) + others.map(at)
   [Sender.stranger] + known.map(from => Sender.known(from))
 }
@@ -111,9 +121,11 @@ fn mentions(senders: Str, sender: Sender) -> Bool {
   senders.split_text(" or ").any(it => it == "{from}" or it == "anyone at {from.domain}")
 }
 
-// Every address that a sketch can name, and names that are unknown to all of them.
+// Every address that a sketch can name, and some that none can, with and without tags.
 pub fn addresses_to_try() -> List<Address> {
-  Name.all.map(name => at(name.text)) + ["zed", "zed@b.example", "zed@c.example"].map(at)
+  tagged = ["ann+x", "di+x@b.example", "ann+x+y", "bo+", "*+x"]
+  unknown = ["zed", "zed@b.example", "zed@c.example"]
+  Name.all.map(name => at(name.text)) + tagged.map(at) + unknown.map(at)
 }
 
 // A sketch seldom has several routes to one mailbox. Here ann is always a mailbox, and each pair is
@@ -126,7 +138,7 @@ pub fn woven(sketches: Sketches, pairs: [(Name, Name)]) -> Book {
   })
 
   for (from, to) in pairs {
-    (place, target) = (at(from.text), at(to.text))
+    (place, target) = (sketches.place(from), sketches.place(to))
     var entry = copy book.entries.get(place)
       else Entry { kind: if place.is_wildcard() { :catch_all } else { :group } }
     if not target.is_wildcard() { entry.targets.push_unique(target) }

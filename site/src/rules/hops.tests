@@ -25,7 +25,8 @@ test "the story tells each hop's moves once, and each address is new once" (
   to: Name,
 ) {
   (book, sender) = (sketched(sketches), sender_of(from))
-  (journey, routes) = (follow(book, sender, at(to.text)), plain_routes(book, sender, [at(to.text)]))
+  (journey, routes) =
+    (follow(book, sender, sketches.place(to)), plain_routes(book, sender, [sketches.place(to)]))
   var seen = Set<Address>()
   for hop in 1..=hop_count(journey) + 1 {
     moves = Set.of(routes.filter(route => route.size == hop).map(route => {

@@ -6,7 +6,7 @@ import ./helpers {
   sketched, tangle,
 }
 import ./journey { follow }
-import ./model { ends_of, plain_deliveries, plain_recipients }
+import ./model { ends_of, is_tagged_for, plain_deliveries, plain_recipients }
 import ./spared { Spared, spared_by_other_routes }
 
 fn lines(affected: [Affected]) -> List<Text> {
@@ -73,9 +73,8 @@ test "a link that only leads round a loop spares nobody" {
 
 test "the preview is what then happens" (before: Sketches, after: Sketches, from: Name?, to: Name) {
   (earlier, later, sender) = (sketched(before), sketched(after), sender_of(from))
-  start = at(to.text)
-  is_mentioned = earlier.addresses().has(start) or later.addresses().has(start)
-  listed_as = if is_mentioned { start } else { start.wildcard() }
+  start = before.place(to)
+  listed_as = looked_up_as([earlier, later], start)
   impact = impact_of(earlier, later)
   (was, now) = (recipients_of(earlier, sender, start), recipients_of(later, sender, start))
 
@@ -92,12 +91,18 @@ fn expect_listed(affected: [Affected], mailbox: Address, start: Address, happens
   expect if happens { source is not none } else { source?.condition != Condition.always }
 }
 
-// Returns the mailboxes that a reader of these rows would think of, for one message. A name that
-// neither book mentions is looked up as "any unknown name at" its domain.
+// A name that neither book mentions is looked up as its plain address, or failing that, as "any
+// unknown name at" its domain.
+fn looked_up_as(books: [Book], start: Address) -> Address {
+  mentioned =
+    books.flat_map(book => book.entries.keys() + book.entries.values().flat_map(it => it.targets))
+  if mentioned.has(start) { return start }
+  mentioned.first_where(it => is_tagged_for(start, it)) else at("*@{start.domain}")
+}
+
+// Returns the mailboxes that a reader of these rows would think of, for one message.
 fn as_read(rows: [Affected], books: [Book], sender: Sender, start: Address) -> Set<Address> {
-  is_mentioned =
-    books.any(book => book.entries.any((own, it) => own == start or it.targets.has(start)))
-  wanted = if is_mentioned { start } else { at("*@{start.domain}") }
+  wanted = looked_up_as(books, start)
   read = rows.filter(
     row => row.sources.any(it => it.address == wanted and is_meant_by("{it.condition}", sender))
   )
@@ -161,7 +166,7 @@ test "a form's Still gets has the mail that goes by what it takes out, and would
   if book.entries.is_empty() { return }
 
   former = book.entries.keys()[Int(pick) % book.entries.size]
-  address = if book.entries.has(at(name.text)) { former } else { at(name.text) }
+  address = if book.entries.has(others.place(name)) { former } else { others.place(name) }
   entry = sketched(others).entries.get(address) else return
   after = apply(book, :file(Filing { replaces: former, address, entry }))
   removals = if address == former {

@@ -74,8 +74,8 @@ test "each route is listed once, with the shortest first" (
   to: Name,
 ) {
   (book, sender) = (sketched(sketches), sender_of(from))
-  expected = plain_routes(book, sender, [at(to.text)]).sorted_by(route => route.size)
-  journey = follow(book, sender, at(to.text))
+  expected = plain_routes(book, sender, [sketches.place(to)]).sorted_by(route => route.size)
+  journey = follow(book, sender, sketches.place(to))
   expect journey.has_every_route
   expect journey.routes.map(route => route.list()) == expected
 }

@@ -18,6 +18,13 @@ fn lets_in(entry: Entry, sender: Sender) -> Bool {
   }
 }
 
+// An address with no entry goes to its plain address, or failing that, to its domain's catch-all.
+fn takers_of(book: Book, unknown: Address) -> List<Address> {
+  plain = book.entries.filter((own, it) => it.kind != :catch_all and is_tagged_for(unknown, own))
+  catch_all = at("*@{unknown.domain}")
+  if plain.is_empty() { book.entries.keys().filter(it => it == catch_all) } else { plain.keys() }
+}
+
 // Whether `tagged` is `plain` with a tag.
 pub fn is_tagged_for(tagged: Address, plain: Address) -> Bool {
   tagged.domain == plain.domain
@@ -31,17 +38,9 @@ pub fn plain_routes(book: Book, sender: Sender, route: List<Address>) -> List<Li
   var found = [route].list()
   if comes_back(route) { return found }
 
-  catch_all = at("*@{here.domain}")
-  tagless = book.entries
-    .filter((own, entry) => entry.kind != :catch_all and is_tagged_for(here, own))
-    .keys()
   onward = match book.entries.get(here) {
     some(entry) => entry.targets.filter(_ => lets_in(entry, sender))
-    none => if tagless.is_empty() {
-      book.entries.keys().filter(it => it == catch_all)
-    } else {
-      tagless
-    }
+    none => takers_of(book, here)
   }
 
   for next in onward { found.append(plain_routes(book, sender, route + [next])) }
@@ -77,13 +76,14 @@ pub fn plain_ways(book: Book, start: Address, mailbox: Address) -> List<List<Add
     .filter(route => route[route.size - 1] == mailbox)
 }
 
-// Returns the links of a route that can be removed, which leaves out any fall to a catch-all.
-pub fn plain_links(route: [Address]) -> List<Link> {
+// Returns the links of a route that can be removed. A hop from an address with no entry is a fall
+// to a catch-all or a dropped tag.
+pub fn plain_links(book: Book, route: [Address]) -> List<Link> {
   List
     .filled_by(route.size - 1, stop => Link { from: route[stop], to: route[stop + 1] })
-    .filter(link => link.to.name != "*")
+    .filter(link => book.entries.has(link.from))
 }
 
-pub fn avoids(route: [Address], links: [Link]) -> Bool {
-  not plain_links(route).any(link => links.has(link))
+pub fn avoids(book: Book, route: [Address], links: [Link]) -> Bool {
+  not plain_links(book, route).any(link => links.has(link))
 }

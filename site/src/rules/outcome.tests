@@ -1,6 +1,8 @@
-import ./helpers { Name, Sketches, at, book_of, names, sender_of, sketched, tangle }
+import ./helpers {
+  Name, Sketches, addresses_to_try, at, book_of, names, sender_of, sketched, tangle,
+}
 import ./loops { ring_of }
-import ./model { comes_back, plain_routes }
+import ./model { comes_back, is_tagged_for, plain_routes }
 
 test "a mailbox that's reached three ways is one delivery, with three routes" {
   book = book_of(["group team ann east west", "alias east ann", "forward west ann", "mailbox ann"])
@@ -51,17 +53,29 @@ test "a tangle that's past the limit still delivers" {
 }
 
 test "a message is never lost without a word" (sketches: Sketches, from: Name?, to: Name) {
-  outcome = outcome_of(sketched(sketches), sender_of(from), at(to.text))
+  outcome = outcome_of(sketched(sketches), sender_of(from), sketches.place(to))
   expect outcome.deliveries.size + outcome.bounces.size + outcome.loops.size > 0
+}
+
+test "a tagged address with no entry reaches just who its plain address does" (
+  sketches: Sketches,
+  from: Name?,
+) {
+  (book, sender) = (sketched(sketches), sender_of(from))
+  for tagged in addresses_to_try().filter(it => not book.entries.has(it)) {
+    for plain in addresses_to_try().filter(it => is_tagged_for(tagged, it)) {
+      expect recipients_of(book, sender, tagged) == recipients_of(book, sender, plain)
+    }
+  }
 }
 
 test "a mailbox's reason for missing out is true" (sketches: Sketches, from: Name?, to: Name) {
   (book, sender) = (sketched(sketches), sender_of(from))
-  outcome = outcome_of(book, sender, at(to.text))
+  outcome = outcome_of(book, sender, sketches.place(to))
   for missed in outcome.missed {
     entry = book.entries[missed.mailbox]
     expect match missed.why {
-      :unlinked => not follow(book, :unrestricted, at(to.text)).reached.has(missed.mailbox)
+      :unlinked => not follow(book, :unrestricted, sketches.place(to)).reached.has(missed.mailbox)
       :passed_on => not entry.keeps_copy and not entry.targets.is_empty()
       :blocked(by) => outcome.bounces.any(it => it.address == by and it.why == :refused)
     }
@@ -79,9 +93,9 @@ fn links_round(route: [Address]) -> List<Text> {
 test "each loop is listed once, by the shortest way into it" (sketches: Sketches, from: Name?) {
   (book, sender) = (sketched(sketches), sender_of(from))
   for name in Name.all {
-    looping = plain_routes(book, sender, [at(name.text)]).filter(route => comes_back(route))
+    looping = plain_routes(book, sender, [sketches.place(name)]).filter(route => comes_back(route))
     rings = looping.sorted_by(route => route.size).group_by(route => links_round(route))
-    loops = outcome_of(book, sender, at(name.text)).loops
+    loops = outcome_of(book, sender, sketches.place(name)).loops
     expect loops.map(route => route.list()) == rings.map((_, routes) => routes[0])
   }
 }

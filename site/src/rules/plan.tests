@@ -60,14 +60,18 @@ test "a verdict is what a list of every route gives" (
 
     all = book.entries.keys()
       .flat_map(from => book.entries[from].targets.map(to => Link { from, to }))
-    choices = all + routes.flat_map(route => plain_links(route))
-    links = Set.of(picks.map(pick => choices[Int(pick) % choices.size])).into_list()
-    left = routes.filter(route => avoids(route, links))
+    choices = all + routes.flat_map(route => plain_links(book, route))
+
+    // Mail can arrive in a book that has no links at all, by dropping its tag.
+    picked =
+      picks.filter(_ => not choices.is_empty()).map(pick => choices[Int(pick) % choices.size])
+    links = Set.of(picked).into_list()
+    left = routes.filter(route => avoids(book, route, links))
     match verdict_on(book, mail, links) {
       :stopped(unneeded) => {
         expect left.is_empty()
         expect unneeded == links.filter(
-          one => not routes.any(route => avoids(route, links.filter(it => it != one)))
+          one => not routes.any(route => avoids(book, route, links.filter(it => it != one)))
         )
       }
       :arrives(from, route) => {

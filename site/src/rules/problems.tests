@@ -1,5 +1,5 @@
 import ./helpers { Sketches, addresses_to_try, at, book_of, link, sketched }
-import ./model { ends_of, plain_routes }
+import ./model { ends_of, is_tagged_for, plain_routes }
 
 test "dead links, empty groups and loops are found" {
   book = book_of([
@@ -58,7 +58,8 @@ test "each dead link and each address with nobody is flagged once" (sketches: Sk
   for from, entry in book.entries {
     if entry.kind is not :mailbox and entry.targets.is_empty() { expected.push(:nobody(from)) }
     for to in entry.targets {
-      if not book.entries.has(to) and not book.entries.has(at("*@{to.domain}")) {
+      has_plain = book.entries.any((own, _) => is_tagged_for(to, own))
+      if not book.entries.has(to) and not has_plain and not book.entries.has(at("*@{to.domain}")) {
         expected.push(:dead_link(Link { from, to }))
       }
     }

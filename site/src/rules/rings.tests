@@ -45,7 +45,7 @@ test "and so it is when one entry is added, edited or removed" (
   edited: Sketch?,
 ) {
   var later = sketches
-  later[Int(name)] = edited
+  later.entries[Int(name)] = edited
   expect_one_shortest_loop_for_each_link(sketched(sketches), sketched(later))
   expect_one_shortest_loop_for_each_link(sketched(later), sketched(sketches))
 }

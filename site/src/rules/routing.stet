@@ -22,6 +22,12 @@ pub fn is_missing(book: Book, address: Address) -> Bool {
   not book.entries.has(address) and not drops_tag(book, address)
 }
 
+// Whether the address is the mailbox's own, give or take a tag that's dropped. Its mail then needs
+// no link to get there.
+pub fn goes_straight_to(book: Book, address: Address, mailbox: Address) -> Bool {
+  address == mailbox or (drops_tag(book, address) and address.plain() == mailbox)
+}
+
 // Returns the addresses that the message goes to next.
 pub fn next_hops(book: Book, sender: Sender, address: Address) -> List<Address> {
   // A catch-all only gets mail for a name at its own domain that doesn't exist, and gets all of it

@@ -8,6 +8,7 @@ import ./plan {
   Mail, link_into, links_stop_mail_if_they_cut_every_route, needed_among, shortest_route,
   uses_one_of,
 }
+import ./routing { drops_tag, goes_straight_to }
 
 part suggestions_proofs
 
@@ -26,12 +27,16 @@ spec fn are_just_enough(links: [Link], book: Book, mail: Mail) -> Bool {
 
 spec fn are_last_links(links: [Link], book: Book, mail: Mail) -> Bool {
   every link: Link {
-    links.has(link) == any route: Route { mail.goes_by(book, route) and is_last(link, route) }
+    links.has(link) == any route: Route { mail.goes_by(book, route) and is_last(link, route, book) }
   }
 }
 
-spec fn is_last(link: Link, route: Route) -> Bool {
-  route.size > 1 and link == link_into(route, route.size - 1)
+// Whether it's the route's last link that can be removed.
+spec fn is_last(link: Link, route: Route, book: Book) -> Bool {
+  book.has_link(link) and any at in 1..route.size {
+    link == link_into(route, at)
+      and every later in at + 1..route.size { not book.has_link(link_into(route, later)) }
+  }
 }
 
 spec fn are_first_links(links: [Link], book: Book, mail: Mail) -> Bool {
@@ -49,9 +54,10 @@ spec fn is_first(link: Link, route: Route, book: Book) -> Bool {
   }
 }
 
-// Returns no suggestions if the book doesn't deliver this mail from anyone.
+// Returns no suggestions if the book doesn't deliver this mail from anyone, or if no links can
+// stop it.
 pub fn suggestions_for(book: Book, mail: Mail) -> List<Suggestion> {
-  claim result.is_empty() == not mail.arrives_in(book)
+  claim result.is_empty() == not mail.can_be_stopped_in(book)
 
   // Every suggestion stops the mail, and has no link that isn't needed.
   claim every suggestion in result { are_just_enough(suggestion.links, book, mail) }
@@ -65,7 +71,7 @@ pub fn suggestions_for(book: Book, mail: Mail) -> List<Suggestion> {
     }
   }
 
-  claim if mail.arrives_in(book) {
+  claim if mail.can_be_stopped_in(book) {
     any suggestion in result { are_first_links(suggestion.links, book, mail) }
   }
 
@@ -77,6 +83,8 @@ pub fn suggestions_for(book: Book, mail: Mail) -> List<Suggestion> {
     }
   }
 
+  if goes_straight_to(book, mail.start, mail.mailbox) { return [] }
+
   route = shortest_route(book, mail) else return []
   (last, first) = (last_links(book, mail), first_links(book, mail))
   var offered: List<Suggestion> = [Suggestion { place: :mailbox, links: last }]
@@ -86,18 +94,18 @@ pub fn suggestions_for(book: Book, mail: Mail) -> List<Suggestion> {
   offered + lone.map(link => Suggestion { place: :between, links: [link] })
 }
 
-// Removing every link to the mailbox stops its mail. Those that are needed are the ones that end a
-// route.
+// Removing every link to the mailbox, with or without a tag, stops its mail. Those that are needed
+// are the ones that end a route.
 fn last_links(book: Book, mail: Mail) -> List<Link> {
-  proved require mail.arrives_in(book)
+  proved require mail.arrives_in(book) and not goes_straight_to(book, mail.start, mail.mailbox)
 
   claim are_last_links(result, book, mail) and are_just_enough(result, book, mail)
 
   inward = book.entries.keys()
-    .map(from => Link { from, to: mail.mailbox })
-    .filter(link => book.has_link(link))
+    .flat_map(from => book.entries[from].targets.map(to => Link { from, to }))
+    .filter(link => goes_straight_to(book, link.to, mail.mailbox))
   prove every link: Link {
-    inward.has(link) == (book.has_link(link) and link.to == mail.mailbox)
+    inward.has(link) == (book.has_link(link) and goes_straight_to(book, link.to, mail.mailbox))
   }
 
   prove every route: Route {
@@ -112,13 +120,13 @@ fn last_links(book: Book, mail: Mail) -> List<Link> {
   needed
 }
 
-// So does removing every link from the address, or from the catch-all that it falls to.
+// So does removing every link from the first entry that the mail comes to.
 fn first_links(book: Book, mail: Mail) -> List<Link> {
-  proved require mail.arrives_in(book)
+  proved require mail.arrives_in(book) and not goes_straight_to(book, mail.start, mail.mailbox)
 
   claim are_first_links(result, book, mail) and are_just_enough(result, book, mail)
 
-  from = if book.entries.has(mail.start) { mail.start } else { mail.start.wildcard() }
+  from = first_entry(book, mail.start)
   outward = book.entries[from].targets.map(to => Link { from, to })
   prove every link: Link {
     outward.has(link) == (book.has_link(link) and link.from == from)
@@ -138,6 +146,11 @@ fn first_links(book: Book, mail: Mail) -> List<Link> {
   needed = in_order(needed_among(book, mail, outward))
   proof needed_links_are_just_enough(book, mail, outward, needed)
   needed
+}
+
+fn first_entry(book: Book, start: Address) -> Address {
+  if book.entries.has(start) { return start }
+  if drops_tag(book, start) { start.plain() } else { start.wildcard() }
 }
 
 // A link that's enough by itself is on every route, so any one route has them all.

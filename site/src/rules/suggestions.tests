@@ -38,6 +38,23 @@ test "a fall to a catch-all is never offered, at the start or on the way" {
     == ["mailbox: team ann", "address: * gone", "between: * team"]
 }
 
+test "a dropped tag is never offered, at the start, on the way or at the end" {
+  book = [
+    "alias old team+x",
+    "group team ann+x ann+y ann",
+    "alias ann+y ann",
+    "mailbox ann",
+    "catch_all * ann",
+  ]
+  expect offered(book, each("old", "old+x"))
+    == ["mailbox: ann+y ann, team ann+x, team ann", "address: old team+x"]
+}
+
+test "nothing is offered for mail that only has to drop its tag" {
+  expect offered(["mailbox ann", "catch_all * ann"], "ann+x").is_empty()
+  expect offered(["mailbox ann", "alias ann+x ann"], "ann+x") == ["mailbox: ann+x ann"]
+}
+
 test "a link isn't enough by itself if another sender has a way round it" {
   book = [
     "alias old team",
@@ -66,9 +83,16 @@ test "the suggestions are what a list of every route gives" (
   (book, mailbox) = (woven(sketches, pairs), at("ann"))
   for start in addresses_to_try().filter(it => it != mailbox) {
     ways = plain_ways(book, start, mailbox)
-    routes = ways.map(route => plain_links(route))
+    routes = ways.map(route => plain_links(book, route))
+    mail = Mail { start, mailbox }
+    expect mail.is_unstoppable_in(book) == routes.any(route => route.is_empty())
+    if routes.any(route => route.is_empty()) {
+      expect suggestions_for(book, mail).is_empty()
+      continue
+    }
+
     lone = alphabetical(routes.flat_map(route => route.list()))
-      .filter(link => not ways.any(way => avoids(way, [link])))
+      .filter(link => not ways.any(way => avoids(book, way, [link])))
     all = [
       Suggestion {
         place: :mailbox,
@@ -84,7 +108,7 @@ test "the suggestions are what a list of every route gives" (
       }
     }
 
-    expect suggestions_for(book, Mail { start, mailbox }) == expected
+    expect suggestions_for(book, mail) == expected
   }
 }
 

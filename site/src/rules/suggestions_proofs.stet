@@ -25,9 +25,9 @@ spec fn has_one_of_each_route(links: [Link], book: Book, mail: Mail) -> Bool {
 }
 
 proof fn routes_start_with_one_link(book: Book, mail: Mail, outward: [Link], route: Route) {
-  spec from = if book.entries.has(mail.start) { mail.start } else { mail.start.wildcard() }
+  spec from = first_entry(book, mail.start)
 
-  require mail.goes_by(book, route)
+  require mail.goes_by(book, route) and not goes_straight_to(book, mail.start, mail.mailbox)
   require every link: Link {
     outward.has(link) == (book.has_link(link) and link.from == from)
   }

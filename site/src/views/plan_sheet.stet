@@ -9,6 +9,7 @@ import ../rules/book { Book, Link }
 import ../rules/change { apply }
 import ../rules/plan { Mail, Verdict, verdict_on }
 import ../rules/preview { Preview, preview_of }
+import ../rules/routing { goes_straight_to }
 import ../saved
 import ../words
 import ./effects { Effects }
@@ -20,7 +21,7 @@ data Review { book: Book, links: List<Link>, verdict: Verdict, preview: Preview?
 
 // No link brings a mailbox the mail for its own address, so there's no plan for that.
 pub view StopButton(start: Address, mailbox: Address) {
-  if start != mailbox {
+  if not goes_straight_to(saved.book, start, mailbox) {
     <button class="small" on.click={planning.open(Mail { start, mailbox })}>
       <Icon name={icons.mail_minus}/>"Stop this mail…"
     </button>

@@ -1,5 +1,5 @@
-// The sets of links that a plan offers. It starts as the first of them, and closes if there are
-// none, since the book then doesn't deliver its mail.
+// The sets of links that a plan offers. It starts as the first of them, and closes if the book
+// doesn't deliver its mail.
 import worker
 import ../planning
 import ../rules/book { Book }
@@ -20,8 +20,11 @@ pub view Suggestions(mail: Mail) {
     (book, wanted) = (copy saved.book, copy mail)
     offered =
       (await worker.run(() => suggestions_for(book, wanted))) else suggestions_for(book, wanted)
-    first = offered.first() else return planning.close_as_needless()
-    if planning.links is none { planning.choose(first.links) }
+    if offered.is_empty() and not wanted.is_unstoppable_in(book) {
+      return planning.close_as_needless()
+    }
+
+    if planning.links is none { planning.choose(offered.first()?.links else []) }
 
     @latest = Offer { book, suggestions: offered }
     for suggestion in offered {
@@ -34,6 +37,9 @@ pub view Suggestions(mail: Mail) {
 
   <div id="plan-suggestions" class="suggested" role="group" aria-label="Suggestions" tabindex="-1">
     if @latest is some(offer) and offer.book == saved.book {
+      if offer.suggestions.is_empty() {
+        <p class="muted">"No link can stop this mail, since it only has to drop its tag."</p>
+      }
       for index, suggestion in offer.suggestions key index {
         <Choice suggestion={suggestion} cost={offer.costs.get(index).map(cost => copy cost)}/>
       }
