@@ -75,6 +75,13 @@ dialog.editor { width: min(54rem, 100vw - 2rem); max-width: none }
 /* A toast from one change mustn't cover the buttons that make the next. */
 .toasts { --toasts-inset: 4rem 1.5rem auto auto }
 
+/* Nor may it cover a plan's verdict. It goes above the plan's buttons, or beside it if there's room. */
+dialog.plan .toasts { --toasts-inset: auto 0.75rem 6.5rem auto }
+
+@media (width >= 50rem) {
+  dialog.plan .toasts { --toasts-inset: 4rem 27rem auto auto }
+}
+
 /* On a wide screen an answer fills the window, and only its lists scroll. */
 @media screen and (width >= 60rem) {
   .app:has(.answer) { height: max(100dvh, 38rem) }

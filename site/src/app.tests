@@ -1,4 +1,4 @@
-import test_tabs { css, open_tab }
+import test_tabs { css, open_tab, wait }
 import ./rules/helpers as books { book_of }
 import ./views/helpers { add_mailbox, open_plan, open_with, wait_for_plan }
 
@@ -69,6 +69,25 @@ test "one removal's toast doesn't cover the button for the next" {
   tab.press_in("Preview removing europe@finch.example → maya@finch.example", "enter")
   (toast, button) = (tab.bounding_box(css(".toast")), tab.bounding_box("Remove the link"))
   expect toast.y + toast.height < button.y
+}
+
+test "a toast covers neither a plan's verdict nor its buttons, and can be dismissed by itself" {
+  set_time_limit(2m)
+  (width, height) = each((1400, 900), (800, 400), (700, 600), (390, 800))
+  tab = open_tab("/")
+  tab.resize(width, height)
+  open_plan(tab, "Maya")
+  tab.click(css(".plan header button"))
+  wait(1s)
+  toast = tab.bounding_box(css(".toast"))
+  expect tab.is_visible("Copied.") and toast.x >= 0.0
+  for part in [css("#plan-verdict"), "Cancel", "Remove the links"] {
+    expect not toast.overlaps(tab.bounding_box(part))
+  }
+
+  tab.click("Dismiss")
+  wait(1s)
+  expect not tab.is_visible("Copied.") and tab.is_visible("Remove the links")
 }
 
 test "nothing that a person does at random breaks the page" {
