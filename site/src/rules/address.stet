@@ -23,8 +23,17 @@ pub fn Address.is_wildcard(self) -> Bool { @name == "*" }
 // Returns the wildcard of this address's domain.
 pub fn Address.wildcard(self) -> Address { Address { name: "*", domain: @domain } }
 
+pub spec fn Address.has_tag(self) -> Bool { @name.has('+') and @name[0] != '+' }
+
 // Returns the address without its +tag. One that has no tag is its own plain address.
 pub fn Address.plain(self) -> Address {
+  claim result.domain == @domain and not result.has_tag()
+  claim if @has_tag() {
+    @name.starts_with(result.name) and @name.find('+') == result.name.size
+  } else {
+    result == self
+  }
+
   (name, _) = @name.cut('+')
   if name.is_empty() { self } else { Address { name, domain: @domain } }
 }

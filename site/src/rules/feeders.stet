@@ -6,7 +6,7 @@ import ./journey {
   whole_journeys_have_all_routes, end_of, follow, is_open, leads_to, route_leads_to_its_end,
 }
 import ./outcome { Miss, gets, why_missed }
-import ./routing { is_kept }
+import ./routing { is_kept, next_hops }
 import ./senders { Sender }
 
 pub data Feeder {
@@ -31,7 +31,8 @@ spec fn Feeder.is_explained(self, book: Book, sender: Sender, mailbox: Address) 
     and if @miss is some(why) { why.is_true(book, sender, @address, mailbox) }
 }
 
-// Returns the nearest first. A catch-all's wildcard stands for all of its domain's unknown names.
+// Returns the nearest first. A catch-all's wildcard stands for all of its domain's unknown names,
+// and a plain address for each of its tags that the book doesn't mention.
 pub fn feeders_of(book: Book, sender: Sender, mailbox: Address) -> List<Feeder> {
   // Working backward gives the same answer as following a message forward.
   claim every feeder in result {
@@ -121,27 +122,66 @@ pub proof fn catch_all_stands_for_unknown_names(
   start: Address,
   mailbox: Address,
 ) {
-  require not book.entries.has(start)
+  require not book.entries.has(start) and not book.entries.has(start.plain())
 
   claim gets(book, sender, start, mailbox) == gets(book, sender, start.wildcard(), mailbox)
   claim if gets(book, sender, start, mailbox) { book.entries.has(start.wildcard()) }
+
+  mail_with_no_entry_only_goes_on(book, sender, start, start.wildcard(), mailbox)
+  if not book.entries.has(start.wildcard()) {
+    mail_with_no_entry_only_goes_on(book, sender, start.wildcard(), start.wildcard(), mailbox)
+  }
+}
+
+// Nor can it list every tag. But mail to a tagged address with no entry of its own reaches exactly
+// the mailboxes that mail to its plain address does, whether or not that's in the book.
+pub proof fn plain_address_stands_for_its_tags(
+  book: Book,
+  sender: Sender,
+  start: Address,
+  mailbox: Address,
+) {
+  require not book.entries.has(start)
+
+  claim gets(book, sender, start, mailbox) == gets(book, sender, start.plain(), mailbox)
+
+  if book.entries.has(start.plain()) {
+    mail_with_no_entry_only_goes_on(book, sender, start, start.plain(), mailbox)
+  } else {
+    catch_all_stands_for_unknown_names(book, sender, start, mailbox)
+    catch_all_stands_for_unknown_names(book, sender, start.plain(), mailbox)
+  }
+}
+
+proof fn mail_with_no_entry_only_goes_on(
+  book: Book,
+  sender: Sender,
+  start: Address,
+  next: Address,
+  mailbox: Address,
+) {
+  require not book.entries.has(start)
+  require every other in next_hops(book, sender, start) { other == next }
+
+  claim gets(book, sender, start, mailbox)
+    == (next_hops(book, sender, start).has(next) and gets(book, sender, next, mailbox))
 
   prove every route: Route {
     if route[0] == start
         and end_of(route) == mailbox
         and is_open(book, sender, route)
         and book.entries.has(mailbox) {
-      book.entries.has(start.wildcard()) and leads_to(book, sender, start.wildcard(), mailbox)
+      next_hops(book, sender, start).has(next) and leads_to(book, sender, next, mailbox)
     }
   } by {
     route_leads_to_its_end(book, sender, route[1..])
   }
 
   prove every route: Route {
-    if route[0] == start.wildcard()
+    if route[0] == next
         and end_of(route) == mailbox
         and is_open(book, sender, route)
-        and book.entries.has(mailbox) {
+        and next_hops(book, sender, start).has(next) {
       leads_to(book, sender, start, mailbox)
     }
   } by {

@@ -3,8 +3,9 @@
 import ./address { Address }
 import ./book { Book, Link }
 import ./change { Filing, apply }
-import ./journey { Route, is_open, route_leads_to_its_end }
+import ./journey { Route, end_of, is_open, route_leads_to_its_end }
 import ./outcome { gets }
+import ./routing { Bounce, bounce_at }
 import ./senders { Sender }
 
 // Cutting a link sends mail to nobody new, other than a mailbox that had been giving it away. Read
@@ -43,6 +44,34 @@ pub proof fn a_plan_neither_leaks_mail_nor_cuts_anyone_off(
   }
 
   route_leads_to_its_end(book.without_links(links), sender, [mailbox])
+}
+
+// Where mail went next before tags meant anything.
+spec fn passed_without_tags(book: Book, sender: Sender, from: Address, to: Address) -> Bool {
+  if book.entries.get(from) is some(entry) {
+    entry.restriction.accepts(sender) and entry.targets.has(to)
+  } else {
+    to == from.wildcard() and book.entries.has(to)
+  }
+}
+
+// Someone who doesn't use tags sees no change: their mail takes just the routes that it did, and
+// bounces as unknown just where it did.
+pub proof fn mail_with_no_tags_goes_where_it_did(book: Book, sender: Sender, route: Route) {
+  require not route[0].has_tag()
+  require every address: Address { not (book.mentions(address) and address.has_tag()) }
+
+  claim is_open(book, sender, route)
+    == every at in 1..route.size { passed_without_tags(book, sender, route[at - 1], route[at]) }
+  claim if is_open(book, sender, route) {
+    end = end_of(route)
+    (bounce_at(book, sender, end) == Bounce.unknown)
+      == (not book.entries.has(end) and not book.entries.has(end.wildcard()))
+  }
+
+  if route.size > 1 {
+    mail_with_no_tags_goes_where_it_did(book, sender, route[..route.size - 1])
+  }
 }
 
 // A new catch-all takes no mail away from anyone who was getting it.

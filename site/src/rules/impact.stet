@@ -3,7 +3,7 @@ import ./address { Address }
 import ./affected { Affected, Feed, by_mailbox, is_listed, is_tidy }
 import ./audience { covers, is_a_kind, kinds_of_sender, named_in, senders_of_a_kind_are_alike }
 import ./book { Book }
-import ./feeders { catch_all_stands_for_unknown_names }
+import ./feeders { catch_all_stands_for_unknown_names, plain_address_stands_for_its_tags }
 import ./outcome { gets, recipients_of }
 import ./senders { Sender }
 
@@ -16,13 +16,19 @@ pub spec fn are_the_losses(rows: [Affected], before: Book, after: Book) -> Bool 
       if before.mentions(feed.start) or after.mentions(feed.start) {
         is_listed(rows, feed) == is_lost(before, after, feed)
       } else {
-        // The page words a wildcard as "any unknown name at" its domain.
         not is_listed(rows, feed)
-          and is_listed(rows, Feed { ..feed, start: feed.start.wildcard() })
+          and is_listed(rows, Feed { ..feed, start: stand_in(before, after, feed.start) })
             == is_lost(before, after, feed)
       }
     }
   }
+}
+
+// Returns what speaks for an address that neither book mentions. The page words a wildcard as "any
+// unknown name at" its domain.
+spec fn stand_in(before: Book, after: Book, start: Address) -> Address {
+  plain = start.plain()
+  if before.mentions(plain) or after.mentions(plain) { plain } else { start.wildcard() }
 }
 
 pub fn impact_of(before: Book, after: Book) -> Impact {
@@ -55,13 +61,18 @@ pub fn losers_of(before: Book, after: Book, named: [Address]) -> List<Affected> 
 
   prove every feed: Feed {
     if not before.mentions(feed.start) and not after.mentions(feed.start) {
-      is_lost(before, after, feed)
-          == is_lost(before, after, Feed { ..feed, start: feed.start.wildcard() })
-        and if is_lost(before, after, feed) { before.mentions(feed.start.wildcard()) }
+      start = stand_in(before, after, feed.start)
+      is_lost(before, after, feed) == is_lost(before, after, Feed { ..feed, start })
+        and if is_lost(before, after, feed) { before.mentions(start) or after.mentions(start) }
     }
   } by {
-    catch_all_stands_for_unknown_names(before, feed.sender, feed.start, feed.mailbox)
-    catch_all_stands_for_unknown_names(after, feed.sender, feed.start, feed.mailbox)
+    if before.mentions(feed.start.plain()) or after.mentions(feed.start.plain()) {
+      plain_address_stands_for_its_tags(before, feed.sender, feed.start, feed.mailbox)
+      plain_address_stands_for_its_tags(after, feed.sender, feed.start, feed.mailbox)
+    } else {
+      catch_all_stands_for_unknown_names(before, feed.sender, feed.start, feed.mailbox)
+      catch_all_stands_for_unknown_names(after, feed.sender, feed.start, feed.mailbox)
+    }
   }
 
   rows

@@ -9,7 +9,7 @@ import ./journey {
   Route, end_of, follow, is_open, leads_to, route_can_start_a_hop_earlier, route_leads_to_its_end,
 }
 import ./outcome { gets }
-import ./routing { goes_straight_to, is_kept, next_hops }
+import ./routing { is_kept, next_hops }
 import ./senders { Sender }
 
 part plan_proofs
@@ -51,18 +51,6 @@ pub spec fn Mail.is_stopped_by(self, book: Book, links: [Link]) -> Bool {
 // Whether the mail would arrive if this one of the links were put back.
 pub spec fn Mail.needs(self, book: Book, links: [Link], link: Link) -> Bool {
   not @is_stopped_by(book, links.filter(other => other != link))
-}
-
-// Whether the mail arrives, and some links would stop it.
-pub spec fn Mail.can_be_stopped_in(self, book: Book) -> Bool {
-  @arrives_in(book) and any links: List<Link> { @is_stopped_by(book, links) }
-}
-
-// Whether the mail arrives just by dropping its tag.
-pub fn Mail.is_unstoppable_in(self, book: Book) -> Bool {
-  claim result == (@arrives_in(book) and not @can_be_stopped_in(book))
-
-  goes_straight_to(book, @start, @mailbox) and shortest_route(book, self) is not none
 }
 
 pub type Verdict = stopped(unneeded: List<Link>) | arrives(from: Condition, route: Route)

@@ -54,10 +54,23 @@ spec fn is_first(link: Link, route: Route, book: Book) -> Bool {
   }
 }
 
+// Whether the mail arrives, and some links would stop it.
+spec fn can_be_stopped(book: Book, mail: Mail) -> Bool {
+  mail.arrives_in(book) and any links: List<Link> { mail.is_stopped_by(book, links) }
+}
+
+// Whether the mail arrives just by dropping its tag.
+pub fn is_unstoppable(book: Book, mail: Mail) -> Bool {
+  claim result == (mail.arrives_in(book) and not can_be_stopped(book, mail))
+
+  proof only_mail_that_goes_straight_is_unstoppable(book, mail)
+  goes_straight_to(book, mail.start, mail.mailbox) and shortest_route(book, mail) is not none
+}
+
 // Returns no suggestions if the book doesn't deliver this mail from anyone, or if no links can
 // stop it.
 pub fn suggestions_for(book: Book, mail: Mail) -> List<Suggestion> {
-  claim result.is_empty() == not mail.can_be_stopped_in(book)
+  claim result.is_empty() == not can_be_stopped(book, mail)
 
   // Every suggestion stops the mail, and has no link that isn't needed.
   claim every suggestion in result { are_just_enough(suggestion.links, book, mail) }
@@ -71,7 +84,7 @@ pub fn suggestions_for(book: Book, mail: Mail) -> List<Suggestion> {
     }
   }
 
-  claim if mail.can_be_stopped_in(book) {
+  claim if can_be_stopped(book, mail) {
     any suggestion in result { are_first_links(suggestion.links, book, mail) }
   }
 
@@ -83,6 +96,7 @@ pub fn suggestions_for(book: Book, mail: Mail) -> List<Suggestion> {
     }
   }
 
+  proof only_mail_that_goes_straight_is_unstoppable(book, mail)
   if goes_straight_to(book, mail.start, mail.mailbox) { return [] }
 
   route = shortest_route(book, mail) else return []
@@ -101,17 +115,15 @@ fn last_links(book: Book, mail: Mail) -> List<Link> {
 
   claim are_last_links(result, book, mail) and are_just_enough(result, book, mail)
 
-  inward = book.entries.keys()
-    .flat_map(from => book.entries[from].targets.map(to => Link { from, to }))
-    .filter(link => goes_straight_to(book, link.to, mail.mailbox))
-  prove every link: Link {
-    inward.has(link) == (book.has_link(link) and goes_straight_to(book, link.to, mail.mailbox))
-  }
-
+  inward = links_straight_to(book, mail.mailbox)
   prove every route: Route {
     if mail.goes_by(book, route) {
-      uses_only(book, inward, route, link_into(route, route.size - 1))
+      (any link: Link { uses_only(book, inward, route, link) }) and every link: Link {
+        is_last(link, route, book) == uses_only(book, inward, route, link)
+      }
     }
+  } by {
+    routes_end_with_one_link(book, mail, inward, route)
   }
 
   proof one_link_of_each_route_stops_it(book, mail, inward)
@@ -120,7 +132,28 @@ fn last_links(book: Book, mail: Mail) -> List<Link> {
   needed
 }
 
-// So does removing every link from the first entry that the mail comes to.
+fn links_straight_to(book: Book, mailbox: Address) -> List<Link> {
+  claim every link: Link {
+    result.has(link) == (book.has_link(link) and goes_straight_to(book, link.to, mailbox))
+  }
+
+  var links = List<Link>()
+  for from, entry in book.entries {
+    invariant every link: Link {
+      links.has(link)
+        == (book.has_link(link)
+          and goes_straight_to(book, link.to, mailbox)
+          and not _rest.has(link.from))
+    }
+
+    ends = entry.targets.filter(to => goes_straight_to(book, to, mailbox))
+    links.append(ends.map(to => Link { from, to }))
+  }
+
+  links
+}
+
+// Removing every link from the first entry that the mail comes to stops it too.
 fn first_links(book: Book, mail: Mail) -> List<Link> {
   proved require mail.arrives_in(book) and not goes_straight_to(book, mail.start, mail.mailbox)
 

@@ -85,7 +85,7 @@ test "the suggestions are what a list of every route gives" (
     ways = plain_ways(book, start, mailbox)
     routes = ways.map(route => plain_links(book, route))
     mail = Mail { start, mailbox }
-    expect mail.is_unstoppable_in(book) == routes.any(route => route.is_empty())
+    expect is_unstoppable(book, mail) == routes.any(route => route.is_empty())
     if routes.any(route => route.is_empty()) {
       expect suggestions_for(book, mail).is_empty()
       continue

@@ -42,6 +42,50 @@ proof fn routes_start_with_one_link(book: Book, mail: Mail, outward: [Link], rou
   prove at < route.size and book.has_link(link_into(route, at))
 }
 
+proof fn routes_end_with_one_link(book: Book, mail: Mail, inward: [Link], route: Route) {
+  require mail.goes_by(book, route) and not goes_straight_to(book, mail.start, mail.mailbox)
+  require every link: Link {
+    inward.has(link) == (book.has_link(link) and goes_straight_to(book, link.to, mail.mailbox))
+  }
+
+  claim any link: Link { uses_only(book, inward, route, link) }
+  claim every link: Link {
+    is_last(link, route, book) == uses_only(book, inward, route, link)
+  }
+
+  prove route.size > 1
+
+  at = if book.entries.has(route[route.size - 2]) { route.size - 1 } else { route.size - 2 }
+  prove at > 0 and goes_straight_to(book, route[at], mail.mailbox)
+  prove book.has_link(link_into(route, at))
+  prove every earlier in 0..at { not goes_straight_to(book, route[earlier], mail.mailbox) }
+}
+
+proof fn only_mail_that_goes_straight_is_unstoppable(book: Book, mail: Mail) {
+  claim can_be_stopped(book, mail)
+    == (mail.arrives_in(book) and not goes_straight_to(book, mail.start, mail.mailbox))
+
+  if mail.arrives_in(book) and goes_straight_to(book, mail.start, mail.mailbox) {
+    route: Route = [mail.start, mail.mailbox]
+    prove mail.goes_by(book, route)
+    prove every links: List<Link> { not mail.is_stopped_by(book, links) } by {
+      links_stop_mail_if_they_cut_every_route(book, mail, links)
+    }
+  } else if mail.arrives_in(book) {
+    from = first_entry(book, mail.start)
+    outward = book.entries[from].targets.map(to => Link { from, to })
+    prove every route: Route {
+      if mail.goes_by(book, route) {
+        any link: Link { uses_only(book, outward, route, link) }
+      }
+    } by {
+      routes_start_with_one_link(book, mail, outward, route)
+    }
+
+    one_link_of_each_route_stops_it(book, mail, outward)
+  }
+}
+
 proof fn one_link_of_each_route_stops_it(book: Book, mail: Mail, links: [Link]) {
   require mail.arrives_in(book) and has_one_of_each_route(links, book, mail)
 

@@ -4,7 +4,7 @@ import worker
 import ../planning
 import ../rules/book { Book }
 import ../rules/plan { Mail }
-import ../rules/suggestions { Cost, Suggestion, cost_of, suggestions_for }
+import ../rules/suggestions { Cost, Suggestion, cost_of, is_unstoppable, suggestions_for }
 import ../saved
 import ../words
 
@@ -20,7 +20,7 @@ pub view Suggestions(mail: Mail) {
     (book, wanted) = (copy saved.book, copy mail)
     offered =
       (await worker.run(() => suggestions_for(book, wanted))) else suggestions_for(book, wanted)
-    if offered.is_empty() and not wanted.is_unstoppable_in(book) {
+    if offered.is_empty() and not is_unstoppable(book, wanted) {
       return planning.close_as_needless()
     }
 
