@@ -128,9 +128,6 @@ pub proof fn catch_all_stands_for_unknown_names(
   claim if gets(book, sender, start, mailbox) { book.entries.has(start.wildcard()) }
 
   mail_with_no_entry_only_goes_on(book, sender, start, start.wildcard(), mailbox)
-  if not book.entries.has(start.wildcard()) {
-    mail_with_no_entry_only_goes_on(book, sender, start.wildcard(), start.wildcard(), mailbox)
-  }
 }
 
 // Nor can it list every tag. But mail to a tagged address with no entry of its own reaches exactly
@@ -149,6 +146,8 @@ pub proof fn plain_address_stands_for_its_tags(
     mail_with_no_entry_only_goes_on(book, sender, start, start.plain(), mailbox)
   } else {
     catch_all_stands_for_unknown_names(book, sender, start, mailbox)
+
+    // Both are unknown, and share a catch-all.
     catch_all_stands_for_unknown_names(book, sender, start.plain(), mailbox)
   }
 }

@@ -68,6 +68,8 @@ pub fn losers_of(before: Book, after: Book, named: [Address]) -> List<Affected> 
   } by {
     if before.mentions(feed.start.plain()) or after.mentions(feed.start.plain()) {
       plain_address_stands_for_its_tags(before, feed.sender, feed.start, feed.mailbox)
+
+      // One address has to speak for it in both books, even if only one of them mentions that.
       plain_address_stands_for_its_tags(after, feed.sender, feed.start, feed.mailbox)
     } else {
       catch_all_stands_for_unknown_names(before, feed.sender, feed.start, feed.mailbox)
