@@ -73,15 +73,16 @@ These hold for every address book, sender and address. The claims are in site/sr
 - **Recipients.** A mailbox is listed as getting a message, once, exactly when there's an open route to it and it keeps its mail. So no loop or bounce elsewhere can cost it a delivery. Every other mailbox is listed as never getting it, once, and for a reason that's true.
 - **Routes.** Each delivery, bounce and feeding address has at least one route. Each of those is real, is listed once, and doesn't go round a loop. For an address that's closed to the sender, they're the routes that its mail would take. None is missing unless the answer says that there are too many, and it only says so if there really are 2,000 stops.
 - **Loops.** No route goes on past a repeated address, and following a message always ends. Each loop that's listed is one that the message runs into. Unless there are too many routes, none is missing.
-- **Catch-alls.** One gets a message exactly when it comes to a name at its own domain that doesn't exist. A new one takes no mail away from anyone.
+- **Catch-alls.** One gets a message exactly when it comes to a name at its own domain that doesn't exist, and has no plain address to go to. A new one takes no mail away from anyone.
+- **Tags.** An address's plain address is its name up to the first `+`, at the same domain, unless the name starts with `+`. Mail for a tagged address with no entry of its own goes next to its plain address, and nowhere else, if that's a mailbox, alias or group. Whether or not it is, the two reach exactly the same mailboxes. In a book that mentions no tagged address, mail to an address with no tag takes just the routes that it did before tags were dropped.
 - **Restrictions.** An address that refuses the sender neither keeps the message nor passes it on.
 - **Bounces.** An address is listed as bouncing, once and with the right reason, exactly when the message gets there, and is neither kept nor passed on.
-- **Tracing back** agrees with following forward. It lists each address that the book mentions and that leads to the mailbox, once, and no other. One is said to feed the mailbox exactly when this sender's mail gets there and is kept, and otherwise its reason is true. An unknown name feeds it exactly when that name's catch-all does.
-- **Previews.** "Stops getting" and "Starts getting" have exactly the mail that would be lost and gained, from every sender and to every address. So each "when", "unless" and "other than" takes in just the right senders, and "any unknown name" is true of each name that isn't mentioned in the book before or after. A mailbox has one row in a list, with each address once, and no row or address is there without cause.
+- **Tracing back** agrees with following forward. It lists each address that the book mentions and that leads to the mailbox, once, and no other. One is said to feed the mailbox exactly when this sender's mail gets there and is kept, and otherwise its reason is true. A tagged address with no entry feeds it exactly when its plain address does, and any other unknown name exactly when its catch-all does.
+- **Previews.** "Stops getting" and "Starts getting" have exactly the mail that would be lost and gained, from every sender and to every address. So each "when", "unless" and "other than" takes in just the right senders. An address that isn't mentioned in the book before or after is never listed. What's said of its plain address is true of it, or if that isn't mentioned either, what's said of "any unknown name". A mailbox has one row in a list, with each address once, and no row or address is there without cause.
 - **A preview's loops.** Each loop that it names is really made or broken, and each link that's gained or lost on a loop is on one that it names. So a preview is never silent about a change that makes or breaks a loop. Putting those loops under "Causes" and "Puts an end to" is only tested.
 - **"Still gets"** has only mail that arrives now by way of a link or an address that the change removes, and would arrive after it. It has all such mail to the addresses that the book mentions before or after, unless it warns of too many routes, and it only warns if some message really makes 2,000 stops.
 - **A plan's verdict** is "would no longer get" exactly when, without its links, no sender's mail to the address is delivered to the mailbox. Then, if the book delivers that mail now, a link is "Not needed" exactly when putting it back, by itself, wouldn't change that. Otherwise the "when" or "unless" takes in just the right senders, and the route that's shown is one that some sender's mail would be delivered along. That it's a shortest one is only tested. None of this depends on how many routes there are.
-- **A plan's suggestions** each stop the mail, and have no link that isn't needed. There are none exactly when the book delivers that mail from nobody. The first is "At the mailbox", with just the last link of every route. The set of every route's first removable link is offered, and is just what "At the address" has. Each link that's enough by itself is offered too. Their counts, the order of "In between" and that no set is offered twice are only tested.
+- **A plan's suggestions** each stop the mail, and have no link that isn't needed. There are none exactly when the book delivers that mail from nobody, or no set of links could stop it, and those two are told apart. The first is "At the mailbox", with just the last removable link of every route. The set of every route's first removable link is offered, and is just what "At the address" has. Each link that's enough by itself is offered too. Their counts, the order of "In between" and that no set is offered twice are only tested.
 - **Short names.** Two different addresses never get the same short name for a loop or a hop, if the book mentions either. That other names stay short is only tested.
 - **Changes.** Removing a link takes out that link, and leaves every kind, owner, restriction, kept copy and other link. It sends mail to nobody new, other than the mailbox that it came from. The same goes for a plan's links together, and they never cost a mailbox the mail for its own address. Saving, renaming or removing an entry leaves every other entry as it was.
 - **The form** saves the address, kind, note, members, kept copy and senders that it holds, with none dropped or added. It's refused if another entry has its address, or if its own entry has changed since it was opened. Any other form with nothing wrong in it is accepted. Reading a catch-all's domain is only tested.
@@ -94,7 +95,7 @@ A book that's read from a file or from the browser is refused if it links to a w
 
 ## What's only tested
 
-The first five are tried on generated books. rules/model.tests has a plain model of routing to compare with, which calls none of the routing code.
+The first five are tried on generated books. Some of those have tagged entries and links. rules/model.tests has a plain model of routing to compare with, which calls none of the routing code.
 
 - That no loop is listed twice, and that the shortest routes come first.
 - The words of a preview's conditions. They're read back as a person would read them, for senders whom the book names and some whom it doesn't.
@@ -108,6 +109,8 @@ The first five are tried on generated books. rules/model.tests has a plain model
 - A plan's verdict and suggestions against a plain list of every route, and its counts against its preview, on generated books.
 - That a plan never shows an earlier answer, and loses the links that have gone, on generated choices, pauses and changes from another tab. test/typing.mjs times its frames in Chromium, with 1,000 mailboxes.
 - That the page previews and removes the links that the plan lists, and a plan's copied text, keys and marks on the map.
+- How a dropped tag is worded and drawn, that it isn't shown as missing, and when "Stop this mail…" is offered. tags.tests has these.
+- That a toast leaves a plan's verdict and buttons clear, at four sizes of window.
 - Reading addresses, saving, files, undo and its 200 changes, and two tabs at once.
 - All that's drawn or worded: the maps, their layout and their 400 links, the lists and their order, the reasons' sentences and the forms. Page tests read these back, and try a phone's width, 300 mailboxes, and 25 groups that all contain each other.
 
