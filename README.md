@@ -68,26 +68,33 @@ These are settled. A real mail server may differ.
 
 ## What's proved
 
-These hold for every address book, sender and address. The claims are in site/src/rules, apart from the one about short names, in site/src/words.stet.
+These hold for every address book, sender and address. "Too many routes" means that a message's branches really make 2,000 stops between them. One list of 2,000 people is enough for that.
 
-- **Recipients.** A mailbox is listed as getting a message, once, exactly when there's an open route to it and it keeps its mail. So no loop or bounce elsewhere can cost it a delivery. Every other mailbox is listed as never getting it, once, and for a reason that's true.
-- **Routes.** Each delivery, bounce and feeding address has at least one route. Each of those is real, is listed once, and doesn't go round a loop. For an address that's closed to the sender, they're the routes that its mail would take. None is missing unless the answer says that there are too many, and it only says so if there really are 2,000 stops.
-- **Loops.** No route goes on past a repeated address, and following a message always ends. Each loop that's listed is one that the message runs into. Unless there are too many routes, none is missing.
+- **Recipients.** A mailbox is listed as getting a message, once, exactly when this sender's mail has a way to it and it keeps that mail. So no loop or bounce elsewhere can cost it a delivery. Every other mailbox is listed as never getting it, once, and for a reason that's true.
+- **Routes.** Each delivery, bounce and feeding address has at least one route. Each of those is real, is listed once, and doesn't go round a loop. If a restriction stops the sender on the way, tracing back shows the routes that there would be with no restrictions. None is missing unless there are too many routes, and the answer then says so.
+- **Loops.** No route goes on past a repeated address, and following a message always ends. Each loop that's listed is one that the message runs into. None is missing unless there are too many routes, and then all of them may be.
 - **Catch-alls.** One gets a message exactly when it comes to a name at its own domain that doesn't exist, and has no plain address to go to. A new one takes no mail away from anyone.
-- **Tags.** An address's plain address is its name up to the first `+`, at the same domain, unless the name starts with `+`. Mail for a tagged address with no entry of its own goes next to its plain address, and nowhere else, if that's a mailbox, alias or group. Whether or not it is, the two reach exactly the same mailboxes. In a book that mentions no tagged address, mail to an address with no tag takes just the routes that it did before tags were dropped.
+- **Tags.** An address's plain address is its name up to the first `+`, at the same domain, unless the name starts with `+`. A tagged address with no entry of its own always reaches exactly the mailboxes that its plain address does. If the plain address is a mailbox, alias or group, the mail goes there next, and nowhere else. The rules for tags change no route if neither the book nor To has a tagged address.
 - **Restrictions.** An address that refuses the sender neither keeps the message nor passes it on.
 - **Bounces.** An address is listed as bouncing, once and with the right reason, exactly when the message gets there, and is neither kept nor passed on.
 - **Tracing back** agrees with following forward. It lists each address that the book mentions and that leads to the mailbox, once, and no other. One is said to feed the mailbox exactly when this sender's mail gets there and is kept, and otherwise its reason is true. A tagged address with no entry feeds it exactly when its plain address does, and any other unknown name exactly when its catch-all does.
-- **Previews.** "Stops getting" and "Starts getting" have exactly the mail that would be lost and gained, from every sender and to every address. So each "when", "unless" and "other than" takes in just the right senders. An address that isn't mentioned in the book before or after is never listed. What's said of its plain address is true of it, or if that isn't mentioned either, what's said of "any unknown name". A mailbox has one row in a list, with each address once, and no row or address is there without cause.
-- **A preview's loops.** Each loop that it names is really made or broken, and each link that's gained or lost on a loop is on one that it names. So a preview is never silent about a change that makes or breaks a loop. Putting those loops under "Causes" and "Puts an end to" is only tested.
-- **"Still gets"** has only mail that arrives now by way of a link or an address that the change removes, and would arrive after it. It has all such mail to the addresses that the book mentions before or after, unless it warns of too many routes, and it only warns if some message really makes 2,000 stops.
-- **A plan's verdict** is "would no longer get" exactly when, without its links, no sender's mail to the address is delivered to the mailbox. Then, if the book delivers that mail now, a link is "Not needed" exactly when putting it back, by itself, wouldn't change that. Otherwise the "when" or "unless" takes in just the right senders, and the route that's shown is one that some sender's mail would be delivered along. That it's a shortest one is only tested. None of this depends on how many routes there are.
+- **Previews.** "Stops getting" and "Starts getting" have exactly the mail that would be lost and gained, from every sender and to every address. So each "when", "unless" and "other than" takes in just the right senders. Only addresses that the book mentions, before or after the change, are listed. Any other is covered by its plain address if the book mentions that, and otherwise by "any unknown name". A mailbox has one row in a list, with each address once.
+- **A preview's loops.** Each loop that it names is really made or broken, and each link that's gained or lost on a loop is on one that it names. These loops ignore restrictions, so a preview doesn't warn when lifting one lets mail go round a loop that it used to block.
+- **"Still gets"** has only mail that arrives now by way of a link or an address that the change removes, and would still arrive after it. It has all such mail to the addresses that the book mentions before or after, unless some message has too many routes, and it then warns of that.
+- **A plan's verdict** is "would no longer get" exactly when, without its links, no sender's mail to the address is delivered to the mailbox. If the plan stops mail that arrives now, a link is "Not needed" exactly when the mail would stay stopped with just that link put back. If the mail would still arrive, the "when" or "unless" takes in just the right senders, and some sender's mail would be delivered along the route that's shown. That it's a shortest route is only tested. None of this depends on how many routes there are.
 - **A plan's suggestions** each stop the mail, and have no link that isn't needed. There are none exactly when the book delivers that mail from nobody, or no set of links could stop it, and those two are told apart. The first is "At the mailbox", with just the last removable link of every route. The set of every route's first removable link is offered, and is just what "At the address" has. Each link that's enough by itself is offered too. Their counts, the order of "In between" and that no set is offered twice are only tested.
 - **Short names.** Two different addresses never get the same short name for a loop or a hop, if the book mentions either. That other names stay short is only tested.
 - **Changes.** Removing a link takes out that link, and leaves every kind, owner, restriction, kept copy and other link. It sends mail to nobody new, other than the mailbox that it came from. The same goes for a plan's links together, and they never cost a mailbox the mail for its own address. Saving, renaming or removing an entry leaves every other entry as it was.
-- **The form** saves the address, kind, note, members, kept copy and senders that it holds, with none dropped or added. It's refused if another entry has its address, or if its own entry has changed since it was opened. Any other form with nothing wrong in it is accepted. Reading a catch-all's domain is only tested.
+- **The form** saves the address, kind, note, members, kept copy and senders that it holds, with none dropped or added. It's refused if another entry has its address, or if its own entry has changed since it was opened. Any other form with nothing wrong in it is accepted. Filling the form from an entry, turning what's typed into members and senders, and reading a catch-all's domain are only tested.
 
-The proofs stop at the values that the rules give the page. None says that the page asks the right question, or how it words and draws the answer. They begin once a text has been read as an address. They're about calls that return, so they don't rule out a panic, or a book that's too large to work through. A browser can't lock its storage, so if two tabs save within a few milliseconds, one change may be lost.
+The proofs stop short in these ways:
+
+- They cover how an answer is worked out, once a text has been read as an address. That the page asks the right question, and how it words and draws the answer, are only tested. So is putting each of a preview's lists under the right heading.
+- **No proof says that the form's preview is of what Save would do, and it isn't always.** It misses an address that's still being typed, corrected or erased in a list, though Save takes that in. See REVIEWS.md.
+- They don't rule out a panic, or a book that's too large to work through.
+- A browser can't lock its storage, so if two tabs save within a few milliseconds, one change may be lost.
+
+The claims are in site/src/rules, apart from the one about short names, in site/src/words.stet.
 
 ## What's checked as it runs
 
