@@ -1,7 +1,7 @@
-import test_tabs { BrowserTab, css, open_tab, role }
+import test_tabs { BrowserTab, css, open_tab, role, wait }
 import ../rules/book { Link }
 import ../rules/helpers { Sketches, sketched }
-import ./helpers as page { open_editor, open_with, wait_for_preview }
+import ./helpers as page { follow_mail_to, open_editor, open_with, wait_for_preview }
 
 with test_tabs
 
@@ -246,4 +246,49 @@ test "taking out one link gets the same preview from the form as from the scisso
   tab.click(css(".form-field:has(#entry-targets) [aria-label='Remove: {link.to}']"))
   wait_for_preview(tab)
   expect from_scissors.size == 1 and tab.texts(css(".effects")) == from_scissors
+}
+
+const not_right_yet = "Once the form is right, you’ll see here who would gain or lose mail."
+const to_design = "mail sent to design@finch.example"
+
+fn preview_text(tab: BrowserTab) -> Text {
+  wait(1s)
+  tab.texts(css("dialog aside")).join("")
+}
+
+test "the preview takes in a member who's being erased or typed over" {
+  tab = open_tab("/")
+  open_editor(tab, "design@finch.example")
+  tab.click("Members")
+  for _ in 0..="leo@finch.example".size { tab.press("backspace") }
+  expect listed(tab, "losers") == ["Leo Tanaka", to_design, to_everyone]
+
+  tab.type("Members", "dana")
+  expect preview_text(tab) == not_right_yet and tab.count(css("small.danger")) == 0
+  expect tab.attribute("Members", "aria-invalid") != "true"
+
+  for letter in "@finch.example".chars { tab.press("{letter}") }
+  expect listed(tab, "losers") == ["Leo Tanaka", to_design, to_everyone]
+  expect listed(tab, "gainers") == ["Dana Whitfield", to_design]
+  tab.click("Save")
+  follow_mail_to(tab, "design@finch.example")
+  expect tab.texts(css("#deliveries strong")) == ["Maya Lindqvist", "Dana Whitfield"]
+}
+
+test "the preview takes in a sender or a forward that's still being typed" {
+  tab = open_tab("/")
+  open_editor(tab, "desk@finch.example")
+  tab.type("Senders", "@shop.example")
+  addresses = ["desk@finch.example", "hello@finch.example", "any unknown name at oldfinch.example"]
+  expect listed(tab, "losers")
+    == ["Front desk"]
+      + addresses.map(it => "mail sent to {it} when it’s from anyone at shop.example")
+
+  for _ in "@shop.example".chars { tab.press("backspace") }
+  expect preview_text(tab) == "Nobody would gain or lose any mail."
+
+  tab.click("Cancel")
+  open_editor(tab, "leo@finch.example")
+  tab.type("Forwards to", "ines@finch.example")
+  expect listed(tab, "gainers") == ["Inês Duarte", "mail sent to leo@finch.example", to_design]
 }
