@@ -1,7 +1,10 @@
+import json
 import test_tabs { BrowserTab, css, open_tab, role, wait }
 import ../rules/book { Link }
-import ../rules/helpers { Sketches, sketched }
-import ./helpers as page { follow_mail_to, open_editor, open_with, wait_for_preview }
+import ../rules/helpers { Sketches, book_of, sketched }
+import ../rules/preview { Preview, preview_of }
+import ../words
+import ./helpers as page { catching_up, follow_mail_to, open_editor, open_with, wait_for_preview }
 
 with test_tabs
 
@@ -291,4 +294,76 @@ test "the preview takes in a sender or a forward that's still being typed" {
   open_editor(tab, "leo@finch.example")
   tab.type("Forwards to", "ines@finch.example")
   expect listed(tab, "gainers") == ["Inês Duarte", "mail sent to leo@finch.example", to_design]
+}
+
+table Typed | text: Str {
+  nothing   | ""
+  unseen    | " \u{200b}"
+  first     | "ann@a.example"
+  last      | "cy@a.example"
+  capitals  | "BO@a.example"
+  another   | " di@a.example "
+  missing   | "zed@a.example"
+  part      | "d"
+  domain    | "@a.example"
+  two       | "di@a.example,ed@a.example"
+}
+
+type Keystroke = backspace | enter | escape
+type Move = write(Typed) | press(Keystroke) | correct_first | remove_first | switch_list | pause
+type Moves = List<Move> where it.size <= 6
+
+fn rows_of(preview: Preview) -> List<Text> {
+  mail = (preview.impact.losers + preview.impact.gainers + preview.spared.rows).map(row => {
+    sources = row.sources.map(source => {
+      condition = if source.condition is :always { "" } else { " {source.condition}" }
+      "mail sent to {words.spelled_out(source.address)}{condition}"
+    })
+
+    "{row.mailbox} {sources.join(" ")}"
+  })
+
+  mail + (preview.caused + preview.mended).map(words.problem)
+}
+
+test "whatever is left in the form's lists, its answer is of what Save then does" (
+  moves: Moves,
+  starts_in_senders: Bool,
+) {
+  set_time_limit(5m)
+  people = ["ann", "bo", "cy", "di", "ed"].map(name => "mailbox {name}")
+  before = book_of(people.map(line => line[..]) + ["group team ann bo cy | ann bo cy"])
+  tab = open_with(before)
+  open_editor(tab, "team@a.example")
+  var in_senders = starts_in_senders
+  for move in moves {
+    (field, id) = if in_senders { ("Senders", "senders") } else { ("Members", "targets") }
+    chips = ".form-field:has(#entry-{id}) .chip"
+    first_chip = tab.texts(css(chips)).first().map(text => "{text}")
+    match move {
+      :write(typed) => tab.type(field, typed.text)
+      :press(key) => tab.press_in(field, key.name)
+      :correct_first => if first_chip is some(text) { tab.click(css(chips, text: text)) }
+      :remove_first => if first_chip is some(text) {
+        tab.press_in(css("{chips} [aria-label='Remove: {text.replace(" ×", "")}']"), "enter")
+      }
+      :switch_list => in_senders = not in_senders
+      :pause => wait(1s)
+    }
+
+    // Escape may have canceled the form, or Enter saved it.
+    if tab.count(css("dialog")) == 0 { return }
+  }
+
+  at_once = tab.texts(css("dialog aside")).join("")
+  (shown, rows) = (preview_text(tab), tab.texts(css(".affected")))
+  expect at_once == catching_up or at_once == shown
+
+  tab.press_in("Save", "enter")
+  is_refused = tab.count(css("dialog")) > 0
+  expect is_refused == (shown == not_right_yet)
+  if is_refused { return }
+
+  preview = preview_of(before, json.decode<Book>(tab.stored(:local, "book") else panic("no book")))
+  expect shown.starts_with(words.impact_verdict(preview.impact)) and rows == rows_of(preview)
 }
