@@ -37,6 +37,7 @@ These are settled. A real mail server may differ.
 - Loops and hops use just the name before the @, or "catch-all", unless the book mentions another address that would read the same. The book mentions its entries and all that they link to, whether or not that exists. A sender in a restriction doesn't count.
 - Groups that contain each other can have millions of routes. Once a message's branches have made 2,000 stops between them, an address passes on only its first copy. The page then says "at least" of routes and loops, and a preview warns that its "Still gets" list may be short. No recipient, bounce or feeding address is left out.
 - A map of more than 400 links isn't drawn, though its lists are.
+- Any answer that the form shows is of what Save would do at that moment. So it takes in what's still being typed, corrected or erased in a list. If Save would refuse that text, it says "Once the form is right…", and the field shows no error for the text until it's entered.
 - The form's preview follows a pause in typing. Until then it says that it's catching up, and shows no earlier answer. Save doesn't wait for it.
 - A preview may be slow where a book names hundreds of senders.
 - Escape cancels the form at once, as Cancel does, unless it has suggestions to close.
@@ -90,7 +91,6 @@ These hold for every address book, sender and address. "Too many routes" means t
 The proofs stop short in these ways:
 
 - They cover how an answer is worked out, once a text has been read as an address. That the page asks the right question, and how it words and draws the answer, are only tested. So is putting each of a preview's lists under the right heading.
-- **No proof says that the form's preview is of what Save would do, and it isn't always.** It misses an address that's still being typed, corrected or erased in a list, though Save takes that in. See REVIEWS.md.
 - They don't rule out a panic, or a book that's too large to work through.
 - A browser can't lock its storage, so if two tabs save within a few milliseconds, one change may be lost.
 
@@ -112,6 +112,7 @@ The first five are tried on generated books. Some of those have tagged entries a
 - Which address Enter adds, on generated books and lists of addresses that contain each other, and after generated keys, clicks and pastes that leave the field empty.
 - That two mailboxes never read the same, on books whose mailboxes share an owner, a name or the start of a long address.
 - That a file's first unknown field is found and named, at each depth of generated books.
+- That the form's answer is of what Save then does, after generated typing, correcting, erasing and removing in its lists.
 - That the form never shows an earlier preview, on generated edits, pauses and changes from another tab. test/typing.mjs times its letters in Chromium, with 1,000 mailboxes.
 - A plan's verdict and suggestions against a plain list of every route, and its counts against its preview, on generated books.
 - That a plan never shows an earlier answer, and loses the links that have gone, on generated choices, pauses and changes from another tab. test/typing.mjs times its frames in Chromium, with 1,000 mailboxes.

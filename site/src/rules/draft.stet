@@ -51,6 +51,28 @@ pub fn Field.once_each(self, texts: [Text]) -> List<Text> {
   kept
 }
 
+// What's in a list's field and hasn't been entered, and the item that it's correcting, if any.
+pub data Typing { text: Text = "", corrects: Text? = none }
+
+pub fn Typing.erased(self) -> Typing { Typing { ..self, text: "" } }
+
+// Returns the list as it is once the cursor leaves its field, as it does on the way to Save.
+pub fn Typing.entered_in(self, texts: [Text]) -> List<Text> {
+  claim every text: Text {
+    result.has(text)
+      == ((texts.has(text) and @corrects != text)
+        or (not @text.is_blank() and @text.trim() == text))
+  }
+
+  var entered = texts.filter(text => @corrects != text)
+  if not @text.is_blank() and not entered.has(@text.trim()) {
+    place = texts.find_where(text => @corrects == text) else entered.size
+    entered.insert(place, @text.trim())
+  }
+
+  entered
+}
+
 pub fn draft_of(address: Address, entry: Entry) -> Draft {
   claim result.original == Original { address, entry }
 
@@ -66,7 +88,8 @@ pub fn draft_of(address: Address, entry: Entry) -> Draft {
       :only(_) => :only
       :all_but(_) => :all_but
     },
-    senders: entry.restriction.named().map(sender => "{sender}"),
+    // A file may name a sender twice, but the form's lists tell their items apart by their text.
+    senders: without_repeats(entry.restriction.named()).map(sender => "{sender}"),
   }
 }
 

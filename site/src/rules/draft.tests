@@ -58,3 +58,10 @@ test "saving an entry as it was opened changes no mail" (sketches: Sketches) {
     expect saved.entry.restriction.accepts(:stranger) == entry.restriction.accepts(:stranger)
   }
 }
+
+test "a correction takes its item's place, unless the list has it already" {
+  texts: List<Text> = ["ann", "bo", "cy"]
+  expect Typing { text: " di ", corrects: "ann" }.entered_in(texts) == ["di", "bo", "cy"]
+  expect Typing { text: "cy", corrects: "ann" }.entered_in(texts) == ["bo", "cy"]
+  expect Typing { text: "di" }.entered_in(texts) == ["ann", "bo", "cy", "di"]
+}

@@ -1,6 +1,6 @@
 // A field for several addresses, which can be picked, typed or pasted.
 import widgets/combobox { MultiSelect, Option }
-import ../rules/draft { Field }
+import ../rules/draft { Field, Typing }
 
 const most_suggestions = 50
 
@@ -16,10 +16,11 @@ pub view AddressListField(
   error: Str?,
   suggestions: [Text],
   edit texts: List<Text>,
+  on.typing: Typing,
 ) {
-  var search = ""
-  live matches = suggestions.filter(text => text.contains(@search.trim().lower_ascii()))
-  live typed = field.address_in(@search).map(address => "{address}")
+  var typing = Typing {}
+  live matches = suggestions.filter(text => text.contains(@typing.text.trim().lower_ascii()))
+  live typed = field.address_in(@typing.text).map(address => "{address}")
   live others = @matches.filter(text => @typed != text)
 
   // Enter takes the first option, so a whole address goes ahead of any others that contain it. Its
@@ -32,20 +33,37 @@ pub view AddressListField(
 
   live offered = @options.first_items(most_suggestions)
 
+  task tell_of_typing {
+    restart on @typing
+
+    on.typing(@typing)
+  }
+
+  // MultiSelect doesn't say which chip it has put back in the field to be corrected. It's the one
+  // that stops being drawn while it's still chosen.
+  fn watch_chip(text: Text) {
+    if @typing.corrects == text { @typing.corrects = none }
+    on_exit(() => if @texts.has(text) { @typing.corrects = text })
+    await until false
+  }
+
   <div class="form-field">
     <label for={id}>{label}</label>
     <MultiSelect
       id={id}
       allows_custom={true}
       chosen={options_of(@texts)}
-      options={if @search.is_blank() { behind_nobody(@offered, @texts) } else { @offered }}
+      options={if @typing.text.is_blank() { behind_nobody(@offered, @texts) } else { @offered }}
       no_options=""
       spellcheck="false"
       autocapitalize="none"
       aria-invalid={error is not none}
-      on.search={@search = value}
+      on.search={@typing.text = value}
       on.change={@texts = field.once_each(value.filter(it => it != nobody).map(it => it.label))}
     >
+      view chip(option) {
+        <span class="entered" on.mount={await watch_chip(option.label)}>{option.label}</span>
+      }
       view row(option) {
         if option == nobody { <span class="nobody"></span> } else { {option.label} }
       }

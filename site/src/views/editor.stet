@@ -5,7 +5,7 @@ import ../editing
 import ../rules/address { Address }
 import ../rules/book { Book, Kind }
 import ../rules/change { Filing, apply }
-import ../rules/draft { Draft, Field, Mistake, Outdated, Policy }
+import ../rules/draft { Draft, Field, Mistake, Outdated, Policy, Typing }
 import ../saved
 import ./address_list_field { AddressListField, Hint }
 import ./effects { EffectsAfterPause }
@@ -27,8 +27,9 @@ table targets_label(kind: Kind) -> Str {
 
 type Checked = ready(Filing) | faulty(Mistake) | outdated(Address)
 
-fn check(draft: Draft, book: Book) -> Checked {
-  filing = draft.checked(book) catch failure {
+fn check(draft: Draft, in_targets: Typing, in_senders: Typing, book: Book) -> Checked {
+  (targets, senders) = (in_targets.entered_in(draft.targets), in_senders.entered_in(draft.senders))
+  filing = Draft { ..draft, targets, senders }.checked(book) catch failure {
     return match failure {
       Mistake(found) => :faulty(found)
       Outdated(found) => :outdated(found.address)
@@ -40,15 +41,19 @@ fn check(draft: Draft, book: Book) -> Checked {
 
 pub view Editor(start: Draft) {
   var draft = start
+  var in_targets = Typing {}
+  var in_senders = Typing {}
   var has_tried = false
 
-  live checked = check(@draft, saved.book)
+  // Both Save and the preview go by this.
+  live checked = check(@draft, @in_targets, @in_senders, saved.book)
   live title = if start.original is some(it) { "Edit {it.address}" } else { "Add an address" }
   live known = saved.book.entries.keys().filter(it => not it.is_wildcard()).map(it => "{it}")
   live domains = Set.of(saved.book.entries.keys().map(it => "{it.wildcard()}")).into_list()
 
   // An address isn't called wrong while it's still being typed.
-  live mistake: Mistake? = if @checked is :faulty(found)
+  live mistake: Mistake? = if @checked is :faulty(_)
+      and check(@draft, @in_targets.erased(), @in_senders.erased(), saved.book) is :faulty(found)
       and (@has_tried or found.field != :address) {
     found
   } else {
@@ -110,6 +115,7 @@ pub view Editor(start: Draft) {
           error={error_in(@mistake, :targets)}
           suggestions={@known}
           texts={edit @draft.targets}
+          on.typing={@in_targets = value}
         />
         if @draft.kind is :mailbox {
           <label>
@@ -132,6 +138,7 @@ pub view Editor(start: Draft) {
             error={error_in(@mistake, :senders)}
             suggestions={@domains + @known}
             texts={edit @draft.senders}
+            on.typing={@in_senders = value}
           />
         }
       </div>

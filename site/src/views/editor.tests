@@ -339,13 +339,15 @@ test "whatever is left in the form's lists, its answer is of what Save then does
   for move in moves {
     (field, id) = if in_senders { ("Senders", "senders") } else { ("Members", "targets") }
     chips = ".form-field:has(#entry-{id}) .chip"
-    first_chip = tab.texts(css(chips)).first().map(text => "{text}")
+    first_chip = tab.texts(css("{chips} .entered")).first().map(text => "{text}")
     match move {
       :write(typed) => tab.type(field, typed.text)
       :press(key) => tab.press_in(field, key.name)
-      :correct_first => if first_chip is some(text) { tab.click(css(chips, text: text)) }
+      :correct_first => if first_chip is some(text) {
+        tab.click(css("{chips} .entered", text: text))
+      }
       :remove_first => if first_chip is some(text) {
-        tab.press_in(css("{chips} [aria-label='Remove: {text.replace(" ×", "")}']"), "enter")
+        tab.press_in(css("{chips} [aria-label='Remove: {text}']"), "enter")
       }
       :switch_list => in_senders = not in_senders
       :pause => wait(1s)
@@ -366,4 +368,39 @@ test "whatever is left in the form's lists, its answer is of what Save then does
 
   preview = preview_of(before, json.decode<Book>(tab.stored(:local, "book") else panic("no book")))
   expect shown.starts_with(words.impact_verdict(preview.impact)) and rows == rows_of(preview)
+}
+
+test "a wrong member has no error while it's being corrected, and has it back after Escape" {
+  tab = open_tab("/")
+  open_editor(tab, "design@finch.example")
+  tab.type("Members", "dana")
+  tab.press_in("Save", "enter")
+  expect tab.count(css("small.danger")) == 1 and tab.is_focused("Members")
+
+  tab.press("backspace")
+  expect preview_text(tab) == not_right_yet and tab.count(css("small.danger")) == 0
+  tab.type("Members", "dana@finch.example")
+  expect listed(tab, "gainers") == ["Dana Whitfield", to_design]
+    and listed(tab, "losers").is_empty()
+
+  while not tab.value("Members").is_empty() { tab.press("escape") }
+  expect preview_text(tab) == not_right_yet and tab.count(css("small.danger")) == 1
+}
+
+test "senders that are put away and brought back are all still there" {
+  tab = open_tab("/")
+  open_editor(tab, "desk@finch.example")
+  for policy in ["Anyone", "Anyone but these senders"] { tab.type("Who may send to it", policy) }
+  expect preview_text(tab) == "Nobody would gain or lose any mail."
+}
+
+test "erasing a sender whom a file names twice is previewed as it's saved" {
+  tab = open_with(book_of(["mailbox ann", "group team ann | boss boss"]))
+  open_editor(tab, "team@a.example")
+  tab.press_in("Senders", "backspace")
+  tab.type("Senders", "")
+  expect listed(tab, "losers")
+    == ["ann@a.example", "mail sent to team@a.example when it’s from boss@a.example"]
+  tab.press_in("Save", "enter")
+  expect tab.is_visible("Refuses all mail")
 }
