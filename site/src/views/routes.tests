@@ -1,4 +1,7 @@
-import test_tabs { css, open_tab }
+import test_tabs { BrowserTab, css, open_tab }
+import ../rules/book { Entry }
+import ../rules/helpers { at, tangle }
+import ./helpers as page { open_with }
 
 with test_tabs
 
@@ -35,4 +38,59 @@ test "many routes are shown a few at a time" {
   expect tab.count(css(".route")) == 4
   tab.click("Show more routes (1 left)")
   expect tab.count(css(".route")) == 5
+}
+
+fn copied_from(tab: BrowserTab, row: Str) -> List<Text> {
+  tab.click(css("button.finding[aria-label^='{row}']"))
+  tab.click("Copy as text")
+  (tab.copied() else "").lines().map(line => "{line}")
+}
+
+test "a bounce is copied with its reason, and a loop as it's told" {
+  tab = open_tab("/")
+  expect copied_from(tab, "managers@") == [
+    "Not delivered to managers@finch.example: Only takes mail from anyone at finch.example.",
+    "1. sales@oldfinch.example is an alias for sales@finch.example, which includes managers@finch.example.",
+  ]
+  expect copied_from(tab, "pat@")[0]
+    == "Not delivered to pat@finch.example: No such address, and finch.example has no catch-all."
+  expect copied_from(tab, "ravi → ") == [
+    "1. sales@oldfinch.example is an alias for sales@finch.example, which includes ravi@finch.example, which forwards to june@finch.example, which forwards to ravi@finch.example again, so it stops.",
+  ]
+}
+
+test "routes that are closed to the sender, or aren't kept, are copied with the reason" {
+  tab = open_tab("/")
+  tab.click("Trace back a mailbox")
+  closed = copied_from(tab, "everyone@")
+  expect closed.size == 4
+  expect closed[0]
+    == "Not delivered to maya@finch.example: everyone@finch.example refuses this sender."
+  tab.type("From", "dana@finch.example")
+  expect copied_from(tab, "everyone@") == closed[1..]
+
+  tab.type("From", "buyer@shop.example")
+  tab.type("Mailbox", "tom@finch.example")
+  expect copied_from(tab, "sales@finch") == [
+    "Not delivered to tom@finch.example: Forwards its mail and keeps no copy.",
+    "1. sales@finch.example includes tom@finch.example.",
+  ]
+}
+
+const may_be_more = "There may be more routes than these."
+
+test "a row's copy says that there may be more routes just when the row says at least" {
+  set_time_limit(2m)
+  var book = tangle(7)
+  book.put(at("g1"), Entry { kind: :group, targets: book.entries[at("g1")].targets + [at("gone")] })
+  tab = open_with(book)
+  tab.type("To", "g0@a.example")
+  expect copied_from(tab, "ann@a.example, at least").last() == may_be_more
+  bounce = copied_from(tab, "gone@a.example, at least")
+  expect bounce[0].starts_with("Not delivered to gone@") and bounce.last() == may_be_more
+  expect copied_from(tab, "g0 → g1 → g0,").size == 1
+
+  tab.click("Trace back a mailbox")
+  expect copied_from(tab, "g0@a.example, at least").last() == may_be_more
+  expect copied_from(tab, "ann@a.example, 1 route").size == 1
 }
