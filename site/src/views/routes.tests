@@ -1,6 +1,7 @@
 import test_tabs { BrowserTab, css, open_tab }
 import ../rules/book { Entry }
-import ../rules/helpers { at, tangle }
+import ../rules/helpers { Name, Sketches, at, sender_of, tangle, woven }
+import ../rules/model { ends_of, plain_recipients, plain_routes }
 import ./helpers as page { open_with }
 
 with test_tabs
@@ -93,4 +94,46 @@ test "a row's copy says that there may be more routes just when the row says at 
   tab.click("Trace back a mailbox")
   expect copied_from(tab, "g0@a.example, at least").last() == may_be_more
   expect copied_from(tab, "ann@a.example, 1 route").size == 1
+}
+
+// Returns the address that a row's copy says isn't delivered to, if any.
+fn undelivered_in(tab: BrowserTab, row: Str) -> Text? {
+  lines = copied_from(tab, row)
+  expect not lines.has(may_be_more) and not lines[1..].any(line => line.contains("Not delivered"))
+  rest = try lines[0].strip_prefix("Not delivered to ")
+  rest.cut(':').0
+}
+
+test "copied routes say Not delivered exactly when the mail isn't delivered where they end" (
+  sketches: Sketches,
+  pairs: [(Name, Name); 3],
+  from: Name?,
+  to: Name,
+) {
+  set_time_limit(5m)
+  (book, sender, start) = (woven(sketches, pairs), sender_of(from), sketches.place(to))
+  tab = open_with(book)
+  tab.type("From", if sender is :known(known) { "{known}" } else { "" })
+  tab.type("To", "{start}")
+
+  // A copy stops for good where no route goes on from it.
+  routes = plain_routes(book, sender, [start])
+  recipients = plain_recipients(book, sender, start)
+  for end in ends_of(routes) {
+    if recipients.has(end) {
+      expect undelivered_in(tab, "{end},") is none
+    } else if not routes.any(route => route[..route.size - 1].has(end)) {
+      expect undelivered_in(tab, "{end},") == "{end}"
+    }
+  }
+
+  for ring in tab.texts(css("#loops strong")) { expect undelivered_in(tab, "{ring},") is none }
+
+  tab.click("Trace back a mailbox")
+  tab.type("Mailbox", "ann@a.example")
+  for row in tab.texts(css(".finding strong")) {
+    feeder = at(row.replace("any unknown name at ", "*@"))
+    is_delivered = plain_recipients(book, sender, feeder).has(at("ann"))
+    expect undelivered_in(tab, "{row},") == if is_delivered { none } else { some("ann@a.example") }
+  }
 }
