@@ -5,7 +5,7 @@ import ./rules/book { Book, Link }
 import ./rules/feeders { Feeder }
 import ./rules/impact { Impact }
 import ./rules/problems { Problem }
-import ./rules/journey { Route, is_loop, links_of }
+import ./rules/journey { Route, end_of, is_loop, links_of }
 import ./rules/outcome { Miss, Outcome }
 import ./rules/plan { Mail, Verdict }
 import ./rules/routing { Bounce, drops_tag }
@@ -82,6 +82,16 @@ pub fn explanation(book: Book, routes: [Route]) -> Text {
     lines.push("{index + 1}. {spelled_out(route[0])} {story}{ending}.")
   }
 
+  lines.join("\n")
+}
+
+// A row's routes, for someone who can't see its heading or its count. `failure` is why the mail
+// isn't delivered where they end.
+pub fn reply(book: Book, routes: [Route], failure: Str?, is_exact: Bool) -> Text {
+  var lines = List<Text>()
+  if failure is some(reason) { lines.push("Not delivered to {end_of(routes[0])}: {reason}.") }
+  lines.push(explanation(book, routes))
+  if not is_exact { lines.push("There may be more routes than these.") }
   lines.join("\n")
 }
 

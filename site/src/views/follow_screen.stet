@@ -92,7 +92,7 @@ view OutcomeLists(outcome: Outcome) {
           tally={words.counted(delivery.routes.size, "route", @is_exact)}
           subject={:address(delivery.mailbox)}
         >
-          <Routes routes={delivery.routes}>
+          <Routes routes={delivery.routes} failure={none} is_exact={@is_exact}>
             <StopButton start={delivery.routes[0][0]} mailbox={delivery.mailbox}/>
           </Routes>
         </Finding>
@@ -106,13 +106,14 @@ view OutcomeLists(outcome: Outcome) {
       icon={icons.undo_2}
     >
       for bounce in outcome.bounces key bounce.address {
+        reason = words.bounce_reason(saved.book, bounce.address, bounce.why)
         <Finding
           title={Title { name: "{bounce.address}" }}
-          detail={words.bounce_reason(saved.book, bounce.address, bounce.why)}
+          detail={reason}
           tally={words.counted(bounce.routes.size, "route", @is_exact)}
           subject={:address(bounce.address)}
         >
-          <Routes routes={bounce.routes}/>
+          <Routes routes={bounce.routes} failure={reason} is_exact={@is_exact}/>
         </Finding>
       }
     </Findings>
@@ -155,7 +156,7 @@ view Loops(outcome: Outcome) {
         tally={words.counted(ring_of(route).size - 1, "hop", true)}
         subject={:ring(copy route)}
       >
-        <Routes routes={[copy route]}/>
+        <Routes routes={[copy route]} failure={none} is_exact={true}/>
       </Finding>
     }
     if outcome.loops.size > @shown {

@@ -17,8 +17,9 @@ pub table Scissors | verb: Str          | tip: Str {
   plan             | "Cut"              | "Add this link to the plan"
 }
 
-// `children` are more buttons, to go under the routes.
-pub view Routes(routes: [Route], children: view()) {
+// `failure` and `is_exact` are for the copied text. `children` are more buttons, to go under the
+// routes.
+pub view Routes(routes: [Route], failure: Str?, is_exact: Bool, children: view()) {
   var shown = first_batch
 
   <div class="routes">
@@ -38,7 +39,10 @@ pub view Routes(routes: [Route], children: view()) {
           "Show more routes ({routes.size - @shown} left)"
         </button>
       }
-      <button class="small ghost" on.click={copy_text(words.explanation(saved.book, routes))}>
+      <button
+        class="small ghost"
+        on.click={copy_text(words.reply(saved.book, routes, failure, is_exact))}
+      >
         <Icon name={icons.copy_icon}/>"Copy as text"
       </button>
       children()
