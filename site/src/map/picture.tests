@@ -1,4 +1,8 @@
 import test_tabs { BrowserTab, css, open_tab }
+import ../example { example_book }
+import ../rules/address { address }
+import ../rules/book { Link }
+import ../rules/journey { follow }
 
 with test_tabs
 
@@ -52,4 +56,78 @@ test "choosing an address that's cut off lights the way that the message would h
   tab = open_tab("/")
   tab.click("dana@finch.example on the map")
   expect tab.texts(css(".stop.lit .name")) == ["sales", "sales", "managers", "dana"]
+}
+
+fn drawn(link: Link) -> Text { "[data-link='{link.from} → {link.to}']" }
+
+fn middle_of(tab: BrowserTab, link: Link) -> Point {
+  [x, y] = ["cx", "cy"].filter_map(
+    name => tab.attribute(css("{drawn(link)} circle"), name)?.to_float()
+  ) else panic("scissors have a middle")
+  Point { x, y }
+}
+
+// Returns points on a link's line, from near each end of the stretch that has its scissors.
+fn approaches_of(tab: BrowserTab, link: Link) -> List<List<Point>> {
+  path = tab.attribute(css("{drawn(link)} .line"), "d") else panic("a line has a path")
+  n = path.words().list().filter_map(word => word.to_float())
+  [(0.08, 0.03), (0.92, -0.03)].map(((start, stride)) => List.filled_by(14, step => {
+    t = start + stride * F64(step)
+    u = 1.0 - t
+    (a, b, c, d) = (u * u * u, 3.0 * u * u * t, 3.0 * u * t * t, t * t * t)
+    Point {
+      x: a * n[0] + b * n[2] + c * n[4] + d * n[6],
+      y: a * n[1] + b * n[3] + c * n[5] + d * n[7],
+    }
+  }))
+}
+
+fn move_to(tab: BrowserTab, point: Point) { tab.point_at(css("svg.map"), point.x, point.y) }
+
+// Brings the pointer to the link's line, and returns the rest of the way to its scissors. That's
+// none if other links cover all of the stretch.
+fn point_at_line(tab: BrowserTab, link: Link) -> List<Point>? {
+  for approach in approaches_of(tab, link) {
+    for step, point in approach {
+      tab.hover(css(".verdict"))
+      move_to(tab, point)
+      if tab.count(css("{drawn(link)}:hover")) > 0 { return approach[step..].list() }
+    }
+  }
+
+  none
+}
+
+// Clicks where the pointer is, and returns the link that's previewed.
+fn clicked(tab: BrowserTab) -> Link {
+  tab.pointer_down()
+  tab.pointer_up()
+  [from, to] = tab.texts(css(".subject strong")) else panic("nothing is previewed")
+  tab.press("escape")
+  Link { from: address(from), to: address(to) }
+}
+
+test "in Can Dana, each link's line and scissors preview that link" {
+  set_time_limit(3m)
+  tab = open_tab("/")
+  tab.resize(1400, 900)
+  tab.click("Can Dana?")
+  book = example_book()
+  journey = follow(book, :known(address("dana@finch.example")), address("everyone@finch.example"))
+  links = Set.of(journey.routes.flat_map(route => links_of(route)))
+  expect links.size == 16 and tab.count(css(".cutter")) == 16
+
+  // The pointer may jump to the scissors, or follow the line there.
+  follows_line = each(false, true)
+  for link in links {
+    way = point_at_line(tab, link) else panic("{drawn(link)} can't be pointed at")
+    if follows_line {
+      for point in way { move_to(tab, point) }
+    } else {
+      expect clicked(tab) == link and point_at_line(tab, link) is not none
+    }
+
+    move_to(tab, middle_of(tab, link))
+    expect clicked(tab) == link
+  }
 }
