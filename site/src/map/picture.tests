@@ -1,8 +1,10 @@
 import test_tabs { BrowserTab, css, open_tab }
 import ../example { example_book }
 import ../rules/address { address }
-import ../rules/book { Link }
+import ../rules/book { Book, Link }
+import ../rules/helpers { book_of }
 import ../rules/journey { follow }
+import ../views/helpers as page { open_with }
 
 with test_tabs
 
@@ -130,4 +132,50 @@ test "in Can Dana, each link's line and scissors preview that link" {
     move_to(tab, middle_of(tab, link))
     expect clicked(tab) == link
   }
+}
+
+type Box = u8 where it < 7
+type Crossings = List<(Box, Box)> where it.size <= 7
+
+// Three links fan out from m0 and three meet at m6, so that those in between often cross.
+fn crossed(crossings: Crossings) -> Book {
+  frame: List<(Box, Box)> = [(0, 1), (0, 2), (0, 3), (1, 4), (2, 5), (3, 6), (4, 6), (5, 6)]
+  links = Set.of(frame + crossings).into_list()
+  lines = List.filled_by(7, box => {
+    targets = links.filter(((from, _)) => from == box).map(((_, to)) => "m{to}")
+    "mailbox m{box} {targets.join(" ")}"
+  })
+
+  book_of(lines.map(line => line[..]))
+}
+
+test "on either map, scissors come before any line, and the pair on show before any other" (
+  crossings: Crossings,
+  pick: u8,
+  is_backward: Bool,
+) {
+  set_time_limit(10m)
+  book = crossed(crossings)
+  tab = open_with(book)
+  tab.resize(1400, 900)
+  tab.type("To", "m0@a.example")
+  if is_backward {
+    tab.click("Trace back a mailbox")
+    tab.type("Mailbox", "m6@a.example")
+  }
+
+  links = book.mailboxes()
+    .flat_map(from => book.entries[from].targets.map(to => Link { from, to }))
+    .filter(link => tab.count(css("{drawn(link)} circle")) > 0)
+  link = links[Int(pick) % links.size]
+  middle = middle_of(tab, link)
+
+  // With no pair on show, any that's under the pointer will do.
+  move_to(tab, middle)
+  other = middle_of(tab, clicked(tab))
+  expect (other.x - middle.x).hypot(other.y - middle.y) <= 12.0
+
+  if point_at_line(tab, link) is none { return }
+  move_to(tab, middle)
+  expect clicked(tab) == link
 }
