@@ -37,6 +37,7 @@ These are settled. A real mail server may differ.
 - Loops and hops use just the name before the @, or "catch-all", unless the book mentions another address that would read the same. The book mentions its entries and all that they link to, whether or not that exists. A sender in a restriction doesn't count.
 - Groups that contain each other can have millions of routes. Once a message's branches have made 2,000 stops between them, an address passes on only its first copy. The page then says "at least" of routes and loops, and a preview warns that its "Still gets" list may be short. No recipient, bounce or feeding address is left out.
 - Copied routes begin "Not delivered to ADDRESS: REASON." exactly when they end in a bounce, or at a mailbox that doesn't get or keep that mail. ADDRESS is where they end, which for a catch-all is `*@domain`. If their row says "at least", they end with "There may be more routes than these." A loop's text has neither line.
+- On both maps, scissors take the pointer ahead of any line beneath them, and a link's line can be clicked elsewhere. Where two pairs overlap, the pair that's on show keeps the pointer. So a hidden pair that covers its middle doesn't take the pointer on the way there, and nor does a line that crosses its own.
 - A map of more than 400 links isn't drawn, though its lists are.
 - Any answer that the form shows is of what Save would do at that moment. So it takes in what's still being typed, corrected or erased in a list. If Save would refuse that text, it says "Once the form is right…", and the field shows no error for the text until it's entered.
 - The form's preview follows a pause in typing. Until then it says that it's catching up, and shows no earlier answer. Save doesn't wait for it.
@@ -110,6 +111,7 @@ The first five are tried on generated books. Some of those have tagged entries a
 - The address book's dead links, empty groups and loops, and which dead links and empty groups a preview says that it causes or ends. That each of a preview's loops is a shortest one, and is named once.
 - That taking out one link gets the same preview from the form as from the scissors.
 - Which copied routes say "Not delivered", for every row of generated books.
+- Which link a click on a map previews, in Chromium, on generated books whose links cross.
 - Which moves the hop-by-hop story tells.
 - Which address Enter adds, on generated books and lists of addresses that contain each other, and after generated keys, clicks and pastes that leave the field empty.
 - That two mailboxes never read the same, on books whose mailboxes share an owner, a name or the start of a long address.

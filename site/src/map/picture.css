@@ -40,13 +40,15 @@
 
 .lit .line { stroke-width: 3 }
 
-.cutter { cursor: pointer; opacity: 0 }
+/* Only a handle takes the pointer, so while the links are hovered, it's on the pointed one. */
+.links, .links:hover .gives-way .handle { pointer-events: none }
+.handle { pointer-events: auto; cursor: pointer }
+
+.cutter { opacity: 0 }
 .cutter circle { fill: var(--card); stroke: currentColor; stroke-width: 1.5 }
-.cutter svg { pointer-events: none }
 .reach { fill: none; stroke: transparent; stroke-width: 13 }
-svg.map g.wire:is(.doomed, :has(.cutter:hover)) { color: var(--destructive); opacity: 1 }
+svg.map :is(g.doomed, .links:hover .pointed) { color: var(--destructive); opacity: 1 }
 .doomed .line { stroke-width: 3; stroke-dasharray: 6 4 }
-.doomed .cutter, .cutter:hover { opacity: 1 }
 
 .stop { color: var(--tone); cursor: pointer; outline: none }
 .stop:is(.passing, .missed) { --tone-soft: var(--card) }

@@ -6,6 +6,8 @@ import ../editing
 import ../planning
 import ../question
 import ../rules/address { Address }
+import ../rules/book { Link }
+import ../rules/change { Removal }
 import ../rules/journey { Route, links_of }
 import ../rules/routing { is_missing }
 import ../saved
@@ -20,6 +22,8 @@ const most_arrows = 400
 // A small diagram is padded to this size, so that it isn't blown up to fill the frame.
 const least_width = 800.0
 const least_height = 400.0
+
+const scissors_radius = 11.0
 
 // How many letters a box has room for, on each of its lines.
 const name_room = 14
@@ -71,9 +75,7 @@ view Drawing(diagram: Diagram, lit: [Route], hop: Int?) {
       height={@height}
       viewBox="{(@layout.width - @width) / 2.0} {(@layout.height - @height) / 2.0} {@width} {@height}"
     >
-      for index, arrow in diagram.arrows {
-        <Wire arrow={arrow} points={@layout.wires[index]} is_lit={@lit_links.has(arrow.link)}/>
-      }
+      <Links arrows={diagram.arrows} wires={@layout.wires} lit={@lit_links}/>
       for index, stop in diagram.stops {
         <Card
           stop={stop}
@@ -102,23 +104,70 @@ fn opening_zoom(layout: Layout) -> Zoom {
   }
 }
 
-view Wire(arrow: Arrow, points: [Point], is_lit: Bool) {
-  live is_circular = arrow.link.from == arrow.link.to
-  live path = curve(points)
-  live middle = Point {
-    x: (points[0].x + points[1].x) / 2.0 + (if @is_circular { 22.0 } else { 0.0 }),
+// Every pair of scissors lies above every line. In both layers the link that the pointer came to
+// last is on top, so it keeps the pointer where others cross it.
+view Links(arrows: [Arrow], wires: [List<Point>], lit: Set<Link>) {
+  var pointed: Link? = none
+  live top = arrows.find_where(arrow => @pointed == arrow.link)
+  live order = List.filled_by(arrows.size, index => index).sorted_by(index => @top == index)
+
+  <g class="links">
+    for index in @order key arrows[index].link {
+      <Wire
+        arrow={arrows[index]}
+        points={wires[index]}
+        is_lit={lit.has(arrows[index].link)}
+        is_pointed={@top == index}
+        on.point={@pointed = arrows[index].link}
+      />
+    }
+    for index in @order key arrows[index].link {
+      if is_removable(arrows[index].link) {
+        <Cutter
+          link={arrows[index].link}
+          middle={middle_of(wires[index])}
+          is_pointed={@top == index}
+          gives_way={@top is some(other) and other != index and covers(wires[index], wires[other])}
+          on.point={@pointed = arrows[index].link}
+        />
+      }
+    }
+  </g>
+}
+
+// Falling to a catch-all and dropping a tag aren't links that anyone could remove.
+fn is_removable(link: Link) -> Bool { saved.book.has_link(link) }
+
+fn is_doomed(link: Link) -> Bool {
+  editing.previewed == Removal.link(link) or planning.has(link)
+}
+
+// Returns where a wire's scissors go.
+fn middle_of(points: [Point]) -> Point {
+  Point {
+    x: (points[0].x + points[1].x) / 2.0 + (if is_curl(points) { 22.0 } else { 0.0 }),
     y: (points[0].y + points[1].y) / 2.0,
   }
+}
 
+// Whether one wire's scissors, with their rim, cover the middle of another's.
+fn covers(one: [Point], other: [Point]) -> Bool {
+  (here, there) = (middle_of(one), middle_of(other))
+  (here.x - there.x).hypot(here.y - there.y) <= scissors_radius + 1.0
+}
+
+view Wire(arrow: Arrow, points: [Point], is_lit: Bool, is_pointed: Bool, on.point) {
+  live is_circular = arrow.link.from == arrow.link.to
+  live path = curve(points)
+  live middle = middle_of(points)
   live tip = points[points.size - 1]
   live tail = if tip_faces_right(points) { -8.0 } else { 8.0 }
 
   <g
     class="wire {arrow.traffic.name}"
     class.lit={is_lit}
-    class.doomed={
-      (editing.previewed is some(:link(link)) and link == arrow.link) or planning.has(arrow.link)
-    }
+    class.pointed={is_pointed}
+    class.doomed={is_doomed(arrow.link)}
     data-link="{arrow.link.from} → {arrow.link.to}"
   >
     <path class="line" d={@path}/>
@@ -132,18 +181,37 @@ view Wire(arrow: Arrow, points: [Point], is_lit: Bool) {
         "loop"
       </text>
     }
-    // Falling to a catch-all and dropping a tag aren't links that anyone could remove.
-    if saved.book.has_link(arrow.link) {
-      // The keyboard reaches the same preview by the scissors in a route.
-      <g class="cutter" role="presentation" on.click={editing.preview(:link(arrow.link))}>
-        <title>"What if this link went?"</title>
+    if is_removable(arrow.link) {
+      <Handle link={arrow.link} on.pointerenter={on.point()}>
         <path class="reach" d={@path}/>
-        <circle cx={@middle.x} cy={@middle.y} r="11"/>
-        <svg x={@middle.x - 7.0} y={@middle.y - 7.0} width="14" height="14" font-size="14">
-          <Icon name={icons.scissors} width="14" height="14"/>
-        </svg>
-      </g>
+      </Handle>
     }
+  </g>
+}
+
+// Scissors that give way would otherwise take the pointer as it nears the pair that's on show.
+view Cutter(link: Link, middle: Point, is_pointed: Bool, gives_way: Bool, on.point) {
+  <g
+    class="cutter"
+    class.pointed={is_pointed}
+    class.gives-way={gives_way}
+    class.doomed={is_doomed(link)}
+    data-link="{link.from} → {link.to}"
+  >
+    <Handle link={link} on.pointerenter={on.point()}>
+      <circle cx={middle.x} cy={middle.y} r={scissors_radius}/>
+    </Handle>
+    <svg x={middle.x - 7.0} y={middle.y - 7.0} width="14" height="14" font-size="14">
+      <Icon name={icons.scissors} width="14" height="14"/>
+    </svg>
+  </g>
+}
+
+// The keyboard reaches the same preview by the scissors in a route.
+view Handle(link: Link, children: view(), ...g) {
+  <g class="handle" role="presentation" on.click={editing.preview(:link(link))} ...>
+    <title>"What if this link went?"</title>
+    children()
   </g>
 }
 
@@ -164,8 +232,10 @@ view Letter(points: [Point]) {
 
 fn tip_faces_right(points: [Point]) -> Bool { points[0].x < points[points.size - 1].x }
 
+fn is_curl(points: [Point]) -> Bool { points is [from, to] and from.x == to.x }
+
 fn curve(points: [Point]) -> Text {
-  if points is [from, to] and from.x == to.x { return curl(from, to) }
+  if is_curl(points) { return curl(points[0], points[1]) }
 
   var path = "M {points[0].x} {points[0].y}"
   for at in 1..points.size {

@@ -1,4 +1,4 @@
-import test_tabs { BrowserTab, css, open_tab }
+import test_tabs { BrowserTab, css, open_tab, wait }
 import ../example { example_book }
 import ../rules/address { address }
 import ../rules/book { Book, Link }
@@ -62,7 +62,7 @@ test "choosing an address that's cut off lights the way that the message would h
 
 fn drawn(link: Link) -> Text { "[data-link='{link.from} → {link.to}']" }
 
-fn middle_of(tab: BrowserTab, link: Link) -> Point {
+fn scissors_of(tab: BrowserTab, link: Link) -> Point {
   [x, y] = ["cx", "cy"].filter_map(
     name => tab.attribute(css("{drawn(link)} circle"), name)?.to_float()
   ) else panic("scissors have a middle")
@@ -106,6 +106,9 @@ fn clicked(tab: BrowserTab) -> Link {
   tab.pointer_up()
   [from, to] = tab.texts(css(".subject strong")) else panic("nothing is previewed")
   tab.press("escape")
+
+  // Otherwise the next click could make a double click, which zooms in.
+  wait(1s)
   Link { from: address(from), to: address(to) }
 }
 
@@ -129,7 +132,7 @@ test "in Can Dana, each link's line and scissors preview that link" {
       expect clicked(tab) == link and point_at_line(tab, link) is not none
     }
 
-    move_to(tab, middle_of(tab, link))
+    move_to(tab, scissors_of(tab, link))
     expect clicked(tab) == link
   }
 }
@@ -168,11 +171,11 @@ test "on either map, scissors come before any line, and the pair on show before 
     .flat_map(from => book.entries[from].targets.map(to => Link { from, to }))
     .filter(link => tab.count(css("{drawn(link)} circle")) > 0)
   link = links[Int(pick) % links.size]
-  middle = middle_of(tab, link)
+  middle = scissors_of(tab, link)
 
   // With no pair on show, any that's under the pointer will do.
   move_to(tab, middle)
-  other = middle_of(tab, clicked(tab))
+  other = scissors_of(tab, clicked(tab))
   expect (other.x - middle.x).hypot(other.y - middle.y) <= 12.0
 
   if point_at_line(tab, link) is none { return }
