@@ -102,7 +102,11 @@ view FeederList(id: HtmlName, title: Str, tone: Tone, icon: icons.Drawing, feede
         tally={words.counted(feeder.routes.size, "route", feeder.has_every_route)}
         subject={:address(feeder.address)}
       >
-        <Routes routes={feeder.routes} failure={feeder.miss.map(words.miss_reason)} is_exact={feeder.has_every_route}>
+        <Routes
+          routes={feeder.routes}
+          failure={feeder.miss.map(words.miss_reason)}
+          is_exact={feeder.has_every_route}
+        >
           if feeder.miss is none {
             <StopButton start={feeder.address} mailbox={end_of(feeder.routes[0])}/>
           }

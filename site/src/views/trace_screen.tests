@@ -1,4 +1,4 @@
-import test_tabs { BrowserTab, css, open_tab }
+import test_tabs { BrowserTab, css, open_tab, role }
 import ../rules/helpers { book_of }
 import ./helpers as page { open_with }
 
@@ -93,4 +93,47 @@ test "a route that ends in a refusal isn't blamed on a group that's on another r
   expect tab.texts(css(".step"))
     == ["team@a.example", "includes east@a.example", "is an alias for ann@a.example"]
   expect tab.texts(css("#open-finding .wording small")) == ["ann@a.example refuses this sender"]
+}
+
+fn headline(tab: BrowserTab) -> Text { tab.texts(css(".verdict")).join("") }
+
+fn start_editing(tab: BrowserTab, name: Str) {
+  tab.click("{name}@finch.example on the map")
+  tab.click("Edit")
+}
+
+test "the trace goes with a mailbox that's renamed, and so it does on Undo and Redo" {
+  tab = open_trace()
+  tab.type("Mailbox", "leo@finch.example")
+  start_editing(tab, "leo")
+  tab.type("Address", "leon@finch.example")
+  tab.click("Save")
+  expect headline(tab) == "1 address feeds Leo Tanaka (leon@finch.example)."
+  expect tab.value("Mailbox") == "leon@finch.example"
+  tab.click("Undo")
+  expect headline(tab)
+    == "2 addresses feed Leo Tanaka (leo@finch.example), and 1 more is closed to this sender."
+  tab.press("mod+shift+z")
+  expect headline(tab) == "1 address feeds Leo Tanaka (leon@finch.example)."
+}
+
+test "a mailbox that becomes an alias isn't traced, and nor is anyone else until it's back" {
+  tab = open_trace()
+  start_editing(tab, "maya")
+  tab.click(role(:button, "Alias"))
+  tab.paste("Is an alias for", "ines@finch.example,")
+  tab.click("Save")
+  expect headline(tab) == "maya@finch.example is no longer a mailbox."
+  expect tab.count(css(".map, .lists")) == 0 and tab.value("Mailbox") == ""
+
+  tab.click("Follow a message")
+  expect not tab.is_visible("Why does Maya get old sales mail?") and tab.is_visible("Can Dana?")
+  tab.click("Trace back a mailbox")
+  if each(true, false) {
+    tab.click("Undo")
+    expect headline(tab).starts_with("7 addresses feed Maya Lindqvist")
+  } else {
+    tab.type("Mailbox", "dana@finch.example")
+    expect headline(tab).contains("Dana Whitfield")
+  }
 }
