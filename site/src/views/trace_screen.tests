@@ -1,6 +1,8 @@
+import json
 import test_tabs { BrowserTab, css, open_tab, role }
-import ../rules/helpers { book_of }
-import ./helpers as page { open_with }
+import ../rules/book { Book }
+import ../rules/helpers { at, book_of }
+import ./helpers as page { open_editor, open_with }
 
 with test_tabs
 
@@ -135,5 +137,88 @@ test "a mailbox that becomes an alias isn't traced, and nor is anyone else until
   } else {
     tab.type("Mailbox", "dana@finch.example")
     expect headline(tab).contains("Dana Whitfield")
+  }
+}
+
+// Each person has two addresses to go between, such as ann and ann2.
+type Person = ann | bo
+
+type Act =
+  | choose(Person)
+  | rename(Person)
+  | switch_kind(Person)
+  | rename_and_switch_kind(Person)
+  | remove(Person)
+  | remove_elsewhere(Person)
+  | undo
+  | redo
+
+type Acts = List<Act> where it.size <= 6
+
+fn stored_book(tab: BrowserTab) -> Book {
+  json.decode<Book>(tab.stored(:local, "book") else panic("there's no book"))
+}
+
+fn address_of(book: Book, person: Person) -> Address? {
+  book.entries.keys().first_where(it => it.name.starts_with(person.name))
+}
+
+fn mailbox_of(book: Book, person: Person) -> Address? {
+  book.mailboxes().first_where(it => it.name.starts_with(person.name))
+}
+
+fn change(tab: BrowserTab, person: Person, renames: Bool, switches_kind: Bool) {
+  book = stored_book(tab)
+  own = address_of(book, person) else return
+  open_editor(tab, "{own}")
+  if renames {
+    tab.type("Address", "{person.name}{if own.name == person.name { "2" } else { "" }}@a.example")
+  }
+
+  if switches_kind {
+    tab.click(role(:button, if book.mailboxes().has(own) { "Alias" } else { "Mailbox" }))
+  }
+
+  tab.click("Save")
+}
+
+test "whatever happens to the book, the trace stays with the chosen mailbox or says it has gone" (
+  acts: Acts,
+) {
+  set_time_limit(5m)
+  tab = open_with(book_of(["mailbox ann", "mailbox bo", "mailbox cy"]))
+  tab.click("Trace back a mailbox")
+  var person = Person.ann, traced = at("ann")
+  for act in acts {
+    before = stored_book(tab)
+    match act {
+      :choose(other) => if mailbox_of(before, other) is some(mailbox) {
+        tab.type("Mailbox", "{mailbox}")
+        (person, traced) = (other, mailbox)
+      }
+      :rename(who) => change(tab, who, true, false)
+      :switch_kind(who) => change(tab, who, false, true)
+      :rename_and_switch_kind(who) => change(tab, who, true, true)
+      :remove(who) => if address_of(before, who) is some(own) {
+        for button in ["Address book", "Preview removing {own}", "Remove the address"] {
+          tab.click(button)
+        }
+      }
+      :remove_elsewhere(who) => if address_of(before, who) is some(own) {
+        tab.store(:local, "book", json.encode(before.without_address(own)))
+      }
+      :undo => if tab.is_enabled("Undo") { tab.click("Undo") }
+      :redo => if tab.is_enabled("Redo") { tab.click("Redo") }
+    }
+
+    now = mailbox_of(stored_book(tab), person)
+    if mailbox_of(before, person) == traced and now is some(moved) { traced = moved }
+    tab.click("Trace back a mailbox")
+    expect headline(tab)
+      == if now == traced {
+        "1 address feeds {traced}."
+      } else {
+        "{traced} is no longer a mailbox."
+      }
   }
 }
