@@ -44,6 +44,8 @@ These are settled. A real mail server may differ.
 - A preview may be slow where a book names hundreds of senders.
 - Escape cancels the form at once, as Cancel does, unless it has suggestions to close.
 - If another tab changes or removes an entry while its form is open, the form says so, and isn't saved until "Use this form instead" is chosen.
+- When the form renames the mailbox that's being traced, the trace goes with it, and so it does on Undo and Redo. If the mailbox goes in any other way, or becomes another kind, the page says "ADDRESS is no longer a mailbox.", and traces nobody until another is chosen or that address is a mailbox again. Another tab's rename counts as another way, and so does undoing the opening of a book.
+- A first look at tracing, or the first in a newly opened book, starts on the mailbox that was chosen last, or Maya if none was. If the book lacks that one, it starts on the book's first. "Why does Maya get old sales mail?" is only offered while maya is a mailbox.
 - "Show me" keeps the sender that's in From. If that sender is refused first, the lists show the refusal, and not the dead link or loop.
 - A file with a field that the page doesn't know, at any depth, is refused. The page names the first one, and its address if it's in an entry. An entry only needs its "kind". The book that's kept in the browser isn't refused for an unknown field.
 - Undo goes back 200 changes. A reload, or a change in another tab, clears it.
@@ -112,6 +114,7 @@ The first five are tried on generated books. Some of those have tagged entries a
 - That taking out one link gets the same preview from the form as from the scissors.
 - Which copied routes say "Not delivered", for every row of generated books.
 - Which link a click on a map previews, in Chromium, on generated books whose links cross.
+- That the trace stays with one mailbox or says that it has gone, on generated renames, changes of kind, removals, Undo and Redo.
 - Which moves the hop-by-hop story tells.
 - Which address Enter adds, on generated books and lists of addresses that contain each other, and after generated keys, clicks and pastes that leave the field empty.
 - That two mailboxes never read the same, on books whose mailboxes share an owner, a name or the start of a long address.

@@ -14,7 +14,7 @@ import ./question { Screen }
 import ./views/book_screen { BookScreen }
 import ./views/editor { Editor }
 import ./views/follow_screen { FollowScreen }
-import ./views/trace_screen { TraceScreen }
+import ./views/trace_screen { NoLongerAMailbox, TraceScreen }
 
 type Shortcut = undo | redo
 
@@ -72,6 +72,9 @@ view Page() {
 }
 
 view EmptyBook() {
+  if question.screen is :trace and question.mailbox is some(gone) {
+    <NoLongerAMailbox address={gone}/>
+  }
   <div class="empty">
     <p>
       "The address book is empty. Start with a mailbox, and then add the aliases and groups that feed it."

@@ -21,6 +21,9 @@ pub var from_text: Text = example.customer
 pub var to_text = opening_address(saved.book)
 var chosen_mailbox = address(example.maya)
 
+// This is none until a mailbox of this book has been traced. It may not be a mailbox any more.
+var traced: Address? = none
+
 // The address or the loop whose routes are on show.
 pub type Subject = address(Address) | ring(Route)
 
@@ -47,10 +50,18 @@ pub live outcome: Outcome? = if (@sender, @recipient) is (some(from), some(to)) 
   none
 }
 
-// The mailbox that was chosen may have left the book since.
-pub live mailbox: Address? = {
+// A first look starts on the mailbox that was chosen last, if this book has it.
+pub live mailbox: Address? = if @traced is not none {
+  @traced
+} else {
   mailboxes = saved.book.mailboxes()
   mailboxes.first_where(it => @chosen_mailbox == it) else mailboxes.first()
+}
+
+task keep_to_first_look {
+  run while @screen is :trace and @traced is none and @mailbox is not none
+
+  @traced = @mailbox
 }
 
 pub live last_hop = if @outcome is some(outcome) { hop_count(outcome.journey) } else { 0 }
@@ -79,9 +90,15 @@ pub fn follow_mail_to(wanted: Address) {
 }
 
 pub fn trace_back(wanted: Address) {
-  @chosen_mailbox = wanted
+  (@chosen_mailbox, @traced) = (wanted, wanted)
   go_to(:trace)
 }
+
+pub fn move_trace(from: Address, to: Address) {
+  if @traced == from { @traced = to }
+}
+
+pub fn forget_trace() { @traced = none }
 
 pub fn set_from(text: Str) {
   @from_text = text

@@ -89,7 +89,10 @@ pub fn explanation(book: Book, routes: [Route]) -> Text {
 // isn't delivered where they end.
 pub fn reply(book: Book, routes: [Route], failure: Str?, is_exact: Bool) -> Text {
   var lines = List<Text>()
-  if failure is some(reason) { lines.push("Not delivered to {end_of(routes[0])}: {reason}.") }
+  if failure is some(reason) {
+    lines.push("Not delivered to {end_of(routes[0])}: {reason}.")
+  }
+
   lines.push(explanation(book, routes))
   if not is_exact { lines.push("There may be more routes than these.") }
   lines.join("\n")

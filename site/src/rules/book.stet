@@ -139,6 +139,10 @@ pub fn Book.addresses(self) -> List<Address> {
   all.into_list()
 }
 
+pub fn Book.has_mailbox(self, address: Address) -> Bool {
+  @entries.get(address) is some(entry) and entry.kind == :mailbox
+}
+
 pub fn Book.mailboxes(self) -> List<Address> {
   claim result.all_distinct(address => address)
   claim every address: Address {

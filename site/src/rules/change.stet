@@ -59,6 +59,17 @@ pub fn apply(book: Book, change: Change) -> Book {
   }
 }
 
+// A mailbox's change of address.
+pub data Renaming { from: Address, to: Address }
+
+// Returns none unless the change takes a mailbox to another address, where it's still a mailbox.
+pub fn Change.renaming_in(self, book: Book) -> Renaming? {
+  :file(filing) = self else return none
+  from = try filing.replaces
+  is_renamed = from != filing.address and book.has_mailbox(from) and filing.entry.kind == :mailbox
+  if is_renamed { Renaming { from, to: filing.address } } else { none }
+}
+
 fn filed(book: Book, filing: Filing) -> Book {
   claim result.entries.get(filing.address) == filing.entry
   claim every other: Address {

@@ -71,4 +71,5 @@ action swap_for(book: Book, name: Text) {
 
   saved.make(:replace(book))
   question.start_over()
+  question.forget_trace()
 }

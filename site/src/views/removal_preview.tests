@@ -155,14 +155,14 @@ test "removing the old alias wouldn't free Maya, since the catch-all would take 
   expect tab.texts(css("#deliveries strong")) == ["Front desk", "Maya Lindqvist"]
 }
 
-test "removing the mailbox that's being traced leaves dead links, and traces another" {
+test "removing the mailbox that's being traced leaves dead links, and traces nobody" {
   tab = open_tab("/")
   tab.click("Trace back a mailbox")
   tab.click("maya@finch.example on the map")
   tab.click("Remove…")
   expect tab.count(css("#caused li")) == 3
   tab.click("Remove the address")
-  expect tab.value("Mailbox") == "ines@finch.example"
+  expect tab.value("Mailbox") == "" and tab.is_visible("maya@finch.example is no longer a mailbox.")
   tab.click("Undo")
   expect tab.value("Mailbox") == "maya@finch.example"
 }

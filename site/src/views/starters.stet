@@ -8,7 +8,11 @@ pub view Starters() {
   if [example.old_sales, example.maya].all(text => saved.book.entries.has(address(text))) {
     <div class="row starters">
       <strong>"Try asking"</strong>
-      <button class="small" on.click={ask_about_maya()}>"Why does Maya get old sales mail?"</button>
+      if saved.book.has_mailbox(address(example.maya)) {
+        <button class="small" on.click={ask_about_maya()}>
+          "Why does Maya get old sales mail?"
+        </button>
+      }
       <button class="small" on.click={send(example.customer, "slaes@oldfinch.example")}>
         "Where does a typo go?"
       </button>

@@ -24,26 +24,35 @@ pub view TraceScreen() {
 }
 
 view MailboxQuestion(mailbox: Address) {
+  live has_gone = not saved.book.has_mailbox(mailbox)
+
   <div class="envelope">
     <SenderField/>
     <div class="field">
       <label for="mailbox">"Mailbox"</label>
       <select
         id="mailbox"
-        value={"{mailbox}"}
+        value={if @has_gone { "" } else { "{mailbox}" }}
         on.change={question.trace_back(Address.read(value) else return)}
       >
+        if @has_gone { <option value="" disabled>"Choose a mailbox"</option> }
         for choice in saved.book.mailboxes().sorted_by(it => "{it}") key choice {
           <option value="{choice}">"{choice}"</option>
         }
       </select>
     </div>
   </div>
-  if question.sender is some(sender) {
+  if @has_gone {
+    <NoLongerAMailbox address={mailbox}/>
+  } else if question.sender is some(sender) {
     <Trace sender={sender} mailbox={mailbox}/>
   } else {
     <SenderHelp/>
   }
+}
+
+pub view NoLongerAMailbox(address: Address) {
+  <h2 class="verdict" aria-live="polite">"{address} is no longer a mailbox."</h2>
 }
 
 view Trace(sender: Sender, mailbox: Address) {

@@ -115,7 +115,7 @@ test "the trace goes with a mailbox that's renamed, and so it does on Undo and R
   tab.click("Undo")
   expect headline(tab)
     == "2 addresses feed Leo Tanaka (leo@finch.example), and 1 more is closed to this sender."
-  tab.press("mod+shift+z")
+  tab.click("Redo")
   expect headline(tab) == "1 address feeds Leo Tanaka (leon@finch.example)."
 }
 
@@ -199,11 +199,7 @@ test "whatever happens to the book, the trace stays with the chosen mailbox or s
       :rename(who) => change(tab, who, true, false)
       :switch_kind(who) => change(tab, who, false, true)
       :rename_and_switch_kind(who) => change(tab, who, true, true)
-      :remove(who) => if address_of(before, who) is some(own) {
-        for button in ["Address book", "Preview removing {own}", "Remove the address"] {
-          tab.click(button)
-        }
-      }
+      :remove(who) => if address_of(before, who) is some(own) { remove_entry(tab, "{own}") }
       :remove_elsewhere(who) => if address_of(before, who) is some(own) {
         tab.store(:local, "book", json.encode(before.without_address(own)))
       }
@@ -221,4 +217,34 @@ test "whatever happens to the book, the trace stays with the chosen mailbox or s
         "{traced} is no longer a mailbox."
       }
   }
+}
+
+fn remove_entry(tab: BrowserTab, address: Str) {
+  for button in ["Address book", "Preview removing {address}", "Remove the address"] {
+    tab.click(button)
+  }
+}
+
+test "a first look starts on a mailbox, whatever has gone before it" {
+  tab = open_tab("/")
+  remove_entry(tab, "maya@finch.example")
+  tab.click("Trace back a mailbox")
+  expect tab.value("Mailbox") == "ines@finch.example"
+  tab.click("Undo")
+  expect tab.value("Mailbox") == "ines@finch.example"
+}
+
+test "the last address to go is still said to have gone, and a new book starts on a mailbox" {
+  tab = open_with(book_of(["mailbox ann"]))
+  tab.click("Trace back a mailbox")
+  remove_entry(tab, "ann@a.example")
+  tab.click("Trace back a mailbox")
+  expect headline(tab) == "ann@a.example is no longer a mailbox."
+  expect tab.is_visible("Add the first address")
+
+  for button in ["Address book", "Start over", "With the example", "Trace back a mailbox"] {
+    tab.click(button)
+  }
+
+  expect headline(tab).starts_with("7 addresses feed Maya Lindqvist")
 }
