@@ -151,3 +151,30 @@ test "in a company of 1,000, only the last suggestion that's chosen is previewed
   tab.click("Remove the links")
   expect tab.texts(css(".verdict")) == ["999 mailboxes get it."]
 }
+
+// The group all has 2,000 mailboxes, of which the first two may forward to each other.
+fn long_list(has_loop: Bool) -> Book {
+  people = List.filled_by(2000, n => "p{n}")
+  var lines = people.map(name => "mailbox {name}") + ["group all {people.join(" ")}"]
+  if has_loop { lines.append(["forward p0 p1", "forward p1 p0"]) }
+  book_of(lines.map(line => line[..]))
+}
+
+test "a list of 2,000 doesn't hide a loop, and says that there may be more hops and routes" {
+  set_time_limit(5m)
+  tab = open_with(long_list(true))
+  expect tab.texts(css(".verdict")) == ["1998 mailboxes get it, with at least 1 loop."]
+  expect tab.texts(css("#loops strong")) == ["p0 → p1 → p0"]
+  expect tab.texts(css(".position")) == ["at least 4 hops in all"]
+  tab.click(css("[aria-label='p2@a.example, at least 1 route']"))
+  tab.click(css(".routes button", text: "Copy as text"))
+  expect tab.copied()
+    == "1. all@a.example includes p2@a.example.\nThere may be more routes than these."
+}
+
+test "a list of 2,000 with no loop lists none" {
+  set_time_limit(5m)
+  tab = open_with(long_list(false))
+  expect tab.texts(css(".verdict")) == ["2000 mailboxes get it."] and tab.count(css("#loops")) == 0
+  expect tab.texts(css(".position")) == ["2 hops in all"]
+}
