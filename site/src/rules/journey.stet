@@ -53,6 +53,13 @@ pub spec fn leads_to(book: Book, sender: Sender, start: Address, end: Address) -
   }
 }
 
+// Whether any branch of a message to `start` comes back to an address that it has been through.
+pub spec fn runs_into_a_loop(book: Book, sender: Sender, start: Address) -> Bool {
+  any route: Route {
+    route[0] == start and is_open(book, sender, route) and is_loop(route)
+  }
+}
+
 // Whether these are ways for a message to get from `start` to `end`: at least one, each once, and
 // none that goes round a loop.
 pub spec fn are_routes(

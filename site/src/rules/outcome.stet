@@ -4,6 +4,7 @@ import ./book { Book }
 import ./journey {
   Journey, Route, are_routes, end_of, follow, is_loop, is_open, open_routes_are_listed, leads_to,
   are_all_routes, is_tangled, whole_journeys_have_all_routes, route_leads_to_its_end,
+  runs_into_a_loop,
 }
 import ./loops { loops_of, share_a_ring }
 import ./routing { Bounce, bounce_at, is_kept }
@@ -97,6 +98,9 @@ pub fn outcome_of(book: Book, sender: Sender, start: Address) -> Outcome {
   claim every route in result.loops {
     route[0] == start and is_open(book, sender, route) and is_loop(route)
   }
+
+  // However many routes there are, a loop is listed exactly when the message runs into one.
+  claim (result.loops.size > 0) == runs_into_a_loop(book, sender, start)
 
   // Unless there are too many routes, no loop is left out.
   claim if result.journey.has_every_route {
