@@ -35,7 +35,7 @@ These are settled. A real mail server may differ.
 - Wherever a mailbox is named by its owner, its address is shown too, and a screen reader says both. A mailbox with no owner shows its address once.
 - Two different mailboxes never read the same in an answer. The map cuts a long address short, unless two boxes would then read alike.
 - Loops and hops use just the name before the @, or "catch-all", unless the book mentions another address that would read the same. The book mentions its entries and all that they link to, whether or not that exists. A sender in a restriction doesn't count.
-- Groups that contain each other can have millions of routes. Once a message's branches have made 2,000 stops between them, an address passes on only its first copy. The page then says "at least" of routes and loops, and a preview warns that its "Still gets" list may be short. No recipient, bounce or feeding address is left out.
+- Groups that contain each other can have millions of routes. Once a message's branches have made 2,000 stops between them, an address passes on only its first copy, though one branch that runs into a loop is still followed to its end. So the page lists a loop exactly when the message runs into one. When routes are left out, it says "at least" of routes, loops and hops, and a preview warns that its "Still gets" list may be short. No recipient, bounce or feeding address is left out.
 - Copied routes begin "Not delivered to ADDRESS: REASON." exactly when they end in a bounce, or at a mailbox that doesn't get or keep that mail. ADDRESS is where they end, which for a catch-all is `*@domain`. If their row says "at least", they end with "There may be more routes than these." A loop's text has neither line.
 - On both maps, scissors take the pointer ahead of any line beneath them, and a link's line can be clicked elsewhere. Where two pairs overlap, the pair that's on show keeps the pointer. So a hidden pair that covers its middle doesn't take the pointer on the way there, and nor does a line that crosses its own.
 - A map of more than 400 links isn't drawn, though its lists are.
@@ -77,7 +77,7 @@ These hold for every address book, sender and address. "Too many routes" means t
 
 - **Recipients.** A mailbox is listed as getting a message, once, exactly when this sender's mail has a way to it and it keeps that mail. So no loop or bounce elsewhere can cost it a delivery. Every other mailbox is listed as never getting it, once, and for a reason that's true.
 - **Routes.** Each delivery, bounce and feeding address has at least one route. Each of those is real, is listed once, and doesn't go round a loop. If a restriction stops the sender on the way, tracing back shows the routes that there would be with no restrictions. None is missing unless there are too many routes, and the answer then says so.
-- **Loops.** No route goes on past a repeated address, and following a message always ends. Each loop that's listed is one that the message runs into. None is missing unless there are too many routes, and then all of them may be.
+- **Loops.** No route goes on past a repeated address, and following a message always ends. Each loop that's listed is one that the message runs into. If it runs into any, at least one is listed, however many routes there are. None is missing unless there are too many routes.
 - **Catch-alls.** One gets a message exactly when it comes to a name at its own domain that doesn't exist, and has no plain address to go to. A new one takes no mail away from anyone.
 - **Tags.** An address's plain address is its name up to the first `+`, at the same domain, unless the name starts with `+`. A tagged address with no entry of its own always reaches exactly the mailboxes that its plain address does. If the plain address is a mailbox, alias or group, the mail goes there next, and nowhere else. The rules for tags change no route if neither the book nor To has a tagged address.
 - **Restrictions.** An address that refuses the sender neither keeps the message nor passes it on.
@@ -108,7 +108,7 @@ A book that's read from a file or from the browser is refused if it links to a w
 
 The first five are tried on generated books. Some of those have tagged entries and links. rules/model.tests has a plain model of routing to compare with, which calls none of the routing code.
 
-- That no loop is listed twice, and that the shortest routes come first.
+- That no loop is listed twice, and that the shortest routes come first. With too many routes, the one that's shown for a loop may not be the shortest way into it.
 - The words of a preview's conditions. They're read back as a person would read them, for senders whom the book names and some whom it doesn't.
 - The address book's dead links, empty groups and loops, and which dead links and empty groups a preview says that it causes or ends. That each of a preview's loops is a shortest one, and is named once.
 - That taking out one link gets the same preview from the form as from the scissors.

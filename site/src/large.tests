@@ -170,6 +170,11 @@ test "a list of 2,000 doesn't hide a loop, and says that there may be more hops 
   tab.click(css(".routes button", text: "Copy as text"))
   expect tab.copied()
     == "1. all@a.example includes p2@a.example.\nThere may be more routes than these."
+
+  for _ in 0..4 { tab.click(css("[aria-label='Next hop']")) }
+  expect tab.texts(css(".position")) == ["Hop 4 of at least 4"]
+  expect tab.texts(css(".narration li"))
+    == ["p1 → p0@a.example It has been here before, so this branch stops."]
 }
 
 test "a list of 2,000 with no loop lists none" {

@@ -131,8 +131,12 @@ pub fn miss_reason(why: Miss) -> Text {
 }
 
 // "At least" is for a count that the limit on routes may have cut short.
+pub fn at_least(is_exact: Bool) -> Str {
+  if is_exact { "" } else { "at least " }
+}
+
 pub fn counted(count: Int, noun: Str, is_exact: Bool) -> Text {
-  "{if is_exact { "" } else { "at least " }}{count.with_noun(noun, "{noun}s")}"
+  "{at_least(is_exact)}{count.with_noun(noun, "{noun}s")}"
 }
 
 pub fn verdict(outcome: Outcome) -> Text {

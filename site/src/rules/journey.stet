@@ -120,7 +120,22 @@ pub spec fn is_extended(book: Book, sender: Sender, route: Route, routes: [Route
     or every next in next_hops(book, sender, end_of(route)) { routes.has(route + [next]) }
 }
 
-pub fn follow(book: Book, sender: Sender, start: Address, limit: Size = route_limit) -> Journey {
+// Whether a copy of a message to `start` goes this way. Only its last hop may close a loop.
+pub spec fn is_branch(book: Book, sender: Sender, start: Address, route: [Address]) -> Bool {
+  route.size > 0
+    and route[0] == start
+    and is_open(book, sender, route)
+    and not has_repeats(route[..route.size - 1])
+}
+
+// `guide` is one branch to follow to its end, even past the limit.
+pub fn follow(
+  book: Book,
+  sender: Sender,
+  start: Address,
+  limit: Size = route_limit,
+  guide: [Address] = [],
+) -> Journey {
   // Every route is a real one, and a loop is only ever its last hop.
   claim every route in result.routes {
     route[0] == start and is_open(book, sender, route) and not has_repeats(route[..route.size - 1])
@@ -148,13 +163,21 @@ pub fn follow(book: Book, sender: Sender, start: Address, limit: Size = route_li
   claim result.has_every_route or result.routes.size >= limit
   claim if limit == route_limit { result.has_every_route or is_tangled(book, sender, start) }
 
+  // The guide is followed, whatever the limit is.
+  claim if is_branch(book, sender, start, guide) { result.routes.any(route => route == guide) }
+
   claim terminates
 
   spec all = [start] + mentioned(book)
   var routes: List<Route> = [[start]]
-  var reached = Set<Address>(), has_every_route = true, at = 0
+  var reached = Set<Address>(), has_every_route = true, at = 0, guided = 0
   while at < routes.size {
-    decreases (unreached(all, reached), max(limit - routes.size, 0), routes.size - at)
+    decreases (
+      unreached(all, reached),
+      max(limit - routes.size, 0),
+      guide.size - guided,
+      routes.size - at,
+    )
     invariant every route in routes { all.has(end_of(route)) }
     invariant if has_every_route {
       every i in 0..at { is_extended(book, sender, routes[i], routes) }
@@ -188,6 +211,13 @@ pub fn follow(book: Book, sender: Sender, start: Address, limit: Size = route_li
       }
     }
 
+    invariant 0 <= guided <= max(guide.size - 1, 0)
+    invariant if is_branch(book, sender, start, guide) {
+      any i in 0..routes.size {
+        routes[i] == guide[..guided + 1] and (i >= at or guided == guide.size - 1)
+      }
+    }
+
     route = copy routes[at]
     at += 1
     if is_loop(route) { continue }
@@ -197,8 +227,15 @@ pub fn follow(book: Book, sender: Sender, start: Address, limit: Size = route_li
     is_first = reached.add(end_of(route))
     proof next_hops_are_mentioned(book, sender, end_of(route))
     proof fewer_are_unreached(all, earlier, reached, end_of(route))
-    if is_first or routes.size < limit {
+    is_guided = guided < guide.size - 1 and route == guide[..guided + 1]
+    if is_guided { guided += 1 }
+    if is_first or is_guided or routes.size < limit {
+      spec listed = routes.size
       routes.append(onward.map(next => route + [next]))
+      prove every i in 0..onward.size { routes[listed + i] == route + [onward[i]] }
+      prove if is_guided and is_branch(book, sender, start, guide) {
+        onward.has(guide[guided]) and guide[..guided + 1] == route + [guide[guided]]
+      }
     } else if not onward.is_empty() {
       has_every_route = false
     }

@@ -100,7 +100,7 @@ pub proof fn route_can_start_a_hop_earlier(
 }
 
 // Of every two stops before the last, at least one is in the book.
-proof fn routes_without_loops_are_short(book: Book, sender: Sender, route: Route) {
+pub proof fn routes_without_loops_are_short(book: Book, sender: Sender, route: Route) {
   require is_open(book, sender, route)
 
   claim if route.all_distinct(address => address) { route.size <= 2 * book.entries.size + 2 }
@@ -114,20 +114,20 @@ proof fn routes_without_loops_are_short(book: Book, sender: Sender, route: Route
   }
 }
 
-// The rest shows that `follow` ends: there are only so many addresses to reach for the first time.
-spec fn mentioned(book: Book) -> [Address] {
+// The rest shows that a search ends: there are only so many addresses to reach for the first time.
+pub spec fn mentioned(book: Book) -> [Address] {
   book.entries.keys() + book.entries.values().flat_map(entry => entry.targets)
 }
 
-spec fn unreached(all: [Address], reached: Set<Address>) -> Int {
+pub spec fn unreached(all: [Address], reached: Set<Address>) -> Int {
   all.count(address => not reached.has(address))
 }
 
-proof fn next_hops_are_mentioned(book: Book, sender: Sender, address: Address) {
+pub proof fn next_hops_are_mentioned(book: Book, sender: Sender, address: Address) {
   claim every next in next_hops(book, sender, address) { mentioned(book).has(next) }
 }
 
-proof fn fewer_are_unreached(
+pub proof fn fewer_are_unreached(
   all: [Address],
   earlier: Set<Address>,
   later: Set<Address>,

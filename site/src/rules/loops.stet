@@ -1,6 +1,12 @@
 // The loops that a message runs into.
 import ./address { Address }
-import ./journey { Journey, Route, end_of, is_loop }
+import ./book { Book }
+import ./journey {
+  Journey, Route, end_of, is_branch, is_loop, is_open, runs_into_a_loop, mentioned, unreached,
+  fewer_are_unreached, next_hops_are_mentioned, routes_without_loops_are_short,
+}
+import ./routing { next_hops }
+import ./senders { Sender }
 
 // Returns the part of a looping route that goes round, with the same address at both ends.
 pub fn ring_of(route: Route) -> [Address] {
@@ -40,6 +46,87 @@ pub fn loops_of(journey: Journey) -> List<Route> {
   }
 
   loops
+}
+
+// Returns a route that ends in a loop, if there's any. It goes depth first and only searches on
+// from each address once, so it needs no limit on routes.
+pub fn way_into_a_loop(book: Book, sender: Sender, start: Address) -> Route? {
+  claim (result is not none) == runs_into_a_loop(book, sender, start)
+  claim if result is some(route) { is_branch(book, sender, start, route) and is_loop(route) }
+  claim terminates
+
+  spec all = [start] + mentioned(book)
+
+  // An address is cleared once all that it passes mail to are.
+  var cleared = Set<Address>()
+  var waiting: List<Route> = [[start]]
+  while not waiting.is_empty() {
+    decreases (
+      unreached(all, cleared),
+      if waiting.last() is some(last) and cleared.has(end_of(last)) { waiting.size } else { 0 },
+      max(2 * book.entries.size + 3 - (waiting.last()?.size else 0), 0),
+    )
+    invariant every route in waiting {
+      is_branch(book, sender, start, route) and all.has(end_of(route))
+    }
+
+    invariant every address in cleared { not runs_into_a_loop(book, sender, address) }
+    invariant cleared.has(start) or (waiting.size > 0 and waiting[0] == [start])
+
+    route = copy waiting[waiting.size - 1]
+    if is_loop(route) {
+      proof looping_route_runs_into_a_loop(book, sender, route)
+      return route
+    }
+
+    here = end_of(route)
+    if cleared.has(here) {
+      waiting.pop()
+      continue
+    }
+
+    onward = next_hops(book, sender, here).filter(next => not cleared.has(next))
+    if onward.is_empty() {
+      proof loops_lie_ahead(book, sender, here)
+      spec earlier = cleared
+      cleared.add(here)
+      proof fewer_are_unreached(all, earlier, cleared, here)
+    } else {
+      proof next_hops_are_mentioned(book, sender, here)
+      proof routes_without_loops_are_short(book, sender, route)
+      waiting.append(onward.reversed().map(next => route + [next]))
+      prove waiting[waiting.size - 1] == route + [onward[0]] and not cleared.has(onward[0])
+      prove route.size <= 2 * book.entries.size + 2
+    }
+  }
+
+  none
+}
+
+pub proof fn looping_route_runs_into_a_loop(book: Book, sender: Sender, route: Route) {
+  require is_open(book, sender, route) and is_loop(route)
+
+  claim runs_into_a_loop(book, sender, route[0])
+}
+
+// Mail to an address only runs into a loop if mail to one of its next hops does.
+proof fn loops_lie_ahead(book: Book, sender: Sender, start: Address) {
+  require every next in next_hops(book, sender, start) { not runs_into_a_loop(book, sender, next) }
+
+  claim not runs_into_a_loop(book, sender, start)
+
+  prove every route: Route {
+    if route[0] == start and is_open(book, sender, route) and is_loop(route) {
+      runs_into_a_loop(book, sender, route[1])
+    }
+  } by {
+    // A route that comes back to its start can go round again.
+    if end_of(route) == start {
+      looping_route_runs_into_a_loop(book, sender, route[1..] + [route[1]])
+    } else {
+      looping_route_runs_into_a_loop(book, sender, route[1..])
+    }
+  }
 }
 
 // Branches may enter one ring at different addresses, so each is turned to the same start.

@@ -6,7 +6,7 @@ import ./journey {
   are_all_routes, is_tangled, whole_journeys_have_all_routes, route_leads_to_its_end,
   runs_into_a_loop,
 }
-import ./loops { loops_of, share_a_ring }
+import ./loops { loops_of, share_a_ring, way_into_a_loop, looping_route_runs_into_a_loop }
 import ./routing { Bounce, bounce_at, is_kept }
 import ./senders { Sender }
 
@@ -125,7 +125,8 @@ pub fn outcome_of(book: Book, sender: Sender, start: Address) -> Outcome {
     gets(book, sender, start, mailbox) or result.missed.any(it => it.mailbox == mailbox)
   }
 
-  journey = follow(book, sender, start)
+  // Without a guide, the limit on routes could stop every loop short of closing.
+  journey = follow(book, sender, start, guide: way_into_a_loop(book, sender, start) else [])
   proof whole_journeys_have_all_routes(book, sender, start, journey)
 
   // Without this step, the claims about routes take a long search.
@@ -145,6 +146,13 @@ pub fn outcome_of(book: Book, sender: Sender, start: Address) -> Outcome {
     open_routes_are_listed(book, sender, journey.routes, route)
   }
 
+  loops = loops_of(journey)
+  prove every route in loops { runs_into_a_loop(book, sender, start) } by {
+    looping_route_runs_into_a_loop(book, sender, route)
+  }
+
+  prove (loops.size > 0) == runs_into_a_loop(book, sender, start)
+
   unrestricted = follow(book, :unrestricted, start, limit: 0)
   recipients = kept_among(book, sender, journey.reached)
   others = book.mailboxes().filter(mailbox => not recipients.has(mailbox))
@@ -152,7 +160,7 @@ pub fn outcome_of(book: Book, sender: Sender, start: Address) -> Outcome {
   Outcome {
     deliveries: recipients.map(mailbox => Delivery { mailbox, routes: journey.routes_to(mailbox) }),
     bounces: bounces_of(book, sender, journey),
-    loops: loops_of(journey),
+    loops,
     missed: others.map(mailbox => Missed {
       mailbox,
       why: why_missed(book, sender, unrestricted, mailbox, journey.reached.has(mailbox)),

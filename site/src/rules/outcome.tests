@@ -105,3 +105,19 @@ test "the same addresses in another order are another loop" {
   expect outcome_of(tangle(3), :stranger, at("g0")).loops.map(route => names(ring_of(route)))
     == ["g0 g1 g0", "g0 g2 g0", "g0 g1 g2 g0", "g1 g2 g1", "g0 g2 g1 g0"]
 }
+
+test "a loop is found behind millions of routes, and none is made up" {
+  has_loop = each(true, false)
+  forks =
+    List.filled_by(30, n => ["group g{n} e{n} w{n}", "alias e{n} g{n + 1}", "alias w{n} g{n + 1}"])
+  ends: List<Text> = [
+    "group g30 ann bo",
+    "forward ann bo",
+    if has_loop { "forward bo ann" } else { "mailbox bo" },
+  ]
+  book = book_of((forks.flat_map(lines => lines.list()) + ends).map(line => line[..]))
+  outcome = outcome_of(book, :stranger, at("g0"))
+  expect not outcome.journey.has_every_route
+  expect outcome.loops.map(route => names(ring_of(route))).join("")
+    == if has_loop { "ann bo ann" } else { "" }
+}

@@ -69,7 +69,7 @@ view JourneyMap(sender: Sender, journey: Journey) {
           if question.inspected is none { <Starters/> }
         }
       </div>
-      <PlayerControls/>
+      <PlayerControls is_exact={journey.has_every_route}/>
     </div>
   </div>
 }

@@ -9,7 +9,8 @@ import ../rules/senders { Sender }
 import ../saved
 import ../words
 
-pub view PlayerControls() {
+// `is_exact` is false if there are too many routes, when a longer one may have been left out.
+pub view PlayerControls(is_exact: Bool) {
   <div class="controls" role="group" aria-label="Hop by hop">
     <button class="primary" on.click={question.play_or_pause()}>
       if question.is_playing {
@@ -35,10 +36,10 @@ pub view PlayerControls() {
       <Icon name={icons.chevron_right}/>
     </button>
     if question.hop is some(hop) {
-      <span class="position">"Hop {hop} of {question.last_hop}"</span>
+      <span class="position">"Hop {hop} of {words.at_least(is_exact)}{question.last_hop}"</span>
       <button class="ghost" on.click={question.show_everything()}>"Show the whole journey"</button>
     } else {
-      <span class="position">"{question.last_hop.with_noun("hop", "hops")} in all"</span>
+      <span class="position">"{words.counted(question.last_hop, "hop", is_exact)} in all"</span>
     }
   </div>
 }
