@@ -31,6 +31,7 @@ These are settled. A real mail server may differ.
 - The form's "Still gets" has the mail that arrives now by way of any link that the form takes out, and would still arrive once the whole form is saved. Renaming counts as removing the old address. Other edits add nothing to it.
 - A preview's "Causes" and "Puts an end to" name one shortest loop through each link that's gained or lost, whatever other loops it touches, and no loop twice. Falling to a catch-all and dropping a tag count as links, and restrictions are ignored. The address book counts loops that share an address as one.
 - Capitals don't matter in an address, but dots do.
+- A name, with its tag, can't have a space, a control character, anything outside ASCII such as `ê`, or any of `! " % ( ) , / : ; < > ? @ [ \ ]`. It can't start with a dot, or be longer than 64 characters.
 - A whole address that's typed into one of the form's lists is the one that's saved, unless another suggestion is clicked, or reached with the arrow keys. Enter adds it whether or not it's in the book, and never twice. `ines@finch.ex` counts as whole, and so does `@finch.example` in Senders. With anything less, Enter takes the highlighted one. With nothing typed, none is highlighted, and Enter only adds one that the arrow keys have moved to.
 - Wherever a mailbox is named by its owner, its address is shown too, and a screen reader says both. A mailbox with no owner shows its address once.
 - Two different mailboxes never read the same in an answer. The map cuts a long address short, unless two boxes would then read alike.
@@ -41,7 +42,7 @@ These are settled. A real mail server may differ.
 - A map of more than 400 links isn't drawn, though its lists are.
 - Any answer that the form shows is of what Save would do at that moment. So it takes in what's still being typed, corrected or erased in a list. If Save would refuse that text, it says "Once the form is right…", and the field shows no error for the text until it's entered.
 - The form's preview follows a pause in typing. Until then it says that it's catching up, and shows no earlier answer. Save doesn't wait for it.
-- A preview may be slow where a book names hundreds of senders.
+- A preview may be slow where a book names hundreds of senders. The scissors' preview may hold the page up while it's worked out, in a large book with dozens of senders.
 - Escape cancels the form at once, as Cancel does, unless it has suggestions to close.
 - If another tab changes or removes an entry while its form is open, the form says so, and isn't saved until "Use this form instead" is chosen.
 - When the form renames the mailbox that's being traced, the trace goes with it, and so it does on Undo and Redo. If the mailbox goes in any other way, or becomes another kind, the page says "ADDRESS is no longer a mailbox.", and traces nobody until another is chosen or that address is a mailbox again. Another tab's rename counts as another way, and so does undoing the opening of a book.
