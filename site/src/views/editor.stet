@@ -47,13 +47,18 @@ pub view Editor(start: Draft) {
 
   // Both Save and the preview go by this.
   live checked = check(@draft, @in_targets, @in_senders, saved.book)
+
+  // This leaves out what's being typed, so a long list isn't read twice for each letter.
+  live erased = (@in_targets.erased(), @in_senders.erased())
+  live checked_as_entered = check(@draft, @erased.0, @erased.1, saved.book)
+
   live title = if start.original is some(it) { "Edit {it.address}" } else { "Add an address" }
   live known = saved.book.entries.keys().filter(it => not it.is_wildcard()).map(it => "{it}")
   live domains = Set.of(saved.book.entries.keys().map(it => "{it.wildcard()}")).into_list()
 
   // An address isn't called wrong while it's still being typed.
   live mistake: Mistake? = if @checked is :faulty(_)
-      and check(@draft, @in_targets.erased(), @in_senders.erased(), saved.book) is :faulty(found)
+      and @checked_as_entered is :faulty(found)
       and (@has_tried or found.field != :address) {
     found
   } else {
