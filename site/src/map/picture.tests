@@ -116,6 +116,7 @@ test "in Can Dana, each link's line and scissors preview that link" {
   set_time_limit(3m)
   tab = open_tab("/")
   tab.resize(1400, 900)
+  tab.set_frame_rate(4)
   tab.click("Can Dana?")
   book = example_book()
   journey = follow(book, :known(address("dana@finch.example")), address("everyone@finch.example"))
@@ -161,6 +162,7 @@ test "on either map, scissors come before any line, and the pair on show before 
   book = crossed(crossings)
   tab = open_with(book)
   tab.resize(1400, 900)
+  tab.set_frame_rate(4)
   tab.type("To", "m0@a.example")
   if is_backward {
     tab.click("Trace back a mailbox")
