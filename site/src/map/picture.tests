@@ -184,3 +184,14 @@ test "on either map, scissors come before any line, and the pair on show before 
   move_to(tab, middle)
   expect clicked(tab) == link
 }
+
+test "the scissors of a mailbox's link to itself keep the pointer from a pair that overlaps them" {
+  set_time_limit(2m)
+  tab = open_with(crossed([(1, 0), (1, 3), (0, 0)]))
+  tab.resize(1400, 900)
+  tab.type("To", "m0@a.example")
+  link = Link { from: address(each("m0@a.example", "m1@a.example")), to: address("m0@a.example") }
+  expect point_at_line(tab, link) is not none
+  move_to(tab, scissors_of(tab, link))
+  expect clicked(tab) == link
+}
