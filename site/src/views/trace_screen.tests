@@ -248,3 +248,11 @@ test "the last address to go is still said to have gone, and a new book starts o
 
   expect headline(tab).starts_with("7 addresses feed Maya Lindqvist")
 }
+
+test "a mailbox that another tab removes is said to have gone" {
+  (first, second) = (open_trace(), open_tab("/"))
+  remove_entry(second, "maya@finch.example")
+  expect headline(first) == "maya@finch.example is no longer a mailbox."
+  second.click("Undo")
+  expect headline(first).starts_with("7 addresses feed Maya Lindqvist")
+}
