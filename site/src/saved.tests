@@ -1,8 +1,23 @@
-import test_tabs { css }
+import test_tabs { css, open_tab }
 import ./rules/helpers { book_of }
 import ./views/helpers as page { add_mailbox, open_editor, open_with }
 
 with test_tabs
+
+test "a link that's removed in the address book is undone and redone by the keys on another screen" {
+  tab = open_tab("/")
+  tab.click("Address book")
+  tab.click("Preview removing europe@finch.example → ines@finch.example")
+  tab.click("Remove the link")
+  expect tab.is_visible("europe@finch.example no longer passes mail to ines@finch.example.")
+
+  tab.click("Follow a message")
+  expect tab.count(css("#deliveries .finding")) == 2
+  tab.press("ctrl+z")
+  expect tab.count(css("#deliveries .finding")) == 3
+  tab.press("ctrl+shift+z")
+  expect tab.count(css("#deliveries .finding")) == 2
+}
 
 test "undo goes back 200 changes, and no further" {
   set_time_limit(2m)

@@ -1,5 +1,5 @@
 import test_tabs { BrowserTab, css, open_blank_tab, open_tab }
-import ./helpers as page { follow_mail_to }
+import ./helpers as page { follow_mail_to, open_file }
 
 with test_tabs
 
@@ -14,11 +14,6 @@ fn open_book() -> BrowserTab {
   tab = open_tab("/")
   tab.click("Address book")
   tab
-}
-
-fn open_file(tab: BrowserTab, text: Str) {
-  tab.add_file("book.json", "application/json", text.bytes)
-  tab.type(css("input[type=file]"), "book.json")
 }
 
 fn empty_the_book(tab: BrowserTab) {

@@ -1,4 +1,6 @@
 import test_tabs { css, open_tab }
+import ../rules/helpers { tangle }
+import ./helpers as page { open_with }
 
 with test_tabs
 
@@ -48,6 +50,17 @@ test "a loop shows where its branch stops" {
   expect tab.texts(css(".step")).last() == "forwards to ravi@finch.example again, so it stops"
 }
 
+test "loops are listed ten at a time, and each once" {
+  tab = open_with(tangle(4))
+  tab.type("To", "g0@a.example")
+  expect tab.texts(css(".verdict")) == ["1 mailbox gets it, with 20 loops."]
+  expect tab.is_visible("ann@a.example, 16 routes") and tab.count(css("#loops .finding")) == 10
+
+  tab.click("Show more loops")
+  loops = tab.texts(css("#loops strong"))
+  expect loops.size == 20 and Set.of(loops).size == 20 and not tab.is_visible("Show more loops")
+}
+
 test "a colleague gets past the restriction that stops a customer" {
   tab = open_tab("/")
   tab.type("From", " Leo@Finch.example")
@@ -77,6 +90,19 @@ test "half an address gets a hint in place of an answer, and a blank sender is a
   tab.type("From", "dana")
   expect tab.count(css(".verdict")) == 0 and tab.has_text(css(".empty"), "whole address in From")
   tab.type("From", "")
+  expect tab.texts(css(".verdict")) == ["Nobody gets it, with 1 bounce."]
+}
+
+test "a name with a character that it can't have, or of 65 letters, gets the hint" {
+  tab = open_tab("/")
+  tab.type("To", "{each("inês", "maya+a/b", ".maya", "a".repeat(65))}@finch.example")
+  expect tab.count(css(".verdict")) == 0
+    and tab.has_text(css(".empty"), "Write a whole address in To")
+}
+
+test "a name of 64 letters, or with an apostrophe, gets an answer" {
+  tab = open_tab("/")
+  tab.type("To", "{each("o'neil", "a".repeat(64))}@finch.example")
   expect tab.texts(css(".verdict")) == ["Nobody gets it, with 1 bounce."]
 }
 

@@ -65,3 +65,8 @@ pub fn open_plan(tab: BrowserTab, row: Str) {
   tab.click("Stop this mail…")
   wait_for_plan(tab)
 }
+
+pub fn open_file(tab: BrowserTab, text: Str) {
+  tab.add_file("book.json", "application/json", text.bytes)
+  tab.type(css("input[type=file]"), "book.json")
+}

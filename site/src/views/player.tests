@@ -1,4 +1,6 @@
 import test_tabs { css, open_tab, wait }
+import ../rules/helpers { book_of }
+import ./helpers as page { open_with }
 
 with test_tabs
 
@@ -32,6 +34,47 @@ test "each hop says what happens on it" {
   expect tab.is_visible("Hop 4 of 5")
   tab.click("Show the whole journey")
   expect tab.count(css(".narration")) == 0 and tab.count(css(".lit")) == 0
+}
+
+test "a typo's hops go by way of the catch-all" {
+  tab = open_tab("/")
+  tab.type("To", "slaes@oldfinch.example")
+  tab.click("Next hop")
+  expect tab.is_visible("Hop 1 of 4")
+  expect tab.texts(css(".narration li"))
+    == ["slaes@oldfinch.example No such address, so the catch-all takes it."]
+
+  tab.click("Next hop")
+  expect tab.texts(css(".narration li"))
+    == ["slaes → *@oldfinch.example This catch-all passes it to 2 addresses."]
+
+  tab.click("Next hop")
+  expect tab.texts(css(".narration li")) == [
+    "catch-all → desk@finch.example Delivered.",
+    "catch-all → tom@finch.example Forwarded to 1 address, with no copy kept.",
+  ]
+
+  tab.click("Next hop")
+  expect tab.texts(css(".narration li")) == ["tom → maya@finch.example Delivered."]
+}
+
+test "an empty group that's reached by two routes bounces once" {
+  tab = open_with(book_of([
+    "group team east west",
+    "group east hub",
+    "group west hub",
+    "group hub",
+  ]))
+  tab.type("To", "team@a.example")
+  expect tab.texts(css(".verdict")) == ["Nobody gets it, with 1 bounce."]
+  expect tab.texts(css("#bounces strong, #bounces .tally")) == ["hub@a.example", "2 routes"]
+  expect tab.has_text("hub@a.example on the map", "has nobody")
+
+  for _ in 0..3 { tab.click("Next hop") }
+  expect tab.texts(css(".narration li")) == [
+    "east → hub@a.example Bounces. It passes its mail to nobody.",
+    "west → hub@a.example Already reached by another route.",
+  ]
 }
 
 test "playing can be paused, stops at the end, and starts over from there" {

@@ -1,6 +1,6 @@
 import test_tabs { BrowserTab, css, open_tab }
 import ../rules/book { Entry }
-import ../rules/helpers { Name, Sketches, at, sender_of, tangle, woven }
+import ../rules/helpers { Name, Sketches, at, book_of, sender_of, tangle, woven }
 import ../rules/model { ends_of, plain_recipients, plain_routes }
 import ./helpers as page { open_with }
 
@@ -57,6 +57,16 @@ test "a bounce is copied with its reason, and a loop as it's told" {
     == "Not delivered to pat@finch.example: No such address, and finch.example has no catch-all."
   expect copied_from(tab, "ravi → ") == [
     "1. sales@oldfinch.example is an alias for sales@finch.example, which includes ravi@finch.example, which forwards to june@finch.example, which forwards to ravi@finch.example again, so it stops.",
+  ]
+}
+
+test "a bounce at a catch-all that refuses the sender is copied under its wildcard" {
+  tab = open_with(book_of(["mailbox ann", "catch_all * ann | *"]))
+  tab.type("To", "typo@a.example")
+  expect tab.texts(css("#missed li")) == ["ann@a.example *@a.example refuses this sender"]
+  expect copied_from(tab, "*@a.example") == [
+    "Not delivered to *@a.example: Only takes mail from anyone at a.example.",
+    "1. typo@a.example doesn’t exist, so it falls to the catch-all for a.example.",
   ]
 }
 

@@ -2,7 +2,7 @@ import json
 import test_tabs { BrowserTab, css, open_tab, role }
 import ../rules/book { Book }
 import ../rules/helpers { at, book_of }
-import ./helpers as page { open_editor, open_with }
+import ./helpers as page { open_editor, open_file, open_with }
 
 with test_tabs
 
@@ -255,4 +255,26 @@ test "a mailbox that another tab removes is said to have gone" {
   expect headline(first) == "maya@finch.example is no longer a mailbox."
   second.click("Undo")
   expect headline(first).starts_with("7 addresses feed Maya Lindqvist")
+}
+
+test "the trace doesn't go with a mailbox that another tab renames" {
+  (first, second) = (open_trace(), open_tab("/"))
+  first.type("Mailbox", "leo@finch.example")
+  open_editor(second, "leo@finch.example")
+  second.type("Address", "leon@finch.example")
+  second.click("Save")
+  expect headline(first) == "leo@finch.example is no longer a mailbox."
+}
+
+test "undoing the opening of a book leaves its mailbox gone, and Redo brings it back" {
+  tab = open_tab("/")
+  tab.click("Address book")
+  open_file(tab, `{"entries": {"ann@a.example": {"kind": "mailbox"}}}`)
+  tab.click("Replace")
+  tab.click("Trace back a mailbox")
+  expect headline(tab) == "1 address feeds ann@a.example."
+  tab.click("Undo")
+  expect headline(tab) == "ann@a.example is no longer a mailbox."
+  tab.click("Redo")
+  expect headline(tab) == "1 address feeds ann@a.example."
 }
