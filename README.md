@@ -137,7 +137,8 @@ The first five are tried on generated books. Some of those have tagged entries a
 | rules/ | The rules, with no page in them. Start at routing.stet, and then journey.stet and outcome.stet. A preview starts at preview.stet, and a plan at plan.stet and suggestions.stet |
 | map/ | What a map shows, its layout and its drawing |
 | views/ | The screens and dialogs |
-| saved.stet, question.stet, editing.stet, planning.stet | The state: the book, what's being asked, a change that's being considered, and the open plan |
+| changes.stet | Where every change to the book is made |
+| saved.stet, question.stet, tracing.stet, editing.stet, planning.stet | The state: the book, what's being asked, the traced mailbox, a change that's being considered, and the open plan |
 | words.stet, plan_text.stet, example.stet | Shared sentences, a plan as text, and the example company |
 
 It uses Stet's look, data_table, zoomable, undo, uploads, icons, tabs, dialog, menus, toasts, tooltips, shortcuts and combobox. It leaves out three parts that might have fitted. tree_view would repeat a mailbox for each of its routes, where the map shows it once. diff_view compares texts, and a preview is about who gets mail. panes would keep the map and the lists side by side on a phone, where they need to stack and scroll with the page.

@@ -4,9 +4,11 @@ import widgets/shortcuts { Command }
 import widgets/tabs
 import widgets/toasts
 import widgets/tooltips
+import ./changes
 import ./editing
 import ./planning
 import ./saved
+import ./tracing
 import ./views/plan_sheet { PlanSheet }
 import ./views/removal_preview { RemovalPreview }
 import ./views/toolbar { Toolbar }
@@ -27,8 +29,8 @@ view Page() {
 
   fn press(key: KeyEvent) {
     match @listener.press(key, @commands) {
-      some(:undo) => saved.undo()
-      some(:redo) => saved.redo()
+      some(:undo) => changes.undo()
+      some(:redo) => changes.redo()
       none => {}
     }
   }
@@ -72,7 +74,7 @@ view Page() {
 }
 
 view EmptyBook() {
-  if question.screen is :trace and question.mailbox is some(gone) {
+  if question.screen is :trace and tracing.mailbox is some(gone) {
     <NoLongerAMailbox address={gone}/>
   }
   <div class="empty">

@@ -1,5 +1,6 @@
 // A change that's being considered, and hasn't been made.
 import widgets/toasts
+import ./changes
 import ./question
 import ./rules/address { Address }
 import ./rules/change { Filing, Removal }
@@ -24,7 +25,7 @@ pub fn close_preview() { @previewed = none }
 
 pub fn remove() {
   removal = @previewed.take() else return
-  saved.make(:remove(removal))
+  changes.make(:remove(removal))
   toasts.show(match removal {
     :link(link) => "{link.from} no longer passes mail to {link.to}."
     :address(address) => "Removed {address}."
@@ -45,7 +46,7 @@ pub fn edit_address(address: Address) {
 pub fn close_editor() { @draft = none }
 
 pub fn file(filing: Filing) {
-  saved.make(:file(filing))
+  changes.make(:file(filing))
   close_editor()
   if question.to_text.is_blank() { question.start_over() }
   toasts.show("Saved {filing.address}.")

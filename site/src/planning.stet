@@ -1,5 +1,6 @@
 // The plan that's open, if there is one. It changes nothing until its links are removed.
 import widgets/toasts
+import ./changes
 import ./rules/book { Link }
 import ./rules/plan { Mail }
 import ./rules/suggestions { in_order }
@@ -43,7 +44,7 @@ pub fn put_back(link: Link) {
 
 pub fn remove_links() {
   chosen = @links.take() else return
-  saved.make(:cut(chosen))
+  changes.make(:cut(chosen))
   close()
   toasts.show("Removed {chosen.size.with_noun("link", "links")}.")
 }

@@ -1,4 +1,4 @@
-// What's being asked of the book, and its answer.
+// What's being asked of the book, and its answer. tracing.stet says which mailbox is traced back.
 import ./example
 import ./rules/address { Address, address }
 import ./rules/book { Book }
@@ -19,10 +19,6 @@ pub table Screen | label: Str {
 pub var screen = Screen.follow
 pub var from_text: Text = example.customer
 pub var to_text = opening_address(saved.book)
-var chosen_mailbox = address(example.maya)
-
-// This is none until a mailbox of this book has been traced. It may not be a mailbox any more.
-var traced: Address? = none
 
 // The address or the loop whose routes are on show.
 pub type Subject = address(Address) | ring(Route)
@@ -50,20 +46,6 @@ pub live outcome: Outcome? = if (@sender, @recipient) is (some(from), some(to)) 
   none
 }
 
-// A first look starts on the mailbox that was chosen last, if this book has it.
-pub live mailbox: Address? = if @traced is not none {
-  @traced
-} else {
-  mailboxes = saved.book.mailboxes()
-  mailboxes.first_where(it => @chosen_mailbox == it) else mailboxes.first()
-}
-
-task keep_to_first_look {
-  run while @screen is :trace and @traced is none and @mailbox is not none
-
-  @traced = @mailbox
-}
-
 pub live last_hop = if @outcome is some(outcome) { hop_count(outcome.journey) } else { 0 }
 
 // This is none while the whole journey is on show. An edit may have made the journey shorter.
@@ -88,17 +70,6 @@ pub fn follow_mail_to(wanted: Address) {
   @to_text = "{wanted}"
   go_to(:follow)
 }
-
-pub fn trace_back(wanted: Address) {
-  (@chosen_mailbox, @traced) = (wanted, wanted)
-  go_to(:trace)
-}
-
-pub fn move_trace(from: Address, to: Address) {
-  if @traced == from { @traced = to }
-}
-
-pub fn forget_trace() { @traced = none }
 
 pub fn set_from(text: Str) {
   @from_text = text

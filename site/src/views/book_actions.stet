@@ -6,8 +6,8 @@ import uploads { FileButton }
 import widgets/dialog
 import widgets/menus { Menu, MenuItem }
 import widgets/toasts
+import ../changes
 import ../example { example_book }
-import ../question
 import ../rules/book { Book }
 import ../rules/book_file { Unreadable, read_book }
 import ../saved
@@ -69,7 +69,5 @@ action swap_for(book: Book, name: Text) {
     }
   }
 
-  saved.make(:replace(book))
-  question.start_over()
-  question.forget_trace()
+  changes.make(:replace(book))
 }

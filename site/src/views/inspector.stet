@@ -5,6 +5,7 @@ import ../question
 import ../rules/address { Address }
 import ../rules/book { Entry }
 import ../saved
+import ../tracing
 import ../words
 import ./kind_icon { icon_at }
 
@@ -33,8 +34,8 @@ view AddressDetails(address: Address) {
         <button on.click={question.follow_mail_to(address)}>"Follow mail sent here"</button>
       }
       if entry?.kind is some(:mailbox)
-          and (question.screen is not :trace or question.mailbox != address) {
-        <button on.click={question.trace_back(address)}>"What feeds this?"</button>
+          and (question.screen is not :trace or tracing.mailbox != address) {
+        <button on.click={tracing.trace_back(address)}>"What feeds this?"</button>
       }
       <button on.click={editing.edit_address(address)}>
         if entry is none { "Create it" } else { "Edit" }

@@ -3,6 +3,7 @@ import ../example
 import ../question
 import ../rules/address { address }
 import ../saved
+import ../tracing
 
 pub view Starters() {
   if [example.old_sales, example.maya].all(text => saved.book.entries.has(address(text))) {
@@ -28,7 +29,7 @@ pub view Starters() {
 
 fn ask_about_maya() {
   question.set_from(example.customer)
-  question.trace_back(address(example.maya))
+  tracing.trace_back(address(example.maya))
   question.inspect(:address(address(example.old_sales)))
 }
 

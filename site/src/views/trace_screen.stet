@@ -8,6 +8,7 @@ import ../rules/feeders { Feeder, feeders_of }
 import ../rules/journey { end_of }
 import ../rules/senders { Sender }
 import ../saved
+import ../tracing
 import ../words { Title }
 import ./findings { Finding, Findings, RouteLimitNotice, Tone }
 import ./inspector { Inspector }
@@ -16,7 +17,7 @@ import ./routes { Routes }
 import ./sender_field { SenderField, SenderHelp }
 
 pub view TraceScreen() {
-  if question.mailbox is some(mailbox) {
+  if tracing.mailbox is some(mailbox) {
     <MailboxQuestion mailbox={mailbox}/>
   } else {
     <p class="empty">"There are no mailboxes yet. Add one in the address book."</p>
@@ -33,7 +34,7 @@ view MailboxQuestion(mailbox: Address) {
       <select
         id="mailbox"
         value={if @has_gone { "" } else { "{mailbox}" }}
-        on.change={question.trace_back(Address.read(value) else return)}
+        on.change={tracing.trace_back(Address.read(value) else return)}
       >
         if @has_gone { <option value="" disabled>"Choose a mailbox"</option> }
         for choice in saved.book.mailboxes().sorted_by(it => "{it}") key choice {
