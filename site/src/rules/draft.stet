@@ -11,6 +11,31 @@ pub table Policy | label: Str {
   all_but        | "Anyone but these senders"
 }
 
+// One of the form's lists. An item that's being corrected stays in `entered` until that's done.
+pub data ListDraft {
+  entered: List<Text> = [],
+  // What's in the list's field, and has yet to be entered.
+  typed: Text = "",
+  being_corrected: Text? = none,
+}
+
+// Returns the list as it is once the cursor leaves its field, as it does on the way to Save.
+pub fn ListDraft.items(self) -> List<Text> {
+  claim every text: Text {
+    result.has(text)
+      == ((@entered.has(text) and @being_corrected != text)
+        or (not @typed.is_blank() and @typed.trim() == text))
+  }
+
+  var items = @entered.filter(text => @being_corrected != text)
+  if not @typed.is_blank() and not items.has(@typed.trim()) {
+    place = @entered.find_where(text => @being_corrected == text) else items.size
+    items.insert(place, @typed.trim())
+  }
+
+  items
+}
+
 // An entry as it was when its form was opened.
 pub data Original { address: Address, entry: Entry }
 
@@ -21,10 +46,10 @@ pub data Draft {
   // For a catch-all, the domain is enough.
   address: Text = "",
   note: Text = "",
-  targets: List<Text> = [],
+  targets: ListDraft = ListDraft {},
   keeps_copy: Bool = true,
   policy: Policy = :anyone,
-  senders: List<Text> = [],
+  senders: ListDraft = ListDraft {},
 }
 
 pub type Field = address | targets | senders
@@ -51,28 +76,6 @@ pub fn Field.once_each(self, texts: [Text]) -> List<Text> {
   kept
 }
 
-// What's in a list's field and hasn't been entered, and the item that it's correcting, if any.
-pub data Typing { text: Text = "", corrects: Text? = none }
-
-pub fn Typing.erased(self) -> Typing { Typing { ..self, text: "" } }
-
-// Returns the list as it is once the cursor leaves its field, as it does on the way to Save.
-pub fn Typing.entered_in(self, texts: [Text]) -> List<Text> {
-  claim every text: Text {
-    result.has(text)
-      == ((texts.has(text) and @corrects != text)
-        or (not @text.is_blank() and @text.trim() == text))
-  }
-
-  var entered = texts.filter(text => @corrects != text)
-  if not @text.is_blank() and not entered.has(@text.trim()) {
-    place = texts.find_where(text => @corrects == text) else entered.size
-    entered.insert(place, @text.trim())
-  }
-
-  entered
-}
-
 pub fn draft_of(address: Address, entry: Entry) -> Draft {
   claim result.original == Original { address, entry }
 
@@ -81,7 +84,7 @@ pub fn draft_of(address: Address, entry: Entry) -> Draft {
     kind: entry.kind,
     address: if address.is_wildcard() { address.domain } else { "{address}" },
     note: entry.note,
-    targets: entry.targets.map(target => "{target}"),
+    targets: list_of(entry.targets),
     keeps_copy: entry.keeps_copy,
     policy: match entry.restriction {
       :anyone => :anyone
@@ -89,7 +92,20 @@ pub fn draft_of(address: Address, entry: Entry) -> Draft {
       :all_but(_) => :all_but
     },
     // A file may name a sender twice, but the form's lists tell their items apart by their text.
-    senders: without_repeats(entry.restriction.named()).map(sender => "{sender}"),
+    senders: list_of(without_repeats(entry.restriction.named())),
+  }
+}
+
+fn list_of(addresses: [Address]) -> ListDraft {
+  ListDraft { entered: addresses.map(address => "{address}") }
+}
+
+// Returns the same form, with nothing in the fields of its lists.
+pub fn Draft.without_typed_text(self) -> Draft {
+  Draft {
+    ..self,
+    targets: ListDraft { ..@targets, typed: "" },
+    senders: ListDraft { ..@senders, typed: "" },
   }
 }
 
@@ -127,7 +143,8 @@ pub fn Draft.checked(self, book: Book) -> Filing {
   claim if succeeds and @kind != :catch_all { Address.read(@address) == result.address }
   claim if succeeds {
     every target: Address {
-      result.entry.targets.has(target) == any text in @targets { Address.read(text) == target }
+      result.entry.targets.has(target)
+        == any text in @targets.items() { Address.read(text) == target }
     }
   }
 
@@ -139,7 +156,7 @@ pub fn Draft.checked(self, book: Book) -> Filing {
       == ((@original?.address == own or not book.entries.has(own))
         and @is_current(book)
         and @has_whole_senders()
-        and every text in @targets { is_one_address(text) })
+        and every text in @targets.items() { is_one_address(text) })
   }
 
   if @original is some(original) and book.entries.get(original.address) != original.entry {
@@ -154,7 +171,7 @@ pub fn Draft.checked(self, book: Book) -> Filing {
   entry = Entry {
     kind: @kind,
     note: unicode.trim(@note),
-    targets: without_repeats(@targets.map(text => read_address(text, :targets))),
+    targets: without_repeats(@targets.items().map(text => read_address(text, :targets))),
     keeps_copy: @keeps_copy,
     restriction: @restriction(),
   }
@@ -173,13 +190,14 @@ spec fn is_one_address(text: Str) -> Bool {
 }
 
 spec fn Draft.has_whole_senders(self) -> Bool {
-  @policy == :anyone or every text in @senders { Field.senders.address_in(text) is not none }
+  @policy == :anyone
+    or every text in @senders.items() { Field.senders.address_in(text) is not none }
 }
 
 spec fn Draft.asks_for(self, restriction: Restriction) -> Bool {
   has_senders = every sender: Address {
     restriction.named().has(sender)
-      == any text in @senders { Field.senders.address_in(text) == sender }
+      == any text in @senders.items() { Field.senders.address_in(text) == sender }
   }
 
   match @policy {
@@ -195,7 +213,7 @@ fn Draft.restriction(self) -> Restriction {
 
   if @policy == :anyone { return :anyone }
 
-  named = without_repeats(@senders.map(text => read_sender(text)))
+  named = without_repeats(@senders.items().map(text => read_sender(text)))
   if @policy == :only { :only(named) } else { :all_but(named) }
 }
 

@@ -7,7 +7,7 @@ test "a member who's spelled two ways is added once" {
   draft = Draft {
     kind: :group,
     address: " Team@A.example",
-    targets: ["Ann@a.example", "ann@a.example "],
+    targets: ListDraft { entered: ["Ann@a.example", "ann@a.example "] },
   }
 
   filing = draft.checked(ann_only())
@@ -26,19 +26,17 @@ test "each mistake is pinned on its field" {
     book
   ) fails Mistake { field: :address, .. }
   expect Draft { ..new, kind: :catch_all }.checked(book) fails Mistake { field: :address, .. }
-  expect Draft { ..new, targets: ["*@a.example"] }.checked(book) fails Mistake {
-    field: :targets,
-    ..,
-  }
+  expect Draft { ..new, targets: ListDraft { entered: ["*@a.example"] } }.checked(
+    book
+  ) fails Mistake { field: :targets, .. }
 
-  expect Draft { ..new, policy: :only, senders: ["boss"] }.checked(book) fails Mistake {
-    field: :senders,
-    ..,
-  }
+  expect Draft { ..new, policy: :only, senders: ListDraft { entered: ["boss"] } }.checked(
+    book
+  ) fails Mistake { field: :senders, .. }
 }
 
 test "senders that are left over from another policy don't matter" {
-  draft = Draft { address: "bo@a.example", senders: ["oops"] }
+  draft = Draft { address: "bo@a.example", senders: ListDraft { entered: ["oops"] } }
   expect draft.checked(ann_only()).entry.restriction is :anyone
 }
 
@@ -60,8 +58,8 @@ test "saving an entry as it was opened changes no mail" (sketches: Sketches) {
 }
 
 test "a correction takes its item's place, unless the list has it already" {
-  texts: List<Text> = ["ann", "bo", "cy"]
-  expect Typing { text: " di ", corrects: "ann" }.entered_in(texts) == ["di", "bo", "cy"]
-  expect Typing { text: "cy", corrects: "ann" }.entered_in(texts) == ["bo", "cy"]
-  expect Typing { text: "di" }.entered_in(texts) == ["ann", "bo", "cy", "di"]
+  list = ListDraft { entered: ["ann", "bo", "cy"] }
+  expect ListDraft { ..list, typed: " di ", being_corrected: "ann" }.items() == ["di", "bo", "cy"]
+  expect ListDraft { ..list, typed: "cy", being_corrected: "ann" }.items() == ["bo", "cy"]
+  expect ListDraft { ..list, typed: "di" }.items() == ["ann", "bo", "cy", "di"]
 }

@@ -5,7 +5,7 @@ import ../editing
 import ../rules/address { Address }
 import ../rules/book { Book, Kind }
 import ../rules/change { Filing, apply }
-import ../rules/draft { Draft, Field, Mistake, Outdated, Policy, Typing }
+import ../rules/draft { Draft, Field, Mistake, Outdated, Policy }
 import ../saved
 import ./address_list_field { AddressListField, Hint }
 import ./effects { EffectsAfterPause }
@@ -27,9 +27,8 @@ table targets_label(kind: Kind) -> Str {
 
 type Checked = ready(Filing) | faulty(Mistake) | outdated(Address)
 
-fn check(draft: Draft, in_targets: Typing, in_senders: Typing, book: Book) -> Checked {
-  (targets, senders) = (in_targets.entered_in(draft.targets), in_senders.entered_in(draft.senders))
-  filing = Draft { ..draft, targets, senders }.checked(book) catch failure {
+fn check(draft: Draft, book: Book) -> Checked {
+  filing = draft.checked(book) catch failure {
     return match failure {
       Mistake(found) => :faulty(found)
       Outdated(found) => :outdated(found.address)
@@ -41,32 +40,31 @@ fn check(draft: Draft, in_targets: Typing, in_senders: Typing, book: Book) -> Ch
 
 pub view Editor(start: Draft) {
   var draft = start
-  var in_targets = Typing {}
-  var in_senders = Typing {}
-  var has_tried = false
+  var has_tried_to_save = false
 
   // Both Save and the preview go by this.
-  live checked = check(@draft, @in_targets, @in_senders, saved.book)
+  live checked = check(@draft, saved.book)
 
-  // This leaves out what's being typed, so a long list isn't read twice for each letter.
-  live erased = (@in_targets.erased(), @in_senders.erased())
-  live checked_as_entered = check(@draft, @erased.0, @erased.1, saved.book)
+  // Text in a list gets no error until it's entered. This only changes when that happens, so a long
+  // list isn't read a second time for each letter.
+  live entered = @draft.without_typed_text()
+  live entered_checked = check(@entered, saved.book)
 
-  live title = if start.original is some(it) { "Edit {it.address}" } else { "Add an address" }
-  live known = saved.book.entries.keys().filter(it => not it.is_wildcard()).map(it => "{it}")
-  live domains = Set.of(saved.book.entries.keys().map(it => "{it.wildcard()}")).into_list()
-
-  // An address isn't called wrong while it's still being typed.
-  live mistake: Mistake? = if @checked is :faulty(_)
-      and @checked_as_entered is :faulty(found)
-      and (@has_tried or found.field != :address) {
+  // Nor does the address get one until Save has been tried.
+  live shown_mistake: Mistake? = if @checked is :faulty(_)
+      and @entered_checked is :faulty(found)
+      and (found.field != :address or @has_tried_to_save) {
     found
   } else {
     none
   }
 
+  live title = if start.original is some(it) { "Edit {it.address}" } else { "Add an address" }
+  live known = saved.book.entries.keys().filter(it => not it.is_wildcard()).map(it => "{it}")
+  live domains = Set.of(saved.book.entries.keys().map(it => "{it.wildcard()}")).into_list()
+
   fn save() {
-    @has_tried = true
+    @has_tried_to_save = true
     match @checked {
       :ready(filing) => editing.file(filing)
       :faulty(found) => Window.focus("entry-{found.field.name}")
@@ -94,7 +92,7 @@ pub view Editor(start: Draft) {
             autocomplete="off"
             autocapitalize="none"
             spellcheck="false"
-            aria-invalid={@mistake?.field == Field.address}
+            aria-invalid={@shown_mistake?.field == Field.address}
             value={edit @draft.address}
           />
           <Hint
@@ -105,7 +103,7 @@ pub view Editor(start: Draft) {
                 "If you change it, links to the old address stay as they are."
               }
             }
-            error={error_in(@mistake, :address)}
+            error={error_in(@shown_mistake, :address)}
           />
         </div>
         <label>
@@ -117,10 +115,9 @@ pub view Editor(start: Draft) {
           field={:targets}
           label={targets_label(@draft.kind)}
           hint="Pick, type or paste addresses."
-          error={error_in(@mistake, :targets)}
+          error={error_in(@shown_mistake, :targets)}
           suggestions={@known}
-          texts={edit @draft.targets}
-          on.typing={@in_targets = value}
+          list={edit @draft.targets}
         />
         if @draft.kind is :mailbox {
           <label>
@@ -140,10 +137,9 @@ pub view Editor(start: Draft) {
             field={:senders}
             label="Senders"
             hint="For a whole domain, write *@shop.example."
-            error={error_in(@mistake, :senders)}
+            error={error_in(@shown_mistake, :senders)}
             suggestions={@domains + @known}
-            texts={edit @draft.senders}
-            on.typing={@in_senders = value}
+            list={edit @draft.senders}
           />
         }
       </div>
