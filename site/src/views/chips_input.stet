@@ -16,7 +16,8 @@ pub view ChipsInput(
   on.correct: Text?,
 ) {
   var undrawn_chip: Text? = none
-  live options = suggestions.map(text => if pinned == text { pinned_option(text) } else { option_of(text) })
+  live options =
+    suggestions.map(text => if pinned == text { pinned_option(text) } else { option_of(text) })
 
   // MultiSelect doesn't say which chip is being corrected. It's the one that stops being drawn
   // while it's still chosen.
