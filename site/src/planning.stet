@@ -1,9 +1,10 @@
 // The plan that's open, if there is one. It changes nothing until its links are removed.
 import widgets/toasts
+import ./catching_up { answer_to, work_out }
 import ./changes
-import ./rules/book { Link }
+import ./rules/book { Book, Link }
 import ./rules/plan { Mail }
-import ./rules/suggestions { in_order }
+import ./rules/suggestions { Cost, Suggestion, cost_of, in_order, is_unstoppable, suggestions_for }
 import ./saved
 import ./words
 
@@ -12,6 +13,35 @@ pub var mail: Mail? = none
 // This is none until the links that the plan starts with have been worked out.
 pub var links: List<Link>? = none
 
+// Each cost takes about as long as a preview, so they follow one by one.
+pub data Offer { suggestions: List<Suggestion>, costs: List<Cost> = [] }
+
+live answer = answer_to<Book, Offer>(saved.book)
+
+// This is none while the suggestions are catching up.
+pub live current_offer = @answer.current
+
+// A plan starts as its first suggestion, and closes if the book doesn't deliver its mail.
+task suggest {
+  restart on saved.book, @mail
+
+  wanted = copy @mail else return
+  book = copy saved.book
+  suggestions = await work_out(() => suggestions_for(book, wanted))
+  if suggestions.is_empty() and not is_unstoppable(book, wanted) {
+    return close_as_needless(wanted)
+  }
+
+  if @links is none { choose(suggestions.first()?.links else []) }
+
+  @answer.give(book, Offer { suggestions })
+  for suggestion in suggestions {
+    (mailbox, suggested) = (copy wanted.mailbox, copy suggestion.links)
+    cost = await work_out(() => cost_of(book, mailbox, suggested))
+    @answer.add_to(offer => offer.costs.push(cost))
+  }
+}
+
 // A link that another tab removes leaves the plan, and doesn't rejoin it if it comes back.
 task drop_links_that_have_gone {
   restart on saved.book
@@ -19,13 +49,18 @@ task drop_links_that_have_gone {
   if edit @links is some(chosen) { chosen.retain(link => saved.book.has_link(link)) }
 }
 
-pub fn open(wanted: Mail) { (@mail, @links) = (wanted, none) }
+pub fn open(wanted: Mail) {
+  close()
+  @mail = wanted
+}
 
-pub fn close() { (@mail, @links) = (none, none) }
+pub fn close() {
+  (@mail, @links) = (none, none)
+  @answer.forget()
+}
 
 // The person may be in the tab that changed the book, so the notice waits for them.
-pub fn close_as_needless() {
-  wanted = @mail else return
+fn close_as_needless(wanted: Mail) {
   toasts.show(words.plan_is_needless(saved.book, wanted), duration: 0s)
   close()
 }

@@ -1,6 +1,6 @@
 // What a change to the book would do.
 import icons
-import worker
+import ../catching_up { answer_to, work_out }
 import ../rules/affected { Affected }
 import ../rules/book { Book }
 import ../rules/preview { Preview, preview_of }
@@ -12,29 +12,20 @@ import ./findings { Findings, Tone, Wording }
 // This is longer than the gap between two letters, at five a second.
 const pause_in_typing = 300ms
 
-// For a change that's being typed. A large book's preview takes a while, so it's worked out in a
-// worker, where it can't hold up a letter that comes meanwhile.
+// For a change that's being typed.
 pub view EffectsAfterPause(after: Book) {
-  var latest: Preview? = none
-  live current: Preview? = if @latest is some(it)
-      and it.before == saved.book
-      and it.after == after {
-    it
-  } else {
-    none
-  }
+  live preview = answer_to<(Book, Book), Preview>((saved.book, after))
 
   task catch_up {
     restart on saved.book, after
 
     await sleep(pause_in_typing)
     (now, later) = (copy saved.book, copy after)
-
-    // If the worker's script can't be loaded, a slow answer is better than none.
-    @latest = (await worker.run(() => preview_of(now, later))) else preview_of(now, later)
+    found = await work_out(() => preview_of(now, later))
+    @preview.give((now, later), found)
   }
 
-  <Effects preview={@current}/>
+  <Effects preview={@preview.current}/>
 }
 
 // `preview` is none while it's being worked out, and `waiting` is then shown in its place.

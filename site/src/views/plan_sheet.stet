@@ -1,7 +1,7 @@
 // A plan to stop one address's mail from reaching one mailbox, with all that it would do.
 import icons { Icon }
-import worker
 import widgets/dialog
+import ../catching_up { answer_to, work_out }
 import ../plan_text { plan_text }
 import ../planning
 import ../rules/address { Address }
@@ -17,7 +17,7 @@ import ./plan_suggestions { Suggestions }
 import ./routes { RouteSteps }
 
 // The preview takes far longer than the verdict, so it follows.
-data Review { book: Book, links: List<Link>, verdict: Verdict, preview: Preview? = none }
+data Review { verdict: Verdict, preview: Preview? = none }
 
 // No link brings a mailbox the mail for its own address, so there's no plan for that.
 pub view StopButton(start: Address, mailbox: Address) {
@@ -29,17 +29,9 @@ pub view StopButton(start: Address, mailbox: Address) {
 }
 
 pub view PlanSheet(mail: Mail) {
-  var latest: Review? = none
-  live review: Review? = if @latest is some(it)
-      and it.book == saved.book
-      and planning.links == it.links {
-    it
-  } else {
-    none
-  }
+  live answer = answer_to<(Book, List<Link>?), Review>((saved.book, planning.links))
+  live review = @answer.current
 
-  // A large book's answers take a while, so each is worked out in a worker. If the worker's script
-  // can't be loaded, a slow answer is better than none.
   task catch_up {
     restart on saved.book, planning.links
 
@@ -48,17 +40,16 @@ pub view PlanSheet(mail: Mail) {
 
     (book, wanted) = (copy saved.book, copy mail)
     links = copy planning.links else return
-    verdict =
-      (await worker.run(() => verdict_on(book, wanted, links))) else verdict_on(book, wanted, links)
-    @latest = Review { book, links, verdict }
-    preview =
-      (await worker.run(() => preview_without(book, links))) else preview_without(book, links)
-    @latest = Review { book, links, verdict, preview }
+    verdict = await work_out(() => verdict_on(book, wanted, links))
+    @answer.give((book, links), Review { verdict })
+    preview = await work_out(() => preview_of(book, apply(book, :cut(links))))
+    @answer.add_to(it => { it.preview = preview })
   }
 
   fn copy_plan() {
-    if @review is some(it) and it.preview is some(preview) {
-      routes.copy_text(plan_text(mail, it.links, it.verdict, preview))
+    if (planning.links, @review?.verdict, @review?.preview)
+        is (some(links), some(verdict), some(preview)) {
+      routes.copy_text(plan_text(mail, links, verdict, preview))
     }
   }
 
@@ -76,7 +67,7 @@ pub view PlanSheet(mail: Mail) {
     </header>
     <Standing mail={mail} verdict={@review?.verdict}/>
     <div class="scroller" role="group" aria-label="The plan" tabindex="0">
-      <Suggestions mail={mail}/>
+      <Suggestions/>
       if planning.links is some(links) { <Links links={links} verdict={@review?.verdict}/> }
       if @review is some(it) {
         <Effects preview={it.preview} waiting="Catching up with the preview…"/>
@@ -93,10 +84,6 @@ pub view PlanSheet(mail: Mail) {
       </button>
     </footer>
   </dialog.Sheet>
-}
-
-fn preview_without(book: Book, links: [Link]) -> Preview {
-  preview_of(book, apply(book, :cut(links)))
 }
 
 view Standing(mail: Mail, verdict: Verdict?) {
