@@ -38,11 +38,7 @@ fn link_line(link: Link, verdict: Verdict) -> Text {
 
 fn mailboxes(heading: Heading, book: Book, rows: [Affected]) -> Text {
   listing(heading.title, rows.map(row => {
-    sources = row.sources.map(source => {
-      condition = if source.condition is :always { "" } else { " {source.condition}" }
-      "\n  - mail sent to {words.spelled_out(source.address)}{condition}"
-    })
-
+    sources = row.sources.map(source => "\n  - {words.source_line(source)}")
     "{words.title_of(book, row.mailbox)}{sources.join("")}"
   }))
 }

@@ -1,5 +1,6 @@
 // The words that the page uses for what the rules find.
 import ./rules/address { Address }
+import ./rules/affected { Source }
 import ./rules/audience { listed }
 import ./rules/book { Book, Link }
 import ./rules/feeders { Feeder }
@@ -35,6 +36,8 @@ pub fn title_of(book: Book, mailbox: Address) -> Title {
 pub fn spelled_out(address: Address) -> Text {
   if address.is_wildcard() { "any unknown name at {address.domain}" } else { "{address}" }
 }
+
+fn mail_sent_to(address: Address) -> Text { "mail sent to {spelled_out(address)}" }
 
 const tag_phrase = "has a tag, so it goes to"
 
@@ -181,6 +184,22 @@ pub table Heading | title: Str {
   mended          | "Puts an end to"
 }
 
+// A line under a mailbox in one of those lists. `condition` is none if it's true of every sender.
+pub data SourceLine { mail: Text, condition: Text? }
+
+pub SourceLine is Shown {
+  fn text(self) -> Text {
+    if @condition is some(condition) { "{@mail} {condition}" } else { @mail }
+  }
+}
+
+pub fn source_line(source: Source) -> SourceLine {
+  SourceLine {
+    mail: mail_sent_to(source.address),
+    condition: if source.condition is :always { none } else { "{source.condition}" },
+  }
+}
+
 pub const spared_may_be_short = "There are too many routes to check them all, so more mail may still arrive by another route than is listed here. Nothing that stops or starts is left out."
 
 pub fn impact_verdict(impact: Impact) -> Text {
@@ -197,7 +216,7 @@ pub fn impact_verdict(impact: Impact) -> Text {
 pub const route_left = "A shortest route that’s left"
 
 pub fn plan_verdict(book: Book, mail: Mail, verdict: Verdict) -> Text {
-  (who, what) = (title_of(book, mail.mailbox), "mail sent to {spelled_out(mail.start)}")
+  (who, what) = (title_of(book, mail.mailbox), mail_sent_to(mail.start))
   match verdict {
     :stopped(_) => "{who} would no longer get {what}."
     :arrives(:always, _) => "{who} would still get {what}."
@@ -206,8 +225,8 @@ pub fn plan_verdict(book: Book, mail: Mail, verdict: Verdict) -> Text {
 }
 
 pub fn plan_is_needless(book: Book, mail: Mail) -> Text {
-  (who, address) = (title_of(book, mail.mailbox), spelled_out(mail.start))
-  "The plan was closed, since the address book has changed. {who} no longer gets mail sent to {address}, from anyone."
+  (who, what) = (title_of(book, mail.mailbox), mail_sent_to(mail.start))
+  "The plan was closed, since the address book has changed. {who} no longer gets {what}, from anyone."
 }
 
 pub fn cost(cost: Cost) -> Text {

@@ -95,9 +95,10 @@ view Mailboxes(
       <li class="affected">
         <Wording title={words.title_of(book, one.mailbox)}/>
         for source in one.sources key source.address {
+          line = words.source_line(source)
           <small>
-            "mail sent to {words.spelled_out(source.address)}"
-            if source.condition is not :always { <em>" {source.condition}"</em> }
+            {line.mail}
+            if line.condition is some(condition) { <em>" {condition}"</em> }
           </small>
         }
       </li>

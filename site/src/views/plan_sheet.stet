@@ -12,6 +12,7 @@ import ../rules/preview { Preview, preview_of }
 import ../rules/routing { goes_straight_to }
 import ../saved
 import ../words
+import ./copying
 import ./effects { Effects }
 import ./plan_suggestions { Suggestions }
 import ./routes { RouteSteps }
@@ -49,7 +50,7 @@ pub view PlanSheet(mail: Mail) {
   fn copy_plan() {
     if (planning.links, @review?.verdict, @review?.preview)
         is (some(links), some(verdict), some(preview)) {
-      routes.copy_text(plan_text(mail, links, verdict, preview))
+      copying.copy_text(plan_text(mail, links, verdict, preview))
     }
   }
 

@@ -1,12 +1,12 @@
 // Routes, written out a hop to a line.
 import icons { Icon }
-import widgets/toasts
 import ../editing
 import ../question
 import ../rules/book { Link }
 import ../rules/journey { Route, is_loop, links_of }
 import ../saved
 import ../words
+import ./copying
 
 const first_batch = 4
 const next_batch = 20
@@ -41,23 +41,13 @@ pub view Routes(routes: [Route], failure: Str?, is_exact: Bool, children: view()
       }
       <button
         class="small ghost"
-        on.click={copy_text(words.reply(saved.book, routes, failure, is_exact))}
+        on.click={copying.copy_text(words.reply(saved.book, routes, failure, is_exact))}
       >
         <Icon name={icons.copy_icon}/>"Copy as text"
       </button>
       children()
     </div>
   </div>
-}
-
-pub action copy_text(text: Text) {
-  skip if running
-
-  if await Clipboard.write(text) {
-    toasts.show("Copied.")
-  } else {
-    toasts.show("This browser wouldn’t copy it.", kind: :error)
-  }
 }
 
 pub view RouteSteps(route: Route, title: Str, scissors: Scissors, on.cut: Link, ...figure) {

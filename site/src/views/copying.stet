@@ -1,0 +1,12 @@
+// What "Copy as text" does with its text.
+import widgets/toasts
+
+pub action copy_text(text: Text) {
+  skip if running
+
+  if await Clipboard.write(text) {
+    toasts.show("Copied.")
+  } else {
+    toasts.show("This browser wouldn’t copy it.", kind: :error)
+  }
+}
