@@ -2,8 +2,8 @@
 import ../rules/address { Address }
 import ../rules/book { Book, Link }
 import ../rules/feeders { Feeder }
-import ../rules/journey { Journey, end_of, follow, is_loop, links_of }
-import ../rules/routing { bounce_at, drops_tag, is_kept, next_hops }
+import ../rules/journey { Journey, end_of, follow_first_copies, is_loop, links_of }
+import ../rules/routing { bounce_at, drops_tag, is_kept, links_from, next_hops }
 import ../rules/senders { Sender }
 import ./layout { Layout, lay_out }
 
@@ -31,7 +31,7 @@ pub data Diagram { stops: List<Stop>, arrows: List<Arrow>, is_backward: Bool = f
 
 // It includes what lies behind a refusal, to show who's being kept from the message.
 pub fn forward_diagram(book: Book, sender: Sender, journey: Journey) -> Diagram {
-  addresses = follow(book, :unrestricted, journey.routes[0][0], limit: 0).reached.into_list()
+  addresses = follow_first_copies(book, :unrestricted, journey.routes[0][0]).reached.into_list()
   looping = Set.of(
     journey.routes.filter(is_loop)
       .filter_map(route => links_of(route).last().map(link => copy link))
@@ -72,10 +72,6 @@ pub fn backward_diagram(book: Book, sender: Sender, feeders: [Feeder]) -> Diagra
     }),
     is_backward: true,
   }
-}
-
-fn links_from(book: Book, addresses: [Address]) -> List<Link> {
-  addresses.flat_map(from => next_hops(book, :unrestricted, from).map(to => Link { from, to }))
 }
 
 fn is_passed(book: Book, sender: Sender, link: Link) -> Bool {

@@ -1,5 +1,6 @@
 import ../rules/feeders { feeders_of }
 import ../rules/helpers { Name, Sketches, at, book_of, sender_of, sketched }
+import ../rules/journey { follow }
 import ../rules/outcome { recipients_of }
 import ./layout { Point, box_height, box_width }
 

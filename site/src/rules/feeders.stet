@@ -3,7 +3,8 @@ import ./address { Address }
 import ./book { Book }
 import ./journey {
   Route, are_routes, route_can_start_a_hop_earlier, are_all_routes, is_tangled,
-  whole_journeys_have_all_routes, end_of, follow, is_open, leads_to, route_leads_to_its_end,
+  whole_journeys_have_all_routes, end_of, follow, follow_first_copies, is_open, leads_to,
+  route_leads_to_its_end,
 }
 import ./outcome { Miss, gets, why_missed }
 import ./routing { is_kept, next_hops }
@@ -39,11 +40,6 @@ pub fn feeders_of(book: Book, sender: Sender, mailbox: Address) -> List<Feeder> 
     (feeder.miss is none) == gets(book, sender, feeder.address, mailbox)
   }
 
-  claim every feeder in result { leads_to(book, :unrestricted, feeder.address, mailbox) }
-  claim every address, _ in book.entries {
-    if gets(book, sender, address, mailbox) { result.any(feeder => feeder.address == address) }
-  }
-
   // Each address that leads there is listed once, even if it's closed to this sender.
   claim result.all_distinct(feeder => feeder.address)
   claim every address: Address {
@@ -56,7 +52,11 @@ pub fn feeders_of(book: Book, sender: Sender, mailbox: Address) -> List<Feeder> 
   addresses = book.addresses()
   var feeders = List<Feeder>()
   for done, address in addresses {
-    invariant every feeder in feeders { addresses[..done].has(feeder.address) }
+    invariant every feeder in feeders {
+      addresses[..done].has(feeder.address)
+        and leads_to(book, :unrestricted, feeder.address, mailbox)
+    }
+
     invariant every earlier in addresses[..done] {
       if leads_to(book, :unrestricted, earlier, mailbox) {
         feeders.any(feeder => feeder.address == earlier)
@@ -66,26 +66,20 @@ pub fn feeders_of(book: Book, sender: Sender, mailbox: Address) -> List<Feeder> 
     if feeder_at(book, sender, address, mailbox) is some(feeder) { feeders.push(feeder) }
   }
 
-  prove every address in addresses {
-    if gets(book, sender, address, mailbox) { leads_to(book, :unrestricted, address, mailbox) }
-  }
-
   feeders.sort_by(feeder => feeder.routes.first()?.size else 0)
   feeders
 }
 
 fn feeder_at(book: Book, sender: Sender, address: Address, mailbox: Address) -> Feeder? {
-  claim if gets(book, sender, address, mailbox) { result is not none }
   claim (result is not none) == leads_to(book, :unrestricted, address, mailbox)
   claim if result is some(feeder) {
     feeder.address == address
       and feeder.is_explained(book, sender, mailbox)
-      and leads_to(book, :unrestricted, address, mailbox)
       and (feeder.miss is none) == gets(book, sender, address, mailbox)
   }
 
   proof restrictions_only_close_routes(book, sender, address, mailbox)
-  unrestricted = follow(book, :unrestricted, address, limit: 0)
+  unrestricted = follow_first_copies(book, :unrestricted, address)
   if not unrestricted.reached.has(mailbox) { return none }
 
   own = follow(book, sender, address)
@@ -110,7 +104,13 @@ fn feeder_at(book: Book, sender: Sender, address: Address, mailbox: Address) -> 
   }
 }
 
-proof fn restrictions_only_close_routes(book: Book, sender: Sender, start: Address, end: Address) {
+// So an address whose mail the mailbox gets, from any sender, is among those that are listed.
+pub proof fn restrictions_only_close_routes(
+  book: Book,
+  sender: Sender,
+  start: Address,
+  end: Address,
+) {
   claim if leads_to(book, sender, start, end) { leads_to(book, :unrestricted, start, end) }
 }
 

@@ -46,7 +46,7 @@ pub proof fn a_plan_neither_leaks_mail_nor_cuts_anyone_off(
   route_leads_to_its_end(book.without_links(links), sender, [mailbox])
 }
 
-// Where mail went next before tags meant anything.
+// Where mail would go next if there were no rules for tags.
 spec fn passed_without_tags(book: Book, sender: Sender, from: Address, to: Address) -> Bool {
   if book.entries.get(from) is some(entry) {
     entry.restriction.accepts(sender) and entry.targets.has(to)
@@ -55,9 +55,9 @@ spec fn passed_without_tags(book: Book, sender: Sender, from: Address, to: Addre
   }
 }
 
-// Someone who doesn't use tags sees no change: their mail takes just the routes that it did, and
-// bounces as unknown just where it did.
-pub proof fn mail_with_no_tags_goes_where_it_did(book: Book, sender: Sender, route: Route) {
+// The rules for tags don't touch someone who uses none: their mail takes just the routes that it
+// would without those rules, and bounces as unknown in just the same places.
+pub proof fn rules_for_tags_leave_other_mail_alone(book: Book, sender: Sender, route: Route) {
   require not route[0].has_tag()
   require every address: Address { not (book.mentions(address) and address.has_tag()) }
 
@@ -70,7 +70,7 @@ pub proof fn mail_with_no_tags_goes_where_it_did(book: Book, sender: Sender, rou
   }
 
   if route.size > 1 {
-    mail_with_no_tags_goes_where_it_did(book, sender, route[..route.size - 1])
+    rules_for_tags_leave_other_mail_alone(book, sender, route[..route.size - 1])
   }
 }
 

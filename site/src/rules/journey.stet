@@ -46,6 +46,14 @@ pub spec fn is_open(book: Book, sender: Sender, route: [Address]) -> Bool {
   every at in 1..route.size { next_hops(book, sender, route[at - 1]).has(route[at]) }
 }
 
+// Whether a copy of a message to `start` goes this way. Only its last hop may close a loop.
+pub spec fn is_branch(book: Book, sender: Sender, start: Address, route: [Address]) -> Bool {
+  route.size > 0
+    and route[0] == start
+    and is_open(book, sender, route)
+    and not has_repeats(route[..route.size - 1])
+}
+
 // Whether there's any way for a message to get from `start` to `end`.
 pub spec fn leads_to(book: Book, sender: Sender, start: Address, end: Address) -> Bool {
   any route: Route {
@@ -99,11 +107,9 @@ pub spec fn are_all_routes(
 // slip in `route_limit` can't move it.
 pub spec fn is_tangled(book: Book, sender: Sender, start: Address) -> Bool {
   any routes: List<Route> {
-    routes.size >= 2000 and routes.all_distinct(route => route) and every route in routes {
-      route[0] == start
-        and is_open(book, sender, route)
-        and not has_repeats(route[..route.size - 1])
-    }
+    routes.size >= 2000
+      and routes.all_distinct(route => route)
+      and every route in routes { is_branch(book, sender, start, route) }
   }
 }
 
@@ -120,15 +126,8 @@ pub spec fn is_extended(book: Book, sender: Sender, route: Route, routes: [Route
     or every next in next_hops(book, sender, end_of(route)) { routes.has(route + [next]) }
 }
 
-// Whether a copy of a message to `start` goes this way. Only its last hop may close a loop.
-pub spec fn is_branch(book: Book, sender: Sender, start: Address, route: [Address]) -> Bool {
-  route.size > 0
-    and route[0] == start
-    and is_open(book, sender, route)
-    and not has_repeats(route[..route.size - 1])
-}
-
-// `guide` is one branch to follow to its end, even past the limit.
+// Once there are `limit` routes, each address only passes on its first copy. `guide` is one branch
+// to follow to its end all the same.
 pub fn follow(
   book: Book,
   sender: Sender,
@@ -137,9 +136,7 @@ pub fn follow(
   guide: [Address] = [],
 ) -> Journey {
   // Every route is a real one, and a loop is only ever its last hop.
-  claim every route in result.routes {
-    route[0] == start and is_open(book, sender, route) and not has_repeats(route[..route.size - 1])
-  }
+  claim every route in result.routes { is_branch(book, sender, start, route) }
 
   // The addresses that are reached are those at the ends of the routes.
   claim every route in result.routes { result.reached.has(end_of(route)) }
@@ -183,11 +180,7 @@ pub fn follow(
       every i in 0..at { is_extended(book, sender, routes[i], routes) }
     }
 
-    invariant every route in routes {
-      route[0] == start
-        and is_open(book, sender, route)
-        and not has_repeats(route[..route.size - 1])
-    }
+    invariant every route in routes { is_branch(book, sender, start, route) }
 
     invariant every route in routes {
       every i in 0..route.size - 1 { reached.has(route[i]) }
@@ -243,4 +236,10 @@ pub fn follow(
 
   proof closed_sets_are_complete(book, sender, start, reached)
   Journey { routes, reached, has_every_route }
+}
+
+// Has each address pass on only its first copy. That's much quicker than following every route, and
+// still reaches every address, by a shortest one.
+pub fn follow_first_copies(book: Book, sender: Sender, start: Address) -> Journey {
+  follow(book, sender, start, limit: 0)
 }

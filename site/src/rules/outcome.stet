@@ -1,10 +1,10 @@
 // What comes of one message: who gets it, who doesn't, and what goes wrong on the way.
-import ./address { Address, has_repeats }
+import ./address { Address }
 import ./book { Book }
 import ./journey {
-  Journey, Route, are_routes, end_of, follow, is_loop, is_open, open_routes_are_listed, leads_to,
-  are_all_routes, is_tangled, whole_journeys_have_all_routes, route_leads_to_its_end,
-  runs_into_a_loop,
+  Journey, Route, are_routes, end_of, follow, follow_first_copies, is_branch, is_loop, is_open,
+  open_routes_are_listed, leads_to, are_all_routes, is_tangled, whole_journeys_have_all_routes,
+  route_leads_to_its_end, runs_into_a_loop,
 }
 import ./loops { loops_of, share_a_ring, way_into_a_loop, looping_route_runs_into_a_loop }
 import ./routing { Bounce, bounce_at, is_kept }
@@ -105,10 +105,7 @@ pub fn outcome_of(book: Book, sender: Sender, start: Address) -> Outcome {
   // Unless there are too many routes, no loop is left out.
   claim if result.journey.has_every_route {
     every route: Route {
-      if route[0] == start
-          and is_open(book, sender, route)
-          and is_loop(route)
-          and not has_repeats(route[..route.size - 1]) {
+      if is_branch(book, sender, start, route) and is_loop(route) {
         result.loops.any(listed => share_a_ring(listed, route))
       }
     }
@@ -136,10 +133,7 @@ pub fn outcome_of(book: Book, sender: Sender, start: Address) -> Outcome {
   }
 
   prove every route: Route {
-    if journey.has_every_route
-        and route[0] == start
-        and is_open(book, sender, route)
-        and not has_repeats(route[..route.size - 1]) {
+    if journey.has_every_route and is_branch(book, sender, start, route) {
       journey.routes.has(route)
     }
   } by {
@@ -153,7 +147,7 @@ pub fn outcome_of(book: Book, sender: Sender, start: Address) -> Outcome {
 
   prove (loops.size > 0) == runs_into_a_loop(book, sender, start)
 
-  unrestricted = follow(book, :unrestricted, start, limit: 0)
+  unrestricted = follow_first_copies(book, :unrestricted, start)
   recipients = kept_among(book, sender, journey.reached)
   others = book.mailboxes().filter(mailbox => not recipients.has(mailbox))
 
@@ -173,7 +167,7 @@ pub fn outcome_of(book: Book, sender: Sender, start: Address) -> Outcome {
 pub fn recipients_of(book: Book, sender: Sender, start: Address) -> List<Address> {
   claim every mailbox: Address { result.has(mailbox) == gets(book, sender, start, mailbox) }
 
-  kept_among(book, sender, follow(book, sender, start, limit: 0).reached)
+  kept_among(book, sender, follow_first_copies(book, sender, start).reached)
 }
 
 fn kept_among(book: Book, sender: Sender, reached: Set<Address>) -> List<Address> {

@@ -6,10 +6,11 @@ import ./audience {
 }
 import ./book { Book, Link }
 import ./journey {
-  Route, end_of, follow, is_open, leads_to, route_can_start_a_hop_earlier, route_leads_to_its_end,
+  Route, end_of, follow_first_copies, is_open, leads_to, route_can_start_a_hop_earlier,
+  route_leads_to_its_end,
 }
 import ./outcome { gets }
-import ./routing { is_kept, next_hops }
+import ./routing { is_kept, next_hops, passes }
 import ./senders { Sender }
 
 part plan_proofs
@@ -122,7 +123,7 @@ fn route_from(sender: Sender, book: Book, mail: Mail) -> Route? {
   claim if result is some(route) and sender is not :unrestricted { mail.goes_by(book, route) }
 
   if not is_kept(book, sender, mail.mailbox) { return none }
-  follow(book, sender, mail.start, limit: 0).routes_to(mail.mailbox).first()
+  follow_first_copies(book, sender, mail.start).routes_to(mail.mailbox).first()
 }
 
 // Of some links that stop the mail between them, returns those that can't be put back.
@@ -170,10 +171,6 @@ pub fn needed_among(book: Book, mail: Mail, links: [Link]) -> List<Link> {
   needed.into_list()
 }
 
-spec fn passes(book: Book, sender: Sender, link: Link) -> Bool {
-  next_hops(book, sender, link.from).has(link.to)
-}
-
 // Whether this sender's mail would still come to the link in `after`, and would go on from its far
 // end. That's much quicker to find out than following the mail again with each link put back.
 spec fn is_bridge(
@@ -195,10 +192,10 @@ fn bridges_for(sender: Sender, book: Book, after: Book, mail: Mail, links: [Link
       == (links.has(link) and is_bridge(link, sender, book, after, mail.start, mail.mailbox))
   }
 
-  reached = follow(after, sender, mail.start, limit: 0).reached
+  reached = follow_first_copies(after, sender, mail.start).reached
   links.filter(link => {
     reached.has(link.from)
-      and follow(after, sender, link.to, limit: 0).reached.has(mail.mailbox)
+      and follow_first_copies(after, sender, link.to).reached.has(mail.mailbox)
       and next_hops(book, sender, link.from).has(link.to)
   })
 }

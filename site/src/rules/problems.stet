@@ -3,7 +3,7 @@ import graph
 import ./address { Address }
 import ./book { Book, Link }
 import ./rings { rings_only_in }
-import ./routing { bounce_at, next_hops }
+import ./routing { bounce_at, links_from }
 
 pub type Problem =
   | dead_link(Link)
@@ -22,8 +22,9 @@ pub fn Problem.start(self) -> Address {
 
 // Loops that share an address count as one.
 pub fn problems_in(book: Book) -> List<Problem> {
-  hops = links_in(book).map(link => (link.from, link.to))
-  circles = graph.strongly_connected_components(book.addresses(), hops)
+  addresses = book.addresses()
+  hops = links_from(book, addresses).map(link => (link.from, link.to))
+  circles = graph.strongly_connected_components(addresses, hops)
     .filter(group => group.size > 1 or book.has_link(Link { from: group[0], to: group[0] }))
 
   dead_ends_in(book) + circles.map(group => Problem.circle(group))
@@ -37,12 +38,9 @@ pub fn problems_only_in(book: Book, other: Book) -> List<Problem> {
 }
 
 fn dead_ends_in(book: Book) -> List<Problem> {
-  dead = links_in(book).filter(link => bounce_at(book, :unrestricted, link.to) is some(:unknown))
-  empty = book.addresses().filter(it => bounce_at(book, :unrestricted, it) is some(:empty))
+  addresses = book.addresses()
+  dead = links_from(book, addresses)
+    .filter(link => bounce_at(book, :unrestricted, link.to) is some(:unknown))
+  empty = addresses.filter(it => bounce_at(book, :unrestricted, it) is some(:empty))
   dead.map(link => Problem.dead_link(link)) + empty.map(address => Problem.nobody(address))
-}
-
-fn links_in(book: Book) -> List<Link> {
-  book.addresses()
-    .flat_map(from => next_hops(book, :unrestricted, from).map(to => Link { from, to }))
 }

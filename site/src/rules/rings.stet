@@ -1,8 +1,8 @@
 // The loops that a change makes or breaks, whoever sends to them.
 import ./address { Address, has_repeats }
 import ./book { Book, Link }
-import ./journey { follow, leads_to, route_leads_to_its_end }
-import ./routing { next_hops }
+import ./journey { follow_first_copies, leads_to, route_leads_to_its_end }
+import ./routing { next_hops, passes }
 
 // A loop's addresses, in the order that mail goes round them.
 pub type Ring = List<Address> where it.size > 0
@@ -11,13 +11,9 @@ spec fn link_at(ring: Ring, at: Int) -> Link {
   Link { from: ring[at], to: ring[if at + 1 == ring.size { 0 } else { at + 1 }] }
 }
 
-// Falling to a catch-all and dropping a tag count as links.
-spec fn passes_along(book: Book, link: Link) -> Bool {
-  next_hops(book, :unrestricted, link.from).has(link.to)
-}
-
 spec fn is_ring(book: Book, ring: Ring) -> Bool {
-  not has_repeats(ring) and every at in 0..ring.size { passes_along(book, link_at(ring, at)) }
+  not has_repeats(ring)
+    and every at in 0..ring.size { passes(book, :unrestricted, link_at(ring, at)) }
 }
 
 spec fn is_on(link: Link, ring: Ring) -> Bool {
@@ -35,7 +31,7 @@ pub fn rings_only_in(book: Book, other: Book) -> List<Ring> {
 
   // No loop is made or broken without a word: each link that does so is on a loop that's named.
   claim every link: Link {
-    if is_on_a_ring(book, link) and not passes_along(other, link) {
+    if is_on_a_ring(book, link) and not passes(other, :unrestricted, link) {
       result.any(named => is_on(link, named))
     }
   }
@@ -57,7 +53,7 @@ pub fn rings_only_in(book: Book, other: Book) -> List<Ring> {
   prove every ring: Ring {
     every at in 0..ring.size {
       if is_ring(book, ring) {
-        passes_along(book, link_at(ring, if at == 0 { ring.size - 1 } else { at - 1 }))
+        passes(book, :unrestricted, link_at(ring, if at == 0 { ring.size - 1 } else { at - 1 }))
           and book.mentions(ring[at])
       }
     }
@@ -69,7 +65,9 @@ pub fn rings_only_in(book: Book, other: Book) -> List<Ring> {
 fn links_only_in(book: Book, other: Book) -> List<Link> {
   claim every link: Link {
     result.has(link)
-      == (book.mentions(link.from) and passes_along(book, link) and not passes_along(other, link))
+      == (book.mentions(link.from)
+        and passes(book, :unrestricted, link)
+        and not passes(other, :unrestricted, link))
   }
 
   addresses = book.addresses()
@@ -78,8 +76,8 @@ fn links_only_in(book: Book, other: Book) -> List<Link> {
     invariant every link: Link {
       links.has(link)
         == (addresses[..done].has(link.from)
-          and passes_along(book, link)
-          and not passes_along(other, link))
+          and passes(book, :unrestricted, link)
+          and not passes(other, :unrestricted, link))
     }
 
     shared = Set.of(next_hops(other, :unrestricted, from))
@@ -91,7 +89,7 @@ fn links_only_in(book: Book, other: Book) -> List<Link> {
 }
 
 fn shortest_ring(book: Book, link: Link) -> Ring? {
-  proved require passes_along(book, link)
+  proved require passes(book, :unrestricted, link)
 
   claim if result is some(ring) { is_ring(book, ring) and is_on(link, ring) }
   claim if is_on_a_ring(book, link) { result is not none }
@@ -106,7 +104,7 @@ fn shortest_ring(book: Book, link: Link) -> Ring? {
     route_leads_to_its_end(book, :unrestricted, ring[at + 1..] + ring[..at + 1])
   }
 
-  follow(book, :unrestricted, link.to, limit: 0).routes_to(link.from).first()
+  follow_first_copies(book, :unrestricted, link.to).routes_to(link.from).first()
 }
 
 // A loop starts at whichever of its addresses comes first in the book, whatever link it's found by.

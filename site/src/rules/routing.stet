@@ -1,6 +1,6 @@
 // What happens to a message at one address. Restrictions always look at the original sender.
 import ./address { Address }
-import ./book { Book }
+import ./book { Book, Link }
 import ./senders { Sender }
 
 pub type Bounce =
@@ -59,6 +59,17 @@ pub fn next_hops(book: Book, sender: Sender, address: Address) -> List<Address> 
 
   if drops_tag(book, address) { return [address.plain()] }
   if book.entries.has(address.wildcard()) { [address.wildcard()] } else { [] }
+}
+
+// Whether this sender's mail goes along the link. Falling to a catch-all and dropping a tag count
+// as links.
+pub spec fn passes(book: Book, sender: Sender, link: Link) -> Bool {
+  next_hops(book, sender, link.from).has(link.to)
+}
+
+// Returns each link that mail would leave these addresses by, if nothing refused its sender.
+pub fn links_from(book: Book, addresses: [Address]) -> List<Link> {
+  addresses.flat_map(from => next_hops(book, :unrestricted, from).map(to => Link { from, to }))
 }
 
 // Whether the message is delivered here. A mailbox with no forwarding rules always keeps its mail.
