@@ -21,7 +21,7 @@ pub var from_text: Text = example.customer
 pub var to_text = opening_address(saved.book)
 
 // The address or the loop whose routes are on show.
-pub type Subject = address(Address) | ring(Route)
+pub type Subject = address(Address) | loop(Route)
 
 pub var inspected: Subject? = none
 

@@ -239,8 +239,13 @@ pub fn problem(found: Problem) -> Text {
   match found {
     :dead_link(link) => "A link from {link.from} to {link.to}, which doesn’t exist"
     :nobody(address) => "Bounces at {address}, which passes its mail to nobody"
-    :circle(addresses) => "A loop through {addresses.map(address => "{address}").join(", ")}"
+    :loop(stops) => loop_through(stops)
+    :knot(addresses) => loop_through(addresses)
   }
+}
+
+fn loop_through(addresses: [Address]) -> Text {
+  "A loop through {addresses.map(address => "{address}").join(", ")}"
 }
 
 // Addresses are ASCII, so a byte is a letter.

@@ -6,7 +6,7 @@ import ./journey {
   open_routes_are_listed, leads_to, are_all_routes, is_tangled, whole_journeys_have_all_routes,
   route_leads_to_its_end, runs_into_a_loop,
 }
-import ./loops { loops_of, share_a_ring, way_into_a_loop, looping_route_runs_into_a_loop }
+import ./message_loops { loops_of, share_a_loop, way_into_a_loop, looping_route_runs_into_a_loop }
 import ./routing { Bounce, bounce_at, is_kept }
 import ./senders { Sender }
 
@@ -106,7 +106,7 @@ pub fn outcome_of(book: Book, sender: Sender, start: Address) -> Outcome {
   claim if result.journey.has_every_route {
     every route: Route {
       if is_branch(book, sender, start, route) and is_loop(route) {
-        result.loops.any(listed => share_a_ring(listed, route))
+        result.loops.any(listed => share_a_loop(listed, route))
       }
     }
   }

@@ -1,7 +1,7 @@
 import ./helpers {
   Name, Sketches, addresses_to_try, at, book_of, names, sender_of, sketched, tangle,
 }
-import ./loops { ring_of }
+import ./message_loops { looping_part }
 import ./model { comes_back, is_tagged_for, plain_routes }
 
 test "a mailbox that's reached three ways is one delivery, with three routes" {
@@ -20,7 +20,7 @@ test "mailboxes that forward to each other and keep copies each get one" {
 test "a loop that's entered at two places is one loop" {
   book = book_of(["group team ann bo cy", "forward ann bo", "forward bo ann", "mailbox cy cy"])
   outcome = outcome_of(book, :stranger, at("team"))
-  expect outcome.loops.map(route => names(ring_of(route))) == ["cy cy", "ann bo ann"]
+  expect outcome.loops.map(route => names(looping_part(route))) == ["cy cy", "ann bo ann"]
   expect outcome.deliveries.map(it => it.mailbox) == [at("cy")]
 }
 
@@ -94,15 +94,15 @@ test "each loop is listed once, by the shortest way into it" (sketches: Sketches
   (book, sender) = (sketched(sketches), sender_of(from))
   for name in Name.all {
     looping = plain_routes(book, sender, [sketches.place(name)]).filter(route => comes_back(route))
-    rings = looping.sorted_by(route => route.size).group_by(route => links_round(route))
+    by_loop = looping.sorted_by(route => route.size).group_by(route => links_round(route))
     loops = outcome_of(book, sender, sketches.place(name)).loops
-    expect loops.map(route => route.list()) == rings.map((_, routes) => routes[0])
+    expect loops.map(route => route.list()) == by_loop.map((_, routes) => routes[0])
   }
 }
 
 test "the same addresses in another order are another loop" {
   // There are three loops of two groups, and one each way round all three.
-  expect outcome_of(tangle(3), :stranger, at("g0")).loops.map(route => names(ring_of(route)))
+  expect outcome_of(tangle(3), :stranger, at("g0")).loops.map(route => names(looping_part(route)))
     == ["g0 g1 g0", "g0 g2 g0", "g0 g1 g2 g0", "g1 g2 g1", "g0 g2 g1 g0"]
 }
 
@@ -118,6 +118,6 @@ test "a loop is found behind millions of routes, and none is made up" {
   book = book_of((forks.flat_map(lines => lines.list()) + ends).map(line => line[..]))
   outcome = outcome_of(book, :stranger, at("g0"))
   expect not outcome.journey.has_every_route
-  expect outcome.loops.map(route => names(ring_of(route))).join("")
+  expect outcome.loops.map(route => names(looping_part(route))).join("")
     == if has_loop { "ann bo ann" } else { "" }
 }

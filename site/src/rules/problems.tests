@@ -12,27 +12,27 @@ test "dead links, empty groups and loops are found" {
   problems = problems_in(book)
   expect problems.size == 4
   expect problems[..2] == [Problem.dead_link(link("team", "gone")), Problem.nobody(at("idle"))]
-  expect problems.has(:circle([at("ann"), at("bo")])) and problems.has(:circle([at("cy")]))
+  expect problems.has(:knot([at("ann"), at("bo")])) and problems.has(:knot([at("cy")]))
 }
 
 test "a link that a catch-all takes isn't dead, though it may loop" {
   expect problems_in(book_of(["group team gone", "catch_all * ann", "mailbox ann"])).is_empty()
-  expect problems_in(book_of(["catch_all * gone"])) == [Problem.circle([at("*"), at("gone")])]
+  expect problems_in(book_of(["catch_all * gone"])) == [Problem.knot([at("*"), at("gone")])]
 }
 
 test "a link to a tagged address is dead only if its plain address is gone too" {
   book = book_of(["group team ann+x gone+x", "mailbox ann"])
   expect problems_in(book) == [Problem.dead_link(link("team", "gone+x"))]
-  expect problems_in(book_of(["mailbox ann ann+x"])) == [Problem.circle([at("ann"), at("ann+x")])]
+  expect problems_in(book_of(["mailbox ann ann+x"])) == [Problem.knot([at("ann"), at("ann+x")])]
 }
 
 test "a loop is made or ended whatever other loops it touches" {
   book = book_of(["group ann bo cy", "alias bo ann", "mailbox cy ann"])
   smaller = book.without_link(link("cy", "ann"))
-  expect problems_only_in(book, smaller) == [Problem.circle([at("ann"), at("cy")])]
+  expect problems_only_in(book, smaller) == [Problem.loop([at("ann"), at("cy")])]
   expect problems_only_in(smaller, book).is_empty()
   expect problems_only_in(smaller, smaller.without_link(link("bo", "ann")))
-    == [Problem.circle([at("ann"), at("bo")])]
+    == [Problem.loop([at("ann"), at("bo")])]
 }
 
 // Returns where an address's mail can get to in one hop or more, if nothing refuses it.
@@ -42,11 +42,11 @@ fn onward_from(book: Book, start: Address) -> Set<Address> {
 
 test "the book's loops are its groups of addresses that all reach each other" (sketches: Sketches) {
   book = sketched(sketches)
-  circles = problems_in(book)
-    .filter_map(problem => if problem is :circle(group) { copy group } else { none })
+  knots =
+    problems_in(book).filter_map(problem => if problem is :knot(group) { copy group } else { none })
   for start in addresses_to_try() {
     mutual = onward_from(book, start).filter(other => onward_from(book, other).has(start))
-    own = circles.filter(group => group.has(start))
+    own = knots.filter(group => group.has(start))
     expect own.map(group => Set.of(group)) == [mutual].filter(group => not group.is_empty())
     expect own.all(group => group.size == mutual.size)
   }
@@ -65,7 +65,7 @@ test "each dead link and each address with nobody is flagged once" (sketches: Sk
     }
   }
 
-  flagged = problems_in(book).filter(problem => problem is not :circle(_))
+  flagged = problems_in(book).filter(problem => problem is not :knot(_))
   expect Set.of(flagged) == Set.of(expected) and flagged.size == expected.size
 }
 
@@ -75,6 +75,6 @@ test "a dead link or a bounce is said to end just when the later book is rid of 
 ) {
   (earlier, later) = (sketched(before), sketched(after))
   left = problems_in(later)
-  expect problems_only_in(earlier, later).filter(problem => problem is not :circle(_))
-    == problems_in(earlier).filter(problem => problem is not :circle(_) and not left.has(problem))
+  expect problems_only_in(earlier, later).filter(problem => problem is not :loop(_))
+    == problems_in(earlier).filter(problem => problem is not :knot(_) and not left.has(problem))
 }

@@ -4,7 +4,7 @@ import ../map/diagram { forward_diagram }
 import ../map/picture { Picture }
 import ../question
 import ../rules/journey { Journey, Route, follow }
-import ../rules/loops { ring_of }
+import ../rules/message_loops { looping_part }
 import ../rules/outcome { Outcome }
 import ../rules/senders { Sender }
 import ../saved
@@ -54,7 +54,7 @@ view JourneyMap(sender: Sender, journey: Journey) {
     some(:address(address)) if not journey.reached.has(address) =>
       follow(saved.book, :unrestricted, journey.routes[0][0]).routes_to(address)
     some(:address(address)) => journey.routes_to(address)
-    some(:ring(route)) => journey.routes.filter(other => other == route)
+    some(:loop(route)) => journey.routes.filter(other => other == route)
     none => journey.routes.filter(route => route.size <= (question.hop else 0))
   }
 
@@ -150,11 +150,13 @@ view Loops(outcome: Outcome) {
     for route in outcome.loops.first_items(@shown) key route {
       <Finding
         title={Title {
-          name: ring_of(route).map(address => words.short_name(saved.book, address)).join(" → "),
+          name: looping_part(route)
+            .map(address => words.short_name(saved.book, address))
+            .join(" → "),
         }}
         detail="This branch stops, and any others carry on"
-        tally={words.counted(ring_of(route).size - 1, "hop", true)}
-        subject={:ring(copy route)}
+        tally={words.counted(looping_part(route).size - 1, "hop", true)}
+        subject={:loop(copy route)}
       >
         <Routes routes={[copy route]} failure={none} is_exact={true}/>
       </Finding>

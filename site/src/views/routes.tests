@@ -137,7 +137,7 @@ test "copied routes say Not delivered exactly when the mail isn't delivered wher
     }
   }
 
-  for ring in tab.texts(css("#loops strong")) { expect undelivered_in(tab, "{ring},") is none }
+  for title in tab.texts(css("#loops strong")) { expect undelivered_in(tab, "{title},") is none }
 
   tab.click("Trace back a mailbox")
   tab.type("Mailbox", "ann@a.example")

@@ -1,4 +1,5 @@
-// The loops that a message runs into.
+// The loops that one message runs into, each as a route that ends by going round it.
+// changed_loops.stet has those that a change to the book makes or breaks.
 import ./address { Address }
 import ./book { Book }
 import ./journey {
@@ -9,7 +10,7 @@ import ./routing { next_hops }
 import ./senders { Sender }
 
 // Returns the part of a looping route that goes round, with the same address at both ends.
-pub fn ring_of(route: Route) -> [Address] {
+pub fn looping_part(route: Route) -> [Address] {
   claim 0 < result.size <= route.size and result == route[route.size - result.size..]
   claim result[0] == end_of(route) and not route[..route.size - result.size].has(end_of(route))
 
@@ -17,32 +18,32 @@ pub fn ring_of(route: Route) -> [Address] {
 }
 
 // Whether two looping routes go round the same addresses in the same order, wherever they come in.
-pub spec fn share_a_ring(one: Route, other: Route) -> Bool {
-  any ring: List<Address> { goes_round(one, ring) and goes_round(other, ring) }
+pub spec fn share_a_loop(one: Route, other: Route) -> Bool {
+  any stops: List<Address> { goes_round(one, stops) and goes_round(other, stops) }
 }
 
-spec fn goes_round(route: Route, ring: [Address]) -> Bool {
-  stops = ring_of(route)[1..]
-  any first in 0..stops.size { ring == stops[first..] + stops[..first] }
+spec fn goes_round(route: Route, stops: [Address]) -> Bool {
+  own = looping_part(route)[1..]
+  any first in 0..own.size { stops == own[first..] + own[..first] }
 }
 
 // Returns one route for each loop, however many branches run into it.
 pub fn loops_of(journey: Journey) -> List<Route> {
   claim every route in result { journey.routes.has(route) and is_loop(route) }
   claim every route in journey.routes {
-    if is_loop(route) { result.any(listed => share_a_ring(listed, route)) }
+    if is_loop(route) { result.any(listed => share_a_loop(listed, route)) }
   }
 
   var seen = Set<List<Address>>(), loops = List<Route>()
   for done, route in journey.routes {
-    invariant every ring in seen { loops.any(listed => goes_round(listed, ring)) }
+    invariant every stops in seen { loops.any(listed => goes_round(listed, stops)) }
     invariant every earlier in journey.routes[..done] {
       if is_loop(earlier) {
-        any ring in seen { goes_round(earlier, ring) }
+        any stops in seen { goes_round(earlier, stops) }
       }
     }
 
-    if is_loop(route) and seen.add(turned_ring(route)) { loops.push(route) }
+    if is_loop(route) and seen.add(turned_loop(route)) { loops.push(route) }
   }
 
   loops
@@ -129,11 +130,11 @@ proof fn loops_lie_ahead(book: Book, sender: Sender, start: Address) {
   }
 }
 
-// Branches may enter one ring at different addresses, so each is turned to the same start.
-fn turned_ring(route: Route) -> List<Address> {
+// Branches may enter one loop at different addresses, so each is turned to the same start.
+fn turned_loop(route: Route) -> List<Address> {
   claim goes_round(route, result)
 
-  var ring = ring_of(route)[1..].list()
-  ring.rotate_left(ring.find_min_by(address => "{address}") else panic("a ring isn't empty"))
-  ring
+  var stops = looping_part(route)[1..].list()
+  stops.rotate_left(stops.find_min_by(address => "{address}") else panic("a loop isn't empty"))
+  stops
 }

@@ -1,8 +1,8 @@
 import ./helpers { Name, Sketch, Sketches, addresses_to_try, at, book_of, link, names, sketched }
 import ./model { plain_routes }
 
-fn links_round(ring: [Address]) -> Set<Link> {
-  Set.of(List.filled_by(ring.size, n => Link { from: ring[n], to: ring[(n + 1) % ring.size] }))
+fn links_round(stops: [Address]) -> Set<Link> {
+  Set.of(List.filled_by(stops.size, n => Link { from: stops[n], to: stops[(n + 1) % stops.size] }))
 }
 
 // Returns the links of every way round, once for each address that it could start at.
@@ -14,7 +14,7 @@ fn plain_loops(book: Book) -> List<Set<Link>> {
 }
 
 fn expect_one_shortest_loop_for_each_link(book: Book, other: Book) {
-  named = rings_only_in(book, other).map(ring => links_round(ring))
+  named = loops_only_in(book, other).map(stops => links_round(stops))
   loops = plain_loops(book)
   changed = Set.of(loops.flat_map(links => links.keys()))
     .filter(it => not plain_routes(other, :unrestricted, [it.from]).has([it.from, it.to]))
@@ -51,7 +51,7 @@ test "and so it is when one entry is added, edited or removed" (
 }
 
 fn loops_lost(book: Book, after: Book) -> List<Text> {
-  rings_only_in(book, after).map(ring => names(ring))
+  loops_only_in(book, after).map(stops => names(stops))
 }
 
 test "a link that's on several loops gets just one of the shortest" {
