@@ -57,12 +57,12 @@ test "dropping a tag is a hop of its own, with no scissors" {
 test "a tagged address is only shown as missing if its plain address is too" {
   tab = following("maya+shop")
   tab.click("maya+shop@finch.example on the map")
-  expect tab.texts(css(".tag-text")) == ["has a tag", "gets it"] and tab.count(css(".absent")) == 0
+  expect tab.texts(css(".fate-badge-text")) == ["has a tag", "gets it"] and tab.count(css(".absent")) == 0
   expect in_short(tab, ".about span") == ["It has a tag, so it goes to maya"]
 
   follow(tab, "pat+x")
   tab.click("pat+x@finch.example on the map")
-  expect tab.texts(css(".tag-text")) == ["no such address"] and tab.count(css(".absent")) == 1
+  expect tab.texts(css(".fate-badge-text")) == ["no such address"] and tab.count(css(".absent")) == 1
   expect in_short(tab, ".about span") == ["Not in the address book"]
 }
 

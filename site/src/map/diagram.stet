@@ -7,8 +7,9 @@ import ../rules/routing { bounce_at, drops_tag, is_kept, links_from, next_hops }
 import ../rules/senders { Sender }
 import ./layout { Layout, lay_out }
 
-// What becomes of the message at an address. `style` is its class in the style sheets.
-pub table Fate | tag: Str          | style: Literal {
+// What becomes of the message at an address. `badge` marks its box, and `style` is its class in the
+// style sheets.
+pub table Fate | badge: Str        | style: Literal {
   delivered    | "gets it"         | "delivered"
   passing      | ""                | "passing"
   no_copy      | "keeps no copy"   | "passing"

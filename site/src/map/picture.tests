@@ -5,12 +5,13 @@ import ../rules/book { Book, Link }
 import ../rules/helpers { book_of }
 import ../rules/journey { follow }
 import ../views/helpers as page { open_with }
+import ./layout { Point }
 
 with test_tabs
 
 fn wire(from: Str, to: Str) -> Text { "[data-link='{from}@finch.example → {to}@finch.example']" }
 
-fn tag_of(tab: BrowserTab, name: Str) -> Text {
+fn badge_of(tab: BrowserTab, name: Str) -> Text {
   tab.attribute("{name}@finch.example on the map", "aria-description") else ""
 }
 
@@ -18,7 +19,7 @@ test "the map says what becomes of the message at each address" {
   tab = open_tab("/")
   expect tab.count(css(".stop")) == 11 and tab.count(css(".wire")) == 12
   expect tab.texts(css(".stop.delivered .name")) == ["ravi", "ines", "maya"]
-  expect ["tom", "pat", "managers", "dana", "europe"].map(name => tag_of(tab, name))
+  expect ["tom", "pat", "managers", "dana", "europe"].map(name => badge_of(tab, name))
     == ["keeps no copy", "no such address", "refuses sender", "cut off", ""]
   expect tab.count(css(".wire.looped")) == 1
     and tab.count(css(".looped{wire("june", "ravi")}")) == 1
@@ -26,7 +27,7 @@ test "the map says what becomes of the message at each address" {
     and tab.count(css(".closed{wire("managers", "dana")}")) == 1
 
   tab.type("From", "leo@finch.example")
-  expect tab.count(css(".wire.closed")) == 0 and tag_of(tab, "dana") == "gets it"
+  expect tab.count(css(".wire.closed")) == 0 and badge_of(tab, "dana") == "gets it"
 }
 
 test "a wire is drawn between its own two boxes" {
