@@ -1,7 +1,7 @@
 // The page with books that are far larger, or more tangled, than the example.
 import test_tabs { BrowserTab, css, wait }
-import ./rules/book { Book }
-import ./rules/helpers { book_of, tangle }
+import ./rules/book { Entry }
+import ./rules/helpers { at, book_of, tangle }
 import ./views/helpers as page {
   catching_up, in_short, open_plan, open_with, plan_links, plan_verdict, route_left, suggested,
   wait_for_plan, wait_for_preview,
@@ -9,44 +9,21 @@ import ./views/helpers as page {
 
 with test_tabs
 
-// There are 300 people in 30 teams, each of which only hears from its own lead and from the boss.
-fn company() -> Book {
-  people = List.filled_by(300, n => "p{n}")
-  teams = List.filled_by(30, n => "team{n}")
-  var lines = people.map(name => "mailbox {name}")
-  for n, team in teams {
-    lines.push("group {team} {people[n * 10..n * 10 + 10].join(" ")} | boss p{n * 10}")
-  }
+fn numbered(name: Str, count: Int) -> Text { List.filled_by(count, n => "{name}{n}").join(" ") }
 
-  lines.push("group all {teams.join(" ")}")
-  book_of(lines.map(line => line[..]))
+// Returns the lines for the mailboxes p0, p1 and so on.
+fn people(count: Int) -> List<Text> { List.filled_by(count, n => "mailbox p{n}") }
+
+// Returns the lines for that many people, in teams of ten. `ending` adds to each team's line.
+fn company(size: Int, ending: fn(Int) -> Text) -> List<Text> {
+  people(size) + List.filled_by(size / 10, team => {
+    members = List.filled_by(10, n => "p{team * 10 + n}")
+    "group team{team} {members.join(" ")} {ending(team)}"
+  })
 }
 
-test "a company of 300 is followed, traced and previewed" {
-  set_time_limit(2m)
-  tab = open_with(company())
-  expect tab.texts(css(".verdict")) == ["Nobody gets it, with 30 bounces."]
-  tab.type("From", "boss@a.example")
-  expect tab.texts(css(".verdict")) == ["300 mailboxes get it."]
-  tab.click("Trace back a mailbox")
-  tab.click("all@a.example, 1 route")
-  tab.click("Preview removing all@a.example → team0@a.example")
-  expect tab.texts(css(".summary")) == ["10 mailboxes would lose mail."]
-}
-
-// There are 1,000 people in 100 teams, a third of which only hear from the company and one partner.
-fn big_company() -> Book {
-  people = List.filled_by(1000, n => "p{n}")
-  var lines = people.map(name => "mailbox {name}")
-  for n in 0..100 {
-    senders = if n % 3 == 0 { " | * partner{n}@b.example" } else { "" }
-    lines.push("group team{n} {people[n * 10..n * 10 + 10].join(" ")}{senders}")
-  }
-
-  lines.append(List.filled_by(200, n => "alias old{n} p{n * 5}"))
-  lines.append(["group all {people.join(" ")}", "catch_all * p0"])
-  book_of(lines.map(line => line[..]))
-}
+// Returns the lines for that many people, who are all in one group.
+fn long_list(size: Int) -> List<Text> { people(size) + ["group all {numbered("p", size)}"] }
 
 // Types five letters a second.
 fn type_steadily(tab: BrowserTab, field: Str, text: Str) {
@@ -60,9 +37,28 @@ fn type_steadily(tab: BrowserTab, field: Str, text: Str) {
   expect tab.value(field) == text
 }
 
+test "a company of 300 is followed, traced and previewed" {
+  set_time_limit(2m)
+
+  // Each team only hears from its own lead and from the boss.
+  teams = company(300, team => "| boss p{team * 10}")
+  tab = open_with(book_of(teams + ["group all {numbered("team", 30)}"]))
+  expect tab.texts(css(".verdict")) == ["Nobody gets it, with 30 bounces."]
+  tab.type("From", "boss@a.example")
+  expect tab.texts(css(".verdict")) == ["300 mailboxes get it."]
+  tab.click("Trace back a mailbox")
+  tab.click("all@a.example, 1 route")
+  tab.click("Preview removing all@a.example → team0@a.example")
+  expect tab.texts(css(".summary")) == ["10 mailboxes would lose mail."]
+}
+
 test "in a company of 1,000, the preview waits for a pause, and Save doesn't wait for it" {
   set_time_limit(3m)
-  tab = open_with(big_company())
+
+  // A third of the teams only hear from the company and one partner.
+  teams = company(1000, team => if team % 3 == 0 { "| * partner{team}@b.example" } else { "" })
+  aliases = List.filled_by(200, n => "alias old{n} p{n * 5}")
+  tab = open_with(book_of(teams + aliases + ["group all {numbered("p", 1000)}", "catch_all * p0"]))
   tab.click("Add an address")
   type_steadily(tab, "Address", "mo@a.example")
   type_steadily(tab, "Owner", "morgan")
@@ -94,9 +90,7 @@ test "groups that all contain each other get an answer, which says that it leave
 test "a map of 400 links is drawn, and one of 401 isn't, though its lists are" {
   set_time_limit(2m)
   links = each(400, 401)
-  people = List.filled_by(links, n => "p{n}")
-  lines = people.map(name => "mailbox {name}") + ["group all {people.join(" ")}"]
-  tab = open_with(book_of(lines.map(line => line[..])))
+  tab = open_with(book_of(long_list(links)))
   expect tab.count(css(".wire")) == if links == 400 { 400 } else { 0 }
   expect tab.has_text(css(".picture"), "401 links here, which is too many to draw")
     == (links == 401)
@@ -105,21 +99,21 @@ test "a map of 400 links is drawn, and one of 401 isn't, though its lists are" {
 
 test "too many routes shorten a plan's Still gets, and nothing else in it" {
   set_time_limit(3m)
-  groups = List.filled_by(25, n => "g{n + 1}")
-  lines = groups.map(name => "group {name} ann {groups.filter(it => it != name).join(" ")}")
-  tab = open_with(book_of(lines.map(line => line[..]) + ["mailbox ann", "alias old g1"]))
+  var book = tangle(25)
+  book.put(at("old"), Entry { kind: :alias, targets: [at("g0")] })
+  tab = open_with(book)
   tab.type("To", "old@a.example")
   open_plan(tab, "ann")
-  all = groups.sorted_by(name => "{name}@").map(name => "{name} → ann")
+  all = List.filled_by(25, n => "g{n}").sorted_by(name => "{name}@").map(name => "{name} → ann")
   expect suggested(tab)
-    == ["At the mailbox {all.join(" ")} (0, 26)", "At the address old → g1 (0, 1)"]
+    == ["At the mailbox {all.join(" ")} (0, 26)", "At the address old → g0 (0, 1)"]
   expect plan_links(tab) == all and tab.count(css("#plan-links .badge")) == 0
   expect plan_verdict(tab) == "ann@a.example would no longer get mail sent to old@a.example."
 
-  tab.click("Put back g25@a.example → ann@a.example")
+  tab.click("Put back g24@a.example → ann@a.example")
   wait_for_plan(tab)
   expect plan_verdict(tab) == "ann@a.example would still get mail sent to old@a.example."
-  expect route_left(tab) == "old is an alias for g1 includes g25 includes ann"
+  expect route_left(tab) == "old is an alias for g0 includes g24 includes ann"
   expect tab.has_text(css(".effects .alert"), "too many routes")
   tab.click(css(".plan header button"))
   expect (tab.copied() else "").contains("too many routes")
@@ -127,16 +121,8 @@ test "too many routes shorten a plan's Still gets, and nothing else in it" {
 
 test "in a company of 1,000, only the last suggestion that's chosen is previewed" {
   set_time_limit(3m)
-  people = List.filled_by(1000, n => "p{n}")
-  teams = List.filled_by(100, n => "team{n}")
-  var lines = people.map(name => "mailbox {name}") + ["group all {teams.join(" ")}"]
-  for n, team in teams {
-    lines.push(
-      "group {team} {people[n * 10..n * 10 + 10].join(" ")}{if n is 50 | 99 { " p0" } else { "" }}"
-    )
-  }
-
-  tab = open_with(book_of(lines.map(line => line[..])))
+  teams = company(1000, team => if team is 50 | 99 { "p0" } else { "" })
+  tab = open_with(book_of(teams + ["group all {numbered("team", 100)}"]))
   expect tab.value("To") == "all@a.example" and tab.count(css(".wire")) == 0
   open_plan(tab, "p0@")
   expect suggested(tab) == [
@@ -152,17 +138,9 @@ test "in a company of 1,000, only the last suggestion that's chosen is previewed
   expect tab.texts(css(".verdict")) == ["999 mailboxes get it."]
 }
 
-// The group all has 2,000 mailboxes, of which the first two may forward to each other.
-fn long_list(has_loop: Bool) -> Book {
-  people = List.filled_by(2000, n => "p{n}")
-  var lines = people.map(name => "mailbox {name}") + ["group all {people.join(" ")}"]
-  if has_loop { lines.append(["forward p0 p1", "forward p1 p0"]) }
-  book_of(lines.map(line => line[..]))
-}
-
 test "a list of 2,000 doesn't hide a loop, and says that there may be more hops and routes" {
   set_time_limit(5m)
-  tab = open_with(long_list(true))
+  tab = open_with(book_of(long_list(2000) + ["forward p0 p1", "forward p1 p0"]))
   expect tab.texts(css(".verdict")) == ["1998 mailboxes get it, with at least 1 loop."]
   expect tab.texts(css("#loops strong")) == ["p0 → p1 → p0"]
   expect tab.texts(css(".position")) == ["at least 4 hops in all"]
@@ -179,7 +157,7 @@ test "a list of 2,000 doesn't hide a loop, and says that there may be more hops 
 
 test "a list of 2,000 with no loop lists none" {
   set_time_limit(5m)
-  tab = open_with(long_list(false))
+  tab = open_with(book_of(long_list(2000)))
   expect tab.texts(css(".verdict")) == ["2000 mailboxes get it."] and tab.count(css("#loops")) == 0
   expect tab.texts(css(".position")) == ["2 hops in all"]
 }

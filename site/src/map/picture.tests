@@ -151,7 +151,7 @@ fn crossed(crossings: Crossings) -> Book {
     "mailbox m{box} {targets.join(" ")}"
   })
 
-  book_of(lines.map(line => line[..]))
+  book_of(lines)
 }
 
 test "on either map, scissors come before any line, and the pair on show before any other" (

@@ -14,7 +14,7 @@ pub fn names(addresses: [Address]) -> Text { addresses.map(it => it.name).join("
 
 // Each line is a kind, an address and its targets, as in "group team ann bo". The kind "forward" is
 // a mailbox that keeps no copy. A line may end with the senders that it takes, as in "| boss".
-pub fn book_of(lines: [Str]) -> Book {
+pub fn book_of(lines: [Text]) -> Book {
   var book = Book()
   for line in lines {
     (routing, allowed) = line.cut('|')
@@ -38,7 +38,7 @@ pub fn book_of(lines: [Str]) -> Book {
 pub fn tangle(size: Int) -> Book {
   all = List.filled_by(size, n => "g{n}")
   lines = all.map(name => "group {name} {all.filter(other => other != name).join(" ")} ann")
-  book_of(lines.map(line => line[..]) + ["mailbox ann"])
+  book_of(lines + ["mailbox ann"])
 }
 
 // There are few names, so that generated links often meet, loop and dangle.

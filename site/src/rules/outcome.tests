@@ -115,7 +115,7 @@ test "a loop is found behind millions of routes, and none is made up" {
     "forward ann bo",
     if has_loop { "forward bo ann" } else { "mailbox bo" },
   ]
-  book = book_of((forks.flat_map(lines => lines.list()) + ends).map(line => line[..]))
+  book = book_of(forks.flat_map(lines => lines.list()) + ends)
   outcome = outcome_of(book, :stranger, at("g0"))
   expect not outcome.journey.has_every_route
   expect outcome.loops.map(route => names(looping_part(route))).join("")

@@ -2,7 +2,7 @@ import ./helpers { Name, Sketches, addresses_to_try, at, book_of, names, woven }
 import ./impact { impact_of }
 import ./model { avoids, plain_links, plain_ways }
 
-fn offered(lines: [Str], start: Str) -> List<Text> {
+fn offered(lines: [Text], start: Str) -> List<Text> {
   suggestions_for(book_of(lines), Mail { start: at(start), mailbox: at("ann") })
     .map(it => "{it.place.name}: {it.links.map(link => names([link.from, link.to])).join(", ")}")
 }
@@ -12,7 +12,7 @@ test "one link from the address to the mailbox is offered once" {
 }
 
 test "the links in between are in alphabetical order, and not the route's" {
-  chain = [
+  chain: List<Text> = [
     "alias old zed", "alias zed mid", "alias mid abe", "alias abe end", "alias end ann",
     "mailbox ann",
   ]
@@ -23,12 +23,12 @@ test "the links in between are in alphabetical order, and not the route's" {
 }
 
 test "a link that only leads round a loop, to the address or to the mailbox, isn't offered" {
-  book = ["group team back ann", "alias back team", "mailbox ann bo", "forward bo ann"]
+  book: List<Text> = ["group team back ann", "alias back team", "mailbox ann bo", "forward bo ann"]
   expect offered(book, "team") == ["mailbox: team ann"]
 }
 
 test "a fall to a catch-all is never offered, at the start or on the way" {
-  book = [
+  book: List<Text> = [
     "catch_all * gone@b.example typo",
     "catch_all *@b.example team",
     "group team ann",
@@ -39,7 +39,7 @@ test "a fall to a catch-all is never offered, at the start or on the way" {
 }
 
 test "a dropped tag is never offered, at the start, on the way or at the end" {
-  book = [
+  book: List<Text> = [
     "alias old team+x",
     "group team ann+x ann+y ann",
     "alias ann+y ann",
@@ -56,7 +56,7 @@ test "nothing is offered for mail that only has to drop its tag" {
 }
 
 test "a link isn't enough by itself if another sender has a way round it" {
-  book = [
+  book: List<Text> = [
     "alias old team",
     "group team mid board",
     "alias mid end",

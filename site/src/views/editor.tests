@@ -332,7 +332,7 @@ test "whatever is left in the form's lists, its answer is of what Save then does
 ) {
   set_time_limit(5m)
   people = ["ann", "bo", "cy", "di", "ed"].map(name => "mailbox {name}")
-  before = book_of(people.map(line => line[..]) + ["group team ann bo cy | ann bo cy"])
+  before = book_of(people + ["group team ann bo cy | ann bo cy"])
   tab = open_with(before)
   open_editor(tab, "team@a.example")
   var in_senders = starts_in_senders
