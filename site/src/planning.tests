@@ -1,11 +1,10 @@
 // A plan while the book, or the plan itself, changes under it.
-import json
 import test_tabs { BrowserTab, css, open_tab, wait }
 import ./rules/book { Book }
 import ./rules/helpers { book_of }
 import ./views/helpers as page {
-  in_short, open_editor, open_plan, open_with, plan_links, plan_verdict, route_left, suggested,
-  wait_for_plan,
+  in_short, open_editor, open_plan, open_with, plan_links, plan_verdict, route_left, store_book,
+  suggested, wait_for_plan,
 }
 
 with test_tabs
@@ -59,11 +58,7 @@ test "a link that goes and comes back doesn't rejoin the plan, even in a hidden 
 test "a plan stays open while anyone's mail is delivered, even if it has lost all its links" {
   tab = open_with(book_of(["group team ann", "mailbox ann"]))
   open_plan(tab, "ann")
-  tab.store(:local, "book", json.encode(book_of([
-    "group team board",
-    "group board ann | boss",
-    "mailbox ann",
-  ])))
+  store_book(tab, book_of(["group team board", "group board ann | boss", "mailbox ann"]))
   wait_for_plan(tab)
   expect plan_verdict(tab)
     == "ann@a.example would still get mail sent to team@a.example when it’s from boss@a.example."
@@ -74,7 +69,7 @@ test "a plan closes if its mailbox goes or stops keeping mail, or the book is em
   tab = open_with(book_of(["group team ann", "mailbox ann"]))
   open_plan(tab, "ann")
   book = each(book_of(["group team ann"]), book_of(["group team ann", "forward ann bo"]), Book())
-  tab.store(:local, "book", json.encode(book))
+  store_book(tab, book)
   wait_for_plan(tab)
   expect tab.count(css("dialog")) == 0
     and tab.has_text(css(".toast"), "ann@a.example no longer gets mail")
@@ -117,7 +112,7 @@ test "whenever the plan or the book changes, each answer is this one's or says i
       :toggle_route_elsewhere => {
         has_side_route = not has_side_route
         planned.retain(link => link != "side → ann")
-        tab.store(:local, "book", json.encode(book_where(has_side_route)))
+        store_book(tab, book_where(has_side_route))
       }
       :brief_pause => wait(1ms)
       :long_pause => wait_for_plan(tab)

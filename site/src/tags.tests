@@ -1,10 +1,9 @@
 // Addresses with a +tag, on each screen.
-import json
 import test_tabs { BrowserTab, css, open_tab, role }
 import ./rules/helpers { book_of }
 import ./views/helpers as page {
-  follow_mail_to, in_short, open_editor, open_plan, open_with, plan_links, plan_verdict, route_left,
-  suggested, wait_for_plan, wait_for_preview,
+  follow_mail_to, headline, in_short, open_editor, open_plan, open_with, plan_links, plan_verdict,
+  route_left, store_book, suggested, wait_for_plan, wait_for_preview,
 }
 
 with test_tabs
@@ -20,8 +19,6 @@ fn following(name: Str) -> BrowserTab {
   follow(tab, name)
   tab
 }
-
-fn verdict(tab: BrowserTab) -> Text { tab.texts(css(".verdict")).join("") }
 
 fn recipients(tab: BrowserTab) -> List<Text> { in_short(tab, "#deliveries .address") }
 
@@ -41,7 +38,7 @@ fn add_target(tab: BrowserTab, name: Str, field: Str, target: Str) {
 
 test "dropping a tag is a hop of its own, with no scissors" {
   tab = following("maya+shop")
-  expect verdict(tab) == "1 mailbox gets it."
+  expect headline(tab) == "1 mailbox gets it."
   tab.click("Maya Lindqvist (maya@finch.example), 1 route")
   expect in_short(tab, ".step") == ["maya+shop", "has a tag, so it goes to maya"]
   expect tab.count(css(".wire")) == 1 and tab.count(css(".cutter, .route button")) == 0
@@ -57,31 +54,33 @@ test "dropping a tag is a hop of its own, with no scissors" {
 test "a tagged address is only shown as missing if its plain address is too" {
   tab = following("maya+shop")
   tab.click("maya+shop@finch.example on the map")
-  expect tab.texts(css(".fate-badge-text")) == ["has a tag", "gets it"] and tab.count(css(".absent")) == 0
+  expect tab.texts(css(".fate-badge-text")) == ["has a tag", "gets it"]
+    and tab.count(css(".absent")) == 0
   expect in_short(tab, ".about span") == ["It has a tag, so it goes to maya"]
 
   follow(tab, "pat+x")
   tab.click("pat+x@finch.example on the map")
-  expect tab.texts(css(".fate-badge-text")) == ["no such address"] and tab.count(css(".absent")) == 1
+  expect tab.texts(css(".fate-badge-text")) == ["no such address"]
+    and tab.count(css(".absent")) == 1
   expect in_short(tab, ".about span") == ["Not in the address book"]
 }
 
 test "a tag may have more pluses, or nothing after the first" {
   tab = following(each("Maya+A+B", "maya+"))
-  expect verdict(tab) == "1 mailbox gets it." and recipients(tab) == ["maya"]
+  expect headline(tab) == "1 mailbox gets it." and recipients(tab) == ["maya"]
 }
 
 test "a name with no plain address in the book bounces, as itself" {
   name = each("+maya", "ma.ya", "pat+x")
   tab = following(name)
-  expect verdict(tab) == "Nobody gets it, with 1 bounce."
+  expect headline(tab) == "Nobody gets it, with 1 bounce."
   expect in_short(tab, "#bounces .wording")
     == ["{name} No such address, and finch.example has no catch-all"]
 }
 
 test "the plain address comes before the catch-all" {
   tab = following("sales+promo@oldfinch.example")
-  expect verdict(tab) == "3 mailboxes get it, with 2 bounces and 1 loop."
+  expect headline(tab) == "3 mailboxes get it, with 2 bounces and 1 loop."
   expect recipients(tab) == ["ravi", "ines", "maya"] and tab.is_visible("6 hops in all")
   expect tab.is_visible("Maya Lindqvist (maya@finch.example), 2 routes")
   expect not tab.is_visible("*@oldfinch.example on the map")
@@ -100,10 +99,10 @@ test "the plain address comes before the catch-all" {
 test "a tag doesn't get past a restriction, and a sender's tag matters" {
   tab = following("everyone+news")
   tab.type("From", each("buyer@shop.example", "dana+x@finch.example"))
-  expect verdict(tab) == "Nobody gets it, with 1 bounce."
+  expect headline(tab) == "Nobody gets it, with 1 bounce."
   expect in_short(tab, "#bounces .wording") == ["everyone Only takes mail from dana"]
   tab.type("From", "dana@finch.example")
-  expect verdict(tab) == "6 mailboxes get it, with 1 bounce and 1 loop."
+  expect headline(tab) == "6 mailboxes get it, with 1 bounce and 1 loop."
 }
 
 test "a tagged address's own entry comes first, and its removal is previewed" {
@@ -157,7 +156,7 @@ test "dropping a tag is one of a loop's hops" {
 
   tab.click("Save")
   follow(tab, "design")
-  expect verdict(tab) == "2 mailboxes get it, with 1 loop." and recipients(tab) == ["maya", "leo"]
+  expect headline(tab) == "2 mailboxes get it, with 1 loop." and recipients(tab) == ["maya", "leo"]
   expect tab.texts(css("#deliveries .tally")) == ["1 route", "1 route"]
   tab.click("design → leo → design+fyi → design, 3 hops")
   expect in_short(tab, ".step").last() == "has a tag, so it goes to design again, so it stops"
@@ -183,7 +182,7 @@ test "a plan cuts the link to a mailbox's tagged address, and not the dropped ta
   expect tab.count(css("#plan-links .route button")) == 1
   tab.click("Cut team@a.example → ann+x@a.example")
   tab.click("Remove the links")
-  expect verdict(tab) == "Nobody gets it, with 1 bounce."
+  expect headline(tab) == "Nobody gets it, with 1 bounce."
 }
 
 test "there's no plan for mail that only has to drop its tag" {
@@ -203,7 +202,7 @@ test "a plan stays open if another tab leaves its mail just a tag to drop, until
   tab.click("ann@a.example, 1 route")
   tab.click("Stop this mail…")
   if each(true, false) { wait_for_plan(tab) }
-  tab.store(:local, "book", json.encode(book_of(["mailbox ann"])))
+  store_book(tab, book_of(["mailbox ann"]))
   wait_for_plan(tab)
   expect plan_verdict(tab) == "ann@a.example would still get mail sent to ann+x@a.example."
   expect tab.texts(css("#plan-suggestions"))
@@ -211,7 +210,7 @@ test "a plan stays open if another tab leaves its mail just a tag to drop, until
   expect route_left(tab) == "ann+x has a tag, so it goes to ann" and tab.count(css(".toast")) == 0
   expect plan_links(tab).is_empty() and tab.is_disabled("Remove the links")
 
-  tab.store(:local, "book", json.encode(book_of(["forward ann bo"])))
+  store_book(tab, book_of(["forward ann bo"]))
   wait_for_plan(tab)
   expect tab.count(css("dialog")) == 0
     and tab.has_text(css(".toast"), "ann@a.example no longer gets mail")

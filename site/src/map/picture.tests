@@ -4,12 +4,10 @@ import ../rules/address { address }
 import ../rules/book { Book, Link }
 import ../rules/helpers { book_of }
 import ../rules/journey { follow }
-import ../views/helpers as page { open_with }
+import ../views/helpers as page { drawn, finch_link, open_with }
 import ./layout { Point }
 
 with test_tabs
-
-fn wire(from: Str, to: Str) -> Text { "[data-link='{from}@finch.example → {to}@finch.example']" }
 
 fn badge_of(tab: BrowserTab, name: Str) -> Text {
   tab.attribute("{name}@finch.example on the map", "aria-description") else ""
@@ -22,9 +20,9 @@ test "the map says what becomes of the message at each address" {
   expect ["tom", "pat", "managers", "dana", "europe"].map(name => badge_of(tab, name))
     == ["keeps no copy", "no such address", "refuses sender", "cut off", ""]
   expect tab.count(css(".wire.looped")) == 1
-    and tab.count(css(".looped{wire("june", "ravi")}")) == 1
+    and tab.count(css(".looped{drawn(finch_link("june", "ravi"))}")) == 1
   expect tab.count(css(".wire.closed")) == 1
-    and tab.count(css(".closed{wire("managers", "dana")}")) == 1
+    and tab.count(css(".closed{drawn(finch_link("managers", "dana"))}")) == 1
 
   tab.type("From", "leo@finch.example")
   expect tab.count(css(".wire.closed")) == 0 and badge_of(tab, "dana") == "gets it"
@@ -33,7 +31,7 @@ test "the map says what becomes of the message at each address" {
 test "a wire is drawn between its own two boxes" {
   tab = open_tab("/")
   for (from, to) in [("tom", "maya"), ("europe", "pat"), ("sales", "managers")] {
-    line = tab.bounding_box(css("{wire(from, to)} .line"))
+    line = tab.bounding_box(css("{drawn(finch_link(from, to))} .line"))
     start = tab.bounding_box(css("[aria-label='{from}@finch.example on the map'] .face"))
     end = tab.bounding_box(css("[aria-label='{to}@finch.example on the map'] .face"))
     levels = [start.y + start.height / 2.0, end.y + end.height / 2.0].sorted_by(
@@ -60,8 +58,6 @@ test "choosing an address that's cut off lights the way that the message would h
   tab.click("dana@finch.example on the map")
   expect tab.texts(css(".stop.lit .name")) == ["sales", "sales", "managers", "dana"]
 }
-
-fn drawn(link: Link) -> Text { "[data-link='{link.from} → {link.to}']" }
 
 fn scissors_of(tab: BrowserTab, link: Link) -> Point {
   [x, y] = ["cx", "cy"].filter_map(

@@ -1,9 +1,8 @@
-import json
 import test_tabs { BrowserTab, css, open_tab, role }
 import ../rules/address { Address, address }
 import ../rules/book { Book, Entry }
 import ../rules/helpers { names }
-import ./helpers as page { add_mailbox, follow_mail_to, open_editor, open_with }
+import ./helpers as page { add_mailbox, follow_mail_to, open_editor, open_with, stored_entry }
 
 with test_tabs
 
@@ -12,18 +11,13 @@ fn enter(tab: BrowserTab, field: Str, text: Str) {
   tab.press("enter")
 }
 
-fn saved_entry(tab: BrowserTab, at: Str) -> Entry {
-  book = json.decode<Book>(tab.stored(:local, "book") else panic("nothing was saved"))
-  book.entries[address(at)]
-}
-
 test "Enter adds ana as a member, and not dana, whose address contains hers" {
   tab = open_tab("/")
   add_mailbox(tab, "ana@finch.example", "Ana Reis")
   open_editor(tab, "design@finch.example")
   enter(tab, "Members", "ana@finch.example")
   tab.click("Save")
-  expect names(saved_entry(tab, "design@finch.example").targets) == "maya leo ana"
+  expect names(stored_entry(tab, "design@finch.example").targets) == "maya leo ana"
   follow_mail_to(tab, "design@finch.example")
   expect tab.texts(css("#deliveries strong")) == ["Maya Lindqvist", "Leo Tanaka", "Ana Reis"]
   expect tab.texts(css("#missed strong")).has("Dana Whitfield")
@@ -69,7 +63,7 @@ test "part of an address is completed, a member isn't added twice, and another c
   }
 
   tab.click("Save")
-  expect names(saved_entry(tab, "design@finch.example").targets) == "maya leo ines dana"
+  expect names(stored_entry(tab, "design@finch.example").targets) == "maya leo ines dana"
 }
 
 test "correcting dana to ana doesn't bring dana back" {
@@ -79,7 +73,7 @@ test "correcting dana to ana doesn't bring dana back" {
   tab.press("backspace")
   enter(tab, "Members", "ana@finch.example")
   tab.click("Save")
-  expect names(saved_entry(tab, "design@finch.example").targets) == "maya leo ana"
+  expect names(stored_entry(tab, "design@finch.example").targets) == "maya leo ana"
 }
 
 fn save_if_open(tab: BrowserTab) {
@@ -91,19 +85,19 @@ test "with nothing typed, Enter only adds a suggestion that the arrow keys have 
   open_editor(tab, "design@finch.example")
   enter(tab, "Members", each("ravi@finch.example,", "ravi@finch.example,  "))
   save_if_open(tab)
-  expect names(saved_entry(tab, "design@finch.example").targets) == "maya leo ravi"
+  expect names(stored_entry(tab, "design@finch.example").targets) == "maya leo ravi"
 
   open_editor(tab, "design@finch.example")
   tab.click("Members")
   tab.press("enter")
   save_if_open(tab)
-  expect names(saved_entry(tab, "design@finch.example").targets) == "maya leo ravi"
+  expect names(stored_entry(tab, "design@finch.example").targets) == "maya leo ravi"
 
   open_editor(tab, "design@finch.example")
   tab.click("Members")
   for key in ["down", "down", "enter"] { tab.press(key) }
   tab.click("Save")
-  expect names(saved_entry(tab, "design@finch.example").targets) == "maya leo ravi dana"
+  expect names(stored_entry(tab, "design@finch.example").targets) == "maya leo ravi dana"
 }
 
 // These overlap: one is the start or the end of another.
@@ -153,7 +147,7 @@ test "Enter adds a whole address and no other, whatever the book and the list ho
   enter(tab, if is_sender { "Senders" } else { "Forwards to" }, spelled(typed.text, spelling))
   expect tab.count(css(".chip")) == before.size + after.size
   tab.click("Save")
-  entry = saved_entry(tab, "box@z.example")
+  entry = stored_entry(tab, "box@z.example")
   expect (entry.targets, entry.restriction.named())
     == if is_sender { (before, after) } else { (after, before) }
 }
@@ -164,7 +158,7 @@ test "Enter adds a whole domain as a sender, and not someone at it or a longer d
   enter(tab, "Senders", each("*@a.example", "@a.example", " @A.example "))
   expect tab.count(css(".chip")) == 1
   tab.click("Save")
-  expect saved_entry(tab, "box@z.example").restriction.named() == [domain]
+  expect stored_entry(tab, "box@z.example").restriction.named() == [domain]
 }
 
 // Each of these leaves nothing typed in the field.
@@ -217,7 +211,7 @@ test "however a list field came to be empty, Enter adds what the arrows chose an
   chips = tab.texts(css(".chip")).map(chip => chip.replace(" ×", ""))
   tab.press("enter")
   save_if_open(tab)
-  entry = saved_entry(tab, "box@z.example")
+  entry = stored_entry(tab, "box@z.example")
   expect (entry.targets + entry.restriction.named()).map(it => "{it}") == chips + highlighted
 }
 
@@ -229,5 +223,5 @@ test "erasing a chip that's being corrected, and pressing Enter, puts nobody in 
   tab.type("Forwards to", "")
   tab.press("enter")
   save_if_open(tab)
-  expect saved_entry(tab, "box@z.example").targets == listed[..listed.size - 1]
+  expect stored_entry(tab, "box@z.example").targets == listed[..listed.size - 1]
 }

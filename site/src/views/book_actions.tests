@@ -1,5 +1,5 @@
-import test_tabs { BrowserTab, css, open_blank_tab, open_tab }
-import ./helpers as page { follow_mail_to, open_file }
+import test_tabs { BrowserTab, css, open_blank_tab }
+import ./helpers as page { follow_mail_to, open_book, open_file }
 
 with test_tabs
 
@@ -9,12 +9,6 @@ const small_book = `
     "team@a.example": {"kind": "group", "targets": ["ann@a.example", "gone@a.example"]}
   }}
   `
-
-fn open_book() -> BrowserTab {
-  tab = open_tab("/")
-  tab.click("Address book")
-  tab
-}
 
 fn empty_the_book(tab: BrowserTab) {
   tab.click("Start over")

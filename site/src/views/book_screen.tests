@@ -1,12 +1,7 @@
-import test_tabs { BrowserTab, css, open_tab }
+import test_tabs { css }
+import ./helpers as page { open_book }
 
 with test_tabs
-
-fn open_book() -> BrowserTab {
-  tab = open_tab("/")
-  tab.click("Address book")
-  tab
-}
 
 test "the table has every address, and a search finds the groups that someone is in" {
   tab = open_book()

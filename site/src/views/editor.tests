@@ -1,21 +1,68 @@
-import json
 import test_tabs { BrowserTab, css, open_tab, role, wait }
 import ../rules/book { Link }
 import ../rules/helpers { Sketches, book_of, sketched }
 import ../rules/preview { Preview, preview_of }
 import ../words
-import ./helpers as page { catching_up, follow_mail_to, open_editor, open_with, wait_for_preview }
+import ./helpers as page {
+  catching_up, follow_mail_to, open_editor, open_with, start_editing, stored_book, wait_for_preview,
+}
 
 with test_tabs
+
+const not_right_yet = "Once the form is right, you’ll see here who would gain or lose mail."
+
+const to_old_sales = "mail sent to sales@oldfinch.example"
+const to_sales = "mail sent to sales@finch.example"
+const to_europe = "mail sent to europe@finch.example"
+const to_everyone = "mail sent to everyone@finch.example when it’s from dana@finch.example"
+const to_design = "mail sent to design@finch.example"
+
+// What a generated test may do in the form's lists.
+table Typed | text: Str {
+  nothing   | ""
+  unseen    | " \u{200b}"
+  first     | "ann@a.example"
+  last      | "cy@a.example"
+  capitals  | "BO@a.example"
+  another   | " di@a.example "
+  missing   | "zed@a.example"
+  part      | "d"
+  domain    | "@a.example"
+  two       | "di@a.example,ed@a.example"
+}
+
+type Keystroke = backspace | enter | escape
+type Move = write(Typed) | press(Keystroke) | correct_first | remove_first | switch_list | pause
+type Moves = List<Move> where it.size <= 6
 
 fn start_adding(tab: BrowserTab, kind: Str) {
   tab.click("Add an address")
   tab.click(role(:button, kind))
 }
 
-fn start_editing(tab: BrowserTab, name: Str) {
-  tab.click("{name}@finch.example on the map")
-  tab.click("Edit")
+fn preview_text(tab: BrowserTab) -> Text {
+  wait(1s)
+  tab.texts(css("dialog aside")).join("")
+}
+
+// Returns the owners in one of the preview's lists, each followed by their lines about mail.
+fn listed(tab: BrowserTab, list: Str) -> List<Text> {
+  wait_for_preview(tab)
+  tab.texts(css("#{list} strong, #{list} small"))
+}
+
+// Words a preview's rows without words.source_line, so that a slip there would show.
+fn rows_of(preview: Preview) -> List<Text> {
+  mail = (preview.impact.losers + preview.impact.gainers + preview.spared.rows).map(row => {
+    sources = row.sources.map(source => {
+      condition = if source.condition is :always { "" } else { " {source.condition}" }
+      "mail sent to {words.spelled_out(source.address)}{condition}"
+    })
+
+    "{row.mailbox} {sources.join(" ")}"
+  })
+
+  mail + (preview.caused + preview.mended).map(words.problem)
 }
 
 test "a new group can hold other groups, and counts each mailbox once" {
@@ -180,17 +227,6 @@ test "the preview of a new address for a mailbox warns that links won't follow i
   expect tab.texts(css("#missed .address")).has("inez@finch.example")
 }
 
-const to_old_sales = "mail sent to sales@oldfinch.example"
-const to_sales = "mail sent to sales@finch.example"
-const to_europe = "mail sent to europe@finch.example"
-const to_everyone = "mail sent to everyone@finch.example when it’s from dana@finch.example"
-
-// Returns the owners in one of the preview's lists, each followed by their lines about mail.
-fn listed(tab: BrowserTab, list: Str) -> List<Text> {
-  wait_for_preview(tab)
-  tab.texts(css("#{list} strong, #{list} small"))
-}
-
 test "taking Maya out of europe says what she'd still get, once the whole form is saved" {
   tab = open_tab("/")
   start_editing(tab, "europe")
@@ -251,14 +287,6 @@ test "taking out one link gets the same preview from the form as from the scisso
   expect from_scissors.size == 1 and tab.texts(css(".effects")) == from_scissors
 }
 
-const not_right_yet = "Once the form is right, you’ll see here who would gain or lose mail."
-const to_design = "mail sent to design@finch.example"
-
-fn preview_text(tab: BrowserTab) -> Text {
-  wait(1s)
-  tab.texts(css("dialog aside")).join("")
-}
-
 test "the preview takes in a member who's being erased or typed over" {
   tab = open_tab("/")
   open_editor(tab, "design@finch.example")
@@ -294,36 +322,6 @@ test "the preview takes in a sender or a forward that's still being typed" {
   open_editor(tab, "leo@finch.example")
   tab.type("Forwards to", "ines@finch.example")
   expect listed(tab, "gainers") == ["Inês Duarte", "mail sent to leo@finch.example", to_design]
-}
-
-table Typed | text: Str {
-  nothing   | ""
-  unseen    | " \u{200b}"
-  first     | "ann@a.example"
-  last      | "cy@a.example"
-  capitals  | "BO@a.example"
-  another   | " di@a.example "
-  missing   | "zed@a.example"
-  part      | "d"
-  domain    | "@a.example"
-  two       | "di@a.example,ed@a.example"
-}
-
-type Keystroke = backspace | enter | escape
-type Move = write(Typed) | press(Keystroke) | correct_first | remove_first | switch_list | pause
-type Moves = List<Move> where it.size <= 6
-
-fn rows_of(preview: Preview) -> List<Text> {
-  mail = (preview.impact.losers + preview.impact.gainers + preview.spared.rows).map(row => {
-    sources = row.sources.map(source => {
-      condition = if source.condition is :always { "" } else { " {source.condition}" }
-      "mail sent to {words.spelled_out(source.address)}{condition}"
-    })
-
-    "{row.mailbox} {sources.join(" ")}"
-  })
-
-  mail + (preview.caused + preview.mended).map(words.problem)
 }
 
 test "whatever is left in the form's lists, its answer is of what Save then does" (
@@ -366,7 +364,7 @@ test "whatever is left in the form's lists, its answer is of what Save then does
   expect is_refused == (shown == not_right_yet)
   if is_refused { return }
 
-  preview = preview_of(before, json.decode<Book>(tab.stored(:local, "book") else panic("no book")))
+  preview = preview_of(before, stored_book(tab))
   expect shown.starts_with(words.impact_verdict(preview.impact)) and rows == rows_of(preview)
 }
 

@@ -1,7 +1,6 @@
-import json
 import test_tabs { css, wait }
 import ../rules/helpers { book_of }
-import ./helpers as page { catching_up, open_editor, open_with, wait_for_preview }
+import ./helpers as page { catching_up, open_editor, open_with, store_book, wait_for_preview }
 
 with test_tabs
 
@@ -33,7 +32,7 @@ test "whenever the form or the book changes, the preview is this one's or says i
       }
       :toggle_forward_elsewhere => {
         bo_forwards = not bo_forwards
-        tab.store(:local, "book", json.encode(book_where(bo_forwards)))
+        store_book(tab, book_where(bo_forwards))
       }
       :brief_pause => wait(100ms)
       :middling_pause => wait(305ms)

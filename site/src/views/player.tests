@@ -1,6 +1,6 @@
 import test_tabs { css, open_tab, wait }
 import ../rules/helpers { book_of }
-import ./helpers as page { open_with }
+import ./helpers as page { drawn, finch_link, open_with }
 
 with test_tabs
 
@@ -103,7 +103,7 @@ test "a new question stops the playing" {
 test "an edit that shortens the journey moves back to its last hop" {
   tab = open_tab("/")
   for _ in 0..5 { tab.click("Next hop") }
-  tab.click(css("[data-link='june@finch.example → ravi@finch.example'] circle"))
+  tab.click(css("{drawn(finch_link("june", "ravi"))} circle"))
   tab.click("Remove the link")
   expect tab.is_visible("Hop 4 of 4") and tab.count(css(".narration li")) == 5
 }

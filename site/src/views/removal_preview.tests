@@ -1,12 +1,12 @@
 import test_tabs { BrowserTab, css, open_tab }
 import ../rules/book { Book, Entry }
 import ../rules/helpers { at, book_of, tangle }
-import ./helpers as page { open_editor, open_with, wait_for_preview }
+import ./helpers as page { drawn, finch_link, open_editor, open_with, wait_for_preview }
 
 with test_tabs
 
 fn preview(tab: BrowserTab, from: Str, to: Str) {
-  tab.click(css("[data-link='{from}@finch.example → {to}@finch.example'] circle"))
+  tab.click(css("{drawn(finch_link(from, to))} circle"))
 }
 
 test "a preview shows who else would be affected, and changes nothing" {

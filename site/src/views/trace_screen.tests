@@ -1,15 +1,60 @@
-import json
 import test_tabs { BrowserTab, css, open_tab, role }
 import ../rules/book { Book }
 import ../rules/helpers { at, book_of }
-import ./helpers as page { open_editor, open_file, open_with }
+import ./helpers as page {
+  headline, open_book, open_editor, open_file, open_with, start_editing, store_book, stored_book,
+}
 
 with test_tabs
+
+// Each person has two addresses to go between, such as ann and ann2.
+type Person = ann | bo
+
+type Act =
+  | choose(Person)
+  | rename(Person)
+  | switch_kind(Person)
+  | rename_and_switch_kind(Person)
+  | remove(Person)
+  | remove_elsewhere(Person)
+  | undo
+  | redo
+
+type Acts = List<Act> where it.size <= 6
 
 fn open_trace() -> BrowserTab {
   tab = open_tab("/")
   tab.click("Trace back a mailbox")
   tab
+}
+
+fn remove_entry(tab: BrowserTab, address: Str) {
+  for button in ["Address book", "Preview removing {address}", "Remove the address"] {
+    tab.click(button)
+  }
+}
+
+fn address_of(book: Book, person: Person) -> Address? {
+  book.entries.keys().first_where(it => it.name.starts_with(person.name))
+}
+
+fn mailbox_of(book: Book, person: Person) -> Address? {
+  book.mailboxes().first_where(it => it.name.starts_with(person.name))
+}
+
+fn change(tab: BrowserTab, person: Person, renames: Bool, switches_kind: Bool) {
+  book = stored_book(tab)
+  own = address_of(book, person) else return
+  open_editor(tab, "{own}")
+  if renames {
+    tab.type("Address", "{person.name}{if own.name == person.name { "2" } else { "" }}@a.example")
+  }
+
+  if switches_kind {
+    tab.click(role(:button, if book.mailboxes().has(own) { "Alias" } else { "Mailbox" }))
+  }
+
+  tab.click("Save")
 }
 
 test "every address that feeds Maya is listed, with its number of routes" {
@@ -97,13 +142,6 @@ test "a route that ends in a refusal isn't blamed on a group that's on another r
   expect tab.texts(css("#open-finding .wording small")) == ["ann@a.example refuses this sender"]
 }
 
-fn headline(tab: BrowserTab) -> Text { tab.texts(css(".verdict")).join("") }
-
-fn start_editing(tab: BrowserTab, name: Str) {
-  tab.click("{name}@finch.example on the map")
-  tab.click("Edit")
-}
-
 test "the trace goes with a mailbox that's renamed, and so it does on Undo and Redo" {
   tab = open_trace()
   tab.type("Mailbox", "leo@finch.example")
@@ -140,48 +178,6 @@ test "a mailbox that becomes an alias isn't traced, and nor is anyone else until
   }
 }
 
-// Each person has two addresses to go between, such as ann and ann2.
-type Person = ann | bo
-
-type Act =
-  | choose(Person)
-  | rename(Person)
-  | switch_kind(Person)
-  | rename_and_switch_kind(Person)
-  | remove(Person)
-  | remove_elsewhere(Person)
-  | undo
-  | redo
-
-type Acts = List<Act> where it.size <= 6
-
-fn stored_book(tab: BrowserTab) -> Book {
-  json.decode<Book>(tab.stored(:local, "book") else panic("there's no book"))
-}
-
-fn address_of(book: Book, person: Person) -> Address? {
-  book.entries.keys().first_where(it => it.name.starts_with(person.name))
-}
-
-fn mailbox_of(book: Book, person: Person) -> Address? {
-  book.mailboxes().first_where(it => it.name.starts_with(person.name))
-}
-
-fn change(tab: BrowserTab, person: Person, renames: Bool, switches_kind: Bool) {
-  book = stored_book(tab)
-  own = address_of(book, person) else return
-  open_editor(tab, "{own}")
-  if renames {
-    tab.type("Address", "{person.name}{if own.name == person.name { "2" } else { "" }}@a.example")
-  }
-
-  if switches_kind {
-    tab.click(role(:button, if book.mailboxes().has(own) { "Alias" } else { "Mailbox" }))
-  }
-
-  tab.click("Save")
-}
-
 test "whatever happens to the book, the trace stays with the chosen mailbox or says it has gone" (
   acts: Acts,
 ) {
@@ -201,7 +197,7 @@ test "whatever happens to the book, the trace stays with the chosen mailbox or s
       :rename_and_switch_kind(who) => change(tab, who, true, true)
       :remove(who) => if address_of(before, who) is some(own) { remove_entry(tab, "{own}") }
       :remove_elsewhere(who) => if address_of(before, who) is some(own) {
-        tab.store(:local, "book", json.encode(before.without_address(own)))
+        store_book(tab, before.without_address(own))
       }
       :undo => if tab.is_enabled("Undo") { tab.click("Undo") }
       :redo => if tab.is_enabled("Redo") { tab.click("Redo") }
@@ -216,12 +212,6 @@ test "whatever happens to the book, the trace stays with the chosen mailbox or s
       } else {
         "{traced} is no longer a mailbox."
       }
-  }
-}
-
-fn remove_entry(tab: BrowserTab, address: Str) {
-  for button in ["Address book", "Preview removing {address}", "Remove the address"] {
-    tab.click(button)
   }
 }
 
@@ -267,8 +257,7 @@ test "the trace doesn't go with a mailbox that another tab renames" {
 }
 
 test "undoing the opening of a book leaves its mailbox gone, and Redo brings it back" {
-  tab = open_tab("/")
-  tab.click("Address book")
+  tab = open_book()
   open_file(tab, `{"entries": {"ann@a.example": {"kind": "mailbox"}}}`)
   tab.click("Replace")
   tab.click("Trace back a mailbox")
