@@ -1,8 +1,8 @@
 // The plan that's open, if there is one. It changes nothing until its links are removed.
 import widgets/toasts
-import ./catching_up { answer_to, work_out }
+import ./catching_up { Latest, work_out }
 import ./changes
-import ./rules/book { Book, Link }
+import ./rules/book { Link }
 import ./rules/plan { Mail }
 import ./rules/suggestions { Cost, Suggestion, cost_of, in_order, is_unstoppable, suggestions_for }
 import ./saved
@@ -16,10 +16,10 @@ pub var links: List<Link>? = none
 // Each cost takes about as long as a preview, so they follow one by one.
 pub data Offer { suggestions: List<Suggestion>, costs: List<Cost> = [] }
 
-live answer = answer_to<Book, Offer>(saved.book)
+var latest = Latest<Mail?, Offer>.new()
 
 // This is none while the suggestions are catching up.
-pub live current_offer = @answer.current
+pub live current_offer = @latest.answer_to(saved.book, @mail)
 
 // A plan starts as its first suggestion, and closes if the book doesn't deliver its mail.
 task suggest {
@@ -34,11 +34,11 @@ task suggest {
 
   if @links is none { choose(suggestions.first()?.links else []) }
 
-  @answer.give(book, Offer { suggestions })
+  @latest.keep(book, wanted, Offer { suggestions })
   for suggestion in suggestions {
     (mailbox, suggested) = (copy wanted.mailbox, copy suggestion.links)
     cost = await work_out(() => cost_of(book, mailbox, suggested))
-    @answer.add_to(offer => offer.costs.push(cost))
+    @latest.add_to(offer => offer.costs.push(cost))
   }
 }
 
@@ -54,10 +54,7 @@ pub fn open(wanted: Mail) {
   @mail = wanted
 }
 
-pub fn close() {
-  (@mail, @links) = (none, none)
-  @answer.forget()
-}
+pub fn close() { (@mail, @links, @latest) = (none, none, Latest.new()) }
 
 // The person may be in the tab that changed the book, so the notice waits for them.
 fn close_as_needless(wanted: Mail) {

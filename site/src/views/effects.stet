@@ -1,6 +1,6 @@
 // What a change to the book would do.
 import icons
-import ../catching_up { answer_to, work_out }
+import ../catching_up { Latest, work_out }
 import ../rules/affected { Affected }
 import ../rules/book { Book }
 import ../rules/preview { Preview, preview_of }
@@ -14,18 +14,19 @@ const pause_in_typing = 300ms
 
 // For a change that's being typed.
 pub view EffectsAfterPause(after: Book) {
-  live preview = answer_to<(Book, Book), Preview>((saved.book, after))
+  var latest = Latest<Book, Preview>.new()
+  live current = @latest.answer_to(saved.book, after)
 
   task catch_up {
     restart on saved.book, after
 
     await sleep(pause_in_typing)
     (now, later) = (copy saved.book, copy after)
-    found = await work_out(() => preview_of(now, later))
-    @preview.give((now, later), found)
+    preview = await work_out(() => preview_of(now, later))
+    @latest.keep(now, later, preview)
   }
 
-  <Effects preview={@preview.current}/>
+  <Effects preview={@current}/>
 }
 
 // `preview` is none while it's being worked out, and `waiting` is then shown in its place.

@@ -1,11 +1,11 @@
 // A plan to stop one address's mail from reaching one mailbox, with all that it would do.
 import icons { Icon }
 import widgets/dialog
-import ../catching_up { answer_to, work_out }
+import ../catching_up { Latest, work_out }
 import ../plan_text { plan_text }
 import ../planning
 import ../rules/address { Address }
-import ../rules/book { Book, Link }
+import ../rules/book { Link }
 import ../rules/change { apply }
 import ../rules/plan { Mail, Verdict, verdict_on }
 import ../rules/preview { Preview, preview_of }
@@ -30,8 +30,8 @@ pub view StopButton(start: Address, mailbox: Address) {
 }
 
 pub view PlanSheet(mail: Mail) {
-  live answer = answer_to<(Book, List<Link>?), Review>((saved.book, planning.links))
-  live review = @answer.current
+  var latest = Latest<List<Link>?, Review>.new()
+  live review = @latest.answer_to(saved.book, planning.links)
 
   task catch_up {
     restart on saved.book, planning.links
@@ -42,9 +42,9 @@ pub view PlanSheet(mail: Mail) {
     (book, wanted) = (copy saved.book, copy mail)
     links = copy planning.links else return
     verdict = await work_out(() => verdict_on(book, wanted, links))
-    @answer.give((book, links), Review { verdict })
+    @latest.keep(book, links, Review { verdict })
     preview = await work_out(() => preview_of(book, apply(book, :cut(links))))
-    @answer.add_to(it => { it.preview = preview })
+    @latest.add_to(it => { it.preview = preview })
   }
 
   fn copy_plan() {
