@@ -6,7 +6,9 @@ import ../rules/book { Book }
 import ../rules/change { Filing, apply }
 import ../rules/draft { Draft, Mistake, Outdated }
 import ../saved
-import ./editor_fields { EditorFields }
+import ./editor_fields {
+  KeepsCopyField, KindField, NoteField, OwnAddressField, PolicyField, SendersField, TargetsField,
+}
 import ./effects { EffectsAfterPause }
 
 type Checked = ready(Filing) | faulty(Mistake) | outdated(Address)
@@ -62,7 +64,22 @@ pub view Editor(start: Draft) {
   <dialog.AlertDialog class="editor" aria-label={@title} on.close={editing.close_editor()}>
     <h2>{@title}</h2>
     <form on.submit={save()}>
-      <EditorFields draft={edit @draft} is_new={start.original is none} mistake={@shown_mistake}/>
+      <div class="fields">
+        <KindField kind={edit @draft.kind}/>
+        <OwnAddressField
+          kind={@draft.kind}
+          is_new={start.original is none}
+          mistake={@shown_mistake}
+          text={edit @draft.address}
+        />
+        <NoteField kind={@draft.kind} note={edit @draft.note}/>
+        <TargetsField kind={@draft.kind} mistake={@shown_mistake} list={edit @draft.targets}/>
+        if @draft.kind is :mailbox { <KeepsCopyField keeps_copy={edit @draft.keeps_copy}/> }
+        <PolicyField policy={edit @draft.policy}/>
+        if @draft.policy is not :anyone {
+          <SendersField mistake={@shown_mistake} list={edit @draft.senders}/>
+        }
+      </div>
       <aside aria-label="What saving would do">
         match @checked {
           :ready(filing) => <EffectsAfterPause after={apply(saved.book, :file(filing))}/>

@@ -1,7 +1,8 @@
-// The fields of the form for one entry.
+// The fields of the form for one entry. Each is given just its own part of the draft, so that a
+// letter in one doesn't redraw a long list in another.
 import icons { Icon }
 import ../rules/book { Kind }
-import ../rules/draft { Draft, Field, Mistake, Policy }
+import ../rules/draft { Field, ListDraft, Mistake, Policy }
 import ../saved
 import ./address_list_field { AddressListField, Hint }
 import ./kind_icon { icon_of }
@@ -20,58 +21,10 @@ table targets_label(kind: Kind) -> Str {
   :catch_all => "Sends it to"
 }
 
-// `mistake` is shown under the field that it's in.
-pub view EditorFields(edit draft: Draft, is_new: Bool, mistake: Mistake?) {
-  live known = saved.book.entries.keys().filter(it => not it.is_wildcard()).map(it => "{it}")
-  live domains = Set.of(saved.book.entries.keys().map(it => "{it.wildcard()}")).into_list()
+live known = saved.book.entries.keys().filter(it => not it.is_wildcard()).map(it => "{it}")
+live domains = Set.of(saved.book.entries.keys().map(it => "{it.wildcard()}")).into_list()
 
-  <div class="fields">
-    <KindField kind={edit @draft.kind}/>
-    <OwnAddressField
-      label={if @draft.kind is :catch_all { "Domain" } else { "Address" }}
-      is_new={is_new}
-      error={error_in(mistake, :address)}
-      text={edit @draft.address}
-    />
-    <label>
-      if @draft.kind is :mailbox { "Owner" } else { "Note" }
-      <input autocomplete="off" value={edit @draft.note}/>
-    </label>
-    <AddressListField
-      id="entry-targets"
-      field={:targets}
-      label={targets_label(@draft.kind)}
-      hint="Pick, type or paste addresses."
-      error={error_in(mistake, :targets)}
-      suggestions={@known}
-      list={edit @draft.targets}
-    />
-    if @draft.kind is :mailbox {
-      <label>
-        <input type="checkbox" checked={edit @draft.keeps_copy}/>
-        "Keep a copy of what’s forwarded"
-      </label>
-    }
-    <PolicyField policy={edit @draft.policy}/>
-    if @draft.policy is not :anyone {
-      <AddressListField
-        id="entry-senders"
-        field={:senders}
-        label="Senders"
-        hint="For a whole domain, write *@shop.example."
-        error={error_in(mistake, :senders)}
-        suggestions={@domains + @known}
-        list={edit @draft.senders}
-      />
-    }
-  </div>
-}
-
-fn error_in(mistake: Mistake?, field: Field) -> Text? {
-  if mistake is some(found) and found.field == field { found.message } else { none }
-}
-
-view KindField(edit kind: Kind) {
+pub view KindField(edit kind: Kind) {
   <div class="form-field">
     <div class="segmented" role="group" aria-label="Kind">
       for choice in Kind.all {
@@ -84,7 +37,8 @@ view KindField(edit kind: Kind) {
   </div>
 }
 
-view OwnAddressField(label: Str, is_new: Bool, error: Str?, edit text: Text) {
+pub view OwnAddressField(kind: Kind, is_new: Bool, mistake: Mistake?, edit text: Text) {
+  live error = error_in(mistake, :address)
   live hint = if is_new {
     "Make one up. Nothing is really sent."
   } else {
@@ -92,25 +46,71 @@ view OwnAddressField(label: Str, is_new: Bool, error: Str?, edit text: Text) {
   }
 
   <div class="form-field">
-    <label for="entry-address">{label}</label>
+    <label for="entry-address">
+      if kind is :catch_all { "Domain" } else { "Address" }
+    </label>
     <input
       id="entry-address"
       autofocus
       autocomplete="off"
       autocapitalize="none"
       spellcheck="false"
-      aria-invalid={error is not none}
+      aria-invalid={@error is not none}
       value={edit @text}
     />
-    <Hint hint={@hint} error={error}/>
+    <Hint hint={@hint} error={@error}/>
   </div>
 }
 
-view PolicyField(edit policy: Policy) {
+pub view NoteField(kind: Kind, edit note: Text) {
+  <label>
+    if kind is :mailbox { "Owner" } else { "Note" }
+    <input autocomplete="off" value={edit @note}/>
+  </label>
+}
+
+pub view TargetsField(kind: Kind, mistake: Mistake?, edit list: ListDraft) {
+  <AddressListField
+    id="entry-targets"
+    field={:targets}
+    label={targets_label(kind)}
+    hint="Pick, type or paste addresses."
+    error={error_in(mistake, :targets)}
+    suggestions={@known}
+    list={edit @list}
+  />
+}
+
+pub view KeepsCopyField(edit keeps_copy: Bool) {
+  <label>
+    <input type="checkbox" checked={edit @keeps_copy}/>
+    "Keep a copy of what’s forwarded"
+  </label>
+}
+
+pub view PolicyField(edit policy: Policy) {
   <label>
     "Who may send to it"
     <select value={edit @policy}>
       for choice in Policy.all { <option value={choice.name}>{choice.label}</option> }
     </select>
   </label>
+}
+
+pub view SendersField(mistake: Mistake?, edit list: ListDraft) {
+  live suggestions = @domains + @known
+
+  <AddressListField
+    id="entry-senders"
+    field={:senders}
+    label="Senders"
+    hint="For a whole domain, write *@shop.example."
+    error={error_in(mistake, :senders)}
+    suggestions={@suggestions}
+    list={edit @list}
+  />
+}
+
+fn error_in(mistake: Mistake?, field: Field) -> Text? {
+  if mistake is some(found) and found.field == field { found.message } else { none }
 }
