@@ -13,7 +13,6 @@ pub view AddressListField(
   suggestions: [Text],
   edit list: ListDraft,
 ) {
-  live entered = @list.entered
   live matches = suggestions.filter(text => text.contains(@list.typed.trim().lower_ascii()))
   live whole = field.address_in(@list.typed).map(address => "{address}")
   live others = @matches.filter(text => @whole != text)
@@ -22,21 +21,15 @@ pub view AddressListField(
   live pinned: Text? = if @others.is_empty() { none } else { @whole }
   live offered = if @pinned is some(first) { [first] + @others } else { @matches }
 
-  // A field that's put away and brought back has nothing typed in it.
-  task start_empty { @list.typed = "" }
-
   <div class="form-field">
     <label for={id}>{label}</label>
     <ChipsInput
       id={id}
-      chips={@entered}
-      typed={@list.typed}
+      list={edit @list}
       suggestions={@offered.first_items(most_suggestions)}
       pinned={@pinned}
       is_invalid={error is not none}
-      on.type={@list.typed = value}
       on.change={@list.entered = field.once_each(value)}
-      on.correct={@list.being_corrected = value}
     />
     <Hint hint={hint} error={error}/>
   </div>

@@ -1,49 +1,50 @@
 // A MultiSelect of plain texts, with three workarounds for what that widget doesn't do.
 import widgets/combobox { MultiSelect, Option }
+import ../rules/draft { ListDraft }
 
-// Enter takes the first of `suggestions`, unless nothing is typed. Those that are already chips are
-// left out, apart from `pinned`. `on.correct` is given the chip that has been put back in the field
-// to be corrected, and none once there's no such chip.
+// It keeps `list` up to date with what's typed and corrected, and leaves it to `on.change` to store
+// the new chips. Enter takes the first of `suggestions`, unless nothing is typed. Those that are
+// already chips are left out, apart from `pinned`.
 pub view ChipsInput(
   id: HtmlName,
-  chips: [Text],
-  typed: Str,
+  edit list: ListDraft,
   suggestions: [Text],
   pinned: Text?,
   is_invalid: Bool,
-  on.type: Text,
   on.change: List<Text>,
-  on.correct: Text?,
 ) {
   var undrawn_chip: Text? = none
   live options =
     suggestions.map(text => if pinned == text { pinned_option(text) } else { option_of(text) })
 
+  // A field that's put away and brought back has nothing typed in it.
+  task start_empty { @list.typed = "" }
+
   // MultiSelect doesn't say which chip is being corrected. It's the one that stops being drawn
   // while it's still chosen.
   fn watch_chip(text: Text) {
     if @undrawn_chip == text { @undrawn_chip = none }
-    on_exit(() => if chips.has(text) { @undrawn_chip = text })
+    on_exit(() => if @list.entered.has(text) { @undrawn_chip = text })
     await until false
   }
 
   // Every chip stops being drawn when the whole field goes, but this has stopped by then.
-  task tell_of_correction {
+  task note_correction {
     restart on @undrawn_chip
 
-    on.correct(@undrawn_chip)
+    @list.being_corrected = @undrawn_chip
   }
 
   <MultiSelect
     id={id}
     allows_custom={true}
-    chosen={chips.map(option_of)}
-    options={if typed.is_blank() { behind_nobody(@options, chips) } else { @options }}
+    chosen={@list.entered.map(option_of)}
+    options={if @list.typed.is_blank() { behind_nobody(@options, @list.entered) } else { @options }}
     no_options=""
     spellcheck="false"
     autocapitalize="none"
     aria-invalid={is_invalid}
-    on.search={on.type(value)}
+    on.search={@list.typed = value}
     on.change={on.change(value.filter(it => it != nobody).map(it => it.label))}
   >
     view chip(option) {

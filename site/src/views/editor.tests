@@ -306,6 +306,20 @@ test "the preview takes in a member who's being erased or typed over" {
   expect tab.texts(css("#deliveries strong")) == ["Maya Lindqvist", "Dana Whitfield"]
 }
 
+test "the preview follows a correction that moves from one member to another" {
+  (first, second) = each(("maya", "leo"), ("leo", "maya"))
+  tab = open_tab("/")
+  open_editor(tab, "design@finch.example")
+  tab.click(css(".entered", text: "{first}@finch.example"))
+  tab.type("Members", "dana@finch.example")
+  tab.click(css(".entered", text: "{second}@finch.example"))
+  expect tab.value("Members") == "{second}@finch.example"
+
+  tab.type("Members", "")
+  expect listed(tab, "gainers") == ["Dana Whitfield", to_design]
+  expect tab.texts(css("#losers strong")).sorted() == ["Leo Tanaka", "Maya Lindqvist"]
+}
+
 test "the preview takes in a sender or a forward that's still being typed" {
   tab = open_tab("/")
   open_editor(tab, "desk@finch.example")
