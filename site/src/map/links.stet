@@ -23,21 +23,13 @@ pub view Links(arrows: [Arrow], wires: [List<Point>], lit: Set<Link>) {
 
   <g class="links">
     for index in @order key arrows[index].link {
-      <Wire
+      <HandledWire
         arrow={arrows[index]}
         points={wires[index]}
         is_lit={lit.has(arrows[index].link)}
         is_pointed={@top == index}
-        is_doomed={is_doomed(arrows[index].link)}
-      >
-        view over(path) {
-          if is_removable(arrows[index].link) {
-            <Handle link={arrows[index].link} on.pointerenter={@pointed = arrows[index].link}>
-              <path class="reach" d={path}/>
-            </Handle>
-          }
-        }
-      </Wire>
+        on.point={@pointed = arrows[index].link}
+      />
     }
     for index in @order key arrows[index].link {
       if is_removable(arrows[index].link) {
@@ -64,6 +56,25 @@ fn is_doomed(link: Link) -> Bool {
 fn covers(one: [Point], other: [Point]) -> Bool {
   (here, there) = (middle_of(one), middle_of(other))
   (here.x - there.x).hypot(here.y - there.y) <= scissors_radius + scissors_rim
+}
+
+// This is a view of its own so that, as the pointer moves, only the wires that change are redrawn.
+view HandledWire(arrow: Arrow, points: [Point], is_lit: Bool, is_pointed: Bool, on.point) {
+  <Wire
+    arrow={arrow}
+    points={points}
+    is_lit={is_lit}
+    is_pointed={is_pointed}
+    is_doomed={is_doomed(arrow.link)}
+  >
+    view over(path) {
+      if is_removable(arrow.link) {
+        <Handle link={arrow.link} on.pointerenter={on.point()}>
+          <path class="reach" d={path}/>
+        </Handle>
+      }
+    }
+  </Wire>
 }
 
 // Scissors that give way would otherwise take the pointer as it nears the pair that's on show.
